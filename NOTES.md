@@ -1,0 +1,38 @@
+# Notes
+
+## Open questions
+- **When are figures fixed?** The brief says "until yours are in, and then yours are fixed". That's
+  read strictly: they're fixed as they go in, even if no friend has solved that puzzle yet. So the
+  page asks "Are these right?" first, and a slip can't be mended afterwards.
+- **What if both figures are equal?** The brief doesn't say. It's a draw, which is listed in its set
+  and scores for neither.
+- **May you see a match between two of your friends?** Not here. It would tell you how they did on
+  puzzles that you haven't solved.
+
+## Rules that always hold
+Who may see and do what:
+- A **visitor** can create an account and sign in, and sees nothing else.
+- Someone **with an account** can start a circle, or accept an invitation to their own address.
+  They see nothing of a circle that they aren't in, except the name, newspaper and host of one that
+  has invited them.
+- A **friend** in a circle enters their own figures, sees their own matches and which puzzles the
+  others have solved, and can leave.
+- A circle's **host** is a friend who also invites people, removes them and names the circle. She
+  sees no more of anyone's figures than the others do.
+
+The game:
+1. I can't see a friend's figures for a puzzle, or what's been said about it, until mine are in.
+2. Once my figures are in, nobody can change or remove them, or enter them again.
+3. Nobody can enter figures in my name.
+4. Fewer lookups wins a puzzle. If those are equal, fewer minutes does.
+5. Every two friends have a match of their own, and both see the same score.
+6. A puzzle that only one of us solved counts for neither.
+7. Puzzles count in the order that the second result arrived, whatever their dates.
+8. The first to win five puzzles takes the set, and a finished set never changes.
+9. Nobody gets into a circle unless they started it or its host invited them.
+
+## Other rules that you'd notice
+- Nobody can enter a puzzle whose date hasn't begun anywhere on Earth.
+- Minutes are whole, from 1 to 9,999, and lookups are from 0 to 999.
+- You're in one circle at a time. A circle holds 12 people, counting open invitations.
+- Someone who joins late finds all of the circle's earlier puzzles waiting for them.
