@@ -1,0 +1,72 @@
+// Who is in the circle, and what its host can do.
+import avatar { Avatar }
+import editing { Draft }
+import widgets/toasts
+import ../../src/access { Friend }
+import ../../src/account
+import ../../src/circles { Details, OwnCircle }
+import ./layout { Field, Shell }
+import ./newcomer { Newcomer }
+
+view CircleScreen() at "/circle" in Shell {
+  live profile = await Server.account.profile()
+  live circle = await Server.circles.mine()
+
+  <title>"Your circle"</title>
+  if @circle is some(circle) {
+    <header><hgroup><h1>{circle.details.name}</h1><p>{circle.details.paper}</p></hgroup></header>
+    <div class="columns">
+      <div class="stack wide"><Members circle={circle} my_name={@profile.name}/></div>
+      <div class="stack">
+        if circle.is_host { <DetailsForm details={circle.details}/> }
+      </div>
+    </div>
+  } else {
+    <Newcomer profile={@profile}/>
+  }
+}
+
+view Members(circle: OwnCircle, my_name: Str) {
+  <section>
+    <h2>"Who's in"</h2>
+    <ul class="list members">
+      <li>
+        <Avatar name={my_name}/>
+        <div>
+          <strong>"{my_name} (you)"</strong>
+          if circle.is_host { <small>"Host"</small> }
+        </div>
+      </li>
+      for friend in circle.friends { <Member friend={friend} circle={circle}/> }
+    </ul>
+  </section>
+}
+
+view Member(friend: Friend, circle: OwnCircle) {
+  <li tabindex="-1">
+    <Avatar name={friend.name}/>
+    <div>
+      <strong>{friend.name}</strong>
+      if friend.id == circle.host_id { <small>"Host"</small> }
+    </div>
+  </li>
+}
+
+view DetailsForm(details: Details) {
+  var draft = Draft.of(details)
+
+  <form
+    class="card"
+    edits={edit @draft}
+    key={1}
+    on.submit={
+      await Server.circles.rename(form)
+      toasts.show("The names have been saved.", kind: :success)
+    }
+  >
+    <h2>"The masthead"</h2>
+    <Field label="The circle's name" value={edit @draft.name} required/>
+    <Field label="Your newspaper" value={edit @draft.paper} required/>
+    <footer><button>"Save"</button></footer>
+  </form>
+}

@@ -1,0 +1,46 @@
+// Starting a circle, and naming it.
+import calls { Edit }
+import server/backend { Tx, User }
+import ./access { Friend }
+import ./state { Circle, Membership, Name, State }
+
+pub data Details { name: Name, paper: Name }
+
+pub data OwnCircle { details: Details, host_id: Text, is_host: Bool, friends: List<Friend> }
+
+fn Details.new(circle: Circle) -> Details { Details { name: circle.name, paper: circle.paper } }
+
+// This is none for someone who isn't in a circle.
+export query mine(user: User, db: State) -> OwnCircle? {
+  me = try access.find_player(db, user)
+  circle = access.circle(db, me)
+  OwnCircle {
+    details: Details(circle),
+    host_id: circle.host_id,
+    is_host: access.is_host(db, me),
+    friends: access.friends(db, me),
+  }
+}
+
+export mutation start(user: User, edit db: State, edit tx: Tx, details: Details) {
+  if access.find_player(db, user) is not none {
+    fail calls.invalid("You're already in a circle, and can only be in one at a time.")
+  }
+
+  circle_id = tx.new_id()
+  db.circles.insert(circle_id, Circle {
+    name: details.name,
+    paper: details.paper,
+    host_id: user.id,
+  })
+
+  db.memberships.insert(user.id, Membership { circle_id })
+}
+
+export mutation rename(user: User, edit db: State, change: Edit<Details>) -> Details {
+  me = access.player(db, user)
+  circle = access.hosted_circle(db, me)
+  details = change.over(Details(circle))
+  db.circles.put(me.circle_id, Circle { ..circle, name: details.name, paper: details.paper })
+  details
+}

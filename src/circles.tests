@@ -1,0 +1,45 @@
+import test_tabs { css, open_tab }
+import server/scenarios { TestClient, anonymous }
+import ./account { join_by_form, joined }
+import ./main { play }
+
+pub const inkblots = Details { name: "The Inkblots", paper: "The Courier" }
+
+// Someone joins, and starts a circle.
+pub fn hosting(name: Str) -> TestClient {
+  host = joined(name)
+  host.send(Server.circles.start(inkblots))
+  host
+}
+
+pub fn circle_of(player: TestClient) -> OwnCircle {
+  player.send(Server.circles.mine()) else panic("they aren't in a circle")
+}
+
+test "a newcomer starts a circle, and renames it" with scenarios, test_tabs {
+  play(() => {
+    tab = open_tab("/")
+    join_by_form(tab, "Ann")
+    tab.type("The circle's name", "The Inkblots")
+    tab.type("Your newspaper", "The Courier")
+    tab.click("Start the circle")
+    expect tab.texts(css("h1")) == ["The Inkblots"]
+
+    tab.click("Circle")
+    expect tab.texts(css(".members strong")) == ["Ann (you)"]
+    tab.type("The circle's name", " ")
+    tab.click("Save")
+    expect tab.is_visible("Enter a name of up to 60 characters.")
+    tab.type("The circle's name", "The Cruciverbalists")
+    tab.click("Save")
+    expect tab.texts(css("h1")) == ["The Cruciverbalists"]
+  })
+}
+
+test "starting a circle takes an account, and no other circle" with scenarios {
+  play(() => {
+    expect anonymous().send(Server.circles.start(inkblots)) fails e and e.kind is :signed_out
+    expect hosting("Ann").send(Server.circles.start(inkblots)) fails e
+      and e.message.contains("already in a circle")
+  })
+}
