@@ -2,7 +2,7 @@
 // test the caller themselves.
 import calls
 import server/backend { User }
-import ./state { Circle, Person, State }
+import ./state { Circle, Invitation, Person, State }
 
 // A caller who is in a circle. Only this module can make one, so nothing can skip the check, or
 // ask as someone else.
@@ -24,9 +24,9 @@ pub fn player(db: State, user: User) -> Player {
 
 // ## People
 
-pub fn own_person(db: State, user: User) -> Person {
-  db.people.get(user.id) else panic("joining saves a person")
-}
+fn person(db: State, id: Str) -> Person { db.people.get(id) else panic("joining saves a person") }
+
+pub fn own_person(db: State, user: User) -> Person { person(db, user.id) }
 
 // ## Circles
 
@@ -52,6 +52,35 @@ pub fn friends(db: State, me: Player) -> List<Friend> {
     .sorted_by(it => it.name.lower_ascii())
 }
 
-fn friend_with(db: State, id: Str) -> Friend {
-  Friend { id, name: db.people.get(id)?.name else panic("joining saves a person") }
+fn friend_with(db: State, id: Str) -> Friend { Friend { id, name: person(db, id).name } }
+
+pub fn has_member_at(db: State, me: Player, email: Str) -> Bool {
+  ids = db.memberships.all_with_key(it => it.circle, me.circle_id).keys()
+  ids.any(id => person(db, id).email == email)
+}
+
+// ## Invitations
+
+// Each comes with its address, so only the host gets any.
+pub fn sent_invitations(db: State, me: Player) -> List<(Text, Invitation)> {
+  if not is_host(db, me) { return [] }
+  db.invitations.all().under(me.circle_id).map(row => (row.key().1, row.value()))
+}
+
+// All that someone may see of a circle before they're in it.
+pub data InvitingCircle { id: Text, circle: Circle, host_name: Text }
+
+pub fn inviting_circles(db: State, user: User) -> List<InvitingCircle> {
+  keys = db.invitations.all_with_key(it => it.email, own_person(db, user).email).keys()
+  keys.map(((id, _)) => {
+    inviting = db.circles.get(id) else panic("a circle is never removed")
+    InvitingCircle { id, circle: inviting, host_name: person(db, inviting.host_id).name }
+  })
+}
+
+// Returns the key of the user's invitation to a circle.
+pub fn own_invitation(db: State, user: User, circle_id: Str) -> (Text, Text) {
+  key: (Text, Text) = (circle_id, own_person(db, user).email)
+  if not db.invitations.has(key) { fail calls.not_found("That invitation is no longer open.") }
+  key
 }

@@ -8,7 +8,7 @@ pub State is saved_state.Stored {
 
   fn rules(before: State, after: State, edit tx: saved_state.Tx) {
     // A new table won't compile until it's listed here. Give it a rule below.
-    State { people: _, circles: _, memberships: _ } = after
+    State { people: _, circles: _, memberships: _, invitations: _ } = after
     me = tx.user_id
 
     kept_people =
@@ -18,6 +18,10 @@ pub State is saved_state.Stored {
     kept_circles =
       tx.keeps_rule("only its host can change a circle", only_host_edits(before, after, me))
     proved require kept_circles
+
+    kept_inviting =
+      tx.keeps_rule("only its host invites to a circle", only_host_invites(before, after, me))
+    proved require kept_inviting
 
     kept_joining =
       tx.keeps_rule("nobody gets into a circle uninvited", only_invited_join(before, after, me))
@@ -39,9 +43,20 @@ fn only_host_edits(before: State, after: State, me: Str) -> Bool {
   })
 }
 
+// An invitation is also removed by whoever it's for, as they answer it.
+fn only_host_invites(before: State, after: State, me: Str) -> Bool {
+  after.invitations.all_changes(before.invitations, ((circle_id, email), _, invitation) => {
+    before.circles.get(circle_id)?.host_id == me
+      or (invitation is none and before.people.get(me)?.email == email)
+  })
+}
+
 fn only_invited_join(before: State, after: State, me: Str) -> Bool {
   after.memberships.all_changes(before.memberships, (id, _, changed) => {
-    membership = changed else return true
-    id == me and not before.circles.has(membership.circle_id)
+    Membership { circle_id } = changed else return true
+    is_founder = not before.circles.has(circle_id)
+    is_invited =
+      before.people.get(id) is some(person) and before.invitations.has((circle_id, person.email))
+    id == me and (is_founder or is_invited)
   })
 }

@@ -6,6 +6,8 @@ import server/members
 import server/saved_state
 import server/store
 
+pub const max_circle_size = 12
+
 // A form shows the message that follows each `where`.
 pub type Name = Text
   where not it.is_blank() and it.char_count() <= 60, "Enter a name of up to 60 characters."
@@ -25,15 +27,31 @@ pub MembershipIndexes is store.Indexes<Text, Membership> {
   }
 }
 
+// `name` is what the host called them, and only she sees it.
+pub data Invitation { name: Name }
+pub data InvitationIndexes { email: store.Index<Text> }
+
+pub InvitationIndexes is store.Indexes<(Text, Text), Invitation> {
+  fn add_keys(edit self, key: (Text, Text), _invitation: Invitation) { @email.add(key.1) }
+}
+
 pub type State {
   pub people: store.Table<Text, Person> = store.Table(),  // by account id
   pub circles: store.Table<Text, Circle> = store.Table(),
 
   // By account id, so nobody can be in two circles.
   pub memberships: store.Table<Text, Membership, store.InMemory, MembershipIndexes> = store.Table(),
+
+  // By circle and email address. One goes as soon as it's answered.
+  pub invitations: store.Table<(Text, Text), Invitation, store.InMemory, InvitationIndexes> =
+    store.Table(),
 }
 
 pub State is store.Tables
+
+pub fn State.headcount(self, circle_id: Str) -> Int {
+  @memberships.count_by(it => it.circle, circle_id)
+}
 
 pub const database = saved_state.Database<State>.new()
 

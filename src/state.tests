@@ -1,12 +1,13 @@
 // These tests break each rule in rules.stet on purpose. The mutations never do, so nothing else
 // would notice if one were weakened.
 
-// Ann hosts the circle "ink", and Bo is in it. Cy and Di aren't in any.
+// Ann hosts the circle "ink", and Bo is in it. Cy has been invited, and Di hasn't.
 fn sample_state() -> State {
   var sample = State {}
   for id in ["ann", "bo", "cy", "di"] { sample.people.put(id, person(id)) }
   sample.circles.put("ink", hosted_by("ann"))
   for id in ["ann", "bo"] { seat(edit sample, id, "ink") }
+  invite(edit sample, "cy")
   sample
 }
 
@@ -15,6 +16,10 @@ fn hosted_by(host_id: Str) -> Circle { Circle { name: "Inkblots", paper: "Courie
 
 fn seat(edit db: State, id: Str, circle_id: Str) {
   db.memberships.put(id, Membership { circle_id })
+}
+
+fn invite(edit db: State, id: Str) {
+  db.invitations.put(("ink", person(id).email), Invitation { name: "Someone" })
 }
 
 fn is_allowed(user_id: Str, make_edit: fn(edit State)) -> Bool {
@@ -39,7 +44,16 @@ test "only its host can change a circle" {
   expect not is_allowed("ann", db => db.circles.remove("ink"))
 }
 
+test "only its host invites to a circle" {
+  expect is_allowed("ann", db => invite(edit db, "di"))
+  expect not is_allowed(each("bo", "di"), db => invite(edit db, "di"))
+  expect is_allowed(each("ann", "cy"), db => db.invitations.remove(("ink", "cy@example.com")))
+  expect not is_allowed("bo", db => db.invitations.remove(("ink", "cy@example.com")))
+}
+
 test "nobody gets into a circle uninvited" {
+  expect is_allowed("cy", db => seat(edit db, "cy", "ink"))
+  expect not is_allowed("ann", db => seat(edit db, "cy", "ink"))
   expect is_allowed("di", db => {
     db.circles.put("new", hosted_by("di"))
     seat(edit db, "di", "new")

@@ -5,24 +5,35 @@ import widgets/toasts
 import ../../src/access { Friend }
 import ../../src/account
 import ../../src/circles { Details, OwnCircle }
+import ../../src/invitations
+import ./invitation_views { InvitationCard, InviteForm, SentInvitations }
 import ./layout { Field, Shell }
 import ./newcomer { Newcomer }
 
 view CircleScreen() at "/circle" in Shell {
   live profile = await Server.account.profile()
   live circle = await Server.circles.mine()
+  live received = await Server.invitations.received()
+  live sent = await Server.invitations.sent()
 
   <title>"Your circle"</title>
   if @circle is some(circle) {
     <header><hgroup><h1>{circle.details.name}</h1><p>{circle.details.paper}</p></hgroup></header>
     <div class="columns">
-      <div class="stack wide"><Members circle={circle} my_name={@profile.name}/></div>
-      <div class="stack">
-        if circle.is_host { <DetailsForm details={circle.details}/> }
+      <div class="stack wide">
+        for invitation in @received { <InvitationCard invitation={invitation}/> }
+        <Members circle={circle} my_name={@profile.name}/>
+        <SentInvitations sent={@sent}/>
       </div>
+      if circle.is_host {
+        <div class="stack">
+          <InviteForm/>
+          <DetailsForm details={circle.details}/>
+        </div>
+      }
     </div>
   } else {
-    <Newcomer profile={@profile}/>
+    <Newcomer profile={@profile} received={@received}/>
   }
 }
 

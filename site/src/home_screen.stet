@@ -1,16 +1,18 @@
 // The front page.
 import ../../src/account
 import ../../src/circles
+import ../../src/invitations
 import ./layout { Shell }
 import ./newcomer { Newcomer }
 
 view Home() at "/" in Shell {
   live profile = await Server.account.profile()
   live circle = await Server.circles.mine()
+  live received = await Server.invitations.received()
 
   if @circle is some(circle) {
     <header class="masthead"><h1>{circle.details.name}</h1><p>{circle.details.paper}</p></header>
   } else {
-    <Newcomer profile={@profile}/>
+    <Newcomer profile={@profile} received={@received}/>
   }
 }

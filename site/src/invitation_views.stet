@@ -1,0 +1,70 @@
+// Invitations, as the host who sends them and the friend who gets one see them.
+import icons { Icon }
+import router
+import widgets/toasts
+import ../../src/invitations { Received, Sent }
+import ./layout { Field }
+
+pub view InviteForm() {
+  <form
+    class="card"
+    on.submit={
+      await Server.invitations.invite(form)
+      form.reset()
+      toasts.show("They're invited.", kind: :success)
+    }
+  >
+    <h2>"Invite a friend"</h2>
+    <Field label="Their name" name="name" required autocomplete="off"/>
+    <Field label="Their email" name="email" type="email" required autocomplete="off"/>
+    <footer><button class="primary">"Invite"</button></footer>
+  </form>
+}
+
+pub view SentInvitations(sent: [Sent]) {
+  if not sent.is_empty() {
+    <section>
+      <h2>"Invited"</h2>
+      <ul class="list invited">
+        for invitation in sent {
+          <li tabindex="-1">
+            <Icon name={icons.mail}/>
+            <div><strong>{invitation.name}</strong> <small>{invitation.email}</small></div>
+            <button
+              class="ghost"
+              aria-label="Withdraw the invitation to {invitation.name}"
+              on.click={await Server.invitations.withdraw(invitation.email)}
+            >
+              "Withdraw"
+            </button>
+          </li>
+        }
+      </ul>
+    </section>
+  }
+}
+
+pub view InvitationCard(invitation: Received) {
+  <article class="card stack invitation">
+    <h2>"{invitation.host_name} has invited you"</h2>
+    <p>"Join {invitation.circle_name}, who solve the crossword in {invitation.paper}."</p>
+    <div class="row">
+      <button
+        class="primary"
+        on.click={
+          await Server.invitations.accept(invitation.circle_id)
+          router.push("/")
+        }
+      >
+        "Join {invitation.circle_name}"
+      </button>
+      <button
+        class="ghost"
+        aria-label="No thank you, {invitation.host_name}"
+        on.click={await Server.invitations.decline(invitation.circle_id)}
+      >
+        "No thank you"
+      </button>
+    </div>
+  </article>
+}

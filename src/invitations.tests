@@ -1,0 +1,111 @@
+import calls { Edit }
+import tasks
+import test_tabs { css, open_tab }
+import server/scenarios { TestClient, becomes_true }
+import ./account { join_by_form, joined }
+import ./circles { circle_of, Details, hosting, inkblots }
+import ./main { play }
+
+pub fn address_of(name: Str) -> Email {
+  Email.read("{name}@example.com") else panic("that isn't an address")
+}
+
+// The host invites someone new, who accepts.
+pub fn brought_in(host: TestClient, name: Str) -> TestClient {
+  friend = joined(name)
+  host.send(Server.invitations.invite(name, address_of(name)))
+  friend.send(Server.invitations.accept(inviting_circle(friend)))
+  friend
+}
+
+pub fn inviting_circle(invitee: TestClient) -> Text {
+  invitee.send(Server.invitations.received())[0].circle_id
+}
+
+test "a host invites a friend, who creates an account and joins" with scenarios, test_tabs {
+  play(() => {
+    ann = hosting("Ann").open_tab("/circle")
+    ann.type("Their name", "Bo")
+    ann.type("Their email", "BO@Example.com")
+    ann.click("Invite")
+    expect ann.texts(css(".invited small")) == ["bo@example.com"]
+
+    bo = open_tab("/", browser: "Bo's")
+    join_by_form(bo, "Bo")
+    expect bo.is_visible("Ann has invited you")
+    bo.click("Join The Inkblots")
+    bo.click("Circle")
+    expect bo.texts(css(".members strong")) == ["Bo (you)", "Ann"]
+    expect not bo.is_visible("Invite")
+    expect becomes_true(5s, () => ann.texts(css(".members strong")) == ["Ann (you)", "Bo"])
+    expect ann.count(css(".invited")) == 0
+  })
+}
+
+test "an invitation that's declined or withdrawn lets nobody in" with scenarios, test_tabs {
+  play(() => {
+    (ann, bo) = (hosting("Ann"), joined("Bo"))
+    ann.send(Server.invitations.invite("Bo", address_of("Bo")))
+    circle_id = inviting_circle(bo)
+    if each(true, false) {
+      bo.open_tab("/").click("No thank you, Ann")
+    } else {
+      ann.open_tab("/circle").click("Withdraw the invitation to Bo")
+    }
+
+    expect bo.send(Server.invitations.accept(circle_id)) fails e
+      and e.message == "That invitation is no longer open."
+    expect ann.send(Server.invitations.sent()).is_empty() and circle_of(ann).friends.is_empty()
+  })
+}
+
+test "an invitation is only for its address, and for someone with no circle" with scenarios {
+  play(() => {
+    (ann, bo, stranger) = (hosting("Ann"), hosting("Bo"), joined("Mal"))
+    ann.send(Server.invitations.invite("Bo", address_of("Bo")))
+    accepting = Server.invitations.accept(inviting_circle(bo))
+    expect stranger.send(Server.invitations.received()).is_empty()
+    expect stranger.send(accepting) fails e and e.kind is :not_found
+    expect bo.send(accepting) fails e and e.message.contains("leave yours first")
+  })
+}
+
+test "only the host invites, sees invitations, withdraws them or renames the circle"
+    with scenarios {
+  play(() => {
+    ann = hosting("Ann")
+    bo = brought_in(ann, "Bo")
+    ann.send(Server.invitations.invite("Cy", address_of("Cy")))
+    expect bo.send(Server.invitations.sent()).is_empty()
+    expect bo.send(Server.invitations.invite("Di", address_of("Di"))) fails e
+      and e.kind is :forbidden
+    expect bo.send(Server.invitations.withdraw("cy@example.com")) fails e and e.kind is :forbidden
+    renaming = Server.circles.rename(Edit.of(inkblots, Details { ..inkblots, name: "Bo's" }))
+    expect bo.send(renaming) fails e and e.kind is :forbidden
+  })
+}
+
+test "nobody is invited twice, or once they're in" with scenarios {
+  play(() => {
+    ann = hosting("Ann")
+    _ = brought_in(ann, "Bo")
+    ann.send(Server.invitations.invite("Cy", address_of("Cy")))
+    for name in ["Ann", "bo", "CY"] {
+      expect ann.send(Server.invitations.invite(name, address_of(name))) fails e
+        and e.message.contains("already")
+    }
+  })
+}
+
+test "of 12 invitations that a circle of two sends at once, 10 fit" with scenarios {
+  play(() => {
+    ann = hosting("Ann")
+    _ = brought_in(ann, "Bo")
+    replies = tasks.map_index(
+      12,
+      i => ann.post_call(Server.invitations.invite("Pal", address_of("pal{i}"))),
+    )
+    expect replies.count(reply => reply.status() < 300) == 10
+    expect replies.count(reply => reply.contains("A circle holds 12 people")) == 2
+  })
+}
