@@ -36,3 +36,5 @@ The game:
 - Minutes are whole, from 1 to 9,999, and lookups are from 0 to 999.
 - You're in one circle at a time. A circle holds 12 people, counting open invitations.
 - Someone who joins late finds all of the circle's earlier puzzles waiting for them.
+- An invitation is for one email address, and stays open until it's answered or withdrawn. A host
+  can send 24 a day.

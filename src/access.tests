@@ -26,5 +26,6 @@ fn set_up_circle(name: Str) -> Customer {
   neighbor = joined("next-{name}")
   neighbor.send(Server.circles.start(Details { name: "{name} annex", paper: "{name} paper" }))
   neighbor.send(Server.invitations.invite(name, address_of(name)))
+  _ = host.send(Server.invitations.received())
   Customer { people: [host, friend, invitee], refused: [(signed_out, "/_calls/account/profile")] }
 }

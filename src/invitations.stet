@@ -4,6 +4,7 @@ import calls
 import email { Email }
 import server/backend { Tx, User }
 import ./access
+import ./invitation_mail { Letter }
 import ./state { Invitation, max_circle_size, Membership, Name, State }
 
 pub data Sent { key email: Text, name: Text }
@@ -25,9 +26,9 @@ export query received(user: User, db: State) -> List<Received> {
   })
 }
 
-export mutation invite(user: User, edit db: State, name: Name, email: Email) {
+export mutation invite(user: User, edit db: State, edit tx: Tx, name: Name, email: Email) {
   me = access.player(db, user)
-  _ = access.hosted_circle(db, me)
+  circle = access.hosted_circle(db, me)
   address = "{email}".lower_ascii()
   if access.has_member_at(db, me, address) {
     fail calls.invalid("They're already in the circle.", field: "email")
@@ -42,6 +43,9 @@ export mutation invite(user: User, edit db: State, name: Name, email: Email) {
   }
 
   db.invitations.insert((me.circle_id, address), Invitation { name })
+  host_name = access.own_person(db, user).name
+  letter = Letter { to: address, name, host_name, circle_name: circle.name, paper: circle.paper }
+  invitation_mail.post(edit db, edit tx, letter)
 }
 
 export mutation withdraw(user: User, edit db: State, email: Text) {

@@ -4,6 +4,7 @@ import server/http
 import ./account
 import ./account_mail
 import ./circles
+import ./invitation_mail
 import ./invitations
 import ./reset
 import ./state { database }
@@ -24,6 +25,7 @@ pub fn add(edit router: backend.Router) {
   backend.add_sign_out(edit router, database)
   router.background(() => account_mail.send_codes(database))
   router.background(() => account_mail.send_links(database))
+  router.background(() => invitation_mail.send_letters())
 }
 
 // Says who sent each request.

@@ -8,7 +8,7 @@ pub State is saved_state.Stored {
 
   fn rules(before: State, after: State, edit tx: saved_state.Tx) {
     // A new table won't compile until it's listed here. Give it a rule below.
-    State { people: _, circles: _, memberships: _, invitations: _ } = after
+    State { people: _, circles: _, memberships: _, invitations: _, mail_counts: _ } = after
     me = tx.user_id
 
     kept_people =

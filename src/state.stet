@@ -2,6 +2,7 @@
 // the reply is sent. rules.stet says what no change may do, and access.stet says who may see what.
 part rules
 
+import time
 import server/members
 import server/saved_state
 import server/store
@@ -35,6 +36,9 @@ pub InvitationIndexes is store.Indexes<(Text, Text), Invitation> {
   fn add_keys(edit self, key: (Text, Text), _invitation: Invitation) { @email.add(key.1) }
 }
 
+// How many invitations someone sent on the last day that they sent any.
+pub data MailCount { day: time.Date, count: Int }
+
 pub type State {
   pub people: store.Table<Text, Person> = store.Table(),  // by account id
   pub circles: store.Table<Text, Circle> = store.Table(),
@@ -45,6 +49,7 @@ pub type State {
   // By circle and email address. One goes as soon as it's answered.
   pub invitations: store.Table<(Text, Text), Invitation, store.InMemory, InvitationIndexes> =
     store.Table(),
+  pub mail_counts: store.Table<Text, MailCount> = store.Table(),  // by account id
 }
 
 pub State is store.Tables

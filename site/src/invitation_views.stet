@@ -11,10 +11,11 @@ pub view InviteForm() {
     on.submit={
       await Server.invitations.invite(form)
       form.reset()
-      toasts.show("They're invited.", kind: :success)
+      toasts.show("Their invitation is on its way.", kind: :success)
     }
   >
     <h2>"Invite a friend"</h2>
+    <p class="muted">"We'll email them, and they'll find your invitation when they sign in."</p>
     <Field label="Their name" name="name" required autocomplete="off"/>
     <Field label="Their email" name="email" type="email" required autocomplete="off"/>
     <footer><button class="primary">"Invite"</button></footer>

@@ -1,0 +1,76 @@
+// Tells someone by email that they've been invited.
+import calls
+import error
+import json { Json }
+import smtp
+import time
+import server/backend { Tx }
+import server/jobs
+import server/mail
+import ./account_mail
+import ./mail_settings { Mailer }
+import ./state { database, MailCount, State }
+
+// Anyone can start a circle, so without this they could send mail to strangers all day.
+const max_mails_a_day = 24
+
+pub data Letter { to: Text, name: Text, host_name: Text, circle_name: Text, paper: Text }
+pub Letter is Json { is_saved = true }
+
+data Letters {}
+
+Letters is jobs.Queue {
+  name = "invitations"
+  Value = Letter
+}
+
+// The letter is saved in the same change as its invitation, and sent soon after.
+pub fn post(edit db: State, edit tx: Tx, letter: Letter) {
+  today = time.date(tx.now)
+  sent = if db.mail_counts.get(tx.user_id) is some(it) and it.day == today { it.count } else { 0 }
+  if sent >= max_mails_a_day {
+    fail calls.invalid("That's all the invitations that you can send today. Try again tomorrow.")
+  }
+
+  db.mail_counts.put(tx.user_id, MailCount { day: today, count: sent + 1 })
+  Letters {}.add(edit tx, tx.user_id, letter)
+}
+
+// Sends the letters until the server stops. `account_mail.send_links` logs what's wrong with the
+// settings.
+pub fn send_letters() {
+  (mailer, site_url) = account_mail.read_settings() catch _ { return }
+  Letters {}.run_calls(database, :one_peer, job => send(mailer, site_url, job))
+}
+
+fn send(mailer: Mailer, site_url: Href, job: jobs.Job<Letter>) {
+  address = smtp.Address.parse_international(job.value.to)
+    else fail jobs.give_up(error.other("the invitation's address can't be mailed"))
+
+  message = smtp.Mail {
+    sender: smtp.Mailbox { name: "Crossword Rivals", address: mailer.sender },
+    to: [smtp.Mailbox { name: "", address }],
+    subject: "You're invited to a crossword rivalry",
+    text: wording(job.value, site_url),
+  }
+
+  with mail.Transport = mailer.relay {
+    jobs.require_sent(mail.try_send(job.idempotency_key, message))
+  }
+}
+
+fn wording(letter: Letter, site_url: Href) -> Text {
+  """
+    Dear {letter.name},
+
+    {letter.host_name} has invited you to join {letter.circle_name}, who compare notes on the
+    crossword in {letter.paper}, whenever each of them gets around to it.
+
+    Create an account with this address ({letter.to}), or sign in if you have one,
+    and you'll find the invitation waiting:
+
+    {site_url}
+
+    If you didn't expect this email, ignore it.
+    """
+}
