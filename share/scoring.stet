@@ -1,0 +1,92 @@
+// How the puzzles that two friends have both solved add up to sets.
+import time
+import ./figures { Figures, Outcome }
+
+pub const wins_to_take_set = 5
+
+// A puzzle that both have solved, from one player's side. `arrival` is the place of its second
+// result among all of the circle's.
+pub data Game { key date: time.Date, arrival: Int, mine: Figures, theirs: Figures }
+
+pub fn Game.outcome(self) -> Outcome { figures.outcome(@mine, @theirs) }
+
+pub fn wins(games: [Game]) -> Int { games.count(game => game.outcome() is :won) }
+pub fn losses(games: [Game]) -> Int { games.count(game => game.outcome() is :lost) }
+
+// A set is the list of its games, and so is `current`, the one that's still being played.
+pub data Match { finished: List<List<Game>> = [], current: List<Game> = [] }
+
+pub fn Match.sets_won(self) -> Int { @finished.count(set => wins(set) > losses(set)) }
+pub fn Match.sets_lost(self) -> Int { @finished.count(set => wins(set) < losses(set)) }
+
+// Every game, in the order that they counted.
+pub fn Match.games(self) -> List<Game> { @finished.flat_map(set => set) + @current }
+
+pub fn in_arrival_order(games: [Game]) -> List<Game> {
+  claim is_permutation(result, games)
+  claim every i in 1..result.size { result[i - 1].arrival <= result[i].arrival }
+
+  games.sorted_by(game => game.arrival)
+}
+
+// Deals the games into sets, in the order that they're given.
+pub fn score(games: [Game]) -> Match {
+  claim result.finished == finished_sets(games) and result.current == open_set(games)
+
+  // No game is lost or counted twice, and no set ends early, runs on or has two winners.
+  claim result.games() == games
+  claim every set in result.finished { has_one_winner(set) }
+  claim wins(result.current) < 5 and losses(result.current) < 5
+
+  var finished = List<List<Game>>(), current = List<Game>()
+  for played, game in games {
+    invariant finished == finished_sets(games[..played]) and current == open_set(games[..played])
+    invariant finished.flat_map(set => set) + current == games[..played]
+    invariant every set in finished { has_one_winner(set) }
+    invariant wins(current) < 5 and losses(current) < 5
+
+    current.push(game)
+    if wins(current) == wins_to_take_set or losses(current) == wins_to_take_set {
+      finished.push(replace(edit current, []))
+    }
+  }
+
+  Match { finished, current }
+}
+
+// ## What the proofs go by
+
+spec fn has_one_winner(set: [Game]) -> Bool {
+  set.last() is some(last) and match last.outcome() {
+    :won => wins(set) == 5 and losses(set) < 5
+    :lost => losses(set) == 5 and wins(set) < 5
+    :drawn => false
+  }
+}
+
+spec fn is_over(set: [Game]) -> Bool {
+  set.count(game => game.outcome() is :won) == 5 or set.count(game => game.outcome() is :lost) == 5
+}
+
+spec fn open_set(games: [Game]) -> [Game] {
+  last = games.last() else return []
+  set = open_set(games[..games.size - 1]) + [last]
+  if is_over(set) { [] } else { set }
+}
+
+spec fn finished_sets(games: [Game]) -> [[Game]] {
+  last = games.last() else return []
+  earlier = games[..games.size - 1]
+  set = open_set(earlier) + [last]
+  if is_over(set) { finished_sets(earlier) + [set] } else { finished_sets(earlier) }
+}
+
+// The sets that were finished after the first `played` games stay as they were, whatever follows.
+pub proof fn finished_sets_never_change(games: [Game], played: Int) {
+  require 0 <= played <= games.size
+
+  spec then = finished_sets(games[..played])
+  claim then.size <= finished_sets(games).size and finished_sets(games)[..then.size] == then
+
+  if played < games.size { finished_sets_never_change(games[..games.size - 1], played) }
+}
