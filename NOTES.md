@@ -32,7 +32,8 @@ The game:
 9. Nobody gets into a circle unless they started it or its host invited them.
 
 ## Other rules that you'd notice
-- Nobody can enter a puzzle whose date hasn't begun anywhere on Earth.
+- Nobody can enter a puzzle whose date hasn't begun anywhere on Earth, or is before the first
+  crossword, in 1913.
 - Minutes are whole, from 1 to 9,999, and lookups are from 0 to 999.
 - You're in one circle at a time. A circle holds 12 people, counting open invitations.
 - Someone who joins late finds all of the circle's earlier puzzles waiting for them.

@@ -25,6 +25,10 @@ h2 { font-size: 1.5rem }
 .brand img { display: inline-block; width: 1.75rem; margin-inline-end: .25rem; vertical-align: middle }
 .account-link { --gap: .5rem; flex-wrap: nowrap; color: inherit; text-decoration: none }
 
+.verdict { font: 700 1.1rem var(--font-heading) }
+.verdict.won { color: var(--yours) }
+.verdict.lost { color: var(--theirs) }
+
 /* Signing in */
 .sign-in { width: 100%; max-width: 24rem; margin-inline: auto }
 .signed-out { visibility: hidden }

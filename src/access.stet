@@ -1,7 +1,10 @@
 // Who may see and do what. Queries and mutations get their rows from these functions, and don't
 // test the caller themselves.
 import calls
+import time { Date }
 import server/backend { User }
+import server/private_rows
+import ../share/figures { Figures }
 import ./state { Circle, Invitation, Person, State }
 
 // A caller who is in a circle. Only this module can make one, so nothing can skip the check, or
@@ -83,4 +86,21 @@ pub fn own_invitation(db: State, user: User, circle_id: Str) -> (Text, Text) {
   key: (Text, Text) = (circle_id, own_person(db, user).email)
   if not db.invitations.has(key) { fail calls.not_found("That invitation is no longer open.") }
   key
+}
+
+// ## Puzzles
+
+// The whole circle may know who has solved what.
+pub fn has_solved(db: State, me: Player, player_id: Str, date: Date) -> Bool {
+  db.solves.has((me.circle_id, player_id, date))
+}
+
+// This is the only way to anyone's figures, as a claim in main.stet proves.
+pub fn figures(db: State, me: Player, player_id: Str, date: Date) -> Figures? {
+  // Nobody sees figures for a puzzle until their own are in.
+  claim if result is not none { db.solves.row((me.circle_id, me.id, date)) is not none }
+
+  if not has_solved(db, me, me.id, date) { return none }
+  solve = try db.solves.get((me.circle_id, player_id, date))
+  solve.figures.read(private_rows.read_as(me.circle_id))
 }

@@ -1,9 +1,12 @@
 import server/access_test { Customer }
 import server/scenarios
+import server/two_worlds
+import ../share/figures { Figures }
 import ./account { joined }
-import ./circles { Details }
+import ./circles { Details, hosting }
 import ./invitations { address_of, brought_in }
 import ./main { play }
+import ./puzzles { february, solve }
 
 // This fails if someone in one circle can see or change anything in another. It finds each export
 // by itself.
@@ -14,6 +17,30 @@ test "each route keeps circles apart" with scenarios {
   ])
 }
 
+// Entering her own figures is how Ann is meant to find out.
+const entering = "POST /_calls/puzzles/enter"
+
+// This plays a scene twice, changing only Bo's figures, and fails if any reply to Ann differs. She
+// is the host, and has solved other puzzles. Cy has solved this one, so it counts between those
+// two.
+test "nothing that Ann is sent depends on figures for a puzzle that she hasn't solved"
+    with scenarios {
+  set_time_limit(5m)
+  two_worlds.run(play, except: [entering], worlds => {
+    ann = hosting("Ann")
+    (bo, cy) = (brought_in(ann, "Bo"), brought_in(ann, "Cy"))
+    for player in [copy ann, copy bo, copy cy] { solve(player, february(1), 20) }
+    solve(cy, february(2), 20, lookups: 1)
+    _ = worlds.secretly_either(
+      owner: bo,
+      outsiders: [ann],
+      () => bo.post_call(Server.puzzles.enter(february(2), Figures { minutes: 9, lookups: 0 })),
+      () => bo.post_call(Server.puzzles.enter(february(2), Figures { minutes: 70, lookups: 4 })),
+    )
+    _ = ann.send(Server.puzzles.on(february(2)))
+  })
+}
+
 // This is called for each of two circles, on one server. Every text has `name` in it, which is how
 // a leak is recognized.
 fn set_up_circle(name: Str) -> Customer {
@@ -21,6 +48,9 @@ fn set_up_circle(name: Str) -> Customer {
   expect signed_out.post("/_calls/sign_out", "").status() == 204
   host.send(Server.circles.start(Details { name: "{name} circle", paper: "{name} paper" }))
   friend = brought_in(host, "pal-{name}")
+  solve(host, february(1), 20)
+  solve(friend, february(1), 30)
+  solve(friend, february(2), 30)
   invitee = joined("new-{name}")
   host.send(Server.invitations.invite("new-{name}", address_of("new-{name}")))
   neighbor = joined("next-{name}")

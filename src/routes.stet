@@ -6,6 +6,7 @@ import ./account_mail
 import ./circles
 import ./invitation_mail
 import ./invitations
+import ./puzzles
 import ./reset
 import ./state { database }
 
@@ -21,6 +22,7 @@ pub fn add(edit router: backend.Router) {
   account.add_routes(edit router)
   circles.add_routes(edit router)
   invitations.add_routes(edit router)
+  puzzles.add_routes(edit router)
   reset.add_routes(edit router)
   backend.add_sign_out(edit router, database)
   router.background(() => account_mail.send_codes(database))

@@ -8,7 +8,7 @@ pub State is saved_state.Stored {
 
   fn rules(before: State, after: State, edit tx: saved_state.Tx) {
     // A new table won't compile until it's listed here. Give it a rule below.
-    State { people: _, circles: _, memberships: _, invitations: _, mail_counts: _ } = after
+    State { people: _, circles: _, memberships: _, invitations: _, mail_counts: _, solves } = after
     me = tx.user_id
 
     kept_people =
@@ -26,6 +26,18 @@ pub State is saved_state.Stored {
     kept_joining =
       tx.keeps_rule("nobody gets into a circle uninvited", only_invited_join(before, after, me))
     proved require kept_joining
+
+    are_fixed = solves.all_old_rows(before.solves, _ => false)
+    kept_figures = tx.keeps_rule("figures that are in never change", are_fixed)
+    proved require kept_figures
+
+    kept_own_figures =
+      tx.keeps_rule("you only enter your own figures", only_own_figures(before, after, me))
+    proved require kept_own_figures
+
+    kept_order =
+      tx.keeps_rule("a new result counts after all earlier ones", arrives_last(before, after))
+    proved require kept_order
   }
 }
 
@@ -58,5 +70,19 @@ fn only_invited_join(before: State, after: State, me: Str) -> Bool {
     is_invited =
       before.people.get(id) is some(person) and before.invitations.has((circle_id, person.email))
     id == me and (is_founder or is_invited)
+  })
+}
+
+fn only_own_figures(before: State, after: State, me: Str) -> Bool {
+  after.solves.all_changes(before.solves, ((circle_id, player_id, _), _, _) => {
+    player_id == me and before.memberships.get(me)?.circle_id == circle_id
+  })
+}
+
+// A change adds at most one result to a circle, and gives it the next number.
+fn arrives_last(before: State, after: State) -> Bool {
+  after.solves.all_changes(before.solves, ((circle_id, _, _), _, solve) => {
+    next = before.solves.count_under(circle_id) + 1
+    solve?.arrival == next and after.solves.count_under(circle_id) == next
   })
 }

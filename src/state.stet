@@ -2,10 +2,12 @@
 // the reply is sent. rules.stet says what no change may do, and access.stet says who may see what.
 part rules
 
-import time
+import time { Date }
 import server/members
+import server/private_rows { Private }
 import server/saved_state
 import server/store
+import ../share/figures { Figures }
 
 pub const max_circle_size = 12
 
@@ -37,7 +39,12 @@ pub InvitationIndexes is store.Indexes<(Text, Text), Invitation> {
 }
 
 // How many invitations someone sent on the last day that they sent any.
-pub data MailCount { day: time.Date, count: Int }
+pub data MailCount { day: Date, count: Int }
+
+// Someone's result for a puzzle. The whole circle may know that it's in, but the figures are
+// private, and only `access.figures` can open them. `arrival` numbers a circle's results from 1, so
+// that their order doesn't depend on a clock.
+pub data Solve { arrival: Int, figures: Private<Figures> }
 
 pub type State {
   pub people: store.Table<Text, Person> = store.Table(),  // by account id
@@ -50,6 +57,9 @@ pub type State {
   pub invitations: store.Table<(Text, Text), Invitation, store.InMemory, InvitationIndexes> =
     store.Table(),
   pub mail_counts: store.Table<Text, MailCount> = store.Table(),  // by account id
+
+  // By circle, player and the puzzle's date.
+  pub solves: store.Table<(Text, Text, Date), Solve> = store.Table(),
 }
 
 pub State is store.Tables

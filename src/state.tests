@@ -2,12 +2,14 @@
 // would notice if one were weakened.
 
 // Ann hosts the circle "ink", and Bo is in it. Cy has been invited, and Di hasn't.
+// Ann has solved Monday's puzzle.
 fn sample_state() -> State {
   var sample = State {}
   for id in ["ann", "bo", "cy", "di"] { sample.people.put(id, person(id)) }
   sample.circles.put("ink", hosted_by("ann"))
   for id in ["ann", "bo"] { seat(edit sample, id, "ink") }
   invite(edit sample, "cy")
+  put_solve(edit sample, "ann", monday, 1)
   sample
 }
 
@@ -20,6 +22,16 @@ fn seat(edit db: State, id: Str, circle_id: Str) {
 
 fn invite(edit db: State, id: Str) {
   db.invitations.put(("ink", person(id).email), Invitation { name: "Someone" })
+}
+
+const monday = Date { year: 2027, month: 3, day: 1 }
+const tuesday = Date { year: 2027, month: 3, day: 2 }
+
+fn put_solve(edit db: State, id: Str, date: Date, arrival: Int, minutes: Int = 20) {
+  db.solves.put(("ink", id, date), Solve {
+    arrival,
+    figures: Private("ink", Figures { minutes, lookups: 0 }),
+  })
 }
 
 fn is_allowed(user_id: Str, make_edit: fn(edit State)) -> Bool {
@@ -60,4 +72,22 @@ test "nobody gets into a circle uninvited" {
   })
 
   expect not is_allowed(each("ann", "di"), db => seat(edit db, "di", "ink"))
+}
+
+test "figures that are in never change" {
+  expect not is_allowed("ann", db => put_solve(edit db, "ann", monday, each(1, 2), minutes: 5))
+  expect not is_allowed("ann", db => db.solves.remove(("ink", "ann", monday)))
+}
+
+test "you only enter your own figures" {
+  expect is_allowed("bo", db => put_solve(edit db, "bo", monday, 2))
+  expect not is_allowed("ann", db => put_solve(edit db, "bo", monday, 2))
+  expect not is_allowed("cy", db => put_solve(edit db, "cy", monday, 2))
+}
+
+test "a new result counts after all earlier ones" {
+  expect not is_allowed("bo", db => put_solve(edit db, "bo", monday, each(0, 1, 3)))
+  expect not is_allowed("bo", db => {
+    for date in [monday, tuesday] { put_solve(edit db, "bo", date, 2) }
+  })
 }

@@ -2,7 +2,9 @@
 import ../../src/account
 import ../../src/circles
 import ../../src/invitations
-import ./layout { Shell }
+import ./dates
+import ./entry_form { EntryForm }
+import ./layout { Field, Shell }
 import ./newcomer { Newcomer }
 
 view Home() at "/" in Shell {
@@ -12,6 +14,17 @@ view Home() at "/" in Shell {
 
   if @circle is some(circle) {
     <header class="masthead"><h1>{circle.details.name}</h1><p>{circle.details.paper}</p></header>
+    <EntryForm>
+      <h2>"Finished a puzzle?"</h2>
+      <Field
+        label="The puzzle's date"
+        name="date"
+        type="date"
+        value={dates.today}
+        max={dates.today}
+        required
+      />
+    </EntryForm>
   } else {
     <Newcomer profile={@profile} received={@received}/>
   }

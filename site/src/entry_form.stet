@@ -1,0 +1,55 @@
+// The form for a puzzle's figures.
+import router
+import time { Date }
+import widgets/dialog
+import ../../share/figures { Figures }
+import ../../src/puzzles
+import ./dates
+import ./layout { Field }
+import ./wording
+
+// `children` has the form's heading, and its field named "date".
+pub view EntryForm(children: view()) {
+  <form
+    class="card entry"
+    on.submit={
+      if await enter_if_confirmed(form) is some(date) {
+        form.reset()
+        router.push("/puzzles/{date}")
+      }
+    }
+  >
+    children()
+    <div class="figures">
+      <Field
+        label="Minutes it took"
+        name="minutes"
+        inputmode="numeric"
+        required
+        autocomplete="off"
+      />
+      <Field
+        label="Words looked up"
+        name="lookups"
+        inputmode="numeric"
+        required
+        autocomplete="off"
+      />
+    </div>
+    <button class="primary">"Enter my figures"</button>
+  </form>
+}
+
+// Figures can never be changed, so they're read back first. Returns the date if they were saved.
+fn enter_if_confirmed(date: Date, figures: Figures) -> Date? {
+  is_confirmed = await dialog.confirm(
+    "Are these right?",
+    detail: "{dates.full(date)}: {wording.summary(figures)}. Once they're in, they can't be changed.",
+    accept: "Yes, put them in",
+    decline: "Go back",
+  )
+
+  if not is_confirmed { return none }
+  await Server.puzzles.enter(date, figures)
+  date
+}

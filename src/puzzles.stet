@@ -1,0 +1,51 @@
+// Entering one's figures for a puzzle, and seeing how the others did on it.
+import calls
+import time { Date }
+import server/backend { Now, User }
+import server/private_rows { Private }
+import ../share/figures { Figures }
+import ./access { Friend, Player }
+import ./state { Solve, State }
+
+// What a player may know of a friend's go at a puzzle.
+pub type Attempt = not_yet | sealed | shown(Figures)
+
+pub data FriendsAttempt { friend: Friend, attempt: Attempt }
+pub data Puzzle { mine: Figures?, friends: List<FriendsAttempt> }
+
+export query on(user: User, db: State, date: Date) -> Puzzle {
+  me = access.player(db, user)
+  Puzzle {
+    mine: access.figures(db, me, me.id, date),
+    friends: access.friends(db, me)
+      .map(friend => FriendsAttempt { friend, attempt: attempt(db, me, friend, date) }),
+  }
+}
+
+fn attempt(db: State, me: Player, friend: Friend, date: Date) -> Attempt {
+  if access.figures(db, me, friend.id, date) is some(figures) { return :shown(figures) }
+  if access.has_solved(db, me, friend.id, date) { :sealed } else { :not_yet }
+}
+
+export mutation enter(user: User, edit db: State, now: Now, date: Date, figures: Figures) {
+  me = access.player(db, user)
+  if date > time.date(now + furthest_ahead_of_utc) {
+    fail calls.invalid("That puzzle hasn't been printed yet.", field: "date")
+  }
+
+  if date < first_crossword {
+    fail calls.invalid("That's before crosswords were invented. Check the year.", field: "date")
+  }
+
+  if access.has_solved(db, me, me.id, date) {
+    fail calls.invalid("Your figures for that puzzle are already in, and can't be changed.")
+  }
+
+  arrival = db.solves.count_under(me.circle_id) + 1
+  solve = Solve { arrival, figures: Private(me.circle_id, figures) }
+  db.solves.insert((me.circle_id, me.id, date), solve)
+}
+
+// Friends may live anywhere.
+const furthest_ahead_of_utc = 14h
+const first_crossword = Date { year: 1913, month: 12, day: 21 }

@@ -1,0 +1,154 @@
+import tasks
+import test_tabs { BrowserTab, css }
+import server/scenarios { TestClient, anonymous, becomes_true, kill, start, wait }
+import ./account { joined }
+import ./circles { hosting }
+import ./invitations { brought_in }
+import ./main { play }
+
+// A scene starts on Monday, March 1, 2027, so these are all in its past.
+pub fn february(day: Int) -> Date { Date.of(2027, 2, day) else panic("there's no such day") }
+pub fn march(day: Int) -> Date { Date.of(2027, 3, day) else panic("there's no such day") }
+
+pub fn solve(player: TestClient, date: Date, minutes: Int, lookups: Int = 0) {
+  player.send(Server.puzzles.enter(date, Figures { minutes, lookups }))
+}
+
+pub fn fill_in(tab: BrowserTab, minutes: Str, lookups: Str) {
+  tab.type("Minutes it took", minutes)
+  tab.type("Words looked up", lookups)
+  tab.click("Enter my figures")
+}
+
+fn my_figures(player: TestClient, date: Date) -> Figures? {
+  player.send(Server.puzzles.on(date)).mine
+}
+
+test "friends' figures are sealed until yours are in" with scenarios, test_tabs {
+  play(() => {
+    ann = hosting("Ann")
+    solve(brought_in(ann, "Bo"), february(9), 17, lookups: 3)
+    solve(brought_in(ann, "Cy"), february(9), 38, lookups: 1)
+    solve(brought_in(ann, "Di"), february(9), 41, lookups: 1)
+    ed = brought_in(ann, "Ed")
+
+    tab = ann.open_tab("/puzzles/2027-02-09")
+    expect tab.count(css(".sealed")) == 3 and not tab.screen().contains("38")
+    fill_in(tab, "41", "1")
+    expect tab.has_text(css("dialog"), "Tuesday, February 9, 2027: 1 lookup, 41 minutes.")
+    tab.click("Yes, put them in")
+    expect tab.texts(css(".own-figures dd")) == ["41", "1"]
+      and not tab.is_visible("Enter my figures")
+    expect tab.texts(css(".attempts small")) == [
+      "3 lookups, 17 minutes",
+      "1 lookup, 38 minutes",
+      "1 lookup, 41 minutes",
+      "Hasn't solved it yet",
+    ]
+    expect tab.texts(css(".verdict"))
+      == ["You won by 2 lookups", "You lost by 3 minutes", "A draw to the minute"]
+
+    solve(ed, february(9), 90)
+    expect becomes_true(5s, () => tab.is_visible("You lost by 1 lookup"))
+  })
+}
+
+test "a slip can be mended until it's confirmed" with scenarios, test_tabs {
+  play(() => {
+    ann = hosting("Ann")
+    tab = ann.open_tab("/")
+    fill_in(tab, "0", "0")
+    expect tab.is_visible("Enter your time in whole minutes, from 1 to 9,999.")
+    fill_in(tab, "255", "0")
+    tab.click("Go back")
+    expect tab.value("Minutes it took") == "255" and my_figures(ann, march(1)) is none
+
+    fill_in(tab, "25", "0")
+    tab.click("Yes, put them in")
+    expect tab.address() == "/puzzles/2027-03-01"
+    expect my_figures(ann, march(1)) == Figures { minutes: 25, lookups: 0 }
+  })
+}
+
+test "a screen that's out of date can't replace figures" with scenarios, test_tabs {
+  play(() => {
+    ann = hosting("Ann")
+    tab = ann.open_tab("/")
+    tab.type("The puzzle's date", "2027-02-09")
+    fill_in(tab, "5", "0")
+    solve(ann, february(9), 50)
+    tab.click("Yes, put them in")
+    expect tab.is_visible("Your figures for that puzzle are already in, and can't be changed.")
+    expect my_figures(ann, february(9))?.minutes == 50
+  })
+}
+
+test "of two sets of figures that are sent at once, one is kept" with scenarios {
+  play(() => {
+    ann = hosting("Ann")
+    simulate(only: [], () => {
+      replies = tasks.map_index(2, i => {
+        ann.post_call(Server.puzzles.enter(march(1), Figures { minutes: 10 + i, lookups: 0 }))
+      })
+
+      expect replies.count(reply => reply.status() < 300) == 1
+      expect my_figures(ann, march(1))?.minutes == if replies[0].status() < 300 { 10 } else { 11 }
+    })
+  })
+}
+
+test "figures go in with no complaint, whatever the network does" with scenarios, test_tabs {
+  play(() => {
+    tab = hosting("Ann").open_tab("/")
+    fill_in(tab, "25", "2")
+    tab.set_network(each(:lost_request(1), :lost_reply(1), :repeat(5s)))
+    tab.click("Yes, put them in")
+    wait(45s)
+    expect tab.texts(css(".own-figures dd")) == ["25", "2"] and not tab.screen().contains("already")
+  })
+}
+
+test "figures are still fixed after the server is killed" with scenarios {
+  play(() => {
+    ann = hosting("Ann")
+    solve(ann, march(1), 25)
+    kill()
+    start([])
+    expect solve(ann, march(1), 5) fails e and e.message.contains("already in")
+    expect my_figures(ann, march(1))?.minutes == 25
+  })
+}
+
+test "a puzzle can be entered once its date has begun somewhere" with scenarios {
+  play(() => {
+    ann = hosting("Ann")
+    expect solve(ann, march(2), 25) fails e and e.message == "That puzzle hasn't been printed yet."
+    expect solve(ann, Date { year: 27, month: 3, day: 1 }, 25) fails e
+      and e.message.contains("Check the year")
+    wait(1h)  // It's now just after midnight in Kiritimati.
+    solve(ann, march(2), 25)
+  })
+}
+
+test "a page that's left open overnight offers the new day's puzzle" with scenarios, test_tabs {
+  play(() => {
+    tab = hosting("Ann").open_tab("/")
+    expect tab.value("The puzzle's date") == "2027-03-01"
+    tab.hide()
+    wait(16h)
+    tab.show()
+    expect tab.value("The puzzle's date") == "2027-03-02"
+  })
+}
+
+test "nobody outside a circle can enter or see a puzzle" with scenarios {
+  play(() => {
+    solve(hosting("Ann"), march(1), 25)
+    (stranger, other_host) = (joined("Mal"), hosting("Max"))
+    expect my_figures(anonymous(), march(1)) fails e and e.kind is :signed_out
+    expect my_figures(stranger, march(1)) fails e and e.kind is :forbidden
+    expect solve(stranger, march(1), 5) fails e and e.kind is :forbidden
+    solve(other_host, march(1), 5)
+    expect other_host.send(Server.puzzles.on(march(1))).friends.is_empty()
+  })
+}
