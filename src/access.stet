@@ -5,6 +5,7 @@ import time { Date }
 import server/backend { User }
 import server/private_rows
 import ../share/figures { Figures }
+import ../share/scoring { Game }
 import ./state { Circle, Invitation, Person, State }
 
 // A caller who is in a circle. Only this module can make one, so nothing can skip the check, or
@@ -55,6 +56,11 @@ pub fn friends(db: State, me: Player) -> List<Friend> {
     .sorted_by(it => it.name.lower_ascii())
 }
 
+pub fn friend(db: State, me: Player, id: Str) -> Friend {
+  friends(db, me).first_where(it => it.id == id)
+    else fail calls.not_found("They aren't in your circle.")
+}
+
 fn friend_with(db: State, id: Str) -> Friend { Friend { id, name: person(db, id).name } }
 
 pub fn has_member_at(db: State, me: Player, email: Str) -> Bool {
@@ -95,6 +101,11 @@ pub fn has_solved(db: State, me: Player, player_id: Str, date: Date) -> Bool {
   db.solves.has((me.circle_id, player_id, date))
 }
 
+// Oldest first.
+pub fn solved_dates(db: State, me: Player, player_id: Str) -> List<Date> {
+  db.solves.all().under((me.circle_id, player_id)).map(row => row.key().2)
+}
+
 // This is the only way to anyone's figures, as a claim in main.stet proves.
 pub fn figures(db: State, me: Player, player_id: Str, date: Date) -> Figures? {
   // Nobody sees figures for a puzzle until their own are in.
@@ -103,4 +114,24 @@ pub fn figures(db: State, me: Player, player_id: Str, date: Date) -> Figures? {
   if not has_solved(db, me, me.id, date) { return none }
   solve = try db.solves.get((me.circle_id, player_id, date))
   solve.figures.read(private_rows.read_as(me.circle_id))
+}
+
+// Returns the game that a puzzle makes between the player and a friend.
+pub fn game(db: State, me: Player, friend_id: Str, date: Date) -> Game? {
+  // It takes both of their results, and counts from when the second arrived.
+  claim if result is some(made) {
+    db.solves.row((me.circle_id, me.id, date)) is some(my_solve)
+      and db.solves.row((me.circle_id, friend_id, date)) is some(their_solve)
+      and made.date == date
+      and made.arrival == max(my_solve.arrival, their_solve.arrival)
+  }
+
+  my_arrival = try db.solves.get((me.circle_id, me.id, date))?.arrival
+  their_arrival = try db.solves.get((me.circle_id, friend_id, date))?.arrival
+  Game {
+    date,
+    arrival: max(my_arrival, their_arrival),
+    mine: try figures(db, me, me.id, date),
+    theirs: try figures(db, me, friend_id, date),
+  }
 }

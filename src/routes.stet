@@ -6,6 +6,7 @@ import ./account_mail
 import ./circles
 import ./invitation_mail
 import ./invitations
+import ./matches
 import ./puzzles
 import ./reset
 import ./state { database }
@@ -22,6 +23,7 @@ pub fn add(edit router: backend.Router) {
   account.add_routes(edit router)
   circles.add_routes(edit router)
   invitations.add_routes(edit router)
+  matches.add_routes(edit router)
   puzzles.add_routes(edit router)
   reset.add_routes(edit router)
   backend.add_sign_out(edit router, database)

@@ -5,6 +5,7 @@ import ./layout { Layout, LobbyFrame }
 import ./account_screen
 import ./circle_screen
 import ./home_screen
+import ./match_screen
 import ./puzzle_screen
 import ./reset_screens
 import ./welcome { Welcome }

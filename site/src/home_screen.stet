@@ -2,30 +2,66 @@
 import ../../src/account
 import ../../src/circles
 import ../../src/invitations
+import ../../src/matches { Standing }
 import ./dates
 import ./entry_form { EntryForm }
 import ./layout { Field, Shell }
 import ./newcomer { Newcomer }
+import ./scoreboard { Scoreboard, state_of_play }
 
 view Home() at "/" in Shell {
   live profile = await Server.account.profile()
   live circle = await Server.circles.mine()
   live received = await Server.invitations.received()
+  live standings = await Server.matches.standings()
 
   if @circle is some(circle) {
-    <header class="masthead"><h1>{circle.details.name}</h1><p>{circle.details.paper}</p></header>
-    <EntryForm>
-      <h2>"Finished a puzzle?"</h2>
-      <Field
-        label="The puzzle's date"
-        name="date"
-        type="date"
-        value={dates.today}
-        max={dates.today}
-        required
-      />
-    </EntryForm>
+    <header class="masthead">
+      <h1>{circle.details.name}</h1>
+      <p><span>{circle.details.paper}</span> <span>{dates.full(dates.today)}</span></p>
+    </header>
+    <div class="columns">
+      <div class="stack"><TodaysForm/></div>
+      <div class="stack wide"><Matches standings={@standings} is_host={circle.is_host}/></div>
+    </div>
   } else {
     <Newcomer profile={@profile} received={@received}/>
   }
+}
+
+view TodaysForm() {
+  <EntryForm>
+    <h2>"Finished a puzzle?"</h2>
+    <Field
+      label="The puzzle's date"
+      name="date"
+      type="date"
+      value={dates.today}
+      max={dates.today}
+      required
+    />
+  </EntryForm>
+}
+
+view Matches(standings: [Standing], is_host: Bool) {
+  <section>
+    <h2>"Your matches"</h2>
+    if standings.is_empty() and is_host {
+      <div class="empty">
+        <p>
+          "It takes two. Any puzzles that you enter meanwhile will be waiting for your friends."
+        </p>
+        <a class="button" href="/circle">"Invite a friend"</a>
+      </div>
+    }
+    <ul class="matches">
+      for standing in standings key standing.friend.id {
+        <li class="card">
+          <Scoreboard standing={standing}/>
+          <p>{state_of_play(standing)}</p>
+          <a href="/matches/{standing.friend.id}">"Your match with {standing.friend.name}"</a>
+        </li>
+      }
+    </ul>
+  </section>
 }
