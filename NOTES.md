@@ -39,3 +39,5 @@ The game:
 - Someone who joins late finds all of the circle's earlier puzzles waiting for them.
 - An invitation is for one email address, and stays open until it's answered or withdrawn. A host
   can send 24 a day.
+- You can set a waiting puzzle aside, and put it back. It stays sealed, it still counts if you enter
+  it, and your friends aren't told.

@@ -106,6 +106,10 @@ pub fn solved_dates(db: State, me: Player, player_id: Str) -> List<Date> {
   db.solves.all().under((me.circle_id, player_id)).map(row => row.key().2)
 }
 
+pub fn is_set_aside(db: State, me: Player, date: Date) -> Bool {
+  db.set_aside.has((me.circle_id, me.id, date))
+}
+
 // This is the only way to anyone's figures, as a claim in main.stet proves.
 pub fn figures(db: State, me: Player, player_id: Str, date: Date) -> Figures? {
   // Nobody sees figures for a puzzle until their own are in.

@@ -7,6 +7,7 @@ import ./circles { Details, hosting }
 import ./invitations { address_of, brought_in }
 import ./main { play }
 import ./puzzles { february, solve }
+import ./waiting
 
 // This fails if someone in one circle can see or change anything in another. It finds each export
 // by itself.
@@ -51,6 +52,7 @@ fn set_up_circle(name: Str) -> Customer {
   solve(host, february(1), 20)
   solve(friend, february(1), 30)
   solve(friend, february(2), 30)
+  host.send(Server.waiting.set_aside(february(2)))
   invitee = joined("new-{name}")
   host.send(Server.invitations.invite("new-{name}", address_of("new-{name}")))
   neighbor = joined("next-{name}")

@@ -4,11 +4,12 @@ import server/backend { User }
 import ../share/scoring { Game, Match }
 import ./access { Friend, Player }
 import ./state { State }
+import ./waiting { Unanswered }
 
 // `wins` and `losses` are those of the set that's being played.
 pub data Standing { friend: Friend, sets_won: Int, sets_lost: Int, wins: Int, losses: Int }
 
-pub data Rivalry { standing: Standing, played: Match }
+pub data Rivalry { standing: Standing, played: Match, unanswered: Unanswered }
 
 export query standings(user: User, db: State) -> List<Standing> {
   me = access.find_player(db, user) else return []
@@ -19,7 +20,11 @@ export query one(user: User, db: State, friend_id: Text) -> Rivalry {
   me = access.player(db, user)
   friend = access.friend(db, me, friend_id)
   played = against(db, me, friend)
-  Rivalry { standing: Standing(friend, played), played }
+  Rivalry {
+    standing: Standing(friend, played),
+    played,
+    unanswered: waiting.between(db, me, friend),
+  }
 }
 
 pub fn against(db: State, me: Player, friend: Friend) -> Match {

@@ -8,7 +8,16 @@ pub State is saved_state.Stored {
 
   fn rules(before: State, after: State, edit tx: saved_state.Tx) {
     // A new table won't compile until it's listed here. Give it a rule below.
-    State { people: _, circles: _, memberships: _, invitations: _, mail_counts: _, solves } = after
+    State {
+      people: _,
+      circles: _,
+      memberships: _,
+      invitations: _,
+      mail_counts: _,
+      solves,
+      set_aside,
+    } = after
+
     me = tx.user_id
 
     kept_people =
@@ -38,6 +47,11 @@ pub State is saved_state.Stored {
     kept_order =
       tx.keeps_rule("a new result counts after all earlier ones", arrives_last(before, after))
     proved require kept_order
+
+    is_own_list =
+      set_aside.all_changes(before.set_aside, ((_, player_id, _), _, _) => player_id == me)
+    kept_lists = tx.keeps_rule("you only tidy your own waiting list", is_own_list)
+    proved require kept_lists
   }
 }
 

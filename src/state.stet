@@ -60,6 +60,9 @@ pub type State {
 
   // By circle, player and the puzzle's date.
   pub solves: store.Table<(Text, Text, Date), Solve> = store.Table(),
+
+  // When a player took a puzzle off their waiting list, by the same key.
+  pub set_aside: store.Table<(Text, Text, Date), Moment> = store.Table(),
 }
 
 pub State is store.Tables

@@ -91,3 +91,8 @@ test "a new result counts after all earlier ones" {
     for date in [monday, tuesday] { put_solve(edit db, "bo", date, 2) }
   })
 }
+
+test "you only tidy your own waiting list" {
+  expect is_allowed("bo", db => db.set_aside.put(("ink", "bo", monday), Moment.epoch()))
+  expect not is_allowed("ann", db => db.set_aside.put(("ink", "bo", monday), Moment.epoch()))
+}

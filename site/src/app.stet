@@ -8,6 +8,7 @@ import ./home_screen
 import ./match_screen
 import ./puzzle_screen
 import ./reset_screens
+import ./waiting_views
 import ./welcome { Welcome }
 
 const config = site.Config {}

@@ -3,17 +3,20 @@ import ../../src/account
 import ../../src/circles
 import ../../src/invitations
 import ../../src/matches { Standing }
+import ../../src/waiting
 import ./dates
 import ./entry_form { EntryForm }
 import ./layout { Field, Shell }
 import ./newcomer { Newcomer }
 import ./scoreboard { Scoreboard, state_of_play }
+import ./waiting_views { WaitingPreview }
 
 view Home() at "/" in Shell {
   live profile = await Server.account.profile()
   live circle = await Server.circles.mine()
   live received = await Server.invitations.received()
   live standings = await Server.matches.standings()
+  live piles = await Server.waiting.piles(5)
 
   if @circle is some(circle) {
     <header class="masthead">
@@ -21,7 +24,10 @@ view Home() at "/" in Shell {
       <p><span>{circle.details.paper}</span> <span>{dates.full(dates.today)}</span></p>
     </header>
     <div class="columns">
-      <div class="stack"><TodaysForm/></div>
+      <div class="stack">
+        <TodaysForm/>
+        if not @standings.is_empty() { <WaitingPreview piles={@piles}/> }
+      </div>
       <div class="stack wide"><Matches standings={@standings} is_host={circle.is_host}/></div>
     </div>
   } else {

@@ -6,6 +6,7 @@ import ./dates
 import ./games_table { GamesTable }
 import ./layout { Shell }
 import ./scoreboard { Scoreboard, state_of_play }
+import ./waiting_views { UnansweredPuzzles }
 import ./wording
 
 view MatchScreen(friend_id: Text) at "/matches/{friend_id}" in Shell {
@@ -21,6 +22,7 @@ view MatchScreen(friend_id: Text) at "/matches/{friend_id}" in Shell {
       <div class="card big-score"><Scoreboard standing={@rivalry.standing}/></div>
       <Sets played={@rivalry.played} name={@name}/>
     </div>
+    <div class="stack"><UnansweredPuzzles unanswered={@rivalry.unanswered} name={@name}/></div>
   </div>
   <section>
     <h2>"Every puzzle that has counted"</h2>

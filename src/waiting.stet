@@ -1,0 +1,66 @@
+// The puzzles that only one of two friends has solved so far.
+import calls
+import time { Date }
+import server/backend { Now, User }
+import ./access { Friend, Player }
+import ./state { State }
+
+// `left_by` has the names of the friends who have solved it.
+pub data WaitingPuzzle { key date: Date, left_by: List<Text> }
+
+// The newest of some puzzles, and how many there are in all.
+pub data Pile { newest: List<WaitingPuzzle> = [], total: Int = 0 }
+
+// A player sets a puzzle aside when they don't mean to solve it, as when that paper has gone.
+pub data Piles { waiting: Pile = Pile {}, set_aside: Pile = Pile {} }
+
+// Each list has the newest first.
+pub data Unanswered { for_me: List<Date>, for_them: List<Date> }
+
+export query piles(user: User, db: State, limit: Size) -> Piles {
+  me = access.find_player(db, user) else return Piles {}
+  var left_by = Map<Date, List<Text>>()
+  for friend in access.friends(db, me) {
+    for date in solved_only_by(db, me, friend.id, not_by: me.id) {
+      left_by.get_or_insert(date, []).push(friend.name)
+    }
+  }
+
+  var found = Piles {}
+  for date in reverse left_by.keys().sorted() {
+    edit pile = if access.is_set_aside(db, me, date) { found.set_aside } else { found.waiting }
+    pile.total += 1
+    if pile.total <= limit {
+      pile.newest.push(WaitingPuzzle { date, left_by: left_by[date] })
+    }
+  }
+
+  found
+}
+
+// A friend isn't told what's been set aside, so those puzzles are still among `for_them`.
+pub fn between(db: State, me: Player, friend: Friend) -> Unanswered {
+  for_me = solved_only_by(db, me, friend.id, not_by: me.id)
+  Unanswered {
+    for_me: for_me.filter(date => not access.is_set_aside(db, me, date)).reversed(),
+    for_them: solved_only_by(db, me, me.id, not_by: friend.id).reversed(),
+  }
+}
+
+fn solved_only_by(db: State, me: Player, solver_id: Str, not_by: Str) -> List<Date> {
+  access.solved_dates(db, me, solver_id).filter(date => not access.has_solved(db, me, not_by, date))
+}
+
+export mutation set_aside(user: User, edit db: State, now: Now, date: Date) {
+  me = access.player(db, user)
+  is_waiting = access.friends(db, me).any(friend => access.has_solved(db, me, friend.id, date))
+    and not access.has_solved(db, me, me.id, date)
+
+  if not is_waiting { fail calls.invalid("That puzzle isn't waiting for you.") }
+  db.set_aside.put((me.circle_id, me.id, date), now)
+}
+
+export mutation put_back(user: User, edit db: State, date: Date) {
+  me = access.player(db, user)
+  db.set_aside.remove((me.circle_id, me.id, date))
+}
