@@ -41,3 +41,5 @@ The game:
   can send 24 a day.
 - You can set a waiting puzzle aside, and put it back. It stays sealed, it still counts if you enter
   it, and your friends aren't told.
+- Once you've entered a puzzle, you can leave notes on it, of up to 1,000 characters, and erase your
+  own.

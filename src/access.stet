@@ -6,7 +6,7 @@ import server/backend { User }
 import server/private_rows
 import ../share/figures { Figures }
 import ../share/scoring { Game }
-import ./state { Circle, Invitation, Person, State }
+import ./state { Circle, Invitation, Person, Remark, State }
 
 // A caller who is in a circle. Only this module can make one, so nothing can skip the check, or
 // ask as someone else.
@@ -137,5 +137,45 @@ pub fn game(db: State, me: Player, friend_id: Str, date: Date) -> Game? {
     arrival: max(my_arrival, their_arrival),
     mine: try figures(db, me, me.id, date),
     theirs: try figures(db, me, friend_id, date),
+  }
+}
+
+// ## Remarks
+
+// Oldest first.
+pub fn remark_ids(db: State, me: Player) -> List<Text> {
+  db.remarks.all().under(me.circle_id).map(row => row.key().1)
+}
+
+pub fn remark_ids_on(db: State, me: Player, date: Date) -> List<Text> {
+  db.remarks.all_with_key(it => it.puzzle, (me.circle_id, date)).map(row => row.key().1)
+}
+
+// This is the only way to a remark's text, as a claim in main.stet proves.
+pub fn remark(db: State, me: Player, id: Str) -> (Remark, Text)? {
+  // Nobody reads about a puzzle until their own figures for it are in.
+  claim if result is not none {
+    db.remarks.row((me.circle_id, id)) is some(asked)
+      and db.solves.row((me.circle_id, me.id, asked.date)) is not none
+  }
+
+  saved = try db.remarks.get((me.circle_id, id))
+  if not has_solved(db, me, me.id, saved.date) { return none }
+  text = Text(try saved.text.read(private_rows.read_as(me.circle_id)))
+  (saved, text)
+}
+
+pub fn author_name(db: State, of: Remark) -> Text { person(db, of.author_id).name }
+
+pub fn check_may_remark(db: State, me: Player, date: Date) {
+  if not has_solved(db, me, me.id, date) {
+    fail calls.forbidden("Enter your figures for this puzzle before you leave a note on it.")
+  }
+}
+
+pub fn check_own_remark(db: State, me: Player, id: Str) {
+  (saved, _) = remark(db, me, id) else fail calls.not_found("That note has already been erased.")
+  if saved.author_id != me.id {
+    fail calls.forbidden("Only whoever wrote a note can erase it.")
   }
 }

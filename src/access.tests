@@ -7,6 +7,7 @@ import ./circles { Details, hosting }
 import ./invitations { address_of, brought_in }
 import ./main { play }
 import ./puzzles { february, solve }
+import ./remarks
 import ./waiting
 
 // This fails if someone in one circle can see or change anything in another. It finds each export
@@ -42,6 +43,24 @@ test "nothing that Ann is sent depends on figures for a puzzle that she hasn't s
   })
 }
 
+test "nothing that Ann is sent depends on a remark about a puzzle that she hasn't solved"
+    with scenarios {
+  set_time_limit(5m)
+  two_worlds.run(play, except: [entering], worlds => {
+    ann = hosting("Ann")
+    bo = brought_in(ann, "Bo")
+    solve(ann, february(1), 20)
+    solve(bo, february(2), 20)
+    _ = worlds.secretly_either(
+      owner: bo,
+      outsiders: [ann],
+      () => bo.post_call(Server.remarks.add(february(2), "It's OCELOT")),
+      () => bo.post_call(Server.remarks.add(february(2), "It's a pun")),
+    )
+    _ = ann.send(Server.remarks.on(february(2)))
+  })
+}
+
 // This is called for each of two circles, on one server. Every text has `name` in it, which is how
 // a leak is recognized.
 fn set_up_circle(name: Str) -> Customer {
@@ -53,6 +72,10 @@ fn set_up_circle(name: Str) -> Customer {
   solve(friend, february(1), 30)
   solve(friend, february(2), 30)
   host.send(Server.waiting.set_aside(february(2)))
+  for player in [copy host, copy friend] {
+    player.send(Server.remarks.add(february(1), "{name} remark"))
+  }
+
   invitee = joined("new-{name}")
   host.send(Server.invitations.invite("new-{name}", address_of("new-{name}")))
   neighbor = joined("next-{name}")

@@ -16,8 +16,8 @@ import ./access
 import ./routes
 import ./state { database }
 
-// No other code can look at saved figures, so no query can give them away early.
-claim never uses private_rows.read_as except [access.figures]
+// No other code can look at saved figures or remarks, so no query can give them away early.
+claim never uses private_rows.read_as except [access.figures, access.remark]
 
 fn main() {
   system.private_file_modes()  // so that this machine's other users can't read what it saves

@@ -8,6 +8,7 @@ import ./invitation_mail
 import ./invitations
 import ./matches
 import ./puzzles
+import ./remarks
 import ./reset
 import ./state { database }
 import ./waiting
@@ -26,6 +27,7 @@ pub fn add(edit router: backend.Router) {
   invitations.add_routes(edit router)
   matches.add_routes(edit router)
   puzzles.add_routes(edit router)
+  remarks.add_routes(edit router)
   reset.add_routes(edit router)
   waiting.add_routes(edit router)
   backend.add_sign_out(edit router, database)

@@ -16,6 +16,7 @@ pub State is saved_state.Stored {
       mail_counts: _,
       solves,
       set_aside,
+      remarks: _,
     } = after
 
     me = tx.user_id
@@ -52,6 +53,10 @@ pub State is saved_state.Stored {
       set_aside.all_changes(before.set_aside, ((_, player_id, _), _, _) => player_id == me)
     kept_lists = tx.keeps_rule("you only tidy your own waiting list", is_own_list)
     proved require kept_lists
+
+    kept_remarks =
+      tx.keeps_rule("you only write or erase your own remarks", only_own_remarks(before, after, me))
+    proved require kept_remarks
   }
 }
 
@@ -98,5 +103,14 @@ fn arrives_last(before: State, after: State) -> Bool {
   after.solves.all_changes(before.solves, ((circle_id, _, _), _, solve) => {
     next = before.solves.count_under(circle_id) + 1
     solve?.arrival == next and after.solves.count_under(circle_id) == next
+  })
+}
+
+// Writing one also takes having solved its puzzle.
+fn only_own_remarks(before: State, after: State, me: Str) -> Bool {
+  after.remarks.all_changes(before.remarks, ((circle_id, _), was, changed) => {
+    if was is some(earlier) and earlier.author_id != me { return false }
+    remark = changed else return true
+    remark.author_id == me and before.solves.has((circle_id, me, remark.date))
   })
 }

@@ -15,6 +15,9 @@ pub const max_circle_size = 12
 pub type Name = Text
   where not it.is_blank() and it.char_count() <= 60, "Enter a name of up to 60 characters."
 
+pub type RemarkText = Text
+  where not it.is_blank() and it.char_count() <= 1_000, "Write a note of up to 1,000 characters."
+
 // `email` is the address that they confirmed as they joined, in lower case.
 pub data Person { name: Name, email: Text }
 
@@ -46,6 +49,14 @@ pub data MailCount { day: Date, count: Int }
 // that their order doesn't depend on a clock.
 pub data Solve { arrival: Int, figures: Private<Figures> }
 
+// Something that was said about the puzzle of `date`. Only `access.remark` can open its text.
+pub data Remark { date: Date, author_id: Text, written_at: Moment, text: Private<RemarkText> }
+pub data RemarkIndexes { puzzle: store.Index<(Text, Date)> }
+
+pub RemarkIndexes is store.Indexes<(Text, Text), Remark> {
+  fn add_keys(edit self, key: (Text, Text), remark: Remark) { @puzzle.add((key.0, remark.date)) }
+}
+
 pub type State {
   pub people: store.Table<Text, Person> = store.Table(),  // by account id
   pub circles: store.Table<Text, Circle> = store.Table(),
@@ -63,6 +74,9 @@ pub type State {
 
   // When a player took a puzzle off their waiting list, by the same key.
   pub set_aside: store.Table<(Text, Text, Date), Moment> = store.Table(),
+
+  // By circle and id, which puts a circle's in the order that they were written.
+  pub remarks: store.Table<(Text, Text), Remark, store.InMemory, RemarkIndexes> = store.Table(),
 }
 
 pub State is store.Tables

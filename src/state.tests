@@ -2,7 +2,7 @@
 // would notice if one were weakened.
 
 // Ann hosts the circle "ink", and Bo is in it. Cy has been invited, and Di hasn't.
-// Ann has solved Monday's puzzle.
+// Ann has solved Monday's puzzle, and remarked on it.
 fn sample_state() -> State {
   var sample = State {}
   for id in ["ann", "bo", "cy", "di"] { sample.people.put(id, person(id)) }
@@ -10,6 +10,7 @@ fn sample_state() -> State {
   for id in ["ann", "bo"] { seat(edit sample, id, "ink") }
   invite(edit sample, "cy")
   put_solve(edit sample, "ann", monday, 1)
+  put_remark(edit sample, "1", "ann", monday)
   sample
 }
 
@@ -31,6 +32,16 @@ fn put_solve(edit db: State, id: Str, date: Date, arrival: Int, minutes: Int = 2
   db.solves.put(("ink", id, date), Solve {
     arrival,
     figures: Private("ink", Figures { minutes, lookups: 0 }),
+  })
+}
+
+fn put_remark(edit db: State, id: Str, author_id: Str, date: Date) {
+  text: RemarkText = "Phew"
+  db.remarks.put(("ink", id), Remark {
+    date,
+    author_id,
+    written_at: Moment.epoch(),
+    text: Private("ink", text),
   })
 }
 
@@ -95,4 +106,12 @@ test "a new result counts after all earlier ones" {
 test "you only tidy your own waiting list" {
   expect is_allowed("bo", db => db.set_aside.put(("ink", "bo", monday), Moment.epoch()))
   expect not is_allowed("ann", db => db.set_aside.put(("ink", "bo", monday), Moment.epoch()))
+}
+
+test "you only write or erase your own remarks" {
+  expect is_allowed("ann", db => put_remark(edit db, "2", "ann", monday))
+  expect not is_allowed("ann", db => put_remark(edit db, "2", "bo", monday))
+  expect not is_allowed("ann", db => put_remark(edit db, "2", "ann", tuesday))
+  expect is_allowed("ann", db => db.remarks.remove(("ink", "1")))
+  expect not is_allowed("bo", db => db.remarks.remove(("ink", "1")))
 }

@@ -3,11 +3,13 @@ import ../../src/account
 import ../../src/circles
 import ../../src/invitations
 import ../../src/matches { Standing }
+import ../../src/remarks
 import ../../src/waiting
 import ./dates
 import ./entry_form { EntryForm }
 import ./layout { Field, Shell }
 import ./newcomer { Newcomer }
+import ./remark_views { LatestNotes }
 import ./scoreboard { Scoreboard, state_of_play }
 import ./waiting_views { WaitingPreview }
 
@@ -17,6 +19,7 @@ view Home() at "/" in Shell {
   live received = await Server.invitations.received()
   live standings = await Server.matches.standings()
   live piles = await Server.waiting.piles(5)
+  live notes = await Server.remarks.latest()
 
   if @circle is some(circle) {
     <header class="masthead">
@@ -28,7 +31,10 @@ view Home() at "/" in Shell {
         <TodaysForm/>
         if not @standings.is_empty() { <WaitingPreview piles={@piles}/> }
       </div>
-      <div class="stack wide"><Matches standings={@standings} is_host={circle.is_host}/></div>
+      <div class="stack wide">
+        <Matches standings={@standings} is_host={circle.is_host}/>
+        <LatestNotes notes={@notes}/>
+      </div>
     </div>
   } else {
     <Newcomer profile={@profile} received={@received}/>

@@ -3,14 +3,17 @@ import avatar { Avatar }
 import icons { Icon }
 import time { Date }
 import ../../share/figures { Figures, outcome }
-import ../../src/puzzles { FriendsAttempt }
+import ../../src/puzzles { FriendsAttempt, Puzzle }
+import ../../src/remarks
 import ./dates
 import ./entry_form { EntryForm }
 import ./layout { Shell }
+import ./remark_views { Margin }
 import ./wording
 
 view PuzzleScreen(date: Date) at "/puzzles/{date}" in Shell {
   live puzzle = await Server.puzzles.on(date)
+  live notes = await Server.remarks.on(date)
 
   <title>"The puzzle of {dates.short(date)}"</title>
   <header>
@@ -30,16 +33,23 @@ view PuzzleScreen(date: Date) at "/puzzles/{date}" in Shell {
         </EntryForm>
       }
     </div>
-    <section class="wide">
-      <h2>"Your rivals"</h2>
-      if @puzzle.friends.is_empty() {
-        <p class="empty">"When friends join, they'll find your puzzles waiting for them."</p>
-      }
-      <ul class="list attempts">
-        for row in @puzzle.friends key row.friend.id { <AttemptRow row={row} mine={@puzzle.mine}/> }
-      </ul>
-    </section>
+    <div class="stack wide">
+      <Rivals puzzle={@puzzle}/>
+      if @puzzle.mine is not none { <Margin date={date} notes={@notes}/> }
+    </div>
   </div>
+}
+
+view Rivals(puzzle: Puzzle) {
+  <section>
+    <h2>"Your rivals"</h2>
+    if puzzle.friends.is_empty() {
+      <p class="empty">"When friends join, they'll find your puzzles waiting for them."</p>
+    }
+    <ul class="list attempts">
+      for row in puzzle.friends key row.friend.id { <AttemptRow row={row} mine={puzzle.mine}/> }
+    </ul>
+  </section>
 }
 
 view NeighboringDays(date: Date) {

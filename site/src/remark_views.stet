@@ -1,0 +1,79 @@
+// Remarks, which the page calls notes in the margin.
+import locale
+import time { Date }
+import widgets/dialog
+import ../../src/remarks { ShownRemark }
+import ./dates
+
+pub view Margin(date: Date, notes: [ShownRemark]) {
+  <section>
+    <h2>"In the margin"</h2>
+    <p class="muted">
+      "Give away all you like. Only friends who have solved this puzzle can read it."
+    </p>
+    <ul class="notes">
+      for note in notes { <Note note={note}/> }
+    </ul>
+    <form
+      on.submit={
+        await Server.remarks.add(date, form)
+        form.reset()
+      }
+    >
+      <div>
+        <label>
+          "Leave a note"
+          <textarea name="text" required placeholder="That 14 across was wicked."></textarea>
+        </label>
+      </div>
+      <footer><button class="primary">"Add my note"</button></footer>
+    </form>
+  </section>
+}
+
+view Note(note: ShownRemark) {
+  <li tabindex="-1" class.mine={note.is_mine}>
+    <blockquote>{note.text}</blockquote>
+    <small>
+      <span>"{note.author}, {locale.moment_date(note.written_at)}"</span>
+      if note.is_mine {
+        <button
+          class="link"
+          aria-label="Erase “{note.text}”"
+          on.click={
+            if await dialog.confirm(
+              "Erase this note?",
+              detail: note.text,
+              accept: "Erase it",
+              is_destructive: true,
+            ) {
+              await Server.remarks.erase(note.id)
+            }
+          }
+        >
+          "Erase"
+        </button>
+      }
+    </small>
+  </li>
+}
+
+pub view LatestNotes(notes: [ShownRemark]) {
+  if not notes.is_empty() {
+    <section>
+      <h2>"In the margin"</h2>
+      <ul class="notes">
+        for note in notes {
+          <li>
+            <blockquote>{note.text}</blockquote>
+            <small>
+              <span>
+                "{note.author}, on " <a href="/puzzles/{note.date}">{dates.short(note.date)}</a>
+              </span>
+            </small>
+          </li>
+        }
+      </ul>
+    </section>
+  }
+}

@@ -1,0 +1,71 @@
+// What friends say to each other about a puzzle. A remark may give away an answer or a time, so
+// it's sealed just as the figures are.
+import time { Date }
+import server/backend { Now, Tx, User }
+import server/private_rows { Private }
+import ./access { Player }
+import ./state { Remark, State }
+
+pub type RemarkText = state.RemarkText
+
+pub data ShownRemark {
+  key id: Text,
+  date: Date,
+  author: Text,
+  is_mine: Bool,
+  written_at: Moment,
+  text: Text,
+}
+
+const latest_count = 3
+
+// Oldest first. There are none until the player's figures are in.
+export query on(user: User, db: State, date: Date) -> List<ShownRemark> {
+  me = access.player(db, user)
+  access.remark_ids_on(db, me, date).filter_map(id => shown(db, me, id))
+}
+
+// The friends' newest remarks, of those that the player may read.
+export query latest(user: User, db: State) -> List<ShownRemark> {
+  me = access.find_player(db, user) else return []
+  var found = List<ShownRemark>()
+  for id in reverse access.remark_ids(db, me) {
+    if shown(db, me, id) is some(remark) and not remark.is_mine { found.push(remark) }
+    if found.size == latest_count { break }
+  }
+
+  found
+}
+
+fn shown(db: State, me: Player, id: Str) -> ShownRemark? {
+  (remark, text) = try access.remark(db, me, id)
+  ShownRemark {
+    id,
+    date: remark.date,
+    author: access.author_name(db, remark),
+    is_mine: remark.author_id == me.id,
+    written_at: remark.written_at,
+    text,
+  }
+}
+
+export mutation add(
+  user: User,
+  edit db: State,
+  edit tx: Tx,
+  now: Now,
+  date: Date,
+  text: RemarkText,
+) {
+  me = access.player(db, user)
+  access.check_may_remark(db, me, date)
+  remark = Remark { date, author_id: me.id, written_at: now, text: Private(me.circle_id, text) }
+  db.remarks.insert((me.circle_id, tx.new_id()), remark)
+}
+
+// A remark can't be edited, so its id says just what the player saw.
+export mutation erase(user: User, edit db: State, id: Text) {
+  me = access.player(db, user)
+  access.check_own_remark(db, me, id)
+  db.remarks.remove((me.circle_id, id))
+}

@@ -1,0 +1,76 @@
+import test_tabs { css }
+import server/scenarios { becomes_true, wait }
+import ./circles { hosting }
+import ./invitations { brought_in }
+import ./main { play }
+import ./puzzles { february, solve }
+
+test "a note can be read by those who have solved its puzzle, and nobody else"
+    with scenarios, test_tabs {
+  play(() => {
+    ann = hosting("Ann")
+    bo = brought_in(ann, "Bo")
+    solve(ann, february(1), 20)
+    anns = ann.open_tab("/puzzles/2027-02-01")
+    anns.type("Leave a note", "It's OCELOT")
+    anns.click("Add my note")
+    expect anns.texts(css("blockquote")) == ["It's OCELOT"] and anns.value("Leave a note") == ""
+
+    bos = bo.open_tab("/puzzles/2027-02-01")
+    expect not bos.is_visible("Add my note") and bo.send(Server.remarks.on(february(1))).is_empty()
+    expect bo.send(Server.remarks.add(february(1), "Hm")) fails e and e.kind is :forbidden
+
+    solve(bo, february(1), 30)
+    bo.send(Server.remarks.add(february(1), "Of course!"))
+    expect becomes_true(5s, () => bos.texts(css("blockquote")) == ["It's OCELOT", "Of course!"])
+    expect bos.texts(css(".notes span")) == ["Ann, Mar 1, 2027", "Bo, Mar 1, 2027"]
+  })
+}
+
+test "the front page has friends' three newest notes that you may read" with scenarios, test_tabs {
+  play(() => {
+    ann = hosting("Ann")
+    bo = brought_in(ann, "Bo")
+    for day in [4, 3, 2, 1, 5] {
+      solve(bo, february(day), 20)
+      bo.send(Server.remarks.add(february(day), "Note {day}"))
+    }
+
+    for day in 1..=4 { solve(ann, february(day), 20) }
+    ann.send(Server.remarks.add(february(1), "My own"))
+    tab = ann.open_tab("/")
+    expect tab.texts(css("blockquote")) == ["Note 1", "Note 2", "Note 3"]
+    expect tab.texts(css(".notes small"))[0] == "Bo, on Mon, Feb 1"
+  })
+}
+
+test "only its author can erase a note" with scenarios, test_tabs {
+  play(() => {
+    ann = hosting("Ann")
+    bo = brought_in(ann, "Bo")
+    for player in [copy ann, copy bo] { solve(player, february(1), 20) }
+    bo.send(Server.remarks.add(february(1), "Oops"))
+    erasing = Server.remarks.erase(ann.send(Server.remarks.on(february(1)))[0].id)
+    expect not ann.open_tab("/puzzles/2027-02-01").is_visible("Erase “Oops”")
+    expect ann.send(erasing) fails e and e.kind is :forbidden
+
+    tab = bo.open_tab("/puzzles/2027-02-01")
+    tab.click("Erase “Oops”")
+    tab.click("Erase it")
+    expect ann.send(Server.remarks.on(february(1))).is_empty()
+    expect bo.send(erasing) fails e and e.message == "That note has already been erased."
+  })
+}
+
+test "a note is added once, even if its reply is lost" with scenarios, test_tabs {
+  play(() => {
+    ann = hosting("Ann")
+    solve(ann, february(1), 20)
+    tab = ann.open_tab("/puzzles/2027-02-01")
+    tab.type("Leave a note", "Phew")
+    tab.set_network(:lost_reply(1))
+    tab.click("Add my note")
+    wait(45s)
+    expect tab.texts(css("blockquote")) == ["Phew"]
+  })
+}
