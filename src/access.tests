@@ -6,6 +6,7 @@ import ./account { joined }
 import ./circles { Details, hosting }
 import ./invitations { address_of, brought_in }
 import ./main { play }
+import ./matches { play_out }
 import ./puzzles { february, solve }
 import ./remarks
 import ./waiting
@@ -76,6 +77,8 @@ fn set_up_circle(name: Str) -> Customer {
     player.send(Server.remarks.add(february(1), "{name} remark"))
   }
 
+  play_out(host, friend, february(3), "WWWW")
+  _ = host.send(Server.matches.sets_ended_by(february(6)))
   invitee = joined("new-{name}")
   host.send(Server.invitations.invite("new-{name}", address_of("new-{name}")))
   neighbor = joined("next-{name}")

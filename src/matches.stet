@@ -1,5 +1,6 @@
 // The match between a player and each friend. No score is saved. It's worked out from the results
 // each time, so the two can't disagree.
+import time { Date }
 import server/backend { User }
 import ../share/scoring { Game, Match }
 import ./access { Friend, Player }
@@ -11,9 +12,38 @@ pub data Standing { friend: Friend, sets_won: Int, sets_lost: Int, wins: Int, lo
 
 pub data Rivalry { standing: Standing, played: Match, unanswered: Unanswered }
 
-export query standings(user: User, db: State) -> List<Standing> {
-  me = access.find_player(db, user) else return []
-  access.friends(db, me).map(friend => Standing(friend, against(db, me, friend)))
+// A game, with the number of the set that it ended, if it did.
+pub data Headline { friend: Friend, game: Game, ended_set: Int? }
+
+// `latest` has the games that counted most recently, newest first.
+pub data Overview { standings: List<Standing> = [], latest: List<Headline> = [] }
+
+const latest_count = 5
+
+export query overview(user: User, db: State) -> Overview {
+  me = access.find_player(db, user) else return Overview {}
+  var found = Overview {}
+  for friend in access.friends(db, me) {
+    played = against(db, me, friend)
+    found.standings.push(Standing(friend, played))
+    games = played.games()
+    for game in games[max(0, games.size - latest_count)..] {
+      found.latest.push(Headline(friend, game, played))
+    }
+  }
+
+  found.latest.sort_by(headline => -headline.game.arrival)
+  found.latest.truncate(latest_count)
+  found
+}
+
+export query sets_ended_by(user: User, db: State, date: Date) -> List<Headline> {
+  me = access.player(db, user)
+  access.friends(db, me).filter_map(friend => {
+    game = try access.game(db, me, friend.id, date)
+    headline = Headline(friend, game, against(db, me, friend))
+    if headline.ended_set is none { none } else { some(headline) }
+  })
 }
 
 export query one(user: User, db: State, friend_id: Text) -> Rivalry {
@@ -27,7 +57,7 @@ export query one(user: User, db: State, friend_id: Text) -> Rivalry {
   }
 }
 
-pub fn against(db: State, me: Player, friend: Friend) -> Match {
+fn against(db: State, me: Player, friend: Friend) -> Match {
   games =
     access.solved_dates(db, me, friend.id).filter_map(date => access.game(db, me, friend.id, date))
   scoring.score(scoring.in_arrival_order(games))
@@ -41,4 +71,9 @@ fn Standing.new(friend: Friend, played: Match) -> Standing {
     wins: scoring.wins(played.current),
     losses: scoring.losses(played.current),
   }
+}
+
+fn Headline.new(friend: Friend, game: Game, played: Match) -> Headline {
+  position = played.finished.find_last_where(set => set.last() == game)
+  Headline { friend, game, ended_set: position.map(it => it + 1) }
 }

@@ -84,6 +84,30 @@ test "a score follows a friend's figures, up to set point" with scenarios, test_
   })
 }
 
+test "the front page has the five latest results, and says which ended a set"
+    with scenarios, test_tabs {
+  play(() => {
+    ann = hosting("Ann")
+    (bo, cy) = (brought_in(ann, "Bo"), brought_in(ann, "Cy"))
+    play_out(ann, bo, february(1), "WWWWW" + "LLLLDL")
+    solve(cy, february(5), 10, lookups: 2)
+
+    tab = ann.open_tab("/")
+    expect tab.texts(css(".results a"))
+      == ["Fri, Feb 5", "Thu, Feb 11", "Wed, Feb 10", "Tue, Feb 9", "Mon, Feb 8"]
+    expect tab.texts(css(".results div > span"))[..3]
+      == ["You beat Cy by 2 lookups", "Bo beat you by 10 minutes", "You and Bo drew to the minute"]
+    expect tab.texts(css(".results .verdict")) == ["Set 2"]
+
+    tab.visit("/puzzles/2027-02-05")
+    expect tab.texts(css(".banner")) == ["This puzzle won you set 1 against Bo!"]
+    tab.visit("/puzzles/2027-02-11")
+    expect tab.texts(css(".banner")) == ["Bo took set 2 with this puzzle."]
+    tab.click("Day before")
+    expect tab.count(css(".banner")) == 0
+  })
+}
+
 test "a long match shows its latest sets first, and the rest on request" with scenarios, test_tabs {
   play(() => {
     ann = hosting("Ann")

@@ -9,6 +9,7 @@ import ./dates
 import ./entry_form { EntryForm }
 import ./layout { Field, Shell }
 import ./newcomer { Newcomer }
+import ./news_views { LatestResults }
 import ./remark_views { LatestNotes }
 import ./scoreboard { Scoreboard, state_of_play }
 import ./waiting_views { WaitingPreview }
@@ -17,7 +18,7 @@ view Home() at "/" in Shell {
   live profile = await Server.account.profile()
   live circle = await Server.circles.mine()
   live received = await Server.invitations.received()
-  live standings = await Server.matches.standings()
+  live overview = await Server.matches.overview()
   live piles = await Server.waiting.piles(5)
   live notes = await Server.remarks.latest()
 
@@ -29,11 +30,12 @@ view Home() at "/" in Shell {
     <div class="columns">
       <div class="stack">
         <TodaysForm/>
-        if not @standings.is_empty() { <WaitingPreview piles={@piles}/> }
+        if not @overview.standings.is_empty() { <WaitingPreview piles={@piles}/> }
       </div>
       <div class="stack wide">
-        <Matches standings={@standings} is_host={circle.is_host}/>
+        <Matches standings={@overview.standings} is_host={circle.is_host}/>
         <LatestNotes notes={@notes}/>
+        <LatestResults headlines={@overview.latest}/>
       </div>
     </div>
   } else {

@@ -3,23 +3,27 @@ import avatar { Avatar }
 import icons { Icon }
 import time { Date }
 import ../../share/figures { Figures, outcome }
+import ../../src/matches
 import ../../src/puzzles { FriendsAttempt, Puzzle }
 import ../../src/remarks
 import ./dates
 import ./entry_form { EntryForm }
 import ./layout { Shell }
+import ./news_views { SetBanners }
 import ./remark_views { Margin }
 import ./wording
 
 view PuzzleScreen(date: Date) at "/puzzles/{date}" in Shell {
   live puzzle = await Server.puzzles.on(date)
   live notes = await Server.remarks.on(date)
+  live ended_sets = await Server.matches.sets_ended_by(date)
 
   <title>"The puzzle of {dates.short(date)}"</title>
   <header>
     <hgroup><p>"The puzzle of"</p> <h1>{dates.full(date)}</h1></hgroup>
     <NeighboringDays date={date}/>
   </header>
+  <SetBanners headlines={@ended_sets}/>
   <div class="columns">
     <div class="stack">
       if @puzzle.mine is some(mine) {
