@@ -43,3 +43,8 @@ The game:
   it, and your friends aren't told.
 - Once you've entered a puzzle, you can leave notes on it, of up to 1,000 characters, and erase your
   own.
+- If you leave or are removed, you no longer see the circle, but your figures and notes stay in it.
+  Your friends keep their matches with you, where a puzzle that you left waiting can still count.
+  If you're invited back, everything is as you left it.
+- A host has to hand the circle to a friend before she leaves. If she's the last one in it, it
+  closes for good, and its invitations are withdrawn.

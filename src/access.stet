@@ -45,27 +45,43 @@ pub fn hosted_circle(db: State, me: Player) -> Circle {
   circle(db, me)
 }
 
-pub data Friend { key id: Text, name: Text }
+pub data Friend { key id: Text, name: Text, has_left: Bool }
 
-// The others in the player's circle, by name.
-pub fn friends(db: State, me: Player) -> List<Friend> {
-  ids = db.memberships.all_with_key(it => it.circle, me.circle_id).keys()
+fn member_ids(db: State, me: Player) -> List<Text> {
+  db.memberships.all_with_key(it => it.circle, me.circle_id).keys()
+}
+
+fn by_name(db: State, ids: [Text], has_left: Bool) -> List<Friend> {
   ids
-    .filter(id => id != me.id)
-    .map(id => friend_with(db, id))
+    .map(id => Friend { id, name: person(db, id).name, has_left })
     .sorted_by(it => it.name.lower_ascii())
 }
 
-pub fn friend(db: State, me: Player, id: Str) -> Friend {
-  friends(db, me).first_where(it => it.id == id)
+// The others in the player's circle.
+pub fn friends(db: State, me: Player) -> List<Friend> {
+  by_name(db, member_ids(db, me).filter(id => id != me.id), has_left: false)
+}
+
+pub fn past_friends(db: State, me: Player) -> List<Friend> {
+  by_name(db, db.departures.all().under(me.circle_id).map(row => row.key().1), has_left: true)
+}
+
+// Everyone that the player has a match with.
+pub fn rivals(db: State, me: Player) -> List<Friend> { friends(db, me) + past_friends(db, me) }
+
+pub fn rival(db: State, me: Player, id: Str) -> Friend {
+  rivals(db, me).first_where(it => it.id == id)
     else fail calls.not_found("They aren't in your circle.")
 }
 
-fn friend_with(db: State, id: Str) -> Friend { Friend { id, name: person(db, id).name } }
+pub fn check_is_present(db: State, me: Player, friend_id: Str) {
+  if friend_id == me.id or db.memberships.get(friend_id)?.circle_id != me.circle_id {
+    fail calls.not_found("They aren't in your circle.")
+  }
+}
 
 pub fn has_member_at(db: State, me: Player, email: Str) -> Bool {
-  ids = db.memberships.all_with_key(it => it.circle, me.circle_id).keys()
-  ids.any(id => person(db, id).email == email)
+  member_ids(db, me).any(id => person(db, id).email == email)
 }
 
 // ## Invitations

@@ -5,8 +5,9 @@ import ../share/figures { Figures }
 import ./account { joined }
 import ./circles { Details, hosting }
 import ./invitations { address_of, brought_in }
+import ./leaving
 import ./main { play }
-import ./matches { play_out }
+import ./matches { id_of, play_out }
 import ./puzzles { february, solve }
 import ./remarks
 import ./waiting
@@ -79,11 +80,18 @@ fn set_up_circle(name: Str) -> Customer {
 
   play_out(host, friend, february(3), "WWWW")
   _ = host.send(Server.matches.sets_ended_by(february(6)))
+  brought_in(host, "gone-{name}").send(Server.leaving.leave(false))
+  leaver = brought_in(host, "left-{name}")
+  removing = host.new_call(Server.leaving.remove(id_of("left-{name}", seen_by: host)))
   invitee = joined("new-{name}")
   host.send(Server.invitations.invite("new-{name}", address_of("new-{name}")))
   neighbor = joined("next-{name}")
   neighbor.send(Server.circles.start(Details { name: "{name} annex", paper: "{name} paper" }))
   neighbor.send(Server.invitations.invite(name, address_of(name)))
   _ = host.send(Server.invitations.received())
-  Customer { people: [host, friend, invitee], refused: [(signed_out, "/_calls/account/profile")] }
+  Customer {
+    people: [host, friend, invitee],
+    refused: [(signed_out, "/_calls/account/profile")],
+    leavers: [(leaver, removing)],
+  }
 }

@@ -6,7 +6,13 @@ import ./state { Circle, Membership, Name, State }
 
 pub data Details { name: Name, paper: Name }
 
-pub data OwnCircle { details: Details, host_id: Text, is_host: Bool, friends: List<Friend> }
+pub data OwnCircle {
+  details: Details,
+  host_id: Text,
+  is_host: Bool,
+  friends: List<Friend>,
+  past_friends: List<Friend>,
+}
 
 fn Details.new(circle: Circle) -> Details { Details { name: circle.name, paper: circle.paper } }
 
@@ -19,6 +25,7 @@ export query mine(user: User, db: State) -> OwnCircle? {
     host_id: circle.host_id,
     is_host: access.is_host(db, me),
     friends: access.friends(db, me),
+    past_friends: access.past_friends(db, me),
   }
 }
 

@@ -66,6 +66,7 @@ export mutation accept(user: User, edit db: State, circle_id: Text) {
 
   db.invitations.remove(invitation)
   db.memberships.insert(user.id, Membership { circle_id })
+  db.departures.remove((circle_id, user.id))
 }
 
 export mutation decline(user: User, edit db: State, circle_id: Text) {

@@ -39,7 +39,7 @@ export query overview(user: User, db: State) -> Overview {
 
 export query sets_ended_by(user: User, db: State, date: Date) -> List<Headline> {
   me = access.player(db, user)
-  access.friends(db, me).filter_map(friend => {
+  access.rivals(db, me).filter_map(friend => {
     game = try access.game(db, me, friend.id, date)
     headline = Headline(friend, game, against(db, me, friend))
     if headline.ended_set is none { none } else { some(headline) }
@@ -48,7 +48,7 @@ export query sets_ended_by(user: User, db: State, date: Date) -> List<Headline> 
 
 export query one(user: User, db: State, friend_id: Text) -> Rivalry {
   me = access.player(db, user)
-  friend = access.friend(db, me, friend_id)
+  friend = access.rival(db, me, friend_id)
   played = against(db, me, friend)
   Rivalry {
     standing: Standing(friend, played),

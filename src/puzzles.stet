@@ -15,10 +15,14 @@ pub data Puzzle { mine: Figures?, friends: List<FriendsAttempt> }
 
 export query on(user: User, db: State, date: Date) -> Puzzle {
   me = access.player(db, user)
+  rivals =
+    access.rivals(db, me).filter(it => not it.has_left or access.has_solved(db, me, it.id, date))
   Puzzle {
     mine: access.figures(db, me, me.id, date),
-    friends: access.friends(db, me)
-      .map(friend => FriendsAttempt { friend, attempt: attempt(db, me, friend, date) }),
+    friends: rivals.map(friend => FriendsAttempt {
+      friend,
+      attempt: attempt(db, me, friend, date),
+    }),
   }
 }
 

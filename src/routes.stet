@@ -6,6 +6,7 @@ import ./account_mail
 import ./circles
 import ./invitation_mail
 import ./invitations
+import ./leaving
 import ./matches
 import ./puzzles
 import ./remarks
@@ -25,6 +26,7 @@ pub fn add(edit router: backend.Router) {
   account.add_routes(edit router)
   circles.add_routes(edit router)
   invitations.add_routes(edit router)
+  leaving.add_routes(edit router)
   matches.add_routes(edit router)
   puzzles.add_routes(edit router)
   remarks.add_routes(edit router)

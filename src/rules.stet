@@ -12,6 +12,7 @@ pub State is saved_state.Stored {
       people: _,
       circles: _,
       memberships: _,
+      departures: _,
       invitations: _,
       mail_counts: _,
       solves,
@@ -36,6 +37,16 @@ pub State is saved_state.Stored {
     kept_joining =
       tx.keeps_rule("nobody gets into a circle uninvited", only_invited_join(before, after, me))
     proved require kept_joining
+
+    kept_places = tx.keeps_rule(
+      "only you or the host can end your membership",
+      only_host_removes(before, after, me),
+    )
+    proved require kept_places
+
+    kept_hosts =
+      tx.keeps_rule("a circle's host is in it until it's empty", host_stays(before, after))
+    proved require kept_hosts
 
     are_fixed = solves.all_old_rows(before.solves, _ => false)
     kept_figures = tx.keeps_rule("figures that are in never change", are_fixed)
@@ -85,10 +96,29 @@ fn only_host_invites(before: State, after: State, me: Str) -> Bool {
 fn only_invited_join(before: State, after: State, me: Str) -> Bool {
   after.memberships.all_changes(before.memberships, (id, _, changed) => {
     Membership { circle_id } = changed else return true
-    is_founder = not before.circles.has(circle_id)
+    is_founder = not before.circles.has(circle_id) and after.circles.has(circle_id)
     is_invited =
       before.people.get(id) is some(person) and before.invitations.has((circle_id, person.email))
     id == me and (is_founder or is_invited)
+  })
+}
+
+fn only_host_removes(before: State, after: State, me: Str) -> Bool {
+  after.memberships.all_changes(before.memberships, (id, was, _) => {
+    Membership { circle_id } = was else return true
+    id == me or before.circles.get(circle_id)?.host_id == me
+  })
+}
+
+fn host_stays(before: State, after: State) -> Bool {
+  is_new_host_in = after.circles.all_changes(before.circles, (circle_id, was, changed) => {
+    Circle { host_id, .. } = changed else return true
+    was?.host_id == host_id or after.memberships.get(host_id)?.circle_id == circle_id
+  })
+
+  is_new_host_in and after.memberships.all_changes(before.memberships, (id, was, _) => {
+    Membership { circle_id } = was else return true
+    after.circles.get(circle_id)?.host_id != id or after.headcount(circle_id) == 0
   })
 }
 

@@ -64,6 +64,9 @@ pub type State {
   // By account id, so nobody can be in two circles.
   pub memberships: store.Table<Text, Membership, store.InMemory, MembershipIndexes> = store.Table(),
 
+  // When someone left, by circle and account id. It goes if they come back.
+  pub departures: store.Table<(Text, Text), Moment> = store.Table(),
+
   // By circle and email address. One goes as soon as it's answered.
   pub invitations: store.Table<(Text, Text), Invitation, store.InMemory, InvitationIndexes> =
     store.Table(),

@@ -85,6 +85,20 @@ test "nobody gets into a circle uninvited" {
   expect not is_allowed(each("ann", "di"), db => seat(edit db, "di", "ink"))
 }
 
+test "only you or the host can end your membership" {
+  expect is_allowed(each("ann", "bo"), db => db.memberships.remove("bo"))
+  expect not is_allowed("cy", db => db.memberships.remove("bo"))
+}
+
+test "a circle's host is in it until it's empty" {
+  expect is_allowed("ann", db => db.circles.put("ink", hosted_by("bo")))
+  expect not is_allowed("ann", db => db.circles.put("ink", hosted_by("cy")))
+  expect not is_allowed("ann", db => db.memberships.remove("ann"))
+  expect is_allowed("ann", db => {
+    for id in ["ann", "bo"] { db.memberships.remove(id) }
+  })
+}
+
 test "figures that are in never change" {
   expect not is_allowed("ann", db => put_solve(edit db, "ann", monday, each(1, 2), minutes: 5))
   expect not is_allowed("ann", db => db.solves.remove(("ink", "ann", monday)))

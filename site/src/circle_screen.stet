@@ -8,6 +8,7 @@ import ../../src/circles { Details, OwnCircle }
 import ../../src/invitations
 import ./invitation_views { InvitationCard, InviteForm, SentInvitations }
 import ./layout { Field, Shell }
+import ./leaving_views { HostButtons, Leaving }
 import ./newcomer { Newcomer }
 
 view CircleScreen() at "/circle" in Shell {
@@ -24,6 +25,8 @@ view CircleScreen() at "/circle" in Shell {
         for invitation in @received { <InvitationCard invitation={invitation}/> }
         <Members circle={circle} my_name={@profile.name}/>
         <SentInvitations sent={@sent}/>
+        <PastRivals friends={circle.past_friends}/>
+        <Leaving circle={circle}/>
       </div>
       if circle.is_host {
         <div class="stack">
@@ -57,10 +60,28 @@ view Member(friend: Friend, circle: OwnCircle) {
   <li tabindex="-1">
     <Avatar name={friend.name}/>
     <div>
-      <strong>{friend.name}</strong>
+      <strong><a href="/matches/{friend.id}">{friend.name}</a></strong>
       if friend.id == circle.host_id { <small>"Host"</small> }
     </div>
+    if circle.is_host { <HostButtons friend={friend}/> }
   </li>
+}
+
+view PastRivals(friends: [Friend]) {
+  if not friends.is_empty() {
+    <section>
+      <h2>"Past rivals"</h2>
+      <ul class="list">
+        for friend in friends {
+          <li>
+            <Avatar name={friend.name}/> <a href="/matches/{friend.id}">
+              "Your match with {friend.name}"
+            </a>
+          </li>
+        }
+      </ul>
+    </section>
+  }
 }
 
 view DetailsForm(details: Details) {

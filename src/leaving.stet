@@ -1,0 +1,44 @@
+// Leaving a circle, being removed from one, and handing one over. Results always stay, so nobody
+// can get a second try at a puzzle, or undo a set, by leaving.
+import calls
+import server/backend { Now, User }
+import ./access
+import ./state { Circle, State }
+
+// `is_last` is what the player was told, since a circle closes for good when its last player goes.
+export mutation leave(user: User, edit db: State, now: Now, is_last: Bool) {
+  me = access.player(db, user)
+  is_alone = db.headcount(me.circle_id) == 1
+  if access.is_host(db, me) and not is_alone {
+    fail calls.invalid("A circle needs a host, so make one of your friends the host first.")
+  }
+
+  if is_alone != is_last {
+    fail calls.invalid("Someone has just joined or left, so look again before you go.")
+  }
+
+  if access.is_host(db, me) {
+    for key in db.invitations.all().under(me.circle_id).keys() { db.invitations.remove(key) }
+  }
+
+  see_out(edit db, me.circle_id, me.id, now)
+}
+
+export mutation remove(user: User, edit db: State, now: Now, friend_id: Text) {
+  me = access.player(db, user)
+  _ = access.hosted_circle(db, me)
+  access.check_is_present(db, me, friend_id)
+  see_out(edit db, me.circle_id, friend_id, now)
+}
+
+export mutation hand_over(user: User, edit db: State, friend_id: Text) {
+  me = access.player(db, user)
+  circle = access.hosted_circle(db, me)
+  access.check_is_present(db, me, friend_id)
+  db.circles.put(me.circle_id, Circle { ..circle, host_id: friend_id })
+}
+
+fn see_out(edit db: State, circle_id: Str, person_id: Str, now: Moment) {
+  db.memberships.remove(person_id)
+  db.departures.put((circle_id, person_id), now)
+}
