@@ -81,6 +81,7 @@ fn set_up_circle(name: Str) -> Customer {
   play_out(host, friend, february(3), "WWWW")
   _ = host.send(Server.matches.sets_ended_by(february(6)))
   brought_in(host, "gone-{name}").send(Server.leaving.leave(false))
+  joined("spare-{name}").send(Server.account.change_password("a-password", "another-password"))
   leaver = brought_in(host, "left-{name}")
   removing = host.new_call(Server.leaving.remove(id_of("left-{name}", seen_by: host)))
   invitee = joined("new-{name}")

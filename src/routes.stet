@@ -9,6 +9,7 @@ import ./invitations
 import ./leaving
 import ./matches
 import ./puzzles
+import ./record
 import ./remarks
 import ./reset
 import ./state { database }
@@ -29,6 +30,7 @@ pub fn add(edit router: backend.Router) {
   leaving.add_routes(edit router)
   matches.add_routes(edit router)
   puzzles.add_routes(edit router)
+  record.add_routes(edit router)
   remarks.add_routes(edit router)
   reset.add_routes(edit router)
   waiting.add_routes(edit router)

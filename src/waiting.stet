@@ -47,16 +47,18 @@ pub fn between(db: State, me: Player, friend: Friend) -> Unanswered {
   }
 }
 
+pub fn is_left_for(db: State, me: Player, date: Date) -> Bool {
+  not access.has_solved(db, me, me.id, date)
+    and access.friends(db, me).any(friend => access.has_solved(db, me, friend.id, date))
+}
+
 fn solved_only_by(db: State, me: Player, solver_id: Str, not_by: Str) -> List<Date> {
   access.solved_dates(db, me, solver_id).filter(date => not access.has_solved(db, me, not_by, date))
 }
 
 export mutation set_aside(user: User, edit db: State, now: Now, date: Date) {
   me = access.player(db, user)
-  is_waiting = access.friends(db, me).any(friend => access.has_solved(db, me, friend.id, date))
-    and not access.has_solved(db, me, me.id, date)
-
-  if not is_waiting { fail calls.invalid("That puzzle isn't waiting for you.") }
+  if not is_left_for(db, me, date) { fail calls.invalid("That puzzle isn't waiting for you.") }
   db.set_aside.put((me.circle_id, me.id, date), now)
 }
 

@@ -7,6 +7,7 @@ import ./circle_screen
 import ./home_screen
 import ./match_screen
 import ./puzzle_screen
+import ./record_screen
 import ./reset_screens
 import ./waiting_views
 import ./welcome { Welcome }

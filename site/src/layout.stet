@@ -6,6 +6,7 @@ import widgets/dialog
 import widgets/toasts
 import ../../src/account
 import ../../src/circles
+import ./dates
 import ./sign_in { SignInAgain }
 
 // Goes around every screen.
@@ -44,6 +45,13 @@ pub view Shell(children: view()) in Layout {
           <a href="/" aria-current={if @section == "" { "page" }}>
             <Icon name={icons.newspaper}/>
             "Today"
+          </a>
+          <a
+            href="/calendar/{dates.today.with_day(1)}"
+            aria-current={if @section == "calendar" { "page" }}
+          >
+            <Icon name={icons.calendar_days}/>
+            "Puzzles"
           </a>
           <a href="/circle" aria-current={if @section == "circle" { "page" }}>
             <Icon name={icons.users}/>

@@ -1,0 +1,58 @@
+// A player's own puzzles: a month of them at a time, and how they've done overall.
+import time { Date }
+import server/backend { User }
+import ../share/figures { Figures }
+import ./access { Player }
+import ./state { State }
+import ./waiting
+
+pub type Square = blank | waiting | solved(Figures)
+pub data Day { key date: Date, square: Square }
+
+// `usual_minutes` has the median for each day of the week, from Monday, if they've solved any.
+pub data Totals { solved: Int, unaided: Int, best_unaided: Int?, usual_minutes: List<Int?> }
+
+// Returns every day of the month that `date` is in.
+export query month(user: User, db: State, date: Date) -> List<Day> {
+  me = access.player(db, user)
+  days = date.with_day(1).through(date.with_day(31))
+  days.map(day => Day { date: day, square: square(db, me, day) })
+}
+
+fn square(db: State, me: Player, date: Date) -> Square {
+  if access.figures(db, me, me.id, date) is some(mine) { return :solved(mine) }
+  if waiting.is_left_for(db, me, date) and not access.is_set_aside(db, me, date) {
+    :waiting
+  } else {
+    :blank
+  }
+}
+
+export query totals(user: User, db: State) -> Totals {
+  me = access.player(db, user)
+  var by_weekday = List.filled(7, List<Int>()), unaided = List<Int>()
+  dates = access.solved_dates(db, me, me.id)
+  for date in dates {
+    mine = access.figures(db, me, me.id, date) else panic("a player can see their own figures")
+    by_weekday[date.weekday() - 1].push(mine.minutes)
+    if mine.lookups == 0 { unaided.push(mine.minutes) }
+  }
+
+  Totals {
+    solved: dates.size,
+    unaided: unaided.size,
+    best_unaided: unaided.min(),
+    usual_minutes: by_weekday.map(median),
+  }
+}
+
+// Between two middle numbers, a half is rounded up.
+fn median(numbers: [Int]) -> Int? {
+  if numbers.is_empty() { return none }
+  sorted = numbers.sorted()
+  (sorted[(sorted.size - 1) / 2] + sorted[sorted.size / 2]).ceil_div(2)
+}
+
+expect median([]) is none
+expect median([90, 10, 20]) == 20
+expect median([90, 10, 20, 25]) == 23
