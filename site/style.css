@@ -6,6 +6,7 @@
 :root {
   --font-size: 18px;
   --font-heading: Charter, "Iowan Old Style", Georgia, "Liberation Serif", serif;
+  --spacing: 5px;
   --radius: 4px;
   --background: light-dark(#faf6ec, #191715);
   --card: light-dark(#fffefa, #23201d);
@@ -15,12 +16,28 @@
   --highlighter: light-dark(#fbe9a6, #4d4120);
 }
 
-h1, h2, h3 { font-weight: 700; letter-spacing: 0; overflow-wrap: anywhere }
-h1 { font-size: 2.2rem }
-h2 { font-size: 1.5rem }
-.columns { align-items: start; --gap: 2rem }
-.columns > .stack { --gap: 2rem }
+h1, h2 { font-family: var(--font-heading); font-weight: 700; letter-spacing: 0; overflow-wrap: anywhere }
+h1 { font-size: clamp(1.75rem, 5vw, 2.3rem) }
+h2 { font-size: 1.65rem }
 
+/* Two columns, of which one is wider. They stack on a small screen. */
+.spread { display: grid; grid-template-columns: minmax(0, 1fr); align-items: start; gap: 2.25rem 3rem }
+.spread > .stack { gap: 2.25rem }
+.columns { align-items: start; gap: 2.25rem 3rem }
+
+@media (min-width: 56rem) {
+  .spread { grid-template-columns: minmax(0, 5fr) minmax(0, 8fr) }
+  .spread.main-first { grid-template-columns: minmax(0, 8fr) minmax(0, 5fr) }
+}
+
+/* A section is ruled off, as an article in a newspaper is. */
+.shell section { display: grid; grid-template-columns: minmax(0, 1fr); gap: .75rem; padding-top: .6rem; border-top: 2px solid var(--ink) }
+.shell section > *, .card > *, .card dl { margin-block: 0 }
+.list > li { flex-wrap: wrap; align-items: center }
+.list > li > div { overflow-wrap: anywhere }
+.list:empty { display: none }
+
+.shell > header nav a { font-size: max(1em, .85rem) }
 .brand { font: 700 1.35rem var(--font-heading); color: inherit; text-decoration: none }
 .brand img { display: inline-block; width: 1.75rem; margin-inline-end: .25rem; vertical-align: middle }
 .account-link { --gap: .5rem; flex-wrap: nowrap; color: inherit; text-decoration: none }

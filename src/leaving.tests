@@ -32,7 +32,8 @@ test "a friend who goes sees nothing more, and those who stay keep their match"
     expect ann.send(Server.waiting.piles(5)).waiting.total == 0
 
     anns.visit("/matches/{circle_of(ann).past_friends[0].id}")
-    expect anns.texts(css(".sets")) == ["0", "1"] and anns.is_visible("Bo has left the circle.")
+    expect anns.texts(css(".sets")) == ["0", "1"]
+      and anns.is_visible("Bo is no longer in the circle.")
     anns.click("Fri, Feb 5: You lost")
     expect anns.texts(css(".verdict")) == ["You lost by 10 minutes"]
     anns.click("Day after")

@@ -20,8 +20,8 @@ view CircleScreen() at "/circle" in Shell {
   <title>"Your circle"</title>
   if @circle is some(circle) {
     <header><hgroup><h1>{circle.details.name}</h1><p>{circle.details.paper}</p></hgroup></header>
-    <div class="columns">
-      <div class="stack wide">
+    <div class="spread main-first">
+      <div class="stack">
         for invitation in @received { <InvitationCard invitation={invitation}/> }
         <Members circle={circle} my_name={@profile.name}/>
         <SentInvitations sent={@sent}/>

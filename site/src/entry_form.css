@@ -8,4 +8,4 @@
   text-align: center;
 }
 
-button { min-height: 2.75rem; font-size: 1rem }
+button { width: 100%; min-height: 3rem }

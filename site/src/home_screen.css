@@ -4,6 +4,7 @@
 .masthead p {
   display: flex;
   flex-wrap: wrap;
+  max-width: none;
   justify-content: space-between;
   gap: 0 1rem;
   margin-top: .6rem;
@@ -13,14 +14,23 @@
   font: italic 1.05rem var(--font-heading);
 }
 
-.matches {
+.matches { display: grid; gap: .75rem; padding: 0 }
+
+.matches li {
+  position: relative;
   display: grid;
-  grid-template-columns: repeat(auto-fill, minmax(min(17rem, 100%), 1fr));
-  gap: 1rem;
-  padding: 0;
+  grid-template-columns: minmax(0, 1fr);
+  align-items: center;
+  gap: .5rem 2rem;
+  padding: .7rem 1.1rem .9rem;
 }
 
-.matches li { position: relative; display: grid; align-content: start; gap: .4rem; padding: .8rem 1rem }
+@media (min-width: 40rem) {
+  .matches li { grid-template-columns: minmax(0, 4fr) minmax(0, 3fr) }
+}
+
+.matches .stack { gap: .2rem }
+.matches p { margin: 0; overflow-wrap: anywhere }
 .matches li:hover { border-color: var(--ink) }
 
 /* The link covers its whole card. */

@@ -27,12 +27,12 @@ view Home() at "/" in Shell {
       <h1>{circle.details.name}</h1>
       <p><span>{circle.details.paper}</span> <span>{dates.full(dates.today)}</span></p>
     </header>
-    <div class="columns">
+    <div class="spread">
       <div class="stack">
         <TodaysForm/>
         if not @overview.standings.is_empty() { <WaitingPreview piles={@piles}/> }
       </div>
-      <div class="stack wide">
+      <div class="stack">
         <Matches standings={@overview.standings} is_host={circle.is_host}/>
         <LatestNotes notes={@notes}/>
         <LatestResults headlines={@overview.latest}/>
@@ -72,8 +72,10 @@ view Matches(standings: [Standing], is_host: Bool) {
       for standing in standings key standing.friend.id {
         <li class="card">
           <Scoreboard standing={standing}/>
-          <p>{state_of_play(standing)}</p>
-          <a href="/matches/{standing.friend.id}">"Your match with {standing.friend.name}"</a>
+          <div class="stack">
+            <p>{state_of_play(standing)}</p>
+            <a href="/matches/{standing.friend.id}">"Your match with {standing.friend.name}"</a>
+          </div>
         </li>
       }
     </ul>

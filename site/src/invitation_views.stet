@@ -1,5 +1,5 @@
 // Invitations, as the host who sends them and the friend who gets one see them.
-import icons { Icon }
+import avatar { Avatar }
 import router
 import widgets/toasts
 import ../../src/invitations { Received, Sent }
@@ -29,10 +29,9 @@ pub view SentInvitations(sent: [Sent]) {
       <ul class="list invited">
         for invitation in sent {
           <li tabindex="-1">
-            <Icon name={icons.mail}/>
+            <Avatar name={invitation.name}/>
             <div><strong>{invitation.name}</strong> <small>{invitation.email}</small></div>
             <button
-              class="ghost"
               aria-label="Withdraw the invitation to {invitation.name}"
               on.click={await Server.invitations.withdraw(invitation.email)}
             >
@@ -60,7 +59,6 @@ pub view InvitationCard(invitation: Received) {
         "Join {invitation.circle_name}"
       </button>
       <button
-        class="ghost"
         aria-label="No thank you, {invitation.host_name}"
         on.click={await Server.invitations.decline(invitation.circle_id)}
       >

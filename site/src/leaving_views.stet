@@ -26,12 +26,10 @@ pub view HostButtons(friend: Friend) {
   }
 
   <span class="row">
-    <button class="ghost" aria-label="Make {friend.name} the host" on.click={await hand_over()}>
+    <button aria-label="Make {friend.name} the host" on.click={await hand_over()}>
       "Make host"
     </button>
-    <button class="ghost" aria-label="Remove {friend.name}" on.click={await remove()}>
-      "Remove"
-    </button>
+    <button aria-label="Remove {friend.name}" on.click={await remove()}>"Remove"</button>
   </span>
 }
 

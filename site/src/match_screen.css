@@ -1,7 +1,6 @@
 .big-score { border: 2px solid var(--ink); font-size: clamp(1rem, 4vw, 1.7rem) }
 
 /* A set reads like a word in a crossword, with a letter for each puzzle. */
-.set-list > li { flex-wrap: wrap }
 .set-list > li > div { flex: 0 0 11rem }
 .word { display: flex; flex: 1 1 16rem; flex-wrap: wrap; padding: 1px 0 0 1px }
 

@@ -17,8 +17,8 @@ view MatchScreen(friend_id: Text) at "/matches/{friend_id}" in Shell {
   <header>
     <hgroup><h1>"You and {@name}"</h1> <p>{state_of_play(@rivalry.standing)}</p></hgroup>
   </header>
-  <div class="columns">
-    <div class="stack wide">
+  <div class="spread main-first">
+    <div class="stack">
       <div class="card big-score"><Scoreboard standing={@rivalry.standing}/></div>
       <Sets played={@rivalry.played} name={@name}/>
     </div>

@@ -24,7 +24,7 @@ view PuzzleScreen(date: Date) at "/puzzles/{date}" in Shell {
     <NeighboringDays date={date}/>
   </header>
   <SetBanners headlines={@ended_sets}/>
-  <div class="columns">
+  <div class="spread">
     <div class="stack">
       if @puzzle.mine is some(mine) {
         <OwnFigures mine={mine}/>
@@ -37,7 +37,7 @@ view PuzzleScreen(date: Date) at "/puzzles/{date}" in Shell {
         </EntryForm>
       }
     </div>
-    <div class="stack wide">
+    <div class="stack">
       <Rivals puzzle={@puzzle}/>
       if @puzzle.mine is not none { <Margin date={date} notes={@notes}/> }
     </div>

@@ -27,6 +27,7 @@
 .totals > div { display: flex; align-items: baseline; justify-content: space-between; border-bottom: 1px dotted var(--ink) }
 .totals dd { color: var(--yours); font: 700 1.8rem / 1.5 var(--font-heading) }
 
-.usual { display: grid; grid-template-columns: auto 1fr; gap: .4rem 1rem }
+.usual { display: grid; grid-template-columns: auto 1fr; align-items: center; gap: .6rem 1rem }
+.usual > * { margin: 0 }
 .usual dd { display: flex; align-items: center; gap: .5rem; white-space: nowrap }
 .bar { flex: none; height: .9rem; background: var(--yours); print-color-adjust: exact }

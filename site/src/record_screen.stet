@@ -13,8 +13,8 @@ view RecordScreen(month: Date) at "/calendar/{month}" in Shell {
 
   <title>"Your puzzles"</title>
   <h1>"Your puzzles"</h1>
-  <div class="columns">
-    <div class="stack wide"><Calendar first={month.with_day(1)} days={@days}/></div>
+  <div class="spread main-first">
+    <div class="stack"><Calendar first={month.with_day(1)} days={@days}/></div>
     <div class="stack">
       <AllTime totals={@totals}/>
       if @totals.solved > 0 { <UsualTimes minutes={@totals.usual_minutes}/> }

@@ -14,3 +14,5 @@ blockquote {
   overflow-wrap: anywhere;
   white-space: pre-line;
 }
+
+form { max-width: none; gap: .75rem; padding-top: .75rem }

@@ -26,7 +26,7 @@ pub view Margin(date: Date, notes: [ShownRemark]) {
           <textarea name="text" required placeholder="That 14 across was wicked."></textarea>
         </label>
       </div>
-      <footer><button class="primary">"Add my note"</button></footer>
+      <button class="primary">"Add my note"</button>
     </form>
   </section>
 }

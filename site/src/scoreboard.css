@@ -6,7 +6,7 @@
 
 .player { color: var(--theirs); font: 700 1.15em / 1.2 var(--font-heading) }
 .player.mine { color: var(--yours) }
-.name { overflow: hidden; text-overflow: ellipsis; white-space: nowrap }
+.name { overflow-wrap: anywhere }
 .sets { font-size: 1.35em; text-align: center }
 
 .squares { display: flex; border: 2px solid var(--ink); background: var(--ink); gap: 1px }

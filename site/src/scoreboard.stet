@@ -28,7 +28,7 @@ view Side(name: Str, is_mine: Bool, sets: Int, wins: Int) {
 // Says how the open set stands.
 pub fn state_of_play(standing: Standing) -> Text {
   Standing { friend, wins, losses, .. } = standing
-  if friend.has_left { return "{friend.name} has left the circle." }
+  if friend.has_left { return "{friend.name} is no longer in the circle." }
   set_point = wins_to_take_set - 1
   if wins == set_point and losses == set_point { return "Four all. The next win takes the set." }
   if wins == set_point { return "Set point to you, at {wins}–{losses}." }

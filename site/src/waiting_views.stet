@@ -23,11 +23,7 @@ view WaitingScreen(edit limit: Size = page_size) at "/waiting" in Shell {
       <h2>"To solve ({@piles.waiting.total})"</h2>
       <PileList pile={@piles.waiting} empty="You're all caught up." class="waiting">
         view button(date) {
-          <button
-            class="ghost"
-            aria-label="Set aside {dates.short(date)}"
-            on.click={set_aside(date)}
-          >
+          <button aria-label="Set aside {dates.short(date)}" on.click={set_aside(date)}>
             "Set aside"
           </button>
         }
@@ -42,7 +38,6 @@ view WaitingScreen(edit limit: Size = page_size) at "/waiting" in Shell {
       >
         view button(date) {
           <button
-            class="ghost"
             aria-label="Put back {dates.short(date)}"
             on.click={await Server.waiting.put_back(date)}
           >
@@ -104,11 +99,11 @@ view WaitingRow(puzzle: WaitingPuzzle, children: view()) {
 // What each side of one match has left for the other.
 pub view UnansweredPuzzles(unanswered: Unanswered, name: Str) {
   <section class="for-me">
-    <h2>"{name} has left you"</h2>
+    <h2>"Waiting for you"</h2>
     <DateChips days={unanswered.for_me} empty="Nothing. You're all caught up."/>
   </section>
   <section class="for-them">
-    <h2>"You've left {name}"</h2>
+    <h2>"Waiting for {name}"</h2>
     <DateChips days={unanswered.for_them} empty="Nothing. Time for a fresh puzzle."/>
   </section>
 }
