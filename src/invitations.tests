@@ -70,6 +70,22 @@ test "an invitation is only for its address, and for someone with no circle" wit
   })
 }
 
+test "someone who started a circle by mistake is shown the way to their friend's"
+    with scenarios, test_tabs {
+  play(() => {
+    (ann, bo) = (hosting("Ann"), hosting("Bo"))
+    ann.send(Server.invitations.invite("Bo", address_of("Bo")))
+    tab = bo.open_tab("/")
+    expect tab.is_visible("Ann has invited you") and tab.count(css("article .primary")) == 0
+    tab.click("yours")
+    tab.click("Leave this circle")
+    expect tab.has_text(css("dialog"), "it will close for good")
+    tab.click("Leave")
+    tab.click("Join The Inkblots")
+    expect tab.is_visible("Your match with Ann")
+  })
+}
+
 test "only the host invites, sees invitations, withdraws them or renames the circle"
     with scenarios {
   play(() => {

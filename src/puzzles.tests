@@ -67,6 +67,10 @@ test "a slip can be mended until it's confirmed" with scenarios, test_tabs {
     tab.click("Yes, put them in")
     expect tab.address() == "/puzzles/2027-03-01"
     expect my_figures(ann, march(1)) == Figures { minutes: 25, lookups: 0 }
+
+    tab.click("Today")
+    expect tab.is_visible("Today's is in: no lookups, 25 minutes.")
+    expect tab.value("The puzzle's date") == "" and tab.value("Minutes it took") == ""
   })
 }
 

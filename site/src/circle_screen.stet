@@ -22,7 +22,9 @@ view CircleScreen() at "/circle" in Shell {
     <header><hgroup><h1>{circle.details.name}</h1><p>{circle.details.paper}</p></hgroup></header>
     <div class="spread main-first">
       <div class="stack">
-        for invitation in @received { <InvitationCard invitation={invitation}/> }
+        for invitation in @received {
+          <InvitationCard invitation={invitation} is_free={false}/>
+        }
         <Members circle={circle} my_name={@profile.name}/>
         <SentInvitations sent={@sent}/>
         <PastRivals friends={circle.past_friends}/>

@@ -3,16 +3,19 @@ import ../../src/account
 import ../../src/circles
 import ../../src/invitations
 import ../../src/matches { Standing }
+import ../../src/puzzles
 import ../../src/remarks
 import ../../src/waiting
 import ./dates
 import ./entry_form { EntryForm }
+import ./invitation_views { InvitationCard }
 import ./layout { Field, Shell }
 import ./newcomer { Newcomer }
 import ./news_views { LatestResults }
 import ./remark_views { LatestNotes }
 import ./scoreboard { Scoreboard, state_of_play }
 import ./waiting_views { WaitingPreview }
+import ./wording
 
 view Home() at "/" in Shell {
   live profile = await Server.account.profile()
@@ -27,6 +30,9 @@ view Home() at "/" in Shell {
       <h1>{circle.details.name}</h1>
       <p><span>{circle.details.paper}</span> <span>{dates.full(dates.today)}</span></p>
     </header>
+    for invitation in @received {
+      <InvitationCard invitation={invitation} is_free={false}/>
+    }
     <div class="spread">
       <div class="stack">
         <TodaysForm/>
@@ -44,13 +50,20 @@ view Home() at "/" in Shell {
 }
 
 view TodaysForm() {
+  live todays = Server.puzzles.on(dates.today)
+
   <EntryForm>
-    <h2>"Finished a puzzle?"</h2>
+    if @todays?.mine is some(mine) {
+      <h2>"Finished an older one?"</h2>
+      <p><a href="/puzzles/{dates.today}">"Today's is in"</a> ": {wording.summary(mine)}."</p>
+    } else {
+      <h2>"Finished a puzzle?"</h2>
+    }
     <Field
       label="The puzzle's date"
       name="date"
       type="date"
-      value={dates.today}
+      value={if @todays?.mine is none { dates.today }}
       max={dates.today}
       required
     />

@@ -44,20 +44,29 @@ pub view SentInvitations(sent: [Sent]) {
   }
 }
 
-pub view InvitationCard(invitation: Received) {
-  <article class="card stack invitation">
+// `is_free` is false for someone who is in another circle.
+pub view InvitationCard(invitation: Received, is_free: Bool) {
+  <article class="card stack">
     <h2>"{invitation.host_name} has invited you"</h2>
     <p>"Join {invitation.circle_name}, who solve the crossword in {invitation.paper}."</p>
+    if not is_free {
+      <p>
+        "You can be in one circle at a time, so to accept, first leave "
+        <a href="/circle">"yours"</a> "."
+      </p>
+    }
     <div class="row">
-      <button
-        class="primary"
-        on.click={
-          await Server.invitations.accept(invitation.circle_id)
-          router.push("/")
-        }
-      >
-        "Join {invitation.circle_name}"
-      </button>
+      if is_free {
+        <button
+          class="primary"
+          on.click={
+            await Server.invitations.accept(invitation.circle_id)
+            router.push("/")
+          }
+        >
+          "Join {invitation.circle_name}"
+        </button>
+      }
       <button
         aria-label="No thank you, {invitation.host_name}"
         on.click={await Server.invitations.decline(invitation.circle_id)}

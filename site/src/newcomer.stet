@@ -9,7 +9,7 @@ pub view Newcomer(profile: Profile, received: [Received]) {
   <h1>"Welcome, {profile.name}"</h1>
   <div class="columns">
     <div class="stack">
-      for invitation in received { <InvitationCard invitation={invitation}/> }
+      for invitation in received { <InvitationCard invitation={invitation} is_free={true}/> }
       if received.is_empty() {
         <article class="card stack">
           <h2>"Joining a friend?"</h2>
