@@ -34,10 +34,16 @@ h2 { font-size: 1.65rem }
 .shell section { display: grid; grid-template-columns: minmax(0, 1fr); gap: .75rem; padding-top: .6rem; border-top: 2px solid var(--ink) }
 .shell section > *, .card > *, .card dl { margin-block: 0 }
 .list > li { flex-wrap: wrap; align-items: center }
-.list > li > div { overflow-wrap: anywhere }
+.list > li > div { flex: 1 1 11rem; overflow-wrap: anywhere }
+.list > li > div + * { margin-inline-start: auto }
+.list small { overflow: visible; white-space: normal }
 .list:empty { display: none }
 
-.shell > header nav a { font-size: max(1em, .85rem) }
+dialog.confirm p { color: inherit }
+
+@media (max-width: 40rem) {
+  .shell > header nav a { font-size: .85rem }
+}
 .brand { font: 700 1.35rem var(--font-heading); color: inherit; text-decoration: none }
 .brand img { display: inline-block; width: 1.75rem; margin-inline-end: .25rem; vertical-align: middle }
 .account-link { --gap: .5rem; flex-wrap: nowrap; color: inherit; text-decoration: none }

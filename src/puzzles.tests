@@ -48,6 +48,7 @@ test "friends' figures are sealed until yours are in" with scenarios, test_tabs 
     expect tab.texts(css(".verdict"))
       == ["You won by 2 lookups", "You lost by 3 minutes", "A draw to the minute"]
 
+    expect not tab.screen().contains("may not have been saved")
     solve(ed, february(9), 90)
     expect becomes_true(5s, () => tab.is_visible("You lost by 1 lookup"))
   })

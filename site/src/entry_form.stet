@@ -8,10 +8,12 @@ import ./dates
 import ./layout { Field }
 import ./wording
 
-// `children` has the form's heading, and its field named "date".
+// `children` has the form's heading, and its field named "date". Typing isn't kept on the device,
+// since one day's figures could then come back under another day's date.
 pub view EntryForm(children: view()) {
   <form
     class="card entry"
+    data-never-store=""
     on.submit={
       if await enter_if_confirmed(form) is some(date) {
         form.reset()

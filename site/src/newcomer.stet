@@ -29,8 +29,8 @@ view StartForm(is_main: Bool) {
   <form class="card" on.submit={await Server.circles.start(form)}>
     <h2>"Start a circle"</h2>
     <p class="muted">"A circle is a few friends who do the same crossword. You'll be its host."</p>
-    <Field label="The circle's name" name="name" required placeholder="The Inkblots"/>
-    <Field label="Your newspaper" name="paper" required placeholder="The Daily Courier"/>
+    <Field label="The circle's name" name="name" required placeholder="Such as The Inkblots"/>
+    <Field label="Your newspaper" name="paper" required placeholder="Such as The Daily Courier"/>
     <footer><button class.primary={is_main}>"Start the circle"</button></footer>
   </form>
 }

@@ -7,7 +7,7 @@
   display: grid;
   place-content: center;
   justify-items: center;
-  aspect-ratio: 1;
+  height: clamp(3.4rem, 11vw, 5.6rem);
   padding-top: .6rem;
   background: var(--card);
   color: inherit;

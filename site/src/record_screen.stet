@@ -54,7 +54,7 @@ view Calendar(first: Date, days: [Day]) {
       </div>
     </div>
     <p class="muted">
-      "Each square has your minutes. A yellow one is a puzzle that a friend has left for you."
+      "Each square has your minutes. A lock marks a puzzle that a friend has left for you."
     </p>
   </section>
 }
