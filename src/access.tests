@@ -1,5 +1,5 @@
 import server/access_test { Customer }
-import server/scenarios
+import server/scenarios { TestClient }
 import server/two_worlds
 import ../share/figures { Figures }
 import ./account { joined }
@@ -64,35 +64,48 @@ test "nothing that Ann is sent depends on a remark about a puzzle that she hasn'
 }
 
 // This is called for each of two circles, on one server. Every text has `name` in it, which is how
-// a leak is recognized.
+// a leak is recognized. It sends the requests that the test can't make up for itself.
 fn set_up_circle(name: Str) -> Customer {
-  (host, signed_out) = (joined(name), joined("old-{name}"))
-  expect signed_out.post("/_calls/sign_out", "").status() == 204
+  host = joined(name)
   host.send(Server.circles.start(Details { name: "{name} circle", paper: "{name} paper" }))
   friend = brought_in(host, "pal-{name}")
-  solve(host, february(1), 20)
-  solve(friend, february(1), 30)
-  solve(friend, february(2), 30)
-  host.send(Server.waiting.set_aside(february(2)))
-  for player in [copy host, copy friend] {
-    player.send(Server.remarks.add(february(1), "{name} remark"))
-  }
+  play_a_set(name, host, friend)
 
-  play_out(host, friend, february(3), "WWWW")
-  _ = host.send(Server.matches.sets_ended_by(february(6)))
   brought_in(host, "gone-{name}").send(Server.leaving.leave(false))
-  joined("spare-{name}").send(Server.account.change_password("a-password", "another-password"))
   leaver = brought_in(host, "left-{name}")
   removing = host.new_call(Server.leaving.remove(id_of("left-{name}", seen_by: host)))
-  invitee = joined("new-{name}")
-  host.send(Server.invitations.invite("new-{name}", address_of("new-{name}")))
+  Customer {
+    people: [copy host, friend, invitee(name, host)],
+    refused: [(signed_out(name), "/_calls/account/profile")],
+    leavers: [(leaver, removing)],
+  }
+}
+
+fn play_a_set(name: Str, host: TestClient, friend: TestClient) {
+  play_out(host, friend, february(1), "WWWWW")
+  _ = host.send(Server.matches.sets_ended_by(february(5)))
+  solve(friend, february(6), 30)
+  host.send(Server.waiting.set_aside(february(6)))
+  host.send(Server.remarks.add(february(1), "{name} remark"))
+  friend.send(Server.remarks.add(february(1), "{name} reply"))
+  _ = host.send(Server.remarks.on(february(1)))
+}
+
+// Returns someone whom the host has invited. The host gets an invitation of her own, too.
+fn invitee(name: Str, host: TestClient) -> TestClient {
   neighbor = joined("next-{name}")
   neighbor.send(Server.circles.start(Details { name: "{name} annex", paper: "{name} paper" }))
   neighbor.send(Server.invitations.invite(name, address_of(name)))
   _ = host.send(Server.invitations.received())
-  Customer {
-    people: [host, friend, invitee],
-    refused: [(signed_out, "/_calls/account/profile")],
-    leavers: [(leaver, removing)],
-  }
+
+  newcomer = joined("new-{name}")
+  host.send(Server.invitations.invite("new-{name}", address_of("new-{name}")))
+  newcomer
+}
+
+fn signed_out(name: Str) -> TestClient {
+  joined("spare-{name}").send(Server.account.change_password("a-password", "another-password"))
+  client = joined("old-{name}")
+  expect client.post("/_calls/sign_out", "").status() == 204
+  client
 }

@@ -66,6 +66,15 @@ test "nobody joins without the code that was mailed to their address" with scena
   })
 }
 
+test "signing out clears every tab" with scenarios, test_tabs {
+  play(() => {
+    tab = open_tab("/")
+    join_by_form(tab, "Ann")
+    open_tab("/account").click("Sign out")
+    expect tab.is_visible("Sign in") and not tab.screen().contains("Ann")
+  })
+}
+
 test "someone changes the name that their friends see" with scenarios, test_tabs {
   play(() => {
     ann = joined("Ann")

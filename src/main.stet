@@ -18,6 +18,7 @@ import ./state { database }
 
 // No other code can look at saved figures or remarks, so no query can give them away early.
 claim never uses private_rows.read_as except [access.figures, access.remark]
+claim never uses private_rows.Private.read_for_index
 
 fn main() {
   system.private_file_modes()  // so that this machine's other users can't read what it saves

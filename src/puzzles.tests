@@ -124,6 +124,17 @@ test "figures are still fixed after the server is killed" with scenarios {
   })
 }
 
+test "figures are saved once, even if the server crashes or its disk fails" with scenarios {
+  play(() => {
+    ann = hosting("Ann")
+    entering = Server.puzzles.enter(march(1), Figures { minutes: 25, lookups: 1 })
+    same_call = ann.with_header("idempotency-key", "mondays-puzzle")
+    _ = simulate(() => same_call.post_call(entering))
+    same_call.send(entering)
+    expect my_figures(ann, march(1)) == Figures { minutes: 25, lookups: 1 }
+  })
+}
+
 test "a puzzle can be entered once its date has begun somewhere" with scenarios {
   play(() => {
     ann = hosting("Ann")
