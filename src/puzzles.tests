@@ -1,7 +1,7 @@
 import tasks
-import test_tabs { BrowserTab, css }
+import test_tabs { BrowserTab, css, open_blank_tab }
 import server/scenarios { TestClient, anonymous, becomes_true, kill, start, wait }
-import ./account { joined }
+import ./account { joined, sign_in_by_form }
 import ./circles { hosting }
 import ./invitations { brought_in }
 import ./main { play }
@@ -154,6 +154,19 @@ test "a page that's left open overnight offers the new day's puzzle" with scenar
     wait(16h)
     tab.show()
     expect tab.value("The puzzle's date") == "2027-03-02"
+  })
+}
+
+test "today is the reader's own, wherever they live" with scenarios, test_tabs {
+  play(() => {
+    (_, tab) = (hosting("Ann"), open_blank_tab())
+    tab.set_time_zone("Pacific/Honolulu")
+    tab.visit("/")
+    sign_in_by_form(tab, "Ann", "a-password")
+    expect tab.value("The puzzle's date") == "2027-02-28"
+      and tab.is_visible("Sunday, February 28, 2027")
+    tab.visit("/puzzles/2027-03-01")
+    expect tab.is_visible("This puzzle hasn't been printed yet.")
   })
 }
 

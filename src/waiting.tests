@@ -20,6 +20,7 @@ test "a puzzle waits, with who left it, until it's entered" with scenarios, test
   play(() => {
     tab = three_friends().0.open_tab("/")
     expect tab.texts(css(".waiting a")) == ["Thu, Feb 4", "Wed, Feb 3", "Mon, Feb 1"]
+    expect tab.texts(css(".square")) == ["4", "3", "1"]
     expect tab.texts(css(".waiting small")) == ["Left by Cy", "Left by Bo and Cy", "Left by Bo"]
 
     tab.click(css(".waiting a", text: "Wed, Feb 3"))
@@ -81,5 +82,11 @@ test "someone who joins late can page through all that's waiting" with scenarios
     tab.click("Show older puzzles")
     expect tab.texts(css(".waiting a")).last() == "Wed, Jan 27"
       and not tab.is_visible("Show older puzzles")
+
+    tab.click("Today")
+    tab.click("Your match with Ann")
+    expect tab.count(css(".for-me a")) == 9
+    tab.click("and 24 more")
+    expect tab.count(css(".for-me a")) == 33
   })
 }
