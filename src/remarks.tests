@@ -16,6 +16,7 @@ test "a note can be read by those who have solved its puzzle, and nobody else"
     anns.click("Add my note")
     expect anns.texts(css("blockquote")) == ["It's OCELOT"] and anns.value("Leave a note") == ""
 
+    wait(5m)
     bos = bo.open_tab("/puzzles/2027-02-01")
     expect not bos.is_visible("Add my note") and bo.send(Server.remarks.on(february(1))).is_empty()
     expect bo.send(Server.remarks.add(february(1), "Hm")) fails e and e.kind is :forbidden
@@ -23,7 +24,7 @@ test "a note can be read by those who have solved its puzzle, and nobody else"
     solve(bo, february(1), 30)
     bo.send(Server.remarks.add(february(1), "Of course!"))
     expect becomes_true(5s, () => bos.texts(css("blockquote")) == ["It's OCELOT", "Of course!"])
-    expect bos.texts(css(".notes span")) == ["Ann, Mar 1, 2027", "Bo, Mar 1, 2027"]
+    expect bos.texts(css(".notes span")) == ["Ann, 5 minutes ago", "Bo, now"]
   })
 }
 
@@ -40,7 +41,7 @@ test "the front page has friends' three newest notes that you may read" with sce
     ann.send(Server.remarks.add(february(1), "My own"))
     tab = ann.open_tab("/")
     expect tab.texts(css("blockquote")) == ["Note 1", "Note 2", "Note 3"]
-    expect tab.texts(css(".notes small"))[0] == "Bo, on Mon, Feb 1"
+    expect tab.texts(css(".notes small"))[0] == "Bo, about the puzzle of Mon, Feb 1"
   })
 }
 

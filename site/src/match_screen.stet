@@ -71,7 +71,12 @@ view SetRow(title: Str, news: Str, games: [Game]) {
     <span class="word">
       for game in games {
         label = "{dates.short(game.date)}: {wording.verdict(game.outcome())}"
-        <a class={game.outcome().name} href="/puzzles/{game.date}" aria-label={label} title={label}>
+        <a
+          class={game.outcome().name}
+          href="/puzzles/{game.date}"
+          aria-label={label}
+          data-tip={label}
+        >
           {letter(game.outcome())}
         </a>
       }

@@ -1,7 +1,7 @@
 // Remarks, which the page calls notes in the margin.
-import locale
 import time { Date }
 import widgets/dialog
+import widgets/relative_time { RelativeTime }
 import ../../src/remarks { ShownRemark }
 import ./dates
 
@@ -35,7 +35,7 @@ view Note(note: ShownRemark) {
   <li tabindex="-1" class.mine={note.is_mine}>
     <blockquote>{note.text}</blockquote>
     <small>
-      <span>"{note.author}, {locale.moment_date(note.written_at)}"</span>
+      <span>"{note.author}, " <RelativeTime at={note.written_at} is_past={true}/></span>
       if note.is_mine {
         <button
           class="link"
@@ -68,7 +68,8 @@ pub view LatestNotes(notes: [ShownRemark]) {
             <blockquote>{note.text}</blockquote>
             <small>
               <span>
-                "{note.author}, on " <a href="/puzzles/{note.date}">{dates.short(note.date)}</a>
+                "{note.author}, about the puzzle of "
+                <a href="/puzzles/{note.date}">{dates.short(note.date)}</a>
               </span>
             </small>
           </li>
