@@ -7,7 +7,8 @@ pub State is saved_state.Stored {
   keeps_jobs = true
 
   fn rules(before: State, after: State, edit tx: saved_state.Tx) {
-    // A new table won't compile until it's listed here. Give it a rule below.
+    // A new table won't compile until it's listed here. Give it a rule below. Departures and
+    // mail counts have none, since they only record what the other rules allow.
     State {
       people: _,
       circles: _,
