@@ -47,3 +47,11 @@ test "the totals count only your own puzzles" with scenarios, test_tabs {
     expect tab.attribute(css(".usual dd:first-of-type .bar"), "style")?.contains("30%") == true
   })
 }
+
+test "a calendar shows nothing of another circle's puzzles" with scenarios {
+  play(() => {
+    solve(hosting("Ann"), february(2), 31)
+    days = hosting("Mal").send(Server.record.month(february(2)))
+    expect days.size == 28 and days.all(day => day.square is :blank)
+  })
+}
