@@ -7,8 +7,8 @@ pub State is saved_state.Stored {
   keeps_jobs = true
 
   fn rules(before: State, after: State, edit tx: saved_state.Tx) {
-    // A new table won't compile until it's listed here. Give it a rule below. Departures and
-    // mail counts have none, since they only record what the other rules allow.
+    // A new table won't compile until it's listed here. Give it a rule below. Mail counts have
+    // none, since they only record what the other rules allow.
     State {
       people: _,
       circles: _,
@@ -49,6 +49,13 @@ pub State is saved_state.Stored {
       tx.keeps_rule("a circle's host is in it until it's empty", host_stays(before, after))
     proved require kept_hosts
 
+    kept_rivals = tx.keeps_rule("a rival never vanishes", rivals_stay(before, after))
+    proved require kept_rivals
+
+    kept_departures =
+      tx.keeps_rule("only someone who has gone is a past rival", departures_are_true(before, after))
+    proved require kept_departures
+
     are_fixed = solves.all_old_rows(before.solves, _ => false)
     kept_figures = tx.keeps_rule("figures that are in never change", are_fixed)
     proved require kept_figures
@@ -70,6 +77,10 @@ pub State is saved_state.Stored {
       tx.keeps_rule("you only write or erase your own remarks", only_own_remarks(before, after, me))
     proved require kept_remarks
   }
+}
+
+fn State.is_in(self, circle_id: Str, id: Str) -> Bool {
+  @memberships.get(id)?.circle_id == circle_id
 }
 
 // Invitations go by address, so that never changes.
@@ -114,7 +125,7 @@ fn only_host_removes(before: State, after: State, me: Str) -> Bool {
 fn host_stays(before: State, after: State) -> Bool {
   is_new_host_in = after.circles.all_changes(before.circles, (circle_id, was, changed) => {
     Circle { host_id, .. } = changed else return true
-    was?.host_id == host_id or after.memberships.get(host_id)?.circle_id == circle_id
+    was?.host_id == host_id or after.is_in(circle_id, host_id)
   })
 
   is_new_host_in and after.memberships.all_changes(before.memberships, (id, was, _) => {
@@ -123,9 +134,40 @@ fn host_stays(before: State, after: State) -> Bool {
   })
 }
 
+// A match is only shown with someone who's in the circle or has a departure from it, so whoever
+// loses one of those has to gain the other.
+fn rivals_stay(before: State, after: State) -> Bool {
+  is_going_recorded = after.memberships.all_changes(before.memberships, (id, was, _) => {
+    Membership { circle_id } = was else return true
+    after.is_in(circle_id, id) or after.departures.has((circle_id, id))
+  })
+
+  is_going_recorded
+    and after.departures.all_changes(
+      before.departures,
+      ((circle_id, id), _, departure) => departure is not none or after.is_in(circle_id, id),
+    )
+}
+
+// Otherwise a stranger could be listed as a rival, or a friend be listed twice.
+fn departures_are_true(before: State, after: State) -> Bool {
+  has_just_gone = after.departures.all_changes(
+    before.departures,
+    ((circle_id, id), _, departure) => {
+      departure is none or (before.is_in(circle_id, id) and not after.is_in(circle_id, id))
+    },
+  )
+
+  has_just_gone and after.memberships.all_changes(before.memberships, (id, _, changed) => {
+    Membership { circle_id } = changed else return true
+    is_new_circle = not before.circles.has(circle_id)
+    is_new_circle or not after.departures.has((circle_id, id))
+  })
+}
+
 fn only_own_figures(before: State, after: State, me: Str) -> Bool {
   after.solves.all_changes(before.solves, ((circle_id, player_id, _), _, _) => {
-    player_id == me and before.memberships.get(me)?.circle_id == circle_id
+    player_id == me and before.is_in(circle_id, me)
   })
 }
 

@@ -1,14 +1,15 @@
 // These tests break each rule in rules.stet on purpose. The mutations never do, so nothing else
 // would notice if one were weakened.
 
-// Ann hosts the circle "ink", and Bo is in it. Cy has been invited, and Di hasn't.
-// Ann has solved Monday's puzzle, and remarked on it.
+// Ann hosts the circle "ink", and Bo is in it. Cy has been invited, and Di hasn't. Ed has left, and
+// been invited back. Ann has solved Monday's puzzle, and remarked on it.
 fn sample_state() -> State {
   var sample = State {}
-  for id in ["ann", "bo", "cy", "di"] { sample.people.put(id, person(id)) }
+  for id in ["ann", "bo", "cy", "di", "ed"] { sample.people.put(id, person(id)) }
   sample.circles.put("ink", hosted_by("ann"))
   for id in ["ann", "bo"] { seat(edit sample, id, "ink") }
-  invite(edit sample, "cy")
+  record_departure(edit sample, "ed")
+  for id in ["cy", "ed"] { invite(edit sample, id) }
   put_solve(edit sample, "ann", monday, 1)
   put_remark(edit sample, "1", "ann", monday)
   sample
@@ -19,6 +20,13 @@ fn hosted_by(host_id: Str) -> Circle { Circle { name: "Inkblots", paper: "Courie
 
 fn seat(edit db: State, id: Str, circle_id: Str) {
   db.memberships.put(id, Membership { circle_id })
+}
+
+fn record_departure(edit db: State, id: Str) { db.departures.put(("ink", id), Moment.epoch()) }
+
+fn see_out(edit db: State, id: Str) {
+  db.memberships.remove(id)
+  record_departure(edit db, id)
 }
 
 fn invite(edit db: State, id: Str) {
@@ -86,17 +94,36 @@ test "nobody gets into a circle uninvited" {
 }
 
 test "only you or the host can end your membership" {
-  expect is_allowed(each("ann", "bo"), db => db.memberships.remove("bo"))
-  expect not is_allowed("cy", db => db.memberships.remove("bo"))
+  expect is_allowed(each("ann", "bo"), db => see_out(edit db, "bo"))
+  expect not is_allowed("cy", db => see_out(edit db, "bo"))
 }
 
 test "a circle's host is in it until it's empty" {
   expect is_allowed("ann", db => db.circles.put("ink", hosted_by("bo")))
   expect not is_allowed("ann", db => db.circles.put("ink", hosted_by("cy")))
-  expect not is_allowed("ann", db => db.memberships.remove("ann"))
+  expect not is_allowed("ann", db => see_out(edit db, "ann"))
   expect is_allowed("ann", db => {
-    for id in ["ann", "bo"] { db.memberships.remove(id) }
+    for id in ["ann", "bo"] { see_out(edit db, id) }
   })
+}
+
+test "a rival never vanishes" {
+  expect not is_allowed(each("ann", "bo"), db => db.memberships.remove("bo"))
+  expect not is_allowed(each("ann", "ed"), db => db.departures.remove(("ink", "ed")))
+  expect not is_allowed("bo", db => {
+    db.circles.put("new", hosted_by("bo"))
+    seat(edit db, "bo", "new")
+  })
+
+  expect is_allowed("ed", db => {
+    seat(edit db, "ed", "ink")
+    db.departures.remove(("ink", "ed"))
+  })
+}
+
+test "only someone who has gone is a past rival" {
+  expect not is_allowed("ann", db => record_departure(edit db, each("bo", "di")))
+  expect not is_allowed("ed", db => seat(edit db, "ed", "ink"))
 }
 
 test "figures that are in never change" {
