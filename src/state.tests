@@ -53,67 +53,80 @@ fn put_remark(edit db: State, id: Str, author_id: Str, date: Date) {
   })
 }
 
-fn is_allowed(user_id: Str, make_edit: fn(edit State)) -> Bool {
+// Returns the name of the first rule that an edit breaks. Each test expects its own rule's, so that
+// a weakened rule can't hide behind another.
+fn broken_by(user_id: Str, make_edit: fn(edit State)) -> Text? {
   before = sample_state()
   var after = copy before, tx = saved_state.fake_tx(user_id, Moment.epoch())
   make_edit(edit after)
   saved_state.run_rules(before, after, edit tx)
-  tx.broken_rule is none
+  tx.broken_rule.map(broken => "{broken.reason}")
+}
+
+fn is_allowed(user_id: Str, make_edit: fn(edit State)) -> Bool {
+  broken_by(user_id, make_edit) is none
 }
 
 test "you can only change your own name" {
+  rule = "you can only change your own name"
   renamed = Person { ..person("bo"), name: "Bob" }
   expect is_allowed("bo", db => db.people.put("bo", renamed))
-  expect not is_allowed("ann", db => db.people.put("bo", renamed))
-  expect not is_allowed("bo", db => db.people.put("bo", person("cy")))
+  expect broken_by("ann", db => db.people.put("bo", renamed)) == rule
+  expect broken_by("bo", db => db.people.put("bo", person("cy"))) == rule
 }
 
 test "only its host can change a circle" {
+  rule = "only its host can change a circle"
   renamed = Circle { ..hosted_by("ann"), name: "Blots" }
   expect is_allowed("ann", db => db.circles.put("ink", renamed))
-  expect not is_allowed("bo", db => db.circles.put("ink", each(renamed, hosted_by("bo"))))
-  expect not is_allowed("ann", db => db.circles.remove("ink"))
+  expect broken_by("bo", db => db.circles.put("ink", each(renamed, hosted_by("bo")))) == rule
+  expect broken_by("ann", db => db.circles.remove("ink")) == rule
 }
 
 test "only its host invites to a circle" {
+  rule = "only its host invites to a circle"
   expect is_allowed("ann", db => invite(edit db, "di"))
-  expect not is_allowed(each("bo", "di"), db => invite(edit db, "di"))
+  expect broken_by(each("bo", "di"), db => invite(edit db, "di")) == rule
   expect is_allowed(each("ann", "cy"), db => db.invitations.remove(("ink", "cy@example.com")))
-  expect not is_allowed("bo", db => db.invitations.remove(("ink", "cy@example.com")))
+  expect broken_by("bo", db => db.invitations.remove(("ink", "cy@example.com"))) == rule
 }
 
 test "nobody gets into a circle uninvited" {
+  rule = "nobody gets into a circle uninvited"
   expect is_allowed("cy", db => seat(edit db, "cy", "ink"))
-  expect not is_allowed("ann", db => seat(edit db, "cy", "ink"))
+  expect broken_by("ann", db => seat(edit db, "cy", "ink")) == rule
   expect is_allowed("di", db => {
     db.circles.put("new", hosted_by("di"))
     seat(edit db, "di", "new")
   })
 
-  expect not is_allowed(each("ann", "di"), db => seat(edit db, "di", "ink"))
+  expect broken_by(each("ann", "di"), db => seat(edit db, "di", "ink")) == rule
 }
 
 test "only you or the host can end your membership" {
+  rule = "only you or the host can end your membership"
   expect is_allowed(each("ann", "bo"), db => see_out(edit db, "bo"))
-  expect not is_allowed("cy", db => see_out(edit db, "bo"))
+  expect broken_by("cy", db => see_out(edit db, "bo")) == rule
 }
 
 test "a circle's host is in it until it's empty" {
+  rule = "a circle's host is in it until it's empty"
   expect is_allowed("ann", db => db.circles.put("ink", hosted_by("bo")))
-  expect not is_allowed("ann", db => db.circles.put("ink", hosted_by("cy")))
-  expect not is_allowed("ann", db => see_out(edit db, "ann"))
+  expect broken_by("ann", db => db.circles.put("ink", hosted_by("cy"))) == rule
+  expect broken_by("ann", db => see_out(edit db, "ann")) == rule
   expect is_allowed("ann", db => {
     for id in ["ann", "bo"] { see_out(edit db, id) }
   })
 }
 
 test "a rival never vanishes" {
-  expect not is_allowed(each("ann", "bo"), db => db.memberships.remove("bo"))
-  expect not is_allowed(each("ann", "ed"), db => db.departures.remove(("ink", "ed")))
-  expect not is_allowed("bo", db => {
+  rule = "a rival never vanishes"
+  expect broken_by(each("ann", "bo"), db => db.memberships.remove("bo")) == rule
+  expect broken_by(each("ann", "ed"), db => db.departures.remove(("ink", "ed"))) == rule
+  expect broken_by("bo", db => {
     db.circles.put("new", hosted_by("bo"))
     seat(edit db, "bo", "new")
-  })
+  }) == rule
 
   expect is_allowed("ed", db => {
     seat(edit db, "ed", "ink")
@@ -122,37 +135,43 @@ test "a rival never vanishes" {
 }
 
 test "only someone who has gone is a past rival" {
-  expect not is_allowed("ann", db => record_departure(edit db, each("bo", "di")))
-  expect not is_allowed("ed", db => seat(edit db, "ed", "ink"))
+  rule = "only someone who has gone is a past rival"
+  expect broken_by("ann", db => record_departure(edit db, each("bo", "di"))) == rule
+  expect broken_by("ed", db => seat(edit db, "ed", "ink")) == rule
 }
 
 test "figures that are in never change" {
-  expect not is_allowed("ann", db => put_solve(edit db, "ann", monday, each(1, 2), minutes: 5))
-  expect not is_allowed("ann", db => db.solves.remove(("ink", "ann", monday)))
+  rule = "figures that are in never change"
+  expect broken_by("ann", db => put_solve(edit db, "ann", monday, each(1, 2), minutes: 5)) == rule
+  expect broken_by("ann", db => db.solves.remove(("ink", "ann", monday))) == rule
 }
 
 test "you only enter your own figures" {
+  rule = "you only enter your own figures"
   expect is_allowed("bo", db => put_solve(edit db, "bo", monday, 2))
-  expect not is_allowed("ann", db => put_solve(edit db, "bo", monday, 2))
-  expect not is_allowed("cy", db => put_solve(edit db, "cy", monday, 2))
+  expect broken_by("ann", db => put_solve(edit db, "bo", monday, 2)) == rule
+  expect broken_by("cy", db => put_solve(edit db, "cy", monday, 2)) == rule
 }
 
 test "a new result counts after all earlier ones" {
-  expect not is_allowed("bo", db => put_solve(edit db, "bo", monday, each(0, 1, 3)))
-  expect not is_allowed("bo", db => {
+  rule = "a new result counts after all earlier ones"
+  expect broken_by("bo", db => put_solve(edit db, "bo", monday, each(0, 1, 3))) == rule
+  expect broken_by("bo", db => {
     for date in [monday, tuesday] { put_solve(edit db, "bo", date, 2) }
-  })
+  }) == rule
 }
 
 test "you only tidy your own waiting list" {
+  rule = "you only tidy your own waiting list"
   expect is_allowed("bo", db => db.set_aside.put(("ink", "bo", monday), Moment.epoch()))
-  expect not is_allowed("ann", db => db.set_aside.put(("ink", "bo", monday), Moment.epoch()))
+  expect broken_by("ann", db => db.set_aside.put(("ink", "bo", monday), Moment.epoch())) == rule
 }
 
 test "you only write or erase your own remarks" {
+  rule = "you only write or erase your own remarks"
   expect is_allowed("ann", db => put_remark(edit db, "2", "ann", monday))
-  expect not is_allowed("ann", db => put_remark(edit db, "2", "bo", monday))
-  expect not is_allowed("ann", db => put_remark(edit db, "2", "ann", tuesday))
+  expect broken_by("ann", db => put_remark(edit db, "2", "bo", monday)) == rule
+  expect broken_by("ann", db => put_remark(edit db, "2", "ann", tuesday)) == rule
   expect is_allowed("ann", db => db.remarks.remove(("ink", "1")))
-  expect not is_allowed("bo", db => db.remarks.remove(("ink", "1")))
+  expect broken_by("bo", db => db.remarks.remove(("ink", "1"))) == rule
 }
