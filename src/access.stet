@@ -106,7 +106,10 @@ pub fn inviting_circles(db: State, user: User) -> List<InvitingCircle> {
 // Returns the key of the user's invitation to a circle.
 pub fn own_invitation(db: State, user: User, circle_id: Str) -> (Text, Text) {
   key: (Text, Text) = (circle_id, own_person(db, user).email)
-  if not db.invitations.has(key) { fail calls.not_found("That invitation is no longer open.") }
+  if not db.invitations.has(key) or db.headcount(circle_id) == 0 {
+    fail calls.not_found("That invitation is no longer open.")
+  }
+
   key
 }
 

@@ -17,9 +17,7 @@ export mutation leave(user: User, edit db: State, now: Now, is_last: Bool) {
     fail calls.invalid("Someone has just joined or left, so look again before you go.")
   }
 
-  if access.is_host(db, me) {
-    for key in db.invitations.all().under(me.circle_id).keys() { db.invitations.remove(key) }
-  }
+  if access.is_host(db, me) { _ = db.invitations.remove_range(:under(me.circle_id)) }
 
   see_out(edit db, me.circle_id, me.id, now)
 }

@@ -112,3 +112,18 @@ test "if a host closes her circle as a friend accepts, just one of them succeeds
     expect (ann.send(Server.circles.mine()) is none) == (bo.send(Server.circles.mine()) is none)
   })
 }
+
+test "closing a circle withdraws its invitations, and no other circle's" with scenarios {
+  play(() => {
+    (ann, bo, cy) = (hosting("Ann"), hosting("Bo"), joined("Cy"))
+    ann.send(Server.invitations.invite("Cy", address_of("Cy")))
+    closed_id = inviting_circle(cy)
+    bo.send(Server.invitations.invite("Cy", address_of("Cy")))
+    ann.send(Server.leaving.leave(true))
+
+    expect cy.send(Server.invitations.received()).map(it => it.host_name) == ["Bo"]
+    expect cy.send(Server.invitations.accept(closed_id)) fails e and e.kind is :not_found
+    expect ann.send(Server.invitations.invite("Ann", address_of("Ann"))) fails e
+      and e.kind is :forbidden
+  })
+}

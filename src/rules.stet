@@ -49,6 +49,9 @@ pub State is saved_state.Stored {
       tx.keeps_rule("a circle's host is in it until it's empty", host_stays(before, after))
     proved require kept_hosts
 
+    kept_closed = tx.keeps_rule("an empty circle is closed for good", stays_closed(before, after))
+    proved require kept_closed
+
     kept_rivals = tx.keeps_rule("a rival never vanishes", rivals_stay(before, after))
     proved require kept_rivals
 
@@ -68,8 +71,10 @@ pub State is saved_state.Stored {
       tx.keeps_rule("a new result counts after all earlier ones", arrives_last(before, after))
     proved require kept_order
 
-    is_own_list =
-      set_aside.all_changes(before.set_aside, ((_, player_id, _), _, _) => player_id == me)
+    is_own_list = set_aside.all_changes(before.set_aside, ((circle_id, player_id, _), _, _) => {
+      player_id == me and before.is_in(circle_id, me)
+    })
+
     kept_lists = tx.keeps_rule("you only tidy your own waiting list", is_own_list)
     proved require kept_lists
 
@@ -83,6 +88,11 @@ fn State.is_in(self, circle_id: Str, id: Str) -> Bool {
   @memberships.get(id)?.circle_id == circle_id
 }
 
+// A closed circle still names its last host, who has no more say in it than a stranger.
+fn State.is_host_of(self, circle_id: Str, id: Str) -> Bool {
+  @circles.get(circle_id)?.host_id == id and @is_in(circle_id, id)
+}
+
 // Invitations go by address, so that never changes.
 fn only_own_name(before: State, after: State, me: Str) -> Bool {
   after.people.all_changes(before.people, (id, was, person) => {
@@ -91,16 +101,16 @@ fn only_own_name(before: State, after: State, me: Str) -> Bool {
 }
 
 fn only_host_edits(before: State, after: State, me: Str) -> Bool {
-  after.circles.all_changes(before.circles, (_, was, changed) => {
+  after.circles.all_changes(before.circles, (circle_id, was, changed) => {
     circle = changed else return false
-    (was?.host_id else circle.host_id) == me
+    if was is none { circle.host_id == me } else { before.is_host_of(circle_id, me) }
   })
 }
 
 // An invitation is also removed by whoever it's for, as they answer it.
 fn only_host_invites(before: State, after: State, me: Str) -> Bool {
   after.invitations.all_changes(before.invitations, ((circle_id, email), _, invitation) => {
-    before.circles.get(circle_id)?.host_id == me
+    before.is_host_of(circle_id, me)
       or (invitation is none and before.people.get(me)?.email == email)
   })
 }
@@ -118,7 +128,7 @@ fn only_invited_join(before: State, after: State, me: Str) -> Bool {
 fn only_host_removes(before: State, after: State, me: Str) -> Bool {
   after.memberships.all_changes(before.memberships, (id, was, _) => {
     Membership { circle_id } = was else return true
-    id == me or before.circles.get(circle_id)?.host_id == me
+    id == me or before.is_host_of(circle_id, me)
   })
 }
 
@@ -131,6 +141,18 @@ fn host_stays(before: State, after: State) -> Bool {
   is_new_host_in and after.memberships.all_changes(before.memberships, (id, was, _) => {
     Membership { circle_id } = was else return true
     after.circles.get(circle_id)?.host_id != id or after.headcount(circle_id) == 0
+  })
+}
+
+// Nobody joins one, and its invitations go with its last member, who's always its host.
+fn stays_closed(before: State, after: State) -> Bool {
+  after.memberships.all_changes(before.memberships, (id, was, changed) => {
+    if changed is some(Membership { circle_id }) and before.circles.has(circle_id) {
+      if before.headcount(circle_id) == 0 { return false }
+    }
+
+    Membership { circle_id } = was else return true
+    after.circles.get(circle_id)?.host_id != id or after.invitations.count_under(circle_id) == 0
   })
 }
 
@@ -179,11 +201,16 @@ fn arrives_last(before: State, after: State) -> Bool {
   })
 }
 
-// Writing one also takes having solved its puzzle.
+// Both take being in the circle now, and writing one takes having solved its puzzle. None is
+// edited, since moving one to another date would unseal it.
 fn only_own_remarks(before: State, after: State, me: Str) -> Bool {
   after.remarks.all_changes(before.remarks, ((circle_id, _), was, changed) => {
-    if was is some(earlier) and earlier.author_id != me { return false }
-    remark = changed else return true
-    remark.author_id == me and before.solves.has((circle_id, me, remark.date))
+    before.is_in(circle_id, me) and match (was, changed) {
+      (none, some(written)) => {
+        written.author_id == me and before.solves.has((circle_id, me, written.date))
+      }
+      (some(erased), none) => erased.author_id == me
+      else => false
+    }
   })
 }

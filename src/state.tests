@@ -2,7 +2,8 @@
 // would notice if one were weakened.
 
 // Ann hosts the circle "ink", and Bo is in it. Cy has been invited, and Di hasn't. Ed has left, and
-// been invited back. Ann has solved Monday's puzzle, and remarked on it.
+// been invited back. Ann and Ed have solved Monday's puzzle, and remarked on it.
+// Di was the last host of the circle "old", which has closed.
 fn sample_state() -> State {
   var sample = State {}
   for id in ["ann", "bo", "cy", "di", "ed"] { sample.people.put(id, person(id)) }
@@ -11,7 +12,11 @@ fn sample_state() -> State {
   record_departure(edit sample, "ed")
   for id in ["cy", "ed"] { invite(edit sample, id) }
   put_solve(edit sample, "ann", monday, 1)
-  put_remark(edit sample, "1", "ann", monday)
+  put_solve(edit sample, "ed", monday, 2)
+  put_remark(edit sample, "ann's", "ann", monday)
+  put_remark(edit sample, "ed's", "ed", monday)
+  sample.circles.put("old", hosted_by("di"))
+  sample.departures.put(("old", "di"), Moment.epoch())
   sample
 }
 
@@ -29,8 +34,8 @@ fn see_out(edit db: State, id: Str) {
   record_departure(edit db, id)
 }
 
-fn invite(edit db: State, id: Str) {
-  db.invitations.put(("ink", person(id).email), Invitation { name: "Someone" })
+fn invite(edit db: State, id: Str, to: Str = "ink") {
+  db.invitations.put((to, person(id).email), Invitation { name: "Someone" })
 }
 
 const monday = Date { year: 2027, month: 3, day: 1 }
@@ -55,8 +60,7 @@ fn put_remark(edit db: State, id: Str, author_id: Str, date: Date) {
 
 // Returns the name of the first rule that an edit breaks. Each test expects its own rule's, so that
 // a weakened rule can't hide behind another.
-fn broken_by(user_id: Str, make_edit: fn(edit State)) -> Text? {
-  before = sample_state()
+fn broken_by(user_id: Str, make_edit: fn(edit State), before: State = sample_state()) -> Text? {
   var after = copy before, tx = saved_state.fake_tx(user_id, Moment.epoch())
   make_edit(edit after)
   saved_state.run_rules(before, after, edit tx)
@@ -81,12 +85,15 @@ test "only its host can change a circle" {
   expect is_allowed("ann", db => db.circles.put("ink", renamed))
   expect broken_by("bo", db => db.circles.put("ink", each(renamed, hosted_by("bo")))) == rule
   expect broken_by("ann", db => db.circles.remove("ink")) == rule
+  expect broken_by("di", db => db.circles.put("old", Circle { ..renamed, host_id: "di" })) == rule
+  expect broken_by("di", db => db.circles.put("new", hosted_by("ann"))) == rule
 }
 
 test "only its host invites to a circle" {
   rule = "only its host invites to a circle"
   expect is_allowed("ann", db => invite(edit db, "di"))
   expect broken_by(each("bo", "di"), db => invite(edit db, "di")) == rule
+  expect broken_by("di", db => invite(edit db, "di", to: "old")) == rule
   expect is_allowed(each("ann", "cy"), db => db.invitations.remove(("ink", "cy@example.com")))
   expect broken_by("bo", db => db.invitations.remove(("ink", "cy@example.com"))) == rule
 }
@@ -116,7 +123,19 @@ test "a circle's host is in it until it's empty" {
   expect broken_by("ann", db => see_out(edit db, "ann")) == rule
   expect is_allowed("ann", db => {
     for id in ["ann", "bo"] { see_out(edit db, id) }
+    _ = db.invitations.remove_range(:under("ink"))
   })
+}
+
+test "an empty circle is closed for good" {
+  rule = "an empty circle is closed for good"
+  expect broken_by("ann", db => {
+    for id in ["ann", "bo"] { see_out(edit db, id) }
+  }) == rule
+
+  var with_stray_invitation = sample_state()
+  invite(edit with_stray_invitation, "cy", to: "old")
+  expect broken_by("cy", db => seat(edit db, "cy", "old"), before: with_stray_invitation) == rule
 }
 
 test "a rival never vanishes" {
@@ -142,22 +161,23 @@ test "only someone who has gone is a past rival" {
 
 test "figures that are in never change" {
   rule = "figures that are in never change"
-  expect broken_by("ann", db => put_solve(edit db, "ann", monday, each(1, 2), minutes: 5)) == rule
+  expect broken_by("ann", db => put_solve(edit db, "ann", monday, each(1, 3), minutes: 5)) == rule
   expect broken_by("ann", db => db.solves.remove(("ink", "ann", monday))) == rule
 }
 
 test "you only enter your own figures" {
   rule = "you only enter your own figures"
-  expect is_allowed("bo", db => put_solve(edit db, "bo", monday, 2))
-  expect broken_by("ann", db => put_solve(edit db, "bo", monday, 2)) == rule
-  expect broken_by("cy", db => put_solve(edit db, "cy", monday, 2)) == rule
+  expect is_allowed("bo", db => put_solve(edit db, "bo", monday, 3))
+  expect broken_by("ann", db => put_solve(edit db, "bo", monday, 3)) == rule
+  expect broken_by("cy", db => put_solve(edit db, "cy", monday, 3)) == rule
+  expect broken_by("ed", db => put_solve(edit db, "ed", tuesday, 3)) == rule
 }
 
 test "a new result counts after all earlier ones" {
   rule = "a new result counts after all earlier ones"
-  expect broken_by("bo", db => put_solve(edit db, "bo", monday, each(0, 1, 3))) == rule
+  expect broken_by("bo", db => put_solve(edit db, "bo", monday, each(0, 1, 2, 4))) == rule
   expect broken_by("bo", db => {
-    for date in [monday, tuesday] { put_solve(edit db, "bo", date, 2) }
+    for date in [monday, tuesday] { put_solve(edit db, "bo", date, 3) }
   }) == rule
 }
 
@@ -165,13 +185,21 @@ test "you only tidy your own waiting list" {
   rule = "you only tidy your own waiting list"
   expect is_allowed("bo", db => db.set_aside.put(("ink", "bo", monday), Moment.epoch()))
   expect broken_by("ann", db => db.set_aside.put(("ink", "bo", monday), Moment.epoch())) == rule
+  expect broken_by("ed", db => db.set_aside.put(("ink", "ed", tuesday), Moment.epoch())) == rule
 }
 
 test "you only write or erase your own remarks" {
   rule = "you only write or erase your own remarks"
-  expect is_allowed("ann", db => put_remark(edit db, "2", "ann", monday))
-  expect broken_by("ann", db => put_remark(edit db, "2", "bo", monday)) == rule
-  expect broken_by("ann", db => put_remark(edit db, "2", "ann", tuesday)) == rule
-  expect is_allowed("ann", db => db.remarks.remove(("ink", "1")))
-  expect broken_by("bo", db => db.remarks.remove(("ink", "1"))) == rule
+  expect is_allowed("ann", db => put_remark(edit db, "new", "ann", monday))
+  expect broken_by("ann", db => put_remark(edit db, "new", "bo", monday)) == rule
+  expect broken_by("ann", db => put_remark(edit db, "new", "ann", tuesday)) == rule
+  expect is_allowed("ann", db => db.remarks.remove(("ink", "ann's")))
+  expect broken_by("bo", db => db.remarks.remove(("ink", "ann's"))) == rule
+  expect broken_by("ann", db => put_remark(edit db, "ed's", "ann", monday)) == rule
+  expect broken_by("ed", db => put_remark(edit db, "new", "ed", monday)) == rule
+  expect broken_by("ed", db => db.remarks.remove(("ink", "ed's"))) == rule
+  expect broken_by("ann", db => {
+    put_solve(edit db, "ann", tuesday, 3)
+    put_remark(edit db, "ann's", "ann", tuesday)
+  }) == rule
 }
