@@ -34,7 +34,9 @@ export mutation join(
 
   account_mail.check_can_send()
   backend.sign_up_with_code(edit session, email, password, code, database, (draft, user) => {
-    draft.state.people.insert(user.id, Person { name, email: user.name.lower_ascii() })
+    account = draft.tx.members.get(user.id) else panic("signing up saves an account")
+    if account.unconfirmed { panic("the mailed code confirms the address") }
+    draft.state.people.insert(user.id, Person { name, email: account.name.lower_ascii() })
   })
 }
 

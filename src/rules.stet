@@ -27,6 +27,10 @@ pub State is saved_state.Stored {
       tx.keeps_rule("you can only change your own name", only_own_name(before, after, me))
     proved require kept_people
 
+    is_own_address = only_confirmed_addresses(before, after, tx.members)
+    kept_addresses = tx.keeps_rule("your address is the one that you confirmed", is_own_address)
+    proved require kept_addresses
+
     kept_circles =
       tx.keeps_rule("only its host can change a circle", only_host_edits(before, after, me))
     proved require kept_circles
@@ -98,6 +102,18 @@ fn only_own_name(before: State, after: State, me: Str) -> Bool {
   after.people.all_changes(before.people, (id, was, person) => {
     id == me and (was is none or was?.email == person?.email)
   })
+}
+
+// Whoever was saved with someone else's address would get their invitations.
+fn only_confirmed_addresses(before: State, after: State, accounts: members.Members) -> Bool {
+  after.people.all_changes(before.people, (id, was, changed) => {
+    person = changed else return true
+    was is not none or has_confirmed(accounts.get(id), person.email)
+  })
+}
+
+fn has_confirmed(account: members.Member?, email: Str) -> Bool {
+  account is some(found) and not found.unconfirmed and found.name.lower_ascii() == email
 }
 
 fn only_host_edits(before: State, after: State, me: Str) -> Bool {

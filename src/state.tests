@@ -79,6 +79,17 @@ test "you can only change your own name" {
   expect broken_by("bo", db => db.people.put("bo", person("cy"))) == rule
 }
 
+test "your address is the one that you confirmed" {
+  rule = "your address is the one that you confirmed"
+  expect broken_by("flo", db => db.people.put("flo", person("cy"))) == rule
+
+  // A fake change has no accounts, so these try the comparison by itself.
+  account = members.Member { id: "flo", name: "Flo@Example.com", role: 0 }
+  expect has_confirmed(account, "flo@example.com")
+  expect not has_confirmed(account, "cy@example.com")
+  expect not has_confirmed(members.Member { ..account, unconfirmed: true }, "flo@example.com")
+}
+
 test "only its host can change a circle" {
   rule = "only its host can change a circle"
   renamed = Circle { ..hosted_by("ann"), name: "Blots" }
