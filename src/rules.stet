@@ -7,8 +7,7 @@ pub State is saved_state.Stored {
   keeps_jobs = true
 
   fn rules(before: State, after: State, edit tx: saved_state.Tx) {
-    // A new table won't compile until it's listed here. Give it a rule below. Mail counts have
-    // none, since they only record what the other rules allow.
+    // A new table won't compile until it's listed here. Give it a rule below.
     State {
       people: _,
       circles: _,
@@ -56,6 +55,13 @@ pub State is saved_state.Stored {
     kept_closed = tx.keeps_rule("an empty circle is closed for good", stays_closed(before, after))
     proved require kept_closed
 
+    kept_size = tx.keeps_rule("a circle holds 12, counting invitations", has_room(before, after))
+    proved require kept_size
+
+    is_rationed = invitations_are_rationed(before, after, me, time.date(tx.now))
+    kept_ration = tx.keeps_rule("a host sends 24 invitations a day at most", is_rationed)
+    proved require kept_ration
+
     kept_rivals = tx.keeps_rule("a rival never vanishes", rivals_stay(before, after))
     proved require kept_rivals
 
@@ -70,6 +76,11 @@ pub State is saved_state.Stored {
     kept_own_figures =
       tx.keeps_rule("you only enter your own figures", only_own_figures(before, after, me))
     proved require kept_own_figures
+
+    are_printed =
+      solves.all_changes(before.solves, ((_, _, date), _, _) => is_printed(date, tx.now))
+    kept_dates = tx.keeps_rule("only a puzzle that's been printed is entered", are_printed)
+    proved require kept_dates
 
     kept_order =
       tx.keeps_rule("a new result counts after all earlier ones", arrives_last(before, after))
@@ -172,6 +183,35 @@ fn stays_closed(before: State, after: State) -> Bool {
   })
 }
 
+fn has_room(before: State, after: State) -> Bool {
+  has_room_to_invite = after.invitations.all_changes(
+    before.invitations,
+    ((circle_id, _), _, invitation) => invitation is none or after.places_taken(circle_id) <= 12,
+  )
+
+  has_room_to_invite and after.memberships.all_changes(before.memberships, (_, _, changed) => {
+    Membership { circle_id } = changed else return true
+    is_new_circle = not before.circles.has(circle_id)
+    is_new_circle or after.places_taken(circle_id) <= max(12, before.places_taken(circle_id))
+  })
+}
+
+fn State.places_taken(self, circle_id: Str) -> Int {
+  @headcount(circle_id) + @invitations.count_under(circle_id)
+}
+
+// A change that invites adds one invitation, and 1 to the host's count for today.
+fn invitations_are_rationed(before: State, after: State, me: Str, today: Date) -> Bool {
+  sent = if before.mail_counts.get(me) is some(it) and it.day == today { it.count } else { 0 }
+  is_counted = sent < 24 and after.mail_counts.get(me) == MailCount { day: today, count: sent + 1 }
+  is_one_more = after.invitations.size() == before.invitations.size() + 1
+
+  after.mail_counts.all_changes(before.mail_counts, (id, _, _) => id == me and is_counted)
+    and after.invitations.all_changes(before.invitations, (_, was, invitation) => {
+      if is_counted { was is none and is_one_more } else { invitation is none }
+    })
+}
+
 // A match is only shown with someone who's in the circle or has a departure from it, so whoever
 // loses one of those has to gain the other.
 fn rivals_stay(before: State, after: State) -> Bool {
@@ -207,6 +247,11 @@ fn only_own_figures(before: State, after: State, me: Str) -> Bool {
   after.solves.all_changes(before.solves, ((circle_id, player_id, _), _, _) => {
     player_id == me and before.is_in(circle_id, me)
   })
+}
+
+// A date begins first in Kiritimati, which is 14 hours ahead of UTC.
+fn is_printed(date: Date, now: Moment) -> Bool {
+  Date { year: 1913, month: 12, day: 21 } <= date <= time.date(now + 14h)
 }
 
 // A change adds at most one result to a circle, and gives it the next number.

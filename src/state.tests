@@ -40,6 +40,19 @@ fn invite(edit db: State, id: Str, to: Str = "ink") {
 
 const monday = Date { year: 2027, month: 3, day: 1 }
 const tuesday = Date { year: 2027, month: 3, day: 2 }
+const wednesday = Date { year: 2027, month: 3, day: 3 }
+
+// Tuesday has just begun in Kiritimati.
+const monday_morning = time.parse("2027-03-01T10:00:00Z") else panic("that's no time")
+
+fn count_mail(edit db: State, id: Str, count: Int, day: Date = monday) {
+  db.mail_counts.put(id, MailCount { day, count })
+}
+
+fn invite_as_ann(edit db: State, id: Str, count: Int = 1) {
+  invite(edit db, id)
+  count_mail(edit db, "ann", count)
+}
 
 fn put_solve(edit db: State, id: Str, date: Date, arrival: Int, minutes: Int = 20) {
   db.solves.put(("ink", id, date), Solve {
@@ -61,14 +74,14 @@ fn put_remark(edit db: State, id: Str, author_id: Str, date: Date) {
 // Returns the name of the first rule that an edit breaks. Each test expects its own rule's, so that
 // a weakened rule can't hide behind another.
 fn broken_by(user_id: Str, make_edit: fn(edit State), before: State = sample_state()) -> Text? {
-  var after = copy before, tx = saved_state.fake_tx(user_id, Moment.epoch())
+  var after = copy before, tx = saved_state.fake_tx(user_id, monday_morning)
   make_edit(edit after)
   saved_state.run_rules(before, after, edit tx)
   tx.broken_rule.map(broken => "{broken.reason}")
 }
 
-fn is_allowed(user_id: Str, make_edit: fn(edit State)) -> Bool {
-  broken_by(user_id, make_edit) is none
+fn is_allowed(user_id: Str, make_edit: fn(edit State), before: State = sample_state()) -> Bool {
+  broken_by(user_id, make_edit, before) is none
 }
 
 test "you can only change your own name" {
@@ -102,7 +115,7 @@ test "only its host can change a circle" {
 
 test "only its host invites to a circle" {
   rule = "only its host invites to a circle"
-  expect is_allowed("ann", db => invite(edit db, "di"))
+  expect is_allowed("ann", db => invite_as_ann(edit db, "di"))
   expect broken_by(each("bo", "di"), db => invite(edit db, "di")) == rule
   expect broken_by("di", db => invite(edit db, "di", to: "old")) == rule
   expect is_allowed(each("ann", "cy"), db => db.invitations.remove(("ink", "cy@example.com")))
@@ -149,6 +162,39 @@ test "an empty circle is closed for good" {
   expect broken_by("cy", db => seat(edit db, "cy", "old"), before: with_stray_invitation) == rule
 }
 
+test "a circle holds 12, counting invitations" {
+  rule = "a circle holds 12, counting invitations"
+  var before = sample_state()
+  for i in 0..7 { invite(edit before, "pal{i}") }
+  expect is_allowed("ann", db => invite_as_ann(edit db, "di"), before)
+
+  invite(edit before, "twelfth")
+  expect broken_by("ann", db => invite_as_ann(edit db, "di"), before) == rule
+  expect broken_by("cy", db => seat(edit db, "cy", "ink"), before) == rule
+  expect is_allowed("cy", before: before, db => {
+    db.invitations.remove(("ink", "cy@example.com"))
+    seat(edit db, "cy", "ink")
+  })
+}
+
+test "a host sends 24 invitations a day at most" {
+  rule = "a host sends 24 invitations a day at most"
+  expect broken_by("ann", db => invite(edit db, "di")) == rule
+  expect broken_by("bo", db => count_mail(edit db, "ann", 1)) == rule
+  expect broken_by("ann", db => {
+    for id in ["di", "flo"] { invite_as_ann(edit db, id) }
+  }) == rule
+
+  var before = sample_state()
+  count_mail(edit before, "ann", 23)
+  expect is_allowed("ann", db => invite_as_ann(edit db, "di", count: 24), before)
+  count_mail(edit before, "ann", 24)
+  expect broken_by("ann", db => invite_as_ann(edit db, "di", count: each(1, 25)), before) == rule
+  expect broken_by("ann", db => db.mail_counts.remove("ann"), before) == rule
+  count_mail(edit before, "ann", 24, day: Date { year: 2027, month: 2, day: 28 })
+  expect is_allowed("ann", db => invite_as_ann(edit db, "di"), before)
+}
+
 test "a rival never vanishes" {
   rule = "a rival never vanishes"
   expect broken_by(each("ann", "bo"), db => db.memberships.remove("bo")) == rule
@@ -182,6 +228,14 @@ test "you only enter your own figures" {
   expect broken_by("ann", db => put_solve(edit db, "bo", monday, 3)) == rule
   expect broken_by("cy", db => put_solve(edit db, "cy", monday, 3)) == rule
   expect broken_by("ed", db => put_solve(edit db, "ed", tuesday, 3)) == rule
+}
+
+test "only a puzzle that's been printed is entered" {
+  rule = "only a puzzle that's been printed is entered"
+  first = Date { year: 1913, month: 12, day: 21 }
+  expect is_allowed("bo", db => put_solve(edit db, "bo", each(first, tuesday), 3))
+  expect broken_by("bo", db => put_solve(edit db, "bo", each(first.with_day(20), wednesday), 3))
+    == rule
 }
 
 test "a new result counts after all earlier ones" {
