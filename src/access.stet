@@ -134,6 +134,11 @@ pub fn figures(db: State, me: Player, player_id: Str, date: Date) -> Figures? {
   // Nobody sees figures for a puzzle until their own are in.
   claim if result is not none { db.solves.row((me.circle_id, me.id, date)) is not none }
 
+  // Once they are, these are the figures that the other player entered for that puzzle.
+  claim if db.solves.row((me.circle_id, me.id, date)) is not none {
+    result == db.entered(me.circle_id, player_id, date)
+  }
+
   if not has_solved(db, me, me.id, date) { return none }
   solve = try db.solves.get((me.circle_id, player_id, date))
   solve.figures.read(private_rows.read_as(me.circle_id))
@@ -148,6 +153,15 @@ pub fn game(db: State, me: Player, friend_id: Str, date: Date) -> Game? {
       and made.date == date
       and made.arrival == max(my_solve.arrival, their_solve.arrival)
   }
+
+  // Two results always make a game, which has each player's figures on their own side.
+  claim if db.is_valid()
+      and db.solves.row((me.circle_id, me.id, date)) is not none
+      and db.solves.row((me.circle_id, friend_id, date)) is not none {
+    result is not none
+  }
+
+  claim result == db.game_on(me.circle_id, me.id, friend_id, date)
 
   my_arrival = try db.solves.get((me.circle_id, me.id, date))?.arrival
   their_arrival = try db.solves.get((me.circle_id, friend_id, date))?.arrival

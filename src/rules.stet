@@ -97,6 +97,22 @@ pub State is saved_state.Stored {
       tx.keeps_rule("you only write or erase your own remarks", only_own_remarks(before, after, me))
     proved require kept_remarks
   }
+
+  // A new release also checks these on all the rows that it finds, before it serves anyone.
+  fn invariants(before: State, after: State, edit checks: saved_state.Checks) {
+    // A start has an empty `before`, and its proof can only follow a walk over the rows.
+    are_sound = if before.solves.size() == 0 {
+      after.has_sound_results()
+    } else {
+      after.solves.all_changes(before.solves, ((circle_id, _, _), _, changed) => {
+        changed is some(solve) and after.is_sound(circle_id, solve)
+      })
+    }
+
+    kept_sound = checks.keeps_rule("a result is sealed and numbered for its circle", are_sound)
+    proved require kept_sound
+    proved require if before.is_valid() and checks.have_passed() { after.is_valid() }
+  }
 }
 
 fn State.is_in(self, circle_id: Str, id: Str) -> Bool {
@@ -274,4 +290,19 @@ fn only_own_remarks(before: State, after: State, me: Str) -> Bool {
       else => false
     }
   })
+}
+
+// This is what `is_valid` says of each result, in a form that runs.
+fn State.is_sound(self, circle_id: Str, solve: Solve) -> Bool {
+  solve.figures.owner == circle_id and solve.arrival <= @solves.count_under(circle_id)
+}
+
+fn State.has_sound_results(self) -> Bool {
+  claim result == @is_valid()
+
+  for row in @solves.all() {
+    if not @is_sound(row.key().0, row.value()) { return false }
+  }
+
+  true
 }

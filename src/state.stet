@@ -1,5 +1,6 @@
 // What the server saves. Rows are held in memory, and each change is synced to a log on disk before
 // the reply is sent. rules.stet says what no change may do, and access.stet says who may see what.
+part results
 part rules
 
 import time { Date }

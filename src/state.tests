@@ -246,6 +246,21 @@ test "a new result counts after all earlier ones" {
   }) == rule
 }
 
+test "a result is sealed and numbered for its circle" {
+  rule = "a result is sealed and numbered for its circle"
+  sealed_for_others = Solve {
+    arrival: 3,
+    figures: Private("old", Figures { minutes: 9, lookups: 0 }),
+  }
+
+  expect broken_by("bo", db => db.solves.put(("ink", "bo", monday), sealed_for_others)) == rule
+
+  var found_at_start = sample_state()
+  expect found_at_start.has_sound_results()
+  put_solve(edit found_at_start, "bo", monday, 4)
+  expect not found_at_start.has_sound_results()
+}
+
 test "you only tidy your own waiting list" {
   rule = "you only tidy your own waiting list"
   expect is_allowed("bo", db => db.set_aside.put(("ink", "bo", monday), Moment.epoch()))

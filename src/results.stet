@@ -1,0 +1,33 @@
+// What the saved results mean, in the terms that claims use. None of this is built into the server.
+part of state
+
+import ../share/scoring { Game }
+
+// What someone entered for a puzzle.
+pub spec fn State.entered(self, circle_id: Str, player_id: Str, date: Date) -> Figures? {
+  solve = try @solves.row((circle_id, player_id, date))
+  solve.figures.read(private_rows.read_as(circle_id))
+}
+
+// The game that a puzzle makes between two players, from the side of the first.
+pub spec fn State.game_on(self, circle_id: Str, me: Str, rival: Str, date: Date) -> Game? {
+  my_solve = try @solves.row((circle_id, me, date))
+  their_solve = try @solves.row((circle_id, rival, date))
+  Game {
+    date,
+    arrival: max(my_solve.arrival, their_solve.arrival),
+    mine: try @entered(circle_id, me, date),
+    theirs: try @entered(circle_id, rival, date),
+  }
+}
+
+// Each result can be opened by its own circle, and is numbered no higher than the circle's count.
+pub spec fn State.is_valid(self) -> Bool {
+  every key: (Text, Text, Date) {
+    if @solves.row(key) is some(solve) {
+      solve.figures.owner == key.0 and solve.arrival <= @solves.count_in(:under(key.0))
+    }
+  }
+}
+
+pub proof fn new_state_is_valid() { claim State {}.is_valid() }
