@@ -8,16 +8,38 @@ pub const wins_to_take_set = 5
 // result among all of the circle's.
 pub data Game { key date: time.Date, arrival: Int, mine: Figures, theirs: Figures }
 
-pub fn Game.outcome(self) -> Outcome { figures.outcome(@mine, @theirs) }
+pub fn Game.outcome(self) -> Outcome {
+  claim (result is :won) == beats(@mine, @theirs) and (result is :lost) == beats(@theirs, @mine)
 
-pub fn wins(games: [Game]) -> Int { games.count(game => game.outcome() is :won) }
-pub fn losses(games: [Game]) -> Int { games.count(game => game.outcome() is :lost) }
+  figures.outcome(@mine, @theirs)
+}
+
+pub fn wins(games: [Game]) -> Int {
+  claim result == won_in(games)
+
+  games.count(game => game.outcome() is :won)
+}
+
+pub fn losses(games: [Game]) -> Int {
+  claim result == lost_in(games)
+
+  games.count(game => game.outcome() is :lost)
+}
 
 // A set is the list of its games, and so is `current`, the one that's still being played.
 pub data Match { finished: List<List<Game>> = [], current: List<Game> = [] }
 
-pub fn Match.sets_won(self) -> Int { @finished.count(set => wins(set) > losses(set)) }
-pub fn Match.sets_lost(self) -> Int { @finished.count(set => wins(set) < losses(set)) }
+pub fn Match.sets_won(self) -> Int {
+  claim if @has_whole_sets() { result == @finished.count(set => won_in(set) == 5) }
+
+  @finished.count(set => wins(set) > losses(set))
+}
+
+pub fn Match.sets_lost(self) -> Int {
+  claim if @has_whole_sets() { result == @finished.count(set => lost_in(set) == 5) }
+
+  @finished.count(set => wins(set) < losses(set))
+}
 
 // Every game, in the order that they counted.
 pub fn Match.games(self) -> List<Game> { @finished.flat_map(set => set) + @current }
@@ -25,8 +47,10 @@ pub fn Match.games(self) -> List<Game> { @finished.flat_map(set => set) + @curre
 pub fn in_arrival_order(games: [Game]) -> List<Game> {
   claim is_permutation(result, games)
   claim every i in 1..result.size { result[i - 1].arrival <= result[i].arrival }
+  claim if games.all_distinct(game => game.date) { result.strictly_sorted(counts_before) }
 
-  games.sorted_by(game => game.arrival)
+  // No two arrive together, but with the date in the key, the proofs needn't know that.
+  games.sorted_by(game => (game.arrival, game.date))
 }
 
 // Deals the games into sets, in the order that they're given.
@@ -37,6 +61,7 @@ pub fn score(games: [Game]) -> Match {
   claim result.games() == games
   claim every set in result.finished { has_one_winner(set) }
   claim wins(result.current) < 5 and losses(result.current) < 5
+  claim result.is_dealt_from(games)
 
   var finished = List<List<Game>>(), current = List<Game>()
   for played, game in games {
@@ -56,6 +81,30 @@ pub fn score(games: [Game]) -> Match {
 
 // ## What the proofs go by
 
+spec fn beats(one: Figures, other: Figures) -> Bool {
+  one.lookups < other.lookups or (one.lookups == other.lookups and one.minutes < other.minutes)
+}
+
+pub spec fn won_in(games: [Game]) -> Int { games.count(game => beats(game.mine, game.theirs)) }
+pub spec fn lost_in(games: [Game]) -> Int { games.count(game => beats(game.theirs, game.mine)) }
+
+pub spec fn counts_before(one: Game, other: Game) -> Bool {
+  (one.arrival, one.date) < (other.arrival, other.date)
+}
+
+pub spec fn Match.all_games(self) -> [Game] { @finished.flat_map(set => set) + @current }
+
+pub spec fn Match.is_dealt_from(self, games: [Game]) -> Bool {
+  @all_games() == games
+    and @finished == finished_sets(games)
+    and @current == open_set(games)
+    and @has_whole_sets()
+}
+
+pub spec fn Match.has_whole_sets(self) -> Bool {
+  every set in @finished { has_one_winner(set) }
+}
+
 spec fn has_one_winner(set: [Game]) -> Bool {
   set.last() is some(last) and match last.outcome() {
     :won => wins(set) == 5 and losses(set) < 5
@@ -64,9 +113,7 @@ spec fn has_one_winner(set: [Game]) -> Bool {
   }
 }
 
-spec fn is_over(set: [Game]) -> Bool {
-  set.count(game => game.outcome() is :won) == 5 or set.count(game => game.outcome() is :lost) == 5
-}
+spec fn is_over(set: [Game]) -> Bool { won_in(set) == 5 or lost_in(set) == 5 }
 
 spec fn open_set(games: [Game]) -> [Game] {
   last = games.last() else return []

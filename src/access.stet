@@ -52,6 +52,9 @@ fn member_ids(db: State, me: Player) -> List<Text> {
 }
 
 fn by_name(db: State, ids: [Text], has_left: Bool) -> List<Friend> {
+  claim every friend in result { ids.has(friend.id) }
+  claim every id in ids { result.any(it => it.id == id) }
+
   ids
     .map(id => Friend { id, name: person(db, id).name, has_left })
     .sorted_by(it => it.name.lower_ascii())
@@ -59,17 +62,28 @@ fn by_name(db: State, ids: [Text], has_left: Bool) -> List<Friend> {
 
 // The others in the player's circle.
 pub fn friends(db: State, me: Player) -> List<Friend> {
+  claim every id: Text {
+    result.any(it => it.id == id) == (id != me.id and db.circle_of(id) == me.circle_id)
+  }
+
   by_name(db, member_ids(db, me).filter(id => id != me.id), has_left: false)
 }
 
 pub fn past_friends(db: State, me: Player) -> List<Friend> {
-  by_name(db, db.departures.all().under(me.circle_id).map(row => row.key().1), has_left: true)
+  claim every id: Text {
+    result.any(it => it.id == id) == (db.departures.row((me.circle_id, id)) is not none)
+  }
+
+  by_name(db, db.departures.all().under(me.circle_id).keys().map(key => key.1), has_left: true)
 }
 
 // Everyone that the player has a match with.
 pub fn rivals(db: State, me: Player) -> List<Friend> { friends(db, me) + past_friends(db, me) }
 
 pub fn rival(db: State, me: Player, id: Str) -> Friend {
+  claim if id != me.id { succeeds == db.has_played_in(me.circle_id, id) }
+  claim if succeeds { result.id == id }
+
   rivals(db, me).first_where(it => it.id == id)
     else fail calls.not_found("They aren't in your circle.")
 }
@@ -122,7 +136,17 @@ pub fn has_solved(db: State, me: Player, player_id: Str, date: Date) -> Bool {
 
 // Oldest first.
 pub fn solved_dates(db: State, me: Player, player_id: Str) -> List<Date> {
-  db.solves.all().under((me.circle_id, player_id)).map(row => row.key().2)
+  claim every date: Date {
+    result.has(date) == (db.solves.row((me.circle_id, player_id, date)) is not none)
+  }
+
+  claim result.all_distinct(date => date)
+
+  keys = db.solves.all().under((me.circle_id, player_id)).keys()
+  prove every key in keys { key.0 == me.circle_id and key.1 == player_id }
+  prove every key in keys { db.solves.row(key) is not none }
+  prove keys.all_distinct(key => key)
+  keys.map(key => key.2)
 }
 
 pub fn is_set_aside(db: State, me: Player, date: Date) -> Bool {

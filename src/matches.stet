@@ -21,6 +21,18 @@ pub data Overview { standings: List<Standing> = [], latest: List<Headline> = [] 
 const latest_count = 5
 
 export query overview(user: User, db: State) -> Overview {
+  // Every friend in the circle is listed, with the score of that match.
+  claim if db.circle_of(user.id) is some(circle_id) {
+    succeeds and every id: Text {
+      result.standings.any(it => it.friend.id == id)
+        == (id != user.id and db.circle_of(id) == circle_id)
+    }
+  }
+
+  claim succeeds and every standing in result.standings {
+    db.circle_of(user.id) is some(circle_id) and is_true(db, circle_id, user.id, standing)
+  }
+
   me = access.find_player(db, user) else return Overview {}
   var found = Overview {}
   for friend in access.friends(db, me) {
@@ -47,6 +59,21 @@ export query sets_ended_by(user: User, db: State, date: Date) -> List<Headline> 
 }
 
 export query one(user: User, db: State, friend_id: Text) -> Rivalry {
+  // A player gets their match with anyone else who has been in their circle, and no other.
+  claim if friend_id != user.id {
+    succeeds
+      == (db.circle_of(user.id) is some(circle_id) and db.has_played_in(circle_id, friend_id))
+  }
+
+  claim if succeeds {
+    db.circle_of(user.id) is some(circle_id)
+      and db.has_match(circle_id, user.id, friend_id, result.played)
+  }
+
+  claim if succeeds {
+    result.standing.friend.id == friend_id and result.standing.sums_up(result.played)
+  }
+
   me = access.player(db, user)
   friend = access.rival(db, me, friend_id)
   played = against(db, me, friend)
@@ -58,12 +85,28 @@ export query one(user: User, db: State, friend_id: Text) -> Rivalry {
 }
 
 fn against(db: State, me: Player, friend: Friend) -> Match {
-  games =
-    access.solved_dates(db, me, friend.id).filter_map(date => access.game(db, me, friend.id, date))
-  scoring.score(scoring.in_arrival_order(games))
+  claim db.has_match(me.circle_id, me.id, friend.id, result)
+
+  dates = access.solved_dates(db, me, friend.id)
+  games = dates.filter_map(date => access.game(db, me, friend.id, date))
+  prove every game in games {
+    db.game_on(me.circle_id, me.id, friend.id, game.date) == game
+  }
+
+  prove every date: Date {
+    if db.game_on(me.circle_id, me.id, friend.id, date) is some(game) { games.has(game) }
+  }
+
+  prove games.all_distinct(game => game.date)
+  ordered = scoring.in_arrival_order(games)
+  prove db.has_history(me.circle_id, me.id, friend.id, ordered)
+  scoring.score(ordered)
 }
 
 fn Standing.new(friend: Friend, played: Match) -> Standing {
+  claim result.friend == friend
+  claim if played.has_whole_sets() { result.sums_up(played) }
+
   Standing {
     friend,
     sets_won: played.sets_won(),
@@ -76,4 +119,19 @@ fn Standing.new(friend: Friend, played: Match) -> Standing {
 fn Headline.new(friend: Friend, game: Game, played: Match) -> Headline {
   position = played.finished.find_last_where(set => set.last() == game)
   Headline { friend, game, ended_set: position.map(it => it + 1) }
+}
+
+// ## What the proofs go by
+
+pub spec fn Standing.sums_up(self, played: Match) -> Bool {
+  @sets_won == played.finished.count(set => scoring.won_in(set) == 5)
+    and @sets_lost == played.finished.count(set => scoring.lost_in(set) == 5)
+    and @wins == scoring.won_in(played.current)
+    and @losses == scoring.lost_in(played.current)
+}
+
+spec fn is_true(db: State, circle_id: Str, me: Str, standing: Standing) -> Bool {
+  any played: Match {
+    db.has_match(circle_id, me, standing.friend.id, played) and standing.sums_up(played)
+  }
 }

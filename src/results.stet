@@ -1,7 +1,14 @@
 // What the saved results mean, in the terms that claims use. None of this is built into the server.
 part of state
 
-import ../share/scoring { Game }
+import ../share/scoring { Game, Match }
+
+pub spec fn State.circle_of(self, id: Str) -> Text? { @memberships.row(id)?.circle_id }
+
+// Whether someone is in a circle, or has been.
+pub spec fn State.has_played_in(self, circle_id: Str, id: Str) -> Bool {
+  @circle_of(id) == circle_id or @departures.row((circle_id, id)) is not none
+}
 
 // What someone entered for a puzzle.
 pub spec fn State.entered(self, circle_id: Str, player_id: Str, date: Date) -> Figures? {
@@ -19,6 +26,21 @@ pub spec fn State.game_on(self, circle_id: Str, me: Str, rival: Str, date: Date)
     mine: try @entered(circle_id, me, date),
     theirs: try @entered(circle_id, rival, date),
   }
+}
+
+// The games are those of every puzzle that both have solved, once each, in the order that they
+// count.
+pub spec fn State.has_history(self, circle_id: Str, me: Str, rival: Str, games: [Game]) -> Bool {
+  games.strictly_sorted(scoring.counts_before)
+    and every game in games { @game_on(circle_id, me, rival, game.date) == game }
+    and every date: Date {
+      if @game_on(circle_id, me, rival, date) is some(game) { games.has(game) }
+    }
+}
+
+pub spec fn State.has_match(self, circle_id: Str, me: Str, rival: Str, played: Match) -> Bool {
+  @has_history(circle_id, me, rival, played.all_games())
+    and played.is_dealt_from(played.all_games())
 }
 
 // Each result can be opened by its own circle, and is numbered no higher than the circle's count.
