@@ -115,13 +115,13 @@ spec fn has_one_winner(set: [Game]) -> Bool {
 
 spec fn is_over(set: [Game]) -> Bool { won_in(set) == 5 or lost_in(set) == 5 }
 
-spec fn open_set(games: [Game]) -> [Game] {
+pub spec fn open_set(games: [Game]) -> [Game] {
   last = games.last() else return []
   set = open_set(games[..games.size - 1]) + [last]
   if is_over(set) { [] } else { set }
 }
 
-spec fn finished_sets(games: [Game]) -> [[Game]] {
+pub spec fn finished_sets(games: [Game]) -> [[Game]] {
   last = games.last() else return []
   earlier = games[..games.size - 1]
   set = open_set(earlier) + [last]

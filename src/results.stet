@@ -53,3 +53,24 @@ pub spec fn State.is_valid(self) -> Bool {
 }
 
 pub proof fn new_state_is_valid() { claim State {}.is_valid() }
+
+// Every earlier result is as it was, and each new one is numbered after all of those in its circle.
+pub spec fn State.follows(self, earlier: State) -> Bool {
+  every key: (Text, Text, Date) {
+    if earlier.solves.row(key) is some(solve) {
+      identical(@solves.row(key), some(solve)) and every new_key: (Text, Text, Date) {
+        if new_key.0 == key.0
+            and earlier.solves.row(new_key) is none
+            and @solves.row(new_key) is some(added) {
+          solve.arrival < added.arrival
+        }
+      }
+    }
+  }
+}
+
+// What's true of each change is then true of any number of them.
+pub proof fn following_adds_up(first: State, second: State, third: State) {
+  require second.follows(first) and third.follows(second)
+  claim third.follows(first)
+}

@@ -86,6 +86,11 @@ pub State is saved_state.Stored {
       tx.keeps_rule("a new result counts after all earlier ones", arrives_last(before, after))
     proved require kept_order
 
+    // The proof that finished sets never change starts from this.
+    if not tx.skips_proof {
+      proved require if before.is_valid() { after.follows(before) }
+    }
+
     is_own_list = set_aside.all_changes(before.set_aside, ((circle_id, player_id, _), _, _) => {
       player_id == me and before.is_in(circle_id, me)
     })
