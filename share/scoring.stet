@@ -137,3 +137,26 @@ pub proof fn finished_sets_never_change(games: [Game], played: Int) {
 
   if played < games.size { finished_sets_never_change(games[..games.size - 1], played) }
 }
+
+// The same games, from the other player's side.
+pub spec fn turned(games: [Game]) -> [Game] {
+  games.map(game => Game { ..game, mine: game.theirs, theirs: game.mine })
+}
+
+pub proof fn wins_turn_to_losses(games: [Game]) {
+  claim won_in(turned(games)) == lost_in(games) and lost_in(turned(games)) == won_in(games)
+}
+
+// Sets end at the same games from either side.
+pub proof fn both_sides_have_the_same_sets(games: [Game]) {
+  claim open_set(turned(games)) == turned(open_set(games))
+  claim finished_sets(turned(games)) == finished_sets(games).map(set => turned(set))
+
+  if games.last() is some(last) {
+    spec earlier = games[..games.size - 1]
+    both_sides_have_the_same_sets(earlier)
+    prove turned(games)[..games.size - 1] == turned(earlier)
+    prove turned(open_set(earlier) + [last]) == turned(open_set(earlier)) + turned([last])
+    wins_turn_to_losses(open_set(earlier) + [last])
+  }
+}

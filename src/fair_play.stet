@@ -1,7 +1,52 @@
 // Proofs that compare two of the matches that players are sent. Each takes `State.has_match`, which
 // is what the queries in matches.stet claim of their replies. Nothing calls this code.
-import ../share/scoring { counts_before, Game, Match }
+import ../share/scoring { counts_before, Game, Match, turned }
+import ./matches { Standing }
 import ./state { State }
+
+// Two friends are sent the same sets of the same games, each from their own side.
+pub proof fn both_see_the_same_sets(
+  db: State,
+  circle_id: Text,
+  ann: Text,
+  bo: Text,
+  anns: Match,
+  bos: Match,
+) {
+  require db.has_match(circle_id, ann, bo, anns) and db.has_match(circle_id, bo, ann, bos)
+  claim bos.finished == anns.finished.map(set => turned(set))
+    and bos.current == turned(anns.current)
+
+  prove db.has_history(circle_id, bo, ann, turned(anns.all_games()))
+
+  same_members_sorted(bos.all_games(), turned(anns.all_games()), counts_before)
+  scoring.both_sides_have_the_same_sets(anns.all_games())
+}
+
+// So what one is told that she has won, the other is told that he has lost.
+pub proof fn both_see_the_same_score(db: State, circle_id: Text, anns: Standing, bos: Standing) {
+  require anns.is_true_for(db, circle_id, bos.friend.id)
+    and bos.is_true_for(db, circle_id, anns.friend.id)
+  claim anns.sets_won == bos.sets_lost and anns.wins == bos.losses
+
+  spec (ann, bo) = (bos.friend.id, anns.friend.id)
+  prove every hers: Match {
+    every his: Match {
+      if db.has_match(circle_id, ann, bo, hers)
+          and db.has_match(circle_id, bo, ann, his)
+          and anns.sums_up(hers)
+          and bos.sums_up(his) {
+        anns.sets_won == bos.sets_lost and anns.wins == bos.losses
+      }
+    }
+  } by {
+    both_see_the_same_sets(db, circle_id, ann, bo, hers, his)
+    scoring.wins_turn_to_losses(hers.current)
+    prove every set in hers.finished { scoring.lost_in(turned(set)) == scoring.won_in(set) } by {
+      scoring.wins_turn_to_losses(set)
+    }
+  }
+}
 
 // The sets that a player has once been sent as finished are the first that she's sent ever after.
 // rules.stet proves that each change `follows` the state before it.

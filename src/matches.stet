@@ -30,7 +30,7 @@ export query overview(user: User, db: State) -> Overview {
   }
 
   claim succeeds and every standing in result.standings {
-    db.circle_of(user.id) is some(circle_id) and is_true(db, circle_id, user.id, standing)
+    db.circle_of(user.id) is some(circle_id) and standing.is_true_for(db, circle_id, user.id)
   }
 
   me = access.find_player(db, user) else return Overview {}
@@ -130,8 +130,8 @@ pub spec fn Standing.sums_up(self, played: Match) -> Bool {
     and @losses == scoring.lost_in(played.current)
 }
 
-spec fn is_true(db: State, circle_id: Str, me: Str, standing: Standing) -> Bool {
+pub spec fn Standing.is_true_for(self, db: State, circle_id: Str, me: Str) -> Bool {
   any played: Match {
-    db.has_match(circle_id, me, standing.friend.id, played) and standing.sums_up(played)
+    db.has_match(circle_id, me, @friend.id, played) and @sums_up(played)
   }
 }
