@@ -68,6 +68,7 @@ export query one(user: User, db: State, friend_id: Text) -> Rivalry {
   claim if succeeds {
     db.circle_of(user.id) is some(circle_id)
       and db.has_match(circle_id, user.id, friend_id, result.played)
+      and result.unanswered.is_true_for(db, circle_id, user.id, friend_id)
   }
 
   claim if succeeds {

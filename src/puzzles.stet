@@ -14,6 +14,12 @@ pub data FriendsAttempt { friend: Friend, attempt: Attempt }
 pub data Puzzle { mine: Figures?, friends: List<FriendsAttempt> }
 
 export query on(user: User, db: State, date: Date) -> Puzzle {
+  claim succeeds == (db.circle_of(user.id) is not none)
+  claim if succeeds and db.circle_of(user.id) is some(circle_id) {
+    result.mine == db.entered(circle_id, user.id, date)
+      and every it in result.friends { is_fair_view(db, circle_id, user.id, date, it) }
+  }
+
   me = access.player(db, user)
   rivals =
     access.rivals(db, me).filter(it => not it.has_left or access.has_solved(db, me, it.id, date))
@@ -32,6 +38,16 @@ fn attempt(db: State, me: Player, friend: Friend, date: Date) -> Attempt {
 }
 
 export mutation enter(user: User, edit db: State, now: Now, date: Date, figures: Figures) {
+  // A first entry for any puzzle that's been printed is accepted, and saved just as it was sent.
+  claim succeeds
+    == ((old db).circle_of(user.id) is some(circle_id)
+      and (old db).solves.row((circle_id, user.id, date)) is none
+      and state.is_printed(date, now))
+  claim if succeeds and (old db).circle_of(user.id) is some(circle_id) {
+    db.entered(circle_id, user.id, date) == figures
+      and db.solves.differs_only_at((old db).solves, (circle_id, user.id, date))
+  }
+
   me = access.player(db, user)
   if date > time.date(now + furthest_ahead_of_utc) {
     fail calls.invalid("That puzzle hasn't been printed yet.", field: "date")
@@ -53,3 +69,20 @@ export mutation enter(user: User, edit db: State, now: Now, date: Date, figures:
 // Friends may live anywhere.
 const furthest_ahead_of_utc = 14h
 const first_crossword = Date { year: 1913, month: 12, day: 21 }
+
+// A friend's figures are shown just when both have solved the puzzle.
+spec fn is_fair_view(
+  db: State,
+  circle_id: Str,
+  me: Str,
+  date: Date,
+  shown: FriendsAttempt,
+) -> Bool {
+  is_mine_in = db.solves.row((circle_id, me, date)) is not none
+  is_theirs_in = db.solves.row((circle_id, shown.friend.id, date)) is not none
+  match shown.attempt {
+    :not_yet => not is_theirs_in
+    :sealed => is_theirs_in and (not is_mine_in or not db.is_valid())
+    :shown(theirs) => is_mine_in and db.entered(circle_id, shown.friend.id, date) == theirs
+  }
+}

@@ -271,7 +271,7 @@ fn only_own_figures(before: State, after: State, me: Str) -> Bool {
 }
 
 // A date begins first in Kiritimati, which is 14 hours ahead of UTC.
-fn is_printed(date: Date, now: Moment) -> Bool {
+pub fn is_printed(date: Date, now: Moment) -> Bool {
   Date { year: 1913, month: 12, day: 21 } <= date <= time.date(now + 14h)
 }
 

@@ -40,6 +40,8 @@ export query piles(user: User, db: State, limit: Size) -> Piles {
 
 // A friend isn't told what's been set aside, so those puzzles are still among `for_them`.
 pub fn between(db: State, me: Player, friend: Friend) -> Unanswered {
+  claim result.is_true_for(db, me.circle_id, me.id, friend.id)
+
   for_me = solved_only_by(db, me, friend.id, not_by: me.id)
   Unanswered {
     for_me: for_me.filter(date => not access.is_set_aside(db, me, date)).reversed(),
@@ -65,4 +67,16 @@ export mutation set_aside(user: User, edit db: State, now: Now, date: Date) {
 export mutation put_back(user: User, edit db: State, date: Date) {
   me = access.player(db, user)
   db.set_aside.remove((me.circle_id, me.id, date))
+}
+
+// The lists have just the puzzles that one has solved and the other hasn't, less any that the
+// reader has set aside.
+pub spec fn Unanswered.is_true_for(self, db: State, circle_id: Str, me: Str, rival: Str) -> Bool {
+  every date: Date {
+    is_mine_in = db.solves.row((circle_id, me, date)) is not none
+    is_theirs_in = db.solves.row((circle_id, rival, date)) is not none
+    is_set_aside = db.set_aside.row((circle_id, me, date)) is not none
+    @for_them.has(date) == (is_mine_in and not is_theirs_in)
+      and @for_me.has(date) == (is_theirs_in and not is_mine_in and not is_set_aside)
+  }
 }
