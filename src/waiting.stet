@@ -19,6 +19,11 @@ pub data Unanswered { for_me: List<Date>, for_them: List<Date> }
 
 export query piles(user: User, db: State, limit: Size) -> Piles {
   me = access.find_player(db, user) else return Piles {}
+  left_by = who_left_what(db, me)
+  pile_up(marked(db, me, left_by.keys().sorted()), left_by, limit)
+}
+
+fn who_left_what(db: State, me: Player) -> Map<Date, List<Text>> {
   var left_by = Map<Date, List<Text>>()
   for friend in access.friends(db, me) {
     for date in solved_only_by(db, me, friend.id, not_by: me.id) {
@@ -26,9 +31,20 @@ export query piles(user: User, db: State, limit: Size) -> Piles {
     }
   }
 
+  left_by
+}
+
+data Marked { date: Date, is_set_aside: Bool }
+
+// The proof in privacy.stet can follow these lookups through a `map`, but not through a loop.
+fn marked(db: State, me: Player, dates: [Date]) -> List<Marked> {
+  dates.map(date => Marked { date, is_set_aside: access.is_set_aside(db, me, date) })
+}
+
+fn pile_up(oldest_first: [Marked], left_by: Map<Date, List<Text>>, limit: Size) -> Piles {
   var found = Piles {}
-  for date in reverse left_by.keys().sorted() {
-    edit pile = if access.is_set_aside(db, me, date) { found.set_aside } else { found.waiting }
+  for Marked { date, is_set_aside } in reverse oldest_first {
+    edit pile = if is_set_aside { found.set_aside } else { found.waiting }
     pile.total += 1
     if pile.total <= limit {
       pile.newest.push(WaitingPuzzle { date, left_by: left_by[date] })
@@ -42,9 +58,9 @@ export query piles(user: User, db: State, limit: Size) -> Piles {
 pub fn between(db: State, me: Player, friend: Friend) -> Unanswered {
   claim result.is_true_for(db, me.circle_id, me.id, friend.id)
 
-  for_me = solved_only_by(db, me, friend.id, not_by: me.id)
+  for_me = marked(db, me, solved_only_by(db, me, friend.id, not_by: me.id))
   Unanswered {
-    for_me: for_me.filter(date => not access.is_set_aside(db, me, date)).reversed(),
+    for_me: for_me.filter(it => not it.is_set_aside).map(it => it.date).reversed(),
     for_them: solved_only_by(db, me, me.id, not_by: friend.id).reversed(),
   }
 }
