@@ -1,10 +1,10 @@
 import server/access_test { Customer }
-import server/scenarios { TestClient }
+import server/scenarios { Reply, TestClient }
 import server/two_worlds
-import ../share/figures { Figures }
+import ../share/figures { Figures, Minutes }
 import ./account { joined }
 import ./circles { Details, hosting }
-import ./invitations { address_of, brought_in }
+import ./invitations { address_of, brought_in, inviting_circle }
 import ./leaving
 import ./main { play }
 import ./matches { id_of, play_out }
@@ -60,6 +60,71 @@ test "nothing that Ann is sent depends on a remark about a puzzle that she hasn'
       () => bo.post_call(Server.remarks.add(february(2), "It's a pun")),
     )
     _ = ann.send(Server.remarks.on(february(2)))
+  })
+}
+
+type Turn = ann_sets_it_aside | bo_leaves | bo_is_removed_and_comes_back
+
+// The secret is Bo's figures for February 2, or his remark on it. Cy has solved that puzzle and can
+// see it. Ann hasn't, and is at set point against Bo.
+test "a puzzle stays sealed when it's set aside, and when its solver goes" with scenarios {
+  set_time_limit(5m)
+  (turn, is_remark) = (each(Turn.all), each(false, true))
+  two_worlds.run(play, except: [entering], worlds => {
+    cy = hosting("Cy")
+    (ann, bo) = (brought_in(cy, "Ann"), brought_in(cy, "Bo"))
+    bo_id = id_of("Bo", seen_by: ann)
+    play_out(ann, bo, february(3), "WWWW")
+    solve(cy, february(2), 20, lookups: 1)
+    if is_remark { solve(bo, february(2), 20) }
+    _ = worlds.secretly_either(
+      owner: cy,
+      outsiders: [ann],
+      () => keep_secret(bo, is_remark, 9),
+      () => keep_secret(bo, is_remark, 70),
+    )
+
+    match turn {
+      :ann_sets_it_aside => ann.send(Server.waiting.set_aside(february(2)))
+      :bo_leaves => bo.send(Server.leaving.leave(false))
+      :bo_is_removed_and_comes_back => {
+        cy.send(Server.leaving.remove(bo_id))
+        cy.send(Server.invitations.invite("Bo", address_of("Bo")))
+        bo.send(Server.invitations.accept(inviting_circle(bo)))
+      }
+    }
+
+    _ = ann.send(Server.matches.one(bo_id))
+    _ = ann.send(Server.puzzles.on(february(2)))
+    _ = ann.send(Server.remarks.on(february(2)))
+  })
+}
+
+fn keep_secret(solver: TestClient, is_remark: Bool, minutes: Minutes) -> Reply {
+  if is_remark {
+    return solver.post_call(Server.remarks.add(february(2), "It took {minutes}"))
+  }
+
+  solver.post_call(Server.puzzles.enter(february(2), Figures { minutes, lookups: 1 }))
+}
+
+// Nothing is excepted here, and Cy's writes include entering that puzzle.
+test "nothing that a friend is sent depends on what Ann has set aside" with scenarios {
+  set_time_limit(5m)
+  two_worlds.run(play, worlds => {
+    bo = hosting("Bo")
+    (ann, cy) = (brought_in(bo, "Ann"), brought_in(bo, "Cy"))
+    play_out(ann, bo, february(1), "W")
+    for day in [2, 3] { solve(bo, february(day), 20) }
+    _ = worlds.secretly(
+      owner: ann,
+      outsiders: [copy bo, copy cy],
+      () => ann.post_call(Server.waiting.set_aside(february(2))),
+    )
+
+    for friend in [bo, cy] {
+      _ = friend.send(Server.matches.one(id_of("Ann", seen_by: friend)))
+    }
   })
 }
 

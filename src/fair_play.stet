@@ -1,5 +1,6 @@
 // Proofs that compare two of the matches that players are sent. Each takes `State.has_match`, which
 // is what the queries in matches.stet claim of their replies. Nothing calls this code.
+import time { Date }
 import ../share/scoring { counts_before, Game, Match, turned }
 import ./matches { Standing }
 import ./state { State }
@@ -46,6 +47,35 @@ pub proof fn both_see_the_same_score(db: State, circle_id: Text, anns: Standing,
       scoring.wins_turn_to_losses(set)
     }
   }
+}
+
+// A player's match is the same in any two states that differ only in puzzles that she hasn't
+// solved. So neither its sets nor its score can hint at figures that are sealed.
+pub proof fn sealed_figures_change_no_match(
+  one: State,
+  other: State,
+  circle_id: Text,
+  me: Text,
+  rival: Text,
+  in_one: Match,
+  in_other: Match,
+) {
+  require every date: Date {
+    (mine, theirs) = ((circle_id, me, date), (circle_id, rival, date))
+    identical(one.solves.row(mine), other.solves.row(mine))
+      and (one.solves.row(mine) is none
+        or identical(one.solves.row(theirs), other.solves.row(theirs)))
+  }
+
+  require one.has_match(circle_id, me, rival, in_one)
+    and other.has_match(circle_id, me, rival, in_other)
+  claim in_one == in_other
+
+  prove every date: Date {
+    one.game_on(circle_id, me, rival, date) == other.game_on(circle_id, me, rival, date)
+  }
+
+  same_members_sorted(in_one.all_games(), in_other.all_games(), counts_before)
 }
 
 // The sets that a player has once been sent as finished are the first that she's sent ever after.
