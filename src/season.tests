@@ -1,22 +1,42 @@
-// Three friends enter puzzles in any order. After each, the server's matches are compared with
-// those of a scorekeeper who follows the brief with pencil and paper, and shares no code with it.
+// Three friends enter puzzles in any order, while they also leave, come back and set puzzles aside,
+// and the server is killed. After each event, what each is sent is compared with what's written by
+// a scorekeeper who follows the brief with pencil and paper, and shares no code with the server.
+import calls
 import random
-import server/scenarios { TestClient }
+import server/scenarios { TestClient, kill, start }
 import ../share/scoring { Game }
-import ./circles { hosting }
-import ./invitations { brought_in }
+import ./circles { circle_of, hosting }
+import ./invitations { address_of, brought_in, inviting_circle }
+import ./leaving
 import ./main { play }
-import ./matches
-import ./matches { id_of }
+import ./matches { id_of, Standing }
 import ./puzzles { february, solve }
+import ./waiting { Pile }
+
+// ## The scorekeeper
+
+const names: List<Text> = ["Ann", "Bo", "Cy"]
 
 data Entry { player: Int, day: Int, minutes: Int, lookups: Int }
 
+// Players are known by their places in `names`, and puzzles by their days in February.
+data Notebook {
+  entries: List<Entry> = [],
+  host: Int = 0,
+  is_in: List<Bool> = [true, true, true],
+  set_aside: Set<(Int, Int)> = Set(),
+}
+
 // Each set lists its puzzles' days, and who won them, as in "12won".
 data Scorecard { finished: List<List<Text>> = [], current: List<Text> = [] }
+data Score { sets_won: Int = 0, sets_lost: Int = 0, wins: Int = 0, losses: Int = 0 }
 
-fn keep_score(entries: [Entry], me: Int, rival: Int) -> Scorecard {
-  var card = Scorecard {}, wins = 0, losses = 0
+// `place` is that of the game's second entry in the notebook.
+data News { place: Int, rival: Text, day: Int, ended_set: Int? }
+data Tally { card: Scorecard = Scorecard {}, score: Score = Score {}, news: List<News> = [] }
+
+fn keep_score(entries: [Entry], me: Int, rival: Int) -> Tally {
+  var card = Scorecard {}, score = Score {}, news = List<News>()
   for i, second in entries {
     if second.player != me and second.player != rival { continue }
     other = me + rival - second.player
@@ -24,66 +44,255 @@ fn keep_score(entries: [Entry], me: Int, rival: Int) -> Scorecard {
       entries[..i].first_where(it => it.player == other and it.day == second.day) else continue
     (mine, theirs) = if second.player == me { (second, first) } else { (first, second) }
     lead = (theirs.lookups - mine.lookups) * 1_000 + theirs.minutes - mine.minutes
-    if lead > 0 { wins += 1 }
-    if lead < 0 { losses += 1 }
+    if lead > 0 { score.wins += 1 }
+    if lead < 0 { score.losses += 1 }
     card.current.push(
       "{second.day}{if lead > 0 { "won" } else if lead < 0 { "lost" } else { "drawn" }}"
     )
-    if wins == 5 or losses == 5 {
+
+    var ended_set: Int? = none
+    if score.wins == 5 or score.losses == 5 {
+      if score.wins == 5 { score.sets_won += 1 } else { score.sets_lost += 1 }
+      score = Score { ..score, wins: 0, losses: 0 }
       card.finished.push(replace(edit card.current, []))
-      (wins, losses) = (0, 0)
+      ended_set = card.finished.size
     }
+
+    news.push(News { place: i, rival: names[rival], day: second.day, ended_set })
   }
 
-  card
+  Tally { card, score, news }
 }
+
+fn rivals_of(me: Int) -> List<Int> { [0, 1, 2].filter(player => player != me) }
+
+fn Notebook.friends_of(self, me: Int) -> List<Int> { rivals_of(me).filter(it => @is_in[it]) }
+
+fn Notebook.has_solved(self, player: Int, day: Int) -> Bool {
+  @entries.any(it => it.player == player and it.day == day)
+}
+
+// Newest first.
+fn Notebook.days_left(self, by: [Int], for_player: Int) -> List<Int> {
+  List
+    .filled_by(28, i => 28 - i)
+    .filter(day => not @has_solved(for_player, day) and by.any(it => @has_solved(it, day)))
+}
+
+fn Notebook.pile(self, me: Int, is_set_aside: Bool) -> List<(Int, List<Text>)> {
+  friends = @friends_of(me)
+  @days_left(by: friends, for_player: me)
+    .filter(day => @set_aside.has((me, day)) == is_set_aside)
+    .map(day => (day, friends.filter(it => @has_solved(it, day)).map(it => copy names[it])))
+}
+
+// ## A season
+
+type Event =
+  | enter(Entry)
+  | set_aside(player: Int, day: Int)
+  | put_back(player: Int, day: Int)
+  | leave(player: Int)
+  | remove(player: Int)
+  | come_back(player: Int)
+  | hand_over(player: Int)
+  | restart
+
+// Everyone tries most of February, some days twice, with figures so close that many are level.
+// Other events come in between, whether or not they're allowed just then.
+fn shuffled_season(seed: u64) -> List<Event> {
+  var rng = random.new(seed), events: List<Event> = [:restart, :restart]
+  for player in 0..3 {
+    for day in 1..=28 {
+      for _ in 0..[0, 1, 1, 1, 1, 1, 1, 2][rng.below(8)] {
+        events.push(:enter(Entry {
+          player,
+          day,
+          minutes: 20 + rng.below(3),
+          lookups: rng.below(2),
+        }))
+      }
+
+      if rng.below(2) == 0 { events.push(:set_aside(player, day)) }
+      if rng.below(6) == 0 { events.push(:put_back(player, day)) }
+    }
+
+    events.extend([:leave(player), :remove(player), :hand_over(player)])
+    events.extend(List.filled(8, Event.come_back(player)))
+  }
+
+  rng.shuffle(edit events)
+  events
+}
+
+data Club { players: List<TestClient>, ids: List<Text> }
+
+// Has the server and the scorekeeper each take an event, and expects them to agree on whether it's
+// allowed.
+fn Club.take_part(self, edit book: Notebook, event: Event) {
+  host = @players[book.host]
+  match event {
+    :enter(entry) => {
+      Entry { player, day, minutes, lookups } = entry
+      is_allowed = book.is_in[player] and not book.has_solved(player, day)
+      expect is_accepted(() => solve(@players[player], february(day), minutes, lookups: lookups))
+        == is_allowed
+      if is_allowed { book.entries.push(entry) }
+    }
+    :set_aside(player, day) => {
+      is_allowed = book.is_in[player]
+        and book.days_left(by: book.friends_of(player), for_player: player).has(day)
+      expect is_accepted(() => @players[player].send(Server.waiting.set_aside(february(day))))
+        == is_allowed
+      if is_allowed { book.set_aside.add((player, day)) }
+    }
+    :put_back(player, day) => {
+      expect is_accepted(() => @players[player].send(Server.waiting.put_back(february(day))))
+        == book.is_in[player]
+      if book.is_in[player] { book.set_aside.swap_remove((player, day)) }
+    }
+    :leave(player) => {
+      expect is_accepted(() => @players[player].send(Server.leaving.leave(false)))
+        == book.is_guest(player)
+      if book.is_guest(player) { book.is_in[player] = false }
+    }
+    :remove(player) => {
+      expect is_accepted(() => host.send(Server.leaving.remove(@ids[player])))
+        == book.is_guest(player)
+      if book.is_guest(player) { book.is_in[player] = false }
+    }
+    :hand_over(player) => {
+      expect is_accepted(() => host.send(Server.leaving.hand_over(@ids[player])))
+        == book.is_guest(player)
+      if book.is_guest(player) { book.host = player }
+    }
+    :come_back(player) => {
+      inviting = Server.invitations.invite(names[player], address_of(names[player]))
+      expect is_accepted(() => host.send(inviting)) == not book.is_in[player]
+      if not book.is_in[player] {
+        @players[player].send(Server.invitations.accept(inviting_circle(@players[player])))
+        book.is_in[player] = true
+      }
+    }
+    :restart => {
+      kill()
+      start([])
+    }
+  }
+}
+
+fn Notebook.is_guest(self, player: Int) -> Bool { @is_in[player] and player != @host }
+
+// A refusal has to be one that the server meant, and not a broken rule or a panic.
+fn is_accepted(request: fn() fails calls.CallError) -> Bool {
+  request() catch refusal {
+    expect refusal.kind is :invalid | :forbidden | :not_found
+    return false
+  }
+
+  true
+}
+
+// ## Comparing
 
 fn written(games: [Game]) -> List<Text> {
   games.map(game => "{game.date.day}{game.outcome().name}")
 }
 
-// Everyone solves most of February, with figures so close that many are level.
-fn shuffled_season(seed: u64) -> List<Entry> {
-  var rng = random.new(seed), entries = List<Entry>()
-  for player in 0..3 {
-    for day in 1..=28 {
-      if rng.below(8) > 0 {
-        entries.push(Entry { player, day, minutes: 20 + rng.below(3), lookups: rng.below(2) })
-      }
-    }
-  }
-
-  rng.shuffle(edit entries)
-  entries
+fn score_in(standing: Standing) -> Score {
+  Standing { sets_won, sets_lost, wins, losses, .. } = standing
+  Score { sets_won, sets_lost, wins, losses }
 }
 
-const names: List<Text> = ["Ann", "Bo", "Cy"]
+// Returns the finished sets.
+fn Club.check_match(self, book: Notebook, me: Int, rival: Int) -> List<List<Game>> {
+  rivalry = @players[me].send(Server.matches.one(@ids[rival]))
+  tally = keep_score(book.entries, me, rival)
+  expect tally.card == Scorecard {
+    finished: rivalry.played.finished.map(set => written(set)),
+    current: written(rivalry.played.current),
+  }
 
-test "every match agrees with the scorekeeper, and no finished set changes" with scenarios {
-  set_time_limit(2m)
-  entries = shuffled_season(each(1, 2, 3, 4, 5, 6))
+  expect score_in(rivalry.standing) == tally.score
+  expect rivalry.standing.friend.has_left == not book.is_in[rival]
+  expect rivalry.unanswered.for_them.map(date => Int(date.day))
+    == book.days_left(by: [me], for_player: rival)
+  expect rivalry.unanswered.for_me.map(date => Int(date.day))
+    == book.days_left(by: [rival], for_player: me).filter(day => not book.set_aside.has((me, day)))
+  rivalry.played.finished
+}
+
+fn Club.check_front_page(self, book: Notebook, me: Int) {
+  overview = @players[me].send(Server.matches.overview())
+  friends = book.friends_of(me)
+  expect overview.standings.map(it => (copy it.friend.name, score_in(it)))
+    == friends.map(it => (copy names[it], keep_score(book.entries, me, it).score))
+
+  news = friends.flat_map(it => keep_score(book.entries, me, it).news).sorted_by(it => -it.place)
+  expect overview.latest.map(it => (copy it.friend.name, Int(it.game.date.day), it.ended_set))
+    == news[..min(5, news.size)].map(it => (copy it.rival, it.day, it.ended_set))
+
+  piles = @players[me].send(Server.waiting.piles(pile_limit))
+  check_pile(piles.waiting, book.pile(me, is_set_aside: false))
+  check_pile(piles.set_aside, book.pile(me, is_set_aside: true))
+}
+
+const pile_limit = 8
+
+fn check_pile(pile: Pile, expected: [(Int, List<Text>)]) {
+  expect pile.total == expected.size
+  expect pile.newest.map(it => (Int(it.date.day), copy it.left_by))
+    == expected[..min(pile_limit, expected.size)]
+}
+
+fn Club.check_banners(self, book: Notebook, me: Int, day: Int) {
+  banners = @players[me].send(Server.matches.sets_ended_by(february(day)))
+  news = rivals_of(me).flat_map(it => keep_score(book.entries, me, it).news)
+  expect banners.map(it => (copy it.friend.name, it.ended_set)).sorted_by(it => it.0[..])
+    == news
+      .filter(it => it.day == day and it.ended_set is not none)
+      .map(it => (copy it.rival, it.ended_set))
+}
+
+fn Club.check_shut_out(self, me: Int) {
+  player = @players[me]
+  expect player.send(Server.matches.one(@ids[rivals_of(me)[0]])) fails e and e.kind is :forbidden
+  expect player.send(Server.matches.overview()) == matches.Overview {}
+  expect player.send(Server.waiting.piles(pile_limit)) == waiting.Piles {}
+}
+
+test "every match and list agrees with the scorekeeper, and no finished set changes"
+    with scenarios {
+  set_time_limit(3m)
+  events = shuffled_season(each(1, 2, 3, 4, 5, 6))
   play(() => {
     ann = hosting("Ann")
     players = [copy ann, brought_in(ann, "Bo"), brought_in(ann, "Cy")]
-    var last_seen = Map<(Int, Int), List<List<Game>>>()
-    for i, entry in entries {
-      solve(players[entry.player], february(entry.day), entry.minutes, lookups: entry.lookups)
-      for (me, rival) in [(0, 1), (1, 0), (1, 2), (2, 0)] {
-        played =
-          players[me].send(Server.matches.one(id_of(names[rival], seen_by: players[me]))).played
-        card = Scorecard {
-          finished: played.finished.map(set => written(set)),
-          current: written(played.current),
+    ids = [id_of("Ann", seen_by: players[1]), id_of("Bo", seen_by: ann), id_of("Cy", seen_by: ann)]
+    club = Club { players, ids }
+    var book = Notebook {}, last_seen = Map<(Int, Int), List<List<Game>>>(), absences = 0
+    for event in events {
+      club.take_part(edit book, event)
+      for me in 0..3 {
+        if not book.is_in[me] {
+          club.check_shut_out(me)
+          absences += 1
+          continue
         }
 
-        expect card == keep_score(entries[..i + 1], me, rival)
-
-        edit earlier = last_seen.get_or_insert((me, rival), [])
-        expect played.finished[..earlier.size] == earlier
-        earlier = played.finished
+        club.check_front_page(book, me)
+        if event is :enter(entry) { club.check_banners(book, me, entry.day) }
+        for rival in rivals_of(me) {
+          finished = club.check_match(book, me, rival)
+          edit earlier = last_seen.get_or_insert((me, rival), [])
+          expect finished[..earlier.size] == earlier
+          earlier = finished
+        }
       }
     }
 
+    // The season got far enough to mean something.
     expect last_seen.all((_, sets) => not sets.is_empty())
+    expect absences > 0 and book.set_aside.size > 0
   })
 }
