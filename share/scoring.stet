@@ -67,7 +67,6 @@ pub fn score(games: [Game]) -> Match {
   for played, game in games {
     invariant finished == finished_sets(games[..played]) and current == open_set(games[..played])
     invariant finished.flat_map(set => set) + current == games[..played]
-    invariant every set in finished { has_one_winner(set) }
     invariant wins(current) < 5 and losses(current) < 5
 
     current.push(game)

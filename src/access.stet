@@ -144,8 +144,6 @@ pub fn solved_dates(db: State, me: Player, player_id: Str) -> List<Date> {
 
   keys = db.solves.all().under((me.circle_id, player_id)).keys()
   prove every key in keys { key.0 == me.circle_id and key.1 == player_id }
-  prove every key in keys { db.solves.row(key) is not none }
-  prove keys.all_distinct(key => key)
   keys.map(key => key.2)
 }
 

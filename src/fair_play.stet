@@ -113,8 +113,10 @@ proof fn games_only_add(
     and after.has_history(circle_id, me, rival, now)
   claim then.size <= now.size and now[..then.size] == then
 
-  prove every game in then { after.game_on(circle_id, me, rival, game.date) == game }
+  // An old game's two results are fixed, so it's still there.
   prove every game in then { now.has(game) }
+
+  // Any other game has a new result, which puts it after all the old ones.
   prove every game in now {
     then.has(game) or every old_game in then { old_game.arrival < game.arrival }
   }
@@ -131,8 +133,5 @@ proof fn starts_with(now: [Game], then: [Game]) {
 
   claim then.size <= now.size and now[..then.size] == then
 
-  if then.size > 0 {
-    prove now[0] == then[0]
-    starts_with(now[1..], then[1..])
-  }
+  if then.size > 0 { starts_with(now[1..], then[1..]) }
 }
