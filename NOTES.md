@@ -30,6 +30,9 @@ The game:
 7. Puzzles count in the order that the second result arrived, whatever their dates.
 8. The first to win five puzzles takes the set, and a finished set never changes.
 9. Nobody gets into a circle unless they started it or its host invited them.
+10. A match never vanishes for someone who stays in the circle, even if their rival leaves.
+11. Someone who has left can change nothing in the circle, even if they were its last host. They can
+    only answer a new invitation.
 
 ## Other rules that you'd notice
 - Nobody can enter a puzzle whose date hasn't begun anywhere on Earth, or is before the first
@@ -38,11 +41,11 @@ The game:
 - You're in one circle at a time. A circle holds 12 people, counting open invitations.
 - Someone who joins late finds all of the circle's earlier puzzles waiting for them.
 - An invitation is for one email address, and stays open until it's answered or withdrawn. A host
-  can send 24 a day.
+  can send 24 a day, by UTC.
 - You can set a waiting puzzle aside, and put it back. It stays sealed, it still counts if you enter
   it, and your friends aren't told.
 - Once you've entered a puzzle, you can leave notes on it, of up to 1,000 characters, and erase your
-  own.
+  own. A note can't be edited.
 - If you leave or are removed, you no longer see the circle, but your figures and notes stay in it.
   Your friends keep their matches with you, where a puzzle that you left waiting can still count.
   If you're invited back, everything is as you left it.

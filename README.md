@@ -11,29 +11,46 @@ The front page has your matches, and the puzzles that friends have left waiting.
 It needs Node 22.15 or later, and no settings or data. Joining takes a mailed code, so a built server needs a mail relay (below), or SMTP=log to print its mail. There's no site admin, since each circle's host looks after her own.
 
 ## What's proved
-For every mutation, including any that's added later (src/rules.stet):
-- Figures that are in are never changed or removed, and nobody enters them in someone else's name.
+For every mutation, including any that's added later (src/rules.stet). Each is also checked before a change is saved.
+- Figures that are in are never changed or removed. Nobody enters them in someone else's name, or for a date that hasn't begun or is before the first crossword.
 - Each new result is numbered after all of its circle's earlier ones.
-- Nobody gets into a circle unless they started it or its host invited their address. Only the host renames it, hands it over or removes someone else.
-- Only its author writes or erases a note, and only you tidy your waiting list.
+- Nobody gets into a circle unless they started it or its host invited their address. That's the address of their account, and it never changes. That they've confirmed it is checked as they join.
+- Only the host renames a circle, invites to it, hands it over or removes someone else, and only while she's in it.
+- A circle's last member takes its invitations with her, and nobody joins it again.
+- Whoever leaves or is removed is kept as a past rival until they come back, and nobody else is made one.
+- Only its author writes or erases a note, and only you tidy your waiting list. Both take being in the circle now. A note is never edited.
+- No invitation or joining takes a circle past 12, counting invitations, and a host makes at most 24 invitations a day.
 
-For every query (src/access.stet and src/main.stet):
-- Saved figures and notes can only be opened through two functions, and those give you nothing about a puzzle until your own figures for it are in. That no reply hints at them in some other way is tested.
+For the match that a player is sent (src/matches.stet, src/fair_play.stet and share/):
+- You get your match with anyone else who is or has been in your circle, and with no stranger. The front page has the score of your match with each present friend.
+- It has one game for each puzzle that you've both solved, and no others, with each side's own figures, in the order that the second results arrived.
+- Fewer lookups wins a game, then fewer minutes. A set ends at one side's fifth win, and the score counts those sets and the open one's wins.
+- Two friends are sent the same sets and the same score, each from their own side.
+- Once a set has been sent as finished, it's the same in every later reply, whatever anyone does meanwhile.
+- A match's two waiting lists have just the puzzles that one of you has solved and the other hasn't, less any that you've set aside from your own.
 
-For the scoring (share/ and `access.game`):
-- Fewer lookups wins, then fewer minutes, and two friends never disagree about who won.
-- A puzzle makes a game only if both have solved it, and takes its place from the second result.
-- Given the games in order, each is in exactly one set, a set ends at one side's fifth win, and later games never change a finished set.
+For entering a puzzle (src/puzzles.stet):
+- A friend's first figures for a puzzle with a valid date are always accepted, and saved as they were sent.
+- A puzzle's page has your own figures, and each friend that it lists has theirs shown just when you've both solved it.
+
+For what's private (src/access.stet, src/main.stet and src/privacy.stet):
+- Saved figures and notes can only be opened through two functions, and those give you nothing about a puzzle until your own figures for it are in. A match and its score don't depend on figures that are sealed.
+- No query's reply or refusal depends on what someone else has set aside. That covers the queries that privacy.stet lists, which today is all of them.
+
+### Where the proofs stop
+- They end at what a query returns or a mutation saves. They take Stet's word for the store, for sign-in and for sending the reply, and say nothing of the page, of timing or of a call that panics.
+- The rules are about this program's changes. Of rows that were saved some other way, a start checks only that each result is sealed and numbered for its circle.
 
 ## What's only tested
-- That a match is put together from those parts correctly, with all the right games, each side's own figures and the right count of sets. src/season.tests compares whole seasons with a separate scorekeeper after each entry, and checks that no finished set changes.
-- That fair requests are accepted, that circles can't see into each other, and the limits on dates, invitations and a circle's size.
-- The waiting lists, the calendar, the mail and everything on the page, with stale screens, lost replies, races and crashes.
+- That no other reply hints at sealed figures or notes, and that no mutation's reply tells what's been set aside. src/access.tests plays scenes twice with only the secret changed, including where the reader has set the puzzle aside, and where its solver has gone or come back.
+- The front page's waiting lists and latest results, the banners for a set, and the order of a match's waiting lists. src/season.tests compares those and the matches with a separate scorekeeper after each event of six seasons, in which friends leave, come back and set puzzles aside, and the server is killed.
+- That other fair requests are accepted, that a visitor sees nothing, and that circles can't see into each other.
+- Which notes are listed, the calendar, the totals, the mail and everything on the page, with stale screens, lost replies, races and crashes.
 
 Figures are taken on trust, and a host could peek by inviting a second account of her own, which the whole circle would see. Scores are worked out from all the results at each request. For 12 friends who have solved every puzzle for ten years (test/ten_years.py), the front page's took about a quarter of a second.
 
 ## Where things are
-- src/ is the server. Start with state.stet, rules.stet and access.stet. Each other file exports one feature, and has its tests beside it.
+- src/ is the server. Start with state.stet, rules.stet and access.stet. Most other files export one feature, and have their tests beside them. results.stet, fair_play.stet and privacy.stet are only for proofs.
 - share/ has the scoring, which the server and the page both use.
 - site/ is the page, which starts in site/src/app.stet.
 

@@ -108,7 +108,7 @@ fn keep_secret(solver: TestClient, is_remark: Bool, minutes: Minutes) -> Reply {
   solver.post_call(Server.puzzles.enter(february(2), Figures { minutes, lookups: 1 }))
 }
 
-// Nothing is excepted here, and Cy's writes include entering that puzzle.
+// privacy.stet proves this of the queries, and this also tries the mutations.
 test "nothing that a friend is sent depends on what Ann has set aside" with scenarios {
   set_time_limit(5m)
   two_worlds.run(play, worlds => {
