@@ -1,7 +1,8 @@
 import test_tabs { css, open_tab }
-import server/scenarios { TestClient, anonymous }
+import server/scenarios { TestClient, anonymous, wait }
 import ./account { join_by_form, joined }
 import ./main { play }
+import ./leaving
 
 pub const inkblots = Details { name: "The Inkblots", paper: "The Courier" }
 
@@ -41,5 +42,20 @@ test "starting a circle takes an account, and no other circle" with scenarios {
     expect anonymous().send(Server.circles.start(inkblots)) fails e and e.kind is :signed_out
     expect hosting("Ann").send(Server.circles.start(inkblots)) fails e
       and e.message.contains("already in a circle")
+  })
+}
+
+test "one account starts five circles a day at most" with scenarios {
+  play(() => {
+    (ann, starting) = (joined("Ann"), Server.circles.start(inkblots))
+    for _ in 0..5 {
+      ann.send(starting)
+      ann.send(Server.leaving.leave(true))
+    }
+
+    expect ann.send(starting) fails e and e.message.contains("Try again tomorrow")
+    joined("Bo").send(starting)
+    wait(24h)
+    ann.send(starting)
   })
 }

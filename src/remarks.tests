@@ -1,9 +1,10 @@
 import test_tabs { css }
 import server/scenarios { becomes_true, wait }
-import ./circles { hosting }
+import ./circles { hosting, inkblots }
 import ./invitations { brought_in }
 import ./main { play }
 import ./puzzles { february, solve }
+import ./leaving
 
 test "a note can be read by those who have solved its puzzle, and nobody else"
     with scenarios, test_tabs {
@@ -73,5 +74,29 @@ test "a note is added once, even if its reply is lost" with scenarios, test_tabs
     tab.click("Add my note")
     wait(45s)
     expect tab.texts(css("blockquote")) == ["Phew"]
+  })
+}
+
+test "one account leaves 100 notes a day at most, on whatever puzzles and in whatever circles"
+    with scenarios {
+  play(() => {
+    ann = hosting("Ann")
+    bo = brought_in(ann, "Bo")
+    for day in 1..=25 {
+      solve(bo, february(day), 20)
+      for _ in 0..4 { bo.send(Server.remarks.add(february(day), "Phew")) }
+    }
+
+    one_more = Server.remarks.add(february(1), "Phew")
+    expect bo.send(one_more) fails e and e.message.contains("Try again tomorrow")
+    solve(ann, february(1), 20)
+    ann.send(one_more)
+
+    bo.send(Server.leaving.leave(false))
+    bo.send(Server.circles.start(inkblots))
+    solve(bo, february(1), 20)
+    expect bo.send(one_more) fails e and e.message.contains("Try again tomorrow")
+    wait(24h)
+    bo.send(one_more)
   })
 }
