@@ -101,6 +101,16 @@ pub State is saved_state.Stored {
     kept_remarks =
       tx.keeps_rule("you only write or erase your own remarks", only_own_remarks(before, after, me))
     proved require kept_remarks
+
+    kept_remark_ration = tx.keeps_rule(
+      "you add 100 remarks a day at most",
+      remarks_are_rationed(before, after, tx.now),
+    )
+    proved require kept_remark_ration
+
+    is_start_rationed = circles_are_rationed(before, after, me, tx.now)
+    kept_circle_ration = tx.keeps_rule("you start five circles a day at most", is_start_rationed)
+    proved require kept_circle_ration
   }
 
   // A new release also checks these on all the rows that it finds, before it serves anyone.
@@ -294,6 +304,26 @@ fn only_own_remarks(before: State, after: State, me: Str) -> Bool {
       (some(erased), none) => erased.author_id == me
       else => false
     }
+  })
+}
+
+// The rows are in memory, and anyone can have an account, so nobody may add them without end.
+fn remarks_are_rationed(before: State, after: State, now: Moment) -> Bool {
+  after.remarks.all_changes(before.remarks, (_, _, changed) => {
+    Remark { author_id, written_at, .. } = changed else return true
+    written_at == now and after.remarks.count_by(it => it.day, (author_id, time.date(now))) <= 100
+  })
+}
+
+// You have to leave one circle to start another, so the day's departures count the earlier ones.
+fn circles_are_rationed(before: State, after: State, me: Str, now: Moment) -> Bool {
+  is_going_dated = after.departures.all_changes(
+    before.departures,
+    (_, _, left_at) => left_at is none or left_at == now,
+  )
+
+  is_going_dated and after.circles.all_changes(before.circles, (_, was, _) => {
+    was is not none or before.departures.count_by(it => it.day, (me, time.date(now))) < 5
   })
 }
 

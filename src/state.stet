@@ -34,6 +34,15 @@ pub MembershipIndexes is store.Indexes<Text, Membership> {
   }
 }
 
+// By account id and the day that they left.
+pub data DepartureIndexes { day: store.Index<(Text, Date)> }
+
+pub DepartureIndexes is store.Indexes<(Text, Text), Moment> {
+  fn add_keys(edit self, key: (Text, Text), left_at: Moment) {
+    @day.add((key.1, time.date(left_at)))
+  }
+}
+
 // `name` is what the host called them, and only she sees it.
 pub data Invitation { name: Name }
 pub data InvitationIndexes { email: store.Index<Text> }
@@ -52,10 +61,15 @@ pub data Solve { arrival: Int, figures: Private<Figures> }
 
 // Something that was said about the puzzle of `date`. Only `access.remark` can open its text.
 pub data Remark { date: Date, author_id: Text, written_at: Moment, text: Private<RemarkText> }
-pub data RemarkIndexes { puzzle: store.Index<(Text, Date)> }
+
+// By circle and the puzzle's date, and by author and the day that they wrote it.
+pub data RemarkIndexes { puzzle: store.Index<(Text, Date)>, day: store.Index<(Text, Date)> }
 
 pub RemarkIndexes is store.Indexes<(Text, Text), Remark> {
-  fn add_keys(edit self, key: (Text, Text), remark: Remark) { @puzzle.add((key.0, remark.date)) }
+  fn add_keys(edit self, key: (Text, Text), remark: Remark) {
+    @puzzle.add((key.0, remark.date))
+    @day.add((remark.author_id, time.date(remark.written_at)))
+  }
 }
 
 pub type State {
@@ -66,7 +80,8 @@ pub type State {
   pub memberships: store.Table<Text, Membership, store.InMemory, MembershipIndexes> = store.Table(),
 
   // When someone left, by circle and account id. It goes if they come back.
-  pub departures: store.Table<(Text, Text), Moment> = store.Table(),
+  pub departures: store.Table<(Text, Text), Moment, store.InMemory, DepartureIndexes> =
+    store.Table(),
 
   // By circle and email address. One goes as soon as it's answered.
   pub invitations: store.Table<(Text, Text), Invitation, store.InMemory, InvitationIndexes> =

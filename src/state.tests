@@ -27,7 +27,7 @@ fn seat(edit db: State, id: Str, circle_id: Str) {
   db.memberships.put(id, Membership { circle_id })
 }
 
-fn record_departure(edit db: State, id: Str) { db.departures.put(("ink", id), Moment.epoch()) }
+fn record_departure(edit db: State, id: Str) { db.departures.put(("ink", id), monday_morning) }
 
 fn see_out(edit db: State, id: Str) {
   db.memberships.remove(id)
@@ -61,14 +61,15 @@ fn put_solve(edit db: State, id: Str, date: Date, arrival: Int, minutes: Int = 2
   })
 }
 
-fn put_remark(edit db: State, id: Str, author_id: Str, date: Date) {
+fn put_remark(
+  edit db: State,
+  id: Str,
+  author_id: Str,
+  date: Date,
+  written_at: Moment = monday_morning,
+) {
   text: RemarkText = "Phew"
-  db.remarks.put(("ink", id), Remark {
-    date,
-    author_id,
-    written_at: Moment.epoch(),
-    text: Private("ink", text),
-  })
+  db.remarks.put(("ink", id), Remark { date, author_id, written_at, text: Private("ink", text) })
 }
 
 // Returns the name of the first rule that an edit breaks. Each test expects its own rule's, so that
@@ -282,4 +283,36 @@ test "you only write or erase your own remarks" {
     put_solve(edit db, "ann", tuesday, 3)
     put_remark(edit db, "ann's", "ann", tuesday)
   }) == rule
+}
+
+test "you add 100 remarks a day at most" {
+  rule = "you add 100 remarks a day at most"
+  sunday_night = monday_morning - 11h
+  expect broken_by("ann", db => put_remark(edit db, "new", "ann", monday, sunday_night)) == rule
+
+  var before = sample_state()
+  put_remark(edit before, "sunday's", "ann", monday, sunday_night)
+  for i in 2..=99 { put_remark(edit before, "{i}", "ann", monday) }
+  expect is_allowed("ann", db => put_remark(edit db, "100", "ann", monday), before)
+  put_remark(edit before, "100", "ann", monday)
+  expect broken_by("ann", db => put_remark(edit db, "101", "ann", monday), before) == rule
+}
+
+fn start_as_di(edit db: State) {
+  db.circles.put("new", hosted_by("di"))
+  seat(edit db, "di", "new")
+}
+
+test "you start five circles a day at most" {
+  rule = "you start five circles a day at most"
+  expect broken_by("bo", db => {
+    db.memberships.remove("bo")
+    db.departures.put(("ink", "bo"), Moment.epoch())
+  }) == rule
+
+  var before = sample_state()
+  for i in 1..=4 { before.departures.put(("{i}", "di"), monday_morning) }
+  expect is_allowed("di", db => start_as_di(edit db), before)
+  before.departures.put(("5", "di"), monday_morning)
+  expect broken_by("di", db => start_as_di(edit db), before) == rule
 }
