@@ -39,13 +39,14 @@ The game:
   crossword, in 1913.
 - Minutes are whole, from 1 to 9,999, and lookups are from 0 to 999.
 - You're in one circle at a time. A circle holds 12 people, counting open invitations.
+- If you've left five circles in a day, by UTC, you can't start another until the next.
 - Someone who joins late finds all of the circle's earlier puzzles waiting for them.
 - An invitation is for one email address, and stays open until it's answered or withdrawn. A host
   can send 24 a day, by UTC.
 - You can set a waiting puzzle aside, and put it back. It stays sealed, it still counts if you enter
   it, and your friends aren't told.
 - Once you've entered a puzzle, you can leave notes on it, of up to 1,000 characters, and erase your
-  own. A note can't be edited.
+  own. A note can't be edited. You can leave 100 a day, by UTC, not counting any that you erase.
 - If you leave or are removed, you no longer see the circle, but your figures and notes stay in it.
   Your friends keep their matches with you, where a puzzle that you left waiting can still count.
   If you're invited back, everything is as you left it.

@@ -20,6 +20,7 @@ For every mutation, including any that's added later (src/rules.stet). Each is a
 - Whoever leaves or is removed is kept as a past rival until they come back, and nobody else is made one.
 - Only its author writes or erases a note, and only you tidy your waiting list. Both take being in the circle now. A note is never edited.
 - No invitation or joining takes a circle past 12, counting invitations, and a host makes at most 24 invitations a day.
+- An account adds at most 100 notes a day, less any that it erases, and starts no circle on a day when it has left five.
 
 For the match that a player is sent (src/matches.stet, src/fair_play.stet and share/):
 - You get your match with anyone else who is or has been in your circle, and with no stranger. The front page has the score of your match with each present friend.

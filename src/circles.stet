@@ -1,8 +1,12 @@
 // Starting a circle, and naming it.
 import calls { Edit }
+import time
 import server/backend { Tx, User }
 import ./access { Friend }
 import ./state { Circle, Membership, Name, State }
+
+// A circle is never removed, so without this one account could fill the server's memory.
+const max_circles_a_day = 5
 
 pub data Details { name: Name, paper: Name }
 
@@ -32,6 +36,10 @@ export query mine(user: User, db: State) -> OwnCircle? {
 export mutation start(user: User, edit db: State, edit tx: Tx, details: Details) {
   if access.find_player(db, user) is not none {
     fail calls.invalid("You're already in a circle, and can only be in one at a time.")
+  }
+
+  if db.departures.count_by(it => it.day, (user.id, time.date(tx.now))) >= max_circles_a_day {
+    fail calls.invalid("You've left too many circles today to start another. Try again tomorrow.")
   }
 
   circle_id = tx.new_id()

@@ -1,5 +1,6 @@
 // What friends say to each other about a puzzle. A remark may give away an answer or a time, so
 // it's sealed just as the figures are.
+import calls
 import time { Date }
 import server/backend { Now, Tx, User }
 import server/private_rows { Private }
@@ -18,6 +19,9 @@ pub data ShownRemark {
 }
 
 const latest_count = 3
+
+// Without this, one account could fill the server's memory.
+const max_remarks_a_day = 100
 
 // Oldest first. There are none until the player's figures are in.
 export query on(user: User, db: State, date: Date) -> List<ShownRemark> {
@@ -59,6 +63,10 @@ export mutation add(
 ) {
   me = access.player(db, user)
   access.check_may_remark(db, me, date)
+  if db.remarks.count_by(it => it.day, (me.id, time.date(now))) >= max_remarks_a_day {
+    fail calls.invalid("That's all the notes that you can leave today. Try again tomorrow.")
+  }
+
   remark = Remark { date, author_id: me.id, written_at: now, text: Private(me.circle_id, text) }
   db.remarks.insert((me.circle_id, tx.new_id()), remark)
 }
