@@ -1,8 +1,8 @@
 import tasks
 import test_tabs { css }
-import server/scenarios { becomes_true }
+import server/scenarios { becomes_true, wait }
 import ./account { joined }
-import ./circles { circle_of, hosting }
+import ./circles { circle_of, hosting, inkblots }
 import ./invitations { address_of, brought_in, inviting_circle }
 import ./main { play }
 import ./matches { id_of, play_out }
@@ -125,5 +125,34 @@ test "closing a circle withdraws its invitations, and no other circle's" with sc
     expect cy.send(Server.invitations.accept(closed_id)) fails e and e.kind is :not_found
     expect ann.send(Server.invitations.invite("Ann", address_of("Ann"))) fails e
       and e.kind is :forbidden
+  })
+}
+
+test "a Leave that's held up doesn't take someone out of their next circle"
+    with scenarios, test_tabs {
+  play(() => {
+    (ann, cy, is_last) = (hosting("Ann"), hosting("Cy"), each(true, false))
+    bo = if is_last { hosting("Bo") } else { brought_in(ann, "Bo") }
+    tab = bo.open_tab("/circle")
+    tab.click("Leave this circle")
+    tab.set_network(:offline)
+    tab.click("Leave")
+
+    // He gives up on that device, and does it on another.
+    laptop = bo.open_tab("/circle", browser: "laptop")
+    laptop.click("Leave this circle")
+    laptop.click("Leave")
+    if is_last {
+      bo.send(Server.circles.start(inkblots))
+    } else {
+      cy.send(Server.invitations.invite("Bo", address_of("Bo")))
+      bo.send(Server.invitations.accept(inviting_circle(bo)))
+    }
+
+    solve(bo, february(1), 20)
+    tab.set_network(:ok)
+    wait(45s)
+    expect bo.send(Server.circles.mine()) is not none
+    expect bo.send(Server.puzzles.on(february(1))).mine?.minutes == 20
   })
 }
