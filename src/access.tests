@@ -5,7 +5,7 @@ import ../share/figures { Figures, Minutes }
 import ./account { joined }
 import ./circles { Details, hosting }
 import ./invitations { address_of, brought_in, inviting_circle }
-import ./leaving
+import ./leaving { walk_out }
 import ./main { play }
 import ./matches { id_of, play_out }
 import ./puzzles { february, solve }
@@ -86,7 +86,7 @@ test "a puzzle stays sealed when it's set aside, and when its solver goes" with 
 
     match turn {
       :ann_sets_it_aside => ann.send(Server.waiting.set_aside(february(2)))
-      :bo_leaves => bo.send(Server.leaving.leave(false))
+      :bo_leaves => walk_out(bo)
       :bo_is_removed_and_comes_back => {
         cy.send(Server.leaving.remove(bo_id))
         cy.send(Server.invitations.invite("Bo", address_of("Bo")))
@@ -136,7 +136,7 @@ fn set_up_circle(name: Str) -> Customer {
   friend = brought_in(host, "pal-{name}")
   play_a_set(name, host, friend)
 
-  brought_in(host, "gone-{name}").send(Server.leaving.leave(false))
+  walk_out(brought_in(host, "gone-{name}"))
   leaver = brought_in(host, "left-{name}")
   removing = host.new_call(Server.leaving.remove(id_of("left-{name}", seen_by: host)))
   Customer {

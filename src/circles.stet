@@ -11,6 +11,7 @@ const max_circles_a_day = 5
 pub data Details { name: Name, paper: Name }
 
 pub data OwnCircle {
+  id: Text,
   details: Details,
   host_id: Text,
   is_host: Bool,
@@ -25,6 +26,7 @@ export query mine(user: User, db: State) -> OwnCircle? {
   me = try access.find_player(db, user)
   circle = access.circle(db, me)
   OwnCircle {
+    id: me.circle_id,
     details: Details(circle),
     host_id: circle.host_id,
     is_host: access.is_host(db, me),

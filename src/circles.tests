@@ -2,7 +2,7 @@ import test_tabs { css, open_tab }
 import server/scenarios { TestClient, anonymous, wait }
 import ./account { join_by_form, joined }
 import ./main { play }
-import ./leaving
+import ./leaving { walk_out }
 
 pub const inkblots = Details { name: "The Inkblots", paper: "The Courier" }
 
@@ -50,7 +50,7 @@ test "one account starts five circles a day at most" with scenarios {
     (ann, starting) = (joined("Ann"), Server.circles.start(inkblots))
     for _ in 0..5 {
       ann.send(starting)
-      ann.send(Server.leaving.leave(true))
+      walk_out(ann, is_last: true)
     }
 
     expect ann.send(starting) fails e and e.message.contains("Try again tomorrow")

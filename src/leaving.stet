@@ -5,8 +5,14 @@ import server/backend { Now, User }
 import ./access
 import ./state { Circle, State }
 
-// `is_last` is what the player was told, since a circle closes for good when its last player goes.
-export mutation leave(user: User, edit db: State, now: Now, is_last: Bool) {
+// `circle_id` and `is_last` are what the player was asked about, since the call may arrive late,
+// and a circle closes for good when its last player goes.
+export mutation leave(user: User, edit db: State, now: Now, circle_id: Text, is_last: Bool) {
+  // Nobody leaves any circle but the one that they chose to, or closes it without being told.
+  claim if succeeds {
+    (old db).circle_of(user.id) == circle_id and is_last == ((old db).headcount(circle_id) == 1)
+  }
+
   me = access.player(db, user)
   is_alone = db.headcount(me.circle_id) == 1
   if access.is_host(db, me) and not is_alone {

@@ -1,6 +1,6 @@
 import tasks
 import test_tabs { css }
-import server/scenarios { becomes_true, wait }
+import server/scenarios { TestClient, becomes_true, wait }
 import ./account { joined }
 import ./circles { circle_of, hosting, inkblots }
 import ./invitations { address_of, brought_in, inviting_circle }
@@ -8,6 +8,11 @@ import ./main { play }
 import ./matches { id_of, play_out }
 import ./puzzles { february, solve }
 import ./waiting
+
+// The player leaves the circle that they're in now.
+pub fn walk_out(player: TestClient, is_last: Bool = false) {
+  player.send(Server.leaving.leave(circle_of(player).id, is_last))
+}
 
 test "a friend who goes sees nothing more, and those who stay keep their match"
     with scenarios, test_tabs {
@@ -48,7 +53,7 @@ test "leaving and coming back gives no second try, and undoes no set" with scena
     play_out(ann, bo, february(1), "WWWWWL")
     ann_id = id_of("Ann", seen_by: bo)
     before = bo.send(Server.matches.one(ann_id))
-    bo.send(Server.leaving.leave(false))
+    walk_out(bo)
     ann.send(Server.invitations.invite("Bo", address_of("Bo")))
     bo.send(Server.invitations.accept(inviting_circle(bo)))
 
@@ -63,8 +68,7 @@ test "a host hands the circle over before she can leave" with scenarios, test_ta
     bo = brought_in(ann, "Bo")
     tab = ann.open_tab("/circle")
     expect not tab.is_visible("Leave this circle")
-    expect ann.send(Server.leaving.leave(each(true, false))) fails e
-      and e.message.contains("needs a host")
+    expect walk_out(ann, is_last: each(true, false)) fails e and e.message.contains("needs a host")
     tab.click("Make Bo the host")
     tab.click("Hand it over")
     expect tab.is_visible("Leave this circle") and not tab.is_visible("Invite")
@@ -82,7 +86,7 @@ test "only the host removes a friend or hands over, and only to someone who's th
       expect bo.send(call) fails e and e.kind is :forbidden
     }
 
-    cy.send(Server.leaving.leave(false))
+    walk_out(cy)
     for id in [ann_id, cy_id] {
       expect ann.send(Server.leaving.remove(id)) fails e and e.kind is :not_found
       expect ann.send(Server.leaving.hand_over(id)) fails e and e.kind is :not_found
@@ -93,8 +97,8 @@ test "only the host removes a friend or hands over, and only to someone who's th
 test "nobody closes a circle on a screen that still showed a friend in it" with scenarios {
   play(() => {
     ann = hosting("Ann")
-    brought_in(ann, "Bo").send(Server.leaving.leave(false))
-    expect ann.send(Server.leaving.leave(false)) fails e and e.message.contains("look again")
+    walk_out(brought_in(ann, "Bo"))
+    expect walk_out(ann) fails e and e.message.contains("look again")
   })
 }
 
@@ -103,9 +107,10 @@ test "if a host closes her circle as a friend accepts, just one of them succeeds
     (ann, bo) = (hosting("Ann"), joined("Bo"))
     ann.send(Server.invitations.invite("Bo", address_of("Bo")))
     accepting = Server.invitations.accept(inviting_circle(bo))
+    closing = Server.leaving.leave(circle_of(ann).id, true)
     closer = each(0, 1)
     replies = tasks.map_index(2, i => {
-      if i == closer { ann.post_call(Server.leaving.leave(true)) } else { bo.post_call(accepting) }
+      if i == closer { ann.post_call(closing) } else { bo.post_call(accepting) }
     })
 
     expect replies.count(reply => reply.status() < 300) == 1
@@ -119,7 +124,7 @@ test "closing a circle withdraws its invitations, and no other circle's" with sc
     ann.send(Server.invitations.invite("Cy", address_of("Cy")))
     closed_id = inviting_circle(cy)
     bo.send(Server.invitations.invite("Cy", address_of("Cy")))
-    ann.send(Server.leaving.leave(true))
+    walk_out(ann, is_last: true)
 
     expect cy.send(Server.invitations.received()).map(it => it.host_name) == ["Bo"]
     expect cy.send(Server.invitations.accept(closed_id)) fails e and e.kind is :not_found

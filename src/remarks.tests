@@ -4,7 +4,7 @@ import ./circles { hosting, inkblots }
 import ./invitations { brought_in }
 import ./main { play }
 import ./puzzles { february, solve }
-import ./leaving
+import ./leaving { walk_out }
 
 test "a note can be read by those who have solved its puzzle, and nobody else"
     with scenarios, test_tabs {
@@ -92,7 +92,7 @@ test "one account leaves 100 notes a day at most, on whatever puzzles and in wha
     solve(ann, february(1), 20)
     ann.send(one_more)
 
-    bo.send(Server.leaving.leave(false))
+    walk_out(bo)
     bo.send(Server.circles.start(inkblots))
     solve(bo, february(1), 20)
     expect bo.send(one_more) fails e and e.message.contains("Try again tomorrow")

@@ -125,7 +125,7 @@ fn shuffled_season(seed: u64) -> List<Event> {
   events
 }
 
-data Club { players: List<TestClient>, ids: List<Text> }
+data Club { circle_id: Text, players: List<TestClient>, ids: List<Text> }
 
 // Has the server and the scorekeeper each take an event, and expects them to agree on whether it's
 // allowed.
@@ -152,7 +152,7 @@ fn Club.take_part(self, edit book: Notebook, event: Event) {
       if book.is_in[player] { book.set_aside.swap_remove((player, day)) }
     }
     :leave(player) => {
-      expect is_accepted(() => @players[player].send(Server.leaving.leave(false)))
+      expect is_accepted(() => @players[player].send(Server.leaving.leave(@circle_id, false)))
         == book.is_guest(player)
       if book.is_guest(player) { book.is_in[player] = false }
     }
@@ -269,7 +269,7 @@ test "every match and list agrees with the scorekeeper, and no finished set chan
     ann = hosting("Ann")
     players = [copy ann, brought_in(ann, "Bo"), brought_in(ann, "Cy")]
     ids = [id_of("Ann", seen_by: players[1]), id_of("Bo", seen_by: ann), id_of("Cy", seen_by: ann)]
-    club = Club { players, ids }
+    club = Club { circle_id: circle_of(ann).id, players, ids }
     var book = Notebook {}, last_seen = Map<(Int, Int), List<List<Game>>>(), absences = 0
     for event in events {
       club.take_part(edit book, event)

@@ -48,7 +48,7 @@ pub view Leaving(circle: OwnCircle) {
       accept: "Leave",
       is_destructive: true,
     ) {
-      await Server.leaving.leave(is_last)
+      await Server.leaving.leave(circle.id, is_last)
       router.push("/")
     }
   }
