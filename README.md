@@ -34,6 +34,9 @@ For entering a puzzle (src/puzzles.stet):
 - A friend's first figures for a puzzle with a valid date are always accepted, and saved as they were sent.
 - A puzzle's page has your own figures, and each friend that it lists has theirs shown just when you've both solved it.
 
+For leaving (src/leaving.stet):
+- Leave only takes you out of the circle that you were asked about, and only closes it if you were told that it would.
+
 For what's private (src/access.stet, src/main.stet and src/privacy.stet):
 - Saved figures and notes can only be opened through two functions, and those give you nothing about a puzzle until your own figures for it are in. A match and its score don't depend on figures that are sealed.
 - No query's reply or refusal depends on what someone else has set aside. That covers the queries that privacy.stet lists, which today is all of them.

@@ -136,14 +136,14 @@ fn set_up_circle(name: Str) -> Customer {
   friend = brought_in(host, "pal-{name}")
   play_a_set(name, host, friend)
 
-  walk_out(brought_in(host, "gone-{name}"))
   leaver = brought_in(host, "left-{name}")
   removing = host.new_call(Server.leaving.remove(id_of("left-{name}", seen_by: host)))
-  Customer {
-    people: [copy host, friend, invitee(name, host)],
-    refused: [(signed_out(name), "/_calls/account/profile")],
-    leavers: [(leaver, removing)],
-  }
+  (newcomer, goer) = (invitee(name, host), brought_in(host, "gone-{name}"))
+  refused: List<(TestClient, Text)> = [(signed_out(name), "/_calls/account/profile")]
+
+  // This only works once, so it comes last, and the others try it first.
+  walk_out(goer)
+  Customer { people: [copy host, friend, newcomer, goer], refused, leavers: [(leaver, removing)] }
 }
 
 fn play_a_set(name: Str, host: TestClient, friend: TestClient) {

@@ -14,6 +14,8 @@ export mutation leave(user: User, edit db: State, now: Now, circle_id: Text, is_
   }
 
   me = access.player(db, user)
+  if me.circle_id != circle_id { fail calls.invalid("You've already left that circle.") }
+
   is_alone = db.headcount(me.circle_id) == 1
   if access.is_host(db, me) and not is_alone {
     fail calls.invalid("A circle needs a host, so make one of your friends the host first.")
