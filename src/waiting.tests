@@ -2,6 +2,7 @@ import test_tabs { css }
 import server/scenarios { TestClient, becomes_true }
 import ./circles { hosting }
 import ./invitations { brought_in }
+import ./leaving { walk_out }
 import ./main { play }
 import ./matches { id_of }
 import ./puzzles { february, fill_in, solve }
@@ -88,5 +89,36 @@ test "someone who joins late can page through all that's waiting" with scenarios
     expect tab.count(css(".for-me a")) == 9
     tab.click("and 24 more")
     expect tab.count(css(".for-me a")) == 33
+  })
+}
+
+test "a puzzle that's set aside can be put back after its solver has gone"
+    with scenarios, test_tabs {
+  play(() => {
+    (ann, bo) = three_friends()
+    his_match = Server.matches.one(id_of("Bo", seen_by: ann))
+    ann.send(Server.waiting.set_aside(february(1)))
+    walk_out(bo)
+
+    tab = ann.open_tab("/")
+    tab.click("Set aside or put back")
+    expect tab.texts(css(".set-aside a")) == ["Mon, Feb 1"]
+    expect tab.texts(css(".set-aside small")) == ["Left by Bo"]
+    tab.click("Put back Mon, Feb 1")
+    expect ann.send(his_match).unanswered.for_me == [february(3), february(1)]
+  })
+}
+
+test "what's set aside is still in reach when your last friend has gone" with scenarios, test_tabs {
+  play(() => {
+    ann = hosting("Ann")
+    bo = brought_in(ann, "Bo")
+    solve(bo, february(1), 20)
+    ann.send(Server.waiting.set_aside(february(1)))
+    walk_out(bo)
+
+    tab = ann.open_tab("/")
+    tab.click("Set aside or put back")
+    expect tab.texts(css(".set-aside a")) == ["Mon, Feb 1"]
   })
 }
