@@ -245,6 +245,13 @@ fn check_pile(pile: Pile, expected: [(Int, List<Text>)]) {
     == expected[..min(pile_limit, expected.size)]
 }
 
+// Any puzzle that could still count is either waiting in its match, or where it can be put back.
+fn Club.check_nothing_is_lost(self, book: Notebook, me: Int, rival: Int) {
+  listed = @players[me].send(Server.matches.one(@ids[rival])).unanswered.for_me
+    + @players[me].send(Server.waiting.piles(28)).set_aside.newest.map(it => it.date)
+  for day in book.days_left(by: [rival], for_player: me) { expect listed.has(february(day)) }
+}
+
 fn Club.check_banners(self, book: Notebook, me: Int, day: Int) {
   banners = @players[me].send(Server.matches.sets_ended_by(february(day)))
   news = rivals_of(me).flat_map(it => keep_score(book.entries, me, it).news)
@@ -283,6 +290,7 @@ test "every match and list agrees with the scorekeeper, and no finished set chan
         club.check_front_page(book, me)
         if event is :enter(entry) { club.check_banners(book, me, entry.day) }
         for rival in rivals_of(me) {
+          club.check_nothing_is_lost(book, me, rival)
           finished = club.check_match(book, me, rival)
           edit earlier = last_seen.get_or_insert((me, rival), [])
           expect finished[..earlier.size] == earlier
