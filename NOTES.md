@@ -49,6 +49,7 @@ The game:
   own. A note can't be edited. You can leave 100 a day, by UTC, not counting any that you erase.
 - If you leave or are removed, you no longer see the circle, but your figures and notes stay in it.
   Your friends keep their matches with you, where a puzzle that you left waiting can still count.
+  It's listed in that match and not on their front page, or else among those that they've set aside.
   If you're invited back, everything is as you left it.
 - A host has to hand the circle to a friend before she leaves. If she's the last one in it, it
   closes for good, and its invitations are withdrawn.

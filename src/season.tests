@@ -80,10 +80,11 @@ fn Notebook.days_left(self, by: [Int], for_player: Int) -> List<Int> {
 }
 
 fn Notebook.pile(self, me: Int, is_set_aside: Bool) -> List<(Int, List<Text>)> {
-  friends = @friends_of(me)
-  @days_left(by: friends, for_player: me)
+  gone = rivals_of(me).filter(it => not @is_in[it])
+  solvers = if is_set_aside { @friends_of(me) + gone } else { @friends_of(me) }
+  @days_left(by: solvers, for_player: me)
     .filter(day => @set_aside.has((me, day)) == is_set_aside)
-    .map(day => (day, friends.filter(it => @has_solved(it, day)).map(it => copy names[it])))
+    .map(day => (day, solvers.filter(it => @has_solved(it, day)).map(it => copy names[it])))
 }
 
 // ## A season

@@ -23,11 +23,11 @@ export query piles(user: User, db: State, limit: Size) -> Piles {
   pile_up(marked(db, me, left_by.keys().sorted()), left_by, limit)
 }
 
-fn who_left_what(db: State, me: Player) -> Map<Date, List<Text>> {
-  var left_by = Map<Date, List<Text>>()
-  for friend in access.friends(db, me) {
+fn who_left_what(db: State, me: Player) -> Map<Date, List<Friend>> {
+  var left_by = Map<Date, List<Friend>>()
+  for friend in access.rivals(db, me) {
     for date in solved_only_by(db, me, friend.id, not_by: me.id) {
-      left_by.get_or_insert(date, []).push(friend.name)
+      left_by.get_or_insert(date, []).push(friend)
     }
   }
 
@@ -41,13 +41,18 @@ fn marked(db: State, me: Player, dates: [Date]) -> List<Marked> {
   dates.map(date => Marked { date, is_set_aside: access.is_set_aside(db, me, date) })
 }
 
-fn pile_up(oldest_first: [Marked], left_by: Map<Date, List<Text>>, limit: Size) -> Piles {
+fn pile_up(oldest_first: [Marked], left_by: Map<Date, List<Friend>>, limit: Size) -> Piles {
   var found = Piles {}
   for Marked { date, is_set_aside } in reverse oldest_first {
+    // A past rival's puzzle waits in their match alone, but one that's set aside has no other
+    // place.
+    solvers = left_by[date].filter(it => is_set_aside or not it.has_left)
+    if solvers.is_empty() { continue }
+
     edit pile = if is_set_aside { found.set_aside } else { found.waiting }
     pile.total += 1
     if pile.total <= limit {
-      pile.newest.push(WaitingPuzzle { date, left_by: left_by[date] })
+      pile.newest.push(WaitingPuzzle { date, left_by: solvers.map(it => copy it.name) })
     }
   }
 

@@ -36,7 +36,9 @@ view Home() at "/" in Shell {
     <div class="spread">
       <div class="stack">
         <TodaysForm/>
-        if not @overview.standings.is_empty() { <WaitingPreview piles={@piles}/> }
+        if not @overview.standings.is_empty() or @piles.set_aside.total > 0 {
+          <WaitingPreview piles={@piles}/>
+        }
       </div>
       <div class="stack">
         <Matches standings={@overview.standings} is_host={circle.is_host}/>
