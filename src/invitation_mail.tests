@@ -1,4 +1,4 @@
-import server/scenarios { becomes_true, checkpoint, last_as_reply, wait }
+import server/scenarios { becomes_true, checkpoint, last_as_reply, set_peer, wait }
 import ./circles { hosting }
 import ./invitations { address_of }
 import ./main { play }
@@ -26,5 +26,18 @@ test "inviting and withdrawing can't send more than 24 mails a day" with scenari
     expect ann.send(inviting) fails e and e.message.contains("Try again tomorrow")
     wait(24h)
     ann.send(inviting)
+  })
+}
+
+test "an invitation that's withdrawn while the relay is down isn't mailed" with scenarios {
+  play(() => {
+    (ann, since) = (hosting("Ann"), checkpoint())
+    set_peer("smtp", :down)
+    ann.send(Server.invitations.invite("Bo", address_of("Bob")))
+    wait(1m)
+    ann.send(Server.invitations.withdraw("bob@example.com"))
+    set_peer("smtp", :ok)
+    wait(1h)
+    expect since.outgoing_calls("MAIL bob@example.com").is_empty()
   })
 }
