@@ -1,6 +1,8 @@
-import server/scenarios { becomes_true, checkpoint, last_as_reply, set_peer, wait }
+import server/scenarios { becomes_true, checkpoint, kill, last_as_reply, set_peer, start, wait }
+import ./account { joined }
 import ./circles { hosting }
-import ./invitations { address_of }
+import ./invitations { address_of, inviting_circle }
+import ./leaving { walk_out }
 import ./main { play }
 
 test "an invitation is mailed, and says who it's from and where to go" with scenarios {
@@ -39,5 +41,47 @@ test "an invitation that's withdrawn while the relay is down isn't mailed" with 
     set_peer("smtp", :ok)
     wait(1h)
     expect since.outgoing_calls("MAIL bob@example.com").is_empty()
+  })
+}
+
+type Meanwhile = nothing | withdrawn | declined | accepted | circle_closed | name_mended
+
+// Cy's invitation to the same person stays open throughout.
+test "the letters that go out late are those whose invitations are still open" with scenarios {
+  (meanwhile, is_restarted) = (each(Meanwhile.all), each(false, true))
+  play(() => {
+    (ann, bo, cy) = (hosting("Ann"), joined("Bo"), hosting("Cy"))
+    since = checkpoint()
+    set_peer("smtp", :down)
+    ann.send(Server.invitations.invite("Bo", address_of("Bo")))
+    circle_id = inviting_circle(bo)
+    cy.send(Server.invitations.invite("Bo", address_of("Bo")))
+    wait(1m)
+    match meanwhile {
+      :nothing => {}
+      :withdrawn => ann.send(Server.invitations.withdraw("bo@example.com"))
+      :declined => bo.send(Server.invitations.decline(circle_id))
+      :accepted => bo.send(Server.invitations.accept(circle_id))
+      :circle_closed => walk_out(ann, is_last: true)
+      :name_mended => {
+        ann.send(Server.invitations.withdraw("bo@example.com"))
+        ann.send(Server.invitations.invite("Beau", address_of("Bo")))
+      }
+    }
+
+    if is_restarted {
+      kill()
+      start([])
+    }
+
+    set_peer("smtp", :ok)
+    wait(1h)
+    letters = since.outgoing_calls("MAIL bo@example.com")
+    open = ann.send(Server.invitations.sent())
+    expect letters.count(it => it.contains("Cy has invited you")) == 1
+    expect letters.size == open.size + 1
+    for invitation in open {
+      expect letters.any(it => it.contains("Dear {invitation.name},") and it.contains("Ann has"))
+    }
   })
 }
