@@ -42,7 +42,7 @@ The game:
 - If you've left five circles in a day, by UTC, you can't start another until the next.
 - Someone who joins late finds all of the circle's earlier puzzles waiting for them.
 - An invitation is for one email address, and stays open until it's answered or withdrawn. A host
-  can send 24 a day, by UTC.
+  can send 24 a day, by UTC. If its mail is held up, that's only sent while it's still open.
 - You can set a waiting puzzle aside, and put it back. It stays sealed, it still counts if you enter
   it, and your friends aren't told.
 - Once you've entered a puzzle, you can leave notes on it, of up to 1,000 characters, and erase your

@@ -14,7 +14,16 @@ import ./state { database, MailCount, State }
 // Anyone can start a circle, so without this they could send mail to strangers all day.
 const max_mails_a_day = 24
 
-pub data Letter { to: Text, name: Text, host_name: Text, circle_name: Text, paper: Text }
+// `circle_id` is none in a letter that an earlier release queued.
+pub data Letter {
+  to: Text,
+  name: Text,
+  host_name: Text,
+  circle_name: Text,
+  paper: Text,
+  circle_id: Text? = none,
+}
+
 pub Letter is Json { is_saved = true }
 
 data Letters {}
@@ -40,7 +49,15 @@ pub fn post(edit db: State, edit tx: Tx, letter: Letter) {
 // settings.
 pub fn send_letters() {
   (mailer, site_url) = account_mail.read_settings() catch _ { return }
-  Letters {}.run_calls(database, :one_peer, job => send(mailer, site_url, job))
+  Letters {}.run_calls(database, :one_peer, job => {
+    if is_wanted(database.state(), job.value) { send(mailer, site_url, job) }
+  })
+}
+
+// A letter can wait for days if the relay is down, and its invitation may have gone by then.
+fn is_wanted(db: State, letter: Letter) -> Bool {
+  circle_id = letter.circle_id else return true
+  db.invitations.get((circle_id, letter.to))?.name == letter.name
 }
 
 fn send(mailer: Mailer, site_url: Href, job: jobs.Job<Letter>) {

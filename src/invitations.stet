@@ -44,7 +44,15 @@ export mutation invite(user: User, edit db: State, edit tx: Tx, name: Name, emai
 
   db.invitations.insert((me.circle_id, address), Invitation { name })
   host_name = access.own_person(db, user).name
-  letter = Letter { to: address, name, host_name, circle_name: circle.name, paper: circle.paper }
+  letter = Letter {
+    to: address,
+    name,
+    host_name,
+    circle_name: circle.name,
+    paper: circle.paper,
+    circle_id: me.circle_id,
+  }
+
   invitation_mail.post(edit db, edit tx, letter)
 }
 

@@ -43,7 +43,7 @@ pub DepartureIndexes is store.Indexes<(Text, Text), Moment> {
   }
 }
 
-// `name` is what the host called them, and only she sees it.
+// `name` is what the host called them. It's in their letter, and only a host sees it otherwise.
 pub data Invitation { name: Name }
 pub data InvitationIndexes { email: store.Index<Text> }
 
