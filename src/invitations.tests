@@ -1,7 +1,7 @@
 import calls { Edit }
 import tasks
 import test_tabs { css, open_tab }
-import server/scenarios { TestClient, becomes_true }
+import server/scenarios { TestClient, anonymous, becomes_true }
 import ./account { join_by_form, joined }
 import ./circles { circle_of, Details, hosting, inkblots }
 import ./main { play }
@@ -123,5 +123,25 @@ test "of 12 invitations that a circle of two sends at once, 10 fit" with scenari
     )
     expect replies.count(reply => reply.status() < 300) == 10
     expect replies.count(reply => reply.contains("A circle holds 12 people")) == 2
+  })
+}
+
+test "an address can be used to join just when a host can invite it" with scenarios {
+  address = each(
+    "Bo@Example.COM",
+    "o'hara+puzzles@mail.example.com",
+    "bo@xn--bcher-kva.example",
+    "bo@bücher.example",
+    "élise@example.com",
+    "ｂo@example.com",
+    "bo@example",
+    "bo@example.com.",
+  )
+
+  play(() => {
+    named = "\"name\": \"Bo\", \"email\": \"{address}\""
+    inviting = hosting("Ann").post("/_calls/invitations/invite", "\{{named}}")
+    joining = anonymous().post("/_calls/account/join", "\{{named}, \"password\": \"a-password\"}")
+    expect inviting.status() is 200 | 400 and joining.status() == inviting.status()
   })
 }
