@@ -41,6 +41,7 @@ The game:
 - You're in one circle at a time. A circle holds 12 people, counting open invitations.
 - If you've left five circles in a day, by UTC, you can't start another until the next.
 - Someone who joins late finds all of the circle's earlier puzzles waiting for them.
+- An address for joining or inviting is in plain ASCII, so a domain with accents takes its xn-- form.
 - An invitation is for one email address, and stays open until it's answered or withdrawn. A host
   can send 24 a day, by UTC. If its mail is held up, that's only sent while it's still open.
 - You can set a waiting puzzle aside, and put it back. It stays sealed, it still counts if you enter

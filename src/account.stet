@@ -1,5 +1,6 @@
 // Joining, signing in, and a user's own account.
 import calls { Edit }
+import email { Email }
 import server/backend { Password, Session, User }
 import ./access
 import ./account_mail
@@ -22,18 +23,19 @@ export mutation rename(user: User, edit db: State, change: Edit<Name>) -> Name {
 }
 
 // The page calls this twice: the first call mails a code, and the second brings it. Without that, a
-// stranger could take someone's address, and with it their invitations.
+// stranger could take someone's address, and with it their invitations. It takes an Email as
+// inviting does, so that everyone who has an account can be invited.
 export mutation join(
   edit session: Session,
   name: Name,
-  email: Text,
+  email: Email,
   password: Password,
   code: Text?,
 ) by anyone {
   safe to repeat
 
   account_mail.check_can_send()
-  backend.sign_up_with_code(edit session, email, password, code, database, (draft, user) => {
+  backend.sign_up_with_code(edit session, "{email}", password, code, database, (draft, user) => {
     account = draft.tx.members.get(user.id) else panic("signing up saves an account")
     if account.unconfirmed { panic("the mailed code confirms the address") }
     draft.state.people.insert(user.id, Person { name, email: account.name.lower_ascii() })

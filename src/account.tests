@@ -3,6 +3,7 @@ import test_tabs { BrowserTab, open_tab }
 import server/scenarios {
   Checkpoint, Reply, TestClient, anonymous, as_user, becomes_true, checkpoint, last_as_reply,
 }
+import ./invitations { address_of }
 import ./main { play }
 
 // `Server.FILE.NAME(…)` makes the call that the page would. A client's `send` sends it and returns
@@ -14,7 +15,7 @@ pub fn joined(name: Str) -> TestClient {
 }
 
 fn post_join(name: Str, code: Text?) -> Reply {
-  anonymous().post_call(Server.account.join(name, "{name}@example.com", "a-password", code))
+  anonymous().post_call(Server.account.join(name, address_of(name), "a-password", code))
 }
 
 // Returns the code in the newest mail to them, which starts with that or with a link that ends in
@@ -82,5 +83,17 @@ test "someone changes the name that their friends see" with scenarios, test_tabs
     tab.type("Your name", "Annie")
     tab.click("Save name")
     expect ann.send(Server.account.profile()) == Profile { name: "Annie", email: "ann@example.com" }
+  })
+}
+
+test "the form for joining says what's wrong with an address" with scenarios, test_tabs {
+  play(() => {
+    tab = open_tab("/")
+    tab.click("Create an account")
+    tab.type("Email", "bo@example")
+    tab.type("Your name", "Bo")
+    tab.type("Password", "a-password")
+    tab.click("Join")
+    expect tab.screen().contains("ann@example.com") and not tab.is_visible("Code")
   })
 }
