@@ -157,6 +157,28 @@ test "a page that's left open overnight offers the new day's puzzle" with scenar
   })
 }
 
+test "figures that were typed before midnight don't move to the next day's puzzle"
+    with scenarios, test_tabs {
+  (field, chosen_date) = (each("Minutes it took", "Words looked up"), each("", "2027-02-09"))
+  play(() => {
+    ann = hosting("Ann")
+    tab = ann.open_tab("/")
+    if chosen_date != "" { tab.type("The puzzle's date", chosen_date) }
+    tab.type(field, "2")
+    tab.hide()
+    wait(16h)
+    tab.show()
+    expect tab.value("The puzzle's date") == chosen_date and tab.value(field) == "2"
+
+    tab.type("The puzzle's date", "2027-03-01")
+    fill_in(tab, "25", "2")
+    tab.click("Yes, put them in")
+    expect my_figures(ann, march(1))?.minutes == 25
+    tab.click("Today")
+    expect tab.value("The puzzle's date") == "2027-03-02"
+  })
+}
+
 test "today is the reader's own, wherever they live" with scenarios, test_tabs {
   play(() => {
     (_, tab) = (hosting("Ann"), open_blank_tab())
