@@ -37,6 +37,7 @@ The game:
 ## Other rules that you'd notice
 - Nobody can enter a puzzle whose date hasn't begun anywhere on Earth, or is before the first
   crossword, in 1913.
+- The front page's form offers today's date. If the day ends while you're typing, it asks for one.
 - Minutes are whole, from 1 to 9,999, and lookups are from 0 to 999.
 - You're in one circle at a time. A circle holds 12 people, counting open invitations.
 - If you've left five circles in a day, by UTC, you can't start another until the next.

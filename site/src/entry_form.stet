@@ -10,7 +10,7 @@ import ./wording
 
 // `children` has the form's heading, and its field named "date". Typing isn't kept on the device,
 // since one day's figures could then come back under another day's date.
-pub view EntryForm(children: view()) {
+pub view EntryForm(children: view(), ...form) {
   <form
     class="card entry"
     data-never-store=""
@@ -20,6 +20,7 @@ pub view EntryForm(children: view()) {
         router.push("/puzzles/{date}")
       }
     }
+    ...
   >
     children()
     <div class="figures">

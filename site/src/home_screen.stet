@@ -1,4 +1,5 @@
 // The front page.
+import time { Date }
 import ../../src/account
 import ../../src/circles
 import ../../src/invitations
@@ -54,7 +55,11 @@ view Home() at "/" in Shell {
 view TodaysForm() {
   live todays = Server.puzzles.on(dates.today)
 
-  <EntryForm>
+  // If the day ends while figures are being typed, only the reader knows which puzzle they're for.
+  var begun_on: Date? = none
+  live is_for_today = @todays?.mine is none and (@begun_on else dates.today) == dates.today
+
+  <EntryForm on.input={if @begun_on is none { @begun_on = dates.today }}>
     if @todays?.mine is some(mine) {
       <h2>"Finished an older one?"</h2>
       <p><a href="/puzzles/{dates.today}">"Today's is in"</a> ": {wording.summary(mine)}."</p>
@@ -65,7 +70,7 @@ view TodaysForm() {
       label="The puzzle's date"
       name="date"
       type="date"
-      value={if @todays?.mine is none { dates.today }}
+      value={if @is_for_today { dates.today }}
       max={dates.today}
       required
     />
