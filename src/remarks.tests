@@ -100,3 +100,26 @@ test "one account leaves 100 notes a day at most, on whatever puzzles and in wha
     bo.send(one_more)
   })
 }
+
+test "a half-written note comes back to its own puzzle, whatever friends have done meanwhile"
+    with scenarios, test_tabs {
+  play(() => {
+    ann = hosting("Ann")
+    bo = brought_in(ann, "Bo")
+    for day in [1, 2] { solve(ann, february(day), 20) }
+    tab = ann.open_tab("/puzzles/2027-02-02")
+    tab.type("Leave a note", "It's OCELOT")
+    solve(bo, february(2), 30)
+    bo.send(Server.remarks.add(february(2), "Phew"))
+    expect becomes_true(5s, () => tab.is_visible("Phew"))
+    if each(true, false) {
+      tab.reload()
+    } else {
+      tab.click("Day before")
+      expect tab.value("Leave a note") == ""
+      tab.back()
+    }
+
+    expect tab.value("Leave a note") == "It's OCELOT"
+  })
+}
