@@ -145,3 +145,22 @@ test "an address can be used to join just when a host can invite it" with scenar
     expect inviting.status() is 200 | 400 and joining.status() == inviting.status()
   })
 }
+
+test "what's typed beside a list of invitations comes back, though the list has changed"
+    with scenarios, test_tabs {
+  play(() => {
+    (ann, bo) = (hosting("Ann"), joined("Bo"))
+    (player, field) = if each(true, false) {
+      (copy ann, "Their name")
+    } else {
+      (bo, "Your newspaper")
+    }
+
+    tab = player.open_tab("/circle")
+    tab.type(field, "Dispatch")
+    tab.click("Your account")
+    ann.send(Server.invitations.invite("Bo", address_of("Bo")))
+    tab.back()
+    expect becomes_true(5s, () => tab.value(field) == "Dispatch")
+  })
+}

@@ -8,6 +8,7 @@ import ./layout { Field }
 pub view InviteForm() {
   <form
     class="card"
+    key={1}
     on.submit={
       await Server.invitations.invite(form)
       form.reset()

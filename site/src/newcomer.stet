@@ -26,7 +26,7 @@ pub view Newcomer(profile: Profile, received: [Received]) {
 }
 
 view StartForm(is_main: Bool) {
-  <form class="card" on.submit={await Server.circles.start(form)}>
+  <form class="card" key={1} on.submit={await Server.circles.start(form)}>
     <h2>"Start a circle"</h2>
     <p class="muted">"A circle is a few friends who do the same crossword. You'll be its host."</p>
     <Field label="The circle's name" name="name" required placeholder="Such as The Inkblots"/>

@@ -15,6 +15,7 @@ pub view Margin(date: Date, notes: [ShownRemark]) {
       for note in notes { <Note note={note}/> }
     </ul>
     <form
+      key={date}
       on.submit={
         await Server.remarks.add(date, form)
         form.reset()
