@@ -15,6 +15,7 @@ For every mutation, including any that's added later (src/rules.stet). Each is a
 - Figures that are in are never changed or removed. Nobody enters them in someone else's name, or for a date that hasn't begun or is before the first crossword.
 - Each new result is numbered after all of its circle's earlier ones.
 - Nobody gets into a circle unless they started it or its host invited their address. That's the address of their account, and it never changes. That they've confirmed it is checked as they join.
+- Joining uses an invitation up, and nobody is invited while they're in, so someone who is removed has none to come back with.
 - Only the host renames a circle, invites to it, hands it over or removes someone else, and only while she's in it.
 - A circle's last member takes its invitations with her, and nobody joins it again.
 - Whoever leaves or is removed is kept as a past rival until they come back, and nobody else is made one.

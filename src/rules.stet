@@ -69,6 +69,10 @@ pub State is saved_state.Stored {
       tx.keeps_rule("only someone who has gone is a past rival", departures_are_true(before, after))
     proved require kept_departures
 
+    kept_single_use =
+      tx.keeps_rule("nobody keeps an invitation to come back with", none_is_kept(before, after))
+    proved require kept_single_use
+
     are_fixed = solves.all_old_rows(before.solves, _ => false)
     kept_figures = tx.keeps_rule("figures that are in never change", are_fixed)
     proved require kept_figures
@@ -272,6 +276,22 @@ fn departures_are_true(before: State, after: State) -> Bool {
     is_new_circle = not before.circles.has(circle_id)
     is_new_circle or not after.departures.has((circle_id, id))
   })
+}
+
+// Joining uses an invitation up, and nobody who's in is sent another. Otherwise someone who had
+// been removed could let themselves back in.
+fn none_is_kept(before: State, after: State) -> Bool {
+  is_used_up = after.memberships.all_changes(before.memberships, (id, _, changed) => {
+    Membership { circle_id } = changed else return true
+    person = before.people.get(id) else return true
+    not before.circles.has(circle_id) or not after.invitations.has((circle_id, person.email))
+  })
+
+  is_used_up
+    and after.invitations.all_changes(before.invitations, ((circle_id, email), _, invitation) => {
+      ids = before.memberships.all_with_key(it => it.circle, circle_id).keys()
+      invitation is none or not ids.any(id => before.people.get(id)?.email == email)
+    })
 }
 
 fn only_own_figures(before: State, after: State, me: Str) -> Bool {

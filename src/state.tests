@@ -38,6 +38,11 @@ fn invite(edit db: State, id: Str, to: Str = "ink") {
   db.invitations.put((to, person(id).email), Invitation { name: "Someone" })
 }
 
+fn let_in(edit db: State, id: Str) {
+  db.invitations.remove(("ink", person(id).email))
+  seat(edit db, id, "ink")
+}
+
 const monday = Date { year: 2027, month: 3, day: 1 }
 const tuesday = Date { year: 2027, month: 3, day: 2 }
 const wednesday = Date { year: 2027, month: 3, day: 3 }
@@ -125,7 +130,7 @@ test "only its host invites to a circle" {
 
 test "nobody gets into a circle uninvited" {
   rule = "nobody gets into a circle uninvited"
-  expect is_allowed("cy", db => seat(edit db, "cy", "ink"))
+  expect is_allowed("cy", db => let_in(edit db, "cy"))
   expect broken_by("ann", db => seat(edit db, "cy", "ink")) == rule
   expect is_allowed("di", db => {
     db.circles.put("new", hosted_by("di"))
@@ -172,10 +177,7 @@ test "a circle holds 12, counting invitations" {
   invite(edit before, "twelfth")
   expect broken_by("ann", db => invite_as_ann(edit db, "di"), before) == rule
   expect broken_by("cy", db => seat(edit db, "cy", "ink"), before) == rule
-  expect is_allowed("cy", before: before, db => {
-    db.invitations.remove(("ink", "cy@example.com"))
-    seat(edit db, "cy", "ink")
-  })
+  expect is_allowed("cy", db => let_in(edit db, "cy"), before)
 }
 
 test "a host sends 24 invitations a day at most" {
@@ -206,7 +208,7 @@ test "a rival never vanishes" {
   }) == rule
 
   expect is_allowed("ed", db => {
-    seat(edit db, "ed", "ink")
+    let_in(edit db, "ed")
     db.departures.remove(("ink", "ed"))
   })
 }
@@ -215,6 +217,12 @@ test "only someone who has gone is a past rival" {
   rule = "only someone who has gone is a past rival"
   expect broken_by("ann", db => record_departure(edit db, each("bo", "di"))) == rule
   expect broken_by("ed", db => seat(edit db, "ed", "ink")) == rule
+}
+
+test "nobody keeps an invitation to come back with" {
+  rule = "nobody keeps an invitation to come back with"
+  expect broken_by("cy", db => seat(edit db, "cy", "ink")) == rule
+  expect broken_by("ann", db => invite_as_ann(edit db, each("ann", "bo"))) == rule
 }
 
 test "figures that are in never change" {
