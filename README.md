@@ -39,11 +39,12 @@ For leaving (src/leaving.stet):
 - Leave only takes you out of the circle that you were asked about, and only closes it if you were told that it would.
 
 For what's private (src/access.stet, src/main.stet and src/privacy.stet):
-- Saved figures and notes can only be opened through two functions, and those give you nothing about a puzzle until your own figures for it are in. A match and its score don't depend on figures that are sealed.
+- Saved figures and notes can only be opened through two functions, and those give you nothing about a puzzle until your own figures for it are in. No query can seal a guess to compare with them. A match and its score don't depend on figures that are sealed.
 - No query's reply or refusal depends on what someone else has set aside. That covers the queries that privacy.stet lists, which today is all of them.
 
 ### Where the proofs stop
 - They end at what a query returns or a mutation saves. They take Stet's word for the store, for sign-in and for sending the reply, and say nothing of the page, of timing or of a call that panics.
+- Code that can't open two saved results can still tell whether they're equal. None does, and that is only tested.
 - The rules are about this program's changes. Of rows that were saved some other way, a start checks only that each result is sealed and numbered for its circle.
 
 ## What's only tested

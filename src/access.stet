@@ -151,7 +151,7 @@ pub fn is_set_aside(db: State, me: Player, date: Date) -> Bool {
   db.set_aside.has((me.circle_id, me.id, date))
 }
 
-// This is the only way to anyone's figures, as a claim in main.stet proves.
+// This is the only way to open anyone's figures, as a claim in main.stet proves.
 pub fn figures(db: State, me: Player, player_id: Str, date: Date) -> Figures? {
   // Nobody sees figures for a puzzle until their own are in.
   claim if result is not none { db.solves.row((me.circle_id, me.id, date)) is not none }
@@ -206,12 +206,18 @@ pub fn remark_ids_on(db: State, me: Player, date: Date) -> List<Text> {
   db.remarks.all_with_key(it => it.puzzle, (me.circle_id, date)).map(row => row.key().1)
 }
 
-// This is the only way to a remark's text, as a claim in main.stet proves.
+// This is the only way to open a remark's text, as a claim in main.stet proves.
 pub fn remark(db: State, me: Player, id: Str) -> (Remark, Text)? {
   // Nobody reads about a puzzle until their own figures for it are in.
   claim if result is not none {
     db.remarks.row((me.circle_id, id)) is some(asked)
       and db.solves.row((me.circle_id, me.id, asked.date)) is not none
+  }
+
+  // And what they read is that remark, not one about another puzzle.
+  claim if result is some((found, words)) {
+    identical(db.remarks.row((me.circle_id, id)), some(found))
+      and found.text.read(private_rows.read_as(me.circle_id)) == words
   }
 
   saved = try db.remarks.get((me.circle_id, id))

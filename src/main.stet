@@ -15,12 +15,17 @@ import server/saved_state
 import ./access
 import ./fair_play
 import ./privacy
+import ./puzzles
+import ./remarks
 import ./routes
 import ./state { database }
 
-// No other code can look at saved figures or remarks, so no query can give them away early.
+// No other code can open saved figures or remarks.
 claim never uses private_rows.read_as except [access.figures, access.remark]
 claim never uses private_rows.Private.read_for_index
+
+// Any code can compare two sealed values, so no query may seal a guess to compare with.
+claim never uses private_rows.Private.new except [puzzles.enter, remarks.add]
 
 fn main() {
   system.private_file_modes()  // so that this machine's other users can't read what it saves
