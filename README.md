@@ -40,7 +40,7 @@ For leaving (src/leaving.stet):
 
 For what's private (src/access.stet, src/main.stet and src/privacy.stet):
 - Saved figures and notes can only be opened through two functions, and those give you nothing about a puzzle until your own figures for it are in. No query can seal a guess to compare with them. A match and its score don't depend on figures that are sealed.
-- No query's reply or refusal depends on what someone else has set aside. That covers the queries that privacy.stet lists, which today is all of them.
+- No query's reply or refusal depends on what someone else has set aside. That covers the queries that privacy.stet lists, and test/queries_listed.py fails if one is missing.
 
 ### Where the proofs stop
 - They end at what a query returns or a mutation saves. They take Stet's word for the store, for sign-in and for sending the reply, and say nothing of the page, of timing or of a call that panics.
