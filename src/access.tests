@@ -111,6 +111,7 @@ fn keep_secret(solver: TestClient, is_remark: Bool, minutes: Minutes) -> Reply {
 // privacy.stet proves this of the queries, and this also tries the mutations.
 test "nothing that a friend is sent depends on what Ann has set aside" with scenarios {
   set_time_limit(5m)
+  do_friends_leave = each(false, true)
   two_worlds.run(play, worlds => {
     bo = hosting("Bo")
     (ann, cy) = (brought_in(bo, "Ann"), brought_in(bo, "Cy"))
@@ -122,8 +123,15 @@ test "nothing that a friend is sent depends on what Ann has set aside" with scen
       () => ann.post_call(Server.waiting.set_aside(february(2))),
     )
 
-    for friend in [bo, cy] {
+    for friend in [copy bo, copy cy] {
       _ = friend.send(Server.matches.one(id_of("Ann", seen_by: friend)))
+    }
+
+    // The test can't make up these calls for itself.
+    if do_friends_leave {
+      walk_out(cy)
+      bo.send(Server.leaving.hand_over(id_of("Ann", seen_by: bo)))
+      walk_out(bo)
     }
   })
 }
