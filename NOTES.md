@@ -1,6 +1,20 @@
 # Notes
 
 ## Open questions
+- **May a host peek through a second account?** Today she can, which gets round the brief's main
+  rule. She invites another address of her own, enters any figures there, reads her friends' figures
+  and notes, and leaves. All that stays is a past rival, under whatever name she gave it, even a
+  friend's. The cure is to have the others approve each newcomer, or to show a newcomer only results
+  that were entered after they joined, though she could still keep such an account in the circle.
+- **May a newcomer see what someone entered before they met?** Today they can, once they've solved
+  that puzzle, even the figures and notes of someone who had already left. The alternative is to
+  have matches only between people who have been in the circle together.
+- **May a host erase a friend's note?** Today only its author can, and not once they've left. So a
+  hurtful note from someone who was removed stays for good.
+- **Should anyone be able to make an account?** Today anyone can. Each account can have the site
+  mail 24 strangers a day, with four names of its choosing in the letter, line breaks and all. The
+  daily limits below are also for each account, so many accounts could still fill the server. The
+  alternative is to let only the invited join, and have whoever runs the site start the circles.
 - **When are figures fixed?** The brief says "until yours are in, and then yours are fixed". That's
   read strictly: they're fixed as they go in, even if no friend has solved that puzzle yet. So the
   page asks "Are these right?" first, and a slip can't be mended afterwards.

@@ -49,11 +49,12 @@ For what's private (src/access.stet, src/main.stet and src/privacy.stet):
 
 ## What's only tested
 - That no other reply hints at sealed figures or notes, and that no mutation's reply tells what's been set aside. src/access.tests plays scenes twice with only the secret changed, including where the reader has set the puzzle aside, and where its solver has gone or come back.
-- The front page's waiting lists and latest results, the banners for a set, and the order of a match's waiting lists. src/season.tests compares those and the matches with a separate scorekeeper after each event of six seasons, in which friends leave, come back and set puzzles aside, and the server is killed.
+- The front page's waiting lists and latest results, the banners for a set, the order of a match's waiting lists, and that a puzzle which is set aside can always be put back. src/season.tests compares those and the matches with a separate scorekeeper after each event of six seasons, in which friends leave, come back and set puzzles aside, and the server is killed.
+- That a letter is only mailed while its invitation is open, and that any address which can join can be invited.
 - That other fair requests are accepted, that a visitor sees nothing, and that circles can't see into each other.
 - Which notes are listed, the calendar, the totals, the mail and everything on the page, with stale screens, lost replies, races and crashes.
 
-Figures are taken on trust, and a host could peek by inviting a second account of her own, which the whole circle would see. Scores are worked out from all the results at each request. For 12 friends who have solved every puzzle for ten years (test/ten_years.py), the front page's took about a quarter of a second.
+Figures are taken on trust, and a host can peek by inviting a second account of her own (see the open questions in NOTES.md). Scores are worked out from all the results at each request. For 12 friends who have solved every puzzle for ten years (test/ten_years.py), the front page's took about a quarter of a second.
 
 ## Where things are
 - src/ is the server. Start with state.stet, rules.stet and access.stet. Most other files export one feature, and have their tests beside them. results.stet, fair_play.stet and privacy.stet are only for proofs.
