@@ -36,7 +36,7 @@ For entering a puzzle (src/puzzles.stet):
 - A puzzle's page has your own figures, and each friend that it lists has theirs shown just when you've both solved it.
 
 For leaving (src/leaving.stet):
-- Leave only takes you out of the circle that you were asked about, and only closes it if you were told that it would.
+- A request to leave only takes you out of the circle that it names, and only closes that circle if it says so. That the page asks you about the same thing is only tested.
 
 For what's private (src/access.stet, src/main.stet and src/privacy.stet):
 - Saved figures and notes can only be opened through two functions, and those give you nothing about a puzzle until your own figures for it are in. No query can seal a guess to compare with them. A match and its score don't depend on figures that are sealed.
