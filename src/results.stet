@@ -1,4 +1,4 @@
-// What the saved results mean, in the terms that claims use. None of this is built into the server.
+// What the saved rows mean, in the terms that claims use. None of this is built into the server.
 part of state
 
 import ../share/scoring { Game, Match }
@@ -8,6 +8,37 @@ pub spec fn State.circle_of(self, id: Str) -> Text? { @memberships.row(id)?.circ
 // Whether someone is in a circle, or has been.
 pub spec fn State.has_played_in(self, circle_id: Str, id: Str) -> Bool {
   @circle_of(id) == circle_id or @departures.row((circle_id, id)) is not none
+}
+
+// Whether someone who is or has been in a circle has a notice about a newcomer to it.
+pub spec fn State.has_notice(self, circle_id: Str, reader: Str, newcomer: Str) -> Bool {
+  @has_played_in(circle_id, reader)
+    and reader != newcomer
+    and @joinings.row((circle_id, newcomer)) is some(joining)
+    and joining.number > (@joinings.row((circle_id, reader))?.first_number else 0)
+    and not joining.cleared_by.has(reader)
+}
+
+// Everyone else who is or has been in a circle has a notice about whoever has just got into it.
+pub spec fn State.announces_newcomers(self, earlier: State) -> Bool {
+  every circle_id: Text, reader: Text, newcomer: Text {
+    if earlier.circles.row(circle_id) is not none
+        and earlier.circle_of(newcomer) != circle_id
+        and @circle_of(newcomer) == circle_id
+        and earlier.has_played_in(circle_id, reader)
+        and reader != newcomer {
+      @has_notice(circle_id, reader, newcomer)
+    }
+  }
+}
+
+// A notice can only have gone if it was the caller's own.
+pub spec fn State.keeps_notices(self, earlier: State, caller: Str) -> Bool {
+  every circle_id: Text, reader: Text, newcomer: Text {
+    if earlier.has_notice(circle_id, reader, newcomer) and reader != caller {
+      @has_notice(circle_id, reader, newcomer)
+    }
+  }
 }
 
 // What someone entered for a puzzle.

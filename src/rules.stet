@@ -13,6 +13,7 @@ pub State is saved_state.Stored {
       circles: _,
       memberships: _,
       departures: _,
+      joinings: _,
       invitations: _,
       mail_counts: _,
       solves,
@@ -72,6 +73,11 @@ pub State is saved_state.Stored {
     kept_single_use =
       tx.keeps_rule("nobody keeps an invitation to come back with", none_is_kept(before, after))
     proved require kept_single_use
+
+    // Whichever way notices are kept, nobody gets past one, or takes another person's away.
+    if not tx.skips_proof {
+      proved require after.announces_newcomers(before) and after.keeps_notices(before, me)
+    }
 
     are_fixed = solves.all_old_rows(before.solves, _ => false)
     kept_figures = tx.keeps_rule("figures that are in never change", are_fixed)

@@ -51,6 +51,20 @@ pub InvitationIndexes is store.Indexes<(Text, Text), Invitation> {
   fn add_keys(edit self, key: (Text, Text), _invitation: Invitation) { @email.add(key.1) }
 }
 
+// The last time that someone accepted an invitation to a circle, with the names as they were then.
+// This one row is the notice for all of its readers, since a circle may have any number of past
+// rivals. Each joining has a higher `number` than its circle's earlier ones, and `first_number` is
+// that of this person's first, or 0 if that was never recorded.
+pub data Joining {
+  number: Int,
+  first_number: Int,
+  name: Name,
+  email: Text,
+  host_name: Name,
+  joined_at: Moment,
+  cleared_by: List<Text> = [],
+} where 0 <= first_number <= number
+
 // How many invitations someone sent on the last day that they sent any.
 pub data MailCount { day: Date, count: Int }
 
@@ -83,6 +97,8 @@ pub type State {
   pub departures: store.Table<(Text, Text), Moment, store.InMemory, DepartureIndexes> =
     store.Table(),
 
+  pub joinings: store.Table<(Text, Text), Joining> = store.Table(),  // by circle and account id
+
   // By circle and email address. One goes as soon as it's answered.
   pub invitations: store.Table<(Text, Text), Invitation, store.InMemory, InvitationIndexes> =
     store.Table(),
@@ -102,6 +118,11 @@ pub State is store.Tables
 
 pub fn State.headcount(self, circle_id: Str) -> Int {
   @memberships.count_by(it => it.circle, circle_id)
+}
+
+// Nobody is told of the joinings up to their own first. This is 0 for a circle's founder.
+pub fn State.first_joining(self, circle_id: Str, id: Str) -> Int {
+  @joinings.get((circle_id, id))?.first_number else 0
 }
 
 pub const database = saved_state.Database<State>.new()
