@@ -6,7 +6,7 @@ import server/backend { User }
 import server/private_rows
 import ../share/figures { Figures }
 import ../share/scoring { Game }
-import ./state { Circle, Invitation, Person, Remark, State }
+import ./state { Circle, Invitation, Joining, Name, Person, Remark, State }
 
 // A caller who is in a circle. Only this module can make one, so nothing can skip the check, or
 // ask as someone else.
@@ -39,6 +39,8 @@ pub fn circle(db: State, me: Player) -> Circle {
 }
 
 pub fn is_host(db: State, me: Player) -> Bool { circle(db, me).host_id == me.id }
+
+pub fn host_name(db: State, me: Player) -> Name { person(db, circle(db, me).host_id).name }
 
 pub fn hosted_circle(db: State, me: Player) -> Circle {
   if not is_host(db, me) { fail calls.forbidden("Only the circle's host can do that.") }
@@ -125,6 +127,29 @@ pub fn own_invitation(db: State, user: User, circle_id: Str) -> (Text, Text) {
   }
 
   key
+}
+
+// ## Notices
+
+// The ids of those whom the player has a notice about.
+pub fn newcomer_ids(db: State, me: Player) -> List<Text> {
+  claim if db.circle_of(me.id) == me.circle_id {
+    every id: Text { result.has(id) == db.has_notice(me.circle_id, me.id, id) }
+  }
+
+  claim result.all_distinct(id => id)
+
+  keys = db.joinings.all().under(me.circle_id).keys()
+  prove every key in keys { key.0 == me.circle_id }
+  ids = keys.map(key => key.1)
+  prove every id: Text { ids.has(id) == (db.joinings.row((me.circle_id, id)) is not none) }
+  ids.filter(id => unread_joining(db, me, id) is not none)
+}
+
+pub fn unread_joining(db: State, me: Player, newcomer_id: Str) -> Joining? {
+  joining = try db.joinings.get((me.circle_id, newcomer_id))
+  is_news = newcomer_id != me.id and joining.number > db.first_joining(me.circle_id, me.id)
+  if is_news and not joining.cleared_by.has(me.id) { some(joining) } else { none }
 }
 
 // ## Puzzles

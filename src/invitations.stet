@@ -2,9 +2,10 @@
 // invitation when they sign in, so there's no link to lose or to forward by mistake.
 import calls
 import email { Email }
-import server/backend { Tx, User }
+import server/backend { Now, Tx, User }
 import ./access
 import ./invitation_mail { Letter }
+import ./notices
 import ./state { Invitation, max_circle_size, Membership, Name, State }
 
 pub data Sent { key email: Text, name: Text }
@@ -66,7 +67,7 @@ export mutation withdraw(user: User, edit db: State, email: Text) {
   db.invitations.remove((me.circle_id, email))
 }
 
-export mutation accept(user: User, edit db: State, circle_id: Text) {
+export mutation accept(user: User, edit db: State, now: Now, circle_id: Text) {
   invitation = access.own_invitation(db, user, circle_id)
   if access.find_player(db, user) is not none {
     fail calls.invalid("You can only be in one circle at a time, so leave yours first.")
@@ -74,6 +75,7 @@ export mutation accept(user: User, edit db: State, circle_id: Text) {
 
   db.invitations.remove(invitation)
   db.memberships.insert(user.id, Membership { circle_id })
+  notices.announce(edit db, user, now)
   db.departures.remove((circle_id, user.id))
 }
 

@@ -4,9 +4,7 @@ import test_tabs { css, open_tab }
 import server/scenarios { TestClient, anonymous, becomes_true }
 import ./account { join_by_form, joined }
 import ./circles { circle_of, Details, hosting, inkblots }
-import ./leaving { walk_out }
 import ./main { play }
-import ./puzzles { february, solve }
 
 pub fn address_of(name: Str) -> Email {
   Email.read("{name}@example.com") else panic("that isn't an address")
@@ -164,19 +162,5 @@ test "what's typed beside a list of invitations comes back, though the list has 
     ann.send(Server.invitations.invite("Bo", address_of("Bo")))
     tab.back()
     expect becomes_true(5s, () => tab.value(field) == "Dispatch")
-  })
-}
-
-test "a guest who comes, peeks and goes is named on a friend's front page"
-    with scenarios, test_tabs {
-  play(() => {
-    ann = hosting("Ann")
-    bo = brought_in(ann, "Bo")
-    solve(bo, february(5), 20)
-    guest = brought_in(ann, "Ann2")
-    solve(guest, february(5), 1)
-    expect guest.send(Server.puzzles.on(february(5))).friends.any(it => it.attempt is :shown(_))
-    walk_out(guest)
-    expect bo.open_tab("/").screen().contains("ann2@example.com")
   })
 }

@@ -5,6 +5,7 @@ import ./account
 import ./circles
 import ./invitations
 import ./matches
+import ./notices
 import ./puzzles
 import ./record
 import ./remarks
@@ -17,6 +18,7 @@ pub type Query =
   | own_circle
   | sent_invitations
   | received_invitations
+  | unread_notices
   | overview
   | sets_ended_by(Date)
   | one_match(friend_id: Text)
@@ -46,6 +48,7 @@ pub fn setting_aside_is_private(
     :own_circle => agree(before, db, it => circles.mine(user, it))
     :sent_invitations => agree(before, db, it => invitations.sent(user, it))
     :received_invitations => agree(before, db, it => invitations.received(user, it))
+    :unread_notices => agree(before, db, it => notices.unread(user, it))
     :overview => agree(before, db, it => matches.overview(user, it))
     :sets_ended_by(date) => agree(before, db, it => matches.sets_ended_by(user, it, date))
     :one_match(friend_id) => agree(before, db, it => matches.one(user, it, friend_id))

@@ -8,6 +8,7 @@ import ./invitation_mail
 import ./invitations
 import ./leaving
 import ./matches
+import ./notices
 import ./puzzles
 import ./record
 import ./remarks
@@ -29,6 +30,7 @@ pub fn add(edit router: backend.Router) {
   invitations.add_routes(edit router)
   leaving.add_routes(edit router)
   matches.add_routes(edit router)
+  notices.add_routes(edit router)
   puzzles.add_routes(edit router)
   record.add_routes(edit router)
   remarks.add_routes(edit router)

@@ -74,6 +74,10 @@ pub State is saved_state.Stored {
       tx.keeps_rule("nobody keeps an invitation to come back with", none_is_kept(before, after))
     proved require kept_single_use
 
+    is_recorded = joinings_are_recorded(before, after, tx.now)
+    kept_announcing = tx.keeps_rule("each joining is recorded as it happened", is_recorded)
+    proved require kept_announcing
+
     // Whichever way notices are kept, nobody gets past one, or takes another person's away.
     if not tx.skips_proof {
       proved require after.announces_newcomers(before) and after.keeps_notices(before, me)
@@ -298,6 +302,27 @@ fn none_is_kept(before: State, after: State) -> Bool {
       ids = before.memberships.all_with_key(it => it.circle, circle_id).keys()
       invitation is none or not ids.any(id => before.people.get(id)?.email == email)
     })
+}
+
+fn joinings_are_recorded(before: State, after: State, now: Moment) -> Bool {
+  after.memberships.all_changes(before.memberships, (id, _, changed) => {
+    Membership { circle_id } = changed else return true
+    circle = before.circles.get(circle_id) else return true
+    joining = after.joinings.get((circle_id, id)) else return false
+    person = before.people.get(id) else return false
+    first_number = if before.departures.has((circle_id, id)) {
+      before.first_joining(circle_id, id)
+    } else {
+      joining.number
+    }
+
+    (joining.name, joining.email, joining.joined_at) == (person.name, person.email, now)
+      and before.people.get(circle.host_id)?.name == joining.host_name
+      and joining.number > 0
+      and before.joinings.all().under(circle_id).values().all(it => it.number < joining.number)
+      and joining.first_number == first_number
+      and joining.cleared_by.is_empty()
+  })
 }
 
 fn only_own_figures(before: State, after: State, me: Str) -> Bool {

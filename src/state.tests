@@ -10,6 +10,8 @@ fn sample_state() -> State {
   sample.circles.put("ink", hosted_by("ann"))
   for id in ["ann", "bo"] { seat(edit sample, id, "ink") }
   record_departure(edit sample, "ed")
+  sample.joinings.put(("ink", "ed"), joining_of("ed", number: 1))
+  sample.joinings.put(("ink", "bo"), joining_of("bo", number: 2))
   for id in ["cy", "ed"] { invite(edit sample, id) }
   put_solve(edit sample, "ann", monday, 1)
   put_solve(edit sample, "ed", monday, 2)
@@ -38,9 +40,22 @@ fn invite(edit db: State, id: Str, to: Str = "ink") {
   db.invitations.put((to, person(id).email), Invitation { name: "Someone" })
 }
 
+// Ed has been in the circle before.
+fn joining_of(id: Str, number: Int = 3) -> Joining {
+  Joining {
+    number,
+    first_number: if id == "ed" { 1 } else { number },
+    name: "Someone",
+    email: person(id).email,
+    host_name: "Someone",
+    joined_at: monday_morning,
+  }
+}
+
 fn let_in(edit db: State, id: Str) {
   db.invitations.remove(("ink", person(id).email))
   seat(edit db, id, "ink")
+  db.joinings.put(("ink", id), joining_of(id))
 }
 
 const monday = Date { year: 2027, month: 3, day: 1 }
@@ -223,6 +238,37 @@ test "nobody keeps an invitation to come back with" {
   rule = "nobody keeps an invitation to come back with"
   expect broken_by("cy", db => seat(edit db, "cy", "ink")) == rule
   expect broken_by("ann", db => invite_as_ann(edit db, each("ann", "bo"))) == rule
+}
+
+test "each joining is recorded as it happened" {
+  rule = "each joining is recorded as it happened"
+  expect broken_by("cy", db => {
+    let_in(edit db, "cy")
+    db.joinings.remove(("ink", "cy"))
+  }) == rule
+
+  truth = joining_of("cy")
+  forged = each(
+    Joining { ..truth, name: "Bo" },
+    Joining { ..truth, email: "bo@example.com" },
+    Joining { ..truth, host_name: "Bo" },
+    Joining { ..truth, joined_at: Moment.epoch() },
+    Joining { ..truth, cleared_by: ["bo"] },
+    Joining { ..truth, first_number: 0 },
+    joining_of("cy", number: 2),
+  )
+
+  expect broken_by("cy", db => {
+    let_in(edit db, "cy")
+    db.joinings.put(("ink", "cy"), forged)
+  }) == rule
+
+  // That would hide whoever joined while he was away.
+  expect broken_by("ed", db => {
+    let_in(edit db, "ed")
+    db.departures.remove(("ink", "ed"))
+    db.joinings.put(("ink", "ed"), Joining { ..joining_of("ed"), first_number: 3 })
+  }) == rule
 }
 
 test "figures that are in never change" {

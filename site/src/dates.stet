@@ -2,20 +2,17 @@
 import locale
 import time { Date }
 
-pub var today = local_date()
+pub var today = local(Clock.now())
 
 // People leave the page open overnight.
 task follow_the_date {
   loop {
     await sleep(1m)
-    @today = local_date()
+    @today = local(Clock.now())
   }
 }
 
-fn local_date() -> Date {
-  now = Clock.now()
-  locale.local_date(now) else time.date(now)
-}
+pub fn local(moment: Moment) -> Date { locale.local_date(moment) else time.date(moment) }
 
 // As in "Mon, Mar 1". It has the year too if that isn't this one.
 pub fn short(date: Date) -> Text {

@@ -4,6 +4,7 @@ import ../../src/account
 import ../../src/circles
 import ../../src/invitations
 import ../../src/matches { Standing }
+import ../../src/notices
 import ../../src/puzzles
 import ../../src/remarks
 import ../../src/waiting
@@ -13,6 +14,7 @@ import ./invitation_views { InvitationCard }
 import ./layout { Field, Shell }
 import ./newcomer { Newcomer }
 import ./news_views { LatestResults }
+import ./notice_views { NoticeCard }
 import ./remark_views { LatestNotes }
 import ./scoreboard { Scoreboard, state_of_play }
 import ./waiting_views { WaitingPreview }
@@ -22,6 +24,7 @@ view Home() at "/" in Shell {
   live profile = await Server.account.profile()
   live circle = await Server.circles.mine()
   live received = await Server.invitations.received()
+  live unread = await Server.notices.unread()
   live overview = await Server.matches.overview()
   live piles = await Server.waiting.piles(5)
   live notes = await Server.remarks.latest()
@@ -31,6 +34,7 @@ view Home() at "/" in Shell {
       <h1>{circle.details.name}</h1>
       <p><span>{circle.details.paper}</span> <span>{dates.full(dates.today)}</span></p>
     </header>
+    for notice in @unread key notice.number { <NoticeCard notice={notice}/> }
     for invitation in @received {
       <InvitationCard invitation={invitation} is_free={false}/>
     }

@@ -1,0 +1,17 @@
+// What a circle is told about those who join it.
+import ../../src/notices { Notice }
+import ./dates
+
+// Each name is in a bdi, so that one which changes the direction of text can't reorder the rest.
+pub view NoticeCard(notice: Notice) {
+  <article class="card stack notice">
+    <h2><bdi>{notice.name}</bdi> " joined your circle"</h2>
+    <p>"Their address is " <strong>{notice.email}</strong> "."</p>
+    <p>
+      "They joined on {dates.full(dates.local(notice.joined_at))}, when "
+      <bdi>{notice.host_name}</bdi>
+      " was the host."
+    </p>
+    if notice.has_left { <p>"They have since gone."</p> }
+  </article>
+}

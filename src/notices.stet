@@ -1,0 +1,76 @@
+// Tells a circle who has joined it. Nobody can know who is behind an address, so a host can let in
+// a second account of her own, but she can't do it quietly.
+import server/backend { User }
+import ./access { Player }
+import ./state { Joining, State }
+
+// `number` tells this joining from the same person's earlier and later ones.
+pub data Notice {
+  newcomer_id: Text,
+  number: Int,
+  name: Text,
+  email: Text,
+  host_name: Text,
+  joined_at: Moment,
+  has_left: Bool,
+}
+
+// Newest first.
+export query unread(user: User, db: State) -> List<Notice> {
+  // A player is sent every notice that they have in their circle, once each, and no other.
+  claim succeeds and every id: Text {
+    result.any(it => it.newcomer_id == id)
+      == (db.circle_of(user.id) is some(circle_id) and db.has_notice(circle_id, user.id, id))
+  }
+
+  claim succeeds and result.all_distinct(it => it.newcomer_id)
+  claim succeeds and every i in 1..result.size { result[i - 1].number >= result[i].number }
+  claim succeeds and every notice in result {
+    db.circle_of(user.id) is some(circle_id) and notice.is_true_for(db, circle_id)
+  }
+
+  me = access.find_player(db, user) else return []
+  access.newcomer_ids(db, me).map(id => Notice(db, me, id)).sorted_by(it => -it.number)
+}
+
+fn Notice.new(db: State, me: Player, newcomer_id: Str) -> Notice {
+  claim result.newcomer_id == newcomer_id and result.is_true_for(db, me.circle_id)
+
+  Joining { number, name, email, host_name, joined_at, .. } =
+    access.unread_joining(db, me, newcomer_id) else panic("the player has this notice")
+  has_left = db.memberships.get(newcomer_id)?.circle_id != me.circle_id
+  Notice { newcomer_id, number, name, email, host_name, joined_at, has_left }
+}
+
+spec fn Notice.is_true_for(self, db: State, circle_id: Str) -> Bool {
+  db.joinings.row((circle_id, @newcomer_id)) is some(joining)
+    and (@number, @joined_at) == (joining.number, joining.joined_at)
+    and (@name, @email, @host_name) == (joining.name, joining.email, joining.host_name)
+    and @has_left == (db.circle_of(@newcomer_id) != circle_id)
+}
+
+// Call this once the user is in the circle, and while any departure of theirs is still saved.
+pub fn announce(edit db: State, user: User, now: Moment) {
+  me = access.player(db, user)
+  circle_id = me.circle_id
+  newcomer = access.own_person(db, user)
+  number = last_number(db, circle_id) + 1
+  is_back = db.departures.has((circle_id, user.id))
+  db.joinings.put((circle_id, user.id), Joining {
+    number,
+    first_number: if is_back { db.first_joining(circle_id, user.id) } else { number },
+    name: newcomer.name,
+    email: newcomer.email,
+    host_name: access.host_name(db, me),
+    joined_at: now,
+  })
+}
+
+fn last_number(db: State, circle_id: Str) -> Int {
+  claim result >= 0
+  claim every id: Text {
+    if db.joinings.row((circle_id, id)) is some(joining) { joining.number <= result }
+  }
+
+  db.joinings.all().under(circle_id).values().map(joining => joining.number).max() else 0
+}
