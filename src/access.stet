@@ -142,7 +142,10 @@ pub fn newcomer_ids(db: State, me: Player) -> List<Text> {
   keys = db.joinings.all().under(me.circle_id).keys()
   prove every key in keys { key.0 == me.circle_id }
   ids = keys.map(key => key.1)
-  prove every id: Text { ids.has(id) == (db.joinings.row((me.circle_id, id)) is not none) }
+  prove every id: Text {
+    ids.has(id) == (db.joinings.row((me.circle_id, id)) is not none)
+  }
+
   ids.filter(id => unread_joining(db, me, id) is not none)
 }
 

@@ -8,6 +8,7 @@ import ./invitations { address_of, brought_in, inviting_circle }
 import ./leaving { walk_out }
 import ./main { play }
 import ./matches { id_of, play_out }
+import ./notices { clearing }
 import ./puzzles { february, solve }
 import ./remarks
 import ./waiting
@@ -142,6 +143,7 @@ fn set_up_circle(name: Str) -> Customer {
   host = joined(name)
   host.send(Server.circles.start(Details { name: "{name} circle", paper: "{name} paper" }))
   friend = brought_in(host, "pal-{name}")
+  host.send(clearing(host.send(Server.notices.unread())[0]))
   play_a_set(name, host, friend)
 
   leaver = brought_in(host, "left-{name}")

@@ -4,8 +4,8 @@ import server/backend { User }
 import ./access { Player }
 import ./state { Joining, State }
 
-// `number` tells this joining from the same person's earlier and later ones.
 pub data Notice {
+  circle_id: Text,
   newcomer_id: Text,
   number: Int,
   name: Text,
@@ -39,14 +39,43 @@ fn Notice.new(db: State, me: Player, newcomer_id: Str) -> Notice {
   Joining { number, name, email, host_name, joined_at, .. } =
     access.unread_joining(db, me, newcomer_id) else panic("the player has this notice")
   has_left = db.memberships.get(newcomer_id)?.circle_id != me.circle_id
-  Notice { newcomer_id, number, name, email, host_name, joined_at, has_left }
+  Notice {
+    circle_id: me.circle_id,
+    newcomer_id,
+    number,
+    name,
+    email,
+    host_name,
+    joined_at,
+    has_left,
+  }
 }
 
 spec fn Notice.is_true_for(self, db: State, circle_id: Str) -> Bool {
   db.joinings.row((circle_id, @newcomer_id)) is some(joining)
-    and (@number, @joined_at) == (joining.number, joining.joined_at)
+    and (@circle_id, @number, @joined_at) == (circle_id, joining.number, joining.joined_at)
     and (@name, @email, @host_name) == (joining.name, joining.email, joining.host_name)
     and @has_left == (db.circle_of(@newcomer_id) != circle_id)
+}
+
+// The call names the joining that the player read about. It may arrive late, when the newcomer has
+// joined again or the player is in another circle, and then it does nothing.
+export mutation clear(user: User, edit db: State, circle_id: Text, newcomer_id: Text, number: Int) {
+  // Of the player's notices, that one goes and the others stay.
+  claim succeeds == ((old db).circle_of(user.id) is not none)
+  claim every in_circle: Text, about: Text {
+    is_named = (in_circle, about) == (circle_id, newcomer_id)
+      and (old db).circle_of(user.id) == circle_id
+      and (old db).joinings.row((circle_id, newcomer_id))?.number == number
+    db.has_notice(in_circle, user.id, about)
+      == ((old db).has_notice(in_circle, user.id, about) and not is_named)
+  }
+
+  me = access.player(db, user)
+  var joining = access.unread_joining(db, me, newcomer_id) else return
+  if me.circle_id != circle_id or joining.number != number { return }
+  joining.cleared_by.push(me.id)
+  db.joinings.put((circle_id, newcomer_id), joining)
 }
 
 // Call this once the user is in the circle, and while any departure of theirs is still saved.

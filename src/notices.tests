@@ -1,11 +1,44 @@
+import calls { Edit }
+import tasks
 import test_tabs { css, open_blank_tab }
-import server/scenarios { wait }
-import ./account { sign_in_by_form }
-import ./circles { hosting }
-import ./invitations { brought_in }
+import server/scenarios { TestClient, becomes_true, kill, start, wait }
+import ./account { joined, sign_in_by_form }
+import ./circles { circle_of, hosting }
+import ./invitations { address_of, brought_in, inviting_circle }
 import ./leaving { walk_out }
 import ./main { play }
+import ./matches { id_of }
 import ./puzzles { february, solve }
+
+// Ann hosts Bo and Cy, and nobody has a notice.
+pub fn three_friends() -> (TestClient, TestClient, TestClient) {
+  ann = hosting("Ann")
+  (bo, cy) = (brought_in(ann, "Bo"), brought_in(ann, "Cy"))
+  for reader in [copy ann, copy bo] {
+    for notice in reader.send(Server.notices.unread()) { reader.send(clearing(notice)) }
+  }
+
+  (ann, bo, cy)
+}
+
+pub fn clearing(notice: Notice) -> calls.ExportCall<()> {
+  Server.notices.clear(notice.circle_id, notice.newcomer_id, notice.number)
+}
+
+pub fn bring_back(host: TestClient, name: Str, friend: TestClient) {
+  host.send(Server.invitations.invite(name, address_of(name)))
+  friend.send(Server.invitations.accept(inviting_circle(friend)))
+}
+
+fn rename(player: TestClient, name: Str) {
+  _ = player.send(Server.account.rename(Edit.of(player.send(Server.account.profile()).name, name)))
+}
+
+// As in "Di under Ann, gone".
+fn told(reader: TestClient) -> List<Text> {
+  reader.send(Server.notices.unread())
+    .map(it => "{it.name} under {it.host_name}{if it.has_left { ", gone" } else { "" }}")
+}
 
 test "a guest who comes, peeks and goes is named on a friend's front page"
     with scenarios, test_tabs {
@@ -33,5 +66,113 @@ test "a notice has the date of the joining where its reader lives" with scenario
     tab.visit("/")
     sign_in_by_form(tab, "Ann", "a-password")
     expect tab.has_text(css(".notice"), "They joined on {day}, 2027, when Ann was the host.")
+  })
+}
+
+test "a notice stays as it was written until its own reader clears it" with scenarios, test_tabs {
+  play(() => {
+    (ann, bo, cy) = three_friends()
+    guest = joined("ann2")
+    rename(guest, "Cy")
+    bring_back(ann, "ann2", guest)
+    solve(guest, february(5), 1)
+    rename(guest, "Zed")
+    walk_out(guest)
+    (laptop, phone) = (bo.open_tab("/", browser: "laptop"), bo.open_tab("/", browser: "phone"))
+    for tab in [ann.open_tab("/"), laptop, phone, cy.open_tab("/")] {
+      expect tab.texts(css(".notice h2")) == ["Cy joined your circle"]
+      expect tab.texts(css(".notice p")) == [
+        "Their address is ann2@example.com.",
+        "They joined on Monday, March 1, 2027, when Ann was the host.",
+        "They have since gone.",
+      ]
+    }
+
+    laptop.click("Got it, about ann2@example.com")
+    expect becomes_true(5s, () => phone.count(css(".notice")) == 0)
+    kill()
+    start([])
+    for tab in [laptop, phone] {
+      tab.reload()
+      expect tab.is_visible("Your matches") and tab.count(css(".notice")) == 0
+    }
+
+    for reader in [ann, cy] { expect told(reader) == ["Cy under Ann, gone"] }
+  })
+}
+
+test "a past rival finds out who joined while he was away, if he comes back"
+    with scenarios, test_tabs {
+  play(() => {
+    (ann, bo, cy) = three_friends()
+    ann.send(Server.leaving.remove(id_of("Bo", seen_by: ann)))
+    di = brought_in(ann, "Di")
+    ann.send(Server.leaving.hand_over(id_of("Cy", seen_by: ann)))
+    expect told(bo).is_empty() and not bo.open_tab("/").received_text().contains("di@example.com")
+
+    bring_back(cy, "Bo", bo)
+    expect told(bo) == ["Di under Ann"] and told(di) == ["Bo under Cy"]
+    for reader in [copy ann, cy] { expect told(reader) == ["Bo under Cy", "Di under Ann"] }
+    tab = ann.open_tab("/")
+    expect tab.texts(css(".notice h2")) == ["Bo joined your circle", "Di joined your circle"]
+    expect not tab.is_visible("They have since gone.")
+    tab.double_click("Got it, about bo@example.com")
+    expect told(ann) == ["Di under Ann"]
+  })
+}
+
+test "a Got it that's held up doesn't clear a later joining" with scenarios, test_tabs {
+  play(() => {
+    (ann, bo, cy) = three_friends()
+    di = brought_in(ann, "Di")
+    ann.open_tab("/").click("Got it, about di@example.com")
+    tab = bo.open_tab("/")
+    tab.set_network(:offline)
+    tab.click("Got it, about di@example.com")
+    walk_out(di)
+    bring_back(ann, "Di", di)
+
+    since = scenarios.checkpoint()
+    tab.set_network(:ok)
+    wait(45s)
+    expect since.was_logged("/_calls/notices/clear")
+    for reader in [ann, bo, cy] { expect told(reader) == ["Di under Ann"] }
+    expect told(di).is_empty()
+    expect tab.count(css(".notice")) == 1 and not tab.is_visible("They have since gone.")
+  })
+}
+
+test "a Got it that's held up doesn't clear a notice in the reader's next circle" with scenarios {
+  play(() => {
+    (ann, cy) = (hosting("Ann"), hosting("Cy"))
+    (bo, di) = (brought_in(ann, "Bo"), brought_in(ann, "Di"))
+    late = clearing(bo.send(Server.notices.unread())[0])
+    for (name, friend) in [("Bo", copy bo), ("Di", di)] {
+      walk_out(friend)
+      bring_back(cy, name, friend)
+    }
+
+    bo.send(late)
+    expect told(bo) == ["Di under Cy"]
+  })
+}
+
+test "friends who clear a notice at once, as someone else joins, each clear only their own"
+    with scenarios {
+  play(() => {
+    (ann, bo, cy) = three_friends()
+    (_, ed) = (brought_in(ann, "Di"), joined("Ed"))
+    ann.send(Server.invitations.invite("Ed", address_of("Ed")))
+    got_it = clearing(ann.send(Server.notices.unread())[0])
+    calls_made = [
+      ann.new_call(got_it),
+      bo.new_call(got_it),
+      bo.new_call(got_it),
+      ed.new_call(Server.invitations.accept(circle_of(ann).id)),
+    ]
+
+    expect tasks.map(calls_made, call => call.send()).all(reply => reply.status() == 200)
+    expect told(ann) == ["Ed under Ann"] and told(bo) == ["Ed under Ann"]
+    expect told(cy) == ["Ed under Ann", "Di under Ann"] and told(ed).is_empty()
   })
 }

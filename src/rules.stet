@@ -78,6 +78,10 @@ pub State is saved_state.Stored {
     kept_announcing = tx.keeps_rule("each joining is recorded as it happened", is_recorded)
     proved require kept_announcing
 
+    kept_notices =
+      tx.keeps_rule("only its reader clears a notice", only_reader_clears(before, after, me))
+    proved require kept_notices
+
     // Whichever way notices are kept, nobody gets past one, or takes another person's away.
     if not tx.skips_proof {
       proved require after.announces_newcomers(before) and after.keeps_notices(before, me)
@@ -322,6 +326,17 @@ fn joinings_are_recorded(before: State, after: State, now: Moment) -> Bool {
       and before.joinings.all().under(circle_id).values().all(it => it.number < joining.number)
       and joining.first_number == first_number
       and joining.cleared_by.is_empty()
+  })
+}
+
+// A joining is only rewritten by the same person's next one.
+fn only_reader_clears(before: State, after: State, me: Str) -> Bool {
+  after.joinings.all_changes(before.joinings, ((circle_id, id), was, changed) => {
+    if before.is_in(circle_id, me) {
+      was is some(seen) and changed == Joining { ..seen, cleared_by: seen.cleared_by + [me] }
+    } else {
+      id == me and before.circles.has(circle_id) and after.is_in(circle_id, me)
+    }
   })
 }
 

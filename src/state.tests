@@ -271,6 +271,24 @@ test "each joining is recorded as it happened" {
   }) == rule
 }
 
+fn clear_notice(edit db: State, about: Str, reader: Str) {
+  _ = db.joinings.update(("ink", about), joining => joining.cleared_by.push(reader))
+}
+
+test "only its reader clears a notice" {
+  rule = "only its reader clears a notice"
+  expect is_allowed("ann", db => clear_notice(edit db, "bo", reader: "ann"))
+  expect broken_by("bo", db => clear_notice(edit db, "bo", reader: "ann")) == rule
+  expect broken_by(each("ann", "ed"), db => clear_notice(edit db, "bo", reader: "ed")) == rule
+  expect broken_by(each("ann", "bo"), db => db.joinings.remove(("ink", "bo"))) == rule
+  expect broken_by("bo", db => db.joinings.put(("ink", "bo"), joining_of("bo"))) == rule
+  expect broken_by("di", db => db.joinings.put(("ink", "di"), joining_of("di"))) == rule
+  expect broken_by("cy", db => {
+    let_in(edit db, "cy")
+    db.joinings.remove(("ink", "bo"))
+  }) == rule
+}
+
 test "figures that are in never change" {
   rule = "figures that are in never change"
   expect broken_by("ann", db => put_solve(edit db, "ann", monday, each(1, 3), minutes: 5)) == rule
