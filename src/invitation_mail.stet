@@ -88,6 +88,8 @@ fn wording(letter: Letter, site_url: Href) -> Text {
 
     {site_url}
 
+    If you join, the circle will be told your name and email address.
+
     If you didn't expect this email, ignore it.
     """
 }

@@ -13,6 +13,7 @@ test "an invitation is mailed, and says who it's from and where to go" with scen
     letter = last_as_reply(since.outgoing_calls("MAIL bo@example.com")).body
     expect letter.contains("Ann has invited you to join The Inkblots")
     expect letter.contains("https://app.example")
+    expect letter.contains("the circle will be told your name and email address")
   })
 }
 

@@ -33,6 +33,7 @@ test "a host invites a friend, who creates an account and joins" with scenarios,
     bo = open_tab("/", browser: "Bo's")
     join_by_form(bo, "Bo")
     expect bo.is_visible("Ann has invited you")
+    expect bo.is_visible("If you join, the circle will be told your name and email address.")
     bo.click("Join The Inkblots")
     bo.click("Circle")
     expect bo.texts(css(".members strong")) == ["Bo (you)", "Ann"]

@@ -50,6 +50,7 @@ pub view InvitationCard(invitation: Received, is_free: Bool) {
   <article class="card stack">
     <h2>"{invitation.host_name} has invited you"</h2>
     <p>"Join {invitation.circle_name}, who solve the crossword in {invitation.paper}."</p>
+    <p>"If you join, the circle will be told your name and email address."</p>
     if not is_free {
       <p>
         "You can be in one circle at a time, so to accept, first leave "
