@@ -1,4 +1,5 @@
 import calls { Edit }
+import random
 import tasks
 import test_tabs { css, open_blank_tab }
 import server/scenarios { TestClient, becomes_true, kill, start, wait }
@@ -174,5 +175,97 @@ test "friends who clear a notice at once, as someone else joins, each clear only
     expect tasks.map(calls_made, call => call.send()).all(reply => reply.status() == 200)
     expect told(ann) == ["Ed under Ann"] and told(bo) == ["Ed under Ann"]
     expect told(cy) == ["Ed under Ann", "Di under Ann"] and told(ed).is_empty()
+  })
+}
+
+test "half-typed figures stay when a notice comes above them" with scenarios, test_tabs {
+  play(() => {
+    ann = hosting("Ann")
+    _ = brought_in(ann, "Bo")
+    tab = ann.open_tab("/")
+    tab.type("Minutes it took", "25")
+    _ = brought_in(ann, "Cy")
+    expect becomes_true(5s, () => tab.count(css(".notice")) == 2)
+    expect tab.value("Minutes it took") == "25"
+  })
+}
+
+// ## A postman
+// He follows the ticket with a slip of paper for each reader, and shares no code with the server.
+// People and circles are known by their places in lists.
+
+const cast: List<Text> = ["Ann", "Bo", "Cy", "Di", "Ed", "Flo"]
+
+// `serial` is the number of the turn in which they joined.
+data Slip { circle: Int, reader: Int, newcomer: Int, serial: Int, words: Text }
+
+// `slips` are newest first.
+data Postman {
+  names: List<Text> = cast,
+  hosts: List<Int> = [0, 1],
+  circle_of: List<Int?> = [0, 1, none, none, none, none],
+  ever_in: Set<(Int, Int)> = Set.of([(0, 0), (1, 1)]),
+  slips: List<Slip> = [],
+}
+
+fn Postman.let_in(edit self, newcomer: Int, circle: Int, serial: Int) {
+  words = "{@names[newcomer]} {cast[newcomer].lower_ascii()}@example.com {@names[@hosts[circle]]}"
+  @slips.retain(it => (it.circle, it.newcomer) != (circle, newcomer))
+  for reader in 0..cast.size {
+    if reader != newcomer and @ever_in.has((circle, reader)) {
+      @slips.insert(0, Slip { circle, reader, newcomer, serial, words })
+    }
+  }
+
+  @ever_in.add((circle, newcomer))
+  @circle_of[newcomer] = circle
+}
+
+fn Postman.shown_to(self, reader: Int) -> List<Slip> {
+  @slips.filter(it => it.reader == reader and it.circle == @circle_of[reader])
+}
+
+// Each Got it is for a notice that its reader was shown in some earlier turn, so many are stale.
+test "everyone's notices agree with the postman's, as friends come and go between two circles"
+    with scenarios {
+  set_time_limit(3m)
+  seed = each(1, 2, 3, 4)
+  play(() => {
+    people = [hosting("Ann"), hosting("Bo")] + cast[2..].map(name => joined(name))
+    var rng = random.new(seed), postman = Postman {}, seen = List<(Slip, Notice)>(), cleared = 0
+    for turn in 0..120 {
+      (who, act) = (rng.below(cast.size), rng.below(6))
+      if postman.circle_of[who] is none {
+        circle = rng.below(2)
+        bring_back(people[postman.hosts[circle]], cast[who], people[who])
+        postman.let_in(who, circle, turn)
+      } else if act < 2 and not postman.hosts.has(who) {
+        walk_out(people[who])
+        postman.circle_of[who] = none
+      } else if act == 2 and not postman.hosts.has(who) and postman.circle_of[who] is some(circle) {
+        host = people[postman.hosts[circle]]
+        host.send(Server.leaving.hand_over(id_of(postman.names[who], seen_by: host)))
+        postman.hosts[circle] = who
+      } else if act == 3 {
+        postman.names[who] = "{cast[who]}{turn}"
+        rename(people[who], postman.names[who])
+      } else if not seen.is_empty() {
+        (slip, notice) = seen[rng.below(seen.size)]
+        _ = people[slip.reader].post_call(clearing(notice))
+        if postman.shown_to(slip.reader).has(slip) {
+          postman.slips.retain(it => it != slip)
+          cleared += 1
+        }
+      }
+
+      for reader, person in people {
+        (slips, sent) = (postman.shown_to(reader), person.send(Server.notices.unread()))
+        expect sent.map(it => ("{it.name} {it.email} {it.host_name}", it.has_left))
+          == slips.map(it => (copy it.words, postman.circle_of[it.newcomer] != it.circle))
+        for i, slip in slips { seen.push((slip, sent[i])) }
+      }
+    }
+
+    expect cleared > 0
   })
 }
