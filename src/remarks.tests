@@ -1,8 +1,10 @@
 import test_tabs { css }
-import server/scenarios { becomes_true, wait }
+import server/scenarios { TestClient, becomes_true, wait }
 import ./circles { hosting, inkblots }
 import ./invitations { brought_in }
 import ./main { play }
+import ./matches { id_of }
+import ./notices { bring_back, three_friends }
 import ./puzzles { february, solve }
 import ./leaving { walk_out }
 
@@ -62,6 +64,39 @@ test "only its author can erase a note" with scenarios, test_tabs {
     expect ann.send(Server.remarks.on(february(1))).is_empty()
     expect bo.send(erasing) fails e and e.message == "That note has already been erased."
   })
+}
+
+test "the host erases the note of a friend whom she has removed" with scenarios, test_tabs {
+  play(() => {
+    (ann, bo, cy) = three_friends()
+    for i, player in [copy ann, copy bo, copy cy] { solve(player, february(6), 20 + i) }
+    cy.send(Server.remarks.add(february(6), "Slowcoach"))
+    erasing = Server.remarks.erase(bo.send(Server.remarks.on(february(6)))[0].id)
+    (bos, bos_front) = (bo.open_tab("/puzzles/2027-02-06"), bo.open_tab("/"))
+    expect bos.is_visible("Slowcoach") and bos.count(css(".notes button")) == 0
+    expect bo.send(erasing) fails e and e.kind is :forbidden
+
+    scores = [ann, bo, cy].map(it => scores_of(it))
+    ann.send(Server.leaving.remove(id_of("Cy", seen_by: ann)))
+    expect bos_front.is_visible("Slowcoach")
+    anns = ann.open_tab("/puzzles/2027-02-06")
+    anns.click("Erase “Slowcoach”")
+    expect anns.has_text(css("dialog"), "Erase this note by Cy?")
+    anns.click("Erase it")
+    expect becomes_true(5s, () => [anns, bos, bos_front].all(it => not it.is_visible("Slowcoach")))
+
+    bring_back(ann, "Cy", cy)
+    for player in [copy ann, copy bo, copy cy] {
+      expect player.send(Server.remarks.on(february(6))).is_empty()
+      expect player.send(Server.remarks.latest()).is_empty()
+    }
+
+    expect [ann, bo, cy].map(it => scores_of(it)) == scores
+  })
+}
+
+fn scores_of(player: TestClient) -> (matches.Overview, puzzles.Puzzle) {
+  (player.send(Server.matches.overview()), player.send(Server.puzzles.on(february(6))))
 }
 
 test "a note is added once, even if its reply is lost" with scenarios, test_tabs {
