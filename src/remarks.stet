@@ -73,6 +73,20 @@ export mutation add(
 
 // A remark can't be edited, so its id says just what the player saw.
 export mutation erase(user: User, edit db: State, id: Text) {
+  // Its author and the present host can always erase a remark that they can read, and nobody else.
+  claim succeeds == (old db).may_erase_remark(user.id, id)
+  claim if succeeds and (old db).circle_of(user.id) is some(circle_id) {
+    db.remarks.row((circle_id, id)) is none
+      and db.remarks.differs_only_at((old db).remarks, (circle_id, id))
+      and identical(db, State { ..old db, remarks: db.remarks })
+  }
+
+  // There's one refusal for a remark that's sealed and for one that doesn't exist.
+  claim if (old db).circle_of(user.id) is not none and not (old db).may_read_remark(user.id, id) {
+    fails calls.CallError(refusal)
+      and identical(refusal, calls.not_found("That note has already been erased."))
+  }
+
   me = access.player(db, user)
   access.check_own_remark(db, me, id)
   db.remarks.remove((me.circle_id, id))

@@ -41,6 +41,21 @@ pub spec fn State.keeps_notices(self, earlier: State, caller: Str) -> Bool {
   }
 }
 
+// Whether a remark is one of their circle's, about a puzzle that they've entered.
+pub spec fn State.may_read_remark(self, player_id: Str, id: Str) -> Bool {
+  @circle_of(player_id) is some(circle_id)
+    and @remarks.row((circle_id, id)) is some(remark)
+    and remark.text.owner == circle_id
+    and @solves.row((circle_id, player_id, remark.date)) is not none
+}
+
+pub spec fn State.may_erase_remark(self, player_id: Str, id: Str) -> Bool {
+  @may_read_remark(player_id, id)
+    and @circle_of(player_id) is some(circle_id)
+    and (@remarks.row((circle_id, id))?.author_id == player_id
+      or @circles.row(circle_id)?.host_id == player_id)
+}
+
 // What someone entered for a puzzle.
 pub spec fn State.entered(self, circle_id: Str, player_id: Str, date: Date) -> Figures? {
   solve = try @solves.row((circle_id, player_id, date))
