@@ -262,9 +262,13 @@ pub fn check_may_remark(db: State, me: Player, date: Date) {
   }
 }
 
-pub fn check_own_remark(db: State, me: Player, id: Str) {
+pub fn may_erase(db: State, me: Player, readable: Remark) -> Bool {
+  readable.author_id == me.id or is_host(db, me)
+}
+
+pub fn check_may_erase(db: State, me: Player, id: Str) {
   (saved, _) = remark(db, me, id) else fail calls.not_found("That note has already been erased.")
-  if saved.author_id != me.id {
-    fail calls.forbidden("Only whoever wrote a note can erase it.")
+  if not may_erase(db, me, saved) {
+    fail calls.forbidden("Only whoever wrote a note, or the circle's host, can erase it.")
   }
 }

@@ -14,6 +14,7 @@ pub data ShownRemark {
   date: Date,
   author: Text,
   is_mine: Bool,
+  may_erase: Bool,
   written_at: Moment,
   text: Text,
 }
@@ -48,6 +49,7 @@ fn shown(db: State, me: Player, id: Str) -> ShownRemark? {
     date: remark.date,
     author: access.author_name(db, remark),
     is_mine: remark.author_id == me.id,
+    may_erase: access.may_erase(db, me, remark),
     written_at: remark.written_at,
     text,
   }
@@ -88,6 +90,6 @@ export mutation erase(user: User, edit db: State, id: Text) {
   }
 
   me = access.player(db, user)
-  access.check_own_remark(db, me, id)
+  access.check_may_erase(db, me, id)
   db.remarks.remove((me.circle_id, id))
 }

@@ -1,3 +1,4 @@
+import tasks
 import test_tabs { css }
 import server/scenarios { TestClient, becomes_true, wait }
 import ./circles { hosting, inkblots }
@@ -48,10 +49,10 @@ test "the front page has friends' three newest notes that you may read" with sce
   })
 }
 
-test "only its author can erase a note" with scenarios, test_tabs {
+test "a friend who isn't the host can only erase their own note" with scenarios, test_tabs {
   play(() => {
-    ann = hosting("Ann")
-    bo = brought_in(ann, "Bo")
+    cy = hosting("Cy")
+    (ann, bo) = (brought_in(cy, "Ann"), brought_in(cy, "Bo"))
     for player in [copy ann, copy bo] { solve(player, february(1), 20) }
     bo.send(Server.remarks.add(february(1), "Oops"))
     erasing = Server.remarks.erase(ann.send(Server.remarks.on(february(1)))[0].id)
@@ -60,6 +61,7 @@ test "only its author can erase a note" with scenarios, test_tabs {
 
     tab = bo.open_tab("/puzzles/2027-02-01")
     tab.click("Erase “Oops”")
+    expect tab.has_text(css("dialog"), "Erase this note?")
     tab.click("Erase it")
     expect ann.send(Server.remarks.on(february(1))).is_empty()
     expect bo.send(erasing) fails e and e.message == "That note has already been erased."
@@ -97,6 +99,36 @@ test "the host erases the note of a friend whom she has removed" with scenarios,
 
 fn scores_of(player: TestClient) -> (matches.Overview, puzzles.Puzzle) {
   (player.send(Server.matches.overview()), player.send(Server.puzzles.on(february(6))))
+}
+
+test "a host can't erase a note that's sealed from her, or any once she has handed over"
+    with scenarios {
+  play(() => {
+    (ann, bo, cy) = three_friends()
+    for player in [copy bo, copy cy] { solve(player, february(5), 20) }
+    bo.send(Server.remarks.add(february(5), "It's OCELOT"))
+    erasing = Server.remarks.erase(bo.send(Server.remarks.on(february(5)))[0].id)
+    (real, made_up) = (ann.post_call(erasing), ann.post_call(Server.remarks.erase("made-up")))
+    expect real.status() == 404 and made_up.status() == 404 and real.body == made_up.body
+    expect bo.send(Server.remarks.on(february(5))).size == 1
+
+    solve(ann, february(5), 20)
+    ann.send(Server.leaving.hand_over(id_of("Cy", seen_by: ann)))
+    expect not ann.send(Server.remarks.on(february(5)))[0].may_erase
+    expect ann.send(erasing) fails e and e.kind is :forbidden
+    cy.send(erasing)
+    expect bo.send(Server.remarks.on(february(5))).is_empty()
+  })
+}
+
+test "if its author and the host erase a note at once, just one of them succeeds" with scenarios {
+  play(() => {
+    (ann, bo, _) = three_friends()
+    for player in [copy ann, copy bo] { solve(player, february(5), 20) }
+    bo.send(Server.remarks.add(february(5), "Oops"))
+    erasing = Server.remarks.erase(bo.send(Server.remarks.on(february(5)))[0].id)
+    expect tasks.map([ann, bo], player => player.post_call(erasing).status()).sorted() == [200, 404]
+  })
 }
 
 test "a note is added once, even if its reply is lost" with scenarios, test_tabs {

@@ -116,8 +116,10 @@ pub State is saved_state.Stored {
     kept_lists = tx.keeps_rule("you only tidy your own waiting list", is_own_list)
     proved require kept_lists
 
-    kept_remarks =
-      tx.keeps_rule("you only write or erase your own remarks", only_own_remarks(before, after, me))
+    kept_remarks = tx.keeps_rule(
+      "only its author writes a remark, and only they or the host erase it",
+      only_author_or_host(before, after, me),
+    )
     proved require kept_remarks
 
     kept_remark_ration = tx.keeps_rule(
@@ -359,15 +361,18 @@ fn arrives_last(before: State, after: State) -> Bool {
   })
 }
 
-// Both take being in the circle now, and writing one takes having solved its puzzle. None is
-// edited, since moving one to another date would unseal it.
-fn only_own_remarks(before: State, after: State, me: Str) -> Bool {
+// Both take being in the circle now. Writing one, or erasing a friend's, takes having solved its
+// puzzle. None is edited, since moving one to another date would unseal it.
+fn only_author_or_host(before: State, after: State, me: Str) -> Bool {
   after.remarks.all_changes(before.remarks, ((circle_id, _), was, changed) => {
     before.is_in(circle_id, me) and match (was, changed) {
       (none, some(written)) => {
         written.author_id == me and before.solves.has((circle_id, me, written.date))
       }
-      (some(erased), none) => erased.author_id == me
+      (some(erased), none) => {
+        erased.author_id == me
+          or (before.is_host_of(circle_id, me) and before.solves.has((circle_id, me, erased.date)))
+      }
       else => false
     }
   })

@@ -341,8 +341,8 @@ test "you only tidy your own waiting list" {
   expect broken_by("ed", db => db.set_aside.put(("ink", "ed", tuesday), Moment.epoch())) == rule
 }
 
-test "you only write or erase your own remarks" {
-  rule = "you only write or erase your own remarks"
+test "only its author writes a remark, and only they or the host erase it" {
+  rule = "only its author writes a remark, and only they or the host erase it"
   expect is_allowed("ann", db => put_remark(edit db, "new", "ann", monday))
   expect broken_by("ann", db => put_remark(edit db, "new", "bo", monday)) == rule
   expect broken_by("ann", db => put_remark(edit db, "new", "ann", tuesday)) == rule
@@ -355,6 +355,15 @@ test "you only write or erase your own remarks" {
     put_solve(edit db, "ann", tuesday, 3)
     put_remark(edit db, "ann's", "ann", tuesday)
   }) == rule
+
+  expect is_allowed("ann", db => db.remarks.remove(("ink", "ed's")))
+  var before = sample_state()
+  put_solve(edit before, "bo", monday, 3)
+  put_solve(edit before, "bo", tuesday, 4)
+  put_remark(edit before, "bo's", "bo", tuesday)
+  expect is_allowed("bo", db => db.remarks.remove(("ink", "bo's")), before)
+  expect broken_by("bo", db => db.remarks.remove(("ink", "ed's")), before) == rule
+  expect broken_by("ann", db => db.remarks.remove(("ink", "bo's")), before) == rule
 }
 
 test "you add 100 remarks a day at most" {

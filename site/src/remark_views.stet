@@ -37,13 +37,13 @@ view Note(note: ShownRemark) {
     <blockquote>{note.text}</blockquote>
     <small>
       <span>"{note.author}, " <RelativeTime at={note.written_at} is_past={true}/></span>
-      if note.is_mine {
+      if note.may_erase {
         <button
           class="link"
           aria-label="Erase “{note.text}”"
           on.click={
             if await dialog.confirm(
-              "Erase this note?",
+              if note.is_mine { "Erase this note?" } else { "Erase this note by {note.author}?" },
               detail: note.text,
               accept: "Erase it",
               is_destructive: true,
