@@ -17,6 +17,21 @@ test "an invitation is mailed, and says who it's from and where to go" with scen
   })
 }
 
+test "a name with line breaks is refused, and makes no invitation or letter" with scenarios {
+  play(() => {
+    (ann, since) = (hosting("Ann"), checkpoint())
+    forged = "customer,\n\nYour parcel is held. Pay at evil.example"
+    reply = ann.post_call(Server.invitations.invite(forged, address_of("stranger")))
+    wait(1m)
+    expect since.outgoing_calls("MAIL stranger@example.com").map(it => copy it.body) == []
+    expect reply.status() == 400 and ann.send(Server.invitations.sent()).is_empty()
+    for _ in 0..24 {
+      ann.send(Server.invitations.invite("Bo", address_of("Bo")))
+      ann.send(Server.invitations.withdraw("bo@example.com"))
+    }
+  })
+}
+
 test "inviting and withdrawing can't send more than 24 mails a day" with scenarios {
   play(() => {
     ann = hosting("Ann")
