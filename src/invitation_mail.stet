@@ -9,6 +9,7 @@ import server/jobs
 import server/mail
 import ./account_mail
 import ./mail_settings { Mailer }
+import ./names
 import ./state { database, MailCount, State }
 
 // Anyone can start a circle, so without this they could send mail to strangers all day.
@@ -77,6 +78,10 @@ fn send(mailer: Mailer, site_url: Href, job: jobs.Job<Letter>) {
 }
 
 fn wording(letter: Letter, site_url: Href) -> Text {
+  // Whatever the names are, it has just the line breaks that are written here.
+  claim names.control_count(result)
+    == 12 + names.control_count(letter.to) + names.control_count("{site_url}")
+
   """
     Dear {letter.name},
 

@@ -31,6 +31,9 @@ pub State is saved_state.Stored {
     kept_addresses = tx.keeps_rule("your address is the one that you confirmed", is_own_address)
     proved require kept_addresses
 
+    kept_names = tx.keeps_rule("a new name is one line", new_names_are_one_line(before, after))
+    proved require kept_names
+
     kept_circles =
       tx.keeps_rule("only its host can change a circle", only_host_edits(before, after, me))
     proved require kept_circles
@@ -176,6 +179,14 @@ fn only_confirmed_addresses(before: State, after: State, accounts: members.Membe
 
 fn has_confirmed(account: members.Member?, email: Str) -> Bool {
   account is some(found) and not found.unconfirmed and found.name.lower_ascii() == email
+}
+
+// A name that's left as it was isn't tested.
+fn new_names_are_one_line(before: State, after: State) -> Bool {
+  after.people.all_new_values(before.people, it => it.name, names.is_one_line)
+    and after.circles.all_new_values(before.circles, it => it.name, names.is_one_line)
+    and after.circles.all_new_values(before.circles, it => it.paper, names.is_one_line)
+    and after.invitations.all_new_values(before.invitations, it => it.name, names.is_one_line)
 }
 
 fn only_host_edits(before: State, after: State, me: Str) -> Bool {

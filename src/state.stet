@@ -9,6 +9,7 @@ import server/private_rows { Private }
 import server/saved_state
 import server/store
 import ../share/figures { Figures }
+import ./names
 
 pub const max_circle_size = 12
 

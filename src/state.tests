@@ -124,6 +124,28 @@ test "your address is the one that you confirmed" {
   expect not has_confirmed(members.Member { ..account, unconfirmed: true }, "flo@example.com")
 }
 
+test "a new name is one line" {
+  rule = "a new name is one line"
+  expect broken_by("bo", db => db.people.put("bo", Person { ..person("bo"), name: "B\no" })) == rule
+  two_lines = each(
+    Circle { ..hosted_by("ann"), name: "Ink\nblots" },
+    Circle { ..hosted_by("ann"), paper: "The\nCourier" },
+  )
+
+  expect broken_by("ann", db => db.circles.put("ink", two_lines)) == rule
+  expect broken_by("ann", db => {
+    db.invitations.put(("ink", "di@example.com"), Invitation { name: "D\ni" })
+  }) == rule
+
+  var before = sample_state()
+  before.circles.put("ink", two_lines)
+  expect is_allowed(
+    "ann",
+    db => db.circles.put("ink", Circle { ..two_lines, host_id: "bo" }),
+    before,
+  )
+}
+
 test "only its host can change a circle" {
   rule = "only its host can change a circle"
   renamed = Circle { ..hosted_by("ann"), name: "Blots" }

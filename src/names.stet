@@ -1,0 +1,18 @@
+// A name is one line, so that it can't add words of its own to a letter. Names that were saved
+// before that was so may have anything in them, which is why `Name` doesn't say it.
+
+// The control characters, and Unicode's line and paragraph separators.
+fn is_control(c: Char) -> Bool {
+  c is '\u{0}'..='\u{1f}' | '\u{7f}'..='\u{9f}' | '\u{2028}' | '\u{2029}'
+}
+
+pub fn is_one_line(name: Str) -> Bool {
+  claim result == (control_count(name) == 0)
+
+  not name.char_list().any(is_control)
+}
+
+// Every kind of line break is one of these.
+pub spec fn control_count(text: [u8]) -> Int {
+  utf8_chars(text).count(code => code < 32 or 127 <= code < 160 or code == 0x2028 or code == 0x2029)
+}
