@@ -4,6 +4,7 @@ import email { Email }
 import server/backend { Password, Session, User }
 import ./access
 import ./account_mail
+import ./names
 import ./state { database, Person, State }
 
 pub type Name = state.Name
@@ -18,6 +19,7 @@ export query profile(user: User, db: State) -> Profile {
 export mutation rename(user: User, edit db: State, change: Edit<Name>) -> Name {
   person = access.own_person(db, user)
   name = change.over(person.name)
+  if name != person.name { names.check(name, field: "name") }
   db.people.put(user.id, Person { ..person, name })
   name
 }
@@ -34,6 +36,7 @@ export mutation join(
 ) by anyone {
   safe to repeat
 
+  names.check(name, field: "name")
   account_mail.check_can_send()
   backend.sign_up_with_code(edit session, "{email}", password, code, database, (draft, user) => {
     account = draft.tx.members.get(user.id) else panic("signing up saves an account")

@@ -3,6 +3,7 @@ import calls { Edit }
 import time
 import server/backend { Tx, User }
 import ./access { Friend }
+import ./names
 import ./state { Circle, Membership, Name, State }
 
 // A circle is never removed, so without this one account could fill the server's memory.
@@ -44,6 +45,8 @@ export mutation start(user: User, edit db: State, edit tx: Tx, details: Details)
     fail calls.invalid("You've left too many circles today to start another. Try again tomorrow.")
   }
 
+  names.check(details.name, field: "name")
+  names.check(details.paper, field: "paper")
   circle_id = tx.new_id()
   db.circles.insert(circle_id, Circle {
     name: details.name,
@@ -58,6 +61,8 @@ export mutation rename(user: User, edit db: State, change: Edit<Details>) -> Det
   me = access.player(db, user)
   circle = access.hosted_circle(db, me)
   details = change.over(Details(circle))
+  if details.name != circle.name { names.check(details.name, field: "name") }
+  if details.paper != circle.paper { names.check(details.paper, field: "paper") }
   db.circles.put(me.circle_id, Circle { ..circle, name: details.name, paper: details.paper })
   details
 }

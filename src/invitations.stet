@@ -5,6 +5,7 @@ import email { Email }
 import server/backend { Now, Tx, User }
 import ./access
 import ./invitation_mail { Letter }
+import ./names
 import ./notices
 import ./state { Invitation, max_circle_size, Membership, Name, State }
 
@@ -30,6 +31,7 @@ export query received(user: User, db: State) -> List<Received> {
 export mutation invite(user: User, edit db: State, edit tx: Tx, name: Name, email: Email) {
   me = access.player(db, user)
   circle = access.hosted_circle(db, me)
+  names.check(name, field: "name")
   address = "{email}".lower_ascii()
   if access.has_member_at(db, me, address) {
     fail calls.invalid("They're already in the circle.", field: "email")

@@ -1,5 +1,6 @@
 // A name is one line, so that it can't add words of its own to a letter. Names that were saved
 // before that was so may have anything in them, which is why `Name` doesn't say it.
+import calls
 
 // The control characters, and Unicode's line and paragraph separators.
 fn is_control(c: Char) -> Bool {
@@ -10,6 +11,12 @@ pub fn is_one_line(name: Str) -> Bool {
   claim result == (control_count(name) == 0)
 
   not name.char_list().any(is_control)
+}
+
+pub fn check(name: Str, field: Str) {
+  if not is_one_line(name) {
+    fail calls.invalid("Enter a name on one line, with no tabs or hidden characters.", field: field)
+  }
 }
 
 // Every kind of line break is one of these.

@@ -31,7 +31,10 @@ view NameForm(name: Name) {
     }
   >
     <h2>"What your friends call you"</h2>
-    <Field label="Your name" value={edit @draft} required autocomplete="name"/>
+    // A draft that's one text has no name, so this is how a refusal finds its field.
+    <fieldset name="name">
+      <Field label="Your name" value={edit @draft} required autocomplete="name"/>
+    </fieldset>
     <footer><button>"Save name"</button></footer>
   </form>
 }
