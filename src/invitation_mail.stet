@@ -78,23 +78,22 @@ fn send(mailer: Mailer, site_url: Href, job: jobs.Job<Letter>) {
 }
 
 fn wording(letter: Letter, site_url: Href) -> Text {
-  // Whatever the names are, it has just the line breaks that are written here.
-  claim names.control_count(result)
-    == 12 + names.control_count(letter.to) + names.control_count("{site_url}")
+  // Whatever the names are, it has just the lines that are written here.
+  claim names.control_count(result) == 13
 
-  """
-    Dear {letter.name},
-
-    {letter.host_name} has invited you to join {letter.circle_name}, who compare notes on the
-    crossword in {letter.paper}, whenever each of them gets around to it.
-
-    Create an account with this address ({letter.to}), or sign in if you have one,
-    and you'll find the invitation waiting:
-
-    {site_url}
-
-    If you join, the circle will be told your name and email address.
-
-    If you didn't expect this email, ignore it.
-    """
+  names.as_lines([
+    "Dear {letter.name},",
+    "",
+    "{letter.host_name} has invited you to join {letter.circle_name}, who compare notes on the",
+    "crossword in {letter.paper}, whenever each of them gets around to it.",
+    "",
+    "Create an account with this address ({letter.to}), or sign in if you have one,",
+    "and you'll find the invitation waiting:",
+    "",
+    "{site_url}",
+    "",
+    "If you join, the circle will be told your name and email address.",
+    "",
+    "If you didn't expect this email, ignore it.",
+  ])
 }

@@ -32,6 +32,24 @@ test "a name with line breaks is refused, and makes no invitation or letter" wit
   })
 }
 
+test "a letter has a space for each control character in a name that was saved earlier" {
+  saved = Letter {
+    to: "di@example.com",
+    name: "Di\r\nDale",
+    host_name: "Zoë\tO'Brien",
+    circle_name: "Ink\u{2028}blots",
+    paper: "人民\u{85}日报\u{2029}",
+  }
+
+  letter = wording(saved, "https://app.example")
+  expect letter.lines()[..4] == [
+    "Dear Di  Dale,",
+    "",
+    "Zoë O'Brien has invited you to join Ink blots, who compare notes on the",
+    "crossword in 人民 日报 , whenever each of them gets around to it.",
+  ]
+}
+
 test "inviting and withdrawing can't send more than 24 mails a day" with scenarios {
   play(() => {
     ann = hosting("Ann")

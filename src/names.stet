@@ -19,6 +19,26 @@ pub fn check(name: Str, field: Str) {
   }
 }
 
+// Ends each line, and puts a space in place of any control character that's in one.
+pub fn as_lines(lines: [Text]) -> Text {
+  claim control_count(result) == lines.size
+
+  var text = ""
+  for done, line in lines {
+    invariant control_count(text) == done
+
+    for c in line.chars {
+      invariant control_count(text) == done
+
+      text.push_char(if is_control(c) { ' ' } else { c })
+    }
+
+    text.push_char('\n')
+  }
+
+  text
+}
+
 // Every kind of line break is one of these.
 pub spec fn control_count(text: [u8]) -> Int {
   utf8_chars(text).count(code => code < 32 or 127 <= code < 160 or code == 0x2028 or code == 0x2029)
