@@ -1,0 +1,80 @@
+// These scenes start on test/earlier_data, which was saved by the last release that had no notices
+// and let a name have anything in it. There Ann hosts "Ink\nblots", and has won a set against
+// "Bo\tPeep" and lost the next puzzle. Cy has left, and a letter to Ed is still queued.
+import test_tabs
+import server/scenarios { Checkpoint, TestClient, anonymous, as_user, checkpoint, wait }
+import ./account { mailed_code }
+import ./circles { circle_of, Details }
+import ./invitations { address_of, brought_in }
+import ./leaving { walk_out }
+import ./main { play_on }
+import ./notices { bring_back }
+import ./reset
+import ./matches
+
+const earlier_data = embed "../test/earlier_data/"
+
+fn play_upgraded(scene: fn()) {
+  paths = earlier_data.map(((name, _)) => "data/{name}")
+  play_on(List.filled_by(paths.size, i => (paths[i][..], earlier_data[i].1)), scene)
+}
+
+// A test can't check a password that was saved outside it, so this chooses a new one.
+fn returning(name: Str) -> TestClient {
+  (address, since) = ("{name}@example.com", checkpoint())
+  anonymous().send(Server.reset.send_link(address))
+  anonymous().send(Server.reset.set_password(mailed_code(name, since), "a-password"))
+  as_user(name).with_login(anonymous().post_call(Server.account.sign_in(address, "a-password")))
+}
+
+fn invitation_to(address: Str) -> Text {
+  wait(1m)
+  letter = Checkpoint {}.outgoing_calls("MAIL {address}").first_where(it => it.contains("Dear"))
+  letter?.body else panic("no invitation was mailed")
+}
+
+test "earlier data has its matches and no notices, and its names add no line to a letter"
+    with scenarios {
+  play_upgraded(() => {
+    (ann, bo) = (returning("Ann"), returning("Bo"))
+    expect ann.send(Server.matches.overview()).standings
+        .map(it => (copy it.friend.name, it.sets_won, it.sets_lost, it.wins, it.losses))
+      == [("Bo\tPeep", 1, 0, 0, 1)]
+    for player in [copy ann, bo] { expect player.send(Server.notices.unread()).is_empty() }
+
+    ann.send(Server.invitations.invite("Di", address_of("Di")))
+    expect invitation_to("di@example.com").contains("invited you to join Ink blots, who")
+    expect invitation_to("ed@example.com").starts_with("Dear Ed  Pay at evil.example,\n")
+  })
+}
+
+test "those who were in a circle before there were notices are told of later joinings"
+    with scenarios {
+  play_upgraded(() => {
+    (ann, bo, cy) = (returning("Ann"), returning("Bo"), returning("Cy"))
+    _ = brought_in(ann, "Di")
+    walk_out(bo)
+    bring_back(ann, "Cy", cy)
+    bring_back(ann, "Bo", bo)
+    expect bo.send(Server.notices.unread()).map(it => copy it.name) == ["Cy", "Di"]
+    expect cy.send(Server.notices.unread()).map(it => copy it.name) == ["Bo\tPeep", "Di"]
+  })
+}
+
+test "an earlier name can be left as it is, or mended" with scenarios, test_tabs {
+  play_upgraded(() => {
+    (ann, bo) = (returning("Ann"), returning("Bo"))
+    tab = ann.open_tab("/circle")
+    tab.type("Your newspaper", "The Dispatch")
+    tab.click("Save")
+    expect circle_of(ann).details == Details { name: "Ink\nblots", paper: "The Dispatch" }
+    tab.type("The circle's name", "Inkblots!")
+    tab.click("Save")
+    expect circle_of(ann).details.name == "Inkblots!"
+
+    bos = bo.open_tab("/account")
+    bos.type("Your name", "Bo Peep")
+    bos.click("Save name")
+    expect bo.send(Server.account.profile()).name == "Bo Peep"
+  })
+}

@@ -1,0 +1,2 @@
+
+1487664675 16206 7 3 14290
