@@ -1,7 +1,12 @@
 # Notes
 
 ## Open questions
-None.
+- **Which name should a notice give the host?** Today it's her name when the newcomer joined, as
+  theirs is. So she could borrow a friend's name for that moment. Her present name would let her
+  reword old notices instead.
+- **Are invisible marks "control characters"?** Not today. Direction marks and joiners are accepted
+  in a name, since Persian, Hebrew and other alphabets use them. They add no line, but one can make
+  the rest of a letter's line read backwards.
 
 ## Rules that always hold
 Who may see and do what:
@@ -54,7 +59,7 @@ The game:
   then does nothing.
 - The name of a person, an invited friend, a circle or a newspaper can't be given a line break, a
   tab or any other control character, or Unicode's line or paragraph separator. One that was saved
-  with those works until it's changed, and a letter has a space for each of them.
+  with those can be left as it is, and a letter has a space for each of them.
 - An address for joining or inviting is in plain ASCII, so a domain with accents takes its xn-- form.
 - An invitation is for one email address, and stays open until it's answered or withdrawn. A host
   can send 24 a day, by UTC. If its mail is held up, that's only sent while it's still open.

@@ -4,6 +4,8 @@ A standing crossword rivalry for friends who take the same newspaper. One of the
 
 The front page has your matches, and the puzzles that friends have left waiting. Their figures for a puzzle stay sealed until yours are in, and so do the notes that they leave in its margin. A calendar keeps your own record. NOTES.md has all the rules.
 
+A host can still peek by inviting a second account of her own, but not unannounced. Whenever someone joins, the others get a notice with their name and address.
+
     stet run --watch    # serves it at http://127.0.0.1:8081, and prints the mail that it would send
     stet test           # add --scripts to try the built server too
     stet prove
@@ -16,12 +18,14 @@ For every mutation, including any that's added later (src/rules.stet). Each is a
 - Each new result is numbered after all of its circle's earlier ones.
 - Nobody gets into a circle unless they started it or its host invited their address. That's the address of their account, and it never changes. That they've confirmed it is checked as they join.
 - Joining uses an invitation up, and nobody is invited while they're in, so someone who is removed has none to come back with.
+- When someone joins, everyone else who is or has been in that circle gets a notice, with the newcomer's true address, the time, and their name and the host's as they were then. Only its reader can clear it, and only the same person's next joining can rewrite it.
 - Only the host renames a circle, invites to it, hands it over or removes someone else, and only while she's in it.
 - A circle's last member takes its invitations with her, and nobody joins it again.
 - Whoever leaves or is removed is kept as a past rival until they come back, and nobody else is made one.
-- Only its author writes or erases a note, and only you tidy your waiting list. Both take being in the circle now. A note is never edited.
+- Only its author writes a note. Only they erase it, or the present host if she has entered its puzzle. Only you tidy your waiting list. All of those take being in the circle now. A note is never edited.
+- No person, invited friend, circle or newspaper is given a name with a line break or any other control character in it.
 - No invitation or joining takes a circle past 12, counting invitations, and a host makes at most 24 invitations a day.
-- An account adds at most 100 notes a day, less any that it erases, and starts no circle on a day when it has left five.
+- An account adds at most 100 notes a day, less any that are erased, and starts no circle on a day when it has left five.
 
 For the match that a player is sent (src/matches.stet, src/fair_play.stet and share/):
 - You get your match with anyone else who is or has been in your circle, and with no stranger. The front page has the score of your match with each present friend.
@@ -38,6 +42,17 @@ For entering a puzzle (src/puzzles.stet):
 For leaving (src/leaving.stet):
 - A request to leave only takes you out of the circle that it names, and only closes that circle if it says so. That the page asks you about the same thing is only tested.
 
+For notices (src/notices.stet):
+- You're sent each notice that you have in your present circle, once, newest first, and no other. It has what was recorded, and says that the newcomer has gone just when they aren't in the circle now.
+- "Got it" clears the joining that it names, and none of your other notices, even a later one about the same person.
+
+For erasing a note (src/remarks.stet):
+- Its author and the present host can always erase a note that they can read, and nobody else can. That removes the note, and changes no other note, figure or table.
+- A note that's sealed from you gets the same refusal as one that doesn't exist.
+
+For an invitation's letter (src/invitation_mail.stet):
+- Its text has 13 lines and no other control character, whatever the names are, even ones that were saved or queued by an earlier release. What those lines say, and that this is the text that's mailed, is only tested.
+
 For what's private (src/access.stet, src/main.stet and src/privacy.stet):
 - Saved figures and notes can only be opened through two functions, and those give you nothing about a puzzle until your own figures for it are in. No query can seal a guess to compare with them. A match and its score don't depend on figures that are sealed.
 - No query's reply or refusal depends on what someone else has set aside. That covers the queries that privacy.stet lists, and test/queries_listed.py fails if one is missing.
@@ -50,11 +65,14 @@ For what's private (src/access.stet, src/main.stet and src/privacy.stet):
 ## What's only tested
 - That no other reply hints at sealed figures or notes, and that no mutation's reply tells what's been set aside. src/access.tests plays scenes twice with only the secret changed, including where the reader has set the puzzle aside, and where its solver has gone or come back.
 - The front page's waiting lists and latest results, the banners for a set, the order of a match's waiting lists, and that a puzzle which is set aside can always be put back. src/season.tests compares those and the matches with a separate scorekeeper after each event of six seasons, in which friends leave, come back and set puzzles aside, and the server is killed.
+- That people get no notice of joinings from before their first, and that clearing one is never undone except by a new joining. src/notices.tests compares everyone's notices with a separate model's as six people come and go.
+- That names with accents or in other alphabets are accepted, and that a refusal is shown at its field.
+- That data from before there were notices still opens and works. src/upgrade.tests starts on test/earlier_data, which that release saved.
 - That a letter is only mailed while its invitation is open, and that any address which can join can be invited.
 - That other fair requests are accepted, that a visitor sees nothing, and that circles can't see into each other.
 - Which notes are listed, the calendar, the totals, the mail and everything on the page, with stale screens, lost replies, races and crashes.
 
-Figures are taken on trust, and a host can peek by inviting a second account of her own (see the open questions in NOTES.md). Scores are worked out from all the results at each request. For 12 friends who have solved every puzzle for ten years (test/ten_years.py), the front page's took about a quarter of a second.
+Figures are taken on trust, and so is who is behind an address. Scores are worked out from all the results at each request. For 12 friends who have solved every puzzle for ten years (test/ten_years.py), the front page's took about a quarter of a second.
 
 ## Where things are
 - src/ is the server. Start with state.stet, rules.stet and access.stet. Most other files export one feature, and have their tests beside them. results.stet, fair_play.stet and privacy.stet are only for proofs.
