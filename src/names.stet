@@ -1,4 +1,4 @@
-// A name is one line, so that it can't add words of its own to a letter. Names that were saved
+// A name is one line, so that it can't forge a paragraph in a letter. Names that were saved
 // before that was so may have anything in them, which is why `Name` doesn't say it.
 import calls
 
