@@ -1,16 +1,16 @@
 # Notes
 
 ## Open questions
-- **Which name should a notice give the host?** Today it's her name when the newcomer joined, as
-  theirs is. So she could borrow a friend's name for that moment. Her present name would let her
-  reword old notices instead.
-- **Are invisible marks "control characters"?** Not today. Direction marks and joiners are accepted
-  in a name, since Persian, Hebrew and other alphabets use them. They add no line, but one can make
-  the rest of a letter's line read backwards.
+- **Is a silence news to someone who came late?** Today it happens once, at its 240th hour. So if you
+  turn letters on or join after that, only the Circle page tells you.
+- **Should a letter that the relay refuses be tried again sooner?** Today it waits for the reader's
+  next morning, with its news kept, so that a dead address isn't tried all day. A relay that words a
+  spent quota in the same way would delay a Sunday reader by a week.
 
 ## Rules that always hold
 Who may see and do what:
-- A **visitor** can create an account and sign in, and sees nothing else. Anyone may make one.
+- A **visitor** can create an account and sign in, and sees nothing else. Anyone may make one. With
+  the link from someone's morning letter they can stop that person's letters, and do nothing more.
 - Someone **with an account** can start a circle unaided, or accept an invitation to their own
   address. They see nothing of a circle that they aren't in, except the name, newspaper and host of
   one that has invited them.
@@ -39,6 +39,14 @@ The game:
     sealed puzzle by trying.
 14. No name adds a line to a letter.
 
+The morning letter:
+
+15. It tells me nothing that the site wouldn't show me at the moment it's mailed, and doesn't hint at
+    anything sealed.
+16. I get none unless I've asked for them, and haven't stopped them.
+17. I never get two on one date, or the same news twice. The one exception is a letter that's repeated
+    because its delivery was never confirmed.
+
 ## Other rules that you'd notice
 - Nobody can enter a puzzle whose date hasn't begun anywhere on Earth, or is before the first
   crossword, in 1913.
@@ -59,7 +67,8 @@ The game:
   then does nothing.
 - The name of a person, an invited friend, a circle or a newspaper can't be given a line break, a
   tab or any other control character, or Unicode's line or paragraph separator. One that was saved
-  with those can be left as it is, and a letter has a space for each of them.
+  with those can be left as it is, and a letter has a space for each of them. Direction marks and
+  joiners are allowed, since other alphabets use them.
 - An address for joining or inviting is in plain ASCII, so a domain with accents takes its xn-- form.
 - An invitation is for one email address, and stays open until it's answered or withdrawn. A host
   can send 24 a day, by UTC. If its mail is held up, that's only sent while it's still open.
@@ -75,3 +84,32 @@ The game:
   If you're invited back, everything is as you left it.
 - A host has to hand the circle to a friend before she leaves. If she's the last one in it, it
   closes for good, and its invitations are withdrawn.
+- A present friend is quiet once they've entered no puzzle for 240 hours, counted from their last
+  entry, or from joining or starting the circle. The Circle page tells the others, with that date
+  where they are. For data from before there were letters, it counts from the first start after that.
+
+### The morning letter
+- You choose never, every day or Sundays, and start at never. It's due at 7:00 in your time zone,
+  which is first your device's. An unknown zone is refused.
+- News is what has happened since your last letter, since you turned letters on, or since you last
+  joined the circle, whichever is latest. With none, there's no letter. Changing your zone, or between
+  every day and Sundays, loses none, and nor does the preview.
+- It's plain text, with the subject "Your crossword news". Its parts are these, less any that's empty:
+  1. **Who joined:** the name and address in each new notice that you haven't cleared. It stays uncleared.
+  2. **Who has gone quiet,** and since what date, once for each silence that still lasts.
+  3. **Waiting for you:** each puzzle on your front page's list that a present friend has newly entered,
+     with who has left it and a link, and then how many are waiting in all.
+  4. **Results:** each game that a rival's entry completed, with both sides' figures, who won and any
+     set that it ended, and then the score of each of those matches.
+  5. **Notes** that others wrote on a puzzle that you'd already entered, with the author and a link.
+     Each line of one begins with "> ", whichever kind of line break it has.
+- Results and notes are news even if that friend has left. Each list has the newest 20, waiting
+  puzzles by their dates, and says how many more there are. Those count as told.
+- Each letter ends with a link whose button stops them, with no sign-in. It's the same link for good,
+  even after you turn them on again. Its page shows no name or address. The preview leaves it out.
+- If you're in no circle you get no letter, and keep your choice.
+- After an outage one letter goes, at any hour, written from how things then stand. If that's before
+  7:00, it's that day's letter. If you change how often you get them meanwhile, it waits for your
+  next morning.
+- After a change of zone, the next letter is on a later date than the last by both zones' clocks.
+- A bad address holds up nobody else. If the relay refuses it, its news waits for its next morning.
