@@ -55,6 +55,7 @@ export mutation start(user: User, edit db: State, edit tx: Tx, details: Details)
   })
 
   db.memberships.insert(user.id, Membership { circle_id })
+  db.last_heard.put(user.id, tx.now)
 }
 
 export mutation rename(user: User, edit db: State, change: Edit<Details>) -> Details {

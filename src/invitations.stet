@@ -77,6 +77,7 @@ export mutation accept(user: User, edit db: State, now: Now, circle_id: Text) {
 
   db.invitations.remove(invitation)
   db.memberships.insert(user.id, Membership { circle_id })
+  db.last_heard.put(user.id, now)
   notices.announce(edit db, user, now)
   db.departures.remove((circle_id, user.id))
 }

@@ -16,6 +16,7 @@ import ./access
 import ./fair_play
 import ./privacy
 import ./puzzles
+import ./quiet
 import ./remarks
 import ./routes
 import ./state { database }
@@ -34,6 +35,8 @@ fn main() {
   routes.config().validate(host)  // so that a bad setting stops it before it upgrades the data
   var page = built_page.load()
   with saved_state.Store = database.open(state.store_options) {
+    quiet.start_counting()
+
     // After a deploy, a returning visitor then downloads only what has changed in the scripts.
     earlier_pages.remember(edit page, database.upload_folder().path)
 

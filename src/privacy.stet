@@ -1,12 +1,13 @@
 // Proves that nobody is told what a friend has set aside. Nothing calls this code.
 import time { Date }
-import server/backend { User }
+import server/backend { Now, User }
 import ./account
 import ./circles
 import ./invitations
 import ./matches
 import ./notices
 import ./puzzles
+import ./quiet
 import ./record
 import ./remarks
 import ./state { State }
@@ -28,6 +29,7 @@ pub type Query =
   | remarks_on(Date)
   | latest_remarks
   | piles(limit: Size)
+  | quiet_friends(Now)
 
 // Setting a puzzle aside, or putting it back, changes no reply or refusal that anyone else gets.
 pub fn setting_aside_is_private(
@@ -58,6 +60,7 @@ pub fn setting_aside_is_private(
     :remarks_on(date) => agree(before, db, it => remarks.on(user, it, date))
     :latest_remarks => agree(before, db, it => remarks.latest(user, it))
     :piles(limit) => agree(before, db, it => waiting.piles(user, it, limit))
+    :quiet_friends(now) => agree(before, db, it => quiet.friends(user, it, now))
   }
 }
 

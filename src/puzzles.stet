@@ -64,6 +64,7 @@ export mutation enter(user: User, edit db: State, now: Now, date: Date, figures:
   arrival = db.solves.count_under(me.circle_id) + 1
   solve = Solve { arrival, figures: Private(me.circle_id, figures) }
   db.solves.insert((me.circle_id, me.id, date), solve)
+  db.last_heard.put(me.id, now)
 }
 
 // Friends may live anywhere.

@@ -10,6 +10,7 @@ import ./leaving
 import ./matches
 import ./notices
 import ./puzzles
+import ./quiet
 import ./record
 import ./remarks
 import ./reset
@@ -32,6 +33,7 @@ pub fn add(edit router: backend.Router) {
   matches.add_routes(edit router)
   notices.add_routes(edit router)
   puzzles.add_routes(edit router)
+  quiet.add_routes(edit router)
   record.add_routes(edit router)
   remarks.add_routes(edit router)
   reset.add_routes(edit router)

@@ -19,6 +19,7 @@ pub State is saved_state.Stored {
       solves,
       set_aside,
       remarks: _,
+      last_heard: _,
     } = after
 
     me = tx.user_id
@@ -134,6 +135,10 @@ pub State is saved_state.Stored {
     is_start_rationed = circles_are_rationed(before, after, me, tx.now)
     kept_circle_ration = tx.keeps_rule("you start five circles a day at most", is_start_rationed)
     proved require kept_circle_ration
+
+    is_timed = silences_are_timed(before, after, tx.now)
+    kept_silences = tx.keeps_rule("only entering or joining ends a silence", is_timed)
+    proved require kept_silences
   }
 
   // A new release also checks these on all the rows that it finds, before it serves anyone.
@@ -407,6 +412,24 @@ fn circles_are_rationed(before: State, after: State, me: Str, now: Moment) -> Bo
   is_going_dated and after.circles.all_changes(before.circles, (_, was, _) => {
     was is not none or before.departures.count_by(it => it.day, (me, time.date(now))) < 5
   })
+}
+
+// Both always do. Someone who has no time yet can be given the present one.
+fn silences_are_timed(before: State, after: State, now: Moment) -> Bool {
+  is_entry_timed =
+    after.solves.all_changes(before.solves, ((_, id, _), _, _) => after.last_heard.get(id) == now)
+  is_joining_timed = after.memberships.all_changes(before.memberships, (id, _, changed) => {
+    changed is none or after.last_heard.get(id) == now
+  })
+
+  is_entry_timed
+    and is_joining_timed
+    and after.last_heard.all_changes(before.last_heard, (id, was, heard_at) => {
+      Membership { circle_id } = after.memberships.get(id) else return false
+      has_entered =
+        after.solves.count_under((circle_id, id)) > before.solves.count_under((circle_id, id))
+      heard_at == now and (was is none or has_entered or not before.is_in(circle_id, id))
+    })
 }
 
 // This is what `is_valid` says of each result, in a form that runs.

@@ -113,6 +113,9 @@ pub type State {
 
   // By circle and id, which puts a circle's in the order that they were written.
   pub remarks: store.Table<(Text, Text), Remark, store.InMemory, RemarkIndexes> = store.Table(),
+
+  // When someone last entered a puzzle or got into a circle, by account id.
+  pub last_heard: store.Table<Text, Moment> = store.Table(),
 }
 
 pub State is store.Tables

@@ -27,6 +27,7 @@ fn hosted_by(host_id: Str) -> Circle { Circle { name: "Inkblots", paper: "Courie
 
 fn seat(edit db: State, id: Str, circle_id: Str) {
   db.memberships.put(id, Membership { circle_id })
+  db.last_heard.put(id, monday_morning)
 }
 
 fn record_departure(edit db: State, id: Str) { db.departures.put(("ink", id), monday_morning) }
@@ -79,6 +80,8 @@ fn put_solve(edit db: State, id: Str, date: Date, arrival: Int, minutes: Int = 2
     arrival,
     figures: Private("ink", Figures { minutes, lookups: 0 }),
   })
+
+  db.last_heard.put(id, monday_morning)
 }
 
 fn put_remark(
@@ -418,4 +421,26 @@ test "you start five circles a day at most" {
   expect is_allowed("di", db => start_as_di(edit db), before)
   before.departures.put(("5", "di"), monday_morning)
   expect broken_by("di", db => start_as_di(edit db), before) == rule
+}
+
+test "only entering or joining ends a silence" {
+  rule = "only entering or joining ends a silence"
+  var before = sample_state()
+  before.last_heard.put("bo", Moment.epoch())
+  expect is_allowed("bo", db => put_solve(edit db, "bo", monday, 3), before)
+  expect broken_by(each("ann", "bo"), db => db.last_heard.put("bo", monday_morning), before) == rule
+  expect broken_by("bo", db => db.last_heard.remove("bo"), before) == rule
+  expect broken_by("bo", db => {
+    put_solve(edit db, "bo", monday, 3)
+    db.last_heard.put("bo", Moment.epoch())
+  }, before) == rule
+
+  expect broken_by("cy", db => {
+    let_in(edit db, "cy")
+    db.last_heard.remove("cy")
+  }) == rule
+
+  before.last_heard.remove("bo")
+  expect is_allowed("", db => db.last_heard.put("bo", monday_morning), before)
+  expect broken_by("", db => db.last_heard.put("bo", Moment.epoch()), before) == rule
 }

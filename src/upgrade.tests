@@ -1,22 +1,31 @@
-// These scenes start on test/earlier_data, which was saved by the last release that had no notices
-// and let a name have anything in it. There Ann hosts "Ink\nblots", and has won a set against
-// "Bo\tPeep" and lost the next puzzle. Cy has left, and a letter to Ed is still queued.
+// Most of these scenes start on test/earlier_data, which was saved by the last release that had no
+// notices and let a name have anything in it. There Ann hosts "Ink\nblots", and has won a set
+// against "Bo\tPeep" and lost the next puzzle. Cy has left, and a letter to Ed is still queued.
 import test_tabs
-import server/scenarios { Checkpoint, TestClient, anonymous, as_user, checkpoint, wait }
+import server/scenarios {
+  Checkpoint, TestClient, anonymous, as_user, checkpoint, kill, move_clock, start, wait,
+}
 import ./account { mailed_code }
 import ./circles { circle_of, Details }
 import ./invitations { address_of, brought_in }
 import ./leaving { walk_out }
 import ./main { play_on }
 import ./notices { bring_back }
+import ./quiet { quiet_names }
 import ./reset
 import ./matches
 
 const earlier_data = embed "../test/earlier_data/"
 
-fn play_upgraded(scene: fn()) {
-  paths = earlier_data.map(((name, _)) => "data/{name}")
-  play_on(List.filled_by(paths.size, i => (paths[i][..], earlier_data[i].1)), scene)
+// The last release that had no morning letter saved this in January. Ann hosts Bo and Cy, and has
+// a notice about each. She and Bo have entered January 1, he wrote on it, and he left her the 2nd.
+const data_before_letters = embed "../test/data_before_letters/"
+
+fn play_upgraded(scene: fn()) { play_upgraded_from(earlier_data, scene) }
+
+fn play_upgraded_from(files: [(Str, [u8])], scene: fn()) {
+  paths = files.map(((name, _)) => "data/{name}")
+  play_on(List.filled_by(paths.size, i => (paths[i][..], files[i].1)), scene)
 }
 
 // A test can't check a password that was saved outside it, so this chooses a new one.
@@ -76,5 +85,17 @@ test "an earlier name can be left as it is, or mended" with scenarios, test_tabs
     bos.type("Your name", "Bo Peep")
     bos.click("Save name")
     expect bo.send(Server.account.profile()).name == "Bo Peep"
+  })
+}
+
+test "on earlier data, nobody is quiet until 240 hours after the first start" with scenarios {
+  play_upgraded_from(data_before_letters, () => {
+    ann = returning("Ann")
+    move_clock(240h - 5m)
+    kill()
+    start([])
+    expect quiet_names(ann).is_empty()
+    move_clock(5m)
+    expect quiet_names(ann) == ["Bo", "Cy"]
   })
 }

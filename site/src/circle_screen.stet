@@ -6,6 +6,8 @@ import ../../src/access { Friend }
 import ../../src/account
 import ../../src/circles { Details, OwnCircle }
 import ../../src/invitations
+import ../../src/quiet { Silence }
+import ./dates
 import ./invitation_views { InvitationCard, InviteForm, SentInvitations }
 import ./layout { Field, Shell }
 import ./leaving_views { HostButtons, Leaving }
@@ -16,6 +18,7 @@ view CircleScreen() at "/circle" in Shell {
   live circle = await Server.circles.mine()
   live received = await Server.invitations.received()
   live sent = await Server.invitations.sent()
+  live silences = await Server.quiet.friends()
 
   <title>"Your circle"</title>
   if @circle is some(circle) {
@@ -25,7 +28,7 @@ view CircleScreen() at "/circle" in Shell {
         for invitation in @received {
           <InvitationCard invitation={invitation} is_free={false}/>
         }
-        <Members circle={circle} my_name={@profile.name}/>
+        <Members circle={circle} my_name={@profile.name} silences={@silences}/>
         <SentInvitations sent={@sent}/>
         <PastRivals friends={circle.past_friends}/>
         <Leaving circle={circle}/>
@@ -42,7 +45,7 @@ view CircleScreen() at "/circle" in Shell {
   }
 }
 
-view Members(circle: OwnCircle, my_name: Str) {
+view Members(circle: OwnCircle, my_name: Str, silences: [Silence]) {
   <section>
     <h2>"Who's in"</h2>
     <ul class="list members">
@@ -53,17 +56,23 @@ view Members(circle: OwnCircle, my_name: Str) {
           if circle.is_host { <small>"Host"</small> }
         </div>
       </li>
-      for friend in circle.friends { <Member friend={friend} circle={circle}/> }
+      for friend in circle.friends {
+        silence = silences.first_where(it => it.friend.id == friend.id)
+        <Member friend={friend} circle={circle} quiet_since={silence?.since}/>
+      }
     </ul>
   </section>
 }
 
-view Member(friend: Friend, circle: OwnCircle) {
+view Member(friend: Friend, circle: OwnCircle, quiet_since: Moment?) {
   <li tabindex="-1">
     <Avatar name={friend.name}/>
     <div>
       <strong><a href="/matches/{friend.id}">{friend.name}</a></strong>
       if friend.id == circle.host_id { <small>"Host"</small> }
+      if quiet_since is some(since) {
+        <p class="quiet">"Has entered no puzzle since {dates.full(dates.local(since))}"</p>
+      }
     </div>
     if circle.is_host { <HostButtons friend={friend}/> }
   </li>

@@ -1,0 +1,1 @@
+┘[lЗ╪+Л▀юТcгнAБ═ф#0p ╢пр╢їУCвbф3
