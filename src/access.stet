@@ -6,7 +6,7 @@ import server/backend { User }
 import server/private_rows
 import ../share/figures { Figures }
 import ../share/scoring { Game }
-import ./state { Circle, Invitation, Joining, Name, Person, Remark, State }
+import ./state { Circle, Invitation, Joining, Name, Person, Remark, State, Subscription }
 
 // A caller who is in a circle. Only this module can make one, so nothing can skip the check, or
 // ask as someone else.
@@ -272,3 +272,7 @@ pub fn check_may_erase(db: State, me: Player, id: Str) {
     fail calls.forbidden("Only whoever wrote a note, or the circle's host, can erase it.")
   }
 }
+
+// ## The morning letter
+
+pub fn own_subscription(db: State, user: User) -> Subscription? { db.subscriptions.get(user.id) }

@@ -11,6 +11,7 @@ import ./matches { id_of, play_out }
 import ./notices { clearing }
 import ./puzzles { february, solve }
 import ./remarks
+import ./subscriptions { ask_for }
 import ./waiting
 
 // This fails if someone in one circle can see or change anything in another. It finds each export
@@ -145,6 +146,7 @@ fn set_up_circle(name: Str) -> Customer {
   friend = brought_in(host, "pal-{name}")
   host.send(clearing(host.send(Server.notices.unread())[0]))
   play_a_set(name, host, friend)
+  ask_for(host, :daily)
 
   leaver = brought_in(host, "left-{name}")
   removing = host.new_call(Server.leaving.remove(id_of("left-{name}", seen_by: host)))

@@ -11,6 +11,7 @@ import ./quiet
 import ./record
 import ./remarks
 import ./state { State }
+import ./subscriptions
 import ./waiting
 
 // Every query, with its arguments. Add a case for each new one.
@@ -30,6 +31,7 @@ pub type Query =
   | latest_remarks
   | piles(limit: Size)
   | quiet_friends(Now)
+  | own_subscription
 
 // Setting a puzzle aside, or putting it back, changes no reply or refusal that anyone else gets.
 pub fn setting_aside_is_private(
@@ -61,6 +63,7 @@ pub fn setting_aside_is_private(
     :latest_remarks => agree(before, db, it => remarks.latest(user, it))
     :piles(limit) => agree(before, db, it => waiting.piles(user, it, limit))
     :quiet_friends(now) => agree(before, db, it => quiet.friends(user, it, now))
+    :own_subscription => agree(before, db, it => subscriptions.mine(user, it))
   }
 }
 

@@ -15,6 +15,7 @@ import ./record
 import ./remarks
 import ./reset
 import ./state { database }
+import ./subscriptions
 import ./waiting
 
 // To keep one user from filling the server, add `calls_per_tenant` (`stet doc OVERLOAD`).
@@ -37,6 +38,7 @@ pub fn add(edit router: backend.Router) {
   record.add_routes(edit router)
   remarks.add_routes(edit router)
   reset.add_routes(edit router)
+  subscriptions.add_routes(edit router)
   waiting.add_routes(edit router)
   backend.add_sign_out(edit router, database)
   router.background(() => account_mail.send_codes(database))

@@ -20,6 +20,7 @@ pub State is saved_state.Stored {
       set_aside,
       remarks: _,
       last_heard: _,
+      subscriptions: _,
     } = after
 
     me = tx.user_id
@@ -139,6 +140,9 @@ pub State is saved_state.Stored {
     is_timed = silences_are_timed(before, after, tx.now)
     kept_silences = tx.keeps_rule("only entering or joining ends a silence", is_timed)
     proved require kept_silences
+
+    kept_choices = tx.keeps_rule("only you ask for your letters", only_you_ask(before, after, me))
+    proved require kept_choices
   }
 
   // A new release also checks these on all the rows that it finds, before it serves anyone.
@@ -430,6 +434,12 @@ fn silences_are_timed(before: State, after: State, now: Moment) -> Bool {
         after.solves.count_under((circle_id, id)) > before.solves.count_under((circle_id, id))
       heard_at == now and (was is none or has_entered or not before.is_in(circle_id, id))
     })
+}
+
+fn only_you_ask(before: State, after: State, me: Str) -> Bool {
+  after.subscriptions.all_changes(before.subscriptions, (id, _, changed) => {
+    id == me and changed is not none
+  })
 }
 
 // This is what `is_valid` says of each result, in a form that runs.

@@ -87,6 +87,11 @@ pub RemarkIndexes is store.Indexes<(Text, Text), Remark> {
   }
 }
 
+pub type Frequency = off | daily | sundays
+
+// Someone's choice about the morning letter. `zone` is a name that tzdata knows.
+pub data Subscription { frequency: Frequency, zone: Text }
+
 pub type State {
   pub people: store.Table<Text, Person> = store.Table(),  // by account id
   pub circles: store.Table<Text, Circle> = store.Table(),
@@ -116,6 +121,9 @@ pub type State {
 
   // When someone last entered a puzzle or got into a circle, by account id.
   pub last_heard: store.Table<Text, Moment> = store.Table(),
+
+  // By account id. Someone who has never chosen has none, and gets no letters.
+  pub subscriptions: store.Table<Text, Subscription> = store.Table(),
 }
 
 pub State is store.Tables

@@ -444,3 +444,11 @@ test "only entering or joining ends a silence" {
   expect is_allowed("", db => db.last_heard.put("bo", monday_morning), before)
   expect broken_by("", db => db.last_heard.put("bo", Moment.epoch()), before) == rule
 }
+
+const every_day = Subscription { frequency: :daily, zone: "UTC" }
+
+test "only you ask for your letters" {
+  rule = "only you ask for your letters"
+  expect is_allowed("bo", db => db.subscriptions.put("bo", every_day))
+  expect broken_by(each("ann", ""), db => db.subscriptions.put("bo", every_day)) == rule
+}

@@ -1,17 +1,21 @@
-// Someone's own name and password.
+// Someone's own name, password and morning letter.
 import editing { Draft }
 import widgets/toasts
 import ../../src/account { Name }
+import ../../src/subscriptions
 import ./layout { Field, Shell }
+import ./letter_views { LetterForm }
 
 view AccountScreen() at "/account" in Shell {
   live profile = await Server.account.profile()
+  live choice = await Server.subscriptions.mine()
 
   <title>"Your account"</title>
   <header>
     <hgroup><h1>"Your account"</h1><p>{@profile.email}</p></hgroup>
     <button on.click={Server.sign_out("/")}>"Sign out"</button>
   </header>
+  <div class="spread"><LetterForm choice={@choice}/></div>
   <div class="columns">
     <NameForm name={@profile.name}/>
     <PasswordForm/>
