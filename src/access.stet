@@ -6,7 +6,7 @@ import server/backend { User }
 import server/private_rows
 import ../share/figures { Figures }
 import ../share/scoring { Game }
-import ./state { Circle, Invitation, Joining, Name, Person, Remark, State, Subscription }
+import ./state { Bookmark, Circle, Invitation, Joining, Name, Person, Remark, State, Subscription }
 
 // A caller who is in a circle. Only this module can make one, so nothing can skip the check, or
 // ask as someone else.
@@ -31,6 +31,8 @@ pub fn player(db: State, user: User) -> Player {
 fn person(db: State, id: Str) -> Person { db.people.get(id) else panic("joining saves a person") }
 
 pub fn own_person(db: State, user: User) -> Person { person(db, user.id) }
+
+pub fn own_name(db: State, me: Player) -> Name { person(db, me.id).name }
 
 // ## Circles
 
@@ -162,6 +164,11 @@ pub fn has_solved(db: State, me: Player, player_id: Str, date: Date) -> Bool {
   db.solves.has((me.circle_id, player_id, date))
 }
 
+// The place of someone's result among all of the circle's.
+pub fn arrival(db: State, me: Player, player_id: Str, date: Date) -> Int? {
+  db.solves.get((me.circle_id, player_id, date))?.arrival
+}
+
 // Oldest first.
 pub fn solved_dates(db: State, me: Player, player_id: Str) -> List<Date> {
   claim every date: Date {
@@ -276,3 +283,9 @@ pub fn check_may_erase(db: State, me: Player, id: Str) {
 // ## The morning letter
 
 pub fn own_subscription(db: State, user: User) -> Subscription? { db.subscriptions.get(user.id) }
+
+// This is none unless the player has asked for letters.
+pub fn bookmark(db: State, me: Player) -> Bookmark? {
+  subscription = try db.subscriptions.get(me.id)
+  if subscription.frequency is :off { none } else { db.bookmarks.get((me.circle_id, me.id)) }
+}

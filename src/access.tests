@@ -145,8 +145,8 @@ fn set_up_circle(name: Str) -> Customer {
   host.send(Server.circles.start(Details { name: "{name} circle", paper: "{name} paper" }))
   friend = brought_in(host, "pal-{name}")
   host.send(clearing(host.send(Server.notices.unread())[0]))
-  play_a_set(name, host, friend)
   ask_for(host, :daily)
+  play_a_set(name, host, friend)
 
   leaver = brought_in(host, "left-{name}")
   removing = host.new_call(Server.leaving.remove(id_of("left-{name}", seen_by: host)))
@@ -161,7 +161,7 @@ fn set_up_circle(name: Str) -> Customer {
 fn play_a_set(name: Str, host: TestClient, friend: TestClient) {
   play_out(host, friend, february(1), "WWWWW")
   _ = host.send(Server.matches.sets_ended_by(february(5)))
-  solve(friend, february(6), 30)
+  for day in [6, 7] { solve(friend, february(day), 30) }
   host.send(Server.waiting.set_aside(february(6)))
   host.send(Server.remarks.add(february(1), "{name} remark"))
   friend.send(Server.remarks.add(february(1), "{name} reply"))

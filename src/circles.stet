@@ -4,6 +4,7 @@ import time
 import server/backend { Tx, User }
 import ./access { Friend }
 import ./names
+import ./news
 import ./state { Circle, Membership, Name, State }
 
 // A circle is never removed, so without this one account could fill the server's memory.
@@ -56,6 +57,7 @@ export mutation start(user: User, edit db: State, edit tx: Tx, details: Details)
 
   db.memberships.insert(user.id, Membership { circle_id })
   db.last_heard.put(user.id, tx.now)
+  news.start_afresh(edit db, access.player(db, user))
 }
 
 export mutation rename(user: User, edit db: State, change: Edit<Details>) -> Details {

@@ -6,6 +6,7 @@ import server/backend { Now, Tx, User }
 import ./access
 import ./invitation_mail { Letter }
 import ./names
+import ./news
 import ./notices
 import ./state { Invitation, max_circle_size, Membership, Name, State }
 
@@ -80,6 +81,7 @@ export mutation accept(user: User, edit db: State, now: Now, circle_id: Text) {
   db.last_heard.put(user.id, now)
   notices.announce(edit db, user, now)
   db.departures.remove((circle_id, user.id))
+  news.start_afresh(edit db, access.player(db, user))
 }
 
 export mutation decline(user: User, edit db: State, circle_id: Text) {

@@ -8,6 +8,7 @@ import ./invitation_mail
 import ./invitations
 import ./leaving
 import ./matches
+import ./morning_letter
 import ./notices
 import ./puzzles
 import ./quiet
@@ -32,6 +33,7 @@ pub fn add(edit router: backend.Router) {
   invitations.add_routes(edit router)
   leaving.add_routes(edit router)
   matches.add_routes(edit router)
+  morning_letter.add_routes(edit router)
   notices.add_routes(edit router)
   puzzles.add_routes(edit router)
   quiet.add_routes(edit router)

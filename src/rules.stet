@@ -21,6 +21,7 @@ pub State is saved_state.Stored {
       remarks: _,
       last_heard: _,
       subscriptions: _,
+      bookmarks: _,
     } = after
 
     me = tx.user_id
@@ -143,6 +144,9 @@ pub State is saved_state.Stored {
 
     kept_choices = tx.keeps_rule("only you ask for your letters", only_you_ask(before, after, me))
     proved require kept_choices
+
+    kept_bookmarks = tx.keeps_rule("what's been told stays told", bookmarks_move_on(before, after))
+    proved require kept_bookmarks
   }
 
   // A new release also checks these on all the rows that it finds, before it serves anyone.
@@ -439,6 +443,14 @@ fn silences_are_timed(before: State, after: State, now: Moment) -> Bool {
 fn only_you_ask(before: State, after: State, me: Str) -> Bool {
   after.subscriptions.all_changes(before.subscriptions, (id, _, changed) => {
     id == me and changed is not none
+  })
+}
+
+fn bookmarks_move_on(before: State, after: State) -> Bool {
+  after.bookmarks.all_changes(before.bookmarks, (_, was, changed) => {
+    earlier = was else return true
+    later = changed else return false
+    earlier.arrival <= later.arrival
   })
 }
 

@@ -92,6 +92,10 @@ pub type Frequency = off | daily | sundays
 // Someone's choice about the morning letter. `zone` is a name that tzdata knows.
 pub data Subscription { frequency: Frequency, zone: Text }
 
+// The place in a circle's history after which things are news to one reader. `arrival` is the
+// number of the last result before it.
+pub data Bookmark { arrival: Int }
+
 pub type State {
   pub people: store.Table<Text, Person> = store.Table(),  // by account id
   pub circles: store.Table<Text, Circle> = store.Table(),
@@ -124,6 +128,8 @@ pub type State {
 
   // By account id. Someone who has never chosen has none, and gets no letters.
   pub subscriptions: store.Table<Text, Subscription> = store.Table(),
+
+  pub bookmarks: store.Table<(Text, Text), Bookmark> = store.Table(),  // by circle and account id
 }
 
 pub State is store.Tables

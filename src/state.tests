@@ -452,3 +452,17 @@ test "only you ask for your letters" {
   expect is_allowed("bo", db => db.subscriptions.put("bo", every_day))
   expect broken_by(each("ann", ""), db => db.subscriptions.put("bo", every_day)) == rule
 }
+
+const bookmark = Bookmark { arrival: 1 }
+
+test "what's been told stays told" {
+  rule = "what's been told stays told"
+  var before = sample_state()
+  before.bookmarks.put(("ink", "bo"), bookmark)
+  later = Bookmark { ..bookmark, arrival: 2 }
+  expect is_allowed("", db => db.bookmarks.put(("ink", "bo"), later), before)
+
+  earlier = Bookmark { ..bookmark, arrival: 0 }
+  expect broken_by("bo", db => db.bookmarks.put(("ink", "bo"), earlier), before) == rule
+  expect broken_by("bo", db => db.bookmarks.remove(("ink", "bo")), before) == rule
+}

@@ -19,6 +19,10 @@ pub data Unanswered { for_me: List<Date>, for_them: List<Date> }
 
 export query piles(user: User, db: State, limit: Size) -> Piles {
   me = access.find_player(db, user) else return Piles {}
+  piles_of(db, me, limit)
+}
+
+pub fn piles_of(db: State, me: Player, limit: Size) -> Piles {
   left_by = who_left_what(db, me)
   pile_up(marked(db, me, left_by.keys().sorted()), left_by, limit)
 }

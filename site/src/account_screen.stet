@@ -2,23 +2,28 @@
 import editing { Draft }
 import widgets/toasts
 import ../../src/account { Name }
+import ../../src/morning_letter
 import ../../src/subscriptions
 import ./layout { Field, Shell }
-import ./letter_views { LetterForm }
+import ./letter_views { LetterForm, LetterPreview }
 
 view AccountScreen() at "/account" in Shell {
   live profile = await Server.account.profile()
   live choice = await Server.subscriptions.mine()
+  live preview = await Server.morning_letter.preview()
 
   <title>"Your account"</title>
   <header>
     <hgroup><h1>"Your account"</h1><p>{@profile.email}</p></hgroup>
     <button on.click={Server.sign_out("/")}>"Sign out"</button>
   </header>
-  <div class="spread"><LetterForm choice={@choice}/></div>
   <div class="columns">
     <NameForm name={@profile.name}/>
     <PasswordForm/>
+  </div>
+  <div class="spread">
+    <LetterForm choice={@choice}/>
+    <LetterPreview lines={@preview} is_on={@choice.frequency is not :off}/>
   </div>
 }
 

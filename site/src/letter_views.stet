@@ -5,6 +5,7 @@ import text_search
 import tzdata
 import widgets/combobox { Option }
 import widgets/toasts
+import ../../src/morning_letter { Line }
 import ../../src/subscriptions { Choice, Frequency }
 
 // This is worked out by the build, so the page has the names and not the zones' rules.
@@ -68,4 +69,24 @@ fn option(zone: Str) -> Option { Option { value: zone, label: zone } }
 fn zones_like(words: Str) -> List<Option> {
   wanted = words.trim().replace(" ", "_")
   zone_names.filter(name => text_search.contains(name, wanted)).map(name => option(name))
+}
+
+pub view LetterPreview(lines: [Line], is_on: Bool) {
+  <section>
+    <h2>"Your next letter, as it stands"</h2>
+    if not is_on {
+      <p class="muted">"You get no letters, so there's none to show."</p>
+    } else if lines.is_empty() {
+      <p class="muted">"There's no news so far, so no letter would go."</p>
+    } else {
+      <div class="letter">
+        for i, line in lines key i {
+          match line {
+            :words(text) => <p>{text}</p>
+            :link(date) => <p><a href="/puzzles/{date}">"Open this puzzle"</a></p>
+          }
+        }
+      </div>
+    }
+  </section>
 }

@@ -1,0 +1,57 @@
+// How the morning letter puts the news into words.
+import time { Date }
+import zone
+import server/backend { User }
+import ./access { Player }
+import ./news { Newest, News }
+import ./state { State }
+
+// A link is to the puzzle of that date.
+pub type Line = words(Text) | link(Date)
+
+// The user's next letter as it stands, without its link for stopping them.
+export query preview(user: User, db: State) -> List<Line> {
+  me = access.find_player(db, user) else return []
+  lines_for(db, me)
+}
+
+// There are none if the player hasn't asked for letters, or has no news.
+pub fn lines_for(db: State, me: Player) -> List<Line> {
+  told = access.bookmark(db, me) else return []
+  found = news.since(db, me, told)
+  if found.is_empty() { return [] }
+  [Line.words("Good morning, {access.own_name(db, me)}.")] + waiting_part(found)
+}
+
+fn waiting_part(found: News) -> List<Line> {
+  puzzles = listing(found.waiting, puzzle => [
+    :words("- {in_full(puzzle.date)}, left by {with_and(puzzle.left_by)}"),
+    :link(puzzle.date),
+  ])
+
+  total = "{found.waiting_in_all.with_noun("is", "are")} waiting in all."
+  under_heading("Waiting for you", puzzles, closing: [:words(total)])
+}
+
+// This leaves out a part that lists nothing.
+fn under_heading(heading: Str, listed: [Line], closing: [Line] = []) -> List<Line> {
+  if listed.is_empty() { return [] }
+  [Line.words(""), :words(heading), :words("=".repeat(heading.size))] + listed + closing
+}
+
+fn listing<T>(items: Newest<T>, describe: fn(T) -> List<Line>) -> List<Line> {
+  var lines = items.listed.flat_map(describe)
+  if items.more > 0 { lines.push(:words("And {items.more.with_commas()} more.")) }
+  lines
+}
+
+// As in "Sunday 28 February 2027".
+fn in_full(date: Date) -> Text { zone.format("%A %-d %B %Y", date.start_of_day()) }
+
+fn with_and(names: [Text]) -> Text {
+  if names.size < 2 { return names.join("") }
+  "{names[..names.size - 1].join(", ")} and {names[names.size - 1]}"
+}
+
+expect with_and(["Bo"]) == "Bo"
+expect with_and(["Bo", "Cy", "Di"]) == "Bo, Cy and Di"

@@ -1,0 +1,91 @@
+import test_tabs { css }
+import server/scenarios { TestClient }
+import ./circles { inkblots }
+import ./invitations { brought_in }
+import ./leaving { walk_out }
+import ./main { play }
+import ./notices { bring_back, three_friends }
+import ./puzzles { february, solve }
+import ./subscriptions { ask_for }
+import ./waiting
+
+pub fn previewed(reader: TestClient) -> List<Text> {
+  reader.send(Server.morning_letter.preview()).map(line => match line {
+    :words(text) => copy text
+    :link(date) => "  https://app.example/puzzles/{date}"
+  })
+}
+
+// The lines that list something.
+pub fn items_in(lines: [Text]) -> List<Text> { lines.filter(line => line.starts_with("- ")) }
+
+test "the account page previews the puzzles that friends have newly left"
+    with scenarios, test_tabs {
+  play(() => {
+    (ann, bo, cy) = three_friends()
+    solve(bo, february(25), 20)
+    tab = ann.open_tab("/account")
+    expect tab.is_visible("You get no letters, so there's none to show.")
+    tab.click("Every day")
+    tab.click("Save choice")
+    expect tab.is_visible("There's no news so far, so no letter would go.")
+
+    for day in [27, 28] { solve(bo, february(day), 20) }
+    for day in [26, 28] { solve(cy, february(day), 20) }
+    ann.send(Server.waiting.set_aside(february(26)))
+    tab.reload()
+    expect tab.texts(css(".letter p")).filter(line => not line.is_blank()) == [
+      "Good morning, Ann.",
+      "Waiting for you",
+      "===============",
+      "- Sunday 28 February 2027, left by Bo and Cy",
+      "Open this puzzle",
+      "- Saturday 27 February 2027, left by Bo",
+      "Open this puzzle",
+      "3 are waiting in all.",
+    ]
+
+    tab.click(css(".letter a[href$='-27']"))
+    expect tab.address() == "/puzzles/2027-02-27"
+  })
+}
+
+test "a puzzle is only news for an entry by a friend who is still there" with scenarios {
+  play(() => {
+    (ann, bo, cy) = three_friends()
+    solve(bo, february(1), 20)
+    ask_for(ann, :daily)
+    for day in [1, 2] { solve(cy, february(day), 20) }
+    expect items_in(previewed(ann)).size == 2
+    walk_out(cy)
+    expect previewed(ann).is_empty()
+  })
+}
+
+test "news starts afresh on turning letters on or joining, but not on changing them"
+    with scenarios {
+  play(() => {
+    (ann, bo, _) = three_friends()
+    ask_for(bo, :daily)
+    solve(ann, february(1), 20)
+    ask_for(bo, :sundays, zone: "Europe/London")
+    expect previewed(bo).last() == "1 is waiting in all."
+
+    ask_for(bo, :off)
+    expect previewed(bo).is_empty()
+    ask_for(bo, :daily)
+    expect previewed(bo).is_empty()
+
+    solve(ann, february(2), 20)
+    walk_out(bo)
+    expect previewed(bo).is_empty()
+    bring_back(ann, "Bo", bo)
+    solve(ann, february(3), 20)
+    expect items_in(previewed(bo)) == ["- Wednesday 3 February 2027, left by Ann"]
+
+    walk_out(bo)
+    bo.send(Server.circles.start(inkblots))
+    solve(brought_in(bo, "Di"), february(4), 20)
+    expect items_in(previewed(bo)).last() == "- Thursday 4 February 2027, left by Di"
+  })
+}
