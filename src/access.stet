@@ -34,6 +34,8 @@ pub fn own_person(db: State, user: User) -> Person { person(db, user.id) }
 
 pub fn own_name(db: State, me: Player) -> Name { person(db, me.id).name }
 
+pub fn own_email(db: State, me: Player) -> Text { person(db, me.id).email }
+
 // ## Circles
 
 pub fn circle(db: State, me: Player) -> Circle {
@@ -288,4 +290,11 @@ pub fn own_subscription(db: State, user: User) -> Subscription? { db.subscriptio
 pub fn bookmark(db: State, me: Player) -> Bookmark? {
   subscription = try db.subscriptions.get(me.id)
   if subscription.frequency is :off { none } else { db.bookmarks.get((me.circle_id, me.id)) }
+}
+
+// A letter has no caller, so it's written as its reader. Only the mail may ask for this, as a claim
+// in main.stet proves.
+pub fn letter_reader(db: State, id: Str) -> Player? {
+  membership = try db.memberships.get(id)
+  Player { id, circle_id: membership.circle_id }
 }

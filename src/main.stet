@@ -14,6 +14,7 @@ import server/private_rows
 import server/saved_state
 import ./access
 import ./fair_play
+import ./morning_mail
 import ./privacy
 import ./puzzles
 import ./quiet
@@ -27,6 +28,9 @@ claim never uses private_rows.Private.read_for_index
 
 // Any code can compare two sealed values, so no query may seal a guess to compare with.
 claim never uses private_rows.Private.new except [puzzles.enter, remarks.add]
+
+// Nothing but a letter is read as someone who isn't calling.
+claim never uses access.letter_reader except [morning_mail.letter_for]
 
 fn main() {
   system.private_file_modes()  // so that this machine's other users can't read what it saves

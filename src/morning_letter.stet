@@ -3,6 +3,7 @@ import time { Date }
 import zone
 import server/backend { User }
 import ./access { Player }
+import ./names
 import ./news { Newest, News }
 import ./state { State }
 
@@ -22,6 +23,15 @@ pub fn lines_for(db: State, me: Player) -> List<Line> {
   if found.is_empty() { return [] }
   [Line.words("Good morning, {access.own_name(db, me)}.")] + waiting_part(found)
 }
+
+pub fn as_text(lines: [Line], site_url: Href) -> Text {
+  names.as_lines(lines.map(line => match line {
+    :words(text) => copy text
+    :link(date) => "  {puzzle_link(site_url, date)}"
+  }))
+}
+
+fn puzzle_link(site_url: Href, date: Date) -> Href { "{site_url}/puzzles/{date}" }
 
 fn waiting_part(found: News) -> List<Line> {
   puzzles = listing(found.waiting, puzzle => [
@@ -48,9 +58,9 @@ fn listing<T>(items: Newest<T>, describe: fn(T) -> List<Line>) -> List<Line> {
 // As in "Sunday 28 February 2027".
 fn in_full(date: Date) -> Text { zone.format("%A %-d %B %Y", date.start_of_day()) }
 
-fn with_and(names: [Text]) -> Text {
-  if names.size < 2 { return names.join("") }
-  "{names[..names.size - 1].join(", ")} and {names[names.size - 1]}"
+fn with_and(items: [Text]) -> Text {
+  if items.size < 2 { return items.join("") }
+  "{items[..items.size - 1].join(", ")} and {items[items.size - 1]}"
 }
 
 expect with_and(["Bo"]) == "Bo"

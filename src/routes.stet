@@ -9,6 +9,7 @@ import ./invitations
 import ./leaving
 import ./matches
 import ./morning_letter
+import ./morning_mail
 import ./notices
 import ./puzzles
 import ./quiet
@@ -46,6 +47,8 @@ pub fn add(edit router: backend.Router) {
   router.background(() => account_mail.send_codes(database))
   router.background(() => account_mail.send_links(database))
   router.background(() => invitation_mail.send_letters())
+  router.background(() => morning_mail.queue_letters())
+  router.background(() => morning_mail.send_letters())
 }
 
 // Says who sent each request.

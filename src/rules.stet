@@ -145,6 +145,10 @@ pub State is saved_state.Stored {
     kept_choices = tx.keeps_rule("only you ask for your letters", only_you_ask(before, after, me))
     proved require kept_choices
 
+    kept_last_letters =
+      tx.keeps_rule("your last letter's date is never forgotten", last_letters_stay(before, after))
+    proved require kept_last_letters
+
     kept_bookmarks = tx.keeps_rule("what's been told stays told", bookmarks_move_on(before, after))
     proved require kept_bookmarks
   }
@@ -440,9 +444,18 @@ fn silences_are_timed(before: State, after: State, now: Moment) -> Bool {
     })
 }
 
+// The mail's jobs have no caller, and leave the choice as it is.
 fn only_you_ask(before: State, after: State, me: Str) -> Bool {
-  after.subscriptions.all_changes(before.subscriptions, (id, _, changed) => {
-    id == me and changed is not none
+  after.subscriptions.all_changes(before.subscriptions, (id, was, changed) => {
+    Subscription { frequency, zone, .. } = changed else return false
+    id == me or (was?.frequency == frequency and was?.zone == zone)
+  })
+}
+
+fn last_letters_stay(before: State, after: State) -> Bool {
+  after.subscriptions.all_changes(before.subscriptions, (_, was, changed) => {
+    earlier = was?.last_letter else return true
+    changed?.last_letter is some(later) and earlier.date <= later.date
   })
 }
 

@@ -89,8 +89,28 @@ pub RemarkIndexes is store.Indexes<(Text, Text), Remark> {
 
 pub type Frequency = off | daily | sundays
 
-// Someone's choice about the morning letter. `zone` is a name that tzdata knows.
-pub data Subscription { frequency: Frequency, zone: Text }
+// When a letter was mailed, and its reader's date then.
+pub data Mailing { at: Moment, date: Date }
+
+// Someone's choice about the morning letter. `zone` is a name that tzdata knows. `is_queued` says
+// that they have a job, which sets the next `due_at` as it ends.
+pub data Subscription {
+  frequency: Frequency,
+  zone: Text,
+  due_at: Moment,
+  is_queued: Bool = false,
+  last_letter: Mailing? = none,
+}
+
+pub data SubscriptionIndexes { due: store.Due }
+
+pub SubscriptionIndexes is store.Indexes<Text, Subscription> {
+  fn add_keys(edit self, _id: Text, subscription: Subscription) {
+    if subscription.frequency is not :off and not subscription.is_queued {
+      @due.add(subscription.due_at)
+    }
+  }
+}
 
 // The place in a circle's history after which things are news to one reader. `arrival` is the
 // number of the last result before it.
@@ -127,7 +147,8 @@ pub type State {
   pub last_heard: store.Table<Text, Moment> = store.Table(),
 
   // By account id. Someone who has never chosen has none, and gets no letters.
-  pub subscriptions: store.Table<Text, Subscription> = store.Table(),
+  pub subscriptions: store.Table<Text, Subscription, store.InMemory, SubscriptionIndexes> =
+    store.Table(),
 
   pub bookmarks: store.Table<(Text, Text), Bookmark> = store.Table(),  // by circle and account id
 }

@@ -445,12 +445,33 @@ test "only entering or joining ends a silence" {
   expect broken_by("", db => db.last_heard.put("bo", Moment.epoch()), before) == rule
 }
 
-const every_day = Subscription { frequency: :daily, zone: "UTC" }
+const every_day = Subscription { frequency: :daily, zone: "UTC", due_at: monday_morning }
 
 test "only you ask for your letters" {
   rule = "only you ask for your letters"
   expect is_allowed("bo", db => db.subscriptions.put("bo", every_day))
   expect broken_by(each("ann", ""), db => db.subscriptions.put("bo", every_day)) == rule
+
+  var before = sample_state()
+  before.subscriptions.put("bo", Subscription { ..every_day, frequency: :sundays })
+  queued = Subscription { ..every_day, frequency: :sundays, is_queued: true }
+  expect is_allowed("", db => db.subscriptions.put("bo", queued), before)
+  changed = each(every_day, Subscription { ..queued, zone: "Asia/Tokyo" })
+  expect broken_by(each("ann", ""), db => db.subscriptions.put("bo", changed), before) == rule
+  expect broken_by("bo", db => db.subscriptions.remove("bo"), before) == rule
+}
+
+fn last_mailed_on(date: Date) -> Subscription {
+  Subscription { ..every_day, last_letter: Mailing { at: monday_morning, date } }
+}
+
+test "your last letter's date is never forgotten" {
+  rule = "your last letter's date is never forgotten"
+  var before = sample_state()
+  before.subscriptions.put("bo", last_mailed_on(tuesday))
+  expect is_allowed("", db => db.subscriptions.put("bo", last_mailed_on(wednesday)), before)
+  forgetful = each(every_day, last_mailed_on(monday))
+  expect broken_by("bo", db => db.subscriptions.put("bo", forgetful), before) == rule
 }
 
 const bookmark = Bookmark { arrival: 1 }

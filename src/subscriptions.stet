@@ -1,8 +1,9 @@
 // Choosing how often the morning letter comes, and in which time zone.
 import calls { Edit }
 import tzdata
-import server/backend { User }
+import server/backend { Now, User }
 import ./access
+import ./mornings
 import ./news
 import ./state { State, Subscription }
 
@@ -12,11 +13,11 @@ pub type Frequency = state.Frequency
 pub data Choice { frequency: Frequency = :off, zone: Text? = none }
 
 export query mine(user: User, db: State) -> Choice {
-  Subscription { frequency, zone } = access.own_subscription(db, user) else return Choice {}
+  Subscription { frequency, zone, .. } = access.own_subscription(db, user) else return Choice {}
   Choice { frequency, zone }
 }
 
-export mutation choose(user: User, edit db: State, change: Edit<Choice>) -> Choice {
+export mutation choose(user: User, edit db: State, now: Now, change: Edit<Choice>) -> Choice {
   was = mine(user, db)
   choice = change.over(was)
   zone = choice.zone else fail calls.invalid("Choose your time zone.", field: "zone")
@@ -28,6 +29,14 @@ export mutation choose(user: User, edit db: State, change: Edit<Choice>) -> Choi
     news.start_afresh(edit db, me)
   }
 
-  db.subscriptions.put(user.id, Subscription { frequency: choice.frequency, zone })
+  var subscription = access.own_subscription(db, user)
+    else Subscription { frequency: :off, zone, due_at: now }
+
+  // A change of zone doesn't put off a letter that's been held up.
+  is_owed = subscription.frequency == choice.frequency and subscription.due_at <= now
+  subscription.frequency = choice.frequency
+  subscription.zone = zone
+  if not is_owed { subscription.due_at = mornings.next(subscription, now) }
+  db.subscriptions.put(user.id, subscription)
   choice
 }

@@ -1,0 +1,104 @@
+// Mails the morning letters. A job holds only its reader's id, and each try writes the letter
+// afresh, so one that's held up says how things stand when it goes.
+import logging
+import smtp
+import time { Date }
+import server/backend { Tx }
+import server/jobs
+import server/mail
+import ./access
+import ./account_mail
+import ./mail_settings { Mailer }
+import ./morning_letter
+import ./mornings
+import ./news
+import ./state { Bookmark, database, Mailing, State }
+
+data Readers {}
+
+Readers is jobs.Queue { name = "morning letters" }
+
+pub fn queue_letters() {
+  jobs.when_due(database, db => db.subscriptions.times(it => it.due), queue)
+}
+
+// A reader has one job at most, however many mornings it waits for the relay.
+fn queue(edit db: State, edit tx: Tx, reader_id: Str) {
+  _ = db.subscriptions.update(reader_id, it => { it.is_queued = true })
+  Readers {}.add(edit tx, reader_id, reader_id)
+}
+
+// Sends the letters until the server stops. `account_mail.send_links` logs what's wrong with the
+// settings.
+pub fn send_letters() {
+  (mailer, site_url) = account_mail.read_settings() catch _ { return }
+  options = jobs.Options { give_up: :not_ever }
+  Readers {}.run(database, :one_peer, job => send(mailer, site_url, job.value), finish, options)
+}
+
+// A letter tells the news up to `told`, on its reader's `date`.
+data Letter { to: Text, text: Text, circle_id: Text, told: Bookmark, date: Date }
+
+// This is none unless a letter should go to them now.
+fn letter_for(db: State, reader_id: Str, site_url: Href, now: Moment) -> Letter? {
+  subscription = try db.subscriptions.get(reader_id)
+  if subscription.due_at > now or not mornings.is_new_day(subscription, now) { return none }
+
+  me = try access.letter_reader(db, reader_id)
+  lines = morning_letter.lines_for(db, me)
+  if lines.is_empty() { return none }
+  Letter {
+    to: access.own_email(db, me),
+    text: morning_letter.as_text(lines, site_url),
+    circle_id: me.circle_id,
+    told: news.up_to_date(db, me),
+    date: mornings.date_for(subscription, now),
+  }
+}
+
+// Returns the letter that the relay took, if any. If this fails, it's called again later.
+fn send(mailer: Mailer, site_url: Href, reader_id: Str) -> Letter? {
+  letter = try letter_for(database.state(), reader_id, site_url, Clock.now())
+  address = smtp.Address.parse_international(letter.to) else {
+    logging.warn("a morning letter's address can't be mailed")
+    return none
+  }
+
+  message = smtp.Mail {
+    sender: smtp.Mailbox { name: "Crossword Rivals", address: mailer.sender },
+    to: [smtp.Mailbox { name: "", address }],
+    subject: "Your crossword news",
+    text: letter.text,
+  }
+
+  // A relay can be slow, so the letter is written again just before its last line goes. If it
+  // would now be different, the relay drops it.
+  verdict = mail.try_send_smtp_if(mailer.relay, "", message, () => {
+    letter_for(database.state(), reader_id, site_url, Clock.now())?.text == letter.text
+  })
+
+  // An address that's refused keeps its news for its next morning, and isn't tried all day.
+  if verdict is :give_up(reason, _) {
+    logging.warn("the relay refused a morning letter: {reason}")
+    return none
+  }
+
+  jobs.require_sent(verdict)
+  letter
+}
+
+fn finish(edit db: State, edit tx: Tx, reader_id: Text, sent: Letter?) {
+  var subscription = db.subscriptions.get(reader_id) else panic("a subscription is never removed")
+  if sent is some(letter) {
+    news.mark_told(edit db, letter.circle_id, reader_id, letter.told)
+
+    // It may have arrived after midnight.
+    date = max(letter.date, mornings.date_for(subscription, tx.now))
+    latest = max(date, subscription.last_letter?.date else date)
+    subscription.last_letter = Mailing { at: tx.now, date: latest }
+  }
+
+  subscription.is_queued = false
+  subscription.due_at = mornings.next(subscription, tx.now)
+  db.subscriptions.put(reader_id, subscription)
+}

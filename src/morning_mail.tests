@@ -1,0 +1,146 @@
+// Times are in UTC, in March 2027. New York is five hours behind until the 14th, and then four.
+import zone
+import server/scenarios { Checkpoint, OutgoingCall, TestClient, checkpoint, move_clock, wait }
+import ./leaving { walk_out }
+import ./main { play }
+import ./matches { id_of }
+import ./morning_letter { items_in, previewed }
+import ./notices { bring_back, three_friends }
+import ./puzzles { february, solve }
+import ./remarks
+import ./subscriptions { ask_for, choice_of }
+import ./waiting
+
+// On Monday afternoon in New York, Ann hosts Bo and Cy, and has chosen a letter every day.
+pub fn monday_afternoon() -> (TestClient, TestClient, TestClient) {
+  move_clock(10h)
+  (ann, bo, cy) = three_friends()
+  ask_for(ann, :daily)
+  (ann, bo, cy)
+}
+
+pub fn march(day: Int, hour: Int) -> Moment {
+  (Date.of(2027, 3, day) else panic("that's no date")).start_of_day() + 1h * hour
+}
+
+pub fn time_now() -> Moment {
+  Moment.checked_from_ms(checkpoint().at) else panic("that's no time")
+}
+
+fn dated(letter: OutgoingCall) -> Moment {
+  zone.parse_email_date(letter.header("date"))?.moment() else panic("the letter has no date")
+}
+
+pub fn wait_until(then: Moment) {
+  left = then - time_now()
+  wait(left, jumps: 1 + left.ms() / 6h.ms())
+}
+
+pub fn letters_to(name: Str) -> List<OutgoingCall> {
+  Checkpoint {}.outgoing_calls("MAIL {name.lower_ascii()}@example.com")
+    .filter(it => it.header("subject") == "Your crossword news")
+}
+
+pub fn lines_of(letter: OutgoingCall) -> List<Text> { letter.body.lines().map(line => Text(line)) }
+
+// Expects no letter until that hour, and then just one.
+pub fn letter_at(name: Str, day: Int, hour: Int) -> List<Text> {
+  earlier = letters_to(name).size
+  expect_none_until(name, march(day, hour) - 5s)
+  wait(1m)
+  letters = letters_to(name)
+  expect letters.size == earlier + 1 and dated(letters[earlier]) >= march(day, hour)
+  lines_of(letters[earlier])
+}
+
+pub fn expect_none_until(name: Str, then: Moment) {
+  earlier = letters_to(name).size
+  wait_until(then)
+  expect letters_to(name).size == earlier
+}
+
+// The second world has other figures, and no note.
+test "one letter comes at 7:00, which says what the preview did and nothing that's sealed"
+    with scenarios {
+  is_second_world = each(false, true)
+  play(() => {
+    (ann, bo, cy) = monday_afternoon()
+    (minutes, lookups) = if is_second_world { (95, 7) } else { (20, 0) }
+    for day in [27, 28] { solve(bo, february(day), minutes, lookups: lookups) }
+    if not is_second_world { bo.send(Server.remarks.add(february(28), "It's OCELOT")) }
+    for day in [26, 28] { solve(cy, february(day), minutes + 1, lookups: lookups) }
+    ann.send(Server.waiting.set_aside(february(26)))
+
+    preview = previewed(ann)
+    expect previewed(ann) == preview
+      and preview == [
+        "Good morning, Ann.",
+        "",
+        "Waiting for you",
+        "===============",
+        "- Sunday 28 February 2027, left by Bo and Cy",
+        "  https://app.example/puzzles/2027-02-28",
+        "- Saturday 27 February 2027, left by Bo",
+        "  https://app.example/puzzles/2027-02-27",
+        "2 are waiting in all.",
+      ]
+
+    expect letter_at("Ann", 2, 12) == preview
+    expect previewed(ann).is_empty()
+    expect_none_until("Ann", march(3, 23))
+    expect letters_to("Bo").is_empty() and letters_to("Cy").is_empty()
+  })
+}
+
+test "a Sunday letter lists 20 puzzles, counts the rest as told, and follows the clocks"
+    with scenarios {
+  play(() => {
+    (ann, bo, _) = monday_afternoon()
+    ask_for(bo, :sundays)
+    for day in 1..=23 { solve(ann, february(day), 20) }
+    first = letter_at("Bo", 7, 12)
+    expect items_in(first).map(line => Text(line.words().list()[2]))
+      == List.filled_by(20, i => "{23 - i}")
+    expect first.has("And 3 more.") and first.has("23 are waiting in all.")
+
+    wait_until(march(8, 20))
+    solve(ann, february(24), 20)
+    second = letter_at("Bo", 14, 11)
+    expect items_in(second) == ["- Wednesday 24 February 2027, left by Ann"]
+    expect second.has("24 are waiting in all.") and not second.has("And 3 more.")
+  })
+}
+
+test "someone in no circle keeps their choice, and a change of zone brings no second letter"
+    with scenarios {
+  play(() => {
+    (ann, bo, cy) = monday_afternoon()
+    ann.send(Server.leaving.hand_over(id_of("Cy", seen_by: ann)))
+    walk_out(ann)
+    solve(bo, february(27), 20)
+    expect_none_until("Ann", march(3, 20))
+    expect choice_of(ann).frequency is :daily
+
+    bring_back(cy, "Ann", ann)
+    solve(bo, february(28), 20)
+    thursdays = letter_at("Ann", 4, 12)
+    expect items_in(thursdays) == ["- Sunday 28 February 2027, left by Bo"]
+    expect thursdays.has("2 are waiting in all.")
+
+    wait_until(march(4, 13))
+    ask_for(ann, :daily, zone: "America/Los_Angeles")
+    solve(bo, february(26), 20)
+    expect items_in(letter_at("Ann", 5, 15)) == ["- Friday 26 February 2027, left by Bo"]
+  })
+}
+
+test "a morning with no letter uses up no news" with scenarios {
+  play(() => {
+    (ann, bo, _) = monday_afternoon()
+    solve(bo, february(26), 20)
+    ann.send(Server.waiting.set_aside(february(26)))
+    expect_none_until("Ann", march(2, 20))
+    ann.send(Server.waiting.put_back(february(26)))
+    expect items_in(letter_at("Ann", 3, 12)) == ["- Friday 26 February 2027, left by Bo"]
+  })
+}
