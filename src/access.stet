@@ -1,6 +1,7 @@
 // Who may see and do what. Queries and mutations get their rows from these functions, and don't
 // test the caller themselves.
 import calls
+import sha256
 import time { Date }
 import server/backend { User }
 import server/private_rows
@@ -285,6 +286,12 @@ pub fn check_may_erase(db: State, me: Player, id: Str) {
 // ## The morning letter
 
 pub fn own_subscription(db: State, user: User) -> Subscription? { db.subscriptions.get(user.id) }
+
+// The id of whoever was mailed a code. It's only good for stopping their letters.
+pub fn stop_code_owner(db: State, code: Str) -> Text {
+  db.subscriptions.find(it => it.stop_code_hash, sha256.sha256(code))?.0
+    else fail calls.not_found("That link isn't from one of our letters. Check that it's all there.")
+}
 
 // This is none unless the player has asked for letters.
 pub fn bookmark(db: State, me: Player) -> Bookmark? {

@@ -1,5 +1,5 @@
 import server/access_test { Customer }
-import server/scenarios { Reply, TestClient }
+import server/scenarios { Reply, TestClient, becomes_true, move_clock }
 import server/two_worlds
 import ../share/figures { Figures, Minutes }
 import ./account { joined }
@@ -8,6 +8,7 @@ import ./invitations { address_of, brought_in, inviting_circle }
 import ./leaving { walk_out }
 import ./main { play }
 import ./matches { id_of, play_out }
+import ./morning_mail { letters_to, stop_code_in }
 import ./notices { clearing }
 import ./puzzles { february, solve }
 import ./remarks
@@ -19,7 +20,9 @@ import ./waiting
 test "each route keeps circles apart" with scenarios {
   set_time_limit(5m)
   access_test.run(play, set_up_circle, [
-    :shared("/_calls/account/join"), :shared("/_calls/reset/*"),
+    :shared("/_calls/account/join"),
+    :shared("/_calls/reset/*"),
+    :shared_input("POST /_calls/subscriptions/stop", "code"),
   ])
 }
 
@@ -35,6 +38,7 @@ test "nothing that Ann is sent depends on figures for a puzzle that she hasn't s
   two_worlds.run(play, except: [entering], worlds => {
     ann = hosting("Ann")
     (bo, cy) = (brought_in(ann, "Bo"), brought_in(ann, "Cy"))
+    ask_for(ann, :daily)
     for player in [copy ann, copy bo, copy cy] { solve(player, february(1), 20) }
     solve(cy, february(2), 20, lookups: 1)
     _ = worlds.secretly_either(
@@ -53,6 +57,7 @@ test "nothing that Ann is sent depends on a remark about a puzzle that she hasn'
   two_worlds.run(play, except: [entering], worlds => {
     ann = hosting("Ann")
     bo = brought_in(ann, "Bo")
+    ask_for(ann, :daily)
     solve(ann, february(1), 20)
     solve(bo, february(2), 20)
     _ = worlds.secretly_either(
@@ -76,6 +81,7 @@ test "a puzzle stays sealed when it's set aside, and when its solver goes" with 
     cy = hosting("Cy")
     (ann, bo) = (brought_in(cy, "Ann"), brought_in(cy, "Bo"))
     bo_id = id_of("Bo", seen_by: ann)
+    ask_for(ann, :daily)
     play_out(ann, bo, february(3), "WWWW")
     solve(cy, february(2), 20, lookups: 1)
     if is_remark { solve(bo, february(2), 20) }
@@ -117,6 +123,7 @@ test "nothing that a friend is sent depends on what Ann has set aside" with scen
   two_worlds.run(play, worlds => {
     bo = hosting("Bo")
     (ann, cy) = (brought_in(bo, "Ann"), brought_in(bo, "Cy"))
+    for friend in [copy bo, copy cy] { ask_for(friend, :daily) }
     play_out(ann, bo, february(1), "W")
     for day in [2, 3] { solve(bo, february(day), 20) }
     _ = worlds.secretly(
@@ -145,6 +152,7 @@ fn set_up_circle(name: Str) -> Customer {
   host.send(Server.circles.start(Details { name: "{name} circle", paper: "{name} paper" }))
   friend = brought_in(host, "pal-{name}")
   host.send(clearing(host.send(Server.notices.unread())[0]))
+  stop_a_letter(name, host, friend)
   ask_for(host, :daily)
   play_a_set(name, host, friend)
 
@@ -156,6 +164,16 @@ fn set_up_circle(name: Str) -> Customer {
   // This only works once, so it comes last, and the others try it first.
   walk_out(goer)
   Customer { people: [copy host, friend, newcomer, goer], refused, leavers: [(leaver, removing)] }
+}
+
+// This takes long enough for everyone to go quiet.
+fn stop_a_letter(name: Str, host: TestClient, friend: TestClient) {
+  _ = brought_in(host, "quiet-{name}")
+  ask_for(host, :daily)
+  solve(friend, february(20), 30)
+  move_clock(240h)
+  expect becomes_true(20s, () => not letters_to(name).is_empty())
+  host.send(Server.subscriptions.stop(stop_code_in(letters_to(name)[0])))
 }
 
 fn play_a_set(name: Str, host: TestClient, friend: TestClient) {

@@ -24,11 +24,16 @@ pub fn lines_for(db: State, me: Player) -> List<Line> {
   [Line.words("Good morning, {access.own_name(db, me)}.")] + waiting_part(found)
 }
 
-pub fn as_text(lines: [Line], site_url: Href) -> Text {
-  names.as_lines(lines.map(line => match line {
+pub fn as_text(lines: [Line], site_url: Href, stop_code: Str) -> Text {
+  // A browser doesn't send what follows the # to any server, so the code stays out of access logs.
+  stop_link: Href = "{site_url}/stop-letters#{stop_code}"
+  ending: List<Text> = ["", "To stop these letters, open this link:", "{stop_link}"]
+  body: List<Text> = lines.map(line => match line {
     :words(text) => copy text
     :link(date) => "  {puzzle_link(site_url, date)}"
-  }))
+  })
+
+  names.as_lines(body + ending)
 }
 
 fn puzzle_link(site_url: Href, date: Date) -> Href { "{site_url}/puzzles/{date}" }

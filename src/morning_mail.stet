@@ -49,7 +49,7 @@ fn letter_for(db: State, reader_id: Str, site_url: Href, now: Moment) -> Letter?
   if lines.is_empty() { return none }
   Letter {
     to: access.own_email(db, me),
-    text: morning_letter.as_text(lines, site_url),
+    text: morning_letter.as_text(lines, site_url, subscription.stop_code),
     circle_id: me.circle_id,
     told: news.up_to_date(db, me),
     date: mornings.date_for(subscription, now),

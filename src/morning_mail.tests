@@ -41,7 +41,22 @@ pub fn letters_to(name: Str) -> List<OutgoingCall> {
     .filter(it => it.header("subject") == "Your crossword news")
 }
 
-pub fn lines_of(letter: OutgoingCall) -> List<Text> { letter.body.lines().map(line => Text(line)) }
+// This leaves out the ending, which every letter has to have.
+pub fn lines_of(letter: OutgoingCall) -> List<Text> {
+  lines = letter.body.lines().map(line => Text(line))
+  end = lines.size - 3
+  expect lines[end..] == [
+    "",
+    "To stop these letters, open this link:",
+    "https://app.example/stop-letters#{stop_code_in(letter)}",
+  ]
+
+  lines[..end]
+}
+
+pub fn stop_code_in(letter: OutgoingCall) -> Text {
+  letter.body.trim().cut_last('#').1 else panic("the letter has no link that stops them")
+}
 
 // Expects no letter until that hour, and then just one.
 pub fn letter_at(name: Str, day: Int, hour: Int) -> List<Text> {

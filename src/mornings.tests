@@ -3,7 +3,7 @@ import ./state { Frequency, Mailing }
 fn utc(text: Str) -> Moment { time.parse("{text}:00Z") else panic("that's no time") }
 
 fn reader_in(zone_name: Str, frequency: Frequency = :daily) -> Subscription {
-  Subscription { frequency, zone: zone_name, due_at: Moment.epoch() }
+  Subscription { frequency, zone: zone_name, stop_code: "", due_at: Moment.epoch() }
 }
 
 test "a letter is due at the next 7:00 by the reader's clocks, on their Sunday if they chose that" {

@@ -145,6 +145,10 @@ pub State is saved_state.Stored {
     kept_choices = tx.keeps_rule("only you ask for your letters", only_you_ask(before, after, me))
     proved require kept_choices
 
+    kept_links =
+      tx.keeps_rule("a link that stops letters never expires", stop_codes_stay(before, after))
+    proved require kept_links
+
     kept_last_letters =
       tx.keeps_rule("your last letter's date is never forgotten", last_letters_stay(before, after))
     proved require kept_last_letters
@@ -444,11 +448,17 @@ fn silences_are_timed(before: State, after: State, now: Moment) -> Bool {
     })
 }
 
-// The mail's jobs have no caller, and leave the choice as it is.
+// The mail's jobs have no caller, and leave the choice as it is. Nor has a link that stops letters.
 fn only_you_ask(before: State, after: State, me: Str) -> Bool {
   after.subscriptions.all_changes(before.subscriptions, (id, was, changed) => {
     Subscription { frequency, zone, .. } = changed else return false
-    id == me or (was?.frequency == frequency and was?.zone == zone)
+    id == me or (was?.zone == zone and (was?.frequency == frequency or frequency is :off))
+  })
+}
+
+fn stop_codes_stay(before: State, after: State) -> Bool {
+  after.subscriptions.all_changes(before.subscriptions, (_, was, changed) => {
+    was is none or was?.stop_code == changed?.stop_code
   })
 }
 

@@ -3,6 +3,7 @@
 part results
 part rules
 
+import sha256
 import time { Date }
 import server/members
 import server/private_rows { Private }
@@ -92,20 +93,23 @@ pub type Frequency = off | daily | sundays
 // When a letter was mailed, and its reader's date then.
 pub data Mailing { at: Moment, date: Date }
 
-// Someone's choice about the morning letter. `zone` is a name that tzdata knows. `is_queued` says
-// that they have a job, which sets the next `due_at` as it ends.
+// Someone's choice about the morning letter. `zone` is a name that tzdata knows. `stop_code` is in
+// the link that ends each of their letters. `is_queued` says that they have a job, which sets the
+// next `due_at` as it ends.
 pub data Subscription {
   frequency: Frequency,
   zone: Text,
+  stop_code: Text,
   due_at: Moment,
   is_queued: Bool = false,
   last_letter: Mailing? = none,
 }
 
-pub data SubscriptionIndexes { due: store.Due }
+pub data SubscriptionIndexes { due: store.Due, stop_code_hash: store.Index<[u8; 32]> }
 
 pub SubscriptionIndexes is store.Indexes<Text, Subscription> {
   fn add_keys(edit self, _id: Text, subscription: Subscription) {
+    @stop_code_hash.add_unique(sha256.sha256(subscription.stop_code))
     if subscription.frequency is not :off and not subscription.is_queued {
       @due.add(subscription.due_at)
     }

@@ -445,7 +445,12 @@ test "only entering or joining ends a silence" {
   expect broken_by("", db => db.last_heard.put("bo", Moment.epoch()), before) == rule
 }
 
-const every_day = Subscription { frequency: :daily, zone: "UTC", due_at: monday_morning }
+const every_day = Subscription {
+  frequency: :daily,
+  zone: "UTC",
+  stop_code: "abc",
+  due_at: monday_morning,
+}
 
 test "only you ask for your letters" {
   rule = "only you ask for your letters"
@@ -456,9 +461,19 @@ test "only you ask for your letters" {
   before.subscriptions.put("bo", Subscription { ..every_day, frequency: :sundays })
   queued = Subscription { ..every_day, frequency: :sundays, is_queued: true }
   expect is_allowed("", db => db.subscriptions.put("bo", queued), before)
+  stopped = Subscription { ..every_day, frequency: :off }
+  expect is_allowed("", db => db.subscriptions.put("bo", stopped), before)
   changed = each(every_day, Subscription { ..queued, zone: "Asia/Tokyo" })
   expect broken_by(each("ann", ""), db => db.subscriptions.put("bo", changed), before) == rule
   expect broken_by("bo", db => db.subscriptions.remove("bo"), before) == rule
+}
+
+test "a link that stops letters never expires" {
+  var before = sample_state()
+  before.subscriptions.put("bo", every_day)
+  recoded = Subscription { ..every_day, stop_code: "xyz" }
+  expect broken_by("bo", db => db.subscriptions.put("bo", recoded), before)
+    == "a link that stops letters never expires"
 }
 
 fn last_mailed_on(date: Date) -> Subscription {

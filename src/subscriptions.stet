@@ -1,7 +1,8 @@
-// Choosing how often the morning letter comes, and in which time zone.
+// Choosing how often the morning letter comes, and in which time zone, and stopping it.
 import calls { Edit }
+import codec
 import tzdata
-import server/backend { Now, User }
+import server/backend { Now, Tx, User }
 import ./access
 import ./mornings
 import ./news
@@ -30,7 +31,7 @@ export mutation choose(user: User, edit db: State, now: Now, change: Edit<Choice
   }
 
   var subscription = access.own_subscription(db, user)
-    else Subscription { frequency: :off, zone, due_at: now }
+    else Subscription { frequency: :off, zone, stop_code: codec.hex(Random.bytes(16)), due_at: now }
 
   // A change of zone doesn't put off a letter that's been held up.
   is_owed = subscription.frequency == choice.frequency and subscription.due_at <= now
@@ -39,4 +40,10 @@ export mutation choose(user: User, edit db: State, now: Now, change: Edit<Choice
   if not is_owed { subscription.due_at = mornings.next(subscription, now) }
   db.subscriptions.put(user.id, subscription)
   choice
+}
+
+export mutation stop(edit db: State, edit tx: Tx, code: Text) by anyone {
+  reader_id = access.stop_code_owner(db, code)
+  tx.allow_when_full()
+  _ = db.subscriptions.update(reader_id, it => { it.frequency = :off })
 }

@@ -9,6 +9,7 @@ import ./match_screen
 import ./puzzle_screen
 import ./record_screen
 import ./reset_screens
+import ./stop_screen
 import ./waiting_views
 import ./welcome { Welcome }
 
