@@ -85,7 +85,7 @@ export query one(user: User, db: State, friend_id: Text) -> Rivalry {
   }
 }
 
-fn against(db: State, me: Player, friend: Friend) -> Match {
+pub fn against(db: State, me: Player, friend: Friend) -> Match {
   claim db.has_match(me.circle_id, me.id, friend.id, result)
 
   dates = access.solved_dates(db, me, friend.id)
@@ -104,7 +104,7 @@ fn against(db: State, me: Player, friend: Friend) -> Match {
   scoring.score(ordered)
 }
 
-fn Standing.new(friend: Friend, played: Match) -> Standing {
+pub fn Standing.new(friend: Friend, played: Match) -> Standing {
   claim result.friend == friend
   claim if played.has_whole_sets() { result.sums_up(played) }
 
@@ -117,7 +117,7 @@ fn Standing.new(friend: Friend, played: Match) -> Standing {
   }
 }
 
-fn Headline.new(friend: Friend, game: Game, played: Match) -> Headline {
+pub fn Headline.new(friend: Friend, game: Game, played: Match) -> Headline {
   position = played.finished.find_last_where(set => set.last() == game)
   Headline { friend, game, ended_set: position.map(it => it + 1) }
 }

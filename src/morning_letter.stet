@@ -2,9 +2,11 @@
 import time { Date }
 import zone
 import server/backend { User }
+import ../share/wording
 import ./access { Player }
+import ./matches { Headline, Standing }
 import ./names
-import ./news { Newest, News }
+import ./news { Newest, News, Results }
 import ./state { State }
 
 // A link is to the puzzle of that date.
@@ -21,7 +23,9 @@ pub fn lines_for(db: State, me: Player) -> List<Line> {
   told = access.bookmark(db, me) else return []
   found = news.since(db, me, told)
   if found.is_empty() { return [] }
-  [Line.words("Good morning, {access.own_name(db, me)}.")] + waiting_part(found)
+  [Line.words("Good morning, {access.own_name(db, me)}.")]
+    + waiting_part(found)
+    + results_part(found.results)
 }
 
 pub fn as_text(lines: [Line], site_url: Href, stop_code: Str) -> Text {
@@ -46,6 +50,39 @@ fn waiting_part(found: News) -> List<Line> {
 
   total = "{found.waiting_in_all.with_noun("is", "are")} waiting in all."
   under_heading("Waiting for you", puzzles, closing: [:words(total)])
+}
+
+fn results_part(results: Results) -> List<Line> {
+  scores = listing(results.scores, standing => [:words(score(standing))])
+  under_heading("Results", listing(results.games, story), closing: [Line.words("")] + scores)
+}
+
+fn story(headline: Headline) -> List<Line> {
+  Headline { friend, game, ended_set } = headline
+  verdict = match game.outcome() {
+    :won => "You beat {friend.name}"
+    :lost => "{friend.name} beat you"
+    :drawn => "You and {friend.name} drew"
+  }
+
+  set = if ended_set is some(number) { ", and took set {number}" } else { "" }
+  [
+    :words("- {in_full(game.date)}: {verdict}{set}."),
+    :words(
+      "  Yours: {wording.summary(game.mine)}. {friend.name}'s: {wording.summary(game.theirs)}."
+    ),
+  ]
+}
+
+fn score(standing: Standing) -> Text {
+  Standing { friend, sets_won, sets_lost, wins, losses } = standing
+  sets = lead(friend.name, sets_won, sets_lost)
+  "Your match with {friend.name}: {sets} in sets, and {lead(friend.name, wins, losses)} in this set."
+}
+
+fn lead(rival: Str, mine: Int, theirs: Int) -> Text {
+  if mine == theirs { return "it's {mine}–{theirs}" }
+  if mine > theirs { "you lead {mine}–{theirs}" } else { "{rival} leads {theirs}–{mine}" }
 }
 
 // This leaves out a part that lists nothing.

@@ -89,3 +89,26 @@ test "news starts afresh on turning letters on or joining, but not on changing t
     expect items_in(previewed(bo)).last() == "- Thursday 4 February 2027, left by Di"
   })
 }
+
+test "results are news after their rival has left, and one that isn't listed still has its score"
+    with scenarios {
+  play(() => {
+    (ann, bo, cy) = three_friends()
+    ask_for(ann, :daily)
+    for day in 1..=20 { solve(ann, february(day), 20) }
+    solve(cy, february(20), 20)
+    expect items_in(previewed(ann)) == ["- Saturday 20 February 2027: You and Cy drew."]
+
+    for day in 1..=20 { solve(bo, february(day), 10) }
+    walk_out(bo)
+    lines = previewed(ann)
+    expect items_in(lines).size == 20
+    expect items_in(lines)[0] == "- Saturday 20 February 2027: Bo beat you, and took set 4."
+    expect lines[lines.size - 4..] == [
+      "And 1 more.",
+      "",
+      "Your match with Bo: Bo leads 4–0 in sets, and it's 0–0 in this set.",
+      "Your match with Cy: it's 0–0 in sets, and it's 0–0 in this set.",
+    ]
+  })
+}

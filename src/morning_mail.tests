@@ -159,3 +159,31 @@ test "a morning with no letter uses up no news" with scenarios {
     expect items_in(letter_at("Ann", 3, 12)) == ["- Friday 26 February 2027, left by Bo"]
   })
 }
+
+test "a letter has the games that a rival's entry completed, and their match's score"
+    with scenarios {
+  play(() => {
+    (ann, bo, cy) = monday_afternoon()
+    for day in 1..=4 { solve(bo, february(day), 30) }
+    for day in 1..=4 { solve(ann, february(day), 20) }
+    solve(ann, february(20), 30)
+    solve(ann, february(21), 25, lookups: 2)
+    solve(bo, february(20), 20, lookups: 1)
+    solve(bo, february(21), 40)
+    for player in [cy, copy ann] { solve(player, february(22), 20) }
+    expect letter_at("Ann", 2, 12) == [
+      "Good morning, Ann.",
+      "",
+      "Results",
+      "=======",
+      "- Sunday 21 February 2027: Bo beat you.",
+      "  Yours: 2 lookups, 25 minutes. Bo's: no lookups, 40 minutes.",
+      "- Saturday 20 February 2027: You beat Bo, and took set 1.",
+      "  Yours: no lookups, 30 minutes. Bo's: 1 lookup, 20 minutes.",
+      "",
+      "Your match with Bo: you lead 1–0 in sets, and Bo leads 1–0 in this set.",
+    ]
+
+    expect_none_until("Ann", march(3, 23))
+  })
+}

@@ -3,10 +3,10 @@ import router
 import time { Date }
 import widgets/dialog
 import ../../share/figures { Figures }
+import ../../share/wording
 import ../../src/puzzles
 import ./dates
 import ./layout { Field }
-import ./wording
 
 // `children` has the form's heading, and its field named "date". Typing isn't kept on the device,
 // since one day's figures could then come back under another day's date.

@@ -4,8 +4,8 @@ import time { Date }
 import extra/data_table
 import ../../share/figures { Figures, Outcome }
 import ../../share/scoring { Match }
+import ../../share/wording
 import ./dates
-import ./wording
 
 data GameRow { date: Date, place: Int, set: Int, mine: Figures, theirs: Figures, outcome: Outcome }
 GameRow is fields.Fields

@@ -1,5 +1,6 @@
 // The front page.
 import time { Date }
+import ../../share/wording
 import ../../src/account
 import ../../src/circles
 import ../../src/invitations
@@ -18,7 +19,6 @@ import ./notice_views { NoticeCard }
 import ./remark_views { LatestNotes }
 import ./scoreboard { Scoreboard, state_of_play }
 import ./waiting_views { WaitingPreview }
-import ./wording
 
 view Home() at "/" in Shell {
   live profile = await Server.account.profile()

@@ -1,13 +1,13 @@
 // The whole of one match: its score, its sets and every puzzle that has counted.
 import ../../share/figures { Outcome }
 import ../../share/scoring { Game, Match }
+import ../../share/wording
 import ../../src/matches
 import ./dates
 import ./games_table { GamesTable }
 import ./layout { Shell }
 import ./scoreboard { Scoreboard, state_of_play }
 import ./waiting_views { UnansweredPuzzles }
-import ./wording
 
 view MatchScreen(friend_id: Text) at "/matches/{friend_id}" in Shell {
   live rivalry = await Server.matches.one(friend_id)

@@ -1,8 +1,8 @@
 // What has lately been decided in the player's matches.
 import icons { Icon }
+import ../../share/wording
 import ../../src/matches { Headline }
 import ./dates
-import ./wording
 
 pub view LatestResults(headlines: [Headline]) {
   if not headlines.is_empty() {

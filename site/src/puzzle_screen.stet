@@ -3,6 +3,7 @@ import avatar { Avatar }
 import icons { Icon }
 import time { Date }
 import ../../share/figures { Figures, outcome }
+import ../../share/wording
 import ../../src/matches
 import ../../src/puzzles { FriendsAttempt, Puzzle }
 import ../../src/remarks
@@ -11,7 +12,6 @@ import ./entry_form { EntryForm }
 import ./layout { Shell }
 import ./news_views { SetBanners }
 import ./remark_views { Margin }
-import ./wording
 
 view PuzzleScreen(date: Date) at "/puzzles/{date}" in Shell {
   live puzzle = await Server.puzzles.on(date)

@@ -2,10 +2,10 @@
 import icons { Icon }
 import locale
 import time { Date }
+import ../../share/wording
 import ../../src/record { Day, Totals }
 import ./dates
 import ./layout { Shell }
-import ./wording
 
 view RecordScreen(month: Date) at "/calendar/{month}" in Shell {
   live days = await Server.record.month(month)

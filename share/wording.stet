@@ -1,5 +1,5 @@
-// How the page puts figures and scores into words.
-import ../../share/figures { Figures, Outcome }
+// How the page and the morning letter put figures and scores into words.
+import ./figures { Figures, Outcome }
 
 pub fn lookups(count: Int) -> Text {
   if count == 0 { "no lookups" } else { count.with_noun("lookup", "lookups") }
