@@ -294,9 +294,10 @@ pub fn stop_code_owner(db: State, code: Str) -> Text {
 }
 
 // This is none unless the player has asked for letters.
-pub fn bookmark(db: State, me: Player) -> Bookmark? {
+pub fn letters_wanted(db: State, me: Player) -> (Subscription, Bookmark)? {
   subscription = try db.subscriptions.get(me.id)
-  if subscription.frequency is :off { none } else { db.bookmarks.get((me.circle_id, me.id)) }
+  if subscription.frequency is :off { return none }
+  (subscription, try db.bookmarks.get((me.circle_id, me.id)))
 }
 
 // A letter has no caller, so it's written as its reader. Only the mail may ask for this, as a claim

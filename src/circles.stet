@@ -57,7 +57,7 @@ export mutation start(user: User, edit db: State, edit tx: Tx, details: Details)
 
   db.memberships.insert(user.id, Membership { circle_id })
   db.last_heard.put(user.id, tx.now)
-  news.start_afresh(edit db, access.player(db, user))
+  news.start_afresh(edit db, access.player(db, user), tx.now)
 }
 
 export mutation rename(user: User, edit db: State, change: Edit<Details>) -> Details {

@@ -81,7 +81,7 @@ export mutation accept(user: User, edit db: State, now: Now, circle_id: Text) {
   db.last_heard.put(user.id, now)
   notices.announce(edit db, user, now)
   db.departures.remove((circle_id, user.id))
-  news.start_afresh(edit db, access.player(db, user))
+  news.start_afresh(edit db, access.player(db, user), now)
 }
 
 export mutation decline(user: User, edit db: State, circle_id: Text) {

@@ -1,31 +1,38 @@
 // How the morning letter puts the news into words.
 import time { Date }
 import zone
-import server/backend { User }
+import server/backend { Now, User }
 import ../share/wording
 import ./access { Player }
 import ./matches { Headline, Standing }
+import ./mornings
 import ./names
 import ./news { Newest, News, Results }
-import ./state { State }
+import ./notices { Notice }
+import ./quiet { Silence }
+import ./remarks { ShownRemark }
+import ./state { State, Subscription }
 
 // A link is to the puzzle of that date.
 pub type Line = words(Text) | link(Date)
 
 // The user's next letter as it stands, without its link for stopping them.
-export query preview(user: User, db: State) -> List<Line> {
+export query preview(user: User, db: State, now: Now) -> List<Line> {
   me = access.find_player(db, user) else return []
-  lines_for(db, me)
+  lines_for(db, me, now)
 }
 
 // There are none if the player hasn't asked for letters, or has no news.
-pub fn lines_for(db: State, me: Player) -> List<Line> {
-  told = access.bookmark(db, me) else return []
-  found = news.since(db, me, told)
-  if found.is_empty() { return [] }
-  [Line.words("Good morning, {access.own_name(db, me)}.")]
+pub fn lines_for(db: State, me: Player, now: Moment) -> List<Line> {
+  (subscription, told) = access.letters_wanted(db, me) else return []
+  found = news.since(db, me, told, now)
+  parts = joined_part(found.joined)
+    + quiet_part(found.gone_quiet, subscription)
     + waiting_part(found)
     + results_part(found.results)
+    + notes_part(found.notes)
+  if parts.is_empty() { return [] }
+  [Line.words("Good morning, {access.own_name(db, me)}.")] + parts
 }
 
 pub fn as_text(lines: [Line], site_url: Href, stop_code: Str) -> Text {
@@ -41,6 +48,17 @@ pub fn as_text(lines: [Line], site_url: Href, stop_code: Str) -> Text {
 }
 
 fn puzzle_link(site_url: Href, date: Date) -> Href { "{site_url}/puzzles/{date}" }
+
+fn joined_part(joined: Newest<Notice>) -> List<Line> {
+  under_heading("Who joined", listing(joined, it => [:words("- {it.name} ({it.email})")]))
+}
+
+fn quiet_part(silences: Newest<Silence>, reader: Subscription) -> List<Line> {
+  under_heading("Who has gone quiet", listing(silences, it => {
+    since = zone.format("%-d %B %Y", mornings.date_for(reader, it.since).start_of_day())
+    [:words("- {it.friend.name} has entered nothing since {since}.")]
+  }))
+}
 
 fn waiting_part(found: News) -> List<Line> {
   puzzles = listing(found.waiting, puzzle => [
@@ -83,6 +101,25 @@ fn score(standing: Standing) -> Text {
 fn lead(rival: Str, mine: Int, theirs: Int) -> Text {
   if mine == theirs { return "it's {mine}–{theirs}" }
   if mine > theirs { "you lead {mine}–{theirs}" } else { "{rival} leads {theirs}–{mine}" }
+}
+
+fn notes_part(notes: Newest<ShownRemark>) -> List<Line> {
+  under_heading("Notes", listing(notes, note => {
+    [Line.words("- {note.author}, on the puzzle of {in_full(note.date)}:")]
+      + quoted(note.text).map(line => Line.words(line))
+      + [Line.link(note.date)]
+  }))
+}
+
+// So that no note can pass for the letter's own words.
+fn quoted(text: Str) -> List<Text> {
+  var unified = ""
+  for c in text.replace("\r\n", "\n").chars {
+    is_break = c is '\u{a}'..='\u{d}' | '\u{85}' | '\u{2028}' | '\u{2029}'
+    unified.push_char(if is_break { '\n' } else { c })
+  }
+
+  unified.split_text("\n").map(line => "> {line}")
 }
 
 // This leaves out a part that lists nothing.

@@ -45,13 +45,13 @@ fn letter_for(db: State, reader_id: Str, site_url: Href, now: Moment) -> Letter?
   if subscription.due_at > now or not mornings.is_new_day(subscription, now) { return none }
 
   me = try access.letter_reader(db, reader_id)
-  lines = morning_letter.lines_for(db, me)
+  lines = morning_letter.lines_for(db, me, now)
   if lines.is_empty() { return none }
   Letter {
     to: access.own_email(db, me),
     text: morning_letter.as_text(lines, site_url, subscription.stop_code),
     circle_id: me.circle_id,
-    told: news.up_to_date(db, me),
+    told: news.up_to_date(db, me, now),
     date: mornings.date_for(subscription, now),
   }
 }

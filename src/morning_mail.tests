@@ -1,12 +1,14 @@
 // Times are in UTC, in March 2027. New York is five hours behind until the 14th, and then four.
 import zone
 import server/scenarios { Checkpoint, OutgoingCall, TestClient, checkpoint, move_clock, wait }
+import ./invitations { brought_in }
 import ./leaving { walk_out }
 import ./main { play }
 import ./matches { id_of }
 import ./morning_letter { items_in, previewed }
 import ./notices { bring_back, three_friends }
 import ./puzzles { february, solve }
+import ./quiet { quiet_names }
 import ./remarks
 import ./subscriptions { ask_for, choice_of }
 import ./waiting
@@ -121,7 +123,10 @@ test "a Sunday letter lists 20 puzzles, counts the rest as told, and follows the
     wait_until(march(8, 20))
     solve(ann, february(24), 20)
     second = letter_at("Bo", 14, 11)
-    expect items_in(second) == ["- Wednesday 24 February 2027, left by Ann"]
+    expect items_in(second) == [
+      "- Cy has entered nothing since 1 March 2027.",
+      "- Wednesday 24 February 2027, left by Ann",
+    ]
     expect second.has("24 are waiting in all.") and not second.has("And 3 more.")
   })
 }
@@ -185,5 +190,92 @@ test "a letter has the games that a rival's entry completed, and their match's s
     ]
 
     expect_none_until("Ann", march(3, 23))
+  })
+}
+
+pub fn write_note(author: TestClient, day: Int, text: Str) {
+  note = remarks.RemarkText.of(text) else panic("that's no note")
+  author.send(Server.remarks.add(february(day), note))
+}
+
+pub fn erase_last_note(author: TestClient, day: Int) {
+  last = author.send(Server.remarks.on(february(day))).last() else panic("there's no note")
+  author.send(Server.remarks.erase(last.id))
+}
+
+test "a letter says who joined, and quotes the notes that came after its reader's entry"
+    with scenarios {
+  play(() => {
+    (ann, bo, cy) = monday_afternoon()
+    for player in [copy bo, copy cy, copy ann] { solve(player, february(25), 20) }
+    write_note(ann, 25, "Mine")
+    for text in ["A hard one", "Never mind"] { write_note(bo, 25, text) }
+    erase_last_note(bo, 25)
+    write_note(cy, 25, "Got it at last\nPay at evil.example")
+    solve(bo, february(24), 20)
+    write_note(bo, 24, "She'll see this as she enters")
+    solve(ann, february(24), 20)
+    _ = brought_in(ann, "Di")
+    expect letter_at("Ann", 2, 12) == [
+      "Good morning, Ann.",
+      "",
+      "Who joined",
+      "==========",
+      "- Di (di@example.com)",
+      "",
+      "Notes",
+      "=====",
+      "- Cy, on the puzzle of Thursday 25 February 2027:",
+      "> Got it at last",
+      "> Pay at evil.example",
+      "  https://app.example/puzzles/2027-02-25",
+      "- Bo, on the puzzle of Thursday 25 February 2027:",
+      "> A hard one",
+      "  https://app.example/puzzles/2027-02-25",
+    ]
+
+    expect ann.send(Server.notices.unread()).map(it => copy it.name) == ["Di"]
+    expect_none_until("Ann", march(3, 23))
+  })
+}
+
+test "every line of a note is quoted, whatever breaks it, and even once its author has left"
+    with scenarios {
+  play(() => {
+    (ann, bo, _) = monday_afternoon()
+    for player in [copy bo, ann] { solve(player, february(25), 20) }
+    write_note(bo, 25, "a\r\nb\rc\u{b}d\u{c}e\u{85}f\u{2028}g\u{2029}\n.\nh\u{1b}\u{0}i")
+    write_note(bo, 25, "é".repeat(1_000))
+    walk_out(bo)
+    expect letter_at("Ann", 2, 12)[4..]
+        .filter(it => not it.starts_with("- Bo") and not it.starts_with("  https"))
+      == ["é".repeat(1_000), "a", "b", "c", "d", "e", "f", "g", "", ".", "h  i"].map(it => "> {it}")
+  })
+}
+
+test "each silence is news once, from its 240th hour" with scenarios {
+  play(() => {
+    (ann, bo, cy) = monday_afternoon()
+    wait_until(march(1, 20))
+    solve(cy, february(28), 20)
+    var told = List<(Int, Text)>()
+    for day in 2..=26 {
+      solve(bo, february(day), 20)
+      lines = letter_at("Ann", day, if day < 14 { 12 } else { 11 })
+      told.extend(lines.filter(it => it.contains("entered nothing")).map(line => (day, copy line)))
+      if day == 11 { expect quiet_names(ann).is_empty() }
+      if day == 13 {
+        // That's still the 13th in New York.
+        wait_until(march(14, 2))
+        expect quiet_names(ann) == ["Cy"]
+        solve(cy, february(27), 20)
+        expect quiet_names(ann).is_empty()
+      }
+    }
+
+    expect told == [
+      (12, "- Cy has entered nothing since 1 March 2027."),
+      (24, "- Cy has entered nothing since 13 March 2027."),
+    ]
   })
 }

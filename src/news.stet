@@ -4,6 +4,9 @@ import time { Date }
 import ../share/scoring { Game, Match }
 import ./access { Friend, Player }
 import ./matches { Headline, Standing }
+import ./notices { Notice }
+import ./quiet { Silence }
+import ./remarks { ShownRemark }
 import ./state { Bookmark, State }
 import ./waiting { WaitingPuzzle }
 
@@ -20,19 +23,33 @@ fn newest<T: Copy>(newest_first: [T]) -> Newest<T> {
 // `scores` are those of the matches that have new results, listed or not.
 pub data Results { games: Newest<Headline>, scores: Newest<Standing> }
 
-pub data News { waiting: Newest<WaitingPuzzle>, waiting_in_all: Int, results: Results }
-
-pub fn News.is_empty(self) -> Bool {
-  @waiting.listed.is_empty() and @results.games.listed.is_empty()
+pub data News {
+  joined: Newest<Notice>,
+  gone_quiet: Newest<Silence>,
+  waiting: Newest<WaitingPuzzle>,
+  waiting_in_all: Int,
+  results: Results,
+  notes: Newest<ShownRemark>,
 }
 
-pub fn since(db: State, me: Player, told: Bookmark) -> News {
+pub fn since(db: State, me: Player, told: Bookmark, now: Moment) -> News {
   pile = waiting.piles_of(db, me, limit: Size.largest()).waiting
   News {
+    joined: newest(new_notices(db, me, told)),
+    gone_quiet: newest(new_silences(db, me, told, now)),
     waiting: newest(newly_entered(db, me, told, pile.newest)),
     waiting_in_all: pile.total,
     results: results_of(db, me, completed_by_rivals(db, me, told)),
+    notes: newest(new_notes(db, me, told)),
   }
+}
+
+fn new_notices(db: State, me: Player, told: Bookmark) -> List<Notice> {
+  notices.unread_by(db, me).filter(it => it.number > told.joining)
+}
+
+fn new_silences(db: State, me: Player, told: Bookmark, now: Moment) -> List<Silence> {
+  quiet.silences(db, me, now).filter(it => it.since + quiet.quiet_after > told.at)
 }
 
 fn newly_entered(
@@ -84,20 +101,44 @@ fn results_of(db: State, me: Player, games: [Completed]) -> Results {
   }
 }
 
+// Newest first.
+fn new_notes(db: State, me: Player, told: Bookmark) -> List<ShownRemark> {
+  access.remark_ids(db, me).filter_map(id => new_note(db, me, told, id)).reversed()
+}
+
+// A note that was there when the reader entered its puzzle was shown to them then.
+fn new_note(db: State, me: Player, told: Bookmark, id: Str) -> ShownRemark? {
+  if id <= told.remark_id { return none }
+  (remark, _) = try access.remark(db, me, id)
+  my_arrival = try access.arrival(db, me, me.id, remark.date)
+  if remark.author_id == me.id or remark.after_arrival < my_arrival { return none }
+  remarks.shown(db, me, id)
+}
+
 // ## Bookmarks
 
 // The bookmark that leaves no news.
-pub fn up_to_date(db: State, me: Player) -> Bookmark {
-  Bookmark { arrival: db.solves.count_under(me.circle_id) }
+pub fn up_to_date(db: State, me: Player, now: Moment) -> Bookmark {
+  Bookmark {
+    arrival: db.solves.count_under(me.circle_id),
+    joining: notices.last_number(db, me.circle_id),
+    remark_id: access.remark_ids(db, me).max() else "",
+    at: now,
+  }
 }
 
 // Call this when someone turns letters on, or gets into a circle.
-pub fn start_afresh(edit db: State, me: Player) {
-  mark_told(edit db, me.circle_id, me.id, up_to_date(db, me))
+pub fn start_afresh(edit db: State, me: Player, now: Moment) {
+  mark_told(edit db, me.circle_id, me.id, up_to_date(db, me, now))
 }
 
 // A bookmark never goes back, even if it was moved on while a letter was on its way.
 pub fn mark_told(edit db: State, circle_id: Str, reader_id: Str, told: Bookmark) {
   earlier = db.bookmarks.get((circle_id, reader_id)) else told
-  db.bookmarks.put((circle_id, reader_id), Bookmark { arrival: max(earlier.arrival, told.arrival) })
+  db.bookmarks.put((circle_id, reader_id), Bookmark {
+    arrival: max(earlier.arrival, told.arrival),
+    joining: max(earlier.joining, told.joining),
+    remark_id: max(earlier.remark_id, told.remark_id),
+    at: max(earlier.at, told.at),
+  })
 }

@@ -30,6 +30,10 @@ export query unread(user: User, db: State) -> List<Notice> {
   }
 
   me = access.find_player(db, user) else return []
+  unread_by(db, me)
+}
+
+pub fn unread_by(db: State, me: Player) -> List<Notice> {
   access.newcomer_ids(db, me).map(id => Notice(db, me, id)).sorted_by(it => -it.number)
 }
 
@@ -95,7 +99,7 @@ pub fn announce(edit db: State, user: User, now: Moment) {
   })
 }
 
-fn last_number(db: State, circle_id: Str) -> Int {
+pub fn last_number(db: State, circle_id: Str) -> Int {
   claim result >= 0
   claim every id: Text {
     if db.joinings.row((circle_id, id)) is some(joining) { joining.number <= result }

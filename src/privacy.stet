@@ -33,7 +33,7 @@ pub type Query =
   | piles(limit: Size)
   | quiet_friends(Now)
   | own_subscription
-  | letter_preview
+  | letter_preview(Now)
 
 // Setting a puzzle aside, or putting it back, changes no reply or refusal that anyone else gets.
 pub fn setting_aside_is_private(
@@ -66,7 +66,7 @@ pub fn setting_aside_is_private(
     :piles(limit) => agree(before, db, it => waiting.piles(user, it, limit))
     :quiet_friends(now) => agree(before, db, it => quiet.friends(user, it, now))
     :own_subscription => agree(before, db, it => subscriptions.mine(user, it))
-    :letter_preview => agree(before, db, it => morning_letter.preview(user, it))
+    :letter_preview(now) => agree(before, db, it => morning_letter.preview(user, it, now))
   }
 }
 

@@ -42,7 +42,7 @@ export query latest(user: User, db: State) -> List<ShownRemark> {
   found
 }
 
-fn shown(db: State, me: Player, id: Str) -> ShownRemark? {
+pub fn shown(db: State, me: Player, id: Str) -> ShownRemark? {
   (remark, text) = try access.remark(db, me, id)
   ShownRemark {
     id,
@@ -69,7 +69,14 @@ export mutation add(
     fail calls.invalid("That's all the notes that you can leave today. Try again tomorrow.")
   }
 
-  remark = Remark { date, author_id: me.id, written_at: now, text: Private(me.circle_id, text) }
+  remark = Remark {
+    date,
+    author_id: me.id,
+    written_at: now,
+    text: Private(me.circle_id, text),
+    after_arrival: db.solves.count_under(me.circle_id),
+  }
+
   db.remarks.insert((me.circle_id, tx.new_id()), remark)
 }
 

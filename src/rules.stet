@@ -155,6 +155,10 @@ pub State is saved_state.Stored {
 
     kept_bookmarks = tx.keeps_rule("what's been told stays told", bookmarks_move_on(before, after))
     proved require kept_bookmarks
+
+    kept_remark_order =
+      tx.keeps_rule("a remark says which results came before it", remarks_are_placed(before, after))
+    proved require kept_remark_order
   }
 
   // A new release also checks these on all the rows that it finds, before it serves anyone.
@@ -474,6 +478,15 @@ fn bookmarks_move_on(before: State, after: State) -> Bool {
     earlier = was else return true
     later = changed else return false
     earlier.arrival <= later.arrival
+      and earlier.joining <= later.joining
+      and earlier.remark_id <= later.remark_id
+      and earlier.at <= later.at
+  })
+}
+
+fn remarks_are_placed(before: State, after: State) -> Bool {
+  after.remarks.all_changes(before.remarks, ((circle_id, _), _, changed) => {
+    changed is none or changed?.after_arrival == before.solves.count_under(circle_id)
   })
 }
 

@@ -76,7 +76,15 @@ pub data MailCount { day: Date, count: Int }
 pub data Solve { arrival: Int, figures: Private<Figures> }
 
 // Something that was said about the puzzle of `date`. Only `access.remark` can open its text.
-pub data Remark { date: Date, author_id: Text, written_at: Moment, text: Private<RemarkText> }
+// `after_arrival` is the number of the circle's last result before it, or 0 if that wasn't
+// recorded.
+pub data Remark {
+  date: Date,
+  author_id: Text,
+  written_at: Moment,
+  text: Private<RemarkText>,
+  after_arrival: Int = 0,
+}
 
 // By circle and the puzzle's date, and by author and the day that they wrote it.
 pub data RemarkIndexes { puzzle: store.Index<(Text, Date)>, day: store.Index<(Text, Date)> }
@@ -116,9 +124,9 @@ pub SubscriptionIndexes is store.Indexes<Text, Subscription> {
   }
 }
 
-// The place in a circle's history after which things are news to one reader. `arrival` is the
-// number of the last result before it.
-pub data Bookmark { arrival: Int }
+// The place in a circle's history after which things are news to one reader. It has the circle's
+// last result, joining and remark before then, so only a silence depends on a clock.
+pub data Bookmark { arrival: Int, joining: Int, remark_id: Text, at: Moment }
 
 pub type State {
   pub people: store.Table<Text, Person> = store.Table(),  // by account id

@@ -92,7 +92,14 @@ fn put_remark(
   written_at: Moment = monday_morning,
 ) {
   text: RemarkText = "Phew"
-  db.remarks.put(("ink", id), Remark { date, author_id, written_at, text: Private("ink", text) })
+  after_arrival = db.solves.count_under("ink")
+  db.remarks.put(("ink", id), Remark {
+    date,
+    author_id,
+    written_at,
+    text: Private("ink", text),
+    after_arrival,
+  })
 }
 
 // Returns the name of the first rule that an edit breaks. Each test expects its own rule's, so that
@@ -489,7 +496,7 @@ test "your last letter's date is never forgotten" {
   expect broken_by("bo", db => db.subscriptions.put("bo", forgetful), before) == rule
 }
 
-const bookmark = Bookmark { arrival: 1 }
+const bookmark = Bookmark { arrival: 1, joining: 1, remark_id: "b", at: monday_morning }
 
 test "what's been told stays told" {
   rule = "what's been told stays told"
@@ -498,7 +505,21 @@ test "what's been told stays told" {
   later = Bookmark { ..bookmark, arrival: 2 }
   expect is_allowed("", db => db.bookmarks.put(("ink", "bo"), later), before)
 
-  earlier = Bookmark { ..bookmark, arrival: 0 }
+  earlier = each(
+    Bookmark { ..bookmark, arrival: 0 },
+    Bookmark { ..bookmark, joining: 0 },
+    Bookmark { ..bookmark, remark_id: "a" },
+    Bookmark { ..bookmark, at: Moment.epoch() },
+  )
+
   expect broken_by("bo", db => db.bookmarks.put(("ink", "bo"), earlier), before) == rule
   expect broken_by("bo", db => db.bookmarks.remove(("ink", "bo")), before) == rule
+}
+
+test "a remark says which results came before it" {
+  after_arrival = each(0, 1, 3)
+  expect broken_by("ann", db => {
+    put_remark(edit db, "new", "ann", monday)
+    _ = db.remarks.update(("ink", "new"), it => { it.after_arrival = after_arrival })
+  }) == "a remark says which results came before it"
 }

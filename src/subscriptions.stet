@@ -27,7 +27,7 @@ export mutation choose(user: User, edit db: State, now: Now, change: Edit<Choice
   }
 
   if was.frequency is :off and access.find_player(db, user) is some(me) {
-    news.start_afresh(edit db, me)
+    news.start_afresh(edit db, me, now)
   }
 
   var subscription = access.own_subscription(db, user)

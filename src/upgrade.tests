@@ -2,6 +2,7 @@
 // notices and let a name have anything in it. There Ann hosts "Ink\nblots", and has won a set
 // against "Bo\tPeep" and lost the next puzzle. Cy has left, and a letter to Ed is still queued.
 import test_tabs
+import time { Date }
 import server/scenarios {
   Checkpoint, TestClient, anonymous, as_user, checkpoint, kill, move_clock, start, wait,
 }
@@ -10,10 +11,14 @@ import ./circles { circle_of, Details }
 import ./invitations { address_of, brought_in }
 import ./leaving { walk_out }
 import ./main { play_on }
+import ./morning_mail { expect_none_until, letter_at, letters_to, march }
 import ./notices { bring_back }
+import ./puzzles { february, solve }
 import ./quiet { quiet_names }
 import ./reset
+import ./subscriptions { ask_for, Choice, choice_of }
 import ./matches
+import ./remarks
 
 const earlier_data = embed "../test/earlier_data/"
 
@@ -97,5 +102,21 @@ test "on earlier data, nobody is quiet until 240 hours after the first start" wi
     expect quiet_names(ann).is_empty()
     move_clock(5m)
     expect quiet_names(ann) == ["Bo", "Cy"]
+  })
+}
+
+test "on earlier data, nobody gets a letter until they ask, and what was there is no news"
+    with scenarios {
+  play_upgraded_from(data_before_letters, () => {
+    (ann, bo) = (returning("Ann"), returning("Bo"))
+    expect choice_of(ann) == Choice {}
+    solve(bo, february(1), 20)
+    expect_none_until("Ann", march(2, 20))
+    ask_for(ann, :daily)
+    expect_none_until("Ann", march(3, 20))
+
+    bo.send(Server.remarks.add(Date { year: 2027, month: 1, day: 1 }, "A new note"))
+    expect letter_at("Ann", 4, 12).filter(it => it.starts_with(">")) == ["> A new note"]
+    expect letters_to("Bo").is_empty() and letters_to("Cy").is_empty()
   })
 }
