@@ -33,8 +33,14 @@ fn queue(edit db: State, edit tx: Tx, reader_id: Str) {
 pub fn send_letters() {
   (mailer, site_url) = account_mail.read_settings() catch _ { return }
   options = jobs.Options { give_up: :not_ever }
-  Readers {}.run(database, :one_peer, job => send(mailer, site_url, job.value), finish, options)
+  Readers {}.run(database, :one_peer, job => {
+    at = Clock.now()
+    Visit { at, sent: send(mailer, site_url, job.value, at) }
+  }, finish, options)
 }
+
+// When a job looked for a letter to send, and the one that the relay took, if any.
+data Visit { at: Moment, sent: Letter? }
 
 // A letter tells the news up to `told`, on its reader's `date`.
 data Letter { to: Text, text: Text, circle_id: Text, told: Bookmark, date: Date }
@@ -56,9 +62,9 @@ fn letter_for(db: State, reader_id: Str, site_url: Href, now: Moment) -> Letter?
   }
 }
 
-// Returns the letter that the relay took, if any. If this fails, it's called again later.
-fn send(mailer: Mailer, site_url: Href, reader_id: Str) -> Letter? {
-  letter = try letter_for(database.state(), reader_id, site_url, Clock.now())
+// If this fails, it's called again later.
+fn send(mailer: Mailer, site_url: Href, reader_id: Str, now: Moment) -> Letter? {
+  letter = try letter_for(database.state(), reader_id, site_url, now)
   address = smtp.Address.parse_international(letter.to) else {
     logging.warn("a morning letter's address can't be mailed")
     return none
@@ -87,9 +93,9 @@ fn send(mailer: Mailer, site_url: Href, reader_id: Str) -> Letter? {
   letter
 }
 
-fn finish(edit db: State, edit tx: Tx, reader_id: Text, sent: Letter?) {
+fn finish(edit db: State, edit tx: Tx, reader_id: Text, visit: Visit) {
   var subscription = db.subscriptions.get(reader_id) else panic("a subscription is never removed")
-  if sent is some(letter) {
+  if visit.sent is some(letter) {
     news.mark_told(edit db, letter.circle_id, reader_id, letter.told)
 
     // It may have arrived after midnight.
@@ -98,7 +104,12 @@ fn finish(edit db: State, edit tx: Tx, reader_id: Text, sent: Letter?) {
     subscription.last_letter = Mailing { at: tx.now, date: latest }
   }
 
+  // A morning that hadn't come when the job looked is still due, as when the clock has stepped
+  // back.
+  if visit.sent is not none or subscription.due_at <= visit.at {
+    subscription.due_at = mornings.next(subscription, tx.now)
+  }
+
   subscription.is_queued = false
-  subscription.due_at = mornings.next(subscription, tx.now)
   db.subscriptions.put(reader_id, subscription)
 }

@@ -1,5 +1,6 @@
 // Times are in UTC, in March 2027. New York is five hours behind until the 14th, and then four.
 import zone
+import server/saved_state
 import server/scenarios { Checkpoint, OutgoingCall, TestClient, checkpoint, move_clock, wait }
 import ./invitations { brought_in }
 import ./leaving { walk_out }
@@ -10,6 +11,7 @@ import ./notices { bring_back, three_friends }
 import ./puzzles { february, solve }
 import ./quiet { quiet_names }
 import ./remarks
+import ./state { Subscription }
 import ./subscriptions { ask_for, choice_of }
 import ./waiting
 
@@ -278,4 +280,18 @@ test "each silence is news once, from its 240th hour" with scenarios {
       (24, "- Cy has entered nothing since 13 March 2027."),
     ]
   })
+}
+
+test "a job that looks just before 7:00, since the clock has stepped back, leaves the letter due" {
+  var db = State {}, tx = saved_state.fake_tx("", march(2, 12))
+  due = Subscription {
+    frequency: :daily,
+    zone: "America/New_York",
+    stop_code: "abc",
+    due_at: march(2, 12),
+  }
+
+  db.subscriptions.put("ann", Subscription { ..due, is_queued: true })
+  finish(edit db, edit tx, "ann", Visit { at: march(2, 12) - 100ms, sent: none })
+  expect db.subscriptions.get("ann") == due
 }
