@@ -47,6 +47,10 @@ class Person:
         pattern = re.escape(self.email) + r'": "Your code.*\n.* ([\w-]+)\n'
         self.call("account/join", **details, code=wait_for_log(pattern).group(1))
 
+    def ask_for_letters(self):
+        choice = {"frequency": "daily", "zone": "UTC"}
+        self.call("subscriptions/choose", change={"was": {"frequency": "off"}, "now": choice})
+
     def solve_everything(self):
         self.connection.close()  # The server may have dropped it while it was idle.
         for day in range(DAYS):
@@ -97,15 +101,28 @@ def check_scores(player):
     assert timed(player, "record/totals")["solved"] == DAYS
 
 
+def check_letter(reader, heading, more):
+    reader.connection.close()
+    lines = [line.get("words") for line in timed(reader, "morning_letter/preview")]
+    assert heading in lines and f"And {more:,} more." in lines, lines
+
+
 with open("server.log", "w") as log:
     settings = {**os.environ, "SMTP": "log"}
     server = subprocess.Popen([os.environ["PROGRAM"]], env=settings, stdout=log, stderr=log)
 try:
     wait_for_log(str(PORT))
     people = form_circle()
+    first, last = people[3], people[-1]
+    first.ask_for_letters()
+    last.ask_for_letters()
+    first.solve_everything()
     with ThreadPoolExecutor(FRIENDS) as pool:
-        list(pool.map(Person.solve_everything, people))
-    check_scores(people[3])
+        list(pool.map(Person.solve_everything, [it for it in people if it not in (first, last)]))
+    check_letter(last, "Waiting for you", more=DAYS - 20)
+    last.solve_everything()
+    check_letter(first, "Results", more=DAYS * (FRIENDS - 1) - 20)
+    check_scores(first)
 finally:
     server.terminate()
     server.wait()
