@@ -237,7 +237,13 @@ pub fn game(db: State, me: Player, friend_id: Str, date: Date) -> Game? {
 
 // Oldest first.
 pub fn remark_ids(db: State, me: Player) -> List<Text> {
-  db.remarks.all().under(me.circle_id).map(row => row.key().1)
+  claim every id: Text {
+    result.has(id) == (db.remarks.row((me.circle_id, id)) is not none)
+  }
+
+  keys = db.remarks.all().under(me.circle_id).keys()
+  prove every key in keys { key.0 == me.circle_id }
+  keys.map(key => key.1)
 }
 
 pub fn remark_ids_on(db: State, me: Player, date: Date) -> List<Text> {

@@ -36,6 +36,9 @@ pub fn lines_for(db: State, me: Player, now: Moment) -> List<Line> {
 }
 
 pub fn as_text(lines: [Line], site_url: Href, stop_code: Str) -> Text {
+  // Whatever the names and notes are, it has just these lines and its ending's three.
+  claim names.control_count(result) == lines.size + 3
+
   // A browser doesn't send what follows the # to any server, so the code stays out of access logs.
   stop_link: Href = "{site_url}/stop-letters#{stop_code}"
   ending: List<Text> = ["", "To stop these letters, open this link:", "{stop_link}"]
@@ -113,6 +116,8 @@ fn notes_part(notes: Newest<ShownRemark>) -> List<Line> {
 
 // So that no note can pass for the letter's own words.
 fn quoted(text: Str) -> List<Text> {
+  claim every line in result { line.starts_with("> ") }
+
   var unified = ""
   for c in text.replace("\r\n", "\n").chars {
     is_break = c is '\u{a}'..='\u{d}' | '\u{85}' | '\u{2028}' | '\u{2029}'

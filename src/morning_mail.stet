@@ -47,6 +47,21 @@ data Letter { to: Text, text: Text, circle_id: Text, told: Bookmark, date: Date 
 
 // This is none unless a letter should go to them now.
 fn letter_for(db: State, reader_id: Str, site_url: Href, now: Moment) -> Letter? {
+  // It's to their own address. They've asked for letters, and their last was on an earlier date.
+  claim if result is some(letter) {
+    db.people.row(reader_id)?.email == letter.to
+      and db.circle_of(reader_id) == letter.circle_id
+      and db.subscriptions.row(reader_id) is some(asked)
+      and asked.frequency is not :off
+      and asked.due_at <= now
+      and if asked.last_letter is some(last) { last.date < letter.date }
+  }
+
+  // Once it's recorded, nothing that had happened by now is still news.
+  claim if db.is_valid() and result is some(letter) {
+    letter.told.is_past_everything(db, letter.circle_id, now)
+  }
+
   subscription = try db.subscriptions.get(reader_id)
   if subscription.due_at > now or not mornings.is_new_day(subscription, now) { return none }
 
@@ -64,6 +79,13 @@ fn letter_for(db: State, reader_id: Str, site_url: Href, now: Moment) -> Letter?
 
 // If this fails, it's called again later.
 fn send(mailer: Mailer, site_url: Href, reader_id: Str, now: Moment) -> Letter? {
+  // The only mail is the letter that was written for this reader.
+  claim before mail.try_send_smtp_if(m: handed) {
+    any letter_for(reader_id: id) returned some(written) {
+      id == reader_id and handed.text == written.text
+    }
+  }
+
   letter = try letter_for(database.state(), reader_id, site_url, now)
   address = smtp.Address.parse_international(letter.to) else {
     logging.warn("a morning letter's address can't be mailed")
@@ -94,6 +116,16 @@ fn send(mailer: Mailer, site_url: Href, reader_id: Str, now: Moment) -> Letter? 
 }
 
 fn finish(edit db: State, edit tx: Tx, reader_id: Text, visit: Visit) {
+  // A letter that the relay took is recorded, and no news is used up without one.
+  claim if visit.sent is some(letter) {
+    db.bookmarks.row((letter.circle_id, reader_id)) is some(bookmark)
+      and bookmark.has_reached(letter.told)
+      and db.subscriptions.row(reader_id)?.last_letter is some(last)
+      and last.date >= letter.date
+  } else {
+    identical(db.bookmarks, (old db).bookmarks)
+  }
+
   var subscription = db.subscriptions.get(reader_id) else panic("a subscription is never removed")
   if visit.sent is some(letter) {
     news.mark_told(edit db, letter.circle_id, reader_id, letter.told)

@@ -55,7 +55,7 @@ fn Notice.new(db: State, me: Player, newcomer_id: Str) -> Notice {
   }
 }
 
-spec fn Notice.is_true_for(self, db: State, circle_id: Str) -> Bool {
+pub spec fn Notice.is_true_for(self, db: State, circle_id: Str) -> Bool {
   db.joinings.row((circle_id, @newcomer_id)) is some(joining)
     and (@circle_id, @number, @joined_at) == (circle_id, joining.number, joining.joined_at)
     and (@name, @email, @host_name) == (joining.name, joining.email, joining.host_name)

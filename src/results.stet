@@ -120,3 +120,24 @@ pub proof fn following_adds_up(first: State, second: State, third: State) {
   require second.follows(first) and third.follows(second)
   claim third.follows(first)
 }
+
+// Nothing that a circle has so far comes after this bookmark.
+pub spec fn Bookmark.is_past_everything(self, db: State, circle_id: Str, now: Moment) -> Bool {
+  @at >= now
+    and every id: Text, date: Date {
+      if db.solves.row((circle_id, id, date)) is some(solve) { solve.arrival <= @arrival }
+    }
+    and every id: Text {
+      if db.joinings.row((circle_id, id)) is some(joining) { joining.number <= @joining }
+    }
+    and every id: Text {
+      if db.remarks.row((circle_id, id)) is not none { id <= @remark_id }
+    }
+}
+
+pub spec fn Bookmark.has_reached(self, other: Bookmark) -> Bool {
+  @arrival >= other.arrival
+    and @joining >= other.joining
+    and @remark_id >= other.remark_id
+    and @at >= other.at
+}

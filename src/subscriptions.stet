@@ -1,6 +1,7 @@
 // Choosing how often the morning letter comes, and in which time zone, and stopping it.
 import calls { Edit }
 import codec
+import sha256
 import tzdata
 import server/backend { Now, Tx, User }
 import ./access
@@ -43,6 +44,18 @@ export mutation choose(user: User, edit db: State, now: Now, change: Edit<Choice
 }
 
 export mutation stop(edit db: State, edit tx: Tx, code: Text) by anyone {
+  // It turns off the letters of the reader whose code it is, and changes nothing else.
+  claim identical(db, State { ..old db, subscriptions: db.subscriptions })
+  claim every id: Text {
+    if (old db).subscriptions.row(id) is some(was)
+        and sha256.sha256(was.stop_code) == sha256.sha256(code)
+        and succeeds {
+      db.subscriptions.row(id) == Subscription { ..was, frequency: :off }
+    } else {
+      db.subscriptions.row(id) == (old db).subscriptions.row(id)
+    }
+  }
+
   reader_id = access.stop_code_owner(db, code)
   tx.allow_when_full()
   _ = db.subscriptions.update(reader_id, it => { it.frequency = :off })
