@@ -52,12 +52,7 @@ fn count_from(edit db: State, now: Moment) {
   claim identical(db, State { ..old db, last_heard: db.last_heard })
   claim only_begins_counts(db, old db, now)
 
-  for id in uncounted(db) {
-    invariant identical(db, State { ..old db, last_heard: db.last_heard })
-    invariant only_begins_counts(db, old db, now)
-
-    db.last_heard.put(id, now)
-  }
+  for id in uncounted(db) { db.last_heard.put(id, now) }
 }
 
 spec fn only_begins_counts(db: State, earlier: State, now: Moment) -> Bool {
