@@ -21,7 +21,7 @@ view AccountScreen() at "/account" in Shell {
     <NameForm name={@profile.name}/>
     <PasswordForm/>
   </div>
-  <div class="spread">
+  <div class="spread letters">
     <LetterForm choice={@choice}/>
     <LetterPreview lines={@preview} is_on={@choice.frequency is not :off}/>
   </div>

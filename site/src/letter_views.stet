@@ -49,6 +49,7 @@ pub view LetterForm(choice: Choice) {
           saved={@draft.zone.value().map(name => option(name))}
           no_options="Try the name of a large city near you."
           not_an_option="We don't know that time zone. Choose one from the list."
+          style.width="100%"
           on.search={@search = value}
         />
       </label>

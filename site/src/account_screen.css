@@ -1,0 +1,1 @@
+.letters { margin-top: 2.25rem }
