@@ -6,6 +6,8 @@ The front page has your matches, and the puzzles that friends have left waiting.
 
 A host can still peek by inviting a second account of her own, but not unannounced. Whenever someone joins, the others get a notice with their name and address.
 
+Anyone can ask on their account page for a morning letter, every day or on Sundays. It's emailed at 7:00 in their time zone if there's news: who joined, who has gone quiet, what's waiting, results and notes. The Circle page also says who has entered nothing for ten days.
+
     stet run --watch    # serves it at http://127.0.0.1:8081, and prints the mail that it would send
     stet test           # add --scripts to try the built server too
     stet prove
@@ -26,6 +28,9 @@ For every mutation, including any that's added later (src/rules.stet). Each is a
 - No person, invited friend, circle or newspaper is given a name with a line break or any other control character in it.
 - No invitation or joining takes a circle past 12, counting invitations, and a host makes at most 24 invitations a day.
 - An account adds at most 100 notes a day, less any that are erased, and starts no circle on a day when it has left five.
+- Only you turn your letters on, or change their zone or how often they come. The link that stops them never changes.
+- Your place in a circle's news never goes back, and nor does the date of your last letter. Each note records which results came before it.
+- Entering a puzzle or getting into a circle always restarts the count of your silence, and nothing else does.
 
 For the match that a player is sent (src/matches.stet, src/fair_play.stet and share/):
 - You get your match with anyone else who is or has been in your circle, and with no stranger. The front page has the score of your match with each present friend.
@@ -53,8 +58,17 @@ For erasing a note (src/remarks.stet):
 For an invitation's letter (src/invitation_mail.stet):
 - Its text has 13 lines and no other control character, whatever the names are, even ones that were saved or queued by an earlier release. What those lines say, and that this is the text that's mailed, is only tested.
 
+For the morning letter (src/news.stet, src/quiet.stet, src/morning_letter.stet, src/morning_mail.stet and src/subscriptions.stet):
+- A letter is only written for someone who is in a circle and has letters on, with their own address, once it's due, and with a later date than their last. Working out their date and their 7:00 is only tested.
+- Each notice that's gathered for it is one that they have. Each game has the figures that were entered, and a rival completed it. Each note is someone else's, on a puzzle that they'd already entered. Each waiting puzzle was entered by a present friend.
+- The friends who are called quiet are just the present ones who have been silent for 240 hours. Giving the members in earlier data a time to count from is only tested.
+- All of those came after the reader's place in the news. Recording a letter moves that place past everything that had happened when it was written, and a job that sent none doesn't move it.
+- The text that's handed to the relay is that of a letter written for that reader. No name or note adds a line to it, beyond the lines that a note is split into, and each of those begins with "> ".
+- The link turns off the letters of the reader whose code it has, and changes nothing else in the app's tables.
+
 For what's private (src/access.stet, src/main.stet and src/privacy.stet):
 - Saved figures and notes can only be opened through two functions, and those give you nothing about a puzzle until your own figures for it are in. No query can seal a guess to compare with them. A match and its score don't depend on figures that are sealed.
+- Only the code that writes a letter can read as someone who isn't calling, and it goes through those same two functions.
 - No query's reply or refusal depends on what someone else has set aside. That covers the queries that privacy.stet lists, and test/queries_listed.py fails if one is missing.
 
 ### Where the proofs stop
@@ -66,20 +80,23 @@ For what's private (src/access.stet, src/main.stet and src/privacy.stet):
 - That no other reply hints at sealed figures or notes, and that no mutation's reply tells what's been set aside. src/access.tests plays scenes twice with only the secret changed, including where the reader has set the puzzle aside, and where its solver has gone or come back.
 - The front page's waiting lists and latest results, the banners for a set, the order of a match's waiting lists, and that a puzzle which is set aside can always be put back. src/season.tests compares those and the matches with a separate scorekeeper after each event of six seasons, in which friends leave, come back and set puzzles aside, and the server is killed.
 - That people get no notice of joinings from before their first, and that clearing one is never undone except by a new joining. src/notices.tests compares everyone's notices with a separate model's as six people come and go.
+- That a letter leaves no news out, that its waiting puzzles are those of the front page, and its order, counts, scores and wording. src/news.tests compares four weeks of previews and letters with a separate model's, and src/morning_mail.tests has the ticket's cases. That it doesn't hint at anything sealed is tested by playing scenes twice.
+- That letters go at 7:00, and that one goes after an outage. src/outages.tests also tries bad addresses, crashes, and a slow relay, which is made to drop a letter that's no longer true. A letter can come twice if the relay's answer is lost, or the server dies before saving it.
 - That names with accents or in other alphabets are accepted, and that a refusal is shown at its field.
-- That data from before there were notices still opens and works. src/upgrade.tests starts on test/earlier_data, which that release saved.
-- That a letter is only mailed while its invitation is open, and that any address which can join can be invited.
+- That data from before there were notices, or morning letters, still opens and works. src/upgrade.tests starts on test/earlier_data and test/data_before_letters, which those releases saved.
+- That an invitation's letter is only mailed while it's open, and that any address which can join can be invited.
 - That other fair requests are accepted, that a visitor sees nothing, and that circles can't see into each other.
 - Which notes are listed, the calendar, the totals, the mail and everything on the page, with stale screens, lost replies, races and crashes.
 
-Figures are taken on trust, and so is who is behind an address. Scores are worked out from all the results at each request. For 12 friends who have solved every puzzle for ten years (test/ten_years.py), the front page's took about a quarter of a second.
+Figures are taken on trust, and so is who is behind an address. Scores are worked out from all the results at each request. For 12 friends who have solved every puzzle for ten years (test/ten_years.py), the front page's took about a quarter of a second, and a letter with all of that as news took no longer. An open account page works out its preview every two seconds.
 
 ## Where things are
 - src/ is the server. Start with state.stet, rules.stet and access.stet. Most other files export one feature, and have their tests beside them. results.stet, fair_play.stet and privacy.stet are only for proofs.
-- share/ has the scoring, which the server and the page both use.
+- For the morning letter, subscriptions.stet has the choice, news.stet gathers the news, morning_letter.stet words it, mornings.stet says when it's due, and morning_mail.stet sends it.
+- share/ has the scoring and the wording of figures, which the server and the page both use.
 - site/ is the page, which starts in site/src/app.stet.
 
-The page uses Stet's look, data table, dialog, toasts, tooltips, relative times, avatars and icons. It leaves out tabs and menus, so that every choice is in plain sight. The calendar and the scoreboards are drawn as crossword grids, and aren't data tables, since they have no rows to sort.
+The page uses Stet's look, data table, combobox, dialog, toasts, tooltips, relative times, avatars and icons. It leaves out tabs and menus, so that every choice is in plain sight. The calendar and the scoreboards are drawn as crossword grids, and aren't data tables, since they have no rows to sort.
 
 ## Putting it online
 Stet's pages are experimental, and `stet doc KNOWN.pages` lists their known bugs.
@@ -89,3 +106,4 @@ For a hosting service, run `stet release --verify --target x86_64-linux-gnu` and
 - STET_BEHIND_PROXY=https says that a proxy in front of it handles TLS. With no proxy, as on a local network, set it to `none`. Passwords and cookies then travel unencrypted.
 - DATA is the folder that it saves in, which has to be on a disk that lasts. After the first start, set DATA_THERE=1, so that it won't start empty if that disk is missing. Back it up with `out/backup --from FOLDER --to NEW_FOLDER`, and never with cp.
 - SMTP is the mail relay's HOST:PORT, and SMTP_LOGIN is user:password@HOST if it needs a login. MAIL_FROM is the sender's address, and SITE_URL is where a mail's links lead.
+- The time zones' rules are built into the server, so build it again with a newer Stet when a country changes its clocks.
