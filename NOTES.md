@@ -1,11 +1,11 @@
 # Notes
 
 ## Open questions
-- **Is a silence news to someone who came late?** Today it happens once, at its 240th hour. So if you
-  turn letters on or join after that, only the Circle page tells you.
-- **Should a letter that the relay refuses be tried again sooner?** Today it waits for the reader's
-  next morning, with its news kept, so that a dead address isn't tried all day. A relay that words a
-  spent quota in the same way would delay a Sunday reader by a week.
+- **Is it right that a rival's column leaves out what's sealed?** "How you compare" was asked to work
+  out both columns as the Puzzles page does. But a count, a fastest time or a median that moved when
+  Bo entered a puzzle would give away his figures for it, and rule 1 forbids that. So until you've
+  entered a puzzle too, it counts only in his "Puzzles solved". His column on your page can therefore
+  differ from his own Puzzles page.
 
 ## Rules that always hold
 Who may see and do what:
@@ -46,6 +46,10 @@ The morning letter:
 16. I get none unless I've asked for them, and haven't stopped them.
 17. I never get two on one date, or the same news twice. The one exception is a letter that's repeated
     because its delivery was never confirmed.
+
+How you compare:
+
+18. My own column always agrees with my Puzzles page.
 
 ## Other rules that you'd notice
 - Nobody can enter a puzzle whose date hasn't begun anywhere on Earth, or is before the first
@@ -88,6 +92,17 @@ The morning letter:
   entry, or from joining or starting the circle. The Circle page tells the others, with that date
   where they are. For data from before there were letters, it counts from the first start after that.
 
+### How you compare
+- Each match's page has this table, even before the first game or after the rival has left. It goes by
+  what was entered in this circle, keeps up as the score does, and fits a phone.
+- Its columns are "You" and then the rival. Its rows are the puzzles solved, those with no lookups, the
+  fastest of those, and the usual time on each day from Monday to Sunday, by the puzzle's date. That's
+  the median of the minutes, with a half rounded up.
+- A count of none is 0. A time with nothing to go on is a dash, and its row stays.
+- Your column has all of your puzzles. A rival's puzzle that you haven't entered counts as solved, since
+  that's no secret, and is in none of their other rows. A line under the table says how many of those
+  there are, including any that you've set aside.
+
 ### The morning letter
 - You choose never, every day or Sundays, and start at never. It's due at 7:00 in your time zone,
   which is first your device's. An unknown zone is refused.
@@ -96,7 +111,9 @@ The morning letter:
   every day and Sundays, loses none, and nor does the preview.
 - It's plain text, with the subject "Your crossword news". Its parts are these, less any that's empty:
   1. **Who joined:** the name and address in each new notice that you haven't cleared. It stays uncleared.
-  2. **Who has gone quiet,** and since what date, once for each silence that still lasts.
+  2. **Who has gone quiet,** and since what date, once for each silence that still lasts. A silence is
+     news only at its 240th hour, so if you turn letters on or join after that, only the Circle page
+     tells you.
   3. **Waiting for you:** each puzzle on your front page's list that a present friend has newly entered,
      with who has left it and a link, and then how many are waiting in all.
   4. **Results:** each game that a rival's entry completed, with both sides' figures, who won and any
@@ -112,4 +129,5 @@ The morning letter:
   7:00, it's that day's letter. If you change how often you get them meanwhile, it waits for your
   next morning.
 - After a change of zone, the next letter is on a later date than the last by both zones' clocks.
-- A bad address holds up nobody else. If the relay refuses it, its news waits for its next morning.
+- A bad address holds up nobody else. A letter that the relay refuses waits for its reader's next
+  morning, with its news kept.
