@@ -48,6 +48,7 @@ test "nothing that Ann is sent depends on figures for a puzzle that she hasn't s
       () => bo.post_call(Server.puzzles.enter(february(2), Figures { minutes: 70, lookups: 4 })),
     )
     _ = ann.send(Server.puzzles.on(february(2)))
+    _ = ann.send(Server.matches.one(id_of("Bo", seen_by: ann)))
   })
 }
 

@@ -4,13 +4,20 @@ import time { Date }
 import server/backend { User }
 import ../share/scoring { Game, Match }
 import ./access { Friend, Player }
+import ./record { Totals }
 import ./state { State }
 import ./waiting { Unanswered }
 
 // `wins` and `losses` are those of the set that's being played.
 pub data Standing { friend: Friend, sets_won: Int, sets_lost: Int, wins: Int, losses: Int }
 
-pub data Rivalry { standing: Standing, played: Match, unanswered: Unanswered }
+pub data Rivalry {
+  standing: Standing,
+  played: Match,
+  unanswered: Unanswered,
+  my_totals: Totals,
+  their_totals: Totals,
+}
 
 // A game, with the number of the set that it ended, if it did.
 pub data Headline { friend: Friend, game: Game, ended_set: Int? }
@@ -82,6 +89,8 @@ export query one(user: User, db: State, friend_id: Text) -> Rivalry {
     standing: Standing(friend, played),
     played,
     unanswered: waiting.between(db, me, friend),
+    my_totals: record.totals_of(db, me, me.id),
+    their_totals: record.totals_of(db, me, friend.id),
   }
 }
 

@@ -1,4 +1,4 @@
-// A player's own puzzles: a month of them at a time, and how they've done overall.
+// A player's own puzzles, a month of them at a time, and how they or a rival have done overall.
 import time { Date }
 import server/backend { User }
 import ../share/figures { Figures }
@@ -10,7 +10,14 @@ pub type Square = blank | waiting | solved(Figures)
 pub data Day { key date: Date, square: Square }
 
 // `usual_minutes` has the median for each day of the week, from Monday, if they've solved any.
-pub data Totals { solved: Int, unaided: Int, best_unaided: Int?, usual_minutes: List<Int?> }
+// `sealed` counts those of `solved` that the reader hasn't entered, which the rest leave out.
+pub data Totals {
+  solved: Int,
+  sealed: Int,
+  unaided: Int,
+  best_unaided: Int?,
+  usual_minutes: List<Int?>,
+}
 
 // Returns every day of the month that `date` is in.
 export query month(user: User, db: State, date: Date) -> List<Day> {
@@ -30,16 +37,23 @@ fn square(db: State, me: Player, date: Date) -> Square {
 
 export query totals(user: User, db: State) -> Totals {
   me = access.player(db, user)
+  totals_of(db, me, me.id)
+}
+
+// Who has solved what is no secret, but a total that took in sealed figures would give them away.
+pub fn totals_of(db: State, me: Player, player_id: Str) -> Totals {
   var by_weekday = List.filled(7, List<Int>()), unaided = List<Int>()
-  dates = access.solved_dates(db, me, me.id)
-  for date in dates {
-    mine = access.figures(db, me, me.id, date) else panic("a player can see their own figures")
-    by_weekday[date.weekday() - 1].push(mine.minutes)
-    if mine.lookups == 0 { unaided.push(mine.minutes) }
+  dates = access.solved_dates(db, me, player_id)
+  unsealed = dates.filter(date => access.has_solved(db, me, me.id, date))
+  for date in unsealed {
+    entered = access.figures(db, me, player_id, date) else panic("both have solved this puzzle")
+    by_weekday[date.weekday() - 1].push(entered.minutes)
+    if entered.lookups == 0 { unaided.push(entered.minutes) }
   }
 
   Totals {
     solved: dates.size,
+    sealed: dates.size - unsealed.size,
     unaided: unaided.size,
     best_unaided: unaided.min(),
     usual_minutes: by_weekday.map(median),

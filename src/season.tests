@@ -11,6 +11,7 @@ import ./leaving
 import ./main { play }
 import ./matches { id_of, Standing }
 import ./puzzles { february, solve }
+import ./record { Totals }
 import ./waiting { Pile }
 
 // ## The scorekeeper
@@ -85,6 +86,29 @@ fn Notebook.pile(self, me: Int, is_set_aside: Bool) -> List<(Int, List<Text>)> {
   @days_left(by: solvers, for_player: me)
     .filter(day => @set_aside.has((me, day)) == is_set_aside)
     .map(day => (day, solvers.filter(it => @has_solved(it, day)).map(it => copy names[it])))
+}
+
+// One player's column in a reader's table. February 1 is a Monday.
+fn Notebook.column(self, player: Int, reader: Int) -> Totals {
+  solved = @entries.filter(it => it.player == player)
+  readable = solved.filter(it => @has_solved(reader, it.day))
+  unaided = readable.filter(it => it.lookups == 0)
+  Totals {
+    solved: solved.size,
+    sealed: @days_left(by: [player], for_player: reader).size,
+    unaided: unaided.size,
+    best_unaided: unaided.min_by(it => it.minutes)?.minutes,
+    usual_minutes: List.filled_by(7, weekday => {
+      middle_of(readable.filter(it => (it.day - 1) % 7 == weekday).map(it => it.minutes))
+    }),
+  }
+}
+
+// Crosses out the least and the most until just one or two are left.
+fn middle_of(minutes: [Int]) -> Int? {
+  var left = minutes.sorted()
+  while left.size > 2 { left = left[1..left.size - 1] }
+  (try left.first() + try left.last() + 1) / 2
 }
 
 // ## A season
@@ -220,6 +244,10 @@ fn Club.check_match(self, book: Notebook, me: Int, rival: Int) -> List<List<Game
     == book.days_left(by: [me], for_player: rival)
   expect rivalry.unanswered.for_me.map(date => Int(date.day))
     == book.days_left(by: [rival], for_player: me).filter(day => not book.set_aside.has((me, day)))
+
+  expect rivalry.my_totals == book.column(me, reader: me)
+  expect rivalry.my_totals == @players[me].send(Server.record.totals())
+  expect rivalry.their_totals == book.column(rival, reader: me)
   rivalry.played.finished
 }
 
