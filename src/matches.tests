@@ -59,8 +59,8 @@ test "both friends see the same match, each from their own side" with scenarios,
     expect bos.texts(css(".set-list small")) == ["In play", "Ann took it 5–1"]
     expect anns.texts(css(".word a")).join("") == "LDWLL" + "WWLWDWW"
     expect bos.texts(css(".word a")).join("") == "WDLWW" + "LLWLDLL"
-    expect anns.count(css("tbody tr")) == 12
-    expect anns.texts(css("tbody tr:first-child td"))
+    expect anns.count(css(".games tbody tr")) == 12
+    expect anns.texts(css(".games tbody tr:first-child td"))
       == ["Fri, Feb 12", "no lookups, 30 minutes", "no lookups, 20 minutes", "You lost", "2", "12"]
   })
 }

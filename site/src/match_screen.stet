@@ -3,6 +3,7 @@ import ../../share/figures { Outcome }
 import ../../share/scoring { Game, Match }
 import ../../share/wording
 import ../../src/matches
+import ./comparison_table { ComparisonTable }
 import ./dates
 import ./games_table { GamesTable }
 import ./layout { Shell }
@@ -22,9 +23,12 @@ view MatchScreen(friend_id: Text) at "/matches/{friend_id}" in Shell {
       <div class="card big-score"><Scoreboard standing={@rivalry.standing}/></div>
       <Sets played={@rivalry.played} name={@name}/>
     </div>
-    <div class="stack"><UnansweredPuzzles unanswered={@rivalry.unanswered} name={@name}/></div>
+    <div class="stack">
+      <UnansweredPuzzles unanswered={@rivalry.unanswered} name={@name}/>
+      <ComparisonTable mine={@rivalry.my_totals} theirs={@rivalry.their_totals} name={@name}/>
+    </div>
   </div>
-  <section>
+  <section class="games">
     <h2>"Every puzzle that has counted"</h2>
     <GamesTable played={@rivalry.played} name={@name}/>
   </section>
