@@ -1,4 +1,5 @@
 // "How you compare", on a match's page. February 1 is a Monday.
+import calls { Edit }
 import test_tabs { BrowserTab, css }
 import server/scenarios { TestClient, becomes_true, kill, start }
 import ./circles { Details, hosting }
@@ -8,6 +9,7 @@ import ./main { play }
 import ./matches { id_of }
 import ./puzzles { february, solve }
 import ./waiting
+import ./account
 
 // Ann hosts Bo and Cy. She and Bo have solved the same two Mondays and one Saturday.
 fn three_games_in() -> (TestClient, TestClient, TestClient) {
@@ -150,4 +152,31 @@ test "a rival's puzzle counts only as solved, until your own figures are in"
     expect becomes_true(5s, () => footnotes(tab).is_empty())
     expect columns(tab).1 == "5, 2, 7 min, 12 min, –, –, –, –, 70 min, 91 min"
   })
+}
+
+// 900 pixels is about the least at which the table is beside the score.
+test "every row and both columns fit a phone, with the longest name" with scenarios, test_tabs {
+  set_time_limit(2m)
+  (name, width) = ("W".repeat(60), each(320, 390, 900))
+  play(() => {
+    (ann, bo, _) = three_games_in()
+    _ = bo.send(Server.account.rename(Edit.of("Bo", name)))
+    tab = open_match(ann, name)
+    tab.resize(width, 800)
+    expect headings(tab) == ["", "You", name] and columns(tab) == (anns_three, bos_three)
+    expect_nothing_cut_off(tab, width)
+
+    // These bring the widest times, and the line about what's sealed.
+    for player in [copy ann, copy bo] { solve(player, february(3), 9_999) }
+    solve(bo, february(4), 20)
+    expect becomes_true(5s, () => footnotes(tab).size == 1)
+    expect_nothing_cut_off(tab, width)
+  })
+}
+
+fn expect_nothing_cut_off(tab: BrowserTab, width: Int) {
+  expect not tab.overflows_horizontally(css("html"))
+  expect not tab.overflows_horizontally(css(".comparison *"))
+  cells = tab.bounding_boxes(css(".comparison tbody tr > *"))
+  expect cells.size == 30 and cells.all(it => it.x >= 0.0 and it.x + it.width <= F64(width))
 }

@@ -36,7 +36,7 @@ fn time_or_dash(found: Int?) -> Text {
 pub view ComparisonTable(mine: Totals, theirs: Totals, name: Str) {
   live rows = rows_of(mine, theirs)
   live columns = [
-    data_table.column("title", "", sortable: false, cell_class: "wrap"),
+    data_table.column("title", "", sortable: false),
     data_table.column("mine", "You", sortable: false, numeric: true),
     data_table.column("theirs", name, sortable: false, numeric: true),
   ]
