@@ -282,6 +282,27 @@ test "each silence is news once, from its 240th hour" with scenarios {
   })
 }
 
+test "someone who comes after a silence's 240th hour learns of it from the Circle page alone"
+    with scenarios {
+  play(() => {
+    (ann, bo, _) = monday_afternoon()
+    wait_until(march(12, 20))
+    solve(ann, february(1), 20)
+    solve(bo, february(2), 20)
+    di = brought_in(ann, "Di")
+    for latecomer in [copy bo, copy di] {
+      ask_for(latecomer, :daily)
+      expect quiet_names(latecomer) == ["Cy"]
+    }
+
+    solve(ann, february(3), 20)
+    wait_until(march(13, 13))
+    for name in ["Bo", "Di"] {
+      expect letters_to(name).size == 1 and not letters_to(name)[0].body.contains("entered nothing")
+    }
+  })
+}
+
 test "a job that looks just before 7:00, since the clock has stepped back, leaves the letter due" {
   var db = State {}, tx = saved_state.fake_tx("", march(2, 12))
   due = Subscription {

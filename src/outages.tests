@@ -116,6 +116,22 @@ test "a bad address holds up nobody else's letter, and loses no news" with scena
   })
 }
 
+test "a letter that the relay refuses waits for its reader's next morning" with scenarios {
+  play(() => {
+    (ann, bo, _) = monday_afternoon()
+    set_peer_behavior("smtp", Behavior { response: :status(550), path: "ann@example.com" })
+    solve(bo, february(1), 20)
+    news = previewed(ann)
+    wait_until(march(2, 12))
+    wait(1m)
+
+    set_peer_behavior("smtp", Behavior { path: "ann@example.com" })
+    expect_none_until("Ann", march(3, 11))
+    expect previewed(ann) == news
+    expect letter_at("Ann", 3, 12) == news
+  })
+}
+
 // ## A slow relay
 // The scene plays this one itself, so that things can happen while a letter is on its way.
 
