@@ -82,6 +82,12 @@ export query one(user: User, db: State, friend_id: Text) -> Rivalry {
     result.standing.friend.id == friend_id and result.standing.sums_up(result.played)
   }
 
+  // The first column is the Puzzles page's, and the second is this rival's.
+  claim if succeeds {
+    result.my_totals == record.totals(user, db)
+      and result.their_totals == record.totals_of(db, access.player(db, user), friend_id)
+  }
+
   me = access.player(db, user)
   friend = access.rival(db, me, friend_id)
   played = against(db, me, friend)

@@ -42,10 +42,26 @@ export query totals(user: User, db: State) -> Totals {
 
 // Who has solved what is no secret, but a total that took in sealed figures would give them away.
 pub fn totals_of(db: State, me: Player, player_id: Str) -> Totals {
+  spec solved = access.solved_dates(db, me, player_id)
+  spec readable = solved.filter(date => db.solves.row((me.circle_id, me.id, date)) is not none)
+  claim result.solved == solved.size and result.sealed == solved.size - readable.size
+
+  // The rest are worked out from the puzzles that the reader has entered, and from no others.
+  spec with_no_lookups = unaided_minutes(db, me.circle_id, player_id, readable)
+  claim result.unaided == with_no_lookups.size and result.best_unaided == with_no_lookups.min()
+  claim result.usual_minutes.size == 7 and every i in 0..7 {
+    result.usual_minutes[i] == median(minutes_on(db, me.circle_id, player_id, readable, i + 1))
+  }
+
   var by_weekday = List.filled(7, List<Int>()), unaided = List<Int>()
   dates = access.solved_dates(db, me, player_id)
   unsealed = dates.filter(date => access.has_solved(db, me, me.id, date))
-  for date in unsealed {
+  for done, date in unsealed {
+    invariant unaided == unaided_minutes(db, me.circle_id, player_id, unsealed[..done])
+    invariant by_weekday.size == 7 and every i in 0..7 {
+      by_weekday[i] == minutes_on(db, me.circle_id, player_id, unsealed[..done], i + 1)
+    }
+
     entered = access.figures(db, me, player_id, date) else panic("both have solved this puzzle")
     by_weekday[date.weekday() - 1].push(entered.minutes)
     if entered.lookups == 0 { unaided.push(entered.minutes) }
@@ -70,3 +86,25 @@ fn median(numbers: [Int]) -> Int? {
 expect median([]) is none
 expect median([90, 10, 20]) == 20
 expect median([90, 10, 20, 25]) == 23
+
+// ## What the proofs go by
+
+spec fn unaided_minutes(db: State, circle_id: Str, player_id: Str, dates: [Date]) -> [Int] {
+  dates.filter_map(date => {
+    entered = try db.entered(circle_id, player_id, date)
+    if entered.lookups == 0 { some(Int(entered.minutes)) } else { none }
+  })
+}
+
+spec fn minutes_on(
+  db: State,
+  circle_id: Str,
+  player_id: Str,
+  dates: [Date],
+  weekday: Int,
+) -> [Int] {
+  dates.filter_map(date => {
+    entered = try db.entered(circle_id, player_id, date)
+    if date.weekday() == weekday { some(Int(entered.minutes)) } else { none }
+  })
+}
