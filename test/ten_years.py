@@ -95,6 +95,9 @@ def check_scores(player):
     assert scores == [(0, sets)] * 3 + [(sets, 0)] * (FRIENDS - 4), scores
     rivalry = timed(player, "matches/one", friend_id=standings[0]["friend"]["id"])
     assert len(rivalry["played"]["finished"]) == sets
+    for column, minutes in [("my_totals", 13), ("their_totals", 10)]:
+        times = {"best_unaided": minutes, "usual_minutes": [minutes] * 7}
+        assert rivalry[column] == {"solved": DAYS, "sealed": 0, "unaided": DAYS, **times}, column
     fifth_day = str(FIRST_DAY + datetime.timedelta(4))
     assert len(timed(player, "matches/sets_ended_by", date=fifth_day)) == FRIENDS - 1
     assert timed(player, "waiting/piles", limit=5)["waiting"]["total"] == 0
