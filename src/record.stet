@@ -55,7 +55,8 @@ pub fn totals_of(db: State, me: Player, player_id: Str) -> Totals {
 
   var by_weekday = List.filled(7, List<Int>()), unaided = List<Int>()
   dates = access.solved_dates(db, me, player_id)
-  unsealed = dates.filter(date => access.has_solved(db, me, me.id, date))
+  unsealed = dates.filter(date => player_id == me.id or access.has_solved(db, me, me.id, date))
+  prove unsealed == readable
   for done, date in unsealed {
     invariant unaided == unaided_minutes(db, me.circle_id, player_id, unsealed[..done])
     invariant by_weekday.size == 7 and every i in 0..7 {
