@@ -2,7 +2,7 @@
 
 A standing crossword rivalry for friends who take the same newspaper. One of them starts a *circle* and invites the others by email. Each enters a puzzle's date, their minutes and how many words they looked up, whenever they get around to it. Every two friends have their own match: fewer lookups wins a puzzle, then fewer minutes, and the first to five takes a set.
 
-The front page has your matches, and the puzzles that friends have left waiting. Their figures for a puzzle stay sealed until yours are in, and so do the notes that they leave in its margin. A calendar keeps your own record. NOTES.md has all the rules.
+The front page has your matches, and the puzzles that friends have left waiting. Their figures for a puzzle stay sealed until yours are in, and so do the notes that they leave in its margin. A calendar keeps your own record, and each match's page sets it beside your rival's, in "How you compare". A puzzle that's sealed from you counts there only as one that they've solved. NOTES.md has all the rules.
 
 A host can still peek by inviting a second account of her own, but not unannounced. Whenever someone joins, the others get a notice with their name and address.
 
@@ -39,6 +39,11 @@ For the match that a player is sent (src/matches.stet, src/fair_play.stet and sh
 - Two friends are sent the same sets and the same score, each from their own side.
 - Once a set has been sent as finished, it's the same in every later reply, whatever anyone does meanwhile.
 - A match's two waiting lists have just the puzzles that one of you has solved and the other hasn't, less any that you've set aside from your own.
+
+For "How you compare" (src/matches.stet and src/record.stet):
+- Your column is sent the same totals as your Puzzles page, and the other column is that rival's.
+- "Puzzles solved" counts each puzzle that its player has entered in this circle.
+- The other rows go by that player's figures for just the puzzles that you've entered too: how many had no lookups, the fastest of those, and which minutes make up each weekday's usual time. Taking their median is only tested.
 
 For entering a puzzle (src/puzzles.stet):
 - A friend's first figures for a puzzle with a valid date are always accepted, and saved as they were sent.
@@ -79,6 +84,7 @@ For what's private (src/access.stet, src/main.stet and src/privacy.stet):
 ## What's only tested
 - That no other reply hints at sealed figures or notes, and that no mutation's reply tells what's been set aside. src/access.tests plays scenes twice with only the secret changed, including where the reader has set the puzzle aside, and where its solver has gone or come back.
 - The front page's waiting lists and latest results, the banners for a set, the order of a match's waiting lists, and that a puzzle which is set aside can always be put back. src/season.tests compares those and the matches with a separate scorekeeper after each event of six seasons, in which friends leave, come back and set puzzles aside, and the server is killed.
+- The medians in "How you compare", and what its table shows. src/season.tests compares both columns with the scorekeeper's too. src/comparison.tests has the ticket's cases, and measures the table in Chromium on screens from 320 pixels wide.
 - That people get no notice of joinings from before their first, and that clearing one is never undone except by a new joining. src/notices.tests compares everyone's notices with a separate model's as six people come and go.
 - That a letter leaves no news out, that its waiting puzzles are those of the front page, and its order, counts, scores and wording. src/news.tests compares four weeks of previews and letters with a separate model's, and src/morning_mail.tests has the ticket's cases. That it doesn't hint at anything sealed is tested by playing scenes twice.
 - That letters go at 7:00, and that one goes after an outage. src/outages.tests also tries bad addresses, crashes, and a slow relay, which is made to drop a letter that's no longer true. A letter can come twice if the relay's answer is lost, or the server dies before saving it.
@@ -86,7 +92,7 @@ For what's private (src/access.stet, src/main.stet and src/privacy.stet):
 - That data from before there were notices, or morning letters, still opens and works. src/upgrade.tests starts on test/earlier_data and test/data_before_letters, which those releases saved.
 - That an invitation's letter is only mailed while it's open, and that any address which can join can be invited.
 - That other fair requests are accepted, that a visitor sees nothing, and that circles can't see into each other.
-- Which notes are listed, the calendar, the totals, the mail and everything on the page, with stale screens, lost replies, races and crashes.
+- Which notes are listed, the calendar, the mail and everything on the page, with stale screens, lost replies, races and crashes.
 
 Figures are taken on trust, and so is who is behind an address. Scores are worked out from all the results at each request. For 12 friends who have solved every puzzle for ten years (test/ten_years.py), the front page's took about a quarter of a second, and a letter with all of that as news took no longer. An open account page works out its preview every two seconds.
 
