@@ -185,6 +185,9 @@ fn play_a_set(name: Str, host: TestClient, friend: TestClient) {
   host.send(Server.remarks.add(february(1), "{name} remark"))
   friend.send(Server.remarks.add(february(1), "{name} reply"))
   _ = host.send(Server.remarks.on(february(1)))
+
+  // Totals have no text, so a time that differs between the circles tells theirs apart.
+  solve(host, february(13), 1_000 + name.size)
 }
 
 // Returns someone whom the host has invited. The host gets an invitation of her own, too.
