@@ -4,7 +4,7 @@ A standing crossword rivalry for friends who take the same newspaper. One of the
 
 The front page has your matches, and the puzzles that friends have left waiting. Their figures for a puzzle stay sealed until yours are in, and so do the notes that they leave in its margin. A calendar keeps your own record, and each match's page sets it beside your rival's, in "How you compare". A puzzle that's sealed from you counts there only as one that they've solved. NOTES.md has all the rules.
 
-A host can still peek by inviting a second account of her own, but not unannounced. Whenever someone joins, the others get a notice with their name and address.
+A host can still peek by inviting a second account of her own. Whenever someone joins, the others get a notice with their name and address. But you get none about anyone who was there before you, so an account that she brings in first looks like any other friend.
 
 Anyone can ask on their account page for a morning letter, every day or on Sundays. It's emailed at 7:00 in their time zone if there's news: who joined, who has gone quiet, what's waiting, results and notes. The Circle page also says who has entered nothing for ten days.
 
@@ -28,9 +28,9 @@ For every mutation, including any that's added later (src/rules.stet). Each is a
 - No person, invited friend, circle or newspaper is given a name with a line break or any other control character in it.
 - No invitation or joining takes a circle past 12, counting invitations, and a host makes at most 24 invitations a day.
 - An account adds at most 100 notes a day, less any that are erased, and starts no circle on a day when it has left five.
-- Only you turn your letters on, or change their zone or how often they come. The link that stops them never changes.
-- Your place in a circle's news never goes back, and nor does the date of your last letter. Each note records which results came before it.
-- Entering a puzzle or getting into a circle always restarts the count of your silence, and nothing else does.
+- Only you turn your letters on, change their zone, or choose between every day and Sundays. The link that stops them never changes. It isn't proved that only you and that link can turn them off.
+- Your bookmark, which says how much of a circle's news you've been told, never goes back. Nor does the date of your last letter. Each note records which results came before it.
+- Entering a puzzle or getting into a circle always restarts the ten days until you're called quiet, and nothing else does.
 
 For the match that a player is sent (src/matches.stet, src/fair_play.stet and share/):
 - You get your match with anyone else who is or has been in your circle, and with no stranger. The front page has the score of your match with each present friend.
@@ -43,10 +43,10 @@ For the match that a player is sent (src/matches.stet, src/fair_play.stet and sh
 For "How you compare" (src/matches.stet and src/record.stet):
 - Your column is sent the same totals as your Puzzles page, and the other column is that rival's.
 - "Puzzles solved" counts each puzzle that its player has entered in this circle.
-- The other rows go by that player's figures for just the puzzles that you've entered too: how many had no lookups, the fastest of those, and which minutes make up each weekday's usual time. Taking their median is only tested.
+- The other rows use only the puzzles that you've entered too. Of those, the count with no lookups and the fastest are right, and each weekday's usual time comes from just that day's minutes. Taking their median is only tested.
 
 For entering a puzzle (src/puzzles.stet):
-- A friend's first figures for a puzzle with a valid date are always accepted, and saved as they were sent.
+- A friend's first figures for a puzzle with a valid date are always accepted, and saved as they were sent. They go into whichever circle that friend is in when they arrive.
 - A puzzle's page has your own figures, and each friend that it lists has theirs shown just when you've both solved it.
 
 For leaving (src/leaving.stet):
@@ -64,15 +64,19 @@ For an invitation's letter (src/invitation_mail.stet):
 - Its text has 13 lines and no other control character, whatever the names are, even ones that were saved or queued by an earlier release. What those lines say, and that this is the text that's mailed, is only tested.
 
 For the morning letter (src/news.stet, src/quiet.stet, src/morning_letter.stet, src/morning_mail.stet and src/subscriptions.stet):
-- A letter is only written for someone who is in a circle and has letters on, with their own address, once it's due, and with a later date than their last. Working out their date and their 7:00 is only tested.
-- Each notice that's gathered for it is one that they have. Each game has the figures that were entered, and a rival completed it. Each note is someone else's, on a puzzle that they'd already entered. Each waiting puzzle was entered by a present friend.
+- A letter is only written for someone who is in a circle and has letters on, once it's due, and with a later date than their last. Working out their date and their 7:00 is only tested.
+- The news that's gathered for you comes after the bookmark that it's gathered from. Each notice is one of yours. Each game has the figures that were entered, and a rival completed it. Each note is someone else's, on a puzzle that you'd already entered. Each waiting puzzle was entered by a present friend.
 - The friends who are called quiet are just the present ones who have been silent for 240 hours. Giving the members in earlier data a time to count from is only tested.
-- All of those came after the reader's place in the news. Recording a letter moves that place past everything that had happened when it was written, and a job that sent none doesn't move it.
-- The text that's handed to the relay is that of a letter written for that reader. No name or note adds a line to it, beyond the lines that a note is split into, and each of those begins with "> ".
-- The link turns off the letters of the reader whose code it has, and changes nothing else in the app's tables.
+- Recording a letter moves your bookmark past everything that had happened when it was written. A morning with no letter to record leaves it where it was.
+- A line break in a name or a note can't split one of the letter's lines. Quoting a note begins each of its lines with "> ".
+- The text that's handed to the relay is that of a letter written for that reader.
+- The link that stops letters can only stop its own reader's, and changes nothing else in the app's tables. That a good link is always accepted is only tested.
+
+The steps between those are only tested: that your letter has the news from your own bookmark, that every note in it is quoted, that it's mailed to your address, and that it's recorded just when the relay takes it. So it isn't proved that you never get someone else's letter, the same news twice, or two letters in a day.
 
 For what's private (src/access.stet, src/main.stet and src/privacy.stet):
-- Saved figures and notes can only be opened through two functions, and those give you nothing about a puzzle until your own figures for it are in. No query can seal a guess to compare with them. A match and its score don't depend on figures that are sealed.
+- Saved figures and notes can only be opened through two functions, and those give you nothing about a puzzle until your own figures for it are in. That a note is saved under the puzzle that it was written for is only tested.
+- No query can test a guess against sealed figures or notes. A match and its score don't depend on figures that are sealed.
 - Only the code that writes a letter can read as someone who isn't calling, and it goes through those same two functions.
 - No query's reply or refusal depends on what someone else has set aside. That covers the queries that privacy.stet lists, and test/queries_listed.py fails if one is missing.
 
@@ -90,7 +94,7 @@ For what's private (src/access.stet, src/main.stet and src/privacy.stet):
 - That letters go at 7:00, and that one goes after an outage. src/outages.tests also tries bad addresses, crashes, and a slow relay, which is made to drop a letter that's no longer true. A letter can come twice if the relay's answer is lost, or the server dies before saving it.
 - That names with accents or in other alphabets are accepted, and that a refusal is shown at its field.
 - That data from before there were notices, or morning letters, still opens and works. src/upgrade.tests starts on test/earlier_data and test/data_before_letters, which those releases saved.
-- That an invitation's letter is only mailed while it's open, and that any address which can join can be invited.
+- That an invitation's letter is only mailed while it's open, and that any address which can join can be invited. REVIEWS.md has one case where a withdrawn one is mailed.
 - That other fair requests are accepted, that a visitor sees nothing, and that circles can't see into each other.
 - Which notes are listed, the calendar, the mail and everything on the page, with stale screens, lost replies, races and crashes.
 
