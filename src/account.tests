@@ -27,6 +27,10 @@ pub fn mailed_code(name: Str, since: Checkpoint) -> Text {
   Text(line.cut('#').1 else line)
 }
 
+pub fn rename_to(player: TestClient, name: Str) {
+  _ = player.send(Server.account.rename(Edit.of(player.send(Server.account.profile()).name, name)))
+}
+
 pub fn join_by_form(tab: BrowserTab, name: Str) {
   tab.click("Create an account")
   tab.type("Email", "{name}@example.com")

@@ -1,12 +1,16 @@
 import tasks
 import test_tabs { css }
-import server/scenarios { TestClient, becomes_true, wait }
-import ./account { joined }
+import server/scenarios { TestClient, becomes_true, kill, start, wait }
+import ./account { joined, rename_to }
 import ./circles { circle_of, hosting, inkblots }
 import ./invitations { address_of, brought_in, inviting_circle }
 import ./main { play }
 import ./matches { id_of, play_out }
+import ./morning_letter { previewed }
+import ./morning_mail { letter_at, monday_afternoon, write_note }
+import ./notices { bring_back }
 import ./puzzles { february, solve }
+import ./remarks
 import ./waiting
 
 // The player leaves the circle that they're in now.
@@ -159,5 +163,85 @@ test "a Leave that's held up doesn't take someone out of their next circle"
     wait(45s)
     expect bo.send(Server.circles.mine()) is not none
     expect bo.send(Server.puzzles.on(february(1))).mine?.minutes == 20
+  })
+}
+
+// ## The names of those who have gone
+
+// Cy beats Ann on February 5, is rude about it, and enters the 6th. She removes him, and he then
+// calls himself Bo. Returns her and him.
+fn after_removing_cy() -> (TestClient, TestClient) {
+  (ann, _, cy) = monday_afternoon()
+  solve(ann, february(5), 30)
+  solve(cy, february(5), 20)
+  write_note(cy, 5, "Ann, you cheat")
+  solve(cy, february(6), 20)
+  ann.send(Server.leaving.remove(id_of("Cy", seen_by: ann)))
+  rename_to(cy, "Bo")
+  (ann, cy)
+}
+
+fn expect_anns_pages_to_say(ann: TestClient, name: Str) {
+  tab = ann.open_tab("/")
+  expect tab.texts(css(".notes small")) == ["{name}, about the puzzle of Fri, Feb 5"]
+  tab.visit("/puzzles/2027-02-05")
+  expect tab.texts(css(".notes span")) == ["{name}, now"]
+  for day in [5, 6] {
+    tab.visit("/puzzles/2027-02-0{day}")
+    expect tab.texts(css(".attempts strong")) == ["Bo", name]
+  }
+
+  tab.visit("/circle")
+  tab.click(css("main a", showing: name))
+  expect tab.texts(css("h1")) == ["You and {name}"]
+  tab.close()
+}
+
+test "someone who has been removed can't pass as a friend by changing his name"
+    with scenarios, test_tabs {
+  is_restarted = each(false, true)
+  play(() => {
+    (ann, cy) = after_removing_cy()
+    if is_restarted {
+      kill()
+      start([])
+    }
+
+    expect cy.open_tab("/account").value("Your name") == "Bo"
+    expect_anns_pages_to_say(ann, "Cy")
+    preview = previewed(ann)
+    expect preview.filter(line => line.contains("Cy")) == [
+      "- Friday 5 February 2027: Cy beat you.",
+      "  Yours: no lookups, 30 minutes. Cy's: no lookups, 20 minutes.",
+      "Your match with Cy: it's 0–0 in sets, and Cy leads 1–0 in this set.",
+      "- Cy, on the puzzle of Friday 5 February 2027:",
+    ]
+
+    expect letter_at("Ann", 2, 12) == preview
+  })
+}
+
+fn past_names(player: TestClient) -> List<Text> {
+  circle_of(player).past_friends.map(it => copy it.name)
+}
+
+test "each circle knows someone by the name that he had when he went, until he's back"
+    with scenarios, test_tabs {
+  play(() => {
+    (ann, cy) = after_removing_cy()
+    di = hosting("Di")
+    bring_back(di, "Cy", cy)
+    rename_to(cy, "Cyril")
+    expect circle_of(di).friends.map(it => copy it.name) == ["Cyril"] and past_names(ann) == ["Cy"]
+
+    walk_out(cy)
+    bring_back(ann, "Cy", cy)
+    rename_to(cy, "C. Jones")
+    expect_anns_pages_to_say(ann, "C. Jones")
+    expect past_names(di) == ["Cyril"]
+
+    walk_out(cy)
+    rename_to(cy, "Zed")
+    expect past_names(ann) == ["C. Jones"] and past_names(di) == ["Cyril"]
   })
 }

@@ -1,9 +1,9 @@
-import calls { Edit }
+import calls
 import random
 import tasks
 import test_tabs { css, open_blank_tab }
 import server/scenarios { TestClient, becomes_true, kill, start, wait }
-import ./account { joined, sign_in_by_form }
+import ./account { joined, rename_to, sign_in_by_form }
 import ./circles { circle_of, hosting }
 import ./invitations { address_of, brought_in, inviting_circle }
 import ./leaving { walk_out }
@@ -29,10 +29,6 @@ pub fn clearing(notice: Notice) -> calls.ExportCall<()> {
 pub fn bring_back(host: TestClient, name: Str, friend: TestClient) {
   host.send(Server.invitations.invite(name, address_of(name)))
   friend.send(Server.invitations.accept(inviting_circle(friend)))
-}
-
-fn rename(player: TestClient, name: Str) {
-  _ = player.send(Server.account.rename(Edit.of(player.send(Server.account.profile()).name, name)))
 }
 
 // As in "Di under Ann, gone".
@@ -74,10 +70,10 @@ test "a notice stays as it was written until its own reader clears it" with scen
   play(() => {
     (ann, bo, cy) = three_friends()
     guest = joined("ann2")
-    rename(guest, "Cy")
+    rename_to(guest, "Cy")
     bring_back(ann, "ann2", guest)
     solve(guest, february(5), 1)
-    rename(guest, "Zed")
+    rename_to(guest, "Zed")
     walk_out(guest)
     (laptop, phone) = (bo.open_tab("/", browser: "laptop"), bo.open_tab("/", browser: "phone"))
     for tab in [ann.open_tab("/"), laptop, phone, cy.open_tab("/")] {
@@ -248,7 +244,7 @@ test "everyone's notices agree with the postman's, as friends come and go betwee
         postman.hosts[circle] = who
       } else if act == 3 {
         postman.names[who] = "{cast[who]}{turn}"
-        rename(people[who], postman.names[who])
+        rename_to(people[who], postman.names[who])
       } else if not seen.is_empty() {
         (slip, notice) = seen[rng.below(seen.size)]
         _ = people[slip.reader].post_call(clearing(notice))

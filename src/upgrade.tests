@@ -6,7 +6,7 @@ import time { Date }
 import server/scenarios {
   Checkpoint, TestClient, anonymous, as_user, checkpoint, kill, move_clock, start, wait,
 }
-import ./account { mailed_code }
+import ./account { mailed_code, rename_to }
 import ./circles { circle_of, Details }
 import ./invitations { address_of, brought_in }
 import ./leaving { walk_out }
@@ -72,6 +72,17 @@ test "those who were in a circle before there were notices are told of later joi
     bring_back(ann, "Bo", bo)
     expect bo.send(Server.notices.unread()).map(it => copy it.name) == ["Cy", "Di"]
     expect cy.send(Server.notices.unread()).map(it => copy it.name) == ["Bo\tPeep", "Di"]
+  })
+}
+
+test "someone who had already gone keeps the name that he had at the first start" with scenarios {
+  play_upgraded(() => {
+    (ann, cy) = (returning("Ann"), returning("Cy"))
+    rename_to(cy, "Bo")
+    expect circle_of(ann).past_friends.map(it => copy it.name) == ["Cy"]
+    kill()
+    start([])
+    expect circle_of(ann).past_friends.map(it => copy it.name) == ["Cy"]
   })
 }
 
