@@ -1,15 +1,16 @@
+import calls { Edit }
 import server/access_test { Customer }
 import server/scenarios { Reply, TestClient, becomes_true, move_clock }
 import server/two_worlds
 import ../share/figures { Figures, Minutes }
 import ./account { joined }
-import ./circles { Details, hosting }
+import ./circles { Details, hosting, inkblots }
 import ./invitations { address_of, brought_in, inviting_circle }
 import ./leaving { walk_out }
 import ./main { play }
 import ./matches { id_of, play_out }
-import ./morning_mail { letters_to, stop_code_in }
-import ./notices { clearing }
+import ./morning_mail { letters_to, stop_code_in, write_note }
+import ./notices { clearing, three_friends }
 import ./puzzles { february, solve }
 import ./remarks
 import ./subscriptions { ask_for }
@@ -143,6 +144,33 @@ test "nothing that a friend is sent depends on what Ann has set aside" with scen
       bo.send(Server.leaving.hand_over(id_of("Ann", seen_by: bo)))
       walk_out(bo)
     }
+  })
+}
+
+// Cy has a game and a note in Ann's circle, and has left her a puzzle, before he goes.
+test "nothing that a circle is sent depends on what someone does after he has gone" with scenarios {
+  set_time_limit(5m)
+  is_removed = each(false, true)
+  two_worlds.run(play, worlds => {
+    (ann, bo, cy) = three_friends()
+    cy_id = id_of("Cy", seen_by: ann)
+    ask_for(ann, :daily)
+    play_out(ann, cy, february(1), "LLLLL")
+    write_note(cy, 5, "Slowcoach")
+    solve(cy, february(6), 20)
+    ann.send(Server.waiting.set_aside(february(6)))
+    if is_removed { ann.send(Server.leaving.remove(cy_id)) } else { walk_out(cy) }
+    cy.send(Server.circles.start(inkblots))
+    _ = worlds.secretly(owner: cy, outsiders: [ann, bo], () => {
+      solve(cy, february(5), 9)
+      write_note(cy, 5, "It's OCELOT")
+      ask_for(cy, :daily)
+      cy.post_call(Server.account.rename(Edit.of("Cy", "Bo")))
+    })
+
+    _ = ann.send(Server.matches.one(cy_id))
+    _ = ann.send(Server.matches.sets_ended_by(february(5)))
+    _ = ann.send(Server.remarks.on(february(5)))
   })
 }
 
