@@ -32,8 +32,8 @@ The game:
 8. The first to win five puzzles takes the set, and a finished set never changes.
 9. Nobody gets into a circle unless they started it or its host invited them.
 10. A match never vanishes for someone who stays in the circle, even if their rival leaves.
-11. Someone who has left can change nothing in the circle, even if they were its last host. They can
-    only answer a new invitation.
+11. Someone who has gone can't change anything in the circle, or what it sees, even if they were its
+    last host. They can only answer a new invitation.
 12. Nobody joins my circle without my being told, and only I can clear that notice.
 13. Only a note's author or the present host can erase it, and neither learns anything about a
     sealed puzzle by trying.
@@ -86,6 +86,9 @@ How you compare:
   Your friends keep their matches with you, where a puzzle that you left waiting can still count.
   It's listed in that match and not on their front page, or else among those that they've set aside.
   If you're invited back, everything is as you left it.
+- A circle knows someone who has gone by the name that they had when they went, on every page and in
+  every letter, until they come back. Their account and their present circle have their present name.
+  Anyone who went before those names were saved keeps the one that they had at the first start after that.
 - A host has to hand the circle to a friend before she leaves. If she's the last one in it, it
   closes for good, and its invitations are withdrawn.
 - A present friend is quiet once they've entered no puzzle for 240 hours, counted from their last

@@ -37,6 +37,12 @@ pub fn own_name(db: State, me: Player) -> Name { person(db, me.id).name }
 
 pub fn own_email(db: State, me: Player) -> Text { person(db, me.id).email }
 
+// What a circle calls someone who is or has been in it.
+fn name_in(db: State, circle_id: Str, id: Str) -> Name {
+  if db.memberships.get(id)?.circle_id == circle_id { return person(db, id).name }
+  db.departures.get((circle_id, id))?.name else panic("whoever has gone has left their name")
+}
+
 // ## Circles
 
 pub fn circle(db: State, me: Player) -> Circle {
@@ -58,12 +64,13 @@ fn member_ids(db: State, me: Player) -> List<Text> {
   db.memberships.all_with_key(it => it.circle, me.circle_id).keys()
 }
 
-fn by_name(db: State, ids: [Text], has_left: Bool) -> List<Friend> {
+fn by_name(db: State, me: Player, ids: [Text], has_left: Bool) -> List<Friend> {
   claim every friend in result { ids.has(friend.id) }
   claim every id in ids { result.any(it => it.id == id) }
+  claim every friend in result { db.known_as(me.circle_id, friend.id) == friend.name }
 
   ids
-    .map(id => Friend { id, name: person(db, id).name, has_left })
+    .map(id => Friend { id, name: name_in(db, me.circle_id, id), has_left })
     .sorted_by(it => it.name.lower_ascii())
 }
 
@@ -73,7 +80,7 @@ pub fn friends(db: State, me: Player) -> List<Friend> {
     result.any(it => it.id == id) == (id != me.id and db.circle_of(id) == me.circle_id)
   }
 
-  by_name(db, member_ids(db, me).filter(id => id != me.id), has_left: false)
+  by_name(db, me, member_ids(db, me).filter(id => id != me.id), has_left: false)
 }
 
 pub fn past_friends(db: State, me: Player) -> List<Friend> {
@@ -81,7 +88,8 @@ pub fn past_friends(db: State, me: Player) -> List<Friend> {
     result.any(it => it.id == id) == (db.departures.row((me.circle_id, id)) is not none)
   }
 
-  by_name(db, db.departures.all().under(me.circle_id).keys().map(key => key.1), has_left: true)
+  ids = db.departures.all().under(me.circle_id).keys().map(key => key.1)
+  by_name(db, me, ids, has_left: true)
 }
 
 // Everyone that the player has a match with.
@@ -120,7 +128,7 @@ pub fn inviting_circles(db: State, user: User) -> List<InvitingCircle> {
   keys = db.invitations.all_with_key(it => it.email, own_person(db, user).email).keys()
   keys.map(((id, _)) => {
     inviting = db.circles.get(id) else panic("a circle is never removed")
-    InvitingCircle { id, circle: inviting, host_name: person(db, inviting.host_id).name }
+    InvitingCircle { id, circle: inviting, host_name: name_in(db, id, inviting.host_id) }
   })
 }
 
@@ -270,7 +278,11 @@ pub fn remark(db: State, me: Player, id: Str) -> (Remark, Text)? {
   (saved, text)
 }
 
-pub fn author_name(db: State, of: Remark) -> Text { person(db, of.author_id).name }
+pub fn author_name(db: State, me: Player, of: Remark) -> Text {
+  claim db.known_as(me.circle_id, of.author_id) == result
+
+  name_in(db, me.circle_id, of.author_id)
+}
 
 pub fn check_may_remark(db: State, me: Player, date: Date) {
   if not has_solved(db, me, me.id, date) {

@@ -10,7 +10,6 @@ import ./morning_letter { previewed }
 import ./morning_mail { letter_at, monday_afternoon, write_note }
 import ./notices { bring_back }
 import ./puzzles { february, solve }
-import ./remarks
 import ./waiting
 
 // The player leaves the circle that they're in now.
@@ -207,7 +206,9 @@ test "someone who has been removed can't pass as a friend by changing his name"
       start([])
     }
 
-    expect cy.open_tab("/account").value("Your name") == "Bo"
+    his_account = cy.open_tab("/account")
+    expect his_account.value("Your name") == "Bo"
+    his_account.close()
     expect_anns_pages_to_say(ann, "Cy")
     preview = previewed(ann)
     expect preview.filter(line => line.contains("Cy")) == [

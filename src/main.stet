@@ -14,6 +14,7 @@ import server/private_rows
 import server/saved_state
 import ./access
 import ./fair_play
+import ./leaving
 import ./morning_mail
 import ./privacy
 import ./puzzles
@@ -40,6 +41,7 @@ fn main() {
   var page = built_page.load()
   with saved_state.Store = database.open(state.store_options) {
     quiet.start_counting()
+    leaving.name_those_gone()
 
     // After a deploy, a returning visitor then downloads only what has changed in the scripts.
     earlier_pages.remember(edit page, database.upload_folder().path)

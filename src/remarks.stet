@@ -47,7 +47,7 @@ pub fn shown(db: State, me: Player, id: Str) -> ShownRemark? {
   ShownRemark {
     id,
     date: remark.date,
-    author: access.author_name(db, remark),
+    author: access.author_name(db, me, remark),
     is_mine: remark.author_id == me.id,
     may_erase: access.may_erase(db, me, remark),
     written_at: remark.written_at,

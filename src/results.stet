@@ -10,6 +10,16 @@ pub spec fn State.has_played_in(self, circle_id: Str, id: Str) -> Bool {
   @circle_of(id) == circle_id or @departures.row((circle_id, id)) is not none
 }
 
+// A circle knows those who are in it by their present names, and those who have gone by the ones
+// that they went with.
+pub spec fn State.known_as(self, circle_id: Str, id: Str) -> Name? {
+  if @circle_of(id) == circle_id {
+    @people.row(id)?.name
+  } else {
+    @departures.row((circle_id, id))?.name
+  }
+}
+
 // Whether someone who is or has been in a circle has a notice about a newcomer to it.
 pub spec fn State.has_notice(self, circle_id: Str, reader: Str, newcomer: Str) -> Bool {
   @has_played_in(circle_id, reader)

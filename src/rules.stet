@@ -76,6 +76,10 @@ pub State is saved_state.Stored {
       tx.keeps_rule("only someone who has gone is a past rival", departures_are_true(before, after))
     proved require kept_departures
 
+    kept_parting_names =
+      tx.keeps_rule("whoever goes keeps the name that they had", parting_names_stay(before, after))
+    proved require kept_parting_names
+
     kept_single_use =
       tx.keeps_rule("nobody keeps an invitation to come back with", none_is_kept(before, after))
     proved require kept_single_use
@@ -318,8 +322,10 @@ fn rivals_stay(before: State, after: State) -> Bool {
 fn departures_are_true(before: State, after: State) -> Bool {
   has_just_gone = after.departures.all_changes(
     before.departures,
-    ((circle_id, id), _, departure) => {
-      departure is none or (before.is_in(circle_id, id) and not after.is_in(circle_id, id))
+    ((circle_id, id), was, departure) => {
+      departure is none
+        or was is not none
+        or (before.is_in(circle_id, id) and not after.is_in(circle_id, id))
     },
   )
 
@@ -327,6 +333,15 @@ fn departures_are_true(before: State, after: State) -> Bool {
     Membership { circle_id } = changed else return true
     is_new_circle = not before.circles.has(circle_id)
     is_new_circle or not after.departures.has((circle_id, id))
+  })
+}
+
+// A departure is only edited to give it a name, if an earlier release saved it with none.
+fn parting_names_stay(before: State, after: State) -> Bool {
+  after.departures.all_changes(before.departures, ((circle_id, id), was, changed) => {
+    departure = changed else return true
+    departure.name == before.people.get(id)?.name
+      and (before.is_in(circle_id, id) or was == Departure { ..departure, name: none })
   })
 }
 
@@ -424,10 +439,9 @@ fn remarks_are_rationed(before: State, after: State, now: Moment) -> Bool {
 
 // You have to leave one circle to start another, so the day's departures count the earlier ones.
 fn circles_are_rationed(before: State, after: State, me: Str, now: Moment) -> Bool {
-  is_going_dated = after.departures.all_changes(
-    before.departures,
-    (_, _, left_at) => left_at is none or left_at == now,
-  )
+  is_going_dated = after.departures.all_changes(before.departures, (_, was, departure) => {
+    departure is none or departure?.left_at == now or departure?.left_at == was?.left_at
+  })
 
   is_going_dated and after.circles.all_changes(before.circles, (_, was, _) => {
     was is not none or before.departures.count_by(it => it.day, (me, time.date(now))) < 5

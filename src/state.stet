@@ -36,12 +36,21 @@ pub MembershipIndexes is store.Indexes<Text, Membership> {
   }
 }
 
+// `name` is the one that they had when they went, and the circle knows them by no other. An earlier
+// release saved just the time, so those have none until `leaving.name_those_gone` has run.
+pub data Departure { left_at: Moment, name: Name? }
+
+pub Departure is store.Row {
+  version = 2
+  fn upgrade(take left_at: Moment) -> Departure { Departure { left_at, name: none } }
+}
+
 // By account id and the day that they left.
 pub data DepartureIndexes { day: store.Index<(Text, Date)> }
 
-pub DepartureIndexes is store.Indexes<(Text, Text), Moment> {
-  fn add_keys(edit self, key: (Text, Text), left_at: Moment) {
-    @day.add((key.1, time.date(left_at)))
+pub DepartureIndexes is store.Indexes<(Text, Text), Departure> {
+  fn add_keys(edit self, key: (Text, Text), departure: Departure) {
+    @day.add((key.1, time.date(departure.left_at)))
   }
 }
 
@@ -135,8 +144,8 @@ pub type State {
   // By account id, so nobody can be in two circles.
   pub memberships: store.Table<Text, Membership, store.InMemory, MembershipIndexes> = store.Table(),
 
-  // When someone left, by circle and account id. It goes if they come back.
-  pub departures: store.Table<(Text, Text), Moment, store.InMemory, DepartureIndexes> =
+  // By circle and account id. One goes if they come back.
+  pub departures: store.Table<(Text, Text), Departure, store.InMemory, DepartureIndexes> =
     store.Table(),
 
   pub joinings: store.Table<(Text, Text), Joining> = store.Table(),  // by circle and account id

@@ -18,7 +18,7 @@ fn sample_state() -> State {
   put_remark(edit sample, "ann's", "ann", monday)
   put_remark(edit sample, "ed's", "ed", monday)
   sample.circles.put("old", hosted_by("di"))
-  sample.departures.put(("old", "di"), Moment.epoch())
+  sample.departures.put(("old", "di"), gone_at(Moment.epoch()))
   sample
 }
 
@@ -30,7 +30,11 @@ fn seat(edit db: State, id: Str, circle_id: Str) {
   db.last_heard.put(id, monday_morning)
 }
 
-fn record_departure(edit db: State, id: Str) { db.departures.put(("ink", id), monday_morning) }
+fn gone_at(left_at: Moment) -> Departure { Departure { left_at, name: "Someone" } }
+
+fn record_departure(edit db: State, id: Str) {
+  db.departures.put(("ink", id), gone_at(monday_morning))
+}
 
 fn see_out(edit db: State, id: Str) {
   db.memberships.remove(id)
@@ -266,6 +270,29 @@ test "only someone who has gone is a past rival" {
   expect broken_by("ed", db => seat(edit db, "ed", "ink")) == rule
 }
 
+fn name_departure(edit db: State, id: Str, name: Name?) {
+  _ = db.departures.update(("ink", id), it => { it.name = name })
+}
+
+test "whoever goes keeps the name that they had" {
+  rule = "whoever goes keeps the name that they had"
+  untrue: Name? = each(some("Bo"), none)
+  expect broken_by("bo", db => {
+    see_out(edit db, "bo")
+    name_departure(edit db, "bo", untrue)
+  }) == rule
+
+  expect broken_by("ed", db => name_departure(edit db, "ed", untrue)) == rule
+  expect broken_by("ed", db => db.departures.put(("ink", "ed"), gone_at(Moment.epoch()))) == rule
+
+  var before = sample_state()
+  before.people.put("ed", Person { ..person("ed"), name: "Eddie" })
+  expect broken_by("", db => name_departure(edit db, "ed", "Eddie"), before) == rule
+  name_departure(edit before, "ed", none)
+  expect is_allowed("", db => name_departure(edit db, "ed", "Eddie"), before)
+  expect broken_by("", db => name_departure(edit db, "ed", "Bo"), before) == rule
+}
+
 test "nobody keeps an invitation to come back with" {
   rule = "nobody keeps an invitation to come back with"
   expect broken_by("cy", db => seat(edit db, "cy", "ink")) == rule
@@ -420,13 +447,16 @@ test "you start five circles a day at most" {
   rule = "you start five circles a day at most"
   expect broken_by("bo", db => {
     db.memberships.remove("bo")
-    db.departures.put(("ink", "bo"), Moment.epoch())
+    db.departures.put(("ink", "bo"), gone_at(Moment.epoch()))
   }) == rule
 
   var before = sample_state()
-  for i in 1..=4 { before.departures.put(("{i}", "di"), monday_morning) }
+  for i in 1..=4 {
+    before.departures.put(("{i}", "di"), gone_at(monday_morning))
+  }
+
   expect is_allowed("di", db => start_as_di(edit db), before)
-  before.departures.put(("5", "di"), monday_morning)
+  before.departures.put(("5", "di"), gone_at(monday_morning))
   expect broken_by("di", db => start_as_di(edit db), before) == rule
 }
 
