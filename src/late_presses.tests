@@ -1,0 +1,90 @@
+// What becomes of a press that arrives after its player has changed circles.
+import test_tabs { BrowserTab, css }
+import server/scenarios { TestClient, stored_rows, wait }
+import ./circles { circle_of, hosting }
+import ./invitations { brought_in }
+import ./leaving { walk_out }
+import ./main { play }
+import ./notices { bring_back }
+import ./puzzles { fill_in, march, solve }
+import ./remarks
+
+const refusal = "You're no longer in the circle that this was for, so nothing was saved."
+
+// Bo is in Ann's circle. Cy hosts another, where he has entered March 1.
+fn two_circles() -> (TestClient, TestClient, TestClient) {
+  (ann, cy) = (hosting("Ann"), hosting("Cy"))
+  solve(cy, march(1), 30)
+  (ann, brought_in(ann, "Bo"), cy)
+}
+
+fn move_bo(bo: TestClient, to: TestClient) {
+  walk_out(bo)
+  bring_back(to, "Bo", bo)
+}
+
+type Delay = offline | question_left_open
+
+// Bo enters 55 minutes and 4 lookups for March 1, and something else happens before they arrive.
+fn enter_late(tab: BrowserTab, delay: Delay, meanwhile: fn()) {
+  fill_in(tab, "55", "4")
+  if delay is :offline {
+    tab.set_network(:offline)
+    tab.click("Yes, put them in")
+    wait(15s)
+    meanwhile()
+    tab.set_network(:ok)
+  } else {
+    meanwhile()
+    wait(10m)
+    tab.click("Yes, put them in")
+  }
+
+  wait(45s)
+}
+
+test "figures for one circle aren't fixed in their player's next" with scenarios, test_tabs {
+  (delay, screen) = (each(Delay.all), each("/", "/puzzles/2027-03-01"))
+  play(() => {
+    (ann, bo, cy) = two_circles()
+    tab = bo.open_tab(screen)
+    enter_late(tab, delay, () => move_bo(bo, to: cy))
+    for host in [ann, cy] {
+      expect host.send(Server.puzzles.on(march(1))).friends.all(it => it.attempt is :not_yet)
+    }
+
+    expect tab.screen().contains(refusal)
+    tab.visit("/puzzles/2027-03-01")
+    expect tab.count(css(".sealed")) == 1
+    fill_in(tab, "25", "0")
+    tab.click("Yes, put them in")
+    expect tab.texts(css(".verdict")) == ["You won by 5 minutes"]
+  })
+}
+
+test "figures are saved if their player has only left and come back" with scenarios, test_tabs {
+  (delay, screen) = (each(Delay.all), each("/", "/puzzles/2027-03-01"))
+  play(() => {
+    (ann, bo, _) = two_circles()
+    tab = bo.open_tab(screen)
+    enter_late(tab, delay, () => move_bo(bo, to: ann))
+    expect tab.texts(css(".own-figures dd")) == ["55", "4"]
+  })
+}
+
+test "a note for one circle isn't saved in its author's next" with scenarios, test_tabs {
+  play(() => {
+    (_, bo, cy) = two_circles()
+    solve(bo, march(1), 20)
+    tab = bo.open_tab("/puzzles/2027-03-01")
+    tab.type("Leave a note", "Just between us")
+    tab.set_network(:offline)
+    tab.click("Add my note")
+    move_bo(bo, to: cy)
+    solve(bo, march(1), 25)
+    tab.set_network(:ok)
+    wait(45s)
+    expect cy.send(Server.remarks.on(march(1))).is_empty() and stored_rows("remarks").is_empty()
+    expect tab.screen().contains(refusal)
+  })
+}
