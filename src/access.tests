@@ -4,7 +4,7 @@ import server/scenarios { Reply, TestClient, becomes_true, move_clock }
 import server/two_worlds
 import ../share/figures { Figures, Minutes }
 import ./account { joined }
-import ./circles { Details, hosting, inkblots }
+import ./circles { Details, hosting, inkblots, on_screen }
 import ./invitations { address_of, brought_in, inviting_circle }
 import ./leaving { walk_out }
 import ./main { play }
@@ -45,8 +45,14 @@ test "nothing that Ann is sent depends on figures for a puzzle that she hasn't s
     _ = worlds.secretly_either(
       owner: bo,
       outsiders: [ann],
-      () => bo.post_call(Server.puzzles.enter(february(2), Figures { minutes: 9, lookups: 0 })),
-      () => bo.post_call(Server.puzzles.enter(february(2), Figures { minutes: 70, lookups: 4 })),
+      () => bo.post_call(Server.puzzles.enter(on_screen(bo), february(2), Figures {
+        minutes: 9,
+        lookups: 0,
+      })),
+      () => bo.post_call(Server.puzzles.enter(on_screen(bo), february(2), Figures {
+        minutes: 70,
+        lookups: 4,
+      })),
     )
     _ = ann.send(Server.puzzles.on(february(2)))
     _ = ann.send(Server.matches.one(id_of("Bo", seen_by: ann)))
@@ -65,8 +71,8 @@ test "nothing that Ann is sent depends on a remark about a puzzle that she hasn'
     _ = worlds.secretly_either(
       owner: bo,
       outsiders: [ann],
-      () => bo.post_call(Server.remarks.add(february(2), "It's OCELOT")),
-      () => bo.post_call(Server.remarks.add(february(2), "It's a pun")),
+      () => bo.post_call(Server.remarks.add(on_screen(bo), february(2), "It's OCELOT")),
+      () => bo.post_call(Server.remarks.add(on_screen(bo), february(2), "It's a pun")),
     )
     _ = ann.send(Server.remarks.on(february(2)))
   })
@@ -112,10 +118,13 @@ test "a puzzle stays sealed when it's set aside, and when its solver goes" with 
 
 fn keep_secret(solver: TestClient, is_remark: Bool, minutes: Minutes) -> Reply {
   if is_remark {
-    return solver.post_call(Server.remarks.add(february(2), "It took {minutes}"))
+    return solver.post_call(Server.remarks.add(on_screen(solver), february(2), "It took {minutes}"))
   }
 
-  solver.post_call(Server.puzzles.enter(february(2), Figures { minutes, lookups: 1 }))
+  solver.post_call(Server.puzzles.enter(on_screen(solver), february(2), Figures {
+    minutes,
+    lookups: 1,
+  }))
 }
 
 // privacy.stet proves this of the queries, and this also tries the mutations.
@@ -210,8 +219,8 @@ fn play_a_set(name: Str, host: TestClient, friend: TestClient) {
   _ = host.send(Server.matches.sets_ended_by(february(5)))
   for day in [6, 7] { solve(friend, february(day), 30) }
   host.send(Server.waiting.set_aside(february(6)))
-  host.send(Server.remarks.add(february(1), "{name} remark"))
-  friend.send(Server.remarks.add(february(1), "{name} reply"))
+  host.send(Server.remarks.add(on_screen(host), february(1), "{name} remark"))
+  friend.send(Server.remarks.add(on_screen(friend), february(1), "{name} reply"))
   _ = host.send(Server.remarks.on(february(1)))
 
   // Totals have no text, so a time that differs between the circles tells theirs apart.

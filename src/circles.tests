@@ -17,6 +17,9 @@ pub fn circle_of(player: TestClient) -> OwnCircle {
   player.send(Server.circles.mine()) else panic("they aren't in a circle")
 }
 
+// What the player's page would send as the circle's id. It's blank if they're in none.
+pub fn on_screen(player: TestClient) -> Text { player.send(Server.circles.mine())?.id else "" }
+
 test "a newcomer starts a circle, and renames it" with scenarios, test_tabs {
   play(() => {
     tab = open_tab("/")

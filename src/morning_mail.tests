@@ -2,6 +2,7 @@
 import zone
 import server/saved_state
 import server/scenarios { Checkpoint, OutgoingCall, TestClient, checkpoint, move_clock, wait }
+import ./circles { on_screen }
 import ./invitations { brought_in }
 import ./leaving { walk_out }
 import ./main { play }
@@ -86,7 +87,10 @@ test "one letter comes at 7:00, which says what the preview did and nothing that
     (ann, bo, cy) = monday_afternoon()
     (minutes, lookups) = if is_second_world { (95, 7) } else { (20, 0) }
     for day in [27, 28] { solve(bo, february(day), minutes, lookups: lookups) }
-    if not is_second_world { bo.send(Server.remarks.add(february(28), "It's OCELOT")) }
+    if not is_second_world {
+      bo.send(Server.remarks.add(on_screen(bo), february(28), "It's OCELOT"))
+    }
+
     for day in [26, 28] { solve(cy, february(day), minutes + 1, lookups: lookups) }
     ann.send(Server.waiting.set_aside(february(26)))
 
@@ -197,7 +201,7 @@ test "a letter has the games that a rival's entry completed, and their match's s
 
 pub fn write_note(author: TestClient, day: Int, text: Str) {
   note = remarks.RemarkText.of(text) else panic("that's no note")
-  author.send(Server.remarks.add(february(day), note))
+  author.send(Server.remarks.add(on_screen(author), february(day), note))
 }
 
 pub fn erase_last_note(author: TestClient, day: Int) {

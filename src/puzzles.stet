@@ -11,12 +11,13 @@ import ./state { Solve, State }
 pub type Attempt = not_yet | sealed | shown(Figures)
 
 pub data FriendsAttempt { friend: Friend, attempt: Attempt }
-pub data Puzzle { mine: Figures?, friends: List<FriendsAttempt> }
+pub data Puzzle { circle_id: Text, mine: Figures?, friends: List<FriendsAttempt> }
 
 export query on(user: User, db: State, date: Date) -> Puzzle {
   claim succeeds == (db.circle_of(user.id) is not none)
   claim if succeeds and db.circle_of(user.id) is some(circle_id) {
-    result.mine == db.entered(circle_id, user.id, date)
+    result.circle_id == circle_id
+      and result.mine == db.entered(circle_id, user.id, date)
       and every it in result.friends { is_fair_view(db, circle_id, user.id, date, it) }
   }
 
@@ -24,6 +25,7 @@ export query on(user: User, db: State, date: Date) -> Puzzle {
   rivals =
     access.rivals(db, me).filter(it => not it.has_left or access.has_solved(db, me, it.id, date))
   Puzzle {
+    circle_id: me.circle_id,
     mine: access.figures(db, me, me.id, date),
     friends: rivals.map(friend => FriendsAttempt {
       friend,
@@ -37,13 +39,21 @@ fn attempt(db: State, me: Player, friend: Friend, date: Date) -> Attempt {
   if access.has_solved(db, me, friend.id, date) { :sealed } else { :not_yet }
 }
 
-export mutation enter(user: User, edit db: State, now: Now, date: Date, figures: Figures) {
-  // A first entry for any puzzle that's been printed is accepted, and saved just as it was sent.
+export mutation enter(
+  user: User,
+  edit db: State,
+  now: Now,
+  circle_id: Text,
+  date: Date,
+  figures: Figures,
+) {
+  // A first entry for any puzzle that's been printed is accepted if its player is in the circle
+  // that it's for. It's saved just as it was sent, there and nowhere else.
   claim succeeds
-    == ((old db).circle_of(user.id) is some(circle_id)
+    == ((old db).circle_of(user.id) == circle_id
       and (old db).solves.row((circle_id, user.id, date)) is none
       and state.is_printed(date, now))
-  claim if succeeds and (old db).circle_of(user.id) is some(circle_id) {
+  claim if succeeds {
     db.entered(circle_id, user.id, date) == figures
       and db.solves.differs_only_at((old db).solves, (circle_id, user.id, date))
   }

@@ -2,7 +2,7 @@ import tasks
 import test_tabs { BrowserTab, css, open_blank_tab }
 import server/scenarios { TestClient, anonymous, becomes_true, kill, start, wait }
 import ./account { joined, sign_in_by_form }
-import ./circles { hosting }
+import ./circles { hosting, on_screen }
 import ./invitations { brought_in }
 import ./main { play }
 
@@ -11,7 +11,7 @@ pub fn february(day: Int) -> Date { Date.of(2027, 2, day) else panic("there's no
 pub fn march(day: Int) -> Date { Date.of(2027, 3, day) else panic("there's no such day") }
 
 pub fn solve(player: TestClient, date: Date, minutes: Int, lookups: Int = 0) {
-  player.send(Server.puzzles.enter(date, Figures { minutes, lookups }))
+  player.send(Server.puzzles.enter(on_screen(player), date, Figures { minutes, lookups }))
 }
 
 pub fn fill_in(tab: BrowserTab, minutes: Str, lookups: Str) {
@@ -93,7 +93,10 @@ test "of two sets of figures that are sent at once, one is kept" with scenarios 
     ann = hosting("Ann")
     simulate(only: [], () => {
       replies = tasks.map_index(2, i => {
-        ann.post_call(Server.puzzles.enter(march(1), Figures { minutes: 10 + i, lookups: 0 }))
+        ann.post_call(Server.puzzles.enter(on_screen(ann), march(1), Figures {
+          minutes: 10 + i,
+          lookups: 0,
+        }))
       })
 
       expect replies.count(reply => reply.status() < 300) == 1
@@ -127,7 +130,8 @@ test "figures are still fixed after the server is killed" with scenarios {
 test "figures are saved once, even if the server crashes or its disk fails" with scenarios {
   play(() => {
     ann = hosting("Ann")
-    entering = Server.puzzles.enter(march(1), Figures { minutes: 25, lookups: 1 })
+    figures = Figures { minutes: 25, lookups: 1 }
+    entering = Server.puzzles.enter(on_screen(ann), march(1), figures)
     same_call = ann.with_header("idempotency-key", "mondays-puzzle")
     _ = simulate(() => same_call.post_call(entering))
     same_call.send(entering)

@@ -60,9 +60,17 @@ export mutation add(
   edit db: State,
   edit tx: Tx,
   now: Now,
+  circle_id: Text,
   date: Date,
   text: RemarkText,
 ) {
+  // A remark is only saved in the circle that it's for, and only while its author is in that.
+  claim if succeeds {
+    (old db).circle_of(user.id) == circle_id and every key: (Text, Text) {
+      key.0 == circle_id or identical(db.remarks.row(key), (old db).remarks.row(key))
+    }
+  }
+
   me = access.player(db, user)
   access.check_may_remark(db, me, date)
   if db.remarks.count_by(it => it.day, (me.id, time.date(now))) >= max_remarks_a_day {

@@ -13,6 +13,7 @@ import ./matches { id_of, Standing }
 import ./puzzles { february, solve }
 import ./record { Totals }
 import ./waiting { Pile }
+import ../share/figures { Figures }
 
 // ## The scorekeeper
 
@@ -160,8 +161,8 @@ fn Club.take_part(self, edit book: Notebook, event: Event) {
     :enter(entry) => {
       Entry { player, day, minutes, lookups } = entry
       is_allowed = book.is_in[player] and not book.has_solved(player, day)
-      expect is_accepted(() => solve(@players[player], february(day), minutes, lookups: lookups))
-        == is_allowed
+      entering = Server.puzzles.enter(@circle_id, february(day), Figures { minutes, lookups })
+      expect is_accepted(() => @players[player].send(entering)) == is_allowed
       if is_allowed { book.entries.push(entry) }
     }
     :set_aside(player, day) => {

@@ -7,7 +7,7 @@ import server/scenarios {
   Checkpoint, TestClient, anonymous, as_user, checkpoint, kill, move_clock, start, wait,
 }
 import ./account { mailed_code, rename_to }
-import ./circles { circle_of, Details }
+import ./circles { circle_of, Details, on_screen }
 import ./invitations { address_of, brought_in }
 import ./leaving { walk_out }
 import ./main { play_on }
@@ -126,7 +126,7 @@ test "on earlier data, nobody gets a letter until they ask, and what was there i
     ask_for(ann, :daily)
     expect_none_until("Ann", march(3, 20))
 
-    bo.send(Server.remarks.add(Date { year: 2027, month: 1, day: 1 }, "A new note"))
+    bo.send(Server.remarks.add(on_screen(bo), Date { year: 2027, month: 1, day: 1 }, "A new note"))
     expect letter_at("Ann", 4, 12).filter(it => it.starts_with(">")) == ["> A new note"]
     expect letters_to("Bo").is_empty() and letters_to("Cy").is_empty()
   })

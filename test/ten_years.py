@@ -53,9 +53,11 @@ class Person:
 
     def solve_everything(self):
         self.connection.close()  # The server may have dropped it while it was idle.
+        circle_id = self.call("circles/mine")["id"]
+        figures = {"minutes": self.minutes, "lookups": 0}
         for day in range(DAYS):
             date = str(FIRST_DAY + datetime.timedelta(day))
-            self.call("puzzles/enter", date=date, figures={"minutes": self.minutes, "lookups": 0})
+            self.call("puzzles/enter", circle_id=circle_id, date=date, figures=figures)
 
 
 def wait_for_log(pattern):

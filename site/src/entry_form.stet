@@ -10,12 +10,12 @@ import ./layout { Field }
 
 // `children` has the form's heading, and its field named "date". Typing isn't kept on the device,
 // since one day's figures could then come back under another day's date.
-pub view EntryForm(children: view(), ...form) {
+pub view EntryForm(circle_id: Str, children: view(), ...form) {
   <form
     class="card entry"
     data-never-store=""
     on.submit={
-      if await enter_if_confirmed(form) is some(date) {
+      if await enter_if_confirmed(circle_id, form) is some(date) {
         form.reset()
         router.push("/puzzles/{date}")
       }
@@ -44,7 +44,8 @@ pub view EntryForm(children: view(), ...form) {
 }
 
 // Figures can never be changed, so they're read back first. Returns the date if they were saved.
-fn enter_if_confirmed(date: Date, figures: Figures) -> Date? {
+// `circle_id` stays the one that was on screen before the question, however long that's open.
+fn enter_if_confirmed(circle_id: Text, date: Date, figures: Figures) -> Date? {
   is_confirmed = await dialog.confirm(
     "Are these right?",
     detail: "{dates.full(date)}: {wording.summary(figures)}. Once they're in, they can't be changed.",
@@ -53,6 +54,6 @@ fn enter_if_confirmed(date: Date, figures: Figures) -> Date? {
   )
 
   if not is_confirmed { return none }
-  await Server.puzzles.enter(date, figures)
+  await Server.puzzles.enter(circle_id, date, figures)
   date
 }

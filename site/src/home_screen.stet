@@ -40,7 +40,7 @@ view Home() at "/" in Shell {
     }
     <div class="spread">
       <div class="stack">
-        <TodaysForm/>
+        <TodaysForm circle_id={circle.id}/>
         if not @overview.standings.is_empty() or @piles.set_aside.total > 0 {
           <WaitingPreview piles={@piles}/>
         }
@@ -56,14 +56,14 @@ view Home() at "/" in Shell {
   }
 }
 
-view TodaysForm() {
+view TodaysForm(circle_id: Str) {
   live todays = Server.puzzles.on(dates.today)
 
   // If the day ends while figures are being typed, only the reader knows which puzzle they're for.
   var begun_on: Date? = none
   live is_for_today = @todays?.mine is none and (@begun_on else dates.today) == dates.today
 
-  <EntryForm on.input={if @begun_on is none { @begun_on = dates.today }}>
+  <EntryForm circle_id={circle_id} on.input={if @begun_on is none { @begun_on = dates.today }}>
     if @todays?.mine is some(mine) {
       <h2>"Finished an older one?"</h2>
       <p><a href="/puzzles/{dates.today}">"Today's is in"</a> ": {wording.summary(mine)}."</p>

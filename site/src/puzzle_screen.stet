@@ -31,7 +31,7 @@ view PuzzleScreen(date: Date) at "/puzzles/{date}" in Shell {
       } else if date > dates.today {
         <p class="empty">"This puzzle hasn't been printed yet."</p>
       } else {
-        <EntryForm>
+        <EntryForm circle_id={@puzzle.circle_id}>
           <h2>"How did you do?"</h2>
           <input type="hidden" name="date" value={date}/>
         </EntryForm>
@@ -39,7 +39,9 @@ view PuzzleScreen(date: Date) at "/puzzles/{date}" in Shell {
     </div>
     <div class="stack">
       <Rivals puzzle={@puzzle}/>
-      if @puzzle.mine is not none { <Margin date={date} notes={@notes}/> }
+      if @puzzle.mine is not none {
+        <Margin circle_id={@puzzle.circle_id} date={date} notes={@notes}/>
+      }
     </div>
   </div>
 }

@@ -5,7 +5,7 @@ import widgets/relative_time { RelativeTime }
 import ../../src/remarks { ShownRemark }
 import ./dates
 
-pub view Margin(date: Date, notes: [ShownRemark]) {
+pub view Margin(circle_id: Str, date: Date, notes: [ShownRemark]) {
   <section>
     <h2>"In the margin"</h2>
     <p class="muted">
@@ -17,7 +17,7 @@ pub view Margin(date: Date, notes: [ShownRemark]) {
     <form
       key={date}
       on.submit={
-        await Server.remarks.add(date, form)
+        await Server.remarks.add(circle_id, date, form)
         form.reset()
       }
     >
