@@ -38,23 +38,26 @@ The game:
 13. Only a note's author or the present host can erase it, and neither learns anything about a
     sealed puzzle by trying.
 14. No name adds a line to a letter.
+15. My figures and notes are only ever saved in the circle that I meant them for.
 
 The morning letter:
 
-15. It tells me nothing that the site wouldn't show me at the moment it's mailed, and doesn't hint at
+16. It tells me nothing that the site wouldn't show me at the moment it's mailed, and doesn't hint at
     anything sealed.
-16. I get none unless I've asked for them, and haven't stopped them.
-17. I never get two on one date, or the same news twice. The one exception is a letter that's repeated
+17. I get none unless I've asked for them, and haven't stopped them.
+18. I never get two on one date, or the same news twice. The one exception is a letter that's repeated
     because its delivery was never confirmed.
 
 How you compare:
 
-18. My own column always agrees with my Puzzles page.
+19. My own column always agrees with my Puzzles page.
 
 ## Other rules that you'd notice
 - Nobody can enter a puzzle whose date hasn't begun anywhere on Earth, or is before the first
   crossword, in 1913.
 - The front page's form offers today's date. If the day ends while you're typing, it asks for one.
+- Figures and notes are for the circle that was on screen when you pressed "Enter my figures" or "Add
+  my note". If you aren't in it when they arrive, the page says so, and nothing is saved or unsealed.
 - Minutes are whole, from 1 to 9,999, and lookups are from 0 to 999.
 - You're in one circle at a time. A circle holds 12 people, counting open invitations.
 - If you've left five circles in a day, by UTC, you can't start another until the next.

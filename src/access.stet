@@ -27,6 +27,15 @@ pub fn player(db: State, user: User) -> Player {
   find_player(db, user) else fail calls.forbidden("You aren't in a circle.")
 }
 
+// A mutation may arrive long after its press, so it names the circle that was on screen then.
+pub fn player_in(db: State, user: User, circle_id: Str) -> Player {
+  claim succeeds == (db.circle_of(user.id) == circle_id)
+  claim if succeeds { result.id == user.id and result.circle_id == circle_id }
+
+  if find_player(db, user) is some(me) and me.circle_id == circle_id { return me }
+  fail calls.forbidden("You're no longer in the circle that this was for, so nothing was saved.")
+}
+
 // ## People
 
 fn person(db: State, id: Str) -> Person { db.people.get(id) else panic("joining saves a person") }

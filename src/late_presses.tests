@@ -72,7 +72,33 @@ test "figures are saved if their player has only left and come back" with scenar
   })
 }
 
+test "someone who has only left is told that his figures weren't saved" with scenarios, test_tabs {
+  screen = each("/", "/puzzles/2027-03-01")
+  play(() => {
+    (ann, bo, _) = two_circles()
+    tab = bo.open_tab(screen)
+    enter_late(tab, :offline, () => walk_out(bo))
+    expect ann.send(Server.puzzles.on(march(1))).friends.is_empty()
+    expect tab.screen().contains(refusal)
+  })
+}
+
+test "a page that sees its player leave takes its question back" with scenarios, test_tabs {
+  screen = each("/", "/puzzles/2027-03-01")
+  play(() => {
+    (_, bo, _) = two_circles()
+    tab = bo.open_tab(screen)
+    fill_in(tab, "55", "4")
+    walk_out(bo)
+    wait(5s)
+    expect not tab.is_visible("Yes, put them in")
+    expect tab.screen().contains("This page changed before you could answer")
+  })
+}
+
+// Unless he enters the puzzle there too, the form has gone by the time that the note is refused.
 test "a note for one circle isn't saved in its author's next" with scenarios, test_tabs {
+  enters_it_there = each(true, false)
   play(() => {
     (_, bo, cy) = two_circles()
     solve(bo, march(1), 20)
@@ -81,7 +107,7 @@ test "a note for one circle isn't saved in its author's next" with scenarios, te
     tab.set_network(:offline)
     tab.click("Add my note")
     move_bo(bo, to: cy)
-    solve(bo, march(1), 25)
+    if enters_it_there { solve(bo, march(1), 25) }
     tab.set_network(:ok)
     wait(45s)
     expect cy.send(Server.remarks.on(march(1))).is_empty() and stored_rows("remarks").is_empty()

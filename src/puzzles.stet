@@ -58,7 +58,7 @@ export mutation enter(
       and db.solves.differs_only_at((old db).solves, (circle_id, user.id, date))
   }
 
-  me = access.player(db, user)
+  me = access.player_in(db, user, circle_id)
   if date > time.date(now + furthest_ahead_of_utc) {
     fail calls.invalid("That puzzle hasn't been printed yet.", field: "date")
   }

@@ -71,7 +71,7 @@ export mutation add(
     }
   }
 
-  me = access.player(db, user)
+  me = access.player_in(db, user, circle_id)
   access.check_may_remark(db, me, date)
   if db.remarks.count_by(it => it.day, (me.id, time.date(now))) >= max_remarks_a_day {
     fail calls.invalid("That's all the notes that you can leave today. Try again tomorrow.")
