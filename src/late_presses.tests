@@ -1,13 +1,15 @@
 // What becomes of a press that arrives after its player has changed circles.
 import test_tabs { BrowserTab, css }
-import server/scenarios { TestClient, stored_rows, wait }
-import ./circles { circle_of, hosting }
-import ./invitations { brought_in }
+import server/scenarios { StoredRow, TestClient, stored_rows, wait }
+import ./account { joined }
+import ./circles { hosting, inkblots }
+import ./invitations { address_of, brought_in }
 import ./leaving { walk_out }
 import ./main { play }
 import ./notices { bring_back }
-import ./puzzles { fill_in, march, solve }
+import ./puzzles { february, fill_in, march, solve }
 import ./remarks
+import ./waiting
 
 const refusal = "You're no longer in the circle that this was for, so nothing was saved."
 
@@ -112,5 +114,59 @@ test "a note for one circle isn't saved in its author's next" with scenarios, te
     wait(45s)
     expect cy.send(Server.remarks.on(march(1))).is_empty() and stored_rows("remarks").is_empty()
     expect tab.screen().contains(refusal)
+  })
+}
+
+// ## The other presses that change a circle
+
+table Press | screen: Str | buttons: [Str] {
+  set_aside | "/waiting"  | ["Set aside Mon, Feb 1"]
+  put_back  | "/waiting"  | ["Put back Tue, Feb 2"]
+  invite    | "/circle"   | ["Invite"]
+  withdraw  | "/circle"   | ["Withdraw the invitation to Di"]
+  rename    | "/circle"   | ["Save"]
+  remove    | "/circle"   | ["Remove Cy", "Remove them"]
+  hand_over | "/circle"   | ["Make Cy the host", "Hand it over"]
+}
+
+// Bo starts a circle in which each of those would work.
+fn furnish_circle(bo: TestClient, cy: TestClient) {
+  bo.send(Server.circles.start(inkblots))
+  bring_back(bo, "Cy", cy)
+  bo.send(Server.invitations.invite("Di", address_of("Di")))
+  for day in [1, 2] { solve(cy, february(day), 20) }
+  bo.send(Server.waiting.set_aside(february(2)))
+}
+
+fn circles_rows() -> List<StoredRow> {
+  ["circles", "memberships", "invitations", "set_aside"].flat_map(name => stored_rows(name))
+}
+
+test "no press that's held up changes its player's next circle, however alike the two are"
+    with scenarios, test_tabs {
+  (press, has_moved) = (each(Press.all), each(false, true))
+  play(() => {
+    (bo, cy) = (joined("Bo"), joined("Cy"))
+    furnish_circle(bo, cy)
+    tab = bo.open_tab(press.screen)
+    if press is :rename { tab.type("Your newspaper", "The Gazette") }
+    if press is :invite {
+      tab.type("Their name", "Zed")
+      tab.type("Their email", "zed@example.com")
+    }
+
+    tab.set_network(:offline)
+    for button in press.buttons { tab.click(button) }
+    if has_moved {
+      walk_out(cy)
+      walk_out(bo, is_last: true)
+      furnish_circle(bo, cy)
+    }
+
+    before = circles_rows()
+    tab.set_network(:ok)
+    wait(20s)
+    expect (circles_rows() == before) == has_moved
+    expect tab.screen().contains(refusal) == has_moved
   })
 }
