@@ -58,6 +58,7 @@ How you compare:
 - The front page's form offers today's date. If the day ends while you're typing, it asks for one.
 - Figures and notes are for the circle that was on screen when you pressed "Enter my figures" or "Add
   my note". If you aren't in it when they arrive, the page says so, and nothing is saved or unsealed.
+  So it is with setting a puzzle aside or putting it back, and with all that a host does.
 - Minutes are whole, from 1 to 9,999, and lookups are from 0 to 999.
 - You're in one circle at a time. A circle holds 12 people, counting open invitations.
 - If you've left five circles in a day, by UTC, you can't start another until the next.

@@ -5,7 +5,7 @@ import server/two_worlds
 import ../share/figures { Figures, Minutes }
 import ./account { joined }
 import ./circles { Details, hosting, inkblots, on_screen }
-import ./invitations { address_of, brought_in, inviting_circle }
+import ./invitations { brought_in, inviting_circle, send_invitation }
 import ./leaving { walk_out }
 import ./main { play }
 import ./matches { id_of, play_out }
@@ -101,11 +101,11 @@ test "a puzzle stays sealed when it's set aside, and when its solver goes" with 
     )
 
     match turn {
-      :ann_sets_it_aside => ann.send(Server.waiting.set_aside(february(2)))
+      :ann_sets_it_aside => ann.send(Server.waiting.set_aside(on_screen(ann), february(2)))
       :bo_leaves => walk_out(bo)
       :bo_is_removed_and_comes_back => {
-        cy.send(Server.leaving.remove(bo_id))
-        cy.send(Server.invitations.invite("Bo", address_of("Bo")))
+        cy.send(Server.leaving.remove(on_screen(cy), bo_id))
+        send_invitation(cy, "Bo")
         bo.send(Server.invitations.accept(inviting_circle(bo)))
       }
     }
@@ -140,7 +140,7 @@ test "nothing that a friend is sent depends on what Ann has set aside" with scen
     _ = worlds.secretly(
       owner: ann,
       outsiders: [copy bo, copy cy],
-      () => ann.post_call(Server.waiting.set_aside(february(2))),
+      () => ann.post_call(Server.waiting.set_aside(on_screen(ann), february(2))),
     )
 
     for friend in [copy bo, copy cy] {
@@ -150,7 +150,7 @@ test "nothing that a friend is sent depends on what Ann has set aside" with scen
     // The test can't make up these calls for itself.
     if do_friends_leave {
       walk_out(cy)
-      bo.send(Server.leaving.hand_over(id_of("Ann", seen_by: bo)))
+      bo.send(Server.leaving.hand_over(on_screen(bo), id_of("Ann", seen_by: bo)))
       walk_out(bo)
     }
   })
@@ -167,8 +167,8 @@ test "nothing that a circle is sent depends on what someone does after he has go
     play_out(ann, cy, february(1), "LLLLL")
     write_note(cy, 5, "Slowcoach")
     solve(cy, february(6), 20)
-    ann.send(Server.waiting.set_aside(february(6)))
-    if is_removed { ann.send(Server.leaving.remove(cy_id)) } else { walk_out(cy) }
+    ann.send(Server.waiting.set_aside(on_screen(ann), february(6)))
+    if is_removed { ann.send(Server.leaving.remove(on_screen(ann), cy_id)) } else { walk_out(cy) }
     cy.send(Server.circles.start(inkblots))
     _ = worlds.secretly(owner: cy, outsiders: [ann, bo], () => {
       solve(cy, february(5), 9)
@@ -195,12 +195,16 @@ fn set_up_circle(name: Str) -> Customer {
   play_a_set(name, host, friend)
 
   leaver = brought_in(host, "left-{name}")
-  removing = host.new_call(Server.leaving.remove(id_of("left-{name}", seen_by: host)))
+  removing =
+    host.new_call(Server.leaving.remove(on_screen(host), id_of("left-{name}", seen_by: host)))
   (newcomer, goer) = (invitee(name, host), brought_in(host, "gone-{name}"))
   refused: List<(TestClient, Text)> = [(signed_out(name), "/_calls/account/profile")]
 
   // This only works once, so it comes last, and the others try it first.
   walk_out(goer)
+
+  // The test needs a spare invitation to find a way of accepting one.
+  send_invitation(host, "gone-{name}")
   Customer { people: [copy host, friend, newcomer, goer], refused, leavers: [(leaver, removing)] }
 }
 
@@ -218,7 +222,7 @@ fn play_a_set(name: Str, host: TestClient, friend: TestClient) {
   play_out(host, friend, february(1), "WWWWW")
   _ = host.send(Server.matches.sets_ended_by(february(5)))
   for day in [6, 7] { solve(friend, february(day), 30) }
-  host.send(Server.waiting.set_aside(february(6)))
+  host.send(Server.waiting.set_aside(on_screen(host), february(6)))
   host.send(Server.remarks.add(on_screen(host), february(1), "{name} remark"))
   friend.send(Server.remarks.add(on_screen(friend), february(1), "{name} reply"))
   _ = host.send(Server.remarks.on(february(1)))
@@ -231,11 +235,11 @@ fn play_a_set(name: Str, host: TestClient, friend: TestClient) {
 fn invitee(name: Str, host: TestClient) -> TestClient {
   neighbor = joined("next-{name}")
   neighbor.send(Server.circles.start(Details { name: "{name} annex", paper: "{name} paper" }))
-  neighbor.send(Server.invitations.invite(name, address_of(name)))
+  send_invitation(neighbor, name)
   _ = host.send(Server.invitations.received())
 
   newcomer = joined("new-{name}")
-  host.send(Server.invitations.invite("new-{name}", address_of("new-{name}")))
+  send_invitation(host, "new-{name}")
   newcomer
 }
 

@@ -60,8 +60,13 @@ export mutation start(user: User, edit db: State, edit tx: Tx, details: Details)
   news.start_afresh(edit db, access.player(db, user), tx.now)
 }
 
-export mutation rename(user: User, edit db: State, change: Edit<Details>) -> Details {
-  me = access.player(db, user)
+export mutation rename(
+  user: User,
+  edit db: State,
+  circle_id: Text,
+  change: Edit<Details>,
+) -> Details {
+  me = access.player_in(db, user, circle_id)
   circle = access.hosted_circle(db, me)
   details = change.over(Details(circle))
   if details.name != circle.name { names.check(details.name, field: "name") }

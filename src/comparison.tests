@@ -2,7 +2,7 @@
 import calls { Edit }
 import test_tabs { BrowserTab, css }
 import server/scenarios { TestClient, becomes_true, kill, start }
-import ./circles { Details, hosting }
+import ./circles { Details, hosting, on_screen }
 import ./invitations { brought_in }
 import ./leaving { walk_out }
 import ./main { play }
@@ -132,7 +132,7 @@ test "a rival's puzzle counts only as solved, until your own figures are in"
     solve(bo, february(7), 91, lookups: 1)
     match turn {
       :nothing => {}
-      :ann_sets_one_aside => ann.send(Server.waiting.set_aside(february(15)))
+      :ann_sets_one_aside => ann.send(Server.waiting.set_aside(on_screen(ann), february(15)))
       :bo_leaves => walk_out(bo)
     }
 

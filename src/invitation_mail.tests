@@ -1,14 +1,14 @@
 import server/scenarios { becomes_true, checkpoint, kill, last_as_reply, set_peer, start, wait }
 import ./account { joined }
-import ./circles { hosting }
-import ./invitations { address_of, inviting_circle }
+import ./circles { hosting, on_screen }
+import ./invitations { address_of, inviting_circle, send_invitation }
 import ./leaving { walk_out }
 import ./main { play }
 
 test "an invitation is mailed, and says who it's from and where to go" with scenarios {
   play(() => {
     (ann, since) = (hosting("Ann"), checkpoint())
-    ann.send(Server.invitations.invite("Bo", address_of("Bo")))
+    send_invitation(ann, "Bo")
     expect becomes_true(20s, () => not since.outgoing_calls("MAIL bo@example.com").is_empty())
     letter = last_as_reply(since.outgoing_calls("MAIL bo@example.com")).body
     expect letter.contains("Ann has invited you to join The Inkblots")
@@ -21,13 +21,13 @@ test "a name with line breaks is refused, and makes no invitation or letter" wit
   play(() => {
     (ann, since) = (hosting("Ann"), checkpoint())
     forged = "customer,\n\nYour parcel is held. Pay at evil.example"
-    reply = ann.post_call(Server.invitations.invite(forged, address_of("stranger")))
+    reply = ann.post_call(Server.invitations.invite(on_screen(ann), forged, address_of("stranger")))
     wait(1m)
     expect since.outgoing_calls("MAIL stranger@example.com").map(it => copy it.body) == []
     expect reply.status() == 400 and ann.send(Server.invitations.sent()).is_empty()
     for _ in 0..24 {
-      ann.send(Server.invitations.invite("Bo", address_of("Bo")))
-      ann.send(Server.invitations.withdraw("bo@example.com"))
+      send_invitation(ann, "Bo")
+      ann.send(Server.invitations.withdraw(on_screen(ann), "bo@example.com"))
     }
   })
 }
@@ -53,10 +53,10 @@ test "a letter has a space for each control character in a name that was saved e
 test "inviting and withdrawing can't send more than 24 mails a day" with scenarios {
   play(() => {
     ann = hosting("Ann")
-    inviting = Server.invitations.invite("Bo", address_of("Bo"))
+    inviting = Server.invitations.invite(on_screen(ann), "Bo", address_of("Bo"))
     for _ in 0..24 {
       ann.send(inviting)
-      ann.send(Server.invitations.withdraw("bo@example.com"))
+      ann.send(Server.invitations.withdraw(on_screen(ann), "bo@example.com"))
     }
 
     expect ann.send(inviting) fails e and e.message.contains("Try again tomorrow")
@@ -69,9 +69,9 @@ test "an invitation that's withdrawn while the relay is down isn't mailed" with 
   play(() => {
     (ann, since) = (hosting("Ann"), checkpoint())
     set_peer("smtp", :down)
-    ann.send(Server.invitations.invite("Bo", address_of("Bob")))
+    ann.send(Server.invitations.invite(on_screen(ann), "Bo", address_of("Bob")))
     wait(1m)
-    ann.send(Server.invitations.withdraw("bob@example.com"))
+    ann.send(Server.invitations.withdraw(on_screen(ann), "bob@example.com"))
     set_peer("smtp", :ok)
     wait(1h)
     expect since.outgoing_calls("MAIL bob@example.com").is_empty()
@@ -87,19 +87,19 @@ test "the letters that go out late are those whose invitations are still open" w
     (ann, bo, cy) = (hosting("Ann"), joined("Bo"), hosting("Cy"))
     since = checkpoint()
     set_peer("smtp", :down)
-    ann.send(Server.invitations.invite("Bo", address_of("Bo")))
+    send_invitation(ann, "Bo")
     circle_id = inviting_circle(bo)
-    cy.send(Server.invitations.invite("Bo", address_of("Bo")))
+    send_invitation(cy, "Bo")
     wait(1m)
     match meanwhile {
       :nothing => {}
-      :withdrawn => ann.send(Server.invitations.withdraw("bo@example.com"))
+      :withdrawn => ann.send(Server.invitations.withdraw(on_screen(ann), "bo@example.com"))
       :declined => bo.send(Server.invitations.decline(circle_id))
       :accepted => bo.send(Server.invitations.accept(circle_id))
       :circle_closed => walk_out(ann, is_last: true)
       :name_mended => {
-        ann.send(Server.invitations.withdraw("bo@example.com"))
-        ann.send(Server.invitations.invite("Beau", address_of("Bo")))
+        ann.send(Server.invitations.withdraw(on_screen(ann), "bo@example.com"))
+        ann.send(Server.invitations.invite(on_screen(ann), "Beau", address_of("Bo")))
       }
     }
 

@@ -29,8 +29,15 @@ export query received(user: User, db: State) -> List<Received> {
   })
 }
 
-export mutation invite(user: User, edit db: State, edit tx: Tx, name: Name, email: Email) {
-  me = access.player(db, user)
+export mutation invite(
+  user: User,
+  edit db: State,
+  edit tx: Tx,
+  circle_id: Text,
+  name: Name,
+  email: Email,
+) {
+  me = access.player_in(db, user, circle_id)
   circle = access.hosted_circle(db, me)
   names.check(name, field: "name")
   address = "{email}".lower_ascii()
@@ -60,8 +67,8 @@ export mutation invite(user: User, edit db: State, edit tx: Tx, name: Name, emai
   invitation_mail.post(edit db, edit tx, letter)
 }
 
-export mutation withdraw(user: User, edit db: State, email: Text) {
-  me = access.player(db, user)
+export mutation withdraw(user: User, edit db: State, circle_id: Text, email: Text) {
+  me = access.player_in(db, user, circle_id)
   _ = access.hosted_circle(db, me)
   if not db.invitations.has((me.circle_id, email)) {
     fail calls.not_found("That invitation has already been answered or withdrawn.")

@@ -3,17 +3,21 @@ import tasks
 import test_tabs { css, open_tab }
 import server/scenarios { TestClient, anonymous, becomes_true }
 import ./account { join_by_form, joined }
-import ./circles { circle_of, Details, hosting, inkblots }
+import ./circles { circle_of, Details, hosting, inkblots, on_screen }
 import ./main { play }
 
 pub fn address_of(name: Str) -> Email {
   Email.read("{name}@example.com") else panic("that isn't an address")
 }
 
+pub fn send_invitation(host: TestClient, name: Str) {
+  host.send(Server.invitations.invite(on_screen(host), name, address_of(name)))
+}
+
 // The host invites someone new, who accepts.
 pub fn brought_in(host: TestClient, name: Str) -> TestClient {
   friend = joined(name)
-  host.send(Server.invitations.invite(name, address_of(name)))
+  send_invitation(host, name)
   friend.send(Server.invitations.accept(inviting_circle(friend)))
   friend
 }
@@ -46,7 +50,7 @@ test "a host invites a friend, who creates an account and joins" with scenarios,
 test "an invitation that's declined or withdrawn lets nobody in" with scenarios, test_tabs {
   play(() => {
     (ann, bo) = (hosting("Ann"), joined("Bo"))
-    ann.send(Server.invitations.invite("Bo", address_of("Bo")))
+    send_invitation(ann, "Bo")
     circle_id = inviting_circle(bo)
     if each(true, false) {
       bo.open_tab("/").click("No thank you, Ann")
@@ -63,7 +67,7 @@ test "an invitation that's declined or withdrawn lets nobody in" with scenarios,
 test "an invitation is only for its address, and for someone with no circle" with scenarios {
   play(() => {
     (ann, bo, stranger) = (hosting("Ann"), hosting("Bo"), joined("Mal"))
-    ann.send(Server.invitations.invite("Bo", address_of("Bo")))
+    send_invitation(ann, "Bo")
     accepting = Server.invitations.accept(inviting_circle(bo))
     expect stranger.send(Server.invitations.received()).is_empty()
     expect stranger.send(accepting) fails e and e.kind is :not_found
@@ -75,7 +79,7 @@ test "someone who started a circle by mistake is shown the way to their friend's
     with scenarios, test_tabs {
   play(() => {
     (ann, bo) = (hosting("Ann"), hosting("Bo"))
-    ann.send(Server.invitations.invite("Bo", address_of("Bo")))
+    send_invitation(ann, "Bo")
     tab = bo.open_tab("/")
     expect tab.is_visible("Ann has invited you") and tab.count(css("article .primary")) == 0
     tab.click("yours")
@@ -92,12 +96,13 @@ test "only the host invites, sees invitations, withdraws them or renames the cir
   play(() => {
     ann = hosting("Ann")
     bo = brought_in(ann, "Bo")
-    ann.send(Server.invitations.invite("Cy", address_of("Cy")))
+    send_invitation(ann, "Cy")
     expect bo.send(Server.invitations.sent()).is_empty()
-    expect bo.send(Server.invitations.invite("Di", address_of("Di"))) fails e
+    expect send_invitation(bo, "Di") fails e and e.kind is :forbidden
+    expect bo.send(Server.invitations.withdraw(on_screen(bo), "cy@example.com")) fails e
       and e.kind is :forbidden
-    expect bo.send(Server.invitations.withdraw("cy@example.com")) fails e and e.kind is :forbidden
-    renaming = Server.circles.rename(Edit.of(inkblots, Details { ..inkblots, name: "Bo's" }))
+    renaming =
+      Server.circles.rename(on_screen(bo), Edit.of(inkblots, Details { ..inkblots, name: "Bo's" }))
     expect bo.send(renaming) fails e and e.kind is :forbidden
   })
 }
@@ -106,10 +111,9 @@ test "nobody is invited twice, or once they're in" with scenarios {
   play(() => {
     ann = hosting("Ann")
     _ = brought_in(ann, "Bo")
-    ann.send(Server.invitations.invite("Cy", address_of("Cy")))
+    send_invitation(ann, "Cy")
     for name in ["Ann", "bo", "CY"] {
-      expect ann.send(Server.invitations.invite(name, address_of(name))) fails e
-        and e.message.contains("already")
+      expect send_invitation(ann, name) fails e and e.message.contains("already")
     }
   })
 }
@@ -120,7 +124,7 @@ test "of 12 invitations that a circle of two sends at once, 10 fit" with scenari
     _ = brought_in(ann, "Bo")
     replies = tasks.map_index(
       12,
-      i => ann.post_call(Server.invitations.invite("Pal", address_of("pal{i}"))),
+      i => ann.post_call(Server.invitations.invite(on_screen(ann), "Pal", address_of("pal{i}"))),
     )
     expect replies.count(reply => reply.status() < 300) == 10
     expect replies.count(reply => reply.contains("A circle holds 12 people")) == 2
@@ -141,7 +145,9 @@ test "an address can be used to join just when a host can invite it" with scenar
 
   play(() => {
     named = "\"name\": \"Bo\", \"email\": \"{address}\""
-    inviting = hosting("Ann").post("/_calls/invitations/invite", "\{{named}}")
+    ann = hosting("Ann")
+    inviting =
+      ann.post("/_calls/invitations/invite", "\{{named}, \"circle_id\": \"{on_screen(ann)}\"}")
     joining = anonymous().post("/_calls/account/join", "\{{named}, \"password\": \"a-password\"}")
     expect inviting.status() is 200 | 400 and joining.status() == inviting.status()
   })
@@ -160,7 +166,7 @@ test "what's typed beside a list of invitations comes back, though the list has 
     tab = player.open_tab("/circle")
     tab.type(field, "Dispatch")
     tab.click("Your account")
-    ann.send(Server.invitations.invite("Bo", address_of("Bo")))
+    send_invitation(ann, "Bo")
     tab.back()
     expect becomes_true(5s, () => tab.value(field) == "Dispatch")
   })

@@ -2,8 +2,8 @@
 import test_tabs { BrowserTab, css }
 import server/scenarios { StoredRow, TestClient, stored_rows, wait }
 import ./account { joined }
-import ./circles { hosting, inkblots }
-import ./invitations { address_of, brought_in }
+import ./circles { hosting, inkblots, on_screen }
+import ./invitations { brought_in, send_invitation }
 import ./leaving { walk_out }
 import ./main { play }
 import ./notices { bring_back }
@@ -133,9 +133,9 @@ table Press | screen: Str | buttons: [Str] {
 fn furnish_circle(bo: TestClient, cy: TestClient) {
   bo.send(Server.circles.start(inkblots))
   bring_back(bo, "Cy", cy)
-  bo.send(Server.invitations.invite("Di", address_of("Di")))
+  send_invitation(bo, "Di")
   for day in [1, 2] { solve(cy, february(day), 20) }
-  bo.send(Server.waiting.set_aside(february(2)))
+  bo.send(Server.waiting.set_aside(on_screen(bo), february(2)))
 }
 
 fn circles_rows() -> List<StoredRow> {

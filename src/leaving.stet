@@ -31,15 +31,15 @@ export mutation leave(user: User, edit db: State, now: Now, circle_id: Text, is_
   see_out(edit db, me.circle_id, me.id, now)
 }
 
-export mutation remove(user: User, edit db: State, now: Now, friend_id: Text) {
-  me = access.player(db, user)
+export mutation remove(user: User, edit db: State, now: Now, circle_id: Text, friend_id: Text) {
+  me = access.player_in(db, user, circle_id)
   _ = access.hosted_circle(db, me)
   access.check_is_present(db, me, friend_id)
   see_out(edit db, me.circle_id, friend_id, now)
 }
 
-export mutation hand_over(user: User, edit db: State, friend_id: Text) {
-  me = access.player(db, user)
+export mutation hand_over(user: User, edit db: State, circle_id: Text, friend_id: Text) {
+  me = access.player_in(db, user, circle_id)
   circle = access.hosted_circle(db, me)
   access.check_is_present(db, me, friend_id)
   db.circles.put(me.circle_id, Circle { ..circle, host_id: friend_id })

@@ -2,8 +2,8 @@ import tasks
 import test_tabs { css }
 import server/scenarios { TestClient, becomes_true, kill, start, wait }
 import ./account { joined, rename_to }
-import ./circles { circle_of, hosting, inkblots }
-import ./invitations { address_of, brought_in, inviting_circle }
+import ./circles { circle_of, hosting, inkblots, on_screen }
+import ./invitations { address_of, brought_in, inviting_circle, send_invitation }
 import ./main { play }
 import ./matches { id_of, play_out }
 import ./morning_letter { previewed }
@@ -57,7 +57,7 @@ test "leaving and coming back gives no second try, and undoes no set" with scena
     ann_id = id_of("Ann", seen_by: bo)
     before = bo.send(Server.matches.one(ann_id))
     walk_out(bo)
-    ann.send(Server.invitations.invite("Bo", address_of("Bo")))
+    send_invitation(ann, "Bo")
     bo.send(Server.invitations.accept(inviting_circle(bo)))
 
     expect solve(bo, february(1), 1) fails e and e.message.contains("already in")
@@ -85,14 +85,18 @@ test "only the host removes a friend or hands over, and only to someone who's th
     ann = hosting("Ann")
     (bo, cy) = (brought_in(ann, "Bo"), brought_in(ann, "Cy"))
     (ann_id, cy_id) = (id_of("Ann", seen_by: bo), id_of("Cy", seen_by: bo))
-    for call in [Server.leaving.remove(cy_id), Server.leaving.hand_over(cy_id)] {
+    circle_id = on_screen(bo)
+    for call in [
+      Server.leaving.remove(circle_id, cy_id),
+      Server.leaving.hand_over(circle_id, cy_id),
+    ] {
       expect bo.send(call) fails e and e.kind is :forbidden
     }
 
     walk_out(cy)
     for id in [ann_id, cy_id] {
-      expect ann.send(Server.leaving.remove(id)) fails e and e.kind is :not_found
-      expect ann.send(Server.leaving.hand_over(id)) fails e and e.kind is :not_found
+      expect ann.send(Server.leaving.remove(on_screen(ann), id)) fails e and e.kind is :not_found
+      expect ann.send(Server.leaving.hand_over(on_screen(ann), id)) fails e and e.kind is :not_found
     }
   })
 }
@@ -108,7 +112,7 @@ test "nobody closes a circle on a screen that still showed a friend in it" with 
 test "if a host closes her circle as a friend accepts, just one of them succeeds" with scenarios {
   play(() => {
     (ann, bo) = (hosting("Ann"), joined("Bo"))
-    ann.send(Server.invitations.invite("Bo", address_of("Bo")))
+    send_invitation(ann, "Bo")
     accepting = Server.invitations.accept(inviting_circle(bo))
     closing = Server.leaving.leave(circle_of(ann).id, true)
     closer = each(0, 1)
@@ -124,14 +128,14 @@ test "if a host closes her circle as a friend accepts, just one of them succeeds
 test "closing a circle withdraws its invitations, and no other circle's" with scenarios {
   play(() => {
     (ann, bo, cy) = (hosting("Ann"), hosting("Bo"), joined("Cy"))
-    ann.send(Server.invitations.invite("Cy", address_of("Cy")))
+    send_invitation(ann, "Cy")
     closed_id = inviting_circle(cy)
-    bo.send(Server.invitations.invite("Cy", address_of("Cy")))
+    send_invitation(bo, "Cy")
     walk_out(ann, is_last: true)
 
     expect cy.send(Server.invitations.received()).map(it => it.host_name) == ["Bo"]
     expect cy.send(Server.invitations.accept(closed_id)) fails e and e.kind is :not_found
-    expect ann.send(Server.invitations.invite("Ann", address_of("Ann"))) fails e
+    expect ann.send(Server.invitations.invite(closed_id, "Ann", address_of("Ann"))) fails e
       and e.kind is :forbidden
   })
 }
@@ -153,7 +157,7 @@ test "a Leave that's held up doesn't take someone out of their next circle"
     if is_last {
       bo.send(Server.circles.start(inkblots))
     } else {
-      cy.send(Server.invitations.invite("Bo", address_of("Bo")))
+      send_invitation(cy, "Bo")
       bo.send(Server.invitations.accept(inviting_circle(bo)))
     }
 
@@ -175,7 +179,7 @@ fn after_removing_cy() -> (TestClient, TestClient) {
   solve(cy, february(5), 20)
   write_note(cy, 5, "Ann, you cheat")
   solve(cy, february(6), 20)
-  ann.send(Server.leaving.remove(id_of("Cy", seen_by: ann)))
+  ann.send(Server.leaving.remove(on_screen(ann), id_of("Cy", seen_by: ann)))
   rename_to(cy, "Bo")
   (ann, cy)
 }

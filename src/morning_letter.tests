@@ -1,6 +1,6 @@
 import test_tabs { css }
 import server/scenarios { TestClient }
-import ./circles { inkblots }
+import ./circles { inkblots, on_screen }
 import ./invitations { brought_in }
 import ./leaving { walk_out }
 import ./main { play }
@@ -32,7 +32,7 @@ test "the account page previews the puzzles that friends have newly left"
 
     for day in [27, 28] { solve(bo, february(day), 20) }
     for day in [26, 28] { solve(cy, february(day), 20) }
-    ann.send(Server.waiting.set_aside(february(26)))
+    ann.send(Server.waiting.set_aside(on_screen(ann), february(26)))
     tab.reload()
     expect tab.texts(css(".letter p")).filter(line => not line.is_blank()) == [
       "Good morning, Ann.",

@@ -92,7 +92,7 @@ test "one letter comes at 7:00, which says what the preview did and nothing that
     }
 
     for day in [26, 28] { solve(cy, february(day), minutes + 1, lookups: lookups) }
-    ann.send(Server.waiting.set_aside(february(26)))
+    ann.send(Server.waiting.set_aside(on_screen(ann), february(26)))
 
     preview = previewed(ann)
     expect previewed(ann) == preview
@@ -141,7 +141,7 @@ test "someone in no circle keeps their choice, and a change of zone brings no se
     with scenarios {
   play(() => {
     (ann, bo, cy) = monday_afternoon()
-    ann.send(Server.leaving.hand_over(id_of("Cy", seen_by: ann)))
+    ann.send(Server.leaving.hand_over(on_screen(ann), id_of("Cy", seen_by: ann)))
     walk_out(ann)
     solve(bo, february(27), 20)
     expect_none_until("Ann", march(3, 20))
@@ -164,9 +164,9 @@ test "a morning with no letter uses up no news" with scenarios {
   play(() => {
     (ann, bo, _) = monday_afternoon()
     solve(bo, february(26), 20)
-    ann.send(Server.waiting.set_aside(february(26)))
+    ann.send(Server.waiting.set_aside(on_screen(ann), february(26)))
     expect_none_until("Ann", march(2, 20))
-    ann.send(Server.waiting.put_back(february(26)))
+    ann.send(Server.waiting.put_back(on_screen(ann), february(26)))
     expect items_in(letter_at("Ann", 3, 12)) == ["- Friday 26 February 2027, left by Bo"]
   })
 }

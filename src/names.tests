@@ -3,7 +3,7 @@ import test_tabs { BrowserTab, css, open_tab }
 import unicode
 import server/scenarios { anonymous }
 import ./account { joined }
-import ./circles { Details, hosting, inkblots }
+import ./circles { Details, hosting, inkblots, on_screen }
 import ./invitations { address_of }
 import ./main { play }
 
@@ -28,12 +28,16 @@ fn send_name(place: Place, name: Str) {
     :new_paper => joined("Ann").send(Server.circles.start(Details { ..inkblots, paper: name }))
     :circle => rename_circle(Details { ..inkblots, name })
     :paper => rename_circle(Details { ..inkblots, paper: name })
-    :invited_friend => hosting("Ann").send(Server.invitations.invite(name, address_of("Bo")))
+    :invited_friend => {
+      ann = hosting("Ann")
+      ann.send(Server.invitations.invite(on_screen(ann), name, address_of("Bo")))
+    }
   }
 }
 
 fn rename_circle(details: Details) {
-  _ = hosting("Ann").send(Server.circles.rename(Edit.of(inkblots, details)))
+  ann = hosting("Ann")
+  _ = ann.send(Server.circles.rename(on_screen(ann), Edit.of(inkblots, details)))
 }
 
 test "a line break or a control character is refused wherever a name is given" with scenarios {

@@ -3,6 +3,7 @@
 // follows the ticket with one diary, and shares no code with the server.
 import random
 import server/scenarios { TestClient, move_clock, wait }
+import ./circles { on_screen }
 import ./leaving { walk_out }
 import ./invitations { brought_in }
 import ./main { play }
@@ -126,10 +127,10 @@ fn take_turn(people: [TestClient], edit diary: Diary, edit rng: random.Rng, toda
     person.send(Server.remarks.erase(note.id))
     diary.erased.add(note.text)
   } else if act < 17 and not diary.left_by(who, day).is_empty() {
-    person.send(Server.waiting.set_aside(february(day)))
+    person.send(Server.waiting.set_aside(on_screen(person), february(day)))
     diary.set_aside.add((who, day))
   } else if act < 20 {
-    person.send(Server.waiting.put_back(february(day)))
+    person.send(Server.waiting.put_back(on_screen(person), february(day)))
     _ = diary.set_aside.swap_remove((who, day))
   } else if act == 20 and who is 1 | 2 {
     walk_out(person)

@@ -4,8 +4,8 @@ import tasks
 import test_tabs { css, open_blank_tab }
 import server/scenarios { TestClient, becomes_true, kill, start, wait }
 import ./account { joined, rename_to, sign_in_by_form }
-import ./circles { circle_of, hosting }
-import ./invitations { address_of, brought_in, inviting_circle }
+import ./circles { circle_of, hosting, on_screen }
+import ./invitations { brought_in, inviting_circle, send_invitation }
 import ./leaving { walk_out }
 import ./main { play }
 import ./matches { id_of }
@@ -27,7 +27,7 @@ pub fn clearing(notice: Notice) -> calls.ExportCall<()> {
 }
 
 pub fn bring_back(host: TestClient, name: Str, friend: TestClient) {
-  host.send(Server.invitations.invite(name, address_of(name)))
+  send_invitation(host, name)
   friend.send(Server.invitations.accept(inviting_circle(friend)))
 }
 
@@ -102,9 +102,9 @@ test "a past rival finds out who joined while he was away, if he comes back"
     with scenarios, test_tabs {
   play(() => {
     (ann, bo, cy) = three_friends()
-    ann.send(Server.leaving.remove(id_of("Bo", seen_by: ann)))
+    ann.send(Server.leaving.remove(on_screen(ann), id_of("Bo", seen_by: ann)))
     di = brought_in(ann, "Di")
-    ann.send(Server.leaving.hand_over(id_of("Cy", seen_by: ann)))
+    ann.send(Server.leaving.hand_over(on_screen(ann), id_of("Cy", seen_by: ann)))
     expect told(bo).is_empty() and not bo.open_tab("/").received_text().contains("di@example.com")
 
     bring_back(cy, "Bo", bo)
@@ -159,7 +159,7 @@ test "friends who clear a notice at once, as someone else joins, each clear only
   play(() => {
     (ann, bo, cy) = three_friends()
     (_, ed) = (brought_in(ann, "Di"), joined("Ed"))
-    ann.send(Server.invitations.invite("Ed", address_of("Ed")))
+    send_invitation(ann, "Ed")
     got_it = clearing(ann.send(Server.notices.unread())[0])
     calls_made = [
       ann.new_call(got_it),
@@ -240,7 +240,9 @@ test "everyone's notices agree with the postman's, as friends come and go betwee
         postman.circle_of[who] = none
       } else if act == 2 and not postman.hosts.has(who) and postman.circle_of[who] is some(circle) {
         host = people[postman.hosts[circle]]
-        host.send(Server.leaving.hand_over(id_of(postman.names[who], seen_by: host)))
+        host.send(
+          Server.leaving.hand_over(on_screen(host), id_of(postman.names[who], seen_by: host))
+        )
         postman.hosts[circle] = who
       } else if act == 3 {
         postman.names[who] = "{cast[who]}{turn}"

@@ -4,6 +4,7 @@ import server/scenarios {
   Behavior, PeerResponse, set_peer_behavior, TestClient, becomes_true, close, kill, listen_at,
   move_clock, send_sigterm, set_peer, start, wait, write,
 }
+import ./circles { on_screen }
 import ./invitations { brought_in }
 import ./leaving { walk_out }
 import ./main { play }
@@ -34,7 +35,7 @@ test "after days with no relay, one letter goes, as things then stand" with scen
       :moves => ask_for(ann, :daily, zone: "America/Chicago")
       :stops => ask_for(ann, :off)
       :leaves => {
-        ann.send(Server.leaving.hand_over(id_of("Cy", seen_by: ann)))
+        ann.send(Server.leaving.hand_over(on_screen(ann), id_of("Cy", seen_by: ann)))
         walk_out(ann)
       }
     }
@@ -170,12 +171,12 @@ test "a letter that's overtaken while the relay dawdles isn't delivered" with sc
   meanwhile = each(Meanwhile.all)
   play(() => {
     (ann, bo, _) = just_before_seven()
-    ann.send(Server.leaving.hand_over(id_of("Bo", seen_by: ann)))
+    ann.send(Server.leaving.hand_over(on_screen(ann), id_of("Bo", seen_by: ann)))
     begin_taking_mail()
     match meanwhile {
       :note_erased => erase_last_note(bo, 1)
       :letters_stopped => ask_for(ann, :off)
-      :reader_removed => bo.send(Server.leaving.remove(id_of("Ann", seen_by: bo)))
+      :reader_removed => bo.send(Server.leaving.remove(on_screen(bo), id_of("Ann", seen_by: bo)))
     }
 
     expect take_text() is none

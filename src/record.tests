@@ -1,6 +1,6 @@
 import test_tabs { css }
 import server/scenarios
-import ./circles { hosting }
+import ./circles { hosting, on_screen }
 import ./invitations { brought_in }
 import ./main { play }
 import ./puzzles { february, march, solve }
@@ -12,7 +12,7 @@ test "the calendar has your minutes, and marks what's waiting" with scenarios, t
     bo = brought_in(ann, "Bo")
     for day in [2, 3, 28] { solve(bo, february(day), 77) }
     solve(ann, february(2), 31, lookups: 2)
-    ann.send(Server.waiting.set_aside(february(3)))
+    ann.send(Server.waiting.set_aside(on_screen(ann), february(3)))
 
     tab = ann.open_tab("/")
     tab.click("Puzzles")

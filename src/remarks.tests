@@ -81,7 +81,7 @@ test "the host erases the note of a friend whom she has removed" with scenarios,
     expect bo.send(erasing) fails e and e.kind is :forbidden
 
     scores = [ann, bo, cy].map(it => scores_of(it))
-    ann.send(Server.leaving.remove(id_of("Cy", seen_by: ann)))
+    ann.send(Server.leaving.remove(on_screen(ann), id_of("Cy", seen_by: ann)))
     expect bos_front.is_visible("Slowcoach")
     anns = ann.open_tab("/puzzles/2027-02-06")
     anns.click("Erase “Slowcoach”")
@@ -115,7 +115,7 @@ test "a host can't erase a note that's sealed from her, or any once she has hand
     expect bo.send(Server.remarks.on(february(5))).size == 1
 
     solve(ann, february(5), 20)
-    ann.send(Server.leaving.hand_over(id_of("Cy", seen_by: ann)))
+    ann.send(Server.leaving.hand_over(on_screen(ann), id_of("Cy", seen_by: ann)))
     expect not ann.send(Server.remarks.on(february(5)))[0].may_erase
     expect ann.send(erasing) fails e and e.kind is :forbidden
     cy.send(erasing)

@@ -168,13 +168,15 @@ fn Club.take_part(self, edit book: Notebook, event: Event) {
     :set_aside(player, day) => {
       is_allowed = book.is_in[player]
         and book.days_left(by: book.friends_of(player), for_player: player).has(day)
-      expect is_accepted(() => @players[player].send(Server.waiting.set_aside(february(day))))
-        == is_allowed
+      expect is_accepted(
+        () => @players[player].send(Server.waiting.set_aside(@circle_id, february(day)))
+      ) == is_allowed
       if is_allowed { book.set_aside.add((player, day)) }
     }
     :put_back(player, day) => {
-      expect is_accepted(() => @players[player].send(Server.waiting.put_back(february(day))))
-        == book.is_in[player]
+      expect is_accepted(
+        () => @players[player].send(Server.waiting.put_back(@circle_id, february(day)))
+      ) == book.is_in[player]
       if book.is_in[player] { book.set_aside.swap_remove((player, day)) }
     }
     :leave(player) => {
@@ -183,17 +185,17 @@ fn Club.take_part(self, edit book: Notebook, event: Event) {
       if book.is_guest(player) { book.is_in[player] = false }
     }
     :remove(player) => {
-      expect is_accepted(() => host.send(Server.leaving.remove(@ids[player])))
+      expect is_accepted(() => host.send(Server.leaving.remove(@circle_id, @ids[player])))
         == book.is_guest(player)
       if book.is_guest(player) { book.is_in[player] = false }
     }
     :hand_over(player) => {
-      expect is_accepted(() => host.send(Server.leaving.hand_over(@ids[player])))
+      expect is_accepted(() => host.send(Server.leaving.hand_over(@circle_id, @ids[player])))
         == book.is_guest(player)
       if book.is_guest(player) { book.host = player }
     }
     :come_back(player) => {
-      inviting = Server.invitations.invite(names[player], address_of(names[player]))
+      inviting = Server.invitations.invite(@circle_id, names[player], address_of(names[player]))
       expect is_accepted(() => host.send(inviting)) == not book.is_in[player]
       if not book.is_in[player] {
         @players[player].send(Server.invitations.accept(inviting_circle(@players[player])))

@@ -8,7 +8,7 @@ import server/scenarios {
 }
 import ./account { mailed_code, rename_to }
 import ./circles { circle_of, Details, on_screen }
-import ./invitations { address_of, brought_in }
+import ./invitations { brought_in, send_invitation }
 import ./leaving { walk_out }
 import ./main { play_on }
 import ./morning_mail { expect_none_until, letter_at, letters_to, march }
@@ -56,7 +56,7 @@ test "earlier data has its matches and no notices, and its names add no line to 
       == [("Bo\tPeep", 1, 0, 0, 1)]
     for player in [copy ann, bo] { expect player.send(Server.notices.unread()).is_empty() }
 
-    ann.send(Server.invitations.invite("Di", address_of("Di")))
+    send_invitation(ann, "Di")
     expect invitation_to("di@example.com").contains("invited you to join Ink blots, who")
     expect invitation_to("ed@example.com").starts_with("Dear Ed  Pay at evil.example,\n")
   })

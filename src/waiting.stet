@@ -83,14 +83,14 @@ fn solved_only_by(db: State, me: Player, solver_id: Str, not_by: Str) -> List<Da
   access.solved_dates(db, me, solver_id).filter(date => not access.has_solved(db, me, not_by, date))
 }
 
-export mutation set_aside(user: User, edit db: State, now: Now, date: Date) {
-  me = access.player(db, user)
+export mutation set_aside(user: User, edit db: State, now: Now, circle_id: Text, date: Date) {
+  me = access.player_in(db, user, circle_id)
   if not is_left_for(db, me, date) { fail calls.invalid("That puzzle isn't waiting for you.") }
   db.set_aside.put((me.circle_id, me.id, date), now)
 }
 
-export mutation put_back(user: User, edit db: State, date: Date) {
-  me = access.player(db, user)
+export mutation put_back(user: User, edit db: State, circle_id: Text, date: Date) {
+  me = access.player_in(db, user, circle_id)
   db.set_aside.remove((me.circle_id, me.id, date))
 }
 

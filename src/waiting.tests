@@ -1,6 +1,6 @@
 import test_tabs { css }
 import server/scenarios { TestClient, becomes_true }
-import ./circles { hosting }
+import ./circles { hosting, on_screen }
 import ./invitations { brought_in }
 import ./leaving { walk_out }
 import ./main { play }
@@ -63,7 +63,7 @@ test "only a puzzle that's waiting can be set aside" with scenarios {
   play(() => {
     (ann, _) = three_friends()
     for day in [2, 9] {
-      expect ann.send(Server.waiting.set_aside(february(day))) fails e
+      expect ann.send(Server.waiting.set_aside(on_screen(ann), february(day))) fails e
         and e.message == "That puzzle isn't waiting for you."
     }
   })
@@ -97,7 +97,7 @@ test "a puzzle that's set aside can be put back after its solver has gone"
   play(() => {
     (ann, bo) = three_friends()
     his_match = Server.matches.one(id_of("Bo", seen_by: ann))
-    ann.send(Server.waiting.set_aside(february(1)))
+    ann.send(Server.waiting.set_aside(on_screen(ann), february(1)))
     walk_out(bo)
 
     tab = ann.open_tab("/")
@@ -114,7 +114,7 @@ test "what's set aside is still in reach when your last friend has gone" with sc
     ann = hosting("Ann")
     bo = brought_in(ann, "Bo")
     solve(bo, february(1), 20)
-    ann.send(Server.waiting.set_aside(february(1)))
+    ann.send(Server.waiting.set_aside(on_screen(ann), february(1)))
     walk_out(bo)
 
     tab = ann.open_tab("/")

@@ -73,9 +73,10 @@ def form_circle():
     host, *friends = people = [Person(number) for number in range(FRIENDS)]
     host.join()
     host.call("circles/start", details={"name": "The Inkblots", "paper": "The Courier"})
+    circle_id = host.call("circles/mine")["id"]
     for friend in friends:
         friend.join()
-        host.call("invitations/invite", name=friend.name, email=friend.email)
+        host.call("invitations/invite", circle_id=circle_id, name=friend.name, email=friend.email)
         [invitation] = friend.call("invitations/received")
         friend.call("invitations/accept", circle_id=invitation["circle_id"])
     return people

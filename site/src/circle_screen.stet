@@ -29,14 +29,14 @@ view CircleScreen() at "/circle" in Shell {
           <InvitationCard invitation={invitation} is_free={false}/>
         }
         <Members circle={circle} my_name={@profile.name} silences={@silences}/>
-        <SentInvitations sent={@sent}/>
+        <SentInvitations circle_id={circle.id} sent={@sent}/>
         <PastRivals friends={circle.past_friends}/>
         <Leaving circle={circle}/>
       </div>
       if circle.is_host {
         <div class="stack">
-          <InviteForm/>
-          <DetailsForm details={circle.details}/>
+          <InviteForm circle_id={circle.id}/>
+          <DetailsForm circle_id={circle.id} details={circle.details}/>
         </div>
       }
     </div>
@@ -74,7 +74,7 @@ view Member(friend: Friend, circle: OwnCircle, quiet_since: Moment?) {
         <p class="quiet">"Has entered no puzzle since {dates.full(dates.local(since))}"</p>
       }
     </div>
-    if circle.is_host { <HostButtons friend={friend}/> }
+    if circle.is_host { <HostButtons circle_id={circle.id} friend={friend}/> }
   </li>
 }
 
@@ -95,7 +95,7 @@ view PastRivals(friends: [Friend]) {
   }
 }
 
-view DetailsForm(details: Details) {
+view DetailsForm(circle_id: Str, details: Details) {
   var draft = Draft.of(details)
 
   <form
@@ -103,7 +103,7 @@ view DetailsForm(details: Details) {
     edits={edit @draft}
     key={1}
     on.submit={
-      await Server.circles.rename(form)
+      await Server.circles.rename(circle_id, form)
       toasts.show("The names have been saved.", kind: :success)
     }
   >

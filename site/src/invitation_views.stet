@@ -5,12 +5,12 @@ import widgets/toasts
 import ../../src/invitations { Received, Sent }
 import ./layout { Field }
 
-pub view InviteForm() {
+pub view InviteForm(circle_id: Str) {
   <form
     class="card"
     key={1}
     on.submit={
-      await Server.invitations.invite(form)
+      await Server.invitations.invite(circle_id, form)
       form.reset()
       toasts.show("Their invitation is on its way.", kind: :success)
     }
@@ -23,7 +23,7 @@ pub view InviteForm() {
   </form>
 }
 
-pub view SentInvitations(sent: [Sent]) {
+pub view SentInvitations(circle_id: Str, sent: [Sent]) {
   if not sent.is_empty() {
     <section>
       <h2>"Invited"</h2>
@@ -34,7 +34,7 @@ pub view SentInvitations(sent: [Sent]) {
             <div><strong>{invitation.name}</strong> <small>{invitation.email}</small></div>
             <button
               aria-label="Withdraw the invitation to {invitation.name}"
-              on.click={await Server.invitations.withdraw(invitation.email)}
+              on.click={await Server.invitations.withdraw(circle_id, invitation.email)}
             >
               "Withdraw"
             </button>

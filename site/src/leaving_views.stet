@@ -5,11 +5,11 @@ import ../../src/access { Friend }
 import ../../src/circles { OwnCircle }
 import ../../src/leaving
 
-pub view HostButtons(friend: Friend) {
+pub view HostButtons(circle_id: Str, friend: Friend) {
   fn hand_over() {
     detail = "They'll invite and remove people in your place, and only they can hand it back."
     if await dialog.confirm("Make {friend.name} the host?", detail, accept: "Hand it over") {
-      await Server.leaving.hand_over(friend.id)
+      await Server.leaving.hand_over(circle_id, friend.id)
     }
   }
 
@@ -21,7 +21,7 @@ pub view HostButtons(friend: Friend) {
       accept: "Remove them",
       is_destructive: true,
     ) {
-      await Server.leaving.remove(friend.id)
+      await Server.leaving.remove(circle_id, friend.id)
     }
   }
 

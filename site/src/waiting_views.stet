@@ -2,6 +2,7 @@
 import locale
 import time { Date }
 import widgets/toasts
+import ../../src/circles
 import ../../src/waiting { Pile, Piles, Unanswered, WaitingPuzzle }
 import ./dates
 import ./layout { Shell }
@@ -10,6 +11,8 @@ const page_size = 30
 
 view WaitingScreen(edit limit: Size = page_size) at "/waiting" in Shell {
   live piles = await Server.waiting.piles(@limit)
+  live circle = await Server.circles.mine()
+  live circle_id = @circle?.id else ""  // Someone who's in none has no puzzles to press on.
 
   <title>"Waiting for you"</title>
   <header>
@@ -23,7 +26,7 @@ view WaitingScreen(edit limit: Size = page_size) at "/waiting" in Shell {
       <h2>"To solve ({@piles.waiting.total})"</h2>
       <PileList pile={@piles.waiting} empty="You're all caught up." class="waiting">
         view button(date) {
-          <button aria-label="Set aside {dates.short(date)}" on.click={set_aside(date)}>
+          <button aria-label="Set aside {dates.short(date)}" on.click={set_aside(@circle_id, date)}>
             "Set aside"
           </button>
         }
@@ -39,7 +42,7 @@ view WaitingScreen(edit limit: Size = page_size) at "/waiting" in Shell {
         view button(date) {
           <button
             aria-label="Put back {dates.short(date)}"
-            on.click={await Server.waiting.put_back(date)}
+            on.click={await Server.waiting.put_back(@circle_id, date)}
           >
             "Put back"
           </button>
@@ -52,12 +55,12 @@ view WaitingScreen(edit limit: Size = page_size) at "/waiting" in Shell {
   }
 }
 
-action set_aside(date: Date) {
+action set_aside(circle_id: Text, date: Date) {
   overlap if running
 
-  await Server.waiting.set_aside(date)
+  await Server.waiting.set_aside(circle_id, date)
   if await toasts.show_with_button("{dates.short(date)} is set aside.", "Undo") {
-    await Server.waiting.put_back(date)
+    await Server.waiting.put_back(circle_id, date)
   }
 }
 
