@@ -1,8 +1,10 @@
 // Which date the front page's form has after a computer has slept.
 import test_tabs { BrowserTab, css }
+import time
 import server/scenarios { move_clock, wait }
 import ./circles { hosting }
 import ./main { play }
+import ./morning_mail { time_now }
 import ./puzzles { fill_in }
 
 const date_field = "The puzzle's date"
@@ -58,4 +60,63 @@ test "the next screen after waking knows the new date" with scenarios, test_tabs
     tab.click("Today")
     expect tab.value(date_field) == "2027-03-02" and tab.is_visible("Tuesday, March 2, 2027")
   })
+}
+
+type Step =
+  | nothing
+  | sleeps
+  | idles
+  | types_figures
+  | types_date
+  | tabs_to_date
+  | follows_links
+  | goes_back
+
+// The browser is in UTC.
+test "figures are read back with a typed date, or else today's if they were begun today"
+    with scenarios, test_tabs {
+  steps = [each(Step.all), :sleeps, each(Step.all)]
+  presses_enter = each(false, true)
+  play(() => {
+    tab = hosting("Bo").open_tab("/")
+    var begun_on: time.Date? = none, has_typed_date = false
+    for step in steps {
+      match step {
+        :nothing => {}
+        :sleeps => move_clock(24h)
+        :idles => wait(2m)
+        :types_figures => {
+          type_figures(tab)
+          begun_on = begun_on else time.date(time_now())
+        }
+        :types_date => {
+          tab.type(date_field, "2027-02-09")
+          has_typed_date = true
+        }
+        :tabs_to_date => tab.focus(date_field)
+        :follows_links | :goes_back => {
+          tab.click("Circle")
+          if step is :goes_back { tab.back() } else { tab.click("Today") }
+          expect tab.value("Minutes it took") == ""
+          (begun_on, has_typed_date) = (none, false)
+        }
+      }
+    }
+
+    if begun_on is none { type_figures(tab) }
+    if presses_enter { tab.press_in(date_field, "enter") } else { tab.click("Enter my figures") }
+    today = time.date(time_now())
+    if has_typed_date {
+      expect tab.has_text(css("dialog"), "February 9, 2027:")
+    } else if (begun_on else today) == today {
+      expect tab.has_text(css("dialog"), "March {today.day}, 2027:")
+    } else {
+      expect is_asked_for_date(tab)
+    }
+  })
+}
+
+fn type_figures(tab: BrowserTab) {
+  tab.type("Minutes it took", "25")
+  tab.type("Words looked up", "0")
 }
