@@ -55,7 +55,8 @@ How you compare:
 ## Other rules that you'd notice
 - Nobody can enter a puzzle whose date hasn't begun anywhere on Earth, or is before the first
   crossword, in 1913.
-- The front page's form offers today's date. If the day ends while you're typing, it asks for one.
+- The front page's form offers your device's present date, however soon after waking you begin. If the
+  day has changed since you began typing, it asks for one. A date that you typed yourself stays.
 - Figures and notes are for the circle that was on screen when you pressed "Enter my figures" or "Add
   my note". If you aren't in it when they arrive, the page says so, and nothing is saved or unsealed.
   So it is with setting a puzzle aside or putting it back, and with all that a host does.

@@ -39,6 +39,9 @@ test "someone who had begun before their computer slept is asked for the date"
     if not had_finished { tab.type("Words looked up", "0") }
     tab.click("Enter my figures")
     expect is_asked_for_date(tab)
+    tab.type(date_field, "2027-03-01")
+    tab.click("Enter my figures")
+    expect tab.has_text(css("dialog"), "Monday, March 1, 2027: no lookups, 25 minutes.")
   })
 }
 
@@ -52,12 +55,19 @@ test "a date that was typed before a computer slept stays" with scenarios, test_
   })
 }
 
-test "the next screen after waking knows the new date" with scenarios, test_tabs {
+test "after waking, the page has the new date at the next link or within a second"
+    with scenarios, test_tabs {
+  follows_links = each(true, false)
   play(() => {
     tab = hosting("Bo").open_tab("/")
     sleep_overnight()
-    tab.click("Circle")
-    tab.click("Today")
+    if follows_links {
+      tab.click("Circle")
+      tab.click("Today")
+    } else {
+      wait(1s)
+    }
+
     expect tab.value(date_field) == "2027-03-02" and tab.is_visible("Tuesday, March 2, 2027")
   })
 }

@@ -1,16 +1,24 @@
 // The reader's own date, and how the page writes a puzzle's.
 import locale
+import router
+import tab
 import time { Date }
 
 pub var today = local(Clock.now())
 
 // People leave the page open overnight.
 task follow_the_date {
+  run while tab.visible
+  restart on router.url
+
   loop {
-    await sleep(1m)
-    @today = local(Clock.now())
+    catch_up()
+    await sleep(1s)
   }
 }
+
+// Timers stand still while a computer sleeps, so call this before acting on `today`.
+pub fn catch_up() { @today = local(Clock.now()) }
 
 pub fn local(moment: Moment) -> Date { locale.local_date(moment) else time.date(moment) }
 

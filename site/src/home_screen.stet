@@ -61,9 +61,15 @@ view TodaysForm(circle_id: Str) {
 
   // If the day ends while figures are being typed, only the reader knows which puzzle they're for.
   var begun_on: Date? = none
+  var is_date_chosen = false
   live is_for_today = @todays?.mine is none and (@begun_on else dates.today) == dates.today
 
-  <EntryForm circle_id={circle_id} on.input={if @begun_on is none { @begun_on = dates.today }}>
+  fn note_typing() {
+    dates.catch_up()
+    if @begun_on is none { @begun_on = dates.today }
+  }
+
+  <EntryForm circle_id={circle_id} is_date_chosen={@is_date_chosen} on.input={note_typing()}>
     if @todays?.mine is some(mine) {
       <h2>"Finished an older one?"</h2>
       <p><a href="/puzzles/{dates.today}">"Today's is in"</a> ": {wording.summary(mine)}."</p>
@@ -77,6 +83,7 @@ view TodaysForm(circle_id: Str) {
       value={if @is_for_today { dates.today }}
       max={dates.today}
       required
+      on.input={@is_date_chosen = true}
     />
   </EntryForm>
 }
