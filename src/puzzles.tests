@@ -1,6 +1,6 @@
 import tasks
 import test_tabs { BrowserTab, css, open_blank_tab }
-import server/scenarios { TestClient, anonymous, becomes_true, kill, start, wait }
+import server/scenarios { TestClient, anonymous, becomes_true, kill, move_clock, start, wait }
 import ./account { joined, sign_in_by_form }
 import ./circles { hosting, on_screen }
 import ./invitations { brought_in }
@@ -193,6 +193,41 @@ test "today is the reader's own, wherever they live" with scenarios, test_tabs {
       and tab.is_visible("Sunday, February 28, 2027")
     tab.visit("/puzzles/2027-03-01")
     expect tab.is_visible("This puzzle hasn't been printed yet.")
+  })
+}
+
+// Ann has a tab in New York, where it's 20:00 on March 1. In London it's the 2nd.
+fn anns_evening() -> BrowserTab {
+  move_clock(16h)
+  tab = open_blank_tab()
+  tab.set_time_zone("America/New_York")
+  tab.visit("/")
+  sign_in_by_form(tab, "Ann", "a-password")
+  tab
+}
+
+const not_printed = "This puzzle hasn't been printed yet."
+
+test "a puzzle that a friend further east has left can be entered" with scenarios, test_tabs {
+  play(() => {
+    bo = brought_in(hosting("Ann"), "Bo")
+    tab = anns_evening()
+    tab.visit("/puzzles/2027-03-02")
+    expect tab.is_visible(not_printed)
+
+    solve(bo, march(2), 20)
+    tab.visit("/")
+    tab.click("Tue, Mar 2")
+    expect not tab.is_visible(not_printed)
+    fill_in(tab, "25", "0")
+    tab.click("Yes, put them in")
+    expect tab.texts(css(".verdict")) == ["You lost by 5 minutes"]
+
+    tab.click("Today")
+    expect tab.value("The puzzle's date") == "2027-03-01"
+      and tab.attribute("The puzzle's date", "max") == "2027-03-01"
+    tab.visit("/puzzles/2027-03-03")
+    expect tab.is_visible(not_printed) and not tab.is_visible("Enter my figures")
   })
 }
 
