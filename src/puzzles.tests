@@ -4,7 +4,9 @@ import server/scenarios { TestClient, anonymous, becomes_true, kill, move_clock,
 import ./account { joined, sign_in_by_form }
 import ./circles { hosting, on_screen }
 import ./invitations { brought_in }
+import ./leaving { walk_out }
 import ./main { play }
+import ./waiting
 
 // A scene starts on Monday, March 1, 2027, so these are all in its past.
 pub fn february(day: Int) -> Date { Date.of(2027, 2, day) else panic("there's no such day") }
@@ -228,6 +230,32 @@ test "a puzzle that a friend further east has left can be entered" with scenario
       and tab.attribute("The puzzle's date", "max") == "2027-03-01"
     tab.visit("/puzzles/2027-03-03")
     expect tab.is_visible(not_printed) and not tab.is_visible("Enter my figures")
+  })
+}
+
+type Solver = nobody | stranger | friend | friend_set_aside | past_friend
+
+test "a puzzle's page has the form just when its date has come, or one of the circle has entered it"
+    with scenarios, test_tabs {
+  (solver, date) = (each(Solver.all), each(february(28), march(1), march(2)))
+  play(() => {
+    ann = hosting("Ann")
+    (bo, _) = (brought_in(ann, "Bo"), brought_in(ann, "Cy"))
+    tab = anns_evening()
+    is_in_circle = solver is not (:nobody | :stranger)
+    if is_in_circle { solve(bo, date, 20) }
+    if solver is :stranger { solve(hosting("Max"), date, 20) }
+    if solver is :friend_set_aside { ann.send(Server.waiting.set_aside(on_screen(ann), date)) }
+    if solver is :past_friend { walk_out(bo) }
+
+    tab.visit("/puzzles/{date}")
+    is_open = is_in_circle or date <= march(1)
+    expect tab.is_visible("Enter my figures") == is_open and tab.is_visible(not_printed) != is_open
+    if is_open {
+      fill_in(tab, "25", "0")
+      tab.click("Yes, put them in")
+      expect my_figures(ann, date)?.minutes == 25
+    }
   })
 }
 
