@@ -57,6 +57,8 @@ How you compare:
   crossword, in 1913.
 - The front page's form offers your device's present date, however soon after waking you begin. If the
   day has changed since you began typing, it asks for one. A date that you typed yourself stays.
+- That form takes no date after your today, and nor does a puzzle's page, unless someone who is or has
+  been in your circle has entered that puzzle.
 - Figures and notes are for the circle that was on screen when you pressed "Enter my figures" or "Add
   my note". If you aren't in it when they arrive, the page says so, and nothing is saved or unsealed.
   So it is with setting a puzzle aside or putting it back, and with all that a host does.

@@ -18,6 +18,9 @@ view PuzzleScreen(date: Date) at "/puzzles/{date}" in Shell {
   live notes = await Server.remarks.on(date)
   live ended_sets = await Server.matches.sets_ended_by(date)
 
+  // A friend who lives further east may already have had tomorrow's.
+  live is_printed = date <= dates.today or @puzzle.friends.any(it => it.attempt is not :not_yet)
+
   <title>"The puzzle of {dates.short(date)}"</title>
   <header>
     <hgroup><p>"The puzzle of"</p> <h1>{dates.full(date)}</h1></hgroup>
@@ -28,7 +31,7 @@ view PuzzleScreen(date: Date) at "/puzzles/{date}" in Shell {
     <div class="stack">
       if @puzzle.mine is some(mine) {
         <OwnFigures mine={mine}/>
-      } else if date > dates.today {
+      } else if not @is_printed {
         <p class="empty">"This puzzle hasn't been printed yet."</p>
       } else {
         <EntryForm circle_id={@puzzle.circle_id} is_date_chosen={true}>
