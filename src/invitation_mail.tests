@@ -1,6 +1,9 @@
-import server/scenarios { becomes_true, checkpoint, kill, last_as_reply, set_peer, start, wait }
+import calls { Edit }
+import server/scenarios {
+  Checkpoint, TestClient, becomes_true, checkpoint, kill, last_as_reply, set_peer, start, wait,
+}
 import ./account { joined }
-import ./circles { hosting, on_screen }
+import ./circles { circle_of, Details, hosting, OwnCircle, on_screen }
 import ./invitations { address_of, inviting_circle, send_invitation }
 import ./leaving { walk_out }
 import ./main { play }
@@ -117,5 +120,56 @@ test "the letters that go out late are those whose invitations are still open" w
     for invitation in open {
       expect letters.any(it => it.contains("Dear {invitation.name},") and it.contains("Ann has"))
     }
+  })
+}
+
+fn change_paper(host: TestClient, paper: Str) {
+  OwnCircle { id, details, .. } = circle_of(host)
+  _ = host.send(Server.circles.rename(id, Edit.of(details, Details { ..details, paper })))
+}
+
+// The newspaper in each invitation that Zed has been mailed.
+fn papers_mailed() -> List<Text> {
+  Checkpoint {}.outgoing_calls("MAIL zed@example.com").filter_map(letter => {
+    Text((try letter.body.cut_text("crossword in ").1).cut(',').0)
+  })
+}
+
+test "inviting someone again doesn't revive a letter that was held up" with scenarios {
+  (is_declined, is_restarted) = (each(false, true), each(false, true))
+  paper = each("The Gazette", "The Courier")
+  play(() => {
+    (ann, zed) = (hosting("Ann"), joined("Zed"))
+    set_peer("smtp", :down)
+    send_invitation(ann, "Zed")
+    wait(1m)
+    if is_declined {
+      zed.send(Server.invitations.decline(inviting_circle(zed)))
+    } else {
+      ann.send(Server.invitations.withdraw(on_screen(ann), "zed@example.com"))
+    }
+
+    change_paper(ann, paper)
+    send_invitation(ann, "Zed")
+    if is_restarted {
+      kill()
+      start([])
+    }
+
+    set_peer("smtp", :ok)
+    wait(1h)
+    expect papers_mailed() == [paper]
+  })
+}
+
+test "a second invitation is mailed, even if the first was" with scenarios {
+  play(() => {
+    ann = hosting("Ann")
+    send_invitation(ann, "Zed")
+    wait(1m)
+    ann.send(Server.invitations.withdraw(on_screen(ann), "zed@example.com"))
+    send_invitation(ann, "Zed")
+    wait(1m)
+    expect papers_mailed() == ["The Courier", "The Courier"]
   })
 }
