@@ -3,10 +3,12 @@ import server/scenarios {
   Checkpoint, TestClient, becomes_true, checkpoint, kill, last_as_reply, set_peer, start, wait,
 }
 import ./account { joined }
-import ./circles { circle_of, Details, hosting, OwnCircle, on_screen }
+import ./circles { circle_of, Details, hosting, inkblots, OwnCircle, on_screen }
 import ./invitations { address_of, inviting_circle, send_invitation }
 import ./leaving { walk_out }
 import ./main { play }
+import ./matches { id_of }
+import ./outages { begin_taking_mail, take_text }
 
 test "an invitation is mailed, and says who it's from and where to go" with scenarios {
   play(() => {
@@ -171,5 +173,67 @@ test "a second invitation is mailed, even if the first was" with scenarios {
     send_invitation(ann, "Zed")
     wait(1m)
     expect papers_mailed() == ["The Courier", "The Courier"]
+  })
+}
+
+type Fate = stays_open | withdrawn | declined | joins_and_leaves | joins_and_is_removed | closed
+
+// Afterward Ann hosts a circle that Zed isn't in.
+fn meet_fate(fate: Fate, ann: TestClient, zed: TestClient) {
+  if fate is :joins_and_leaves | :joins_and_is_removed {
+    zed.send(Server.invitations.accept(inviting_circle(zed)))
+  }
+
+  match fate {
+    :stays_open => {}
+    :withdrawn => ann.send(Server.invitations.withdraw(on_screen(ann), "zed@example.com"))
+    :declined => zed.send(Server.invitations.decline(inviting_circle(zed)))
+    :joins_and_leaves => walk_out(zed)
+    :joins_and_is_removed => {
+      ann.send(Server.leaving.remove(on_screen(ann), id_of("Zed", seen_by: ann)))
+    }
+    :closed => {
+      walk_out(ann, is_last: true)
+      ann.send(Server.circles.start(inkblots))
+    }
+  }
+}
+
+// The paper's name tells the letters apart.
+test "of a run of invitations to one person, only one that's still open is mailed" with scenarios {
+  fates = [each(Fate.all), each(Fate.all)]
+  play(() => {
+    (ann, zed) = (hosting("Ann"), joined("Zed"))
+    set_peer("smtp", :down)
+    var open = List<Text>()
+    for i, fate in fates {
+      if open.is_empty() {
+        change_paper(ann, "Paper {i}")
+        send_invitation(ann, "Zed")
+        open.push("Paper {i}")
+      }
+
+      wait(1m)
+      meet_fate(fate, ann, zed)
+      if fate is not :stays_open { open.clear() }
+    }
+
+    change_paper(ann, "The Gazette")
+    set_peer("smtp", :ok)
+    wait(1h)
+    expect papers_mailed() == open
+  })
+}
+
+test "a letter that a slow relay has begun to take only arrives if its invitation is still open"
+    with scenarios {
+  fate = each(Fate.all)
+  play(() => {
+    (ann, zed) = (hosting("Ann"), joined("Zed"))
+    start(["SMTP=127.0.0.1:2525"])
+    send_invitation(ann, "Zed")
+    begin_taking_mail()
+    meet_fate(fate, ann, zed)
+    expect (take_text() is not none) == (fate is :stays_open)
   })
 }

@@ -137,14 +137,14 @@ test "a letter that the relay refuses waits for its reader's next morning" with 
 // The scene plays this one itself, so that things can happen while a letter is on its way.
 
 // Takes the server's next mail as far as the relay's go-ahead for its text.
-fn begin_taking_mail() {
+pub fn begin_taking_mail() {
   listen_at("relay", 2525)
   _ = write("relay", "220 slow\r\n", 15m)
   for _ in 0..3 { _ = write("relay", "250 ok\r\n", 1s) }
 }
 
 // Returns the text, or none if the server hung up without finishing it.
-fn take_text() -> Text? {
+pub fn take_text() -> Text? {
   text = write("relay", "354 go on\r\n", 1s).map(it => copy it.body).join("")
   if text.ends_with("\r\n.\r\n") { some(text) } else { none }
 }
