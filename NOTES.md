@@ -39,18 +39,19 @@ The game:
     sealed puzzle by trying.
 14. No name adds a line to a letter.
 15. My figures and notes are only ever saved in the circle that I meant them for.
+16. No held-up letter goes once its invitation has ended, even if that person is invited again.
 
 The morning letter:
 
-16. It tells me nothing that the site wouldn't show me at the moment it's mailed, and doesn't hint at
+17. It tells me nothing that the site wouldn't show me at the moment it's mailed, and doesn't hint at
     anything sealed.
-17. I get none unless I've asked for them, and haven't stopped them.
-18. I never get two on one date, or the same news twice. The one exception is a letter that's repeated
+18. I get none unless I've asked for them, and haven't stopped them.
+19. I never get two on one date, or the same news twice. The one exception is a letter that's repeated
     because its delivery was never confirmed.
 
 How you compare:
 
-19. My own column always agrees with my Puzzles page.
+20. My own column always agrees with my Puzzles page.
 
 ## Other rules that you'd notice
 - Nobody can enter a puzzle whose date hasn't begun anywhere on Earth, or is before the first
@@ -82,7 +83,7 @@ How you compare:
   joiners are allowed, since other alphabets use them.
 - An address for joining or inviting is in plain ASCII, so a domain with accents takes its xn-- form.
 - An invitation is for one email address, and stays open until it's answered or withdrawn. A host
-  can send 24 a day, by UTC. If its mail is held up, that's only sent while it's still open.
+  can send 24 a day, by UTC.
 - You can set a waiting puzzle aside, and put it back. It stays sealed, it still counts if you enter
   it, and your friends aren't told.
 - Once you've entered a puzzle, you can leave notes on it, of up to 1,000 characters, and erase your

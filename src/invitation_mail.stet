@@ -15,7 +15,7 @@ import ./state { database, MailCount, State }
 // Anyone can start a circle, so without this they could send mail to strangers all day.
 const max_mails_a_day = 24
 
-// `circle_id` is none in a letter that an earlier release queued.
+// The ids may be none in a letter that an earlier release queued.
 pub data Letter {
   to: Text,
   name: Text,
@@ -23,6 +23,7 @@ pub data Letter {
   circle_name: Text,
   paper: Text,
   circle_id: Text? = none,
+  invitation_id: Text? = none,
 }
 
 pub Letter is Json { is_saved = true }
@@ -57,8 +58,17 @@ pub fn send_letters() {
 
 // A letter can wait for days if the relay is down, and its invitation may have gone by then.
 fn is_wanted(db: State, letter: Letter) -> Bool {
-  circle_id = letter.circle_id else return true
-  db.invitations.get((circle_id, letter.to))?.name == letter.name
+  // Another invitation to the same person doesn't count.
+  claim if result {
+    any circle_id: Text {
+      db.invitations.row((circle_id, letter.to)) is some(open) and open.id == letter.invitation_id
+    }
+  }
+
+  db.invitations.all_with_key(it => it.email, letter.to).to_list().any((((circle_id, _), open)) => {
+    (open.id, open.name) == (letter.invitation_id, letter.name)
+      and (letter.circle_id else circle_id) == circle_id
+  })
 }
 
 fn send(mailer: Mailer, site_url: Href, job: jobs.Job<Letter>) {
@@ -72,9 +82,10 @@ fn send(mailer: Mailer, site_url: Href, job: jobs.Job<Letter>) {
     text: wording(job.value, site_url),
   }
 
-  with mail.Transport = mailer.relay {
-    jobs.require_sent(mail.try_send(job.idempotency_key, message))
-  }
+  // A relay can be slow, so this looks again just before the letter's last line goes.
+  jobs.require_sent(mail.try_send_smtp_if(mailer.relay, job.idempotency_key, message, () => {
+    is_wanted(database.state(), job.value)
+  }))
 }
 
 fn wording(letter: Letter, site_url: Href) -> Text {

@@ -9,6 +9,7 @@ import ./leaving { walk_out }
 import ./main { play }
 import ./matches { id_of }
 import ./outages { begin_taking_mail, take_text }
+import ./state { Invitation }
 
 test "an invitation is mailed, and says who it's from and where to go" with scenarios {
   play(() => {
@@ -236,4 +237,23 @@ test "a letter that a slow relay has begun to take only arrives if its invitatio
     meet_fate(fate, ann, zed)
     expect (take_text() is not none) == (fate is :stays_open)
   })
+}
+
+test "a letter that an earlier release queued only goes for an invitation that one made" {
+  queued = Letter {
+    to: "zed@example.com",
+    name: "Zed",
+    host_name: "Ann",
+    circle_name: "The Inkblots",
+    paper: "The Courier",
+    circle_id: each(some("ink"), none),
+  }
+
+  var db = State {}
+  expect not is_wanted(db, queued)
+  db.invitations.put(("ink", queued.to), Invitation { name: "Zed", id: "new" })
+  db.invitations.put(("other", queued.to), Invitation { name: "Zedekiah" })
+  expect not is_wanted(db, queued)
+  db.invitations.put(("ink", queued.to), Invitation { name: "Zed" })
+  expect is_wanted(db, queued) and not is_wanted(db, Letter { ..queued, circle_id: "closed" })
 }

@@ -53,7 +53,8 @@ export mutation invite(
     fail calls.invalid("A circle holds {max_circle_size} people, counting open invitations.")
   }
 
-  db.invitations.insert((me.circle_id, address), Invitation { name })
+  id = tx.new_id()
+  db.invitations.insert((me.circle_id, address), Invitation { name, id })
   host_name = access.own_person(db, user).name
   letter = Letter {
     to: address,
@@ -62,6 +63,7 @@ export mutation invite(
     circle_name: circle.name,
     paper: circle.paper,
     circle_id: me.circle_id,
+    invitation_id: id,
   }
 
   invitation_mail.post(edit db, edit tx, letter)

@@ -55,7 +55,8 @@ pub DepartureIndexes is store.Indexes<(Text, Text), Departure> {
 }
 
 // `name` is what the host called them. It's in their letter, and only a host sees it otherwise.
-pub data Invitation { name: Name }
+// `id` tells it from other invitations to the same person, and is none if an earlier release made it.
+pub data Invitation { name: Name, id: Text? = none }
 pub data InvitationIndexes { email: store.Index<Text> }
 
 pub InvitationIndexes is store.Indexes<(Text, Text), Invitation> {
