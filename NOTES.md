@@ -1,11 +1,10 @@
 # Notes
 
 ## Open questions
-- **Is it right that a rival's column leaves out what's sealed?** "How you compare" was asked to work
-  out both columns as the Puzzles page does. But a count, a fastest time or a median that moved when
-  Bo entered a puzzle would give away his figures for it, and rule 1 forbids that. So until you've
-  entered a puzzle too, it counts only in his "Puzzles solved". His column on your page can therefore
-  differ from his own Puzzles page.
+- **May someone who has gone invite those he left?** Like anyone with an account, he can start a circle
+  and invite them by address. Each then finds a card on their own front page, with his present name and
+  his new circle's, until they decline it. That's taken to be about his circle and not theirs, so rule
+  11 doesn't stop it.
 
 ## Rules that always hold
 Who may see and do what:
@@ -46,12 +45,14 @@ The morning letter:
 17. It tells me nothing that the site wouldn't show me at the moment it's mailed, and doesn't hint at
     anything sealed.
 18. I get none unless I've asked for them, and haven't stopped them.
-19. I never get two on one date, or the same news twice. The one exception is a letter that's repeated
-    because its delivery was never confirmed.
+19. I never get two on one date, by the zone that I'm in at the second, or the same news twice. The one
+    exception is a letter that's repeated because its delivery was never confirmed.
 
 How you compare:
 
 20. My own column always agrees with my Puzzles page.
+21. A rival's column leaves out what's sealed from me, except in "Puzzles solved". So it can differ from
+    their own Puzzles page.
 
 ## Other rules that you'd notice
 - Nobody can enter a puzzle whose date hasn't begun anywhere on Earth, or is before the first
@@ -139,6 +140,7 @@ How you compare:
 - After an outage one letter goes, at any hour, written from how things then stand. If that's before
   7:00, it's that day's letter. If you change how often you get them meanwhile, it waits for your
   next morning.
-- After a change of zone, the next letter is on a later date than the last by both zones' clocks.
+- After a change of zone, the next letter's date in the new zone is later than the last letter's date in
+  either zone. So a move east may bring two on one date by the old zone's clocks.
 - A bad address holds up nobody else. A letter that the relay refuses waits for its reader's next
   morning, with its news kept.

@@ -19,7 +19,7 @@ test "a letter is due at the next 7:00 by the reader's clocks, on their Sunday i
     == utc("2027-03-06T18:00")
 }
 
-test "after a move, the next letter is on a later date in both zones" {
+test "after a move, the next letter's date there is later than the last one's in either zone" {
   thursday = Date { year: 2027, month: 3, day: 4 }
   (in_tokyo, in_la) = (utc("2027-03-03T22:00"), utc("2027-03-04T15:00"))
 
@@ -32,6 +32,11 @@ test "after a move, the next letter is on a later date in both zones" {
   var eastward = reader_in("Asia/Tokyo")
   eastward.last_letter = Mailing { at: in_la, date: thursday }
   expect next(eastward, in_la + 1h) == in_tokyo + 48h
+
+  // New York's came on Thursday in Tokyo too, so Friday's goes, while it's Thursday in New York.
+  in_new_york = utc("2027-03-04T12:00")
+  eastward.last_letter = Mailing { at: in_new_york, date: thursday }
+  expect next(eastward, in_new_york + 1h) == in_new_york + 10h
 }
 
 test "in every zone, letters are due at 7:00 all through a year" {
