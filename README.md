@@ -23,7 +23,7 @@ For every mutation, including any that's added later (src/rules.stet). Each is a
 - When someone joins, everyone else who is or has been in that circle gets a notice, with the newcomer's true address, the time, and their name and the host's as they were then. Only its reader can clear it, and only the same person's next joining can rewrite it.
 - Only the host renames a circle, invites to it, hands it over or removes someone else, and only while she's in it.
 - A circle's last member takes its invitations with her, and nobody joins it again.
-- Whoever leaves or is removed is kept as a past rival until they come back, and nobody else is made one.
+- Whoever leaves or is removed is kept as a past rival until they come back, and nobody else is made one. The name that they had is saved as they go, and never changes.
 - Only its author writes a note. Only they erase it, or the present host if she has entered its puzzle. Only you tidy your waiting list. All of those take being in the circle now. A note is never edited.
 - No person, invited friend, circle or newspaper is given a name with a line break or any other control character in it.
 - No invitation or joining takes a circle past 12, counting invitations, and a host makes at most 24 invitations a day.
@@ -46,21 +46,24 @@ For "How you compare" (src/matches.stet and src/record.stet):
 - The other rows use only the puzzles that you've entered too. Of those, the count with no lookups and the fastest are right, and each weekday's usual time comes from just that day's minutes. Taking their median is only tested.
 
 For entering a puzzle (src/puzzles.stet):
-- A friend's first figures for a puzzle with a valid date are always accepted, and saved as they were sent. They go into whichever circle that friend is in when they arrive.
+- Figures name the circle that they're for. A friend's first for a puzzle with a valid date are accepted just when that friend is in it, and are saved as they were sent, there and nowhere else. That the page names the circle that was on screen is only tested.
 - A puzzle's page has your own figures, and each friend that it lists has theirs shown just when you've both solved it.
 
-For leaving (src/leaving.stet):
+For leaving (src/leaving.stet and src/access.stet):
+- A circle's lists of friends and past rivals, and its notes' authors, have the present name of someone who is in it, and the saved name of someone who has gone. That pages and letters take their names from those is only tested.
 - A request to leave only takes you out of the circle that it names, and only closes that circle if it says so. That the page asks you about the same thing is only tested.
 
 For notices (src/notices.stet):
 - You're sent each notice that you have in your present circle, once, newest first, and no other. It has what was recorded, and says that the newcomer has gone just when they aren't in the circle now.
 - "Got it" clears the joining that it names, and none of your other notices, even a later one about the same person.
 
-For erasing a note (src/remarks.stet):
+For writing and erasing a note (src/remarks.stet):
+- A note is only saved in the circle that it names, and only while its author is in that.
 - Its author and the present host can always erase a note that they can read, and nobody else can. That removes the note, and changes no other note, figure or table.
 - A note that's sealed from you gets the same refusal as one that doesn't exist.
 
 For an invitation's letter (src/invitation_mail.stet):
+- It's only judged to be still wanted while its address has an open invitation with its own id. That each invitation has a new id, and that only a wanted letter is mailed, is only tested.
 - Its text has 13 lines and no other control character, whatever the names are, even ones that were saved or queued by an earlier release. What those lines say, and that this is the text that's mailed, is only tested.
 
 For the morning letter (src/news.stet, src/quiet.stet, src/morning_letter.stet, src/morning_mail.stet and src/subscriptions.stet):
@@ -94,11 +97,27 @@ For what's private (src/access.stet, src/main.stet and src/privacy.stet):
 - That letters go at 7:00, and that one goes after an outage. src/outages.tests also tries bad addresses, crashes, and a slow relay, which is made to drop a letter that's no longer true. A letter can come twice if the relay's answer is lost, or the server dies before saving it.
 - That names with accents or in other alphabets are accepted, and that a refusal is shown at its field.
 - That data from before there were notices, or morning letters, still opens and works. src/upgrade.tests starts on test/earlier_data and test/data_before_letters, which those releases saved.
-- That an invitation's letter is only mailed while it's open, and that any address which can join can be invited. REVIEWS.md has one case where a withdrawn one is mailed.
+- That nothing a leaver does changes a reply to the old circle, by playing a scene twice in src/access.tests, and that those who had already gone are given their names at the first start.
+- That no other press that's held up changes its player's next circle (src/late_presses.tests).
+- The form's date after a computer has slept (src/waking.tests), and which puzzles' pages have a form.
+- That an invitation's letter is mailed just when it's still open, whichever way it ends and even with a slow relay, and that any address which can join can be invited.
 - That other fair requests are accepted, that a visitor sees nothing, and that circles can't see into each other.
 - Which notes are listed, the calendar, the mail and everything on the page, with stale screens, lost replies, races and crashes.
 
 Figures are taken on trust, and so is who is behind an address. Scores are worked out from all the results at each request. For 12 friends who have solved every puzzle for ten years (test/ten_years.py), the front page's took about a quarter of a second, and a letter with all of that as news took no longer. An open account page works out its preview every two seconds.
+
+## Known limits
+REVIEWS.md has the details of all but the last.
+- A host's second account is never announced to those who join after it.
+- If a host falls silent for good, nobody can invite, remove or take over.
+- After a hand-over, an open invitation says that the new host sent it.
+- An invitation's letter is dropped if the mail is down for over three days, and the host isn't told.
+- The form for joining can't ask for a new code once one has expired, so one has to start again.
+- A direction mark in a name can turn the page's sentences backwards.
+- A very long name, address or link can make a page scroll sideways on a phone.
+- The scoreboard's squares are blank in high-contrast mode.
+- While twelve front pages are open on ten years of puzzles, each save in any circle costs about half a second of CPU.
+- Invitations that an earlier release made have no ids. If it invited the same person twice by the same name, and both letters are still held up at the upgrade, both go.
 
 ## Where things are
 - src/ is the server. Start with state.stet, rules.stet and access.stet. Most other files export one feature, and have their tests beside them. results.stet, fair_play.stet and privacy.stet are only for proofs.

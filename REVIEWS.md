@@ -1,4 +1,6 @@
 # Reviews
+The bugs below have since been fixed, as has the puzzle that was waiting but "not printed yet". For the
+move east, the rule was reworded instead. README.md lists the other findings as known limits.
 
 ## 2027-01-09, at 5ac704b
 Two small bugs. I found none in the scoring, the sealing, "How you compare" or the morning letter.
