@@ -59,11 +59,12 @@ How you compare:
   crossword, in 1913.
 - The front page's form offers your device's present date, however soon after waking you begin. If the
   day has changed since you began typing, it asks for one. A date that you typed yourself stays.
-- That form takes no date after your today, and nor does a puzzle's page, unless someone who is or has
-  been in your circle has entered that puzzle.
+- That form takes no date after your today. A later puzzle's own page takes your figures if anyone who
+  is or has been in your circle has entered it.
 - Figures and notes are for the circle that was on screen when you pressed "Enter my figures" or "Add
   my note". If you aren't in it when they arrive, the page says so, and nothing is saved or unsealed.
-  So it is with setting a puzzle aside or putting it back, and with all that a host does.
+  So it is with setting a puzzle aside or putting it back, inviting, withdrawing, removing, handing
+  over and renaming the circle.
 - Minutes are whole, from 1 to 9,999, and lookups are from 0 to 999.
 - You're in one circle at a time. A circle holds 12 people, counting open invitations.
 - If you've left five circles in a day, by UTC, you can't start another until the next.

@@ -55,7 +55,7 @@ pub DepartureIndexes is store.Indexes<(Text, Text), Departure> {
 }
 
 // `name` is what the host called them. It's in their letter, and only a host sees it otherwise.
-// `id` tells it from other invitations to the same person, and is none if an earlier release made it.
+// `id` tells it from other invitations to the same person. An earlier release's have none.
 pub data Invitation { name: Name, id: Text? = none }
 pub data InvitationIndexes { email: store.Index<Text> }
 

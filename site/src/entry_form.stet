@@ -47,7 +47,12 @@ pub view EntryForm(circle_id: Str, is_date_chosen: Bool, children: view(), ...fo
 
 // Figures can never be changed, so they're read back first. Returns the date if they were saved.
 // `circle_id` stays the one that was on screen before the question, however long that's open.
-fn enter_if_confirmed(circle_id: Text, is_date_chosen: Bool, date: Date, figures: Figures) -> Date? {
+fn enter_if_confirmed(
+  circle_id: Text,
+  is_date_chosen: Bool,
+  date: Date,
+  figures: Figures,
+) -> Date? {
   dates.catch_up()
   if not is_date_chosen and date != dates.today {
     await next_draw()  // That empties the field, which would take its message away.
