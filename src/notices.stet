@@ -88,6 +88,9 @@ pub fn announce(edit db: State, user: User, now: Moment) {
   circle_id = me.circle_id
   newcomer = access.own_person(db, user)
   number = last_number(db, circle_id) + 1
+
+  // This is the form in which rules.stet asks for it.
+  prove db.joinings.all().under(circle_id).values().all(it => it.number < number)
   is_back = db.departures.has((circle_id, user.id))
   db.joinings.put((circle_id, user.id), Joining {
     number,
