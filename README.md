@@ -107,8 +107,8 @@ For what's private (src/access.stet, src/main.stet and src/privacy.stet):
 Figures are taken on trust, and so is who is behind an address. Scores are worked out from all the results at each request. For 12 friends who have solved every puzzle for ten years (test/ten_years.py), the front page's took about a quarter of a second, and a letter with all of that as news took no longer. An open account page works out its preview every two seconds.
 
 ## Known limits
-REVIEWS.md has the details of all but the last.
 - A host's second account is never announced to those who join after it.
+- Someone who has gone can start a circle and invite those he left, as any stranger can. They then see his present name, and his circle's, until they decline.
 - If a host falls silent for good, nobody can invite, remove or take over.
 - After a hand-over, an open invitation says that the new host sent it.
 - An invitation's letter is dropped if the mail is down for over three days, and the host isn't told.
