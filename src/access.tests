@@ -12,6 +12,8 @@ import ./matches { id_of, play_out }
 import ./morning_mail { letters_to, stop_code_in, write_note }
 import ./notices { clearing, three_friends }
 import ./puzzles { february, solve }
+import ./morning_letter
+import ./record
 import ./remarks
 import ./subscriptions { ask_for }
 import ./waiting
@@ -184,28 +186,44 @@ test "nothing that a circle is sent depends on what someone does after he has go
 }
 
 // This is called for each of two circles, on one server. Every text has `name` in it, which is how
-// a leak is recognized. It sends the requests that the test can't make up for itself.
+// a leak is recognized. It sends the requests that the test can't make up for itself. After any
+// change here, see that the report has no "not tested" line for this test.
 fn set_up_circle(name: Str) -> Customer {
   host = joined(name)
   host.send(Server.circles.start(Details { name: "{name} circle", paper: "{name} paper" }))
   friend = brought_in(host, "pal-{name}")
   host.send(clearing(host.send(Server.notices.unread())[0]))
-  stop_a_letter(name, host, friend)
-  ask_for(host, :daily)
-  play_a_set(name, host, friend)
 
+  // A leaver only tries entering a puzzle if he's here before the first is entered.
   leaver = brought_in(host, "left-{name}")
+  _ = leaver.send(Server.matches.one(id_of(name, seen_by: leaver)))
   removing =
     host.new_call(Server.leaving.remove(on_screen(host), id_of("left-{name}", seen_by: host)))
   (newcomer, goer) = (invitee(name, host), brought_in(host, "gone-{name}"))
   refused: List<(TestClient, Text)> = [(signed_out(name), "/_calls/account/profile")]
+
+  stop_a_letter(name, host, friend)
+  ask_for(host, :daily)
+  play_a_set(name, host, friend)
+  read_what_only_she_has(host)
 
   // This only works once, so it comes last, and the others try it first.
   walk_out(goer)
 
   // The test needs a spare invitation to find a way of accepting one.
   send_invitation(host, "gone-{name}")
-  Customer { people: [copy host, friend, newcomer, goer], refused, leavers: [(leaver, removing)] }
+
+  // The test finds its way of leaving as whoever is first. A host has to hand over before she
+  // leaves, and could then no longer remove the leaver, who would never get to try it.
+  Customer { people: [friend, host, newcomer, goer], refused, leavers: [(leaver, removing)] }
+}
+
+// These would show the friend nothing that could leak.
+fn read_what_only_she_has(host: TestClient) {
+  _ = host.send(Server.invitations.sent())
+  _ = host.send(Server.morning_letter.preview())
+  _ = host.send(Server.record.month(february(1)))
+  _ = host.send(Server.record.totals())
 }
 
 // This takes long enough for everyone to go quiet.
