@@ -80,13 +80,13 @@ test "nothing that Ann is sent depends on a remark about a puzzle that she hasn'
   })
 }
 
-type Turn = ann_sets_it_aside | bo_leaves | bo_is_removed_and_comes_back
+type AfterTheSecret = ann_sets_it_aside | bo_leaves | bo_is_removed_and_comes_back
 
 // The secret is Bo's figures for February 2, or his remark on it. Cy has solved that puzzle and can
 // see it. Ann hasn't, and is at set point against Bo.
 test "a puzzle stays sealed when it's set aside, and when its solver goes" with scenarios {
   set_time_limit(5m)
-  (turn, is_remark) = (each(Turn.all), each(false, true))
+  (turn, is_remark) = (each(AfterTheSecret.all), each(false, true))
   two_worlds.run(play, except: [entering], worlds => {
     cy = hosting("Cy")
     (ann, bo) = (brought_in(cy, "Ann"), brought_in(cy, "Bo"))

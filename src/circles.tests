@@ -13,7 +13,7 @@ pub fn hosting(name: Str) -> TestClient {
   host
 }
 
-pub fn circle_of(player: TestClient) -> OwnCircle {
+pub fn own_circle(player: TestClient) -> OwnCircle {
   player.send(Server.circles.mine()) else panic("they aren't in a circle")
 }
 

@@ -120,11 +120,11 @@ test "a past rival's column has only what they entered in this circle" with scen
   })
 }
 
-type Turn = nothing | ann_sets_one_aside | bo_leaves
+type WhileSealed = nothing | ann_sets_one_aside | bo_leaves
 
 test "a rival's puzzle counts only as solved, until your own figures are in"
     with scenarios, test_tabs {
-  turn = each(Turn.all)
+  turn = each(WhileSealed.all)
   play(() => {
     (ann, bo, _) = three_games_in()
     tab = open_match(ann, "Bo")

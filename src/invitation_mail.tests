@@ -3,7 +3,7 @@ import server/scenarios {
   Checkpoint, TestClient, becomes_true, checkpoint, kill, last_as_reply, set_peer, start, wait,
 }
 import ./account { joined }
-import ./circles { circle_of, Details, hosting, inkblots, OwnCircle, on_screen }
+import ./circles { own_circle, Details, hosting, inkblots, OwnCircle, on_screen }
 import ./invitations { address_of, inviting_circle, send_invitation }
 import ./leaving { walk_out }
 import ./main { play }
@@ -84,11 +84,11 @@ test "an invitation that's withdrawn while the relay is down isn't mailed" with 
   })
 }
 
-type Meanwhile = nothing | withdrawn | declined | accepted | circle_closed | name_mended
+type WhileHeldUp = nothing | withdrawn | declined | accepted | circle_closed | name_mended
 
 // Cy's invitation to the same person stays open throughout.
 test "the letters that go out late are those whose invitations are still open" with scenarios {
-  (meanwhile, is_restarted) = (each(Meanwhile.all), each(false, true))
+  (meanwhile, is_restarted) = (each(WhileHeldUp.all), each(false, true))
   play(() => {
     (ann, bo, cy) = (hosting("Ann"), joined("Bo"), hosting("Cy"))
     since = checkpoint()
@@ -127,7 +127,7 @@ test "the letters that go out late are those whose invitations are still open" w
 }
 
 fn change_paper(host: TestClient, paper: Str) {
-  OwnCircle { id, details, .. } = circle_of(host)
+  OwnCircle { id, details, .. } = own_circle(host)
   _ = host.send(Server.circles.rename(id, Edit.of(details, Details { ..details, paper })))
 }
 

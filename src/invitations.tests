@@ -3,7 +3,7 @@ import tasks
 import test_tabs { css, open_tab }
 import server/scenarios { TestClient, anonymous, becomes_true }
 import ./account { join_by_form, joined }
-import ./circles { circle_of, Details, hosting, inkblots, on_screen }
+import ./circles { own_circle, Details, hosting, inkblots, on_screen }
 import ./main { play }
 
 pub fn address_of(name: Str) -> Email {
@@ -60,7 +60,7 @@ test "an invitation that's declined or withdrawn lets nobody in" with scenarios,
 
     expect bo.send(Server.invitations.accept(circle_id)) fails e
       and e.message == "That invitation is no longer open."
-    expect ann.send(Server.invitations.sent()).is_empty() and circle_of(ann).friends.is_empty()
+    expect ann.send(Server.invitations.sent()).is_empty() and own_circle(ann).friends.is_empty()
   })
 }
 

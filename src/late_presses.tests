@@ -6,12 +6,12 @@ import ./circles { hosting, inkblots, on_screen }
 import ./invitations { brought_in, send_invitation }
 import ./leaving { walk_out }
 import ./main { play }
-import ./notices { bring_back }
+import ./notices { admit }
 import ./puzzles { february, fill_in, march, solve }
 import ./remarks
 import ./waiting
 
-const refusal = "You're no longer in the circle that this was for, so nothing was saved."
+const too_late = "You're no longer in the circle that this was for, so nothing was saved."
 
 // Bo is in Ann's circle. Cy hosts another, where he has entered March 1.
 fn two_circles() -> (TestClient, TestClient, TestClient) {
@@ -22,7 +22,7 @@ fn two_circles() -> (TestClient, TestClient, TestClient) {
 
 fn move_bo(bo: TestClient, to: TestClient) {
   walk_out(bo)
-  bring_back(to, "Bo", bo)
+  admit(to, "Bo", bo)
 }
 
 type Delay = offline | question_left_open
@@ -55,7 +55,7 @@ test "figures for one circle aren't fixed in their player's next" with scenarios
       expect host.send(Server.puzzles.on(march(1))).friends.all(it => it.attempt is :not_yet)
     }
 
-    expect tab.screen().contains(refusal)
+    expect tab.screen().contains(too_late)
     tab.visit("/puzzles/2027-03-01")
     expect tab.count(css(".sealed")) == 1
     fill_in(tab, "25", "0")
@@ -81,7 +81,7 @@ test "someone who has only left is told that his figures weren't saved" with sce
     tab = bo.open_tab(screen)
     enter_late(tab, :offline, () => walk_out(bo))
     expect ann.send(Server.puzzles.on(march(1))).friends.is_empty()
-    expect tab.screen().contains(refusal)
+    expect tab.screen().contains(too_late)
   })
 }
 
@@ -113,7 +113,7 @@ test "a note for one circle isn't saved in its author's next" with scenarios, te
     tab.set_network(:ok)
     wait(45s)
     expect cy.send(Server.remarks.on(march(1))).is_empty() and stored_rows("remarks").is_empty()
-    expect tab.screen().contains(refusal)
+    expect tab.screen().contains(too_late)
   })
 }
 
@@ -132,7 +132,7 @@ table Press | screen: Str | buttons: [Str] {
 // Bo starts a circle in which each of those would work.
 fn furnish_circle(bo: TestClient, cy: TestClient) {
   bo.send(Server.circles.start(inkblots))
-  bring_back(bo, "Cy", cy)
+  admit(bo, "Cy", cy)
   send_invitation(bo, "Di")
   for day in [1, 2] { solve(cy, february(day), 20) }
   bo.send(Server.waiting.set_aside(on_screen(bo), february(2)))
@@ -167,6 +167,6 @@ test "no press that's held up changes its player's next circle, however alike th
     tab.set_network(:ok)
     wait(20s)
     expect (circles_rows() == before) == has_moved
-    expect tab.screen().contains(refusal) == has_moved
+    expect tab.screen().contains(too_late) == has_moved
   })
 }

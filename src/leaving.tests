@@ -2,19 +2,19 @@ import tasks
 import test_tabs { css }
 import server/scenarios { TestClient, becomes_true, kill, start, wait }
 import ./account { joined, rename_to }
-import ./circles { circle_of, hosting, inkblots, on_screen }
+import ./circles { own_circle, hosting, inkblots, on_screen }
 import ./invitations { address_of, brought_in, inviting_circle, send_invitation }
 import ./main { play }
 import ./matches { id_of, play_out }
 import ./morning_letter { previewed }
 import ./morning_mail { letter_at, monday_afternoon, write_note }
-import ./notices { bring_back }
+import ./notices { admit }
 import ./puzzles { february, solve }
 import ./waiting
 
 // The player leaves the circle that they're in now.
 pub fn walk_out(player: TestClient, is_last: Bool = false) {
-  player.send(Server.leaving.leave(circle_of(player).id, is_last))
+  player.send(Server.leaving.leave(own_circle(player).id, is_last))
 }
 
 test "a friend who goes sees nothing more, and those who stay keep their match"
@@ -39,7 +39,7 @@ test "a friend who goes sees nothing more, and those who stay keep their match"
     expect bo.send(Server.puzzles.on(february(1))) fails e and e.kind is :forbidden
     expect ann.send(Server.waiting.piles(5)).waiting.total == 0
 
-    anns.visit("/matches/{circle_of(ann).past_friends[0].id}")
+    anns.visit("/matches/{own_circle(ann).past_friends[0].id}")
     expect anns.texts(css(".sets")) == ["0", "1"]
       and anns.is_visible("Bo is no longer in the circle.")
     anns.click("Fri, Feb 5: You lost")
@@ -61,7 +61,7 @@ test "leaving and coming back gives no second try, and undoes no set" with scena
     bo.send(Server.invitations.accept(inviting_circle(bo)))
 
     expect solve(bo, february(1), 1) fails e and e.message.contains("already in")
-    expect bo.send(Server.matches.one(ann_id)) == before and circle_of(ann).past_friends.is_empty()
+    expect bo.send(Server.matches.one(ann_id)) == before and own_circle(ann).past_friends.is_empty()
   })
 }
 
@@ -75,7 +75,7 @@ test "a host hands the circle over before she can leave" with scenarios, test_ta
     tab.click("Make Bo the host")
     tab.click("Hand it over")
     expect tab.is_visible("Leave this circle") and not tab.is_visible("Invite")
-    expect circle_of(bo).is_host
+    expect own_circle(bo).is_host
   })
 }
 
@@ -114,7 +114,7 @@ test "if a host closes her circle as a friend accepts, just one of them succeeds
     (ann, bo) = (hosting("Ann"), joined("Bo"))
     send_invitation(ann, "Bo")
     accepting = Server.invitations.accept(inviting_circle(bo))
-    closing = Server.leaving.leave(circle_of(ann).id, true)
+    closing = Server.leaving.leave(own_circle(ann).id, true)
     closer = each(0, 1)
     replies = tasks.map_index(2, i => {
       if i == closer { ann.post_call(closing) } else { bo.post_call(accepting) }
@@ -227,7 +227,7 @@ test "someone who has been removed can't pass as a friend by changing his name"
 }
 
 fn past_names(player: TestClient) -> List<Text> {
-  circle_of(player).past_friends.map(it => copy it.name)
+  own_circle(player).past_friends.map(it => copy it.name)
 }
 
 test "each circle knows someone by the name that he had when he went, until he's back"
@@ -235,12 +235,12 @@ test "each circle knows someone by the name that he had when he went, until he's
   play(() => {
     (ann, cy) = after_removing_cy()
     di = hosting("Di")
-    bring_back(di, "Cy", cy)
+    admit(di, "Cy", cy)
     rename_to(cy, "Cyril")
-    expect circle_of(di).friends.map(it => copy it.name) == ["Cyril"] and past_names(ann) == ["Cy"]
+    expect own_circle(di).friends.map(it => copy it.name) == ["Cyril"] and past_names(ann) == ["Cy"]
 
     walk_out(cy)
-    bring_back(ann, "Cy", cy)
+    admit(ann, "Cy", cy)
     rename_to(cy, "C. Jones")
     expect_anns_pages_to_say(ann, "C. Jones")
     expect past_names(di) == ["Cyril"]

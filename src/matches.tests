@@ -2,13 +2,13 @@ import tasks
 import test_tabs { BrowserTab, css }
 import time { Date }
 import server/scenarios { TestClient, becomes_true, kill, start }
-import ./circles { circle_of, hosting }
+import ./circles { own_circle, hosting }
 import ./invitations { brought_in }
 import ./main { play }
 import ./puzzles { february, march, solve }
 
 pub fn id_of(name: Str, seen_by: TestClient) -> Text {
-  friend = circle_of(seen_by).friends.first_where(it => it.name == name)
+  friend = own_circle(seen_by).friends.first_where(it => it.name == name)
   friend?.id else panic("they aren't in the circle")
 }
 

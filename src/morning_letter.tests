@@ -4,7 +4,7 @@ import ./circles { inkblots, on_screen }
 import ./invitations { brought_in }
 import ./leaving { walk_out }
 import ./main { play }
-import ./notices { bring_back, three_friends }
+import ./notices { admit, three_friends }
 import ./puzzles { february, solve }
 import ./subscriptions { ask_for }
 import ./waiting
@@ -79,7 +79,7 @@ test "news starts afresh on turning letters on or joining, but not on changing t
     solve(ann, february(2), 20)
     walk_out(bo)
     expect previewed(bo).is_empty()
-    bring_back(ann, "Bo", bo)
+    admit(ann, "Bo", bo)
     solve(ann, february(3), 20)
     expect items_in(previewed(bo)) == ["- Wednesday 3 February 2027, left by Ann"]
 

@@ -8,7 +8,7 @@ import ./leaving { walk_out }
 import ./main { play }
 import ./matches { id_of }
 import ./morning_letter { items_in, previewed }
-import ./notices { bring_back, three_friends }
+import ./notices { admit, three_friends }
 import ./puzzles { february, solve }
 import ./quiet { quiet_names }
 import ./remarks
@@ -24,7 +24,7 @@ pub fn monday_afternoon() -> (TestClient, TestClient, TestClient) {
   (ann, bo, cy)
 }
 
-pub fn march(day: Int, hour: Int) -> Moment {
+pub fn march_at(day: Int, hour: Int) -> Moment {
   (Date.of(2027, 3, day) else panic("that's no date")).start_of_day() + 1h * hour
 }
 
@@ -66,10 +66,10 @@ pub fn stop_code_in(letter: OutgoingCall) -> Text {
 // Expects no letter until that hour, and then just one.
 pub fn letter_at(name: Str, day: Int, hour: Int) -> List<Text> {
   earlier = letters_to(name).size
-  expect_none_until(name, march(day, hour) - 5s)
+  expect_none_until(name, march_at(day, hour) - 5s)
   wait(1m)
   letters = letters_to(name)
-  expect letters.size == earlier + 1 and dated(letters[earlier]) >= march(day, hour)
+  expect letters.size == earlier + 1 and dated(letters[earlier]) >= march_at(day, hour)
   lines_of(letters[earlier])
 }
 
@@ -110,7 +110,7 @@ test "one letter comes at 7:00, which says what the preview did and nothing that
 
     expect letter_at("Ann", 2, 12) == preview
     expect previewed(ann).is_empty()
-    expect_none_until("Ann", march(3, 23))
+    expect_none_until("Ann", march_at(3, 23))
     expect letters_to("Bo").is_empty() and letters_to("Cy").is_empty()
   })
 }
@@ -126,7 +126,7 @@ test "a Sunday letter lists 20 puzzles, counts the rest as told, and follows the
       == List.filled_by(20, i => "{23 - i}")
     expect first.has("And 3 more.") and first.has("23 are waiting in all.")
 
-    wait_until(march(8, 20))
+    wait_until(march_at(8, 20))
     solve(ann, february(24), 20)
     second = letter_at("Bo", 14, 11)
     expect items_in(second) == [
@@ -144,16 +144,16 @@ test "someone in no circle keeps their choice, and a change of zone brings no se
     ann.send(Server.leaving.hand_over(on_screen(ann), id_of("Cy", seen_by: ann)))
     walk_out(ann)
     solve(bo, february(27), 20)
-    expect_none_until("Ann", march(3, 20))
+    expect_none_until("Ann", march_at(3, 20))
     expect choice_of(ann).frequency is :daily
 
-    bring_back(cy, "Ann", ann)
+    admit(cy, "Ann", ann)
     solve(bo, february(28), 20)
     thursdays = letter_at("Ann", 4, 12)
     expect items_in(thursdays) == ["- Sunday 28 February 2027, left by Bo"]
     expect thursdays.has("2 are waiting in all.")
 
-    wait_until(march(4, 13))
+    wait_until(march_at(4, 13))
     ask_for(ann, :daily, zone: "America/Los_Angeles")
     solve(bo, february(26), 20)
     expect items_in(letter_at("Ann", 5, 15)) == ["- Friday 26 February 2027, left by Bo"]
@@ -165,7 +165,7 @@ test "a morning with no letter uses up no news" with scenarios {
     (ann, bo, _) = monday_afternoon()
     solve(bo, february(26), 20)
     ann.send(Server.waiting.set_aside(on_screen(ann), february(26)))
-    expect_none_until("Ann", march(2, 20))
+    expect_none_until("Ann", march_at(2, 20))
     ann.send(Server.waiting.put_back(on_screen(ann), february(26)))
     expect items_in(letter_at("Ann", 3, 12)) == ["- Friday 26 February 2027, left by Bo"]
   })
@@ -195,7 +195,7 @@ test "a letter has the games that a rival's entry completed, and their match's s
       "Your match with Bo: you lead 1–0 in sets, and Bo leads 1–0 in this set.",
     ]
 
-    expect_none_until("Ann", march(3, 23))
+    expect_none_until("Ann", march_at(3, 23))
   })
 }
 
@@ -241,7 +241,7 @@ test "a letter says who joined, and quotes the notes that came after its reader'
     ]
 
     expect ann.send(Server.notices.unread()).map(it => copy it.name) == ["Di"]
-    expect_none_until("Ann", march(3, 23))
+    expect_none_until("Ann", march_at(3, 23))
   })
 }
 
@@ -262,7 +262,7 @@ test "every line of a note is quoted, whatever breaks it, and even once its auth
 test "each silence is news once, from its 240th hour" with scenarios {
   play(() => {
     (ann, bo, cy) = monday_afternoon()
-    wait_until(march(1, 20))
+    wait_until(march_at(1, 20))
     solve(cy, february(28), 20)
     var told = List<(Int, Text)>()
     for day in 2..=26 {
@@ -272,7 +272,7 @@ test "each silence is news once, from its 240th hour" with scenarios {
       if day == 11 { expect quiet_names(ann).is_empty() }
       if day == 13 {
         // That's still the 13th in New York.
-        wait_until(march(14, 2))
+        wait_until(march_at(14, 2))
         expect quiet_names(ann) == ["Cy"]
         solve(cy, february(27), 20)
         expect quiet_names(ann).is_empty()
@@ -290,7 +290,7 @@ test "someone who comes after a silence's 240th hour learns of it from the Circl
     with scenarios {
   play(() => {
     (ann, bo, _) = monday_afternoon()
-    wait_until(march(12, 20))
+    wait_until(march_at(12, 20))
     solve(ann, february(1), 20)
     solve(bo, february(2), 20)
     di = brought_in(ann, "Di")
@@ -300,7 +300,7 @@ test "someone who comes after a silence's 240th hour learns of it from the Circl
     }
 
     solve(ann, february(3), 20)
-    wait_until(march(13, 13))
+    wait_until(march_at(13, 13))
     for name in ["Bo", "Di"] {
       expect letters_to(name).size == 1 and not letters_to(name)[0].body.contains("entered nothing")
     }
@@ -308,15 +308,15 @@ test "someone who comes after a silence's 240th hour learns of it from the Circl
 }
 
 test "a job that looks just before 7:00, since the clock has stepped back, leaves the letter due" {
-  var db = State {}, tx = saved_state.fake_tx("", march(2, 12))
+  var db = State {}, tx = saved_state.fake_tx("", march_at(2, 12))
   due = Subscription {
     frequency: :daily,
     zone: "America/New_York",
     stop_code: "abc",
-    due_at: march(2, 12),
+    due_at: march_at(2, 12),
   }
 
   db.subscriptions.put("ann", Subscription { ..due, is_queued: true })
-  finish(edit db, edit tx, "ann", Visit { at: march(2, 12) - 100ms, sent: none })
+  finish(edit db, edit tx, "ann", Visit { at: march_at(2, 12) - 100ms, sent: none })
   expect db.subscriptions.get("ann") == due
 }

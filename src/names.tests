@@ -7,7 +7,7 @@ import ./circles { Details, hosting, inkblots, on_screen }
 import ./invitations { address_of }
 import ./main { play }
 
-const refusal = "Enter a name on one line, with no tabs or hidden characters."
+const not_one_line = "Enter a name on one line, with no tabs or hidden characters."
 
 test "a name may have any character but Unicode's controls and its two separators" {
   for code in 0..=0x10ffff {
@@ -43,7 +43,7 @@ fn rename_circle(details: Details) {
 test "a line break or a control character is refused wherever a name is given" with scenarios {
   (place, name) = (each(Place.all), each("A\nB", "A\tB", "AB\r", "A\u{2028}B", "\u{85}AB"))
   play(() => {
-    expect send_name(place, name) fails e and e.message == refusal
+    expect send_name(place, name) fails e and e.message == not_one_line
   })
 }
 
@@ -85,7 +85,7 @@ test "a name is refused at its own field" with scenarios, test_tabs {
     (tab, field, button) = open_form(place)
     tab.type(field, name)
     tab.click(button)
-    expect tab.texts(css(".field-error")) == [refusal]
+    expect tab.texts(css(".field-error")) == [not_one_line]
     expect tab.is_focused(field) and tab.count(css("[aria-invalid=true]")) == 1
     tab.type(field, "王芳")
     tab.click(button)

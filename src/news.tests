@@ -9,7 +9,7 @@ import ./invitations { brought_in }
 import ./main { play }
 import ./morning_letter { previewed }
 import ./morning_mail { letters_to, lines_of, write_note }
-import ./notices { bring_back, clearing, three_friends }
+import ./notices { admit, clearing, three_friends }
 import ./puzzles { february, solve }
 import ./state { Frequency }
 import ./subscriptions { ask_for }
@@ -22,11 +22,11 @@ const cast: List<Text> = ["Ann", "Bo", "Cy", "Di"]
 type Happening = joined | went_quiet | entered(day: Int) | wrote(day: Int, text: Text)
 
 // `today` is the day in March.
-data Entry { who: Int, what: Happening, today: Int = 1 }
+data DiaryLine { who: Int, what: Happening, today: Int = 1 }
 
 // `read_to` has the number of entries that are no longer news to each reader.
 data Diary {
-  entries: List<Entry> = List.filled_by(4, who => Entry { who, what: :joined }),
+  entries: List<DiaryLine> = List.filled_by(4, who => DiaryLine { who, what: :joined }),
   read_to: List<Int> = [0, 0, 0, 0],
   wants: List<Frequency> = [:off, :off, :off, :off],
   is_in: List<Bool> = [true, true, true, true],
@@ -55,7 +55,7 @@ fn Diary.news_for(self, reader: Int) -> List<Text> {
   var joined = List<Text>(), silent = List<Text>(), games = List<Text>(), notes = List<Text>()
   var days = Set<Int>()
   for place in reverse @read_to[reader]..@entries.size {
-    Entry { who, what, .. } = @entries[place]
+    DiaryLine { who, what, .. } = @entries[place]
     name = cast[who]
     if who == reader { continue }
     match what {
@@ -110,18 +110,18 @@ fn take_turn(people: [TestClient], edit diary: Diary, edit rng: random.Rng, toda
   (who, act, day) = (rng.below(4), rng.below(24), 1 + rng.below(min(18, 4 + today)))
   (person, has_solved) = (people[who], diary.place_of(who, day) is not none)
   if not diary.is_in[who] {
-    bring_back(people[0], cast[who], person)
-    diary.entries.push(Entry { who, what: :joined, today })
+    admit(people[0], cast[who], person)
+    diary.entries.push(DiaryLine { who, what: :joined, today })
     diary.is_in[who] = true
     diary.read_to[who] = diary.entries.size
     for reader in 0..4 { _ = diary.cleared.swap_remove((reader, who)) }
   } else if act < 14 and has_solved {
     text = "Note {diary.entries.size}."
     write_note(person, day, text)
-    diary.entries.push(Entry { who, what: :wrote(day, text), today })
+    diary.entries.push(DiaryLine { who, what: :wrote(day, text), today })
   } else if act < 14 and (who != 3 or today % 13 == 0) {
     solve(person, february(day), 20)
-    diary.entries.push(Entry { who, what: :entered(day), today })
+    diary.entries.push(DiaryLine { who, what: :entered(day), today })
   } else if act < 17 and has_solved {
     note = person.send(Server.remarks.on(february(day))).last_where(it => it.may_erase) else return
     person.send(Server.remarks.erase(note.id))
@@ -164,7 +164,7 @@ fn pass_night(edit diary: Diary, today: Int) {
   move_clock(2h)
   for who in [0, 1, 2, 3].sorted_by(it => diary.last_sign_of(it)) {
     if diary.entries[diary.last_sign_of(who)].today == today - 10 {
-      diary.entries.push(Entry { who, what: :went_quiet, today })
+      diary.entries.push(DiaryLine { who, what: :went_quiet, today })
     }
   }
 }

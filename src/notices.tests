@@ -4,7 +4,7 @@ import tasks
 import test_tabs { css, open_blank_tab }
 import server/scenarios { TestClient, becomes_true, kill, start, wait }
 import ./account { joined, rename_to, sign_in_by_form }
-import ./circles { circle_of, hosting, on_screen }
+import ./circles { own_circle, hosting, on_screen }
 import ./invitations { brought_in, inviting_circle, send_invitation }
 import ./leaving { walk_out }
 import ./main { play }
@@ -26,7 +26,8 @@ pub fn clearing(notice: Notice) -> calls.ExportCall<()> {
   Server.notices.clear(notice.circle_id, notice.newcomer_id, notice.number)
 }
 
-pub fn bring_back(host: TestClient, name: Str, friend: TestClient) {
+// The host invites someone who has an account, whether new to the circle or back, and they accept.
+pub fn admit(host: TestClient, name: Str, friend: TestClient) {
   send_invitation(host, name)
   friend.send(Server.invitations.accept(inviting_circle(friend)))
 }
@@ -71,7 +72,7 @@ test "a notice stays as it was written until its own reader clears it" with scen
     (ann, bo, cy) = three_friends()
     guest = joined("ann2")
     rename_to(guest, "Cy")
-    bring_back(ann, "ann2", guest)
+    admit(ann, "ann2", guest)
     solve(guest, february(5), 1)
     rename_to(guest, "Zed")
     walk_out(guest)
@@ -107,7 +108,7 @@ test "a past rival finds out who joined while he was away, if he comes back"
     ann.send(Server.leaving.hand_over(on_screen(ann), id_of("Cy", seen_by: ann)))
     expect told(bo).is_empty() and not bo.open_tab("/").received_text().contains("di@example.com")
 
-    bring_back(cy, "Bo", bo)
+    admit(cy, "Bo", bo)
     expect told(bo) == ["Di under Ann"] and told(di) == ["Bo under Cy"]
     for reader in [copy ann, cy] { expect told(reader) == ["Bo under Cy", "Di under Ann"] }
     tab = ann.open_tab("/")
@@ -127,7 +128,7 @@ test "a Got it that's held up doesn't clear a later joining" with scenarios, tes
     tab.set_network(:offline)
     tab.click("Got it, about di@example.com")
     walk_out(di)
-    bring_back(ann, "Di", di)
+    admit(ann, "Di", di)
 
     since = scenarios.checkpoint()
     tab.set_network(:ok)
@@ -146,7 +147,7 @@ test "a Got it that's held up doesn't clear a notice in the reader's next circle
     late = clearing(bo.send(Server.notices.unread())[0])
     for (name, friend) in [("Bo", copy bo), ("Di", di)] {
       walk_out(friend)
-      bring_back(cy, name, friend)
+      admit(cy, name, friend)
     }
 
     bo.send(late)
@@ -165,7 +166,7 @@ test "friends who clear a notice at once, as someone else joins, each clear only
       ann.new_call(got_it),
       bo.new_call(got_it),
       bo.new_call(got_it),
-      ed.new_call(Server.invitations.accept(circle_of(ann).id)),
+      ed.new_call(Server.invitations.accept(own_circle(ann).id)),
     ]
 
     expect tasks.map(calls_made, call => call.send()).all(reply => reply.status() == 200)
@@ -190,14 +191,14 @@ test "half-typed figures stay when a notice comes above them" with scenarios, te
 // He follows the ticket with a slip of paper for each reader, and shares no code with the server.
 // People and circles are known by their places in lists.
 
-const cast: List<Text> = ["Ann", "Bo", "Cy", "Di", "Ed", "Flo"]
+const addressees: List<Text> = ["Ann", "Bo", "Cy", "Di", "Ed", "Flo"]
 
 // `serial` is the number of the turn in which they joined.
 data Slip { circle: Int, reader: Int, newcomer: Int, serial: Int, words: Text }
 
 // `slips` are newest first.
 data Postman {
-  names: List<Text> = cast,
+  names: List<Text> = addressees,
   hosts: List<Int> = [0, 1],
   circle_of: List<Int?> = [0, 1, none, none, none, none],
   ever_in: Set<(Int, Int)> = Set.of([(0, 0), (1, 1)]),
@@ -205,9 +206,10 @@ data Postman {
 }
 
 fn Postman.let_in(edit self, newcomer: Int, circle: Int, serial: Int) {
-  words = "{@names[newcomer]} {cast[newcomer].lower_ascii()}@example.com {@names[@hosts[circle]]}"
+  address = "{addressees[newcomer].lower_ascii()}@example.com"
+  words = "{@names[newcomer]} {address} {@names[@hosts[circle]]}"
   @slips.retain(it => (it.circle, it.newcomer) != (circle, newcomer))
-  for reader in 0..cast.size {
+  for reader in 0..addressees.size {
     if reader != newcomer and @ever_in.has((circle, reader)) {
       @slips.insert(0, Slip { circle, reader, newcomer, serial, words })
     }
@@ -227,13 +229,13 @@ test "everyone's notices agree with the postman's, as friends come and go betwee
   set_time_limit(3m)
   seed = each(1, 2, 3, 4)
   play(() => {
-    people = [hosting("Ann"), hosting("Bo")] + cast[2..].map(name => joined(name))
+    people = [hosting("Ann"), hosting("Bo")] + addressees[2..].map(name => joined(name))
     var rng = random.new(seed), postman = Postman {}, seen = List<(Slip, Notice)>(), cleared = 0
     for turn in 0..120 {
-      (who, act) = (rng.below(cast.size), rng.below(6))
+      (who, act) = (rng.below(addressees.size), rng.below(6))
       if postman.circle_of[who] is none {
         circle = rng.below(2)
-        bring_back(people[postman.hosts[circle]], cast[who], people[who])
+        admit(people[postman.hosts[circle]], addressees[who], people[who])
         postman.let_in(who, circle, turn)
       } else if act < 2 and not postman.hosts.has(who) {
         walk_out(people[who])
@@ -245,7 +247,7 @@ test "everyone's notices agree with the postman's, as friends come and go betwee
         )
         postman.hosts[circle] = who
       } else if act == 3 {
-        postman.names[who] = "{cast[who]}{turn}"
+        postman.names[who] = "{addressees[who]}{turn}"
         rename_to(people[who], postman.names[who])
       } else if not seen.is_empty() {
         (slip, notice) = seen[rng.below(seen.size)]

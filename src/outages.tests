@@ -11,7 +11,7 @@ import ./main { play }
 import ./matches { id_of }
 import ./morning_letter { items_in, previewed }
 import ./morning_mail {
-  erase_last_note, expect_none_until, letter_at, letters_to, lines_of, march, monday_afternoon,
+  erase_last_note, expect_none_until, letter_at, letters_to, lines_of, march_at, monday_afternoon,
   time_now, wait_until, write_note,
 }
 import ./puzzles { february, solve }
@@ -25,7 +25,7 @@ test "after days with no relay, one letter goes, as things then stand" with scen
     (ann, bo, cy) = monday_afternoon()
     for day in [27, 28] { solve(bo, february(day), 20) }
     set_peer("smtp", :down)
-    wait_until(march(3, 15))
+    wait_until(march_at(3, 15))
     kill()
     start([])
     solve(ann, february(27), 20)
@@ -40,7 +40,7 @@ test "after days with no relay, one letter goes, as things then stand" with scen
       }
     }
 
-    expect_none_until("Ann", march(4, 17))
+    expect_none_until("Ann", march_at(4, 17))
     set_peer("smtp", :ok, optional: true)
     wait(15m)
     expect letters_to("Ann").size == if wednesday is :stops | :leaves { 0 } else { 1 }
@@ -49,7 +49,7 @@ test "after days with no relay, one letter goes, as things then stand" with scen
         == ["- Sunday 28 February 2027, left by Bo", "- Friday 26 February 2027, left by Cy"]
     }
 
-    expect_none_until("Ann", march(5, 23))
+    expect_none_until("Ann", march_at(5, 23))
   })
 }
 
@@ -61,12 +61,12 @@ test "a letter that goes late, but before 7:00, is that day's" with scenarios {
     write_note(bo, 1, "Soon erased")
     if not is_the_server_down {
       set_peer("smtp", :down)
-      wait_until(march(2, 15))
+      wait_until(march_at(2, 15))
     }
 
     erase_last_note(bo, 1)
     if is_the_server_down { send_sigterm() }
-    expect_none_until("Ann", march(9, 8))
+    expect_none_until("Ann", march_at(9, 8))
     if is_the_server_down { start([]) } else { set_peer("smtp", :ok) }
     wait(15m)
     expect letters_to("Ann").size == 1
@@ -84,7 +84,7 @@ test "letters that are stopped and asked for again during an outage wait for the
     (ann, bo, _) = monday_afternoon()
     solve(bo, february(1), 20)
     set_peer("smtp", :down)
-    wait_until(march(2, 15))
+    wait_until(march_at(2, 15))
     ask_for(ann, :off)
     ask_for(ann, :daily)
     solve(bo, february(2), 20)
@@ -105,13 +105,13 @@ test "a bad address holds up nobody else's letter, and loses no news" with scena
     ask_for(cy, :daily)
     solve(bo, february(1), 20)
     dis = previewed(di)
-    wait_until(march(2, 11))
+    wait_until(march_at(2, 11))
     wait(59m)
     _ = letter_at("Ann", 2, 12)
     expect letters_to("Cy").size == 1 and previewed(di) == dis
 
     set_peer_behavior("smtp", Behavior { path: "di@example.com" })
-    wait_until(march(3, 13))
+    wait_until(march_at(3, 13))
     expect previewed(di).is_empty()
     expect letters_to("Di").last() is some(letter) and lines_of(letter) == dis
   })
@@ -123,11 +123,11 @@ test "a letter that the relay refuses waits for its reader's next morning" with 
     set_peer_behavior("smtp", Behavior { response: :status(550), path: "ann@example.com" })
     solve(bo, february(1), 20)
     news = previewed(ann)
-    wait_until(march(2, 12))
+    wait_until(march_at(2, 12))
     wait(1m)
 
     set_peer_behavior("smtp", Behavior { path: "ann@example.com" })
-    expect_none_until("Ann", march(3, 11))
+    expect_none_until("Ann", march_at(3, 11))
     expect previewed(ann) == news
     expect letter_at("Ann", 3, 12) == news
   })
@@ -160,15 +160,15 @@ fn just_before_seven() -> (TestClient, TestClient, TestClient) {
   (ann, bo, cy) = monday_afternoon()
   for player in [copy bo, copy ann] { solve(player, february(1), 20) }
   for text in ["Kept", "Regretted"] { write_note(bo, 1, text) }
-  wait_until(march(2, 12) - 10s)
+  wait_until(march_at(2, 12) - 10s)
   start(["SMTP=127.0.0.1:2525"])
   (ann, bo, cy)
 }
 
-type Meanwhile = note_erased | letters_stopped | reader_removed
+type Overtaking = note_erased | letters_stopped | reader_removed
 
 test "a letter that's overtaken while the relay dawdles isn't delivered" with scenarios {
-  meanwhile = each(Meanwhile.all)
+  meanwhile = each(Overtaking.all)
   play(() => {
     (ann, bo, _) = just_before_seven()
     ann.send(Server.leaving.hand_over(on_screen(ann), id_of("Bo", seen_by: ann)))
@@ -219,7 +219,7 @@ test "a letter that the relay hangs on holds up no other" with scenarios {
     listen_at("hung", 2525)
     _ = write("hung", "220 slow\r\n", 15m)
     begin_taking_mail()
-    expect take_text() is not none and time_now() < march(2, 12) + 30s
+    expect take_text() is not none and time_now() < march_at(2, 12) + 30s
   })
 }
 
@@ -243,15 +243,15 @@ test "whatever fails at 7:00, the letter comes, and any repeat is the same" with
     (ann, bo, _) = monday_afternoon()
     solve(bo, february(1), 20)
     preview = previewed(ann)
-    move_clock(march(2, 12) - time_now() - 3s)
+    move_clock(march_at(2, 12) - time_now() - 3s)
     simulate(() => wait(5s))
 
     // If the fault set the clock back, 7:00 is still to come.
-    if time_now() < march(2, 12) { wait_until(march(2, 12)) }
+    if time_now() < march_at(2, 12) { wait_until(march_at(2, 12)) }
     expect becomes_true(30m, () => previewed(ann).is_empty())
     expect not letters_to("Ann").is_empty()
     for letter in letters_to("Ann") { expect lines_of(letter) == preview }
-    expect_none_until("Ann", march(3, 13))
+    expect_none_until("Ann", march_at(3, 13))
   })
 }
 
@@ -262,15 +262,15 @@ test "friends who enter puzzles as their letters go are each told of each one on
     for reader in [copy bo, copy cy] { ask_for(reader, :daily) }
     players = [ann, bo, cy]
     for i, player in players { solve(player, february(1 + i), 20) }
-    move_clock(march(2, 12) - time_now() - 3s)
-    wait(march(2, 12) - time_now())
+    move_clock(march_at(2, 12) - time_now() - 3s)
+    wait(march_at(2, 12) - time_now())
     simulate(only: [], () => {
       _ = tasks.map_index(3, i => {
         for round in 1..=2 { solve(players[i], february(1 + i + 3 * round), 20) }
       })
     })
 
-    wait_until(march(3, 13))
+    wait_until(march_at(3, 13))
     for name in ["Ann", "Bo", "Cy"] {
       items = letters_to(name).flat_map(letter => items_in(lines_of(letter)))
       expect items.size == 6 and Set.of(items).size == 6 and letters_to(name).size <= 2

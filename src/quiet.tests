@@ -5,7 +5,7 @@ import ./circles { hosting }
 import ./invitations { brought_in }
 import ./leaving { walk_out }
 import ./main { play }
-import ./notices { bring_back, three_friends }
+import ./notices { admit, three_friends }
 import ./puzzles { february, solve }
 
 pub fn quiet_names(reader: TestClient) -> List<Text> {
@@ -51,7 +51,7 @@ test "a silence counts from joining, outlasts a restart, and is only told to pre
 
     walk_out(bo)
     expect quiet_names(cy) == ["Ann"] and quiet_names(bo).is_empty()
-    bring_back(ann, "Bo", bo)
+    admit(ann, "Bo", bo)
     expect quiet_names(cy) == ["Ann"]
   })
 }

@@ -6,7 +6,7 @@ import ./invitations { brought_in }
 import ./main { play }
 import ./matches { id_of }
 import ./morning_mail { write_note }
-import ./notices { bring_back, three_friends }
+import ./notices { admit, three_friends }
 import ./puzzles { february, solve }
 import ./leaving { walk_out }
 
@@ -89,7 +89,7 @@ test "the host erases the note of a friend whom she has removed" with scenarios,
     anns.click("Erase it")
     expect becomes_true(5s, () => [anns, bos, bos_front].all(it => not it.is_visible("Slowcoach")))
 
-    bring_back(ann, "Cy", cy)
+    admit(ann, "Cy", cy)
     for player in [copy ann, copy bo, copy cy] {
       expect player.send(Server.remarks.on(february(6))).is_empty()
       expect player.send(Server.remarks.latest()).is_empty()

@@ -5,7 +5,7 @@ import calls
 import random
 import server/scenarios { TestClient, kill, start }
 import ../share/scoring { Game }
-import ./circles { circle_of, hosting }
+import ./circles { own_circle, hosting }
 import ./invitations { address_of, brought_in, inviting_circle }
 import ./leaving
 import ./main { play }
@@ -34,11 +34,11 @@ data Scorecard { finished: List<List<Text>> = [], current: List<Text> = [] }
 data Score { sets_won: Int = 0, sets_lost: Int = 0, wins: Int = 0, losses: Int = 0 }
 
 // `place` is that of the game's second entry in the notebook.
-data News { place: Int, rival: Text, day: Int, ended_set: Int? }
-data Tally { card: Scorecard = Scorecard {}, score: Score = Score {}, news: List<News> = [] }
+data CountedGame { place: Int, rival: Text, day: Int, ended_set: Int? }
+data Tally { card: Scorecard = Scorecard {}, score: Score = Score {}, news: List<CountedGame> = [] }
 
 fn keep_score(entries: [Entry], me: Int, rival: Int) -> Tally {
-  var card = Scorecard {}, score = Score {}, news = List<News>()
+  var card = Scorecard {}, score = Score {}, news = List<CountedGame>()
   for i, second in entries {
     if second.player != me and second.player != rival { continue }
     other = me + rival - second.player
@@ -60,7 +60,7 @@ fn keep_score(entries: [Entry], me: Int, rival: Int) -> Tally {
       ended_set = card.finished.size
     }
 
-    news.push(News { place: i, rival: names[rival], day: second.day, ended_set })
+    news.push(CountedGame { place: i, rival: names[rival], day: second.day, ended_set })
   }
 
   Tally { card, score, news }
@@ -308,7 +308,7 @@ test "every match and list agrees with the scorekeeper, and no finished set chan
     ann = hosting("Ann")
     players = [copy ann, brought_in(ann, "Bo"), brought_in(ann, "Cy")]
     ids = [id_of("Ann", seen_by: players[1]), id_of("Bo", seen_by: ann), id_of("Cy", seen_by: ann)]
-    club = Club { circle_id: circle_of(ann).id, players, ids }
+    club = Club { circle_id: own_circle(ann).id, players, ids }
     var book = Notebook {}, last_seen = Map<(Int, Int), List<List<Game>>>(), absences = 0
     for event in events {
       club.take_part(edit book, event)

@@ -4,7 +4,7 @@ import server/scenarios { TestClient, anonymous, checkpoint, kill, start }
 import ./account { joined, sign_in_by_form }
 import ./main { play }
 import ./morning_mail {
-  expect_none_until, letter_at, letters_to, march, monday_afternoon, stop_code_in, wait_until,
+  expect_none_until, letter_at, letters_to, march_at, monday_afternoon, stop_code_in, wait_until,
 }
 import ./puzzles { february, solve }
 
@@ -85,11 +85,11 @@ test "a letter's link stops letters when its button is pressed, and does nothing
     expect choice_of(ann) == Choice { frequency: :off, zone: new_york }
     expect choice_of(bo).frequency is :sundays
 
-    wait_until(march(3, 20))
+    wait_until(march_at(3, 20))
     solve(bo, february(26), 20)
-    expect_none_until("Ann", march(5, 1))
+    expect_none_until("Ann", march_at(5, 1))
     ask_for(ann, :daily)
-    expect_none_until("Ann", march(5, 23))
+    expect_none_until("Ann", march_at(5, 23))
   })
 }
 

@@ -7,12 +7,12 @@ import server/scenarios {
   Checkpoint, TestClient, anonymous, as_user, checkpoint, kill, move_clock, start, wait,
 }
 import ./account { mailed_code, rename_to }
-import ./circles { circle_of, Details, on_screen }
+import ./circles { own_circle, Details, on_screen }
 import ./invitations { brought_in, send_invitation }
 import ./leaving { walk_out }
 import ./main { play_on }
-import ./morning_mail { expect_none_until, letter_at, letters_to, march }
-import ./notices { bring_back }
+import ./morning_mail { expect_none_until, letter_at, letters_to, march_at }
+import ./notices { admit }
 import ./puzzles { february, solve }
 import ./quiet { quiet_names }
 import ./reset
@@ -68,8 +68,8 @@ test "those who were in a circle before there were notices are told of later joi
     (ann, bo, cy) = (returning("Ann"), returning("Bo"), returning("Cy"))
     _ = brought_in(ann, "Di")
     walk_out(bo)
-    bring_back(ann, "Cy", cy)
-    bring_back(ann, "Bo", bo)
+    admit(ann, "Cy", cy)
+    admit(ann, "Bo", bo)
     expect bo.send(Server.notices.unread()).map(it => copy it.name) == ["Cy", "Di"]
     expect cy.send(Server.notices.unread()).map(it => copy it.name) == ["Bo\tPeep", "Di"]
   })
@@ -79,10 +79,10 @@ test "someone who had already gone keeps the name that he had at the first start
   play_upgraded(() => {
     (ann, cy) = (returning("Ann"), returning("Cy"))
     rename_to(cy, "Bo")
-    expect circle_of(ann).past_friends.map(it => copy it.name) == ["Cy"]
+    expect own_circle(ann).past_friends.map(it => copy it.name) == ["Cy"]
     kill()
     start([])
-    expect circle_of(ann).past_friends.map(it => copy it.name) == ["Cy"]
+    expect own_circle(ann).past_friends.map(it => copy it.name) == ["Cy"]
   })
 }
 
@@ -92,10 +92,10 @@ test "an earlier name can be left as it is, or mended" with scenarios, test_tabs
     tab = ann.open_tab("/circle")
     tab.type("Your newspaper", "The Dispatch")
     tab.click("Save")
-    expect circle_of(ann).details == Details { name: "Ink\nblots", paper: "The Dispatch" }
+    expect own_circle(ann).details == Details { name: "Ink\nblots", paper: "The Dispatch" }
     tab.type("The circle's name", "Inkblots!")
     tab.click("Save")
-    expect circle_of(ann).details.name == "Inkblots!"
+    expect own_circle(ann).details.name == "Inkblots!"
 
     bos = bo.open_tab("/account")
     bos.type("Your name", "Bo Peep")
@@ -122,9 +122,9 @@ test "on earlier data, nobody gets a letter until they ask, and what was there i
     (ann, bo) = (returning("Ann"), returning("Bo"))
     expect choice_of(ann) == Choice {}
     solve(bo, february(1), 20)
-    expect_none_until("Ann", march(2, 20))
+    expect_none_until("Ann", march_at(2, 20))
     ask_for(ann, :daily)
-    expect_none_until("Ann", march(3, 20))
+    expect_none_until("Ann", march_at(3, 20))
 
     bo.send(Server.remarks.add(on_screen(bo), Date { year: 2027, month: 1, day: 1 }, "A new note"))
     expect letter_at("Ann", 4, 12).filter(it => it.starts_with(">")) == ["> A new note"]

@@ -8,7 +8,7 @@ import ./matches { id_of }
 import ./puzzles { february, fill_in, solve }
 
 // Of February's puzzles, Ann has solved the 2nd and 5th, Bo the 1st to 3rd, and Cy the 3rd and 4th.
-fn three_friends() -> (TestClient, TestClient) {
+fn puzzles_left_waiting() -> (TestClient, TestClient) {
   ann = hosting("Ann")
   (bo, cy) = (brought_in(ann, "Bo"), brought_in(ann, "Cy"))
   for day in [3, 1, 2] { solve(bo, february(day), 20) }
@@ -19,7 +19,7 @@ fn three_friends() -> (TestClient, TestClient) {
 
 test "a puzzle waits, with who left it, until it's entered" with scenarios, test_tabs {
   play(() => {
-    tab = three_friends().0.open_tab("/")
+    tab = puzzles_left_waiting().0.open_tab("/")
     expect tab.texts(css(".waiting a")) == ["Thu, Feb 4", "Wed, Feb 3", "Mon, Feb 1"]
     expect tab.texts(css(".square")) == ["4", "3", "1"]
     expect tab.texts(css(".waiting small")) == ["Left by Cy", "Left by Bo and Cy", "Left by Bo"]
@@ -34,7 +34,7 @@ test "a puzzle waits, with who left it, until it's entered" with scenarios, test
 
 test "a match lists what each has left the other" with scenarios, test_tabs {
   play(() => {
-    (ann, _) = three_friends()
+    (ann, _) = puzzles_left_waiting()
     tab = ann.open_tab("/matches/{id_of("Bo", seen_by: ann)}")
     expect tab.texts(css(".for-me a")) == ["Wed, Feb 3", "Mon, Feb 1"]
     expect tab.texts(css(".for-them a")) == ["Fri, Feb 5"]
@@ -43,7 +43,7 @@ test "a match lists what each has left the other" with scenarios, test_tabs {
 
 test "a puzzle that's set aside stays sealed, and its friend isn't told" with scenarios, test_tabs {
   play(() => {
-    (ann, bo) = three_friends()
+    (ann, bo) = puzzles_left_waiting()
     tab = ann.open_tab("/waiting")
     tab.click("Set aside Mon, Feb 1")
     expect tab.texts(css("h2")) == ["To solve (2)", "Set aside (1)"]
@@ -61,7 +61,7 @@ test "a puzzle that's set aside stays sealed, and its friend isn't told" with sc
 
 test "only a puzzle that's waiting can be set aside" with scenarios {
   play(() => {
-    (ann, _) = three_friends()
+    (ann, _) = puzzles_left_waiting()
     for day in [2, 9] {
       expect ann.send(Server.waiting.set_aside(on_screen(ann), february(day))) fails e
         and e.message == "That puzzle isn't waiting for you."
@@ -95,7 +95,7 @@ test "someone who joins late can page through all that's waiting" with scenarios
 test "a puzzle that's set aside can be put back after its solver has gone"
     with scenarios, test_tabs {
   play(() => {
-    (ann, bo) = three_friends()
+    (ann, bo) = puzzles_left_waiting()
     his_match = Server.matches.one(id_of("Bo", seen_by: ann))
     ann.send(Server.waiting.set_aside(on_screen(ann), february(1)))
     walk_out(bo)
