@@ -3,19 +3,23 @@ import server/access_test { Customer }
 import server/scenarios { Reply, TestClient, becomes_true, move_clock }
 import server/two_worlds
 import ../share/figures { Figures, Minutes }
-import ./account { joined }
-import ./circles { Details, hosting, inkblots, on_screen }
-import ./invitations { brought_in, inviting_circle, send_invitation }
-import ./leaving { walk_out }
+import ./account
+import ./circles { Details }
+import ./helpers {
+  ask_for, brought_in, clearing, february, hosting, id_of, inkblots, inviting_circle, joined,
+  letters_to, on_screen, play_out, send_invitation, solve, stop_code_in, three_friends, walk_out,
+  write_note,
+}
+import ./invitations
+import ./leaving
 import ./main { play }
-import ./matches { id_of, play_out }
-import ./morning_mail { letters_to, stop_code_in, write_note }
-import ./notices { clearing, three_friends }
-import ./puzzles { february, solve }
+import ./matches
 import ./morning_letter
+import ./notices
+import ./puzzles
 import ./record
 import ./remarks
-import ./subscriptions { ask_for }
+import ./subscriptions
 import ./waiting
 
 // This fails if someone in one circle can see or change anything in another. It finds each export

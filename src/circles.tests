@@ -1,24 +1,7 @@
 import test_tabs { css, open_tab }
-import server/scenarios { TestClient, anonymous, wait }
-import ./account { join_by_form, joined }
+import server/scenarios { anonymous, wait }
+import ./helpers { hosting, inkblots, join_by_form, joined, walk_out }
 import ./main { play }
-import ./leaving { walk_out }
-
-pub const inkblots = Details { name: "The Inkblots", paper: "The Courier" }
-
-// Someone joins, and starts a circle.
-pub fn hosting(name: Str) -> TestClient {
-  host = joined(name)
-  host.send(Server.circles.start(inkblots))
-  host
-}
-
-pub fn own_circle(player: TestClient) -> OwnCircle {
-  player.send(Server.circles.mine()) else panic("they aren't in a circle")
-}
-
-// What the player's page would send as the circle's id. It's blank if they're in none.
-pub fn on_screen(player: TestClient) -> Text { player.send(Server.circles.mine())?.id else "" }
 
 test "a newcomer starts a circle, and renames it" with scenarios, test_tabs {
   play(() => {

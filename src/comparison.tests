@@ -2,14 +2,11 @@
 import calls { Edit }
 import test_tabs { BrowserTab, css }
 import server/scenarios { TestClient, becomes_true, kill, start }
-import ./circles { Details, hosting, on_screen }
-import ./invitations { brought_in }
-import ./leaving { walk_out }
-import ./main { play }
-import ./matches { id_of }
-import ./puzzles { february, solve }
-import ./waiting
 import ./account
+import ./circles { Details }
+import ./helpers { brought_in, february, hosting, id_of, on_screen, solve, walk_out }
+import ./main { play }
+import ./waiting
 
 // Ann hosts Bo and Cy. She and Bo have solved the same two Mondays and one Saturday.
 fn three_games_in() -> (TestClient, TestClient, TestClient) {

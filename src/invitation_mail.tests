@@ -2,13 +2,14 @@ import calls { Edit }
 import server/scenarios {
   Checkpoint, TestClient, becomes_true, checkpoint, kill, last_as_reply, set_peer, start, wait,
 }
-import ./account { joined }
-import ./circles { own_circle, Details, hosting, inkblots, OwnCircle, on_screen }
-import ./invitations { address_of, inviting_circle, send_invitation }
-import ./leaving { walk_out }
+import ./circles { Details, OwnCircle }
+import ./helpers {
+  address_of, begin_taking_mail, hosting, id_of, inkblots, inviting_circle, joined, on_screen,
+  own_circle, send_invitation, take_text, walk_out,
+}
+import ./invitations
+import ./leaving
 import ./main { play }
-import ./matches { id_of }
-import ./outages { begin_taking_mail, take_text }
 import ./state { Invitation }
 
 test "an invitation is mailed, and says who it's from and where to go" with scenarios {

@@ -1,30 +1,13 @@
 import calls { Edit }
 import tasks
 import test_tabs { css, open_tab }
-import server/scenarios { TestClient, anonymous, becomes_true }
-import ./account { join_by_form, joined }
-import ./circles { own_circle, Details, hosting, inkblots, on_screen }
+import server/scenarios { anonymous, becomes_true }
+import ./circles { Details }
+import ./helpers {
+  address_of, brought_in, hosting, inkblots, inviting_circle, join_by_form, joined, on_screen,
+  own_circle, send_invitation,
+}
 import ./main { play }
-
-pub fn address_of(name: Str) -> Email {
-  Email.read("{name}@example.com") else panic("that isn't an address")
-}
-
-pub fn send_invitation(host: TestClient, name: Str) {
-  host.send(Server.invitations.invite(on_screen(host), name, address_of(name)))
-}
-
-// The host invites someone new, who accepts.
-pub fn brought_in(host: TestClient, name: Str) -> TestClient {
-  friend = joined(name)
-  send_invitation(host, name)
-  friend.send(Server.invitations.accept(inviting_circle(friend)))
-  friend
-}
-
-pub fn inviting_circle(invitee: TestClient) -> Text {
-  invitee.send(Server.invitations.received())[0].circle_id
-}
 
 test "a host invites a friend, who creates an account and joins" with scenarios, test_tabs {
   play(() => {

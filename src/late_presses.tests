@@ -1,13 +1,13 @@
 // What becomes of a press that arrives after its player has changed circles.
 import test_tabs { BrowserTab, css }
 import server/scenarios { StoredRow, TestClient, stored_rows, wait }
-import ./account { joined }
-import ./circles { hosting, inkblots, on_screen }
-import ./invitations { brought_in, send_invitation }
-import ./leaving { walk_out }
+import ./circles
+import ./helpers {
+  admit, brought_in, february, fill_in, hosting, inkblots, joined, march, on_screen,
+  send_invitation, solve, walk_out,
+}
 import ./main { play }
-import ./notices { admit }
-import ./puzzles { february, fill_in, march, solve }
+import ./puzzles
 import ./remarks
 import ./waiting
 

@@ -1,21 +1,17 @@
 import tasks
 import test_tabs { css }
 import server/scenarios { TestClient, becomes_true, kill, start, wait }
-import ./account { joined, rename_to }
-import ./circles { own_circle, hosting, inkblots, on_screen }
-import ./invitations { address_of, brought_in, inviting_circle, send_invitation }
-import ./main { play }
-import ./matches { id_of, play_out }
-import ./morning_letter { previewed }
-import ./morning_mail { letter_at, monday_afternoon, write_note }
-import ./notices { admit }
-import ./puzzles { february, solve }
-import ./waiting
-
-// The player leaves the circle that they're in now.
-pub fn walk_out(player: TestClient, is_last: Bool = false) {
-  player.send(Server.leaving.leave(own_circle(player).id, is_last))
+import ./circles
+import ./helpers {
+  address_of, admit, brought_in, february, hosting, id_of, inkblots, inviting_circle, joined,
+  letter_at, monday_afternoon, on_screen, own_circle, play_out, previewed, rename_to,
+  send_invitation, solve, walk_out, write_note,
 }
+import ./invitations
+import ./main { play }
+import ./matches
+import ./puzzles
+import ./waiting
 
 test "a friend who goes sees nothing more, and those who stay keep their match"
     with scenarios, test_tabs {

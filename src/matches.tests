@@ -2,30 +2,8 @@ import tasks
 import test_tabs { BrowserTab, css }
 import time { Date }
 import server/scenarios { TestClient, becomes_true, kill, start }
-import ./circles { own_circle, hosting }
-import ./invitations { brought_in }
+import ./helpers { brought_in, february, hosting, id_of, play_out, solve }
 import ./main { play }
-import ./puzzles { february, march, solve }
-
-pub fn id_of(name: Str, seen_by: TestClient) -> Text {
-  friend = own_circle(seen_by).friends.first_where(it => it.name == name)
-  friend?.id else panic("they aren't in the circle")
-}
-
-// Both solve a puzzle for each letter, from `first` on. W is a win for `player`, L is a loss and D
-// is a draw.
-pub fn play_out(player: TestClient, rival: TestClient, first: Date, letters: Str) {
-  for i in 0..letters.size {
-    date = first.plus_days(i) else panic("that's no date")
-    solve(player, date, match letters[i] {
-      'W' => 10
-      'L' => 30
-      else => 20
-    })
-
-    solve(rival, date, 20)
-  }
-}
 
 fn match_with(player: TestClient, name: Str) -> Match {
   player.send(Server.matches.one(id_of(name, seen_by: player))).played

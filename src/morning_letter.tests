@@ -1,23 +1,12 @@
 import test_tabs { css }
-import server/scenarios { TestClient }
-import ./circles { inkblots, on_screen }
-import ./invitations { brought_in }
-import ./leaving { walk_out }
-import ./main { play }
-import ./notices { admit, three_friends }
-import ./puzzles { february, solve }
-import ./subscriptions { ask_for }
-import ./waiting
-
-pub fn previewed(reader: TestClient) -> List<Text> {
-  reader.send(Server.morning_letter.preview()).map(line => match line {
-    :words(text) => copy text
-    :link(date) => "  https://app.example/puzzles/{date}"
-  })
+import server/scenarios
+import ./circles
+import ./helpers {
+  admit, ask_for, brought_in, february, inkblots, items_in, on_screen, previewed, solve,
+  three_friends, walk_out,
 }
-
-// The lines that list something.
-pub fn items_in(lines: [Text]) -> List<Text> { lines.filter(line => line.starts_with("- ")) }
+import ./main { play }
+import ./waiting
 
 test "the account page previews the puzzles that friends have newly left"
     with scenarios, test_tabs {

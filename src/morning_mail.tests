@@ -1,83 +1,17 @@
 // Times are in UTC, in March 2027. New York is five hours behind until the 14th, and then four.
-import zone
 import server/saved_state
-import server/scenarios { Checkpoint, OutgoingCall, TestClient, checkpoint, move_clock, wait }
-import ./circles { on_screen }
-import ./invitations { brought_in }
-import ./leaving { walk_out }
+import server/scenarios
+import ./helpers {
+  admit, ask_for, brought_in, choice_of, erase_last_note, expect_none_until, february, id_of,
+  items_in, letter_at, letters_to, march_at, monday_afternoon, on_screen, previewed, quiet_names,
+  solve, wait_until, walk_out, write_note,
+}
+import ./leaving
 import ./main { play }
-import ./matches { id_of }
-import ./morning_letter { items_in, previewed }
-import ./notices { admit, three_friends }
-import ./puzzles { february, solve }
-import ./quiet { quiet_names }
+import ./notices
 import ./remarks
 import ./state { Subscription }
-import ./subscriptions { ask_for, choice_of }
 import ./waiting
-
-// On Monday afternoon in New York, Ann hosts Bo and Cy, and has chosen a letter every day.
-pub fn monday_afternoon() -> (TestClient, TestClient, TestClient) {
-  move_clock(10h)
-  (ann, bo, cy) = three_friends()
-  ask_for(ann, :daily)
-  (ann, bo, cy)
-}
-
-pub fn march_at(day: Int, hour: Int) -> Moment {
-  (Date.of(2027, 3, day) else panic("that's no date")).start_of_day() + 1h * hour
-}
-
-pub fn time_now() -> Moment {
-  Moment.checked_from_ms(checkpoint().at) else panic("that's no time")
-}
-
-fn dated(letter: OutgoingCall) -> Moment {
-  zone.parse_email_date(letter.header("date"))?.moment() else panic("the letter has no date")
-}
-
-pub fn wait_until(then: Moment) {
-  left = then - time_now()
-  wait(left, jumps: 1 + left.ms() / 6h.ms())
-}
-
-pub fn letters_to(name: Str) -> List<OutgoingCall> {
-  Checkpoint {}.outgoing_calls("MAIL {name.lower_ascii()}@example.com")
-    .filter(it => it.header("subject") == "Your crossword news")
-}
-
-// This leaves out the ending, which every letter has to have.
-pub fn lines_of(letter: OutgoingCall) -> List<Text> {
-  lines = letter.body.lines().map(line => Text(line))
-  end = lines.size - 3
-  expect lines[end..] == [
-    "",
-    "To stop these letters, open this link:",
-    "https://app.example/stop-letters#{stop_code_in(letter)}",
-  ]
-
-  lines[..end]
-}
-
-pub fn stop_code_in(letter: OutgoingCall) -> Text {
-  letter.body.trim().cut_last('#').1 else panic("the letter has no link that stops them")
-}
-
-// Expects no letter until that hour, and then just one.
-pub fn letter_at(name: Str, day: Int, hour: Int) -> List<Text> {
-  earlier = letters_to(name).size
-  expect_none_until(name, march_at(day, hour) - 5s)
-  wait(1m)
-  letters = letters_to(name)
-  expect letters.size == earlier + 1 and dated(letters[earlier]) >= march_at(day, hour)
-  lines_of(letters[earlier])
-}
-
-pub fn expect_none_until(name: Str, then: Moment) {
-  earlier = letters_to(name).size
-  wait_until(then)
-  expect letters_to(name).size == earlier
-}
 
 // The second world has other figures, and no note.
 test "one letter comes at 7:00, which says what the preview did and nothing that's sealed"
@@ -197,16 +131,6 @@ test "a letter has the games that a rival's entry completed, and their match's s
 
     expect_none_until("Ann", march_at(3, 23))
   })
-}
-
-pub fn write_note(author: TestClient, day: Int, text: Str) {
-  note = remarks.RemarkText.of(text) else panic("that's no note")
-  author.send(Server.remarks.add(on_screen(author), february(day), note))
-}
-
-pub fn erase_last_note(author: TestClient, day: Int) {
-  last = author.send(Server.remarks.on(february(day))).last() else panic("there's no note")
-  author.send(Server.remarks.erase(last.id))
 }
 
 test "a letter says who joined, and quotes the notes that came after its reader's entry"

@@ -2,9 +2,10 @@ import calls { Edit }
 import test_tabs { BrowserTab, css, open_tab }
 import unicode
 import server/scenarios { anonymous }
-import ./account { joined }
-import ./circles { Details, hosting, inkblots, on_screen }
-import ./invitations { address_of }
+import ./account
+import ./circles { Details }
+import ./helpers { address_of, hosting, inkblots, joined, on_screen }
+import ./invitations
 import ./main { play }
 
 const not_one_line = "Enter a name on one line, with no tabs or hidden characters."

@@ -3,16 +3,15 @@
 // follows the ticket with one diary, and shares no code with the server.
 import random
 import server/scenarios { TestClient, move_clock, wait }
-import ./circles { on_screen }
-import ./leaving { walk_out }
-import ./invitations { brought_in }
+import ./helpers {
+  admit, ask_for, brought_in, clearing, february, letters_to, lines_of, on_screen, previewed, solve,
+  three_friends, walk_out, write_note,
+}
 import ./main { play }
-import ./morning_letter { previewed }
-import ./morning_mail { letters_to, lines_of, write_note }
-import ./notices { admit, clearing, three_friends }
-import ./puzzles { february, solve }
+import ./notices
+import ./remarks
 import ./state { Frequency }
-import ./subscriptions { ask_for }
+import ./waiting
 
 // ## The secretary
 

@@ -1,36 +1,15 @@
-import calls
 import random
 import tasks
 import test_tabs { css, open_blank_tab }
 import server/scenarios { TestClient, becomes_true, kill, start, wait }
-import ./account { joined, rename_to, sign_in_by_form }
-import ./circles { own_circle, hosting, on_screen }
-import ./invitations { brought_in, inviting_circle, send_invitation }
-import ./leaving { walk_out }
+import ./helpers {
+  admit, brought_in, clearing, february, hosting, id_of, joined, on_screen, own_circle, rename_to,
+  send_invitation, sign_in_by_form, solve, three_friends, walk_out,
+}
+import ./invitations
+import ./leaving
 import ./main { play }
-import ./matches { id_of }
-import ./puzzles { february, solve }
-
-// Ann hosts Bo and Cy, and nobody has a notice.
-pub fn three_friends() -> (TestClient, TestClient, TestClient) {
-  ann = hosting("Ann")
-  (bo, cy) = (brought_in(ann, "Bo"), brought_in(ann, "Cy"))
-  for reader in [copy ann, copy bo] {
-    for notice in reader.send(Server.notices.unread()) { reader.send(clearing(notice)) }
-  }
-
-  (ann, bo, cy)
-}
-
-pub fn clearing(notice: Notice) -> calls.ExportCall<()> {
-  Server.notices.clear(notice.circle_id, notice.newcomer_id, notice.number)
-}
-
-// The host invites someone who has an account, whether new to the circle or back, and they accept.
-pub fn admit(host: TestClient, name: Str, friend: TestClient) {
-  send_invitation(host, name)
-  friend.send(Server.invitations.accept(inviting_circle(friend)))
-}
+import ./puzzles
 
 // As in "Di under Ann, gone".
 fn told(reader: TestClient) -> List<Text> {

@@ -1,21 +1,16 @@
 // What becomes of the morning letters when the relay or the server fails.
 import tasks
 import server/scenarios {
-  Behavior, PeerResponse, set_peer_behavior, TestClient, becomes_true, close, kill, listen_at,
-  move_clock, send_sigterm, set_peer, start, wait, write,
+  Behavior, PeerResponse, TestClient, becomes_true, close, kill, listen_at, move_clock,
+  send_sigterm, set_peer, set_peer_behavior, start, wait, write,
 }
-import ./circles { on_screen }
-import ./invitations { brought_in }
-import ./leaving { walk_out }
+import ./helpers {
+  ask_for, begin_taking_mail, brought_in, erase_last_note, expect_none_until, february, id_of,
+  items_in, letter_at, letters_to, lines_of, march_at, monday_afternoon, on_screen, previewed,
+  solve, take_text, time_now, wait_until, walk_out, write_note,
+}
+import ./leaving
 import ./main { play }
-import ./matches { id_of }
-import ./morning_letter { items_in, previewed }
-import ./morning_mail {
-  erase_last_note, expect_none_until, letter_at, letters_to, lines_of, march_at, monday_afternoon,
-  time_now, wait_until, write_note,
-}
-import ./puzzles { february, solve }
-import ./subscriptions { ask_for }
 
 type Wednesday = carries_on | moves | stops | leaves
 
@@ -135,19 +130,6 @@ test "a letter that the relay refuses waits for its reader's next morning" with 
 
 // ## A slow relay
 // The scene plays this one itself, so that things can happen while a letter is on its way.
-
-// Takes the server's next mail as far as the relay's go-ahead for its text.
-pub fn begin_taking_mail() {
-  listen_at("relay", 2525)
-  _ = write("relay", "220 slow\r\n", 15m)
-  for _ in 0..3 { _ = write("relay", "250 ok\r\n", 1s) }
-}
-
-// Returns the text, or none if the server hung up without finishing it.
-pub fn take_text() -> Text? {
-  text = write("relay", "354 go on\r\n", 1s).map(it => copy it.body).join("")
-  if text.ends_with("\r\n.\r\n") { some(text) } else { none }
-}
 
 fn confirm_mail() {
   _ = write("relay", "250 taken\r\n", 1s)

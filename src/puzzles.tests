@@ -1,26 +1,12 @@
 import tasks
 import test_tabs { BrowserTab, css, open_blank_tab }
 import server/scenarios { TestClient, anonymous, becomes_true, kill, move_clock, start, wait }
-import ./account { joined, sign_in_by_form }
-import ./circles { hosting, on_screen }
-import ./invitations { brought_in }
-import ./leaving { walk_out }
+import ./helpers {
+  brought_in, february, fill_in, hosting, joined, march, on_screen, sign_in_by_form, solve,
+  walk_out,
+}
 import ./main { play }
 import ./waiting
-
-// A scene starts on Monday, March 1, 2027, so these are all in its past.
-pub fn february(day: Int) -> Date { Date.of(2027, 2, day) else panic("there's no such day") }
-pub fn march(day: Int) -> Date { Date.of(2027, 3, day) else panic("there's no such day") }
-
-pub fn solve(player: TestClient, date: Date, minutes: Int, lookups: Int = 0) {
-  player.send(Server.puzzles.enter(on_screen(player), date, Figures { minutes, lookups }))
-}
-
-pub fn fill_in(tab: BrowserTab, minutes: Str, lookups: Str) {
-  tab.type("Minutes it took", minutes)
-  tab.type("Words looked up", lookups)
-  tab.click("Enter my figures")
-}
 
 fn my_figures(player: TestClient, date: Date) -> Figures? {
   player.send(Server.puzzles.on(date)).mine

@@ -1,16 +1,9 @@
 import test_tabs { css }
-import server/scenarios { TestClient, kill, move_clock, start, wait }
-import ./account { joined }
-import ./circles { hosting }
-import ./invitations { brought_in }
-import ./leaving { walk_out }
-import ./main { play }
-import ./notices { admit, three_friends }
-import ./puzzles { february, solve }
-
-pub fn quiet_names(reader: TestClient) -> List<Text> {
-  reader.send(Server.quiet.friends()).map(it => copy it.friend.name)
+import server/scenarios { kill, move_clock, start, wait }
+import ./helpers {
+  admit, brought_in, february, hosting, joined, quiet_names, solve, three_friends, walk_out,
 }
+import ./main { play }
 
 test "the Circle page says who is quiet, from the 240th hour until they enter a puzzle"
     with scenarios, test_tabs {

@@ -1,9 +1,7 @@
 import test_tabs { css }
 import server/scenarios
-import ./circles { hosting, on_screen }
-import ./invitations { brought_in }
+import ./helpers { brought_in, february, hosting, march, on_screen, solve }
 import ./main { play }
-import ./puzzles { february, march, solve }
 import ./waiting
 
 test "the calendar has your minutes, and marks what's waiting" with scenarios, test_tabs {

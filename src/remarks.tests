@@ -1,14 +1,15 @@
 import tasks
 import test_tabs { css }
 import server/scenarios { TestClient, becomes_true, wait }
-import ./circles { hosting, inkblots, on_screen }
-import ./invitations { brought_in }
+import ./circles
+import ./helpers {
+  admit, brought_in, february, hosting, id_of, inkblots, on_screen, solve, three_friends, walk_out,
+  write_note,
+}
+import ./leaving
 import ./main { play }
-import ./matches { id_of }
-import ./morning_mail { write_note }
-import ./notices { admit, three_friends }
-import ./puzzles { february, solve }
-import ./leaving { walk_out }
+import ./matches
+import ./puzzles
 
 test "a note can be read by those who have solved its puzzle, and nobody else"
     with scenarios, test_tabs {

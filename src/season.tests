@@ -4,16 +4,16 @@
 import calls
 import random
 import server/scenarios { TestClient, kill, start }
+import ../share/figures { Figures }
 import ../share/scoring { Game }
-import ./circles { own_circle, hosting }
-import ./invitations { address_of, brought_in, inviting_circle }
+import ./helpers { address_of, brought_in, february, hosting, id_of, inviting_circle, own_circle }
+import ./invitations
 import ./leaving
 import ./main { play }
-import ./matches { id_of, Standing }
-import ./puzzles { february, solve }
+import ./matches { Standing }
+import ./puzzles
 import ./record { Totals }
 import ./waiting { Pile }
-import ../share/figures { Figures }
 
 // ## The scorekeeper
 

@@ -1,21 +1,11 @@
 import calls { Edit }
 import test_tabs { css, open_blank_tab, open_tab }
-import server/scenarios { TestClient, anonymous, checkpoint, kill, start }
-import ./account { joined, sign_in_by_form }
+import server/scenarios { anonymous, checkpoint, kill, start }
+import ./helpers {
+  ask_for, choice_of, expect_none_until, february, joined, letter_at, letters_to, march_at,
+  monday_afternoon, new_york, sign_in_by_form, solve, stop_code_in, wait_until,
+}
 import ./main { play }
-import ./morning_mail {
-  expect_none_until, letter_at, letters_to, march_at, monday_afternoon, stop_code_in, wait_until,
-}
-import ./puzzles { february, solve }
-
-pub const new_york = "America/New_York"
-
-pub fn choice_of(reader: TestClient) -> Choice { reader.send(Server.subscriptions.mine()) }
-
-pub fn ask_for(reader: TestClient, frequency: Frequency, zone: Str = new_york) {
-  change = Edit.of(choice_of(reader), Choice { frequency, zone })
-  _ = reader.send(Server.subscriptions.choose(change))
-}
 
 test "the account page starts at never in the device's zone, and then keeps what's chosen"
     with scenarios, test_tabs {

@@ -6,19 +6,19 @@ import time { Date }
 import server/scenarios {
   Checkpoint, TestClient, anonymous, as_user, checkpoint, kill, move_clock, start, wait,
 }
-import ./account { mailed_code, rename_to }
-import ./circles { own_circle, Details, on_screen }
-import ./invitations { brought_in, send_invitation }
-import ./leaving { walk_out }
+import ./account
+import ./circles { Details }
+import ./helpers {
+  admit, ask_for, brought_in, choice_of, expect_none_until, february, letter_at, letters_to,
+  mailed_code, march_at, on_screen, own_circle, quiet_names, rename_to, send_invitation, solve,
+  walk_out,
+}
 import ./main { play_on }
-import ./morning_mail { expect_none_until, letter_at, letters_to, march_at }
-import ./notices { admit }
-import ./puzzles { february, solve }
-import ./quiet { quiet_names }
-import ./reset
-import ./subscriptions { ask_for, Choice, choice_of }
 import ./matches
+import ./notices
 import ./remarks
+import ./reset
+import ./subscriptions { Choice }
 
 const earlier_data = embed "../test/earlier_data/"
 

@@ -1,11 +1,9 @@
 import test_tabs { css }
 import server/scenarios { TestClient, becomes_true }
-import ./circles { hosting, on_screen }
-import ./invitations { brought_in }
-import ./leaving { walk_out }
+import ./helpers { brought_in, february, fill_in, hosting, id_of, on_screen, solve, walk_out }
 import ./main { play }
-import ./matches { id_of }
-import ./puzzles { february, fill_in, solve }
+import ./matches
+import ./puzzles
 
 // Of February's puzzles, Ann has solved the 2nd and 5th, Bo the 1st to 3rd, and Cy the 3rd and 4th.
 fn puzzles_left_waiting() -> (TestClient, TestClient) {

@@ -2,10 +2,8 @@
 import test_tabs { BrowserTab, css }
 import time
 import server/scenarios { move_clock, wait }
-import ./circles { hosting }
+import ./helpers { fill_in, hosting, time_now }
 import ./main { play }
-import ./morning_mail { time_now }
-import ./puzzles { fill_in }
 
 const date_field = "The puzzle's date"
 
