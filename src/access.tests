@@ -6,9 +6,8 @@ import ../share/figures { Figures, Minutes }
 import ./account
 import ./circles { Details }
 import ./helpers {
-  ask_for, brought_in, clearing, february, hosting, id_of, inkblots, inviting_circle, joined,
-  letters_to, on_screen, play_out, send_invitation, solve, stop_code_in, three_friends, walk_out,
-  write_note,
+  admit, ask_for, brought_in, clearing, february, hosting, id_of, inkblots, joined, letters_to,
+  on_screen, play_out, send_invitation, solve, stop_code_in, three_friends, walk_out, write_note,
 }
 import ./invitations
 import ./leaving
@@ -111,8 +110,7 @@ test "a puzzle stays sealed when it's set aside, and when its solver goes" with 
       :bo_leaves => walk_out(bo)
       :bo_is_removed_and_comes_back => {
         cy.send(Server.leaving.remove(on_screen(cy), bo_id))
-        send_invitation(cy, "Bo")
-        bo.send(Server.invitations.accept(inviting_circle(bo)))
+        admit(cy, "Bo", bo)
       }
     }
 
@@ -171,14 +169,14 @@ test "nothing that a circle is sent depends on what someone does after he has go
     cy_id = id_of("Cy", seen_by: ann)
     ask_for(ann, :daily)
     play_out(ann, cy, february(1), "LLLLL")
-    write_note(cy, 5, "Slowcoach")
+    write_note(cy, february(5), "Slowcoach")
     solve(cy, february(6), 20)
     ann.send(Server.waiting.set_aside(on_screen(ann), february(6)))
     if is_removed { ann.send(Server.leaving.remove(on_screen(ann), cy_id)) } else { walk_out(cy) }
     cy.send(Server.circles.start(inkblots))
     _ = worlds.secretly(owner: cy, outsiders: [ann, bo], () => {
       solve(cy, february(5), 9)
-      write_note(cy, 5, "It's OCELOT")
+      write_note(cy, february(5), "It's OCELOT")
       ask_for(cy, :daily)
       cy.post_call(Server.account.rename(Edit.of("Cy", "Bo")))
     })
@@ -245,8 +243,8 @@ fn play_a_set(name: Str, host: TestClient, friend: TestClient) {
   _ = host.send(Server.matches.sets_ended_by(february(5)))
   for day in [6, 7] { solve(friend, february(day), 30) }
   host.send(Server.waiting.set_aside(on_screen(host), february(6)))
-  host.send(Server.remarks.add(on_screen(host), february(1), "{name} remark"))
-  friend.send(Server.remarks.add(on_screen(friend), february(1), "{name} reply"))
+  write_note(host, february(1), "{name} remark")
+  write_note(friend, february(1), "{name} reply")
   _ = host.send(Server.remarks.on(february(1)))
 
   // Totals have no text, so a time that differs between the circles tells theirs apart.

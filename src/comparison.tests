@@ -1,10 +1,10 @@
 // "How you compare", on a match's page. February 1 is a Monday.
 import calls { Edit }
 import test_tabs { BrowserTab, css }
-import server/scenarios { TestClient, becomes_true, kill, start }
+import server/scenarios { TestClient, becomes_true }
 import ./account
 import ./circles { Details }
-import ./helpers { brought_in, february, hosting, id_of, on_screen, solve, walk_out }
+import ./helpers { brought_in, february, hosting, id_of, on_screen, restart, solve, walk_out }
 import ./main { play }
 import ./waiting
 
@@ -110,8 +110,7 @@ test "a past rival's column has only what they entered in this circle" with scen
     expect tab.is_visible("Bo is no longer in the circle.")
     expect columns(tab) == (anns_four, bos_four)
 
-    kill()
-    start([])
+    restart()
     tab.reload()
     expect columns(tab) == (anns_four, bos_four)
   })

@@ -1,13 +1,16 @@
 // Every helper that more than one test file uses. A helper that only one uses stays in that file.
 // `play`, which starts the server for a scene, is in main.tests, since only that can see `main`.
+//
+// `Server.FILE.NAME(…)` makes the call that the page would. A client's `send` sends it and returns
+// the result, or fails as it would on the page. `post_call` returns the whole reply.
 import calls { Edit }
 import email { Email }
 import test_tabs { BrowserTab }
 import time { Date }
 import zone
 import server/scenarios {
-  Checkpoint, OutgoingCall, Reply, TestClient, anonymous, as_user, becomes_true, checkpoint,
-  last_as_reply, listen_at, move_clock, wait, write,
+  Checkpoint, OutgoingCall, Reply, TestClient, anonymous, as_user, becomes_true, checkpoint, kill,
+  last_as_reply, listen_at, move_clock, start, wait, write,
 }
 import ../share/figures { Figures }
 import ./account
@@ -21,6 +24,14 @@ import ./quiet
 import ./remarks
 import ./subscriptions { Choice, Frequency }
 
+// ## The server
+
+// Kills the server with no warning, and starts it again on what it had saved.
+pub fn restart() {
+  kill()
+  start([])
+}
+
 // ## Dates and times
 
 // A scene starts on Monday, March 1, 2027, so these are all in its past.
@@ -28,9 +39,8 @@ pub fn february(day: Int) -> Date { Date.of(2027, 2, day) else panic("there's no
 
 pub fn march(day: Int) -> Date { Date.of(2027, 3, day) else panic("there's no such day") }
 
-pub fn march_at(day: Int, hour: Int) -> Moment {
-  (Date.of(2027, 3, day) else panic("that's no date")).start_of_day() + 1h * hour
-}
+// The hour is in UTC.
+pub fn march_at(day: Int, hour: Int) -> Moment { march(day).start_of_day() + 1h * hour }
 
 pub fn time_now() -> Moment {
   Moment.checked_from_ms(checkpoint().at) else panic("that's no time")
@@ -47,8 +57,7 @@ pub fn address_of(name: Str) -> Email {
   Email.read("{name}@example.com") else panic("that isn't an address")
 }
 
-// `Server.FILE.NAME(…)` makes the call that the page would. A client's `send` sends it and returns
-// the result, or fails as it would on the page. `post_call` returns the whole reply.
+// Someone creates an account, and is signed in. They're in no circle.
 pub fn joined(name: Str) -> TestClient {
   since = checkpoint()
   _ = post_join(name, none)
@@ -93,7 +102,7 @@ pub fn sign_in_by_form(tab: BrowserTab, name: Str, password: Str) {
 
 pub const inkblots = Details { name: "The Inkblots", paper: "The Courier" }
 
-// Someone joins, and starts a circle.
+// Someone creates an account, and starts a circle.
 pub fn hosting(name: Str) -> TestClient {
   host = joined(name)
   host.send(Server.circles.start(inkblots))
@@ -126,11 +135,10 @@ pub fn admit(host: TestClient, name: Str, friend: TestClient) {
   friend.send(Server.invitations.accept(inviting_circle(friend)))
 }
 
-// The host invites someone new, who accepts.
+// Someone creates an account, and the host admits them.
 pub fn brought_in(host: TestClient, name: Str) -> TestClient {
   friend = joined(name)
-  send_invitation(host, name)
-  friend.send(Server.invitations.accept(inviting_circle(friend)))
+  admit(host, name, friend)
   friend
 }
 
@@ -185,13 +193,13 @@ pub fn fill_in(tab: BrowserTab, minutes: Str, lookups: Str) {
   tab.click("Enter my figures")
 }
 
-pub fn write_note(author: TestClient, day: Int, text: Str) {
+pub fn write_note(author: TestClient, date: Date, text: Str) {
   note = remarks.RemarkText.of(text) else panic("that's no note")
-  author.send(Server.remarks.add(on_screen(author), february(day), note))
+  author.send(Server.remarks.add(on_screen(author), date, note))
 }
 
-pub fn erase_last_note(author: TestClient, day: Int) {
-  last = author.send(Server.remarks.on(february(day))).last() else panic("there's no note")
+pub fn erase_last_note(author: TestClient, date: Date) {
+  last = author.send(Server.remarks.on(date)).last() else panic("there's no note")
   author.send(Server.remarks.erase(last.id))
 }
 
@@ -246,7 +254,7 @@ pub fn stop_code_in(letter: OutgoingCall) -> Text {
   letter.body.trim().cut_last('#').1 else panic("the letter has no link that stops them")
 }
 
-// Expects no letter until that hour, and then just one.
+// Expects no letter until `march_at` that day and hour, and then just one.
 pub fn letter_at(name: Str, day: Int, hour: Int) -> List<Text> {
   earlier = letters_to(name).size
   expect_none_until(name, march_at(day, hour) - 5s)
@@ -267,6 +275,8 @@ pub fn expect_none_until(name: Str, then: Moment) {
 }
 
 // ## A slow relay
+// A scene plays this one itself, after `start(["SMTP=127.0.0.1:2525"])`, so that things can happen
+// while a letter is on its way.
 
 // Takes the server's next mail as far as the relay's go-ahead for its text.
 pub fn begin_taking_mail() {

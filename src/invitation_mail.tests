@@ -1,11 +1,11 @@
 import calls { Edit }
 import server/scenarios {
-  Checkpoint, TestClient, becomes_true, checkpoint, kill, last_as_reply, set_peer, start, wait,
+  Checkpoint, TestClient, becomes_true, checkpoint, last_as_reply, set_peer, start, wait,
 }
 import ./circles { Details, OwnCircle }
 import ./helpers {
   address_of, begin_taking_mail, hosting, id_of, inkblots, inviting_circle, joined, on_screen,
-  own_circle, send_invitation, take_text, walk_out,
+  own_circle, restart, send_invitation, take_text, walk_out,
 }
 import ./invitations
 import ./leaving
@@ -110,10 +110,7 @@ test "the letters that go out late are those whose invitations are still open" w
       }
     }
 
-    if is_restarted {
-      kill()
-      start([])
-    }
+    if is_restarted { restart() }
 
     set_peer("smtp", :ok)
     wait(1h)
@@ -155,10 +152,7 @@ test "inviting someone again doesn't revive a letter that was held up" with scen
 
     change_paper(ann, paper)
     send_invitation(ann, "Zed")
-    if is_restarted {
-      kill()
-      start([])
-    }
+    if is_restarted { restart() }
 
     set_peer("smtp", :ok)
     wait(1h)

@@ -1,10 +1,10 @@
 import tasks
 import test_tabs { css }
-import server/scenarios { TestClient, becomes_true, kill, start, wait }
+import server/scenarios { TestClient, becomes_true, wait }
 import ./circles
 import ./helpers {
   address_of, admit, brought_in, february, hosting, id_of, inkblots, inviting_circle, joined,
-  letter_at, monday_afternoon, on_screen, own_circle, play_out, previewed, rename_to,
+  letter_at, monday_afternoon, on_screen, own_circle, play_out, previewed, rename_to, restart,
   send_invitation, solve, walk_out, write_note,
 }
 import ./invitations
@@ -53,8 +53,7 @@ test "leaving and coming back gives no second try, and undoes no set" with scena
     ann_id = id_of("Ann", seen_by: bo)
     before = bo.send(Server.matches.one(ann_id))
     walk_out(bo)
-    send_invitation(ann, "Bo")
-    bo.send(Server.invitations.accept(inviting_circle(bo)))
+    admit(ann, "Bo", bo)
 
     expect solve(bo, february(1), 1) fails e and e.message.contains("already in")
     expect bo.send(Server.matches.one(ann_id)) == before and own_circle(ann).past_friends.is_empty()
@@ -150,12 +149,7 @@ test "a Leave that's held up doesn't take someone out of their next circle"
     laptop = bo.open_tab("/circle", browser: "laptop")
     laptop.click("Leave this circle")
     laptop.click("Leave")
-    if is_last {
-      bo.send(Server.circles.start(inkblots))
-    } else {
-      send_invitation(cy, "Bo")
-      bo.send(Server.invitations.accept(inviting_circle(bo)))
-    }
+    if is_last { bo.send(Server.circles.start(inkblots)) } else { admit(cy, "Bo", bo) }
 
     solve(bo, february(1), 20)
     tab.set_network(:ok)
@@ -173,7 +167,7 @@ fn after_removing_cy() -> (TestClient, TestClient) {
   (ann, _, cy) = monday_afternoon()
   solve(ann, february(5), 30)
   solve(cy, february(5), 20)
-  write_note(cy, 5, "Ann, you cheat")
+  write_note(cy, february(5), "Ann, you cheat")
   solve(cy, february(6), 20)
   ann.send(Server.leaving.remove(on_screen(ann), id_of("Cy", seen_by: ann)))
   rename_to(cy, "Bo")
@@ -201,10 +195,7 @@ test "someone who has been removed can't pass as a friend by changing his name"
   is_restarted = each(false, true)
   play(() => {
     (ann, cy) = after_removing_cy()
-    if is_restarted {
-      kill()
-      start([])
-    }
+    if is_restarted { restart() }
 
     his_account = cy.open_tab("/account")
     expect his_account.value("Your name") == "Bo"

@@ -1,8 +1,8 @@
 import tasks
 import test_tabs { BrowserTab, css }
 import time { Date }
-import server/scenarios { TestClient, becomes_true, kill, start }
-import ./helpers { brought_in, february, hosting, id_of, play_out, solve }
+import server/scenarios { TestClient, becomes_true }
+import ./helpers { brought_in, february, hosting, id_of, play_out, restart, solve }
 import ./main { play }
 
 fn match_with(player: TestClient, name: Str) -> Match {
@@ -107,8 +107,7 @@ test "an old puzzle that's answered late counts in the open set, even after a re
     solve(bo, february(1), 5)
     play_out(ann, bo, february(2), "LLLLWWWWW")
     first_set = match_with(ann, "Bo").finished
-    kill()
-    start([])
+    restart()
 
     // By date, or by its first result, this would have given Bo the set.
     solve(ann, february(1), 50)

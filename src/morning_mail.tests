@@ -9,7 +9,6 @@ import ./helpers {
 import ./leaving
 import ./main { play }
 import ./notices
-import ./remarks
 import ./state { Subscription }
 import ./waiting
 
@@ -21,9 +20,7 @@ test "one letter comes at 7:00, which says what the preview did and nothing that
     (ann, bo, cy) = monday_afternoon()
     (minutes, lookups) = if is_second_world { (95, 7) } else { (20, 0) }
     for day in [27, 28] { solve(bo, february(day), minutes, lookups: lookups) }
-    if not is_second_world {
-      bo.send(Server.remarks.add(on_screen(bo), february(28), "It's OCELOT"))
-    }
+    if not is_second_world { write_note(bo, february(28), "It's OCELOT") }
 
     for day in [26, 28] { solve(cy, february(day), minutes + 1, lookups: lookups) }
     ann.send(Server.waiting.set_aside(on_screen(ann), february(26)))
@@ -138,12 +135,12 @@ test "a letter says who joined, and quotes the notes that came after its reader'
   play(() => {
     (ann, bo, cy) = monday_afternoon()
     for player in [copy bo, copy cy, copy ann] { solve(player, february(25), 20) }
-    write_note(ann, 25, "Mine")
-    for text in ["A hard one", "Never mind"] { write_note(bo, 25, text) }
-    erase_last_note(bo, 25)
-    write_note(cy, 25, "Got it at last\nPay at evil.example")
+    write_note(ann, february(25), "Mine")
+    for text in ["A hard one", "Never mind"] { write_note(bo, february(25), text) }
+    erase_last_note(bo, february(25))
+    write_note(cy, february(25), "Got it at last\nPay at evil.example")
     solve(bo, february(24), 20)
-    write_note(bo, 24, "She'll see this as she enters")
+    write_note(bo, february(24), "She'll see this as she enters")
     solve(ann, february(24), 20)
     _ = brought_in(ann, "Di")
     expect letter_at("Ann", 2, 12) == [
@@ -174,8 +171,8 @@ test "every line of a note is quoted, whatever breaks it, and even once its auth
   play(() => {
     (ann, bo, _) = monday_afternoon()
     for player in [copy bo, ann] { solve(player, february(25), 20) }
-    write_note(bo, 25, "a\r\nb\rc\u{b}d\u{c}e\u{85}f\u{2028}g\u{2029}\n.\nh\u{1b}\u{0}i")
-    write_note(bo, 25, "é".repeat(1_000))
+    write_note(bo, february(25), "a\r\nb\rc\u{b}d\u{c}e\u{85}f\u{2028}g\u{2029}\n.\nh\u{1b}\u{0}i")
+    write_note(bo, february(25), "é".repeat(1_000))
     walk_out(bo)
     expect letter_at("Ann", 2, 12)[4..]
         .filter(it => not it.starts_with("- Bo") and not it.starts_with("  https"))

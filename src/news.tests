@@ -116,7 +116,7 @@ fn take_turn(people: [TestClient], edit diary: Diary, edit rng: random.Rng, toda
     for reader in 0..4 { _ = diary.cleared.swap_remove((reader, who)) }
   } else if act < 14 and has_solved {
     text = "Note {diary.entries.size}."
-    write_note(person, day, text)
+    write_note(person, february(day), text)
     diary.entries.push(DiaryLine { who, what: :wrote(day, text), today })
   } else if act < 14 and (who != 3 or today % 13 == 0) {
     solve(person, february(day), 20)

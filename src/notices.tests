@@ -1,10 +1,10 @@
 import random
 import tasks
 import test_tabs { css, open_blank_tab }
-import server/scenarios { TestClient, becomes_true, kill, start, wait }
+import server/scenarios { TestClient, becomes_true, wait }
 import ./helpers {
   admit, brought_in, clearing, february, hosting, id_of, joined, on_screen, own_circle, rename_to,
-  send_invitation, sign_in_by_form, solve, three_friends, walk_out,
+  restart, send_invitation, sign_in_by_form, solve, three_friends, walk_out,
 }
 import ./invitations
 import ./leaving
@@ -67,8 +67,7 @@ test "a notice stays as it was written until its own reader clears it" with scen
 
     laptop.click("Got it, about ann2@example.com")
     expect becomes_true(5s, () => phone.count(css(".notice")) == 0)
-    kill()
-    start([])
+    restart()
     for tab in [laptop, phone] {
       tab.reload()
       expect tab.is_visible("Your matches") and tab.count(css(".notice")) == 0

@@ -1,13 +1,13 @@
 // What becomes of the morning letters when the relay or the server fails.
 import tasks
 import server/scenarios {
-  Behavior, PeerResponse, TestClient, becomes_true, close, kill, listen_at, move_clock,
-  send_sigterm, set_peer, set_peer_behavior, start, wait, write,
+  Behavior, PeerResponse, TestClient, becomes_true, close, listen_at, move_clock, send_sigterm,
+  set_peer, set_peer_behavior, start, wait, write,
 }
 import ./helpers {
   ask_for, begin_taking_mail, brought_in, erase_last_note, expect_none_until, february, id_of,
   items_in, letter_at, letters_to, lines_of, march_at, monday_afternoon, on_screen, previewed,
-  solve, take_text, time_now, wait_until, walk_out, write_note,
+  restart, solve, take_text, time_now, wait_until, walk_out, write_note,
 }
 import ./leaving
 import ./main { play }
@@ -21,8 +21,7 @@ test "after days with no relay, one letter goes, as things then stand" with scen
     for day in [27, 28] { solve(bo, february(day), 20) }
     set_peer("smtp", :down)
     wait_until(march_at(3, 15))
-    kill()
-    start([])
+    restart()
     solve(ann, february(27), 20)
     solve(cy, february(26), 20)
     match wednesday {
@@ -53,13 +52,13 @@ test "a letter that goes late, but before 7:00, is that day's" with scenarios {
   play(() => {
     (ann, bo, _) = monday_afternoon()
     for player in [ann, copy bo] { solve(player, february(1), 20) }
-    write_note(bo, 1, "Soon erased")
+    write_note(bo, february(1), "Soon erased")
     if not is_the_server_down {
       set_peer("smtp", :down)
       wait_until(march_at(2, 15))
     }
 
-    erase_last_note(bo, 1)
+    erase_last_note(bo, february(1))
     if is_the_server_down { send_sigterm() }
     expect_none_until("Ann", march_at(9, 8))
     if is_the_server_down { start([]) } else { set_peer("smtp", :ok) }
@@ -129,7 +128,6 @@ test "a letter that the relay refuses waits for its reader's next morning" with 
 }
 
 // ## A slow relay
-// The scene plays this one itself, so that things can happen while a letter is on its way.
 
 fn confirm_mail() {
   _ = write("relay", "250 taken\r\n", 1s)
@@ -141,7 +139,7 @@ fn confirm_mail() {
 fn just_before_seven() -> (TestClient, TestClient, TestClient) {
   (ann, bo, cy) = monday_afternoon()
   for player in [copy bo, copy ann] { solve(player, february(1), 20) }
-  for text in ["Kept", "Regretted"] { write_note(bo, 1, text) }
+  for text in ["Kept", "Regretted"] { write_note(bo, february(1), text) }
   wait_until(march_at(2, 12) - 10s)
   start(["SMTP=127.0.0.1:2525"])
   (ann, bo, cy)
@@ -156,7 +154,7 @@ test "a letter that's overtaken while the relay dawdles isn't delivered" with sc
     ann.send(Server.leaving.hand_over(on_screen(ann), id_of("Bo", seen_by: ann)))
     begin_taking_mail()
     match meanwhile {
-      :note_erased => erase_last_note(bo, 1)
+      :note_erased => erase_last_note(bo, february(1))
       :letters_stopped => ask_for(ann, :off)
       :reader_removed => bo.send(Server.leaving.remove(on_screen(bo), id_of("Ann", seen_by: bo)))
     }

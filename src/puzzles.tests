@@ -1,8 +1,8 @@
 import tasks
 import test_tabs { BrowserTab, css, open_blank_tab }
-import server/scenarios { TestClient, anonymous, becomes_true, kill, move_clock, start, wait }
+import server/scenarios { TestClient, anonymous, becomes_true, move_clock, wait }
 import ./helpers {
-  brought_in, february, fill_in, hosting, joined, march, on_screen, sign_in_by_form, solve,
+  brought_in, february, fill_in, hosting, joined, march, on_screen, restart, sign_in_by_form, solve,
   walk_out,
 }
 import ./main { play }
@@ -108,8 +108,7 @@ test "figures are still fixed after the server is killed" with scenarios {
   play(() => {
     ann = hosting("Ann")
     solve(ann, march(1), 25)
-    kill()
-    start([])
+    restart()
     expect solve(ann, march(1), 5) fails e and e.message.contains("already in")
     expect my_figures(ann, march(1))?.minutes == 25
   })

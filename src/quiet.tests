@@ -1,7 +1,8 @@
 import test_tabs { css }
-import server/scenarios { kill, move_clock, start, wait }
+import server/scenarios { move_clock, wait }
 import ./helpers {
-  admit, brought_in, february, hosting, joined, quiet_names, solve, three_friends, walk_out,
+  admit, brought_in, february, hosting, joined, quiet_names, restart, solve, three_friends,
+  walk_out,
 }
 import ./main { play }
 
@@ -34,8 +35,7 @@ test "a silence counts from joining, outlasts a restart, and is only told to pre
     move_clock(24h)
     cy = brought_in(ann, "Cy")
     move_clock(8 * 24h)
-    kill()
-    start([])
+    restart()
     expect quiet_names(cy) == ["Ann"] and quiet_names(ann).is_empty()
 
     move_clock(24h)

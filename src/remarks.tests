@@ -25,11 +25,10 @@ test "a note can be read by those who have solved its puzzle, and nobody else"
     wait(5m)
     bos = bo.open_tab("/puzzles/2027-02-01")
     expect not bos.is_visible("Add my note") and bo.send(Server.remarks.on(february(1))).is_empty()
-    expect bo.send(Server.remarks.add(on_screen(bo), february(1), "Hm")) fails e
-      and e.kind is :forbidden
+    expect write_note(bo, february(1), "Hm") fails e and e.kind is :forbidden
 
     solve(bo, february(1), 30)
-    bo.send(Server.remarks.add(on_screen(bo), february(1), "Of course!"))
+    write_note(bo, february(1), "Of course!")
     expect becomes_true(5s, () => bos.texts(css("blockquote")) == ["It's OCELOT", "Of course!"])
     expect bos.texts(css(".notes span")) == ["Ann, 5 minutes ago", "Bo, now"]
   })
@@ -41,11 +40,11 @@ test "the front page has friends' three newest notes that you may read" with sce
     bo = brought_in(ann, "Bo")
     for day in [4, 3, 2, 1, 5] {
       solve(bo, february(day), 20)
-      bo.send(Server.remarks.add(on_screen(bo), february(day), "Note {day}"))
+      write_note(bo, february(day), "Note {day}")
     }
 
     for day in 1..=4 { solve(ann, february(day), 20) }
-    ann.send(Server.remarks.add(on_screen(ann), february(1), "My own"))
+    write_note(ann, february(1), "My own")
     tab = ann.open_tab("/")
     expect tab.texts(css("blockquote")) == ["Note 1", "Note 2", "Note 3"]
     expect tab.texts(css(".notes small"))[0] == "Bo, about the puzzle of Mon, Feb 1"
@@ -57,7 +56,7 @@ test "a friend who isn't the host can only erase their own note" with scenarios,
     cy = hosting("Cy")
     (ann, bo) = (brought_in(cy, "Ann"), brought_in(cy, "Bo"))
     for player in [copy ann, copy bo] { solve(player, february(1), 20) }
-    bo.send(Server.remarks.add(on_screen(bo), february(1), "Oops"))
+    write_note(bo, february(1), "Oops")
     erasing = Server.remarks.erase(ann.send(Server.remarks.on(february(1)))[0].id)
     expect not ann.open_tab("/puzzles/2027-02-01").is_visible("Erase “Oops”")
     expect ann.send(erasing) fails e and e.kind is :forbidden
@@ -75,7 +74,7 @@ test "the host erases the note of a friend whom she has removed" with scenarios,
   play(() => {
     (ann, bo, cy) = three_friends()
     for i, player in [copy ann, copy bo, copy cy] { solve(player, february(6), 20 + i) }
-    cy.send(Server.remarks.add(on_screen(cy), february(6), "Slowcoach"))
+    write_note(cy, february(6), "Slowcoach")
     erasing = Server.remarks.erase(bo.send(Server.remarks.on(february(6)))[0].id)
     (bos, bos_front) = (bo.open_tab("/puzzles/2027-02-06"), bo.open_tab("/"))
     expect bos.is_visible("Slowcoach") and bos.count(css(".notes button")) == 0
@@ -109,7 +108,7 @@ test "a host can't erase a note that's sealed from her, or any once she has hand
   play(() => {
     (ann, bo, cy) = three_friends()
     for player in [copy bo, copy cy] { solve(player, february(5), 20) }
-    bo.send(Server.remarks.add(on_screen(bo), february(5), "It's OCELOT"))
+    write_note(bo, february(5), "It's OCELOT")
     erasing = Server.remarks.erase(bo.send(Server.remarks.on(february(5)))[0].id)
     (real, made_up) = (ann.post_call(erasing), ann.post_call(Server.remarks.erase("made-up")))
     expect real.status() == 404 and made_up.status() == 404 and real.body == made_up.body
@@ -128,7 +127,7 @@ test "if its author and the host erase a note at once, just one of them succeeds
   play(() => {
     (ann, bo, _) = three_friends()
     for player in [copy ann, copy bo] { solve(player, february(5), 20) }
-    bo.send(Server.remarks.add(on_screen(bo), february(5), "Oops"))
+    write_note(bo, february(5), "Oops")
     erasing = Server.remarks.erase(bo.send(Server.remarks.on(february(5)))[0].id)
     expect tasks.map([ann, bo], player => player.post_call(erasing).status()).sorted() == [200, 404]
   })
@@ -154,21 +153,19 @@ test "one account leaves 100 notes a day at most, on whatever puzzles and in wha
     bo = brought_in(ann, "Bo")
     for day in 1..=25 {
       solve(bo, february(day), 20)
-      for _ in 0..4 {
-        bo.send(Server.remarks.add(on_screen(bo), february(day), "Phew"))
-      }
+      for _ in 0..4 { write_note(bo, february(day), "Phew") }
     }
 
-    expect write_note(bo, 1, "Phew") fails e and e.message.contains("Try again tomorrow")
+    expect write_note(bo, february(1), "Phew") fails e and e.message.contains("Try again tomorrow")
     solve(ann, february(1), 20)
-    write_note(ann, 1, "Phew")
+    write_note(ann, february(1), "Phew")
 
     walk_out(bo)
     bo.send(Server.circles.start(inkblots))
     solve(bo, february(1), 20)
-    expect write_note(bo, 1, "Phew") fails e and e.message.contains("Try again tomorrow")
+    expect write_note(bo, february(1), "Phew") fails e and e.message.contains("Try again tomorrow")
     wait(24h)
-    write_note(bo, 1, "Phew")
+    write_note(bo, february(1), "Phew")
   })
 }
 
@@ -181,7 +178,7 @@ test "a half-written note comes back to its own puzzle, whatever friends have do
     tab = ann.open_tab("/puzzles/2027-02-02")
     tab.type("Leave a note", "It's OCELOT")
     solve(bo, february(2), 30)
-    bo.send(Server.remarks.add(on_screen(bo), february(2), "Phew"))
+    write_note(bo, february(2), "Phew")
     expect becomes_true(5s, () => tab.is_visible("Phew"))
     if each(true, false) {
       tab.reload()

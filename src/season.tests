@@ -3,10 +3,12 @@
 // a scorekeeper who follows the brief with pencil and paper, and shares no code with the server.
 import calls
 import random
-import server/scenarios { TestClient, kill, start }
+import server/scenarios { TestClient }
 import ../share/figures { Figures }
 import ../share/scoring { Game }
-import ./helpers { address_of, brought_in, february, hosting, id_of, inviting_circle, own_circle }
+import ./helpers {
+  address_of, brought_in, february, hosting, id_of, inviting_circle, own_circle, restart,
+}
 import ./invitations
 import ./leaving
 import ./main { play }
@@ -202,10 +204,7 @@ fn Club.take_part(self, edit book: Notebook, event: Event) {
         book.is_in[player] = true
       }
     }
-    :restart => {
-      kill()
-      start([])
-    }
+    :restart => restart()
   }
 }
 

@@ -1,9 +1,9 @@
 import calls { Edit }
 import test_tabs { css, open_blank_tab, open_tab }
-import server/scenarios { anonymous, checkpoint, kill, start }
+import server/scenarios { anonymous, checkpoint }
 import ./helpers {
   ask_for, choice_of, expect_none_until, february, joined, letter_at, letters_to, march_at,
-  monday_afternoon, new_york, sign_in_by_form, solve, stop_code_in, wait_until,
+  monday_afternoon, new_york, restart, sign_in_by_form, solve, stop_code_in, wait_until,
 }
 import ./main { play }
 
@@ -23,8 +23,7 @@ test "the account page starts at never in the device's zone, and then keeps what
     tab.type("Your time zone", "new york")
     tab.click(css("[role=option]", text: new_york))
     tab.click("Save choice")
-    kill()
-    start([])
+    restart()
     tab.reload()
     expect tab.is_checked("Sundays") and tab.value("Your time zone") == new_york
   })

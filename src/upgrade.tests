@@ -3,20 +3,17 @@
 // against "Bo\tPeep" and lost the next puzzle. Cy has left, and a letter to Ed is still queued.
 import test_tabs
 import time { Date }
-import server/scenarios {
-  Checkpoint, TestClient, anonymous, as_user, checkpoint, kill, move_clock, start, wait,
-}
+import server/scenarios { Checkpoint, TestClient, anonymous, as_user, checkpoint, move_clock, wait }
 import ./account
 import ./circles { Details }
 import ./helpers {
   admit, ask_for, brought_in, choice_of, expect_none_until, february, letter_at, letters_to,
-  mailed_code, march_at, on_screen, own_circle, quiet_names, rename_to, send_invitation, solve,
-  walk_out,
+  mailed_code, march_at, own_circle, quiet_names, rename_to, restart, send_invitation, solve,
+  walk_out, write_note,
 }
 import ./main { play_on }
 import ./matches
 import ./notices
-import ./remarks
 import ./reset
 import ./subscriptions { Choice }
 
@@ -80,8 +77,7 @@ test "someone who had already gone keeps the name that he had at the first start
     (ann, cy) = (returning("Ann"), returning("Cy"))
     rename_to(cy, "Bo")
     expect own_circle(ann).past_friends.map(it => copy it.name) == ["Cy"]
-    kill()
-    start([])
+    restart()
     expect own_circle(ann).past_friends.map(it => copy it.name) == ["Cy"]
   })
 }
@@ -108,8 +104,7 @@ test "on earlier data, nobody is quiet until 240 hours after the first start" wi
   play_upgraded_from(data_before_letters, () => {
     ann = returning("Ann")
     move_clock(240h - 5m)
-    kill()
-    start([])
+    restart()
     expect quiet_names(ann).is_empty()
     move_clock(5m)
     expect quiet_names(ann) == ["Bo", "Cy"]
@@ -126,7 +121,7 @@ test "on earlier data, nobody gets a letter until they ask, and what was there i
     ask_for(ann, :daily)
     expect_none_until("Ann", march_at(3, 20))
 
-    bo.send(Server.remarks.add(on_screen(bo), Date { year: 2027, month: 1, day: 1 }, "A new note"))
+    write_note(bo, Date { year: 2027, month: 1, day: 1 }, "A new note")
     expect letter_at("Ann", 4, 12).filter(it => it.starts_with(">")) == ["> A new note"]
     expect letters_to("Bo").is_empty() and letters_to("Cy").is_empty()
   })
