@@ -114,6 +114,20 @@ test "of 12 invitations that a circle of two sends at once, 10 fit" with scenari
   })
 }
 
+test "an invitation that's declined frees its place in a full circle" with scenarios {
+  play(() => {
+    (ann, bo) = (hosting("Ann"), joined("Bo"))
+    send_invitation(ann, "Bo")
+    for i in 0..10 { send_invitation(ann, "pal{i}") }
+    expect send_invitation(ann, "Di") fails e
+      and e.message == "A circle holds 12 people, counting open invitations."
+
+    bo.send(Server.invitations.decline(inviting_circle(bo)))
+    send_invitation(ann, "Di")
+    expect ann.send(Server.invitations.sent()).any(it => it.name == "Di")
+  })
+}
+
 test "an address can be used to join just when a host can invite it" with scenarios {
   address = each(
     "Bo@Example.COM",

@@ -3,10 +3,12 @@ import test_tabs { BrowserTab, css }
 import server/scenarios { StoredRow, TestClient, stored_rows, wait }
 import ./circles
 import ./helpers {
-  admit, brought_in, february, fill_in, hosting, inkblots, joined, march, on_screen,
-  send_invitation, solve, walk_out,
+  admit, brought_in, clearing, february, fill_in, hosting, inkblots, joined, march, on_screen,
+  send_invitation, solve, walk_out, write_note,
 }
+import ./leaving
 import ./main { play }
+import ./notices
 import ./puzzles
 import ./remarks
 import ./waiting
@@ -168,5 +170,46 @@ test "no press that's held up changes its player's next circle, however alike th
     wait(20s)
     expect (circles_rows() == before) == has_moved
     expect tab.screen().contains(too_late) == has_moved
+  })
+}
+
+// ## The presses that have answers of their own
+
+test "a late Leave or Got it finds its player in no circle, or leaves him in his next"
+    with scenarios {
+  play(() => {
+    (ann, bo, cy) = two_circles()
+    _ = brought_in(ann, "Di")
+    going = Server.leaving.leave(on_screen(bo), false)
+    got_it = clearing(bo.send(Server.notices.unread())[0])
+    walk_out(bo)
+    for call in [going, got_it] {
+      expect bo.send(call) fails e
+        and (e.kind, e.message) == (:forbidden, "You aren't in a circle.")
+    }
+
+    admit(cy, "Bo", bo)
+    before = stored_rows("joinings")
+    expect bo.send(going) fails e
+      and (e.kind, e.message) == (:invalid, "You've already left that circle.")
+    bo.send(got_it)
+    expect stored_rows("joinings") == before and on_screen(bo) == on_screen(cy)
+  })
+}
+
+test "a late Erase doesn't find its note from its author's next circle" with scenarios {
+  play(() => {
+    (_, bo, cy) = two_circles()
+    solve(bo, march(1), 20)
+    write_note(bo, march(1), "For Ann")
+    erasing = Server.remarks.erase(bo.send(Server.remarks.on(march(1)))[0].id)
+    walk_out(bo)
+    expect bo.send(erasing) fails e and e.message == "You aren't in a circle."
+
+    admit(cy, "Bo", bo)
+    solve(bo, march(1), 20)
+    write_note(bo, march(1), "For Cy")
+    expect bo.send(erasing) fails e and e.message == "That note has already been erased."
+    expect stored_rows("remarks").size == 2
   })
 }

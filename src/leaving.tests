@@ -1,11 +1,11 @@
 import tasks
 import test_tabs { css }
 import server/scenarios { TestClient, becomes_true, wait }
-import ./circles
+import ./circles { Details }
 import ./helpers {
   address_of, admit, brought_in, february, hosting, id_of, inkblots, inviting_circle, joined,
   letter_at, monday_afternoon, on_screen, own_circle, play_out, previewed, rename_to, restart,
-  send_invitation, solve, walk_out, write_note,
+  send_invitation, solve, three_friends, walk_out, write_note,
 }
 import ./invitations
 import ./main { play }
@@ -235,5 +235,22 @@ test "each circle knows someone by the name that he had when he went, until he's
     walk_out(cy)
     rename_to(cy, "Zed")
     expect past_names(ann) == ["C. Jones"] and past_names(di) == ["Cyril"]
+  })
+}
+
+test "someone who has gone may invite those he left, under his present name"
+    with scenarios, test_tabs {
+  play(() => {
+    (ann, _, cy) = three_friends()
+    ann.send(Server.leaving.remove(on_screen(ann), id_of("Cy", seen_by: ann)))
+    rename_to(cy, "Cyril")
+    cy.send(Server.circles.start(Details { ..inkblots, name: "The Rebels" }))
+    send_invitation(cy, "Ann")
+
+    (tab, before) = (ann.open_tab("/circle"), own_circle(ann))
+    expect tab.is_visible("Cyril has invited you") and tab.is_visible("Your match with Cy")
+    tab.click("No thank you, Cyril")
+    expect not tab.screen().contains("Cyril") and not tab.screen().contains("The Rebels")
+    expect tab.is_visible("Your match with Cy") and own_circle(ann) == before
   })
 }

@@ -87,6 +87,20 @@ test "letters that are stopped and asked for again during an outage wait for the
   })
 }
 
+test "a change to Sundays during an outage holds the letter until Sunday, with its news"
+    with scenarios {
+  play(() => {
+    (ann, bo, _) = monday_afternoon()
+    solve(bo, february(1), 20)
+    set_peer("smtp", :down)
+    wait_until(march_at(2, 15))
+    ask_for(ann, :sundays)
+    set_peer("smtp", :ok)
+    expect items_in(letter_at("Ann", 7, 12)) == ["- Monday 1 February 2027, left by Bo"]
+    expect letters_to("Ann").size == 1
+  })
+}
+
 test "a bad address holds up nobody else's letter, and loses no news" with scenarios {
   response: PeerResponse = each(:status(550), :status(450), :status(421))
   play(() => {

@@ -63,6 +63,28 @@ test "a slip can be mended until it's confirmed" with scenarios, test_tabs {
   })
 }
 
+test "figures that are out of range are refused at their field, and the largest are saved"
+    with scenarios, test_tabs {
+  play(() => {
+    ann = hosting("Ann")
+    tab = ann.open_tab("/")
+    for (minutes, lookups, message) in [
+      ("10000", "0", "Enter your time in whole minutes, from 1 to 9,999."),
+      ("25.5", "0", "Enter a whole number."),
+      ("25", "1000", "Enter how many words you looked up, or 0 for none."),
+      ("25", "-1", "Enter how many words you looked up, or 0 for none."),
+    ] {
+      fill_in(tab, minutes, lookups)
+      expect tab.texts(css(".field-error")) == [message] and not tab.is_visible("Yes, put them in")
+    }
+
+    fill_in(tab, "9999", "999")
+    expect tab.has_text(css("dialog"), "999 lookups, 9,999 minutes")
+    tab.click("Yes, put them in")
+    expect my_figures(ann, march(1)) == Figures { minutes: 9_999, lookups: 999 }
+  })
+}
+
 test "a screen that's out of date can't replace figures" with scenarios, test_tabs {
   play(() => {
     ann = hosting("Ann")
@@ -134,6 +156,27 @@ test "a puzzle can be entered once its date has begun somewhere" with scenarios 
       and e.message.contains("Check the year")
     wait(1h)  // It's now just after midnight in Kiritimati.
     solve(ann, march(2), 25)
+  })
+}
+
+test "the first crossword can be entered, and nothing before it" with scenarios, test_tabs {
+  first = Date { year: 1913, month: 12, day: 21 }
+  play(() => {
+    ann = hosting("Ann")
+    tab = ann.open_tab("/")
+    tab.type("The puzzle's date", "1913-12-20")
+    fill_in(tab, "25", "0")
+    tab.click("Yes, put them in")
+    expect tab.texts(css(".field-error"))
+      == ["That's before crosswords were invented. Check the year."]
+    expect tab.attribute("The puzzle's date", "aria-invalid") == "true"
+    expect my_figures(ann, first.with_day(20)) is none
+
+    tab.type("The puzzle's date", "1913-12-21")
+    fill_in(tab, "25", "0")
+    tab.click("Yes, put them in")
+    expect tab.texts(css("h1")) == ["Sunday, December 21, 1913"]
+    expect my_figures(ann, first) == Figures { minutes: 25, lookups: 0 }
   })
 }
 

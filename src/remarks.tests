@@ -3,8 +3,8 @@ import test_tabs { css }
 import server/scenarios { TestClient, becomes_true, wait }
 import ./circles
 import ./helpers {
-  admit, brought_in, february, hosting, id_of, inkblots, on_screen, solve, three_friends, walk_out,
-  write_note,
+  admit, brought_in, erase_last_note, february, hosting, id_of, inkblots, on_screen, solve,
+  three_friends, walk_out, write_note,
 }
 import ./leaving
 import ./main { play }
@@ -143,6 +143,37 @@ test "a note is added once, even if its reply is lost" with scenarios, test_tabs
     tab.click("Add my note")
     wait(45s)
     expect tab.texts(css("blockquote")) == ["Phew"]
+  })
+}
+
+test "a note has up to 1,000 characters, and isn't blank" with scenarios, test_tabs {
+  play(() => {
+    ann = hosting("Ann")
+    solve(ann, february(1), 20)
+    tab = ann.open_tab("/puzzles/2027-02-01")
+    for refused in ["   ", "a".repeat(1_001)] {
+      tab.type("Leave a note", refused)
+      tab.click("Add my note")
+      expect tab.texts(css(".field-error")) == ["Write a note of up to 1,000 characters."]
+    }
+
+    tab.type("Leave a note", "a".repeat(1_000))
+    tab.click("Add my note")
+    expect ann.send(Server.remarks.on(february(1))).map(it => copy it.text) == ["a".repeat(1_000)]
+  })
+}
+
+test "erasing one of the day's 100 notes makes room for just one more" with scenarios {
+  no_more = "That's all the notes that you can leave today. Try again tomorrow."
+  play(() => {
+    ann = hosting("Ann")
+    solve(ann, february(1), 20)
+    for _ in 0..100 { write_note(ann, february(1), "Phew") }
+    expect write_note(ann, february(1), "Phew") fails e and e.message == no_more
+
+    erase_last_note(ann, february(1))
+    write_note(ann, february(1), "Phew")
+    expect write_note(ann, february(1), "Phew") fails e and e.message == no_more
   })
 }
 
