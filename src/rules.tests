@@ -119,6 +119,8 @@ fn is_allowed(user_id: Str, make_edit: fn(edit State), before: State = sample_st
   broken_by(user_id, make_edit, before) is none
 }
 
+// ## People and names
+
 test "you can only change your own name" {
   rule = "you can only change your own name"
   renamed = Person { ..person("bo"), name: "Bob" }
@@ -160,6 +162,8 @@ test "a new name is one line" {
   )
 }
 
+// ## Circles and their hosts
+
 test "only its host can change a circle" {
   rule = "only its host can change a circle"
   renamed = Circle { ..hosted_by("ann"), name: "Blots" }
@@ -168,33 +172,6 @@ test "only its host can change a circle" {
   expect broken_by("ann", db => db.circles.remove("ink")) == rule
   expect broken_by("di", db => db.circles.put("old", Circle { ..renamed, host_id: "di" })) == rule
   expect broken_by("di", db => db.circles.put("new", hosted_by("ann"))) == rule
-}
-
-test "only its host invites to a circle" {
-  rule = "only its host invites to a circle"
-  expect is_allowed("ann", db => invite_as_ann(edit db, "di"))
-  expect broken_by(each("bo", "di"), db => invite(edit db, "di")) == rule
-  expect broken_by("di", db => invite(edit db, "di", to: "old")) == rule
-  expect is_allowed(each("ann", "cy"), db => db.invitations.remove(("ink", "cy@example.com")))
-  expect broken_by("bo", db => db.invitations.remove(("ink", "cy@example.com"))) == rule
-}
-
-test "nobody gets into a circle uninvited" {
-  rule = "nobody gets into a circle uninvited"
-  expect is_allowed("cy", db => let_in(edit db, "cy"))
-  expect broken_by("ann", db => seat(edit db, "cy", "ink")) == rule
-  expect is_allowed("di", db => {
-    db.circles.put("new", hosted_by("di"))
-    seat(edit db, "di", "new")
-  })
-
-  expect broken_by(each("ann", "di"), db => seat(edit db, "di", "ink")) == rule
-}
-
-test "only you or the host can end your membership" {
-  rule = "only you or the host can end your membership"
-  expect is_allowed(each("ann", "bo"), db => see_out(edit db, "bo"))
-  expect broken_by("cy", db => see_out(edit db, "bo")) == rule
 }
 
 test "a circle's host is in it until it's empty" {
@@ -217,6 +194,46 @@ test "an empty circle is closed for good" {
   var with_stray_invitation = sample_state()
   invite(edit with_stray_invitation, "cy", to: "old")
   expect broken_by("cy", db => seat(edit db, "cy", "old"), before: with_stray_invitation) == rule
+}
+
+fn start_as_di(edit db: State) {
+  db.circles.put("new", hosted_by("di"))
+  seat(edit db, "di", "new")
+}
+
+test "you start five circles a day at most" {
+  rule = "you start five circles a day at most"
+  var before = sample_state()
+  for i in 1..=4 {
+    before.departures.put(("{i}", "di"), gone_at(monday_morning))
+  }
+
+  expect is_allowed("di", db => start_as_di(edit db), before)
+  before.departures.put(("5", "di"), gone_at(monday_morning))
+  expect broken_by("di", db => start_as_di(edit db), before) == rule
+}
+
+// ## Invitations, and getting in
+
+test "only its host invites to a circle" {
+  rule = "only its host invites to a circle"
+  expect is_allowed("ann", db => invite_as_ann(edit db, "di"))
+  expect broken_by(each("bo", "di"), db => invite(edit db, "di")) == rule
+  expect broken_by("di", db => invite(edit db, "di", to: "old")) == rule
+  expect is_allowed(each("ann", "cy"), db => db.invitations.remove(("ink", "cy@example.com")))
+  expect broken_by("bo", db => db.invitations.remove(("ink", "cy@example.com"))) == rule
+}
+
+test "nobody gets into a circle uninvited" {
+  rule = "nobody gets into a circle uninvited"
+  expect is_allowed("cy", db => let_in(edit db, "cy"))
+  expect broken_by("ann", db => seat(edit db, "cy", "ink")) == rule
+  expect is_allowed("di", db => {
+    db.circles.put("new", hosted_by("di"))
+    seat(edit db, "di", "new")
+  })
+
+  expect broken_by(each("ann", "di"), db => seat(edit db, "di", "ink")) == rule
 }
 
 test "a circle holds 12, counting invitations" {
@@ -249,6 +266,20 @@ test "a host sends 24 invitations a day at most" {
   expect is_allowed("ann", db => invite_as_ann(edit db, "di"), before)
 }
 
+test "nobody keeps an invitation to come back with" {
+  rule = "nobody keeps an invitation to come back with"
+  expect broken_by("cy", db => seat(edit db, "cy", "ink")) == rule
+  expect broken_by("ann", db => invite_as_ann(edit db, each("ann", "bo"))) == rule
+}
+
+// ## Departures
+
+test "only you or the host can end your membership" {
+  rule = "only you or the host can end your membership"
+  expect is_allowed(each("ann", "bo"), db => see_out(edit db, "bo"))
+  expect broken_by("cy", db => see_out(edit db, "bo")) == rule
+}
+
 test "a rival never vanishes" {
   rule = "a rival never vanishes"
   expect broken_by(each("ann", "bo"), db => db.memberships.remove("bo")) == rule
@@ -267,7 +298,7 @@ test "a rival never vanishes" {
 test "only someone who has gone is a past rival" {
   rule = "only someone who has gone is a past rival"
   expect broken_by("ann", db => record_departure(edit db, each("bo", "di"))) == rule
-  expect broken_by("ed", db => seat(edit db, "ed", "ink")) == rule
+  expect broken_by("ed", db => let_in(edit db, "ed")) == rule
 }
 
 fn name_departure(edit db: State, id: Str, name: Name?) {
@@ -293,11 +324,15 @@ test "whoever goes keeps the name that they had" {
   expect broken_by("", db => name_departure(edit db, "ed", "Bo"), before) == rule
 }
 
-test "nobody keeps an invitation to come back with" {
-  rule = "nobody keeps an invitation to come back with"
-  expect broken_by("cy", db => seat(edit db, "cy", "ink")) == rule
-  expect broken_by("ann", db => invite_as_ann(edit db, each("ann", "bo"))) == rule
+test "a departure has the time that it happened" {
+  rule = "a departure has the time that it happened"
+  expect broken_by("bo", db => {
+    db.memberships.remove("bo")
+    db.departures.put(("ink", "bo"), gone_at(Moment.epoch()))
+  }) == rule
 }
+
+// ## Notices
 
 test "each joining is recorded as it happened" {
   rule = "each joining is recorded as it happened"
@@ -348,6 +383,8 @@ test "only its reader clears a notice" {
   }) == rule
 }
 
+// ## Results
+
 test "figures that are in never change" {
   rule = "figures that are in never change"
   expect broken_by("ann", db => put_solve(edit db, "ann", monday, each(1, 3), minutes: 5)) == rule
@@ -393,12 +430,16 @@ test "a result is sealed and numbered for its circle" {
   expect not found_at_start.has_sound_results()
 }
 
+// ## Waiting lists
+
 test "you only tidy your own waiting list" {
   rule = "you only tidy your own waiting list"
   expect is_allowed("bo", db => db.set_aside.put(("ink", "bo", monday), Moment.epoch()))
   expect broken_by("ann", db => db.set_aside.put(("ink", "bo", monday), Moment.epoch())) == rule
   expect broken_by("ed", db => db.set_aside.put(("ink", "ed", tuesday), Moment.epoch())) == rule
 }
+
+// ## Remarks
 
 test "only its author writes a remark, and only they or the host erase it" {
   rule = "only its author writes a remark, and only they or the host erase it"
@@ -438,27 +479,15 @@ test "you add 100 remarks a day at most" {
   expect broken_by("ann", db => put_remark(edit db, "101", "ann", monday), before) == rule
 }
 
-fn start_as_di(edit db: State) {
-  db.circles.put("new", hosted_by("di"))
-  seat(edit db, "di", "new")
+test "a remark says which results came before it" {
+  after_arrival = each(0, 1, 3)
+  expect broken_by("ann", db => {
+    put_remark(edit db, "new", "ann", monday)
+    _ = db.remarks.update(("ink", "new"), it => { it.after_arrival = after_arrival })
+  }) == "a remark says which results came before it"
 }
 
-test "you start five circles a day at most" {
-  rule = "you start five circles a day at most"
-  expect broken_by("bo", db => {
-    db.memberships.remove("bo")
-    db.departures.put(("ink", "bo"), gone_at(Moment.epoch()))
-  }) == rule
-
-  var before = sample_state()
-  for i in 1..=4 {
-    before.departures.put(("{i}", "di"), gone_at(monday_morning))
-  }
-
-  expect is_allowed("di", db => start_as_di(edit db), before)
-  before.departures.put(("5", "di"), gone_at(monday_morning))
-  expect broken_by("di", db => start_as_di(edit db), before) == rule
-}
+// ## Silences
 
 test "only entering or joining ends a silence" {
   rule = "only entering or joining ends a silence"
@@ -481,6 +510,8 @@ test "only entering or joining ends a silence" {
   expect is_allowed("", db => db.last_heard.put("bo", monday_morning), before)
   expect broken_by("", db => db.last_heard.put("bo", Moment.epoch()), before) == rule
 }
+
+// ## Morning letters
 
 const every_day = Subscription {
   frequency: :daily,
@@ -544,12 +575,4 @@ test "what's been told stays told" {
 
   expect broken_by("bo", db => db.bookmarks.put(("ink", "bo"), earlier), before) == rule
   expect broken_by("bo", db => db.bookmarks.remove(("ink", "bo")), before) == rule
-}
-
-test "a remark says which results came before it" {
-  after_arrival = each(0, 1, 3)
-  expect broken_by("ann", db => {
-    put_remark(edit db, "new", "ann", monday)
-    _ = db.remarks.update(("ink", "new"), it => { it.after_arrival = after_arrival })
-  }) == "a remark says which results came before it"
 }
