@@ -36,6 +36,28 @@ pub fn player_in(db: State, user: User, circle_id: Str) -> Player {
   fail calls.forbidden("You're no longer in the circle that this was for, so nothing was saved.")
 }
 
+// The same, for a mutation that has its own answer for a player who has moved to another circle.
+// This is none for them, and refuses someone who is in no circle as `player` does.
+pub fn player_unless_moved(db: State, user: User, circle_id: Str) -> Player? {
+  claim succeeds == (db.circle_of(user.id) is not none)
+  claim if succeeds { (result is not none) == (db.circle_of(user.id) == circle_id) }
+  claim if succeeds and result is some(found) {
+    found.id == user.id and found.circle_id == circle_id
+  }
+
+  me = player(db, user)
+  if me.circle_id == circle_id { some(me) } else { none }
+}
+
+fn is_in(db: State, circle_id: Str, id: Str) -> Bool {
+  claim result == (db.circle_of(id) == circle_id)
+
+  db.memberships.get(id)?.circle_id == circle_id
+}
+
+// Whether someone is in the player's circle now.
+pub fn is_present(db: State, me: Player, id: Str) -> Bool { is_in(db, me.circle_id, id) }
+
 // ## People
 
 fn person(db: State, id: Str) -> Person { db.people.get(id) else panic("joining saves a person") }
@@ -48,7 +70,7 @@ pub fn own_email(db: State, me: Player) -> Text { person(db, me.id).email }
 
 // What a circle calls someone who is or has been in it.
 fn name_in(db: State, circle_id: Str, id: Str) -> Name {
-  if db.memberships.get(id)?.circle_id == circle_id { return person(db, id).name }
+  if is_in(db, circle_id, id) { return person(db, id).name }
   db.departures.get((circle_id, id))?.name else panic("whoever has gone has left their name")
 }
 
@@ -113,7 +135,7 @@ pub fn rival(db: State, me: Player, id: Str) -> Friend {
 }
 
 pub fn check_is_present(db: State, me: Player, friend_id: Str) {
-  if friend_id == me.id or db.memberships.get(friend_id)?.circle_id != me.circle_id {
+  if friend_id == me.id or not is_present(db, me, friend_id) {
     fail calls.not_found("They aren't in your circle.")
   }
 }

@@ -14,8 +14,9 @@ export mutation leave(user: User, edit db: State, now: Now, circle_id: Text, is_
     (old db).circle_of(user.id) == circle_id and is_last == ((old db).headcount(circle_id) == 1)
   }
 
-  me = access.player(db, user)
-  if me.circle_id != circle_id { fail calls.invalid("You've already left that circle.") }
+  // They have what they asked for, so `player_in`'s "nothing was saved" would mislead them.
+  me = access.player_unless_moved(db, user, circle_id)
+    else fail calls.invalid("You've already left that circle.")
 
   is_alone = db.headcount(me.circle_id) == 1
   if access.is_host(db, me) and not is_alone {

@@ -42,7 +42,6 @@ fn Notice.new(db: State, me: Player, newcomer_id: Str) -> Notice {
 
   Joining { number, name, email, host_name, joined_at, .. } =
     access.unread_joining(db, me, newcomer_id) else panic("the player has this notice")
-  has_left = db.memberships.get(newcomer_id)?.circle_id != me.circle_id
   Notice {
     circle_id: me.circle_id,
     newcomer_id,
@@ -51,7 +50,7 @@ fn Notice.new(db: State, me: Player, newcomer_id: Str) -> Notice {
     email,
     host_name,
     joined_at,
-    has_left,
+    has_left: not access.is_present(db, me, newcomer_id),
   }
 }
 
@@ -63,7 +62,8 @@ pub spec fn Notice.is_true_for(self, db: State, circle_id: Str) -> Bool {
 }
 
 // The call names the joining that the player read about. It may arrive late, when the newcomer has
-// joined again or the player is in another circle, and then it does nothing.
+// joined again or the player is in another circle, and then it does nothing. It isn't
+// refused, since the notice that they meant is no longer one that they're shown.
 export mutation clear(user: User, edit db: State, circle_id: Text, newcomer_id: Text, number: Int) {
   // Of the player's notices, that one goes and the others stay.
   claim succeeds == ((old db).circle_of(user.id) is not none)
@@ -75,9 +75,9 @@ export mutation clear(user: User, edit db: State, circle_id: Text, newcomer_id: 
       == ((old db).has_notice(in_circle, user.id, about) and not is_named)
   }
 
-  me = access.player(db, user)
+  me = access.player_unless_moved(db, user, circle_id) else return
   var joining = access.unread_joining(db, me, newcomer_id) else return
-  if me.circle_id != circle_id or joining.number != number { return }
+  if joining.number != number { return }
   joining.cleared_by.push(me.id)
   db.joinings.put((circle_id, newcomer_id), joining)
 }

@@ -88,7 +88,9 @@ export mutation add(
   db.remarks.insert((me.circle_id, tx.new_id()), remark)
 }
 
-// A remark can't be edited, so its id says just what the player saw.
+// This needn't name its circle. No two remarks share an id, and it only looks in the player's
+// present circle, so a late call finds nothing. Nor can a remark be edited, so its id says just
+// what the player saw.
 export mutation erase(user: User, edit db: State, id: Text) {
   // Its author and the present host can always erase a remark that they can read, and nobody else.
   claim succeeds == (old db).may_erase_remark(user.id, id)
