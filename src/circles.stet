@@ -1,8 +1,8 @@
-// Starting a circle, and naming it.
+// Starting a circle, getting into one, and naming it.
 import calls { Edit }
 import time
 import server/backend { Tx, User }
-import ./access { Friend }
+import ./access { Friend, Player }
 import ./names
 import ./news
 import ./state { Circle, Membership, Name, State }
@@ -55,9 +55,17 @@ export mutation start(user: User, edit db: State, edit tx: Tx, details: Details)
     host_id: user.id,
   })
 
+  _ = see_in(edit db, user, circle_id, tx.now)
+}
+
+// Puts someone in a circle that they've started or been invited to. Their silence and their news
+// both count from now.
+pub fn see_in(edit db: State, user: User, circle_id: Str, now: Moment) -> Player {
   db.memberships.insert(user.id, Membership { circle_id })
-  db.last_heard.put(user.id, tx.now)
-  news.start_afresh(edit db, access.player(db, user), tx.now)
+  db.last_heard.put(user.id, now)
+  me = access.player(db, user)
+  news.start_afresh(edit db, me, now)
+  me
 }
 
 export mutation rename(

@@ -4,11 +4,11 @@ import calls
 import email { Email }
 import server/backend { Now, Tx, User }
 import ./access
+import ./circles
 import ./invitation_mail { Letter }
 import ./names
-import ./news
 import ./notices
-import ./state { Invitation, max_circle_size, Membership, Name, State }
+import ./state { Invitation, max_circle_size, Name, State }
 
 pub data Sent { key email: Text, name: Text }
 pub data Received { key circle_id: Text, circle_name: Text, paper: Text, host_name: Text }
@@ -86,11 +86,10 @@ export mutation accept(user: User, edit db: State, now: Now, circle_id: Text) {
   }
 
   db.invitations.remove(invitation)
-  db.memberships.insert(user.id, Membership { circle_id })
-  db.last_heard.put(user.id, now)
-  notices.announce(edit db, user, now)
+  is_back = db.departures.has((circle_id, user.id))
   db.departures.remove((circle_id, user.id))
-  news.start_afresh(edit db, access.player(db, user), now)
+  me = circles.see_in(edit db, user, circle_id, now)
+  notices.announce(edit db, me, is_back, now)
 }
 
 export mutation decline(user: User, edit db: State, circle_id: Text) {

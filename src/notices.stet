@@ -82,21 +82,17 @@ export mutation clear(user: User, edit db: State, circle_id: Text, newcomer_id: 
   db.joinings.put((circle_id, newcomer_id), joining)
 }
 
-// Call this once the user is in the circle, and while any departure of theirs is still saved.
-pub fn announce(edit db: State, user: User, now: Moment) {
-  me = access.player(db, user)
-  circle_id = me.circle_id
-  newcomer = access.own_person(db, user)
-  number = last_number(db, circle_id) + 1
+// Tells the circle that the player has just joined. `is_back` is true if they'd been in it before.
+pub fn announce(edit db: State, me: Player, is_back: Bool, now: Moment) {
+  number = last_number(db, me.circle_id) + 1
 
   // This is the form in which rules.stet asks for it.
-  prove db.joinings.all().under(circle_id).values().all(it => it.number < number)
-  is_back = db.departures.has((circle_id, user.id))
-  db.joinings.put((circle_id, user.id), Joining {
+  prove db.joinings.all().under(me.circle_id).values().all(it => it.number < number)
+  db.joinings.put((me.circle_id, me.id), Joining {
     number,
-    first_number: if is_back { db.first_joining(circle_id, user.id) } else { number },
-    name: newcomer.name,
-    email: newcomer.email,
+    first_number: if is_back { db.first_joining(me.circle_id, me.id) } else { number },
+    name: access.own_name(db, me),
+    email: access.own_email(db, me),
     host_name: access.host_name(db, me),
     joined_at: now,
   })
