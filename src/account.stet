@@ -3,8 +3,8 @@ import calls { Edit }
 import email { Email }
 import server/backend { Password, Session, User }
 import ./access
-import ./account_mail
 import ./names
+import ./outbox
 import ./state { database, Person, State }
 
 pub type Name = state.Name
@@ -37,7 +37,7 @@ export mutation join(
   safe to repeat
 
   names.check(name, field: "name")
-  account_mail.check_can_send()
+  outbox.check_can_send()
   backend.sign_up_with_code(edit session, "{email}", password, code, database, (draft, user) => {
     account = draft.tx.members.get(user.id) else panic("signing up saves an account")
     if account.unconfirmed { panic("the mailed code confirms the address") }

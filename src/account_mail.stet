@@ -1,52 +1,34 @@
 // The mail that shows that an address is someone's: a code to join, and a link to choose a
-// password.
-import calls
-import logging
+// password. Both come from the sender's address alone, with no name.
 import smtp
 import server/email_codes
 import server/jobs
 import server/mail
 import server/members
 import server/password_reset
-import ./mail_settings { Mailer }
+import ./outbox { Outbox }
 
-// Keeps someone from waiting for a mail that can't come.
-pub fn check_can_send() {
-  _ = read_settings() catch _ { fail calls.forbidden("This site can't send email yet.") }
-}
-
-pub fn read_settings() -> (Mailer, Href) { (mail_settings.mailer(), mail_settings.site_url()) }
-
-// Sends the codes to join until the server stops. `send_links` logs what's wrong with the settings.
+// Sends the codes to join until the server stops.
 pub fn send_codes<D: email_codes.Database>(database: D) {
-  (mailer, _) = read_settings() catch _ { return }
-  email_codes.send_codes(database, (address, code) => send_code(mailer, address, code))
+  outbox = Outbox.open() else return
+  email_codes.send_codes(database, (address, code) => send_code(outbox, address, code))
 }
 
 // If this fails, it's called again later.
-fn send_code(mailer: Mailer, address: smtp.Address, code: Str) {
-  message = smtp.Mail {
-    sender: smtp.Mailbox { name: "", address: mailer.sender },
-    to: [smtp.Mailbox { name: "", address }],
-    subject: "Your code to join Crossword Rivals",
-    text: "{code}\n\nEnter that code within an hour. {closing}",
-  }
-
-  with mail.Transport = mailer.relay { jobs.require_sent(mail.try_send("", message)) }
+fn send_code(outbox: Outbox, address: smtp.Address, code: Str) {
+  text = "{code}\n\nEnter that code within an hour. {closing}"
+  message = outbox.message(address, "Your code to join Crossword Rivals", text, sender_name: "")
+  with mail.Transport = outbox.mailer.relay { jobs.require_sent(mail.try_send("", message)) }
 }
 
 // Sends the links to choose a password until the server stops.
 pub fn send_links<D: members.Database>(database: D) {
-  (mailer, site_url) = read_settings() catch e {
-    logging.warn("nobody can join, be invited or reset a password, since mail can't be sent: {e}")
-    return
-  }
-
-  with mail.Transport = mailer.relay {
+  outbox = Outbox.open() else return
+  with mail.Transport = outbox.mailer.relay {
     password_reset.mail_codes(
-      mailer.sender.as_str(),
+      outbox.mailer.sender.as_str(),
       database,
-      code => link_text(site_url, code),
+      code => link_text(outbox.site_url, code),
       subject: "Reset your Crossword Rivals password",
     )
   }

@@ -7,9 +7,8 @@ import time
 import server/backend { Tx }
 import server/jobs
 import server/mail
-import ./account_mail
-import ./mail_settings { Mailer }
 import ./names
+import ./outbox { Outbox }
 import ./state { database, MailCount, State }
 
 // Anyone can start a circle, so without this they could send mail to strangers all day.
@@ -47,12 +46,11 @@ pub fn post(edit db: State, edit tx: Tx, letter: Letter) {
   Letters {}.add(edit tx, tx.user_id, letter)
 }
 
-// Sends the letters until the server stops. `account_mail.send_links` logs what's wrong with the
-// settings.
+// Sends the letters until the server stops.
 pub fn send_letters() {
-  (mailer, site_url) = account_mail.read_settings() catch _ { return }
+  outbox = Outbox.open() else return
   Letters {}.run_calls(database, :one_peer, job => {
-    if is_wanted(database.state(), job.value) { send(mailer, site_url, job) }
+    if is_wanted(database.state(), job.value) { send(outbox, job) }
   })
 }
 
@@ -71,19 +69,15 @@ fn is_wanted(db: State, letter: Letter) -> Bool {
   })
 }
 
-fn send(mailer: Mailer, site_url: Href, job: jobs.Job<Letter>) {
+fn send(outbox: Outbox, job: jobs.Job<Letter>) {
   address = smtp.Address.parse_international(job.value.to)
     else fail jobs.give_up(error.other("the invitation's address can't be mailed"))
 
-  message = smtp.Mail {
-    sender: smtp.Mailbox { name: "Crossword Rivals", address: mailer.sender },
-    to: [smtp.Mailbox { name: "", address }],
-    subject: "You're invited to a crossword rivalry",
-    text: wording(job.value, site_url),
-  }
+  text = wording(job.value, outbox.site_url)
+  message = outbox.message(address, "You're invited to a crossword rivalry", text)
 
   // A relay can be slow, so this looks again just before the letter's last line goes.
-  jobs.require_sent(mail.try_send_smtp_if(mailer.relay, job.idempotency_key, message, () => {
+  jobs.require_sent(mail.try_send_smtp_if(outbox.mailer.relay, job.idempotency_key, message, () => {
     is_wanted(database.state(), job.value)
   }))
 }

@@ -7,11 +7,10 @@ import server/backend { Tx }
 import server/jobs
 import server/mail
 import ./access
-import ./account_mail
-import ./mail_settings { Mailer }
 import ./morning_letter
 import ./mornings
 import ./news
+import ./outbox { Outbox }
 import ./state { Bookmark, database, Mailing, State }
 
 data Readers {}
@@ -28,14 +27,13 @@ fn queue(edit db: State, edit tx: Tx, reader_id: Str) {
   Readers {}.add(edit tx, reader_id, reader_id)
 }
 
-// Sends the letters until the server stops. `account_mail.send_links` logs what's wrong with the
-// settings.
+// Sends the letters until the server stops.
 pub fn send_letters() {
-  (mailer, site_url) = account_mail.read_settings() catch _ { return }
+  outbox = Outbox.open() else return
   options = jobs.Options { give_up: :not_ever }
   Readers {}.run(database, :one_peer, job => {
     at = Clock.now()
-    Visit { at, sent: send(mailer, site_url, job.value, at) }
+    Visit { at, sent: send(outbox, job.value, at) }
   }, finish, options)
 }
 
@@ -78,7 +76,7 @@ fn letter_for(db: State, reader_id: Str, site_url: Href, now: Moment) -> Letter?
 }
 
 // If this fails, it's called again later.
-fn send(mailer: Mailer, site_url: Href, reader_id: Str, now: Moment) -> Letter? {
+fn send(outbox: Outbox, reader_id: Str, now: Moment) -> Letter? {
   // The only mail is the letter that was written for this reader.
   claim before mail.try_send_smtp_if(m: handed) {
     any letter_for(reader_id: id) returned some(written) {
@@ -86,23 +84,18 @@ fn send(mailer: Mailer, site_url: Href, reader_id: Str, now: Moment) -> Letter? 
     }
   }
 
-  letter = try letter_for(database.state(), reader_id, site_url, now)
+  letter = try letter_for(database.state(), reader_id, outbox.site_url, now)
   address = smtp.Address.parse_international(letter.to) else {
     logging.warn("a morning letter's address can't be mailed")
     return none
   }
 
-  message = smtp.Mail {
-    sender: smtp.Mailbox { name: "Crossword Rivals", address: mailer.sender },
-    to: [smtp.Mailbox { name: "", address }],
-    subject: "Your crossword news",
-    text: letter.text,
-  }
+  message = outbox.message(address, "Your crossword news", letter.text)
 
   // A relay can be slow, so the letter is written again just before its last line goes. If it
   // would now be different, the relay drops it.
-  verdict = mail.try_send_smtp_if(mailer.relay, "", message, () => {
-    letter_for(database.state(), reader_id, site_url, Clock.now())?.text == letter.text
+  verdict = mail.try_send_smtp_if(outbox.mailer.relay, "", message, () => {
+    letter_for(database.state(), reader_id, outbox.site_url, Clock.now())?.text == letter.text
   })
 
   // An address that's refused keeps its news for its next morning, and isn't tried all day.

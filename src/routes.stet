@@ -11,6 +11,7 @@ import ./matches
 import ./morning_letter
 import ./morning_mail
 import ./notices
+import ./outbox
 import ./puzzles
 import ./quiet
 import ./record
@@ -44,6 +45,7 @@ pub fn add(edit router: backend.Router) {
   subscriptions.add_routes(edit router)
   waiting.add_routes(edit router)
   backend.add_sign_out(edit router, database)
+  router.background(() => outbox.warn_if_shut())
   router.background(() => account_mail.send_codes(database))
   router.background(() => account_mail.send_links(database))
   router.background(() => invitation_mail.send_letters())
