@@ -15,7 +15,7 @@ import ./state { database, MailCount, State }
 const max_mails_a_day = 24
 
 // The ids may be none in a letter that an earlier release queued.
-pub data Letter {
+pub data InvitationLetter {
   to: Text,
   name: Text,
   host_name: Text,
@@ -25,17 +25,17 @@ pub data Letter {
   invitation_id: Text? = none,
 }
 
-pub Letter is Json { is_saved = true }
+pub InvitationLetter is Json { is_saved = true }
 
-data Letters {}
+data InvitationLetters {}
 
-Letters is jobs.Queue {
+InvitationLetters is jobs.Queue {
   name = "invitations"
-  Value = Letter
+  Value = InvitationLetter
 }
 
 // The letter is saved in the same change as its invitation, and sent soon after.
-pub fn post(edit db: State, edit tx: Tx, letter: Letter) {
+pub fn post(edit db: State, edit tx: Tx, letter: InvitationLetter) {
   today = time.date(tx.now)
   sent = if db.mail_counts.get(tx.user_id) is some(it) and it.day == today { it.count } else { 0 }
   if sent >= max_mails_a_day {
@@ -43,19 +43,19 @@ pub fn post(edit db: State, edit tx: Tx, letter: Letter) {
   }
 
   db.mail_counts.put(tx.user_id, MailCount { day: today, count: sent + 1 })
-  Letters {}.add(edit tx, tx.user_id, letter)
+  InvitationLetters {}.add(edit tx, tx.user_id, letter)
 }
 
 // Sends the letters until the server stops.
 pub fn send_letters() {
   outbox = Outbox.open() else return
-  Letters {}.run_calls(database, :one_peer, job => {
+  InvitationLetters {}.run_calls(database, :one_peer, job => {
     if is_wanted(database.state(), job.value) { send(outbox, job) }
   })
 }
 
 // A letter can wait for days if the relay is down, and its invitation may have gone by then.
-fn is_wanted(db: State, letter: Letter) -> Bool {
+fn is_wanted(db: State, letter: InvitationLetter) -> Bool {
   // Another invitation to the same person doesn't count.
   claim if result {
     any circle_id: Text {
@@ -69,7 +69,7 @@ fn is_wanted(db: State, letter: Letter) -> Bool {
   })
 }
 
-fn send(outbox: Outbox, job: jobs.Job<Letter>) {
+fn send(outbox: Outbox, job: jobs.Job<InvitationLetter>) {
   address = smtp.Address.parse_international(job.value.to)
     else fail jobs.give_up(error.other("the invitation's address can't be mailed"))
 
@@ -82,7 +82,7 @@ fn send(outbox: Outbox, job: jobs.Job<Letter>) {
   }))
 }
 
-fn wording(letter: Letter, site_url: Href) -> Text {
+fn wording(letter: InvitationLetter, site_url: Href) -> Text {
   // Whatever the names are, it has just the lines that are written here.
   claim names.control_count(result) == 13
 

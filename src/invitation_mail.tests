@@ -40,7 +40,7 @@ test "a name with line breaks is refused, and makes no invitation or letter" wit
 }
 
 test "a letter has a space for each control character in a name that was saved earlier" {
-  saved = Letter {
+  saved = InvitationLetter {
     to: "di@example.com",
     name: "Di\r\nDale",
     host_name: "Zoë\tO'Brien",
@@ -235,7 +235,7 @@ test "a letter that a slow relay has begun to take only arrives if its invitatio
 }
 
 test "a letter that an earlier release queued only goes for an invitation that one made" {
-  queued = Letter {
+  queued = InvitationLetter {
     to: "zed@example.com",
     name: "Zed",
     host_name: "Ann",
@@ -250,5 +250,6 @@ test "a letter that an earlier release queued only goes for an invitation that o
   db.invitations.put(("other", queued.to), Invitation { name: "Zedekiah" })
   expect not is_wanted(db, queued)
   db.invitations.put(("ink", queued.to), Invitation { name: "Zed" })
-  expect is_wanted(db, queued) and not is_wanted(db, Letter { ..queued, circle_id: "closed" })
+  expect is_wanted(db, queued)
+    and not is_wanted(db, InvitationLetter { ..queued, circle_id: "closed" })
 }

@@ -5,7 +5,7 @@ import email { Email }
 import server/backend { Now, Tx, User }
 import ./access
 import ./circles
-import ./invitation_mail { Letter }
+import ./invitation_mail { InvitationLetter }
 import ./names
 import ./notices
 import ./state { Invitation, max_circle_size, Name, State }
@@ -56,7 +56,7 @@ export mutation invite(
   id = tx.new_id()
   db.invitations.insert((me.circle_id, address), Invitation { name, id })
   host_name = access.own_person(db, user).name
-  letter = Letter {
+  letter = InvitationLetter {
     to: address,
     name,
     host_name,

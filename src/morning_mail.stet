@@ -38,13 +38,13 @@ pub fn send_letters() {
 }
 
 // When a job looked for a letter to send, and the one that the relay took, if any.
-data Visit { at: Moment, sent: Letter? }
+data Visit { at: Moment, sent: MorningLetter? }
 
 // A letter tells the news up to `told`, on its reader's `date`.
-data Letter { to: Text, text: Text, circle_id: Text, told: Bookmark, date: Date }
+data MorningLetter { to: Text, text: Text, circle_id: Text, told: Bookmark, date: Date }
 
 // This is none unless a letter should go to them now.
-fn letter_for(db: State, reader_id: Str, site_url: Href, now: Moment) -> Letter? {
+fn letter_for(db: State, reader_id: Str, site_url: Href, now: Moment) -> MorningLetter? {
   // It's to their own address. They've asked for letters, and their last was on an earlier date.
   claim if result is some(letter) {
     db.people.row(reader_id)?.email == letter.to
@@ -66,7 +66,7 @@ fn letter_for(db: State, reader_id: Str, site_url: Href, now: Moment) -> Letter?
   me = try access.letter_reader(db, reader_id)
   lines = morning_letter.lines_for(db, me, now)
   if lines.is_empty() { return none }
-  Letter {
+  MorningLetter {
     to: access.own_email(db, me),
     text: morning_letter.as_text(lines, site_url, subscription.stop_code),
     circle_id: me.circle_id,
@@ -76,7 +76,7 @@ fn letter_for(db: State, reader_id: Str, site_url: Href, now: Moment) -> Letter?
 }
 
 // If this fails, it's called again later.
-fn send(outbox: Outbox, reader_id: Str, now: Moment) -> Letter? {
+fn send(outbox: Outbox, reader_id: Str, now: Moment) -> MorningLetter? {
   // The only mail is the letter that was written for this reader.
   claim before mail.try_send_smtp_if(m: handed) {
     any letter_for(reader_id: id) returned some(written) {
