@@ -8,13 +8,14 @@ import server/backend { Tx }
 import server/jobs
 import server/mail
 import ./names
+import ./older_data
 import ./outbox { Outbox }
 import ./state { database, MailCount, State }
 
 // Anyone can start a circle, so without this they could send mail to strangers all day.
 const max_mails_a_day = 24
 
-// The ids may be none in a letter that an earlier release queued.
+// The ids are only none in older data (older_data.stet).
 pub data InvitationLetter {
   to: Text,
   name: Text,
@@ -64,8 +65,8 @@ fn is_wanted(db: State, letter: InvitationLetter) -> Bool {
   }
 
   db.invitations.all_with_key(it => it.email, letter.to).to_list().any((((circle_id, _), open)) => {
-    (open.id, open.name) == (letter.invitation_id, letter.name)
-      and (letter.circle_id else circle_id) == circle_id
+    id = letter.invitation_id else return older_data.may_be_for(letter, circle_id, open)
+    open.id == id
   })
 }
 

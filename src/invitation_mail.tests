@@ -39,7 +39,7 @@ test "a name with line breaks is refused, and makes no invitation or letter" wit
   })
 }
 
-test "a letter has a space for each control character in a name that was saved earlier" {
+test "a letter has a space for each control character in a name from older data" {
   saved = InvitationLetter {
     to: "di@example.com",
     name: "Di\r\nDale",
@@ -234,7 +234,7 @@ test "a letter that a slow relay has begun to take only arrives if its invitatio
   })
 }
 
-test "a letter that an earlier release queued only goes for an invitation that one made" {
+test "a letter from before invitations had ids only goes for an invitation that has none" {
   queued = InvitationLetter {
     to: "zed@example.com",
     name: "Zed",

@@ -2,9 +2,8 @@
 // can get a second try at a puzzle, or undo a set, by leaving.
 import calls
 import server/backend { Now, User }
-import server/rules
 import ./access
-import ./state { Circle, database, Departure, State }
+import ./state { Circle, Departure, State }
 
 // `circle_id` and `is_last` are what the player was asked about, since the call may arrive late,
 // and a circle closes for good when its last player goes.
@@ -50,20 +49,4 @@ fn see_out(edit db: State, circle_id: Str, person_id: Str, now: Moment) {
   db.memberships.remove(person_id)
   name = db.people.get(person_id)?.name
   db.departures.put((circle_id, person_id), Departure { left_at: now, name })
-}
-
-// An earlier release saved no names for those who had gone, so they keep the ones that they have at
-// this one's first start.
-pub fn name_those_gone() {
-  if unnamed(database.state()).is_empty() { return }
-  database.change(rules.no_caller(), (db, _) => {
-    for key in unnamed(db) {
-      name = db.people.get(key.1)?.name
-      _ = db.departures.update(key, it => { it.name = name })
-    }
-  })
-}
-
-fn unnamed(db: State) -> List<(Text, Text)> {
-  db.departures.all().keys().filter(key => db.departures.get(key)?.name is none)
 }

@@ -14,11 +14,10 @@ import server/private_rows
 import server/saved_state
 import ./access
 import ./fair_play
-import ./leaving
 import ./morning_mail
+import ./older_data
 import ./privacy
 import ./puzzles
-import ./quiet
 import ./remarks
 import ./routes
 import ./state { database }
@@ -40,8 +39,7 @@ fn main() {
   routes.config().validate(host)  // so that a bad setting stops it before it upgrades the data
   var page = built_page.load()
   with saved_state.Store = database.open(state.store_options) {
-    quiet.start_counting()
-    leaving.name_those_gone()
+    older_data.upgrade()
 
     // After a deploy, a returning visitor then downloads only what has changed in the scripts.
     earlier_pages.remember(edit page, database.upload_folder().path)

@@ -1,5 +1,5 @@
-// A name is one line, so that it can't forge a paragraph in a letter. Names that were saved
-// before that was so may have anything in them, which is why `Name` doesn't say it.
+// A name is one line, so that it can't forge a paragraph in a letter. `Name` doesn't say so,
+// since one in older data may have anything in it (older_data.stet).
 import calls
 
 // The control characters, and Unicode's line and paragraph separators.

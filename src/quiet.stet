@@ -1,8 +1,7 @@
 // These friends live alone, so the others are told when one of them stops entering puzzles.
 import server/backend { Now, User }
-import server/rules
 import ./access { Friend, Player }
-import ./state { database, State }
+import ./state { State }
 
 // `since` is when they last entered a puzzle or joined.
 pub data Silence { friend: Friend, since: Moment }
@@ -40,30 +39,4 @@ pub spec fn Silence.is_true_for(self, db: State, me: Player, now: Moment) -> Boo
     and db.circle_of(@friend.id) == me.circle_id
     and db.last_heard.row(@friend.id) == @since
     and @since + 240h <= now
-}
-
-// An earlier release saved no times for its members, so theirs count from this one's first start.
-pub fn start_counting() {
-  if uncounted(database.state()).is_empty() { return }
-  database.change(rules.no_caller(), (db, tx) => count_from(edit db, tx.now))
-}
-
-fn count_from(edit db: State, now: Moment) {
-  claim identical(db, State { ..old db, last_heard: db.last_heard })
-  claim only_begins_counts(db, old db, now)
-
-  for id in uncounted(db) { db.last_heard.put(id, now) }
-}
-
-spec fn only_begins_counts(db: State, earlier: State, now: Moment) -> Bool {
-  every id: Text {
-    db.last_heard.row(id) == earlier.last_heard.row(id)
-      or (earlier.last_heard.row(id) is none
-        and earlier.circle_of(id) is not none
-        and db.last_heard.row(id) == now)
-  }
-}
-
-fn uncounted(db: State) -> List<Text> {
-  db.memberships.all().keys().filter(id => not db.last_heard.has(id))
 }

@@ -334,7 +334,7 @@ fn departures_are_true(before: State, after: State) -> Bool {
   })
 }
 
-// A departure is only edited to give it a name, if an earlier release saved it with none.
+// A departure is only edited to give it a name, if it has none (older_data.stet).
 fn parting_names_stay(before: State, after: State) -> Bool {
   after.departures.all_changes(before.departures, ((circle_id, id), was, changed) => {
     departure = changed else return true
@@ -532,7 +532,8 @@ fn keep_silence_rules(before: State, after: State, edit tx: saved_state.Tx) {
   proved require kept_silences
 }
 
-// Entering and joining always end one. Someone who has no time yet can be given the present.
+// Entering and joining always end one. Someone who has no time yet, as in older data, can be given
+// the present.
 fn silences_are_timed(before: State, after: State, now: Moment) -> Bool {
   is_entry_timed =
     after.solves.all_changes(before.solves, ((_, id, _), _, _) => after.last_heard.get(id) == now)

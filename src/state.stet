@@ -1,5 +1,6 @@
 // What the server saves. Rows are held in memory, and each change is synced to a log on disk before
 // the reply is sent. rules.stet says what no change may do, and access.stet says who may see what.
+// older_data.stet says what's missing from rows that past releases saved.
 part results
 part rules
 
@@ -36,8 +37,8 @@ pub MembershipIndexes is store.Indexes<Text, Membership> {
   }
 }
 
-// `name` is the one that they had when they went, and the circle knows them by no other. An earlier
-// release saved just the time, so those have none until `leaving.name_those_gone` has run.
+// `name` is the one that they had when they went, and the circle knows them by no other. It's only
+// none in older data, until that has been upgraded (older_data.stet).
 pub data Departure { left_at: Moment, name: Name? }
 
 pub Departure is store.Row {
@@ -55,7 +56,7 @@ pub DepartureIndexes is store.Indexes<(Text, Text), Departure> {
 }
 
 // `name` is what the host called them. It's in their letter, and only a host sees it otherwise.
-// `id` tells it from other invitations to the same person. An earlier release's have none.
+// `id` tells it from other invitations to the same person. Older data has none.
 pub data Invitation { name: Name, id: Text? = none }
 pub data InvitationIndexes { email: store.Index<Text> }
 
@@ -66,7 +67,7 @@ pub InvitationIndexes is store.Indexes<(Text, Text), Invitation> {
 // The last time that someone accepted an invitation to a circle, with the names as they were then.
 // This one row is the notice for all of its readers, since a circle may have any number of past
 // rivals. Each joining has a higher `number` than its circle's earlier ones, and `first_number` is
-// that of this person's first, or 0 if that was never recorded.
+// that of this person's first, or 0 if they started the circle or came before notices.
 pub data Joining {
   number: Int,
   first_number: Int,
@@ -86,8 +87,7 @@ pub data MailCount { day: Date, count: Int }
 pub data Solve { arrival: Int, figures: Private<Figures> }
 
 // Something that was said about the puzzle of `date`. Only `access.remark` can open its text.
-// `after_arrival` is the number of the circle's last result before it, or 0 if that wasn't
-// recorded.
+// `after_arrival` is the number of the circle's last result before it, or 0 in older data.
 pub data Remark {
   date: Date,
   author_id: Text,
@@ -181,7 +181,8 @@ pub fn State.headcount(self, circle_id: Str) -> Int {
   @memberships.count_by(it => it.circle, circle_id)
 }
 
-// Nobody is told of the joinings up to their own first. This is 0 for a circle's founder.
+// Nobody is told of the joinings up to their own first. This is 0 for a circle's founder,
+// and in older data.
 pub fn State.first_joining(self, circle_id: Str, id: Str) -> Int {
   @joinings.get((circle_id, id))?.first_number else 0
 }

@@ -1,6 +1,4 @@
-// Most of these scenes start on test/earlier_data, which was saved by the last release that had no
-// notices and let a name have anything in it. There Ann hosts "Ink\nblots", and has won a set
-// against "Bo\tPeep" and lost the next puzzle. Cy has left, and a letter to Ed is still queued.
+// Scenes that start on data which past releases really saved.
 import test_tabs
 import time { Date }
 import server/scenarios { Checkpoint, TestClient, anonymous, as_user, checkpoint, move_clock, wait }
@@ -17,13 +15,13 @@ import ./notices
 import ./reset
 import ./subscriptions { Choice }
 
-const earlier_data = embed "../test/earlier_data/"
+// The last release that had no notices saved this. Ann hosts "Ink\nblots", and has won a set
+// against "Bo\tPeep" and lost the next puzzle. Cy has left, and a letter to Ed is still queued.
+const data_before_notices = embed "../test/data_before_notices/"
 
 // The last release that had no morning letter saved this in January. Ann hosts Bo and Cy, and has
 // a notice about each. She and Bo have entered January 1, he wrote on it, and he left her the 2nd.
 const data_before_letters = embed "../test/data_before_letters/"
-
-fn play_upgraded(scene: fn()) { play_upgraded_from(earlier_data, scene) }
 
 fn play_upgraded_from(files: [(Str, [u8])], scene: fn()) {
   paths = files.map(((name, _)) => "data/{name}")
@@ -44,9 +42,9 @@ fn invitation_to(address: Str) -> Text {
   letter?.body else panic("no invitation was mailed")
 }
 
-test "earlier data has its matches and no notices, and its names add no line to a letter"
+test "data from before notices has its matches and none, and its names add no line to a letter"
     with scenarios {
-  play_upgraded(() => {
+  play_upgraded_from(data_before_notices, () => {
     (ann, bo) = (returning("Ann"), returning("Bo"))
     expect ann.send(Server.matches.overview()).standings
         .map(it => (copy it.friend.name, it.sets_won, it.sets_lost, it.wins, it.losses))
@@ -61,7 +59,7 @@ test "earlier data has its matches and no notices, and its names add no line to 
 
 test "those who were in a circle before there were notices are told of later joinings"
     with scenarios {
-  play_upgraded(() => {
+  play_upgraded_from(data_before_notices, () => {
     (ann, bo, cy) = (returning("Ann"), returning("Bo"), returning("Cy"))
     _ = brought_in(ann, "Di")
     walk_out(bo)
@@ -73,7 +71,7 @@ test "those who were in a circle before there were notices are told of later joi
 }
 
 test "someone who had already gone keeps the name that he had at the first start" with scenarios {
-  play_upgraded(() => {
+  play_upgraded_from(data_before_notices, () => {
     (ann, cy) = (returning("Ann"), returning("Cy"))
     rename_to(cy, "Bo")
     expect own_circle(ann).past_friends.map(it => copy it.name) == ["Cy"]
@@ -82,8 +80,8 @@ test "someone who had already gone keeps the name that he had at the first start
   })
 }
 
-test "an earlier name can be left as it is, or mended" with scenarios, test_tabs {
-  play_upgraded(() => {
+test "a name that isn't one line can be left as it is, or mended" with scenarios, test_tabs {
+  play_upgraded_from(data_before_notices, () => {
     (ann, bo) = (returning("Ann"), returning("Bo"))
     tab = ann.open_tab("/circle")
     tab.type("Your newspaper", "The Dispatch")
@@ -100,7 +98,8 @@ test "an earlier name can be left as it is, or mended" with scenarios, test_tabs
   })
 }
 
-test "on earlier data, nobody is quiet until 240 hours after the first start" with scenarios {
+test "on data from before letters, nobody is quiet until 240 hours after the first start"
+    with scenarios {
   play_upgraded_from(data_before_letters, () => {
     ann = returning("Ann")
     move_clock(240h - 5m)
@@ -111,7 +110,7 @@ test "on earlier data, nobody is quiet until 240 hours after the first start" wi
   })
 }
 
-test "on earlier data, nobody gets a letter until they ask, and what was there is no news"
+test "on data from before letters, nobody gets one until they ask, and what was there is no news"
     with scenarios {
   play_upgraded_from(data_before_letters, () => {
     (ann, bo) = (returning("Ann"), returning("Bo"))
