@@ -1,7 +1,7 @@
 // What the server saves. Rows are held in memory, and each change is synced to a log on disk before
 // the reply is sent. rules.stet says what no change may do, and access.stet says who may see what.
 // older_data.stet says what's missing from rows that past releases saved.
-part results
+part proof_terms
 part rules
 
 import sha256

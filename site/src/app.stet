@@ -10,7 +10,7 @@ import ./puzzle_screen
 import ./record_screen
 import ./reset_screens
 import ./stop_screen
-import ./waiting_views
+import ./waiting_screen
 import ./welcome { Welcome }
 
 const config = site.Config {}

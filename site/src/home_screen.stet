@@ -11,10 +11,10 @@ import ../../src/remarks
 import ../../src/waiting
 import ./dates
 import ./entry_form { EntryForm }
+import ./headline_views { LatestResults }
 import ./invitation_views { InvitationCard }
 import ./layout { Field, Shell }
 import ./newcomer { Newcomer }
-import ./news_views { LatestResults }
 import ./notice_views { NoticeCard }
 import ./remark_views { LatestNotes }
 import ./scoreboard { Scoreboard, state_of_play }

@@ -9,8 +9,8 @@ import ../../src/puzzles { FriendsAttempt, Puzzle }
 import ../../src/remarks
 import ./dates
 import ./entry_form { EntryForm }
+import ./headline_views { SetBanners }
 import ./layout { Shell }
-import ./news_views { SetBanners }
 import ./remark_views { Margin }
 
 view PuzzleScreen(date: Date) at "/puzzles/{date}" in Shell {

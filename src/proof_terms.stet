@@ -3,6 +3,8 @@ part of state
 
 import ../share/scoring { Game, Match }
 
+// ## Circles
+
 pub spec fn State.circle_of(self, id: Str) -> Text? { @memberships.row(id)?.circle_id }
 
 // Whether someone is in a circle, or has been.
@@ -19,6 +21,8 @@ pub spec fn State.known_as(self, circle_id: Str, id: Str) -> Name? {
     @departures.row((circle_id, id))?.name
   }
 }
+
+// ## Notices
 
 // Whether someone who is or has been in a circle has a notice about a newcomer to it.
 pub spec fn State.has_notice(self, circle_id: Str, reader: Str, newcomer: Str) -> Bool {
@@ -51,6 +55,8 @@ pub spec fn State.keeps_notices(self, earlier: State, caller: Str) -> Bool {
   }
 }
 
+// ## Remarks
+
 // Whether a remark is one of their circle's, about a puzzle that they've entered.
 pub spec fn State.may_read_remark(self, player_id: Str, id: Str) -> Bool {
   @circle_of(player_id) is some(circle_id)
@@ -65,6 +71,8 @@ pub spec fn State.may_erase_remark(self, player_id: Str, id: Str) -> Bool {
     and (@remarks.row((circle_id, id))?.author_id == player_id
       or @circles.row(circle_id)?.host_id == player_id)
 }
+
+// ## Results and matches
 
 // What someone entered for a puzzle.
 pub spec fn State.entered(self, circle_id: Str, player_id: Str, date: Date) -> Figures? {
@@ -130,6 +138,8 @@ pub proof fn following_adds_up(first: State, second: State, third: State) {
   require second.follows(first) and third.follows(second)
   claim third.follows(first)
 }
+
+// ## Bookmarks
 
 // Nothing that a circle has so far comes after this bookmark.
 pub spec fn Bookmark.is_past_everything(self, db: State, circle_id: Str, now: Moment) -> Bool {
