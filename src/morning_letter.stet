@@ -30,13 +30,13 @@ pub fn lines_for(db: State, me: Player, now: Moment) -> List<Line> {
     + quiet_part(found.gone_quiet, subscription)
     + waiting_part(found)
     + results_part(found.results)
-    + notes_part(found.notes)
+    + remarks_part(found.remarks)
   if parts.is_empty() { return [] }
   [Line.words("Good morning, {access.own_name(db, me)}.")] + parts
 }
 
 pub fn as_text(lines: [Line], site_url: Href, stop_code: Str) -> Text {
-  // Whatever the names and notes are, it has just these lines and its ending's three.
+  // Whatever the names and remarks are, it has just these lines and its ending's three.
   claim names.control_count(result) == lines.size + 3
 
   // A browser doesn't send what follows the # to any server, so the code stays out of access logs.
@@ -106,15 +106,15 @@ fn lead(rival: Str, mine: Int, theirs: Int) -> Text {
   if mine > theirs { "you lead {mine}–{theirs}" } else { "{rival} leads {theirs}–{mine}" }
 }
 
-fn notes_part(notes: Newest<ShownRemark>) -> List<Line> {
-  under_heading("Notes", listing(notes, note => {
-    [Line.words("- {note.author}, on the puzzle of {in_full(note.date)}:")]
-      + quoted(note.text).map(line => Line.words(line))
-      + [Line.link(note.date)]
+fn remarks_part(written: Newest<ShownRemark>) -> List<Line> {
+  under_heading("Notes", listing(written, remark => {
+    [Line.words("- {remark.author}, on the puzzle of {in_full(remark.date)}:")]
+      + quoted(remark.text).map(line => Line.words(line))
+      + [Line.link(remark.date)]
   }))
 }
 
-// So that no note can pass for the letter's own words.
+// So that no remark can pass for the letter's own words.
 fn quoted(text: Str) -> List<Text> {
   claim every line in result { line.starts_with("> ") }
 

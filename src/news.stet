@@ -33,7 +33,7 @@ pub data News {
   waiting: Newest<WaitingPuzzle>,
   waiting_in_all: Int,
   results: Results,
-  notes: Newest<ShownRemark>,
+  remarks: Newest<ShownRemark>,
 }
 
 pub fn since(db: State, me: Player, told: Bookmark, now: Moment) -> News {
@@ -45,7 +45,7 @@ pub fn since(db: State, me: Player, told: Bookmark, now: Moment) -> News {
 
   claim every it in result.waiting.listed { is_newly_left(db, me, told, it.date) }
   claim every it in result.results.games.listed { is_new_game(db, me, told, it.friend.id, it.game) }
-  claim every it in result.notes.listed { is_new_note(db, me, told, it) }
+  claim every it in result.remarks.listed { is_new_remark(db, me, told, it) }
 
   pile = waiting.piles_of(db, me, limit: Size.largest()).waiting
   News {
@@ -54,7 +54,7 @@ pub fn since(db: State, me: Player, told: Bookmark, now: Moment) -> News {
     waiting: newest(newly_entered(db, me, told, pile.newest)),
     waiting_in_all: pile.total,
     results: results_of(db, me, completed_by_rivals(db, me, told)),
-    notes: newest(new_notes(db, me, told)),
+    remarks: newest(new_remarks(db, me, told)),
   }
 }
 
@@ -128,15 +128,15 @@ fn results_of(db: State, me: Player, games: [Completed]) -> Results {
 }
 
 // Newest first.
-fn new_notes(db: State, me: Player, told: Bookmark) -> List<ShownRemark> {
-  claim every it in result { is_new_note(db, me, told, it) }
+fn new_remarks(db: State, me: Player, told: Bookmark) -> List<ShownRemark> {
+  claim every it in result { is_new_remark(db, me, told, it) }
 
-  access.remark_ids(db, me).filter_map(id => new_note(db, me, told, id)).reversed()
+  access.remark_ids(db, me).filter_map(id => new_remark(db, me, told, id)).reversed()
 }
 
-// A note that was there when the reader entered its puzzle was shown to them then.
-fn new_note(db: State, me: Player, told: Bookmark, id: Str) -> ShownRemark? {
-  claim if result is some(it) { is_new_note(db, me, told, it) }
+// A remark that was there when the reader entered its puzzle was shown to them then.
+fn new_remark(db: State, me: Player, told: Bookmark, id: Str) -> ShownRemark? {
+  claim if result is some(it) { is_new_remark(db, me, told, it) }
 
   if id <= told.remark_id { return none }
   (remark, _) = try access.remark(db, me, id)
@@ -201,12 +201,12 @@ spec fn is_new_game(db: State, me: Player, told: Bookmark, rival_id: Str, game: 
     and theirs.arrival > max(mine.arrival, told.arrival)
 }
 
-spec fn is_new_note(db: State, me: Player, told: Bookmark, note: ShownRemark) -> Bool {
-  db.remarks.row((me.circle_id, note.id)) is some(remark)
+spec fn is_new_remark(db: State, me: Player, told: Bookmark, shown: ShownRemark) -> Bool {
+  db.remarks.row((me.circle_id, shown.id)) is some(remark)
     and db.solves.row((me.circle_id, me.id, remark.date)) is some(mine)
     and mine.arrival <= remark.after_arrival
     and remark.author_id != me.id
-    and note.id > told.remark_id
-    and note.date == remark.date
-    and remark.text.read(private_rows.read_as(me.circle_id)) == note.text
+    and shown.id > told.remark_id
+    and shown.date == remark.date
+    and remark.text.read(private_rows.read_as(me.circle_id)) == shown.text
 }

@@ -1,6 +1,6 @@
 // For four weeks, four friends enter puzzles, write and erase notes, come and go, and change their
 // minds about letters. Their previews and letters are compared with those of a secretary who
-// follows the ticket with one diary, and shares no code with the server.
+// follows NOTES.md with one diary, and shares no code with the server.
 import random
 import server/scenarios { TestClient, move_clock, wait }
 import ./helpers {

@@ -166,7 +166,7 @@ test "half-typed figures stay when a notice comes above them" with scenarios, te
 }
 
 // ## A postman
-// He follows the ticket with a slip of paper for each reader, and shares no code with the server.
+// He follows NOTES.md with a slip of paper for each reader, and shares no code with the server.
 // People and circles are known by their places in lists.
 
 const addressees: List<Text> = ["Ann", "Bo", "Cy", "Di", "Ed", "Flo"]

@@ -1,6 +1,6 @@
 // Three friends enter puzzles in any order, while they also leave, come back and set puzzles aside,
 // and the server is killed. After each event, what each is sent is compared with what's written by
-// a scorekeeper who follows the brief with pencil and paper, and shares no code with the server.
+// a scorekeeper who follows SPEC.md with pencil and paper, and shares no code with the server.
 import calls
 import random
 import server/scenarios { TestClient }
