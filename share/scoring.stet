@@ -42,7 +42,11 @@ pub fn Match.sets_lost(self) -> Int {
 }
 
 // Every game, in the order that they counted.
-pub fn Match.games(self) -> List<Game> { @finished.flat_map(set => set) + @current }
+pub fn Match.games(self) -> List<Game> {
+  claim result == @all_games()
+
+  @finished.flat_map(set => set) + @current
+}
 
 pub fn in_arrival_order(games: [Game]) -> List<Game> {
   claim is_permutation(result, games)
@@ -55,19 +59,16 @@ pub fn in_arrival_order(games: [Game]) -> List<Game> {
 
 // Deals the games into sets, in the order that they're given.
 pub fn score(games: [Game]) -> Match {
-  claim result.finished == finished_sets(games) and result.current == open_set(games)
-
   // No game is lost or counted twice, and no set ends early, runs on or has two winners.
-  claim result.games() == games
-  claim every set in result.finished { has_one_winner(set) }
-  claim wins(result.current) < 5 and losses(result.current) < 5
   claim result.is_dealt_from(games)
+  claim wins(result.current) < 5 and losses(result.current) < 5
 
   var finished = List<List<Game>>(), current = List<Game>()
   for played, game in games {
     invariant finished == finished_sets(games[..played]) and current == open_set(games[..played])
     invariant finished.flat_map(set => set) + current == games[..played]
     invariant wins(current) < 5 and losses(current) < 5
+    invariant every set in finished { has_one_winner(set) }
 
     current.push(game)
     if wins(current) == wins_to_take_set or losses(current) == wins_to_take_set {
