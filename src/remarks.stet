@@ -1,5 +1,5 @@
 // What friends say to each other about a puzzle. A remark may give away an answer or a time, so
-// it's sealed just as the figures are. The server's code always says remark, and people read "note".
+// it's sealed just as the figures are. The page and the letters call one a note.
 import calls
 import time { Date }
 import server/backend { Now, Tx, User }

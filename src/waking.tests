@@ -37,6 +37,10 @@ test "someone who had begun before their computer slept is asked for the date"
     if not had_finished { tab.type("Words looked up", "0") }
     tab.click("Enter my figures")
     expect is_asked_for_date(tab)
+    if had_finished {
+      expect tab.texts(css(".field-error")) == ["It's a new day, so enter the puzzle's date."]
+    }
+
     tab.type(date_field, "2027-03-01")
     tab.click("Enter my figures")
     expect tab.has_text(css("dialog"), "Monday, March 1, 2027: no lookups, 25 minutes.")

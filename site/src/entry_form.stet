@@ -1,5 +1,4 @@
 // The form for a puzzle's figures.
-import calls
 import router
 import time { Date }
 import widgets/dialog
@@ -9,15 +8,21 @@ import ../../src/puzzles
 import ./dates
 import ./layout { Field }
 
-// `children` has the form's heading, and its field named "date". Unless the player chose that date,
-// it has to be today's. Typing isn't kept on the device, since one day's figures could then come
-// back under another day's date.
-pub view EntryForm(circle_id: Str, is_date_chosen: Bool, children: view(), ...form) {
+// `children` has the form's heading, and its field named "date". `on.check_date` may refuse that
+// date before it's read back. Typing isn't kept on the device, since one day's figures could then
+// come back under another day's date.
+pub view EntryForm(circle_id: Str, children: view(), on.check_date: Date, ...form) {
+  fn enter(date: Date, figures: Figures) -> Date? {
+    dates.catch_up()
+    await on.check_date(date)
+    await enter_if_confirmed(circle_id, date, figures)
+  }
+
   <form
     class="card entry"
     data-never-store=""
     on.submit={
-      if await enter_if_confirmed(circle_id, is_date_chosen, form) is some(date) {
+      if await enter(form) is some(date) {
         form.reset()
         router.push("/puzzles/{date}")
       }
@@ -47,18 +52,7 @@ pub view EntryForm(circle_id: Str, is_date_chosen: Bool, children: view(), ...fo
 
 // Figures can never be changed, so they're read back first. Returns the date if they were saved.
 // `circle_id` stays the one that was on screen before the question, however long that's open.
-fn enter_if_confirmed(
-  circle_id: Text,
-  is_date_chosen: Bool,
-  date: Date,
-  figures: Figures,
-) -> Date? {
-  dates.catch_up()
-  if not is_date_chosen and date != dates.today {
-    await next_draw()  // That empties the field, which would take its message away.
-    fail calls.invalid("It's a new day, so enter the puzzle's date.", field: "date")
-  }
-
+fn enter_if_confirmed(circle_id: Text, date: Date, figures: Figures) -> Date? {
   is_confirmed = await dialog.confirm(
     "Are these right?",
     detail: "{dates.full(date)}: {wording.summary(figures)}. Once they're in, they can't be changed.",

@@ -1,4 +1,5 @@
 // The front page.
+import calls
 import time { Date }
 import ../../share/wording
 import ../../src/account
@@ -59,17 +60,27 @@ view Home() at "/" in Shell {
 view TodaysForm(circle_id: Str) {
   live todays = Server.puzzles.on(dates.today)
 
-  // If the day ends while figures are being typed, only the reader knows which puzzle they're for.
   var begun_on: Date? = none
   var is_date_chosen = false
+
+  // `offered` is the date that the form fills in by itself. If the day ends while figures are being
+  // typed there's none, since only the reader knows which puzzle they're for.
   live is_for_today = @todays?.mine is none and (@begun_on else dates.today) == dates.today
+  live offered = if @is_for_today { some(dates.today) } else { none }
 
   fn note_typing() {
     dates.catch_up()
     if @begun_on is none { @begun_on = dates.today }
   }
 
-  <EntryForm circle_id={circle_id} is_date_chosen={@is_date_chosen} on.input={note_typing()}>
+  // A date that the form filled in is stale once it's no longer offered.
+  fn check_date(date: Date) {
+    if @is_date_chosen or date == @offered { return }
+    await next_draw()  // That empties the field, which would take its message away.
+    fail calls.invalid("It's a new day, so enter the puzzle's date.", field: "date")
+  }
+
+  <EntryForm circle_id={circle_id} on.check_date={await check_date(value)} on.input={note_typing()}>
     if @todays?.mine is some(mine) {
       <h2>"Finished an older one?"</h2>
       <p><a href="/puzzles/{dates.today}">"Today's is in"</a> ": {wording.summary(mine)}."</p>
@@ -80,7 +91,7 @@ view TodaysForm(circle_id: Str) {
       label="The puzzle's date"
       name="date"
       type="date"
-      value={if @is_for_today { dates.today }}
+      value={@offered}
       max={dates.today}
       required
       on.input={@is_date_chosen = true}

@@ -34,7 +34,7 @@ view PuzzleScreen(date: Date) at "/puzzles/{date}" in Shell {
       } else if not @is_printed {
         <p class="empty">"This puzzle hasn't been printed yet."</p>
       } else {
-        <EntryForm circle_id={@puzzle.circle_id} is_date_chosen={true}>
+        <EntryForm circle_id={@puzzle.circle_id}>
           <h2>"How did you do?"</h2>
           <input type="hidden" name="date" value={date}/>
         </EntryForm>
