@@ -40,9 +40,9 @@ The circle:
 11. Someone who has gone can't change anything in the circle, or what it sees, even if they were its
     last host. They can only answer a new invitation. Until they come back, its pages and letters know
     them by the name that they had when they went.
-12. A press only ever changes the circle that was on screen when it was made. If I'm not in that circle
-    when it arrives, nothing is saved or unsealed, and the page says so. A late "Got it" just does
-    nothing, if I'm in another circle by then or that person has joined again.
+12. What I press in a circle only ever changes that circle. If I'm no longer in it when the press
+    arrives, I'm refused, and nothing is saved or unsealed. But a late "Got it" just does nothing, if
+    I'm in another circle by then or that person has joined again.
 
 The mail:
 
