@@ -49,7 +49,7 @@ The proofs take Stet's word for storage and signing in. These things are only te
 - Each email goes to the right person at the right time, and a morning letter neither misses nor repeats any news.
 - The server recovers from crashes and outages, and opens data that past releases saved.
 
-[CHECKS.md](CHECKS.md) has the full lists, and says where each proof stops. These two commands check it all, in about five minutes:
+[CHECKS.md](CHECKS.md) has the full lists, and says where each proof stops. These two commands check it all, in a few minutes:
 
     stet prove --thorough
     stet test --thorough --scripts

@@ -36,8 +36,8 @@ pub fn player_in(db: State, user: User, circle_id: Str) -> Player {
   fail calls.forbidden("You're no longer in the circle that this was for, so nothing was saved.")
 }
 
-// The same, for a mutation that has its own answer for a player who has moved to another circle.
-// This is none for them, and refuses someone who is in no circle as `player` does.
+// This takes the place of `player_in` where a mutation has its own answer for a player who has
+// moved to another circle. It's none for them, and refuses someone in no circle as `player` does.
 pub fn player_unless_moved(db: State, user: User, circle_id: Str) -> Player? {
   claim succeeds == (db.circle_of(user.id) is not none)
   claim if succeeds { (result is not none) == (db.circle_of(user.id) == circle_id) }

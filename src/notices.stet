@@ -62,8 +62,8 @@ pub spec fn Notice.is_true_for(self, db: State, circle_id: Str) -> Bool {
 }
 
 // The call names the joining that the player read about. It may arrive late, when the newcomer has
-// joined again or the player is in another circle, and then it does nothing. It isn't
-// refused, since the notice that they meant is no longer one that they're shown.
+// joined again or the player is in another circle, and then it does nothing. It isn't refused, as
+// `player_in` would have it, since the notice that they meant is no longer one that they're shown.
 export mutation clear(user: User, edit db: State, circle_id: Text, newcomer_id: Text, number: Int) {
   // Of the player's notices, that one goes and the others stay.
   claim succeeds == ((old db).circle_of(user.id) is not none)
